@@ -4,11 +4,22 @@
 pub module
 
 import ./calibration
-
-pub type CombinedFactor = calibration.CombinedFactor
+import ./reading
+import ./verdict
 
 pub type Factor = calibration.Factor
+pub type CombinedFactor = calibration.CombinedFactor
+pub type Load = calibration.Load
 pub type Point = calibration.Point
 pub type Curve = calibration.Curve
 pub type CurveError = calibration.CurveError
 pub type Calibration = calibration.Calibration
+
+pub type AxleCount = reading.AxleCount
+pub type Spacing = reading.Spacing
+pub type Speed = reading.Speed
+pub type Temperature = reading.Temperature
+pub type Reading = reading.Reading
+pub type Plausible = reading.Plausible
+
+pub type Reason = verdict.Reason

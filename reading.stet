@@ -1,0 +1,87 @@
+// What the road sensors report about one truck, and whether it can be believed.
+must only panic explicitly
+
+import ./calibration { Load }
+import ./verdict { Reason }
+
+// Give `none` for each value that a sensor missed. Any number is accepted here, however wrong.
+pub data Reading {
+  loads: List<Int?>,     // From the front axle to the back.
+  spacings: List<Int?>,  // From each axle to the next, so there's one fewer than of loads.
+  speed: Int?,
+  temperature: Int?,
+}
+
+internal const min_axles = 2
+
+// These bound a station's settings, and not its readings. They're wider than any real truck needs,
+// and let a batch keep each value in 8 or 16 bits, with a number to spare for "out of range".
+pub type AxleCount = Int where min_axles <= it <= 255
+pub type Spacing = Int where 0 <= it <= 65_000
+pub type Speed = Int where 0 <= it <= 254
+pub type Temperature = Int where -60 <= it <= 194
+
+// The readings that a station believes. Each range includes both of its ends.
+pub data Plausible {
+  max_axles: AxleCount = 13,
+  min_load: Load = 500,
+  max_load: Load = 50_000,
+  min_spacing: Spacing = 24,
+  max_spacing: Spacing = 720,
+  min_speed: Speed = 10,
+  max_speed: Speed = 100,
+  min_temperature: Temperature = -40,
+  max_temperature: Temperature = 170,
+}
+
+// Whether every value is there, with one spacing between each two axles.
+pub fn Reading.is_complete(self) -> Bool {
+  @loads.size == @spacings.size + 1
+    and @loads.all(load => load is not none)
+    and @spacings.all(spacing => spacing is not none)
+    and @speed is not none
+    and @temperature is not none
+}
+
+// Returns why the reading can't be trusted, which is nothing if it can. If values are missing or
+// the axles were miscounted, the rest may not be of one truck, so they aren't judged.
+internal fn Reading.flaws(self, plausible: Plausible) -> List<Reason> {
+  claim result.is_empty() == is_sound(self, plausible)
+
+  if not @is_complete() { return [:incomplete] }
+  if not (min_axles <= @loads.size <= plausible.max_axles) { return [:implausible_axle_count] }
+
+  var flaws = List<Reason>()
+  if @loads.any(load => is_outside(load, plausible.min_load, plausible.max_load)) {
+    flaws.push(:implausible_load)
+  }
+
+  if @spacings.any(spacing => is_outside(spacing, plausible.min_spacing, plausible.max_spacing)) {
+    flaws.push(:implausible_spacing)
+  }
+
+  if is_outside(@speed, plausible.min_speed, plausible.max_speed) { flaws.push(:implausible_speed) }
+  if is_outside(@temperature, plausible.min_temperature, plausible.max_temperature) {
+    flaws.push(:implausible_temperature)
+  }
+
+  flaws
+}
+
+fn is_outside(value: Int?, low: Int, high: Int) -> Bool {
+  value is some(number) and (number < low or number > high)
+}
+
+// A sound reading is one that's both complete and plausible.
+internal spec fn is_sound(reading: Reading, plausible: Plausible) -> Bool {
+  2 <= reading.loads.size <= plausible.max_axles
+    and reading.spacings.size == reading.loads.size - 1
+    and every load in reading.loads { lies_in(load, plausible.min_load, plausible.max_load) }
+    and every gap in reading.spacings { lies_in(gap, plausible.min_spacing, plausible.max_spacing) }
+    and lies_in(reading.speed, plausible.min_speed, plausible.max_speed)
+    and lies_in(reading.temperature, plausible.min_temperature, plausible.max_temperature)
+}
+
+spec fn lies_in(value: Int?, low: Int, high: Int) -> Bool {
+  value is some(number) and low <= number <= high
+}
