@@ -12,11 +12,12 @@ pub data Reading {
   temperature: Int?,
 }
 
-internal const min_axles = 2
+internal const fewest_axles = 2
+internal const most_axles = 255
 
 // These bound a station's settings, and not its readings. They're wider than any real truck needs,
 // and let a batch keep each value in 8 or 16 bits, with a number to spare for "out of range".
-pub type AxleCount = Int where min_axles <= it <= 255
+pub type AxleCount = Int where fewest_axles <= it <= most_axles
 pub type Spacing = Int where 0 <= it <= 65_000
 pub type Speed = Int where 0 <= it <= 254
 pub type Temperature = Int where -60 <= it <= 194
@@ -49,7 +50,7 @@ internal fn Reading.flaws(self, plausible: Plausible) -> List<Reason> {
   claim result.is_empty() == is_sound(self, plausible)
 
   if not @is_complete() { return [:incomplete] }
-  if not (min_axles <= @loads.size <= plausible.max_axles) { return [:implausible_axle_count] }
+  if not (fewest_axles <= @loads.size <= plausible.max_axles) { return [:implausible_axle_count] }
 
   var flaws = List<Reason>()
   if @loads.any(load => is_outside(load, plausible.min_load, plausible.max_load)) {

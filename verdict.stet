@@ -1,4 +1,7 @@
 // What the screen says about a truck.
+must only panic explicitly
+
+import ./reading { most_axles }
 
 // Why a truck is called in. A truck's reasons are always listed in this order.
 pub type Reason =
@@ -8,3 +11,27 @@ pub type Reason =
   | implausible_spacing
   | implausible_speed
   | implausible_temperature
+  | over_single
+  | over_tandem
+  | over_tridem
+  | over_quad
+  | over_total
+
+pub type Signal = pass | pull_in
+
+// An axle's corrected weight, in pounds.
+pub type Weight = Int where 0 <= it <= 260_000
+
+pub data Verdict {
+  reasons: List<Reason>,
+  weights: List<Weight>,  // One for each axle, or none at all if the reading can't be trusted.
+} where weights.size <= most_axles
+
+pub fn Verdict.signal(self) -> Signal {
+  if @reasons.is_empty() { :pass } else { :pull_in }
+}
+
+// The truck's corrected total weight, or none if its reading can't be trusted.
+pub fn Verdict.total(self) -> Int? {
+  if @weights.is_empty() { none } else { @weights.sum() }
+}

@@ -4,7 +4,9 @@
 pub module
 
 import ./calibration
+import ./plain
 import ./reading
+import ./station
 import ./verdict
 
 pub type Factor = calibration.Factor
@@ -22,4 +24,14 @@ pub type Temperature = reading.Temperature
 pub type Reading = reading.Reading
 pub type Plausible = reading.Plausible
 
+pub type Limit = station.Limit
+pub type Limits = station.Limits
+pub type Station = station.Station
+
 pub type Reason = verdict.Reason
+pub type Signal = verdict.Signal
+pub type Weight = verdict.Weight
+pub type Verdict = verdict.Verdict
+
+// Screens one truck as it arrives.
+pub fn screen(station: Station, reading: Reading) -> Verdict { plain.screen(station, reading) }

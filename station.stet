@@ -1,0 +1,23 @@
+// A weigh station's settings.
+
+import ./calibration { Calibration }
+import ./reading { Plausible, Spacing }
+
+// The bound is far above any weight that a truck can be given, so it serves as "no limit".
+pub type Limit = Int where 0 <= it <= 1_000_000_000
+
+// The most that may pass, in corrected pounds. A weight that equals its limit passes.
+pub data Limits {
+  single: Limit,  // Any one axle, in a group or not.
+  tandem: Limit,  // Any two neighboring axles of a group.
+  tridem: Limit,  // Any three.
+  quad: Limit,    // A whole group of four or more.
+  total: Limit,
+}
+
+pub data Station {
+  limits: Limits,
+  calibration: Calibration,
+  group_spacing: Spacing = 96,  // Neighboring axles that are at most this far apart are in a group.
+  plausible: Plausible = Plausible {},
+}
