@@ -7,6 +7,8 @@ import ./station { Limits, Station }
 import ./verdict { Reason, Verdict, Weight }
 
 internal fn screen(station: Station, reading: Reading) -> Verdict {
+  claim never panics
+
   flaws = reading.flaws(station.plausible)
   if not flaws.is_empty() { return Verdict { reasons: flaws, weights: [] } }
 
@@ -21,6 +23,9 @@ fn measured(value: Int?) -> Int { value else panic("a reading with no flaws is c
 // `is_close[i]` says whether axles i and i + 1 are in one group.
 fn overloads(limits: Limits, weights: [Weight], is_close: [Bool]) -> List<Reason> {
   require is_close.size + 1 == weights.size <= most_axles
+  claim result.is_empty() == is_legal(limits, weights, is_close)
+
+  prove every i in 0..weights.size { weights[i..i + 1].sum() == weights[i] }
 
   var reasons = List<Reason>()
   if weights.any(weight => weight > limits.single) { reasons.push(:over_single) }
@@ -40,6 +45,13 @@ fn has_heavy_run(
   limit: Int,
 ) -> Bool {
   require is_close.size + 1 == weights.size <= most_axles
+  claim result == any first in 0..weights.size {
+    any last in first + 1..weights.size {
+      (every i in first..last { is_close[i] })
+        and fewest <= last + 1 - first <= most
+        and weights[first..last + 1].sum() > limit
+    }
+  }
 
   for first in 0..weights.size {
     for last in first + 1..weights.size {
@@ -51,4 +63,26 @@ fn has_heavy_run(
   }
 
   false
+}
+
+// Whether the total, and every run of one or more axles in a group, is within its limit.
+internal spec fn is_legal(limits: Limits, weights: [Weight], is_close: [Bool]) -> Bool {
+  is_close.size + 1 == weights.size
+    and weights.sum() <= limits.total
+    and every first in 0..weights.size {
+      every last in first..weights.size {
+        if every i in first..last { is_close[i] } {
+          weights[first..last + 1].sum() <= limit_on(limits, last + 1 - first)
+        }
+      }
+    }
+}
+
+spec fn limit_on(limits: Limits, axles: Int) -> Int {
+  match axles {
+    1 => limits.single
+    2 => limits.tandem
+    3 => limits.tridem
+    else => limits.quad
+  }
 }
