@@ -2,7 +2,7 @@
 must only panic explicitly
 
 import ./calibration { corrected }
-import ./reading { Reading, most_axles }
+import ./reading { Reading, measured, most_axles }
 import ./station { Limits, Station }
 import ./verdict { Reason, Verdict, Weight }
 
@@ -17,8 +17,6 @@ internal fn screen(station: Station, reading: Reading) -> Verdict {
   is_close = reading.spacings.map(spacing => measured(spacing) <= station.group_spacing)
   Verdict { reasons: overloads(station.limits, weights, is_close), weights }
 }
-
-fn measured(value: Int?) -> Int { value else panic("a reading with no flaws is complete") }
 
 // `is_close[i]` says whether axles i and i + 1 are in one group.
 fn overloads(limits: Limits, weights: [Weight], is_close: [Bool]) -> List<Reason> {

@@ -73,6 +73,9 @@ fn is_outside(value: Int?, low: Int, high: Int) -> Bool {
   value is some(number) and (number < low or number > high)
 }
 
+// Returns a value of a reading that's known to be complete.
+internal fn measured(value: Int?) -> Int { value else panic("the reading is complete") }
+
 // A sound reading is one that's both complete and plausible.
 internal spec fn is_sound(reading: Reading, plausible: Plausible) -> Bool {
   2 <= reading.loads.size <= plausible.max_axles

@@ -7,6 +7,7 @@ import ./calibration
 import ./plain
 import ./reading
 import ./station
+import ./traffic
 import ./verdict
 
 pub type Factor = calibration.Factor
@@ -32,6 +33,8 @@ pub type Reason = verdict.Reason
 pub type Signal = verdict.Signal
 pub type Weight = verdict.Weight
 pub type Verdict = verdict.Verdict
+
+pub type Traffic = traffic.Traffic
 
 // Screens one truck as it arrives.
 pub fn screen(station: Station, reading: Reading) -> Verdict { plain.screen(station, reading) }
