@@ -1,9 +1,9 @@
-// The rules in NOTES.md, as they apply to `screen`. This file is only here for its proofs, and the
-// package's users can't import it.
+// The rules in NOTES.md. This file is only here for its claims, and the package's users can't
+// import it.
 
 import ./plain { is_legal }
 import ./reading { is_sound }
-import ./weighscreen { Limits, Plausible, Reading, Station, screen }
+import ./weighscreen { Limits, Plausible, Reading, Station, Traffic, Verdict, screen, screen_batch }
 
 pub proof fn doubtful_readings_are_called_in(station: Station, reading: Reading) {
   require not is_sound(reading, station.plausible)
@@ -64,4 +64,16 @@ pub proof fn tightening_lets_nobody_pass(tight: Station, loose: Station, reading
   claim if screen(loose, reading).signal() == :pull_in {
     screen(tight, reading).signal() == :pull_in
   }
+}
+
+fn plain_verdicts(station: Station, readings: [Reading]) -> List<Verdict> {
+  readings.map(reading => screen(station, reading))
+}
+
+pub fn batch_verdicts(station: Station, readings: [Reading]) -> List<Verdict> {
+  tested claim same as plain_verdicts
+
+  traffic = Traffic.of(readings)
+  screening = screen_batch(station, traffic)
+  List.filled_by(screening.size(), truck => screening.verdict(truck))
 }

@@ -26,7 +26,11 @@ internal data Segment {
   rows: List<Row> = [],  // For each block, its loads and spacings in turn, from front to back.
 }
 
-internal fn Segment.rows_per_block(self) -> Size { 2 * @axles - 1 }
+fn Segment.rows_per_block(self) -> Size { 2 * @axles - 1 }
+
+internal inline fn Segment.block(self, index: Size) -> [Row] {
+  @rows[index * @rows_per_block()..(index + 1) * @rows_per_block()]
+}
 
 // Where a truck is kept. One that no station could weigh needs nothing kept but the reason.
 internal type Place = stored(u32, u16) | incomplete | impossible_axle_count

@@ -3,6 +3,7 @@
 
 pub module
 
+import ./batch
 import ./calibration
 import ./plain
 import ./reading
@@ -35,6 +36,13 @@ pub type Weight = verdict.Weight
 pub type Verdict = verdict.Verdict
 
 pub type Traffic = traffic.Traffic
+pub type Screening = batch.Screening
 
 // Screens one truck as it arrives.
 pub fn screen(station: Station, reading: Reading) -> Verdict { plain.screen(station, reading) }
+
+// Screens a batch of trucks with vector code, on all cores. Each gets the verdict that `screen`
+// gives.
+pub fn screen_batch(station: Station, trucks: Traffic) -> Screening {
+  batch.screen(station, trucks)
+}

@@ -1,0 +1,82 @@
+import random
+import weighscreen {
+  Calibration, Curve, Limits, Point, Reading, Reason, Station, Traffic, screen, screen_batch,
+}
+import ./generate { draw_readings, draw_station, widest }
+
+const limits = Limits {
+  single: 14_000,
+  tandem: 24_000,
+  tridem: 34_000,
+  quad: 46_000,
+  total: 60_000,
+}
+
+fn expect_plain_verdicts(station: Station, readings: [Reading]) {
+  traffic = Traffic.of(readings)
+  screening = screen_batch(station, traffic)
+  expect screening.size() == readings.size
+  for truck, reading in readings {
+    plain = screen(station, reading)
+    expect screening.verdict(truck) == plain
+    expect screening.reasons(truck) == plain.reasons
+    expect screening.signal(truck) == plain.signal()
+  }
+}
+
+test "a batch gives each truck the plain verdict" (seed: u64, count: u8) {
+  var rng = random.new(seed)
+  station = draw_station(edit rng)
+  expect_plain_verdicts(station, draw_readings(edit rng, station.plausible, count))
+}
+
+test "a batch of several segments has every reason, and trucks that pass" {
+  var rng = random.new(1)
+  station = Station { limits, calibration: Calibration {} }
+  readings = draw_readings(edit rng, station.plausible, 5_000)
+  expect_plain_verdicts(station, readings)
+
+  verdicts = readings.map(reading => screen(station, reading))
+  expect verdicts.any(verdict => verdict.signal() == :pass)
+  for reason in Reason.all { expect verdicts.any(verdict => verdict.reasons.has(reason)) }
+}
+
+test "an empty batch has no verdicts" {
+  expect_plain_verdicts(Station { limits, calibration: Calibration {} }, [])
+}
+
+test "the longest and heaviest truck doesn't overflow a lane" {
+  doubling = Calibration { by_speed: Curve.flat(20_000), by_temperature: Curve.flat(20_000) }
+  limit = each(66_299_999, 66_300_000)
+  station = Station {
+    limits: Limits { ..limits, quad: limit, total: limit },
+    calibration: doubling,
+    plausible: widest,
+  }
+
+  reading = Reading {
+    loads: List<Int?>.filled(each(255, 256), 65_000),
+    spacings: [],
+    speed: 254,
+    temperature: 194,
+  }
+
+  spacings = List<Int?>.filled(reading.loads.size - 1, each(0, 65_000))
+  expect_plain_verdicts(station, [Reading { ..reading, spacings }])
+}
+
+test "every speed and temperature gets its own factor" {
+  calibration = Calibration {
+    by_speed: Curve([Point { at: 0, factor: 5_000 }, Point { at: 254, factor: 20_000 }]),
+    by_temperature: Curve([Point { at: -60, factor: 19_999 }, Point { at: 194, factor: 5_001 }]),
+  }
+
+  readings = List.filled_by(260, i => Reading {
+    loads: [64_999, 7 * i],
+    spacings: [50],
+    speed: i - 2,
+    temperature: 197 - i,
+  })
+
+  expect_plain_verdicts(Station { limits, calibration, plausible: widest }, readings)
+}

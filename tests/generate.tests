@@ -1,0 +1,110 @@
+// Draws stations and readings that sit on the edges where two versions could disagree.
+
+import random { Rng }
+import weighscreen { Calibration, Curve, Limits, Plausible, Point, Reading, Station }
+
+fn one_of(edit rng: Rng, choices: [Int]) -> Int { choices[rng.below(choices.size)] }
+
+fn draw_curve(edit rng: Rng) -> Curve {
+  // With no correction, round loads often add up to exactly a limit.
+  if rng.chance(0.5) {
+    return Curve.flat(one_of(edit rng, [10_000, 10_000, 10_000, 5_000, 20_000]))
+  }
+
+  var points = List<Point>(), at = rng.between(-80, 40)
+  for _ in 0..rng.between(1, 6) {
+    points.push(Point { at: i16(at), factor: rng.between(7_000, 13_000) })
+    at += rng.between(1, 70)
+  }
+
+  Curve(points) catch e { panic("{e}") }
+}
+
+fn draw_limit(edit rng: Rng, usual: Int) -> Int {
+  one_of(edit rng, [usual, usual, usual - 1, usual + 1_000, rng.below(2 * usual), 1_000_000_000, 0])
+}
+
+pub fn draw_limits(edit rng: Rng) -> Limits {
+  Limits {
+    single: draw_limit(edit rng, 14_000),
+    tandem: draw_limit(edit rng, 24_000),
+    tridem: draw_limit(edit rng, 34_000),
+    quad: draw_limit(edit rng, 46_000),
+    total: draw_limit(edit rng, 60_000),
+  }
+}
+
+pub const widest = Plausible {
+  max_axles: 255,
+  min_load: 0,
+  max_load: 65_000,
+  min_spacing: 0,
+  max_spacing: 65_000,
+  min_speed: 0,
+  max_speed: 254,
+  min_temperature: -60,
+  max_temperature: 194,
+}
+
+pub fn draw_station(edit rng: Rng) -> Station {
+  Station {
+    limits: draw_limits(edit rng),
+    calibration: Calibration {
+      by_speed: draw_curve(edit rng),
+      by_temperature: draw_curve(edit rng),
+    },
+    group_spacing: one_of(edit rng, [96, 96, 96, 52, 0, 65_000]),
+    plausible: match rng.below(8) {
+      0 | 1 => widest
+      2 => Plausible { max_axles: 5, max_load: 15_000, max_spacing: 200, min_temperature: 32 }
+      3 => Plausible { min_speed: 70, max_speed: 50 }
+      else => Plausible {}
+    },
+  }
+}
+
+// Mostly `usual`, and otherwise missing, wild, or at an end of the range from `low` to `high`.
+fn draw_value(edit rng: Rng, usual: Int, low: Int, high: Int) -> Int? {
+  match rng.below(120) {
+    0 => none
+    1 => one_of(edit rng, [Int.min_value(), Int.max_value(), usual + 256, usual + 65_536, -usual])
+    2..=7 => one_of(edit rng, [low - 1, low, high, high + 1])
+    else => usual
+  }
+}
+
+pub fn draw_reading(edit rng: Rng, plausible: Plausible) -> Reading {
+  axles = if rng.chance(0.6) { 5 } else { rng.below(15) }
+  gaps = if rng.chance(0.02) { rng.below(15) } else { axles - 1 }
+
+  var loads = List<Int?>(), spacings = List<Int?>()
+  for _ in 0..axles {
+    usual = if rng.chance(0.8) { 1_000 * rng.between(9, 14) } else { rng.between(2_000, 20_000) }
+    loads.push(draw_value(edit rng, usual, plausible.min_load, plausible.max_load))
+  }
+
+  for _ in 0..gaps {
+    usual = one_of(edit rng, [52, 52, 53, 96, 97, 200])
+    spacings.push(draw_value(edit rng, usual, plausible.min_spacing, plausible.max_spacing))
+  }
+
+  speed = rng.between(10, 100)
+  degrees = rng.between(-40, 170)
+  Reading {
+    loads,
+    spacings,
+    speed: draw_value(edit rng, speed, plausible.min_speed, plausible.max_speed),
+    temperature: draw_value(
+      edit rng,
+      degrees,
+      plausible.min_temperature,
+      plausible.max_temperature,
+    ),
+  }
+}
+
+pub fn draw_readings(edit rng: Rng, plausible: Plausible, count: Size) -> List<Reading> {
+  var readings = List<Reading>()
+  for _ in 0..count { readings.push(draw_reading(edit rng, plausible)) }
+  readings
+}
