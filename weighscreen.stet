@@ -8,6 +8,7 @@ import ./calibration
 import ./plain
 import ./reading
 import ./station
+import ./tallies
 import ./traffic
 import ./verdict
 
@@ -37,6 +38,8 @@ pub type Verdict = verdict.Verdict
 
 pub type Traffic = traffic.Traffic
 pub type Screening = batch.Screening
+pub type Tally = tallies.Tally
+pub type Replay = tallies.Replay
 
 // Screens one truck as it arrives.
 pub fn screen(station: Station, reading: Reading) -> Verdict { plain.screen(station, reading) }
@@ -45,4 +48,10 @@ pub fn screen(station: Station, reading: Reading) -> Verdict { plain.screen(stat
 // gives.
 pub fn screen_batch(station: Station, trucks: Traffic) -> Screening {
   batch.screen(station, trucks)
+}
+
+// Counts the stops that the traffic causes with the station's own limits, and with each of
+// `proposals` in their place. Pass all the proposals in one call, so each truck is weighed once.
+pub fn replay(station: Station, trucks: Traffic, proposals: [Limits]) -> Replay {
+  tallies.replay(station, trucks, proposals)
 }

@@ -1,0 +1,100 @@
+import random
+import weighscreen { Calibration, Limits, Reading, Reason, Station, Tally, Traffic, replay, screen }
+import ./generate { draw_limits, draw_readings, draw_station, widest }
+
+const limits = Limits {
+  single: 14_000,
+  tandem: 24_000,
+  tridem: 34_000,
+  quad: 46_000,
+  total: 60_000,
+}
+
+// Screens each truck by itself, with the old limits and the new, and counts.
+fn expect_plain_tally(tally: Tally, station: Station, proposal: Limits, readings: [Reading]) {
+  changed = Station { ..station, limits: proposal }
+  pairs = readings.map(reading => (screen(station, reading), screen(changed, reading)))
+
+  expect tally.stops == pairs.count(((_, after)) => after.signal() == :pull_in)
+  expect tally.newly_stopped
+    == pairs.count(((before, after)) => before.signal() == :pass and after.signal() == :pull_in)
+  expect tally.newly_passed
+    == pairs.count(((before, after)) => before.signal() == :pull_in and after.signal() == :pass)
+  for reason in Reason.all {
+    expect tally.count(reason) == pairs.count(((_, after)) => after.reasons.has(reason))
+  }
+}
+
+fn expect_plain_counts(station: Station, readings: [Reading], proposals: [Limits]) {
+  outcome = replay(station, Traffic.of(readings), proposals)
+  expect outcome.trucks == readings.size and outcome.proposed.size == proposals.size
+  expect_plain_tally(outcome.current, station, station.limits, readings)
+  for i, proposal in proposals {
+    expect_plain_tally(outcome.proposed[i], station, proposal, readings)
+  }
+}
+
+test "a replay counts what screening each truck would do" (seed: u64, count: u8) {
+  var rng = random.new(seed)
+  station = draw_station(edit rng)
+  var proposals = List<Limits>()
+  for _ in 0..rng.below(4) { proposals.push(draw_limits(edit rng)) }
+  expect_plain_counts(station, draw_readings(edit rng, station.plausible, count), proposals)
+}
+
+test "a replay of several segments counts each truck once" {
+  var rng = random.new(2)
+  station = Station { limits, calibration: Calibration {} }
+  mixed = Limits { ..limits, tandem: 27_000, total: 55_000 }
+  expect_plain_counts(station, draw_readings(edit rng, station.plausible, 5_000), [mixed])
+}
+
+test "segments that share a part don't see each other's trucks" {
+  // Each axle count gets a segment, so there are more segments than parts, of uneven sizes.
+  var readings = List<Reading>()
+  for axles in 2..=70 {
+    for i in 0..(1 + axles % 3) {
+      loads = List<Int?>.filled(axles, 800 * (i + 1))
+      readings.push(Reading {
+        loads,
+        spacings: List<Int?>.filled(axles - 1, 200),
+        speed: 60,
+        temperature: 70,
+      })
+    }
+  }
+
+  station = Station { limits, calibration: Calibration {}, plausible: widest }
+  expect_plain_counts(station, readings, [Limits { ..limits, total: 30_000 }])
+}
+
+test "a full segment can be stopped for every reason at once" {
+  heavy = Reading {
+    loads: List<Int?>.filled(4, 21_000),
+    spacings: [52, 52, 52],
+    speed: each(60, 0),
+    temperature: 70,
+  }
+
+  lax = Limits { single: 90_000, tandem: 90_000, tridem: 90_000, quad: 90_000, total: 90_000 }
+  expect_plain_counts(Station { limits, calibration: Calibration {} }, List.filled(1_024, heavy), [
+    lax,
+  ])
+}
+
+test "tighter limits let no stopped truck pass" (seed: u64, cuts: [u16; 5]) {
+  var rng = random.new(seed)
+  station = draw_station(edit rng)
+  current = station.limits
+  tighter = Limits {
+    single: max(0, current.single - cuts[0]),
+    tandem: max(0, current.tandem - cuts[1]),
+    tridem: max(0, current.tridem - cuts[2]),
+    quad: max(0, current.quad - cuts[3]),
+    total: max(0, current.total - cuts[4]),
+  }
+
+  outcome = replay(station, Traffic.of(draw_readings(edit rng, station.plausible, 100)), [tighter])
+  expect outcome.proposed[0].newly_passed == 0
+  expect outcome.proposed[0].stops == outcome.current.stops + outcome.proposed[0].newly_stopped
+}
