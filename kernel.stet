@@ -3,7 +3,7 @@
 // 2^16 and a factor is at most 40_000, and a truck's 255 axles weigh under 2^26 together.
 
 import ./calibration { unity }
-import ./station { Station }
+import ./station { Limits, Station }
 import ./traffic { Conditions, Row, lanes, lowest_speed, lowest_temperature }
 import ./verdict { Reason }
 
@@ -70,6 +70,14 @@ internal data Weighed {
   tridem: Weights,
   quad: Weights,
   total: Weights,
+}
+
+internal inline fn Weighed.is_over(self, k: Size, limits: Limits) -> Bool {
+  (@single[k] > i32(limits.single))
+    | (@tandem[k] > i32(limits.tandem))
+    | (@tridem[k] > i32(limits.tridem))
+    | (@quad[k] > i32(limits.quad))
+    | (@total[k] > i32(limits.total))
 }
 
 // The weight of a run of axles that doesn't exist. It stays negative whatever axles are added to

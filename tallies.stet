@@ -1,6 +1,7 @@
 // Counts the stops that other limits would have caused. Each truck is weighed once, however many
-// limits are tried, and nothing is kept for it afterward.
+// limits are tried. A trial is one set of limits: the station's own, or a proposal.
 
+import masks
 import parallel
 import ./kernel { ReasonBits, Scale, bit_of }
 import ./station { Limit, Limits, Station }
@@ -35,6 +36,13 @@ fn Tally.add_unweighed(edit self, reason: Reason, trucks: Int) {
   @by_reason[Int(reason)] += trucks
 }
 
+fn Tally.add_flawed(edit self, flaws: ReasonBits) {
+  @stops += 1
+  for reason in Reason.all {
+    @by_reason[Int(reason)] += Int((flaws & bit_of(reason)) != 0)
+  }
+}
+
 pub data Replay {
   trucks: Int,
   current: Tally,         // With the station's own limits.
@@ -65,55 +73,87 @@ internal fn replay(station: Station, traffic: Traffic, proposals: [Limits]) -> R
 
 // The first of `trials` is the station's own limits.
 fn replay_part(scale: Scale, trials: [Limits], segments: [Segment]) -> List<Tally> {
-  var tallies = List.filled(trials.size, Tally {}), flawed = Tally {}, columns = Columns {}
+  lowest = lowest_of(trials)
+
+  var tallies = List.filled(trials.size, Tally {}), flawed = Tally {}, heavy = HeavyTrucks {}
   for segment in segments {
-    if not scale.accepts(segment.axles) {
+    if scale.accepts(segment.axles) {
+      heavy.collect(scale, segment, lowest, trials[0], edit flawed)
+    } else {
       flawed.add_unweighed(:implausible_axle_count, segment.size)
-      continue
     }
 
-    columns.fill(scale, segment, trials[0])
-    columns.count_flaws(edit flawed)
-    for trial, limits in trials { columns.count_overloads(limits, edit tallies[trial]) }
+    if heavy.size > heavy_capacity - segment_capacity { heavy.flush(trials, edit tallies) }
   }
 
+  heavy.flush(trials, edit tallies)
   for edit tally in tallies { tally.add(flawed) }
   tallies
 }
 
-type Column = [i32; segment_capacity]
+// A truck that's within these limits passes in every trial.
+fn lowest_of(trials: [Limits]) -> Limits {
+  var lowest = trials[0]
+  for limits in trials {
+    lowest = Limits {
+      single: min(lowest.single, limits.single),
+      tandem: min(lowest.tandem, limits.tandem),
+      tridem: min(lowest.tridem, limits.tridem),
+      quad: min(lowest.quad, limits.quad),
+      total: min(lowest.total, limits.total),
+    }
+  }
 
-// A weighed segment, with an item in each column for each truck.
-type Columns {
+  lowest
+}
+
+// There's room to gather a useful number of trucks, and still take a whole segment more.
+const heavy_capacity = segment_capacity + 256
+
+type Column = [i32; heavy_capacity]
+
+// The trucks that some trial may stop for their weight. Most are too light to be here, so a further
+// proposal costs little. The columns are small enough to stay in the L1 cache.
+type HeavyTrucks {
   size: Size = 0,
-  flaws: [ReasonBits; segment_capacity] = [0; segment_capacity],
-  single: Column = [0; segment_capacity],
-  tandem: Column = [0; segment_capacity],
-  tridem: Column = [0; segment_capacity],
-  quad: Column = [0; segment_capacity],
-  total: Column = [0; segment_capacity],
-  was_over: Column = [0; segment_capacity],  // 1 if the truck is over the station's own limits.
-} where size <= segment_capacity
+  single: Column = [0; heavy_capacity],
+  tandem: Column = [0; heavy_capacity],
+  tridem: Column = [0; heavy_capacity],
+  quad: Column = [0; heavy_capacity],
+  total: Column = [0; heavy_capacity],
+  was_over: Column = [0; heavy_capacity],  // 1 if the truck is over the station's own limits.
+}
 
-simd fn Columns.fill(edit self, scale: Scale, segment: Segment, current: Limits) {
-  require segment.conditions.size <= segment_capacity / lanes
-
-  @size = segment.size
+// Weighs a segment, keeps the trucks that are over `lowest`, and counts those with flaws.
+simd fn HeavyTrucks.collect(
+  edit self,
+  scale: Scale,
+  segment: Segment,
+  lowest: Limits,
+  current: Limits,
+  edit flawed: Tally,
+) {
   for block, conditions in segment.conditions {
     weighed = scale.weigh(conditions, segment.block(block), _ => {})
-    at = block * lanes
-    for k in 0..lanes { @flaws[at + k] = weighed.flaws[k] }
-    for k in 0..lanes {
-      @single[at + k] = weighed.single[k]
-      @tandem[at + k] = weighed.tandem[k]
-      @tridem[at + k] = weighed.tridem[k]
-      @quad[at + k] = weighed.quad[k]
-      @total[at + k] = weighed.total[k]
-      @was_over[at + k] = over(weighed.single[k], current.single)
-        | over(weighed.tandem[k], current.tandem)
-        | over(weighed.tridem[k], current.tridem)
-        | over(weighed.quad[k], current.quad)
-        | over(weighed.total[k], current.total)
+    in_use = (u64(1) << min(lanes, segment.size - block * lanes)) - 1
+
+    var heavy = u64(masks.bitmask_x16(k => weighed.is_over(k, lowest))) & in_use
+    while heavy != 0 {
+      k = masks.first_set_bit(heavy)
+      heavy = masks.clear_first_set_bit(heavy)
+      @single[@size] = weighed.single[k]
+      @tandem[@size] = weighed.tandem[k]
+      @tridem[@size] = weighed.tridem[k]
+      @quad[@size] = weighed.quad[k]
+      @total[@size] = weighed.total[k]
+      @was_over[@size] = i32(Int(weighed.is_over(k, current)))
+      @size += 1
+    }
+
+    var doubtful = u64(masks.bitmask_x16(k => weighed.flaws[k] != 0)) & in_use
+    while doubtful != 0 {
+      flawed.add_flawed(weighed.flaws[masks.first_set_bit(doubtful)])
+      doubtful = masks.clear_first_set_bit(doubtful)
     }
   }
 }
@@ -122,58 +162,58 @@ inline fn over(weight: i32, limit: Limit) -> i32 {
   if weight > i32(limit) { 1 } else { 0 }
 }
 
-const value_flaws: List<Reason> = [
-  :implausible_load,
-  :implausible_spacing,
-  :implausible_speed,
-  :implausible_temperature,
-]
+const zeros = [i32(0); lanes]
 
-simd fn Columns.count_flaws(self, edit tally: Tally) {
-  flaws = @flaws[..@size]
-  tally.stops += count_with(flaws, ReasonBits.max_value())
-  for reason in value_flaws {
-    tally.by_reason[Int(reason)] += count_with(flaws, bit_of(reason))
+// Adds the trucks to each trial's tally, and then forgets them.
+fn HeavyTrucks.flush(edit self, trials: [Limits], edit tallies: [Tally]) {
+  // Trucks that weigh nothing fill the last vector, and no trial counts them.
+  while @size % lanes != 0 {
+    (@single[@size], @tandem[@size], @tridem[@size]) = (0, 0, 0)
+    (@quad[@size], @total[@size], @was_over[@size]) = (0, 0, 0)
+    @size += 1
   }
+
+  for trial, limits in trials { @count(limits, edit tallies[trial]) }
+  @size = 0
 }
 
-inline fn count_with(flaws: [ReasonBits], wanted: ReasonBits) -> Int {
-  var count = u16(0)
-  for bits in flaws {
-    count = count +% if (bits & wanted) != 0 { 1 } else { 0 }
+// Adds the stops that `limits` causes. No count can wrap, since none exceeds the capacity.
+simd fn HeavyTrucks.count(self, limits: Limits, edit tally: Tally) {
+  require @size % lanes == 0, @size <= heavy_capacity
+
+  var singles = zeros, tandems = zeros, tridems = zeros, quads = zeros, totals = zeros
+  var stops = zeros, newly_stopped = zeros, newly_passed = zeros
+  for at in 0..@size by lanes {
+    for k in 0..lanes {
+      single = over(@single[at + k], limits.single)
+      tandem = over(@tandem[at + k], limits.tandem)
+      tridem = over(@tridem[at + k], limits.tridem)
+      quad = over(@quad[at + k], limits.quad)
+      total = over(@total[at + k], limits.total)
+      is_over = single | tandem | tridem | quad | total
+      singles[k] = singles[k] +% single
+      tandems[k] = tandems[k] +% tandem
+      tridems[k] = tridems[k] +% tridem
+      quads[k] = quads[k] +% quad
+      totals[k] = totals[k] +% total
+      stops[k] = stops[k] +% is_over
+      newly_stopped[k] = newly_stopped[k] +% (is_over & ~@was_over[at + k])
+      newly_passed[k] = newly_passed[k] +% (@was_over[at + k] & ~is_over)
+    }
   }
 
-  count
+  tally.stops += sum_of(stops)
+  tally.newly_stopped += sum_of(newly_stopped)
+  tally.newly_passed += sum_of(newly_passed)
+  tally.by_reason[Int(Reason.over_single)] += sum_of(singles)
+  tally.by_reason[Int(Reason.over_tandem)] += sum_of(tandems)
+  tally.by_reason[Int(Reason.over_tridem)] += sum_of(tridems)
+  tally.by_reason[Int(Reason.over_quad)] += sum_of(quads)
+  tally.by_reason[Int(Reason.over_total)] += sum_of(totals)
 }
 
-// A truck with a flaw has weights of 0 here, so it isn't counted a second time. The counts can't
-// wrap, since none exceeds the segment's size.
-simd fn Columns.count_overloads(self, limits: Limits, edit tally: Tally) {
-  var singles = i32(0), tandems = i32(0), tridems = i32(0), quads = i32(0), totals = i32(0)
-  var stops = i32(0), newly_stopped = i32(0), newly_passed = i32(0)
-  for i in 0..@size {
-    single = over(@single[i], limits.single)
-    tandem = over(@tandem[i], limits.tandem)
-    tridem = over(@tridem[i], limits.tridem)
-    quad = over(@quad[i], limits.quad)
-    total = over(@total[i], limits.total)
-    is_over = single | tandem | tridem | quad | total
-    singles = singles +% single
-    tandems = tandems +% tandem
-    tridems = tridems +% tridem
-    quads = quads +% quad
-    totals = totals +% total
-    stops = stops +% is_over
-    newly_stopped = newly_stopped +% (is_over & ~@was_over[i])
-    newly_passed = newly_passed +% (@was_over[i] & ~is_over)
-  }
-
-  tally.stops += stops
-  tally.newly_stopped += newly_stopped
-  tally.newly_passed += newly_passed
-  tally.by_reason[Int(Reason.over_single)] += singles
-  tally.by_reason[Int(Reason.over_tandem)] += tandems
-  tally.by_reason[Int(Reason.over_tridem)] += tridems
-  tally.by_reason[Int(Reason.over_quad)] += quads
-  tally.by_reason[Int(Reason.over_total)] += totals
+inline fn sum_of(counts: [i32; lanes]) -> Int {
+  var sum = i32(0)
+  for k in 0..lanes { sum = sum +% counts[k] }
+  sum
 }

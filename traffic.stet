@@ -28,7 +28,13 @@ internal data Segment {
 
 fn Segment.rows_per_block(self) -> Size { 2 * @axles - 1 }
 
+// Returns a block's rows. Blocks are read in order, so it also starts to load a later one.
 internal inline fn Segment.block(self, index: Size) -> [Row] {
+  later = (index + 8) * @rows_per_block()
+
+  // Two rows fill a cache line.
+  for row in 0..@rows_per_block() by 2 { @rows.prefetch(later + row) }
+
   @rows[index * @rows_per_block()..(index + 1) * @rows_per_block()]
 }
 

@@ -1,0 +1,28 @@
+import ./calibration { Calibration }
+import ./reading { Reading }
+
+fn segments_of(count: Size, load: Int) -> List<Segment> {
+  reading = Reading { loads: [load, load], spacings: [200], speed: 60, temperature: 70 }
+  Traffic.of(List.filled(count, reading)).segments
+}
+
+test "heavy trucks are counted once, wherever the columns fill up" {
+  current = Limits { single: 20_000, tandem: 34_000, tridem: 42_000, quad: 50_000, total: 80_000 }
+  trials = [
+    current,
+    Limits { ..current, single: 25_000, total: 30_000 },
+    Limits { ..current, single: 25_000 },
+  ]
+
+  first = each(255, 256, 257)
+  segments = segments_of(first, 21_000)
+    + segments_of(1_024, 16_000)
+    + segments_of(3, 21_000)
+    + segments_of(5, 9_000)
+  tallies =
+    replay_part(Scale(Station { limits: current, calibration: Calibration {} }), trials, segments)
+
+  expect tallies.map(tally => tally.stops) == [first + 3, first + 1_027, 0]
+  expect tallies.map(tally => tally.newly_stopped) == [0, 1_024, 0]
+  expect tallies.map(tally => tally.newly_passed) == [0, 0, first + 3]
+}
