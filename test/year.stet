@@ -1,0 +1,52 @@
+// Runs a whole year through the built package, and compares every verdict and count with the plain
+// version's.
+
+import random
+import weighscreen {
+  Limits, Reason, Station, Tally, Traffic, Verdict, replay, screen, screen_batch,
+}
+import ../demo/highway
+
+data Counts {
+  stops: Int = 0,
+  newly_stopped: Int = 0,
+  newly_passed: Int = 0,
+  reasons: Map<Reason, Int> = Map(),
+}
+
+fn Counts.add(edit self, before: Verdict, after: Verdict) {
+  @stops += Int(after.signal() == :pull_in)
+  @newly_stopped += Int(before.signal() == :pass and after.signal() == :pull_in)
+  @newly_passed += Int(before.signal() == :pull_in and after.signal() == :pass)
+  for reason in after.reasons { @reasons.increment(reason) }
+}
+
+fn Counts.matches(self, tally: Tally) -> Bool {
+  (@stops, @newly_stopped, @newly_passed) == (tally.stops, tally.newly_stopped, tally.newly_passed)
+    and Reason.all.all(reason => tally.count(reason) == (@reasons.get(reason) else 0))
+}
+
+fn main() {
+  station = highway.station()
+  proposal = Limits { single: 18_000, tandem: 35_000, tridem: 38_000, quad: 45_000, total: 60_000 }
+  changed = Station { ..station, limits: proposal }
+
+  var rng = random.new(1), year = Traffic()
+  for _ in 0..highway.trucks_per_year { year.add(highway.next_truck(edit rng)) }
+  screening = screen_batch(station, year)
+  outcome = replay(station, year, [proposal])
+
+  // The same seed gives the same trucks again.
+  var again = random.new(1), current = Counts {}, proposed = Counts {}
+  for truck in 0..highway.trucks_per_year {
+    reading = highway.next_truck(edit again)
+    plain = screen(station, reading)
+    if screening.verdict(truck) != plain { panic("truck {truck} got another verdict in the batch") }
+    current.add(plain, plain)
+    proposed.add(plain, screen(changed, reading))
+  }
+
+  if not current.matches(outcome.current) { panic("the replay miscounted the current limits") }
+  if not proposed.matches(outcome.proposed[0]) { panic("the replay miscounted the proposal") }
+  Console.print("{outcome.trucks} trucks agree, and {current.stops} of them are stopped")
+}
