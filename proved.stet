@@ -64,6 +64,14 @@ pub proof fn tightening_lets_nobody_pass(tight: Station, loose: Station, reading
   claim if screen(loose, reading).signal() == :pull_in {
     screen(tight, reading).signal() == :pull_in
   }
+
+  // If the tight station passes the truck, both believe its reading and give it the same weights.
+  if is_sound(reading, tight.plausible) {
+    prove is_sound(reading, loose.plausible)
+    prove screen(tight, reading).weights == screen(loose, reading).weights
+    only_legal_trucks_pass(tight, reading)
+    only_legal_trucks_pass(loose, reading)
+  }
 }
 
 fn plain_verdicts(station: Station, readings: [Reading]) -> List<Verdict> {
