@@ -14,3 +14,11 @@ SPEC.md is a short brief, so these were decided here. The owner may want another
 4. A truck with a sound reading that is within every limit is never stopped.
 5. A batch gives every truck exactly the corrected weights and reasons that the plain version gives it.
 6. A replay counts exactly the stops that screening each truck with those limits would cause.
+
+## Other rules
+- A curve is refused if it has no points, or if their speeds or temperatures don't strictly rise.
+- A speed or temperature beyond a curve's ends isn't implausible for that alone. Only the station's plausible ranges decide.
+- Plausible ranges apply to the loads as measured, before they're corrected.
+- A plausible range whose minimum is above its maximum believes nothing, so every truck is called in.
+- A replay's stops include the incomplete and implausible readings, which no limit changes.
+- A truck with several reasons is one stop, and counts once under each reason.
