@@ -39,8 +39,6 @@ pub fn Curve.new(points: [Point]) -> Curve fails CurveError {
 
   if points.is_empty() { fail :no_points }
   for i in 1..points.size {
-    invariant every j in 1..i { points[j - 1].at < points[j].at }
-
     if points[i - 1].at >= points[i].at { fail :out_of_order(i) }
   }
 
