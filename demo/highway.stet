@@ -40,14 +40,24 @@ const kinds: List<Kind> = [
     loads: [11_000, 10_000, 10_000, 11_500, 11_500, 11_500, 11_500],
     spacings: [190, 52, 300, 54, 54, 54],
   },
+  Kind { loads: [11_000, 17_500, 15_500, 15_500], spacings: [160, 340, 49] },
+  Kind {
+    loads: [10_500, 9_500, 9_500, 9_500, 9_500, 9_500, 9_500, 9_500],
+    spacings: [190, 54, 260, 60, 60, 240, 54],
+  },
+  Kind {
+    loads: [10_500, 9_000, 9_000, 8_500, 8_500, 8_000, 8_000, 8_000, 8_000],
+    spacings: [200, 52, 380, 49, 130, 49, 370, 49],
+  },
 ]
 
 // The percentage of trucks that are of each kind.
-const shares = [62.0, 8.0, 16.0, 8.0, 4.0, 2.0]
+const shares = [62.0, 8.0, 10.0, 6.0, 4.0, 2.0, 4.0, 2.0, 2.0]
 
-pub fn next_truck(edit rng: Rng) -> Reading {
+// Trucks carry from 40% of their full loads up to `fullest` percent.
+pub fn next_truck(edit rng: Rng, fullest: Int = 102) -> Reading {
   kind = kinds[rng.weighted(shares) else panic("the shares are positive")]
-  percent_full = rng.between(40, 102)
+  percent_full = rng.between(40, fullest)
 
   var loads = List<Int?>(), spacings = List<Int?>()
   for load in kind.loads { loads.push(sensed(edit rng, load * percent_full / 100, 600)) }
