@@ -1,97 +1,207 @@
-// Screens every truck in a batch of traffic.
+// Screens every truck in a batch of traffic. It keeps a bit for each, and the reasons and weights
+// of just those that are called in.
 
+import masks
 import parallel
-import ./kernel { ReasonBits, Scale, Weights, bit_if, bit_of }
+import ./calibration { corrected }
+import ./kernel { Platform, ReasonBits, Scale, Weights, bit_if, bit_of, lanes }
+import ./page { Page, impossible_bin, incomplete_bin, page_size }
+import ./segment { Segment }
 import ./station { Limits, Station }
-import ./traffic { Segment, Traffic, lanes }
+import ./traffic { Traffic }
 import ./verdict { Reason, Signal, Verdict, Weight }
 
-// A segment's results, in its own layout.
-type Results {
-  reasons: List<[ReasonBits; lanes]>,  // One row for each block.
-  weights: List<Weights>,              // For each block, one row for each axle.
+const words_per_page = page_size / 64
+
+// Why a truck is called in, and where its weights are. One with a flaw has no weights.
+data Stop { reasons: ReasonBits, weight_count: u8, first_weight: u32 }
+
+// The trucks in a page that are called in, in the order that they came.
+type Stops {
+  before_word: List<u16>,  // How many of them come before each 64 trucks.
+  stops: List<Stop>,
+  weights: List<u32>,
 }
 
 // The verdicts on a batch. Trucks are numbered from 0, in the order that they were added. It
-// borrows the Traffic, which knows where each truck is.
-pub type Screening { traffic: read Traffic, results: List<Results> }
+// borrows the Traffic, to work out the weights of a truck that passed if they're asked for.
+pub type Screening {
+  traffic: read Traffic,
+  scale: Scale,
+  trucks: Size,
+  called_in: List<u64>,  // A bit for each truck.
+  pages: List<Stops>,
+}
 
 internal fn screen(station: Station, traffic: Traffic) -> Screening {
   scale = Scale(station)
-  results =
-    parallel.map(traffic.segments, segment => screen_segment(scale, station.limits, segment))
-  Screening { traffic, results }
+
+  var called_in = List.filled(traffic.size().ceil_div(64), u64(0))
+  bounds =
+    List.filled_by(traffic.page_count() + 1, page => min(page * words_per_page, called_in.size))
+  pages = parallel.map_parts(edit called_in, bounds, (page, edit words) => {
+    screen_page(scale, station.limits, traffic, page).put_in_order(traffic.page(page), edit words)
+  })
+
+  Screening { traffic, scale, trucks: traffic.size(), called_in, pages }
 }
 
-simd fn screen_segment(scale: Scale, limits: Limits, segment: Segment) -> Results {
-  blocks = segment.conditions.size
-  if not scale.accepts(segment.axles) {
-    return Results {
-      reasons: List.filled(blocks, [bit_of(:implausible_axle_count); lanes]),
-      weights: [],
-    }
+// A page's results, with its trucks listed bin by bin.
+type Found {
+  // For each truck, 0 if it passes, or else its stop, counting from 1.
+  stop_numbers: List<u32> = [],
+  bin_starts: List<u32> = [],  // Where each bin's trucks start in that list.
+  stops: List<Stop> = [],
+  weights: List<u32> = [],
+}
+
+// Lists more of a bin's trucks, which pass unless they're called in, and returns the first's place.
+fn Found.add_trucks(edit self, bin: Size, count: Size) -> Size {
+  first = @stop_numbers.size
+  @bin_starts.grow_to(bin + 1, u32(first))
+  @stop_numbers.grow_by(count, 0)
+  first
+}
+
+// The truck's weights have to be added next.
+inline fn Found.call_in(edit self, place: Size, reasons: ReasonBits, weight_count: u8 = 0) {
+  @stops.push(Stop { reasons, weight_count, first_weight: u32(@weights.size) })
+  @stop_numbers[place] = u32(@stops.size)
+}
+
+fn Found.call_in_bin(edit self, bin: Size, count: Size, reason: Reason) {
+  first = @add_trucks(bin, count)
+  for place in first..first + count { @call_in(place, bit_of(reason)) }
+}
+
+fn screen_page(scale: Scale, limits: Limits, traffic: Traffic, number: Size) -> Found {
+  page = traffic.page(number)
+
+  var found = Found {}, platform = Platform()
+  found.stop_numbers.reserve_exact(page.size())
+  found.call_in_bin(incomplete_bin, page.unweighable[incomplete_bin], :incomplete)
+  found.call_in_bin(impossible_bin, page.unweighable[impossible_bin], :implausible_axle_count)
+  traffic.each_segment(
+    number,
+    (bin, segment) => found.screen(edit platform, scale, limits, bin, segment),
+  )
+  found
+}
+
+simd fn Found.screen(
+  edit self,
+  edit platform: Platform,
+  scale: Scale,
+  limits: Limits,
+  bin: Size,
+  segment: Segment,
+) {
+  first = @add_trucks(bin, segment.size)
+  if platform.inspect(scale, segment) {
+    platform.each_flawed((slot, flaws) => @call_in(first + slot, flaws))
   }
 
-  var reasons = List<[ReasonBits; lanes]>(), weights = List<Weights>()
-  reasons.reserve(blocks)
-  weights.reserve(blocks * segment.axles)
-  for block, conditions in segment.conditions {
-    weighed = scale.weigh(conditions, segment.block(block), row => weights.push(row))
+  platform.load(scale, segment)
 
-    var bits = weighed.flaws
+  var weights = List<Weights>.filled(segment.axles, [0; lanes])
+  for block in 0..segment.size.ceil_div(lanes) {
+    weighed = platform.weigh(scale, segment.axles, block, (axle, row) => { weights[axle] = row })
+
+    var reasons = [u16(0); lanes]
     for k in 0..lanes {
-      bits[k] |= bit_if(weighed.single[k] > i32(limits.single), :over_single)
+      reasons[k] = bit_if(weighed.single[k] > i32(limits.single), :over_single)
         | bit_if(weighed.tandem[k] > i32(limits.tandem), :over_tandem)
         | bit_if(weighed.tridem[k] > i32(limits.tridem), :over_tridem)
         | bit_if(weighed.quad[k] > i32(limits.quad), :over_quad)
         | bit_if(weighed.total[k] > i32(limits.total), :over_total)
     }
 
-    reasons.push(bits)
+    var over = u64(masks.bitmask_x16(k => reasons[k] != 0))
+    while over != 0 {
+      k = masks.first_set_bit(over)
+      over = masks.clear_first_set_bit(over)
+      @call_in(first + block * lanes + k, reasons[k], u8(segment.axles))
+      for row in weights { @weights.push(u32(row[k])) }
+    }
+  }
+}
+
+// Goes through the page's trucks in the order that they came, and takes each one's result from the
+// front of its bin.
+simd fn Found.put_in_order(self, page: Page, edit called_in: [u64]) -> Stops {
+  var ordered = Stops { before_word: [], stops: [], weights: [] }, next = @bin_starts
+  ordered.before_word.reserve_exact(called_in.size)
+  ordered.stops.reserve_exact(@stops.size)
+  ordered.weights.reserve_exact(@weights.size)
+  for word, edit bits in called_in {
+    count = min(64, page.size() - word * 64)
+
+    var bins = [u16(0); 64], numbers = [u32(0); 64]
+    page.read_bins(word * 64, edit bins[..count])
+    for k in 0..count {
+      place = next[bins[k]]
+      numbers[k] = @stop_numbers[place]
+      next[bins[k]] = place + 1
+    }
+
+    bits = masks.bitmask_x64(k => numbers[k] != 0)
+    ordered.before_word.push(u16(ordered.stops.size))
+
+    var left = bits
+    while left != 0 {
+      stop = @stops[numbers[masks.first_set_bit(left)] - 1]
+      left = masks.clear_first_set_bit(left)
+      ordered.stops.push(Stop { ..stop, first_weight: u32(ordered.weights.size) })
+      ordered.weights.extend(@weights[stop.first_weight..][..stop.weight_count])
+    }
   }
 
-  Results { reasons, weights }
+  ordered
+}
+
+inline fn bits_below(word: u64, bit: masks.Lane64) -> Int {
+  (word & ((u64(1) << bit) - 1)).count_ones()
 }
 
 // The number of trucks.
-pub fn Screening.size(self) -> Size { @traffic.size() }
+pub fn Screening.size(self) -> Size { @trucks }
 
 pub fn Screening.signal(self, truck: Size) -> Signal {
   require truck < @size()
 
-  if @reason_bits(truck) == 0 { :pass } else { :pull_in }
+  if ((@called_in[truck / 64] >> (truck % 64)) & 1) == 0 { :pass } else { :pull_in }
 }
 
 pub fn Screening.reasons(self, truck: Size) -> List<Reason> {
   require truck < @size()
 
-  bits = @reason_bits(truck)
-  Reason.all.filter(reason => (bits & bit_of(reason)) != 0)
+  if @signal(truck) == :pass { [] } else { reasons_in(@stop(truck).reasons) }
 }
 
 // The same verdict as screening this truck by itself gives.
 pub fn Screening.verdict(self, truck: Size) -> Verdict {
   require truck < @size()
 
-  Verdict { reasons: @reasons(truck), weights: @weights(truck) }
+  if @signal(truck) == :pass { return Verdict { reasons: [], weights: @weigh_again(truck) } }
+
+  stop = @stop(truck)
+  weights = @pages[truck / page_size].weights[stop.first_weight..][..stop.weight_count]
+  Verdict { reasons: reasons_in(stop.reasons), weights: weights.map(weight => Weight(weight)) }
 }
 
-fn Screening.reason_bits(self, truck: Size) -> ReasonBits {
-  match @traffic.places[truck] {
-    :stored(segment, slot) => @results[segment].reasons[slot / lanes][slot % lanes]
-    :incomplete => bit_of(:incomplete)
-    :impossible_axle_count => bit_of(:implausible_axle_count)
-  }
+inline fn Screening.stop(self, truck: Size) -> Stop {
+  page = @pages[truck / page_size]
+  earlier =
+    page.before_word[truck % page_size / 64] + bits_below(@called_in[truck / 64], truck % 64)
+  page.stops[earlier]
 }
 
-// The reasons before `over_single` are the flaws in a reading.
-const flaw_bits = bit_of(:over_single) - 1
+fn reasons_in(bits: ReasonBits) -> List<Reason> {
+  Reason.all.filter(reason => (bits & bit_of(reason)) != 0)
+}
 
-fn Screening.weights(self, truck: Size) -> List<Weight> {
-  :stored(segment, slot) = @traffic.places[truck] else return []
-  if (@reason_bits(truck) & flaw_bits) != 0 { return [] }
-
-  axles = @traffic.segments[segment].axles
-  first_row = Int(slot / lanes) * axles
-  @results[segment].weights[first_row..first_row + axles].map(row => Weight(row[slot % lanes]))
+fn Screening.weigh_again(self, truck: Size) -> List<Weight> {
+  stored = @traffic.stored(truck)
+  factor = @scale.factor(stored.speed, stored.temperature)
+  stored.loads.map(load => Weight(corrected(load, factor)))
 }

@@ -2,10 +2,21 @@
 // few vector instructions. The sums use `+%` to spare them a guard, and can't wrap: a load is under
 // 2^16 and a factor is at most 40_000, and a truck's 255 axles weigh under 2^26 together.
 
-import ./calibration { unity }
+import masks
+import ./calibration { CombinedFactor, unity }
+import ./reading { AxleCount }
+import ./segment {
+  Column, Segment, Slot, column_count, load_column, lowest_temperature, row_size, segment_capacity,
+  spacing_column, speed_column, temperature_column,
+}
 import ./station { Limits, Station }
-import ./traffic { Conditions, Row, lanes, lowest_speed, lowest_temperature }
 import ./verdict { Reason }
+
+// The number of trucks in a block, which are weighed at once.
+internal const lanes = 16
+
+// A block's number in its segment.
+internal type Block = Int where 0 <= it < segment_capacity / lanes
 
 // One corrected weight for each truck in a block.
 internal type Weights = [i32; lanes]
@@ -19,6 +30,13 @@ internal inline fn bit_if(applies: Bool, reason: Reason) -> ReasonBits {
   if applies { bit_of(reason) } else { 0 }
 }
 
+// The stored values that a station believes in one column, and the reason that it gives any other.
+data Range { low: u16, high: u16, flaw: Reason }
+
+fn Range.new(low: Int, high: Int, flaw: Reason) -> Range {
+  Range { low: u16(low), high: u16(high), flaw }
+}
+
 // The settings that weighing depends on, in the widths that the lanes have. The limits aren't among
 // them, so a replay can weigh a truck once and then try it against many.
 internal type Scale {
@@ -26,10 +44,10 @@ internal type Scale {
   by_speed: [u16; 256],
   by_temperature: [u16; 256],
   max_axles: Int,
-  min_load: u16,
-  max_load: u16,
-  min_spacing: u16,
-  max_spacing: u16,
+  loads: Range,
+  spacings: Range,
+  speeds: Range,
+  temperatures: Range,
   group_spacing: u16,
 }
 
@@ -38,7 +56,7 @@ internal fn Scale.new(station: Station) -> Scale {
 
   var by_speed = [u16(0); 256], by_temperature = [u16(0); 256]
   for speed in plausible.min_speed..=plausible.max_speed {
-    by_speed[speed - lowest_speed] = u16(station.calibration.by_speed.factor_at(speed))
+    by_speed[speed] = u16(station.calibration.by_speed.factor_at(speed))
   }
 
   for degrees in plausible.min_temperature..=plausible.max_temperature {
@@ -50,21 +68,108 @@ internal fn Scale.new(station: Station) -> Scale {
     by_speed,
     by_temperature,
     max_axles: plausible.max_axles,
-    min_load: u16(plausible.min_load),
-    max_load: u16(plausible.max_load),
-    min_spacing: u16(plausible.min_spacing),
-    max_spacing: u16(plausible.max_spacing),
+    loads: Range(plausible.min_load, plausible.max_load, :implausible_load),
+    spacings: Range(plausible.min_spacing, plausible.max_spacing, :implausible_spacing),
+    speeds: Range(plausible.min_speed, plausible.max_speed, :implausible_speed),
+    temperatures: Range(
+      plausible.min_temperature - lowest_temperature,
+      plausible.max_temperature - lowest_temperature,
+      :implausible_temperature,
+    ),
     group_spacing: u16(station.group_spacing),
   }
 }
 
-// Whether trucks with this many axles are weighed at all.
-internal fn Scale.accepts(self, axles: Int) -> Bool { axles <= @max_axles }
+fn Scale.range_of(self, column: Size) -> Range {
+  if column == speed_column { return @speeds }
+  if column == temperature_column { return @temperatures }
+  if column % 2 == load_column(0) % 2 { @loads } else { @spacings }
+}
 
-// For each truck, the flaws in its reading and the heaviest weight that each limit applies to. A
-// weight is 0, which is over no limit, if the truck has no such group or its reading has a flaw.
+// The factor for a stored speed and temperature that are plausible.
+internal fn Scale.factor(self, speed: u16, temperature: u16) -> CombinedFactor {
+  scaled(@by_speed[speed], @by_temperature[temperature])
+}
+
+// One core's room to work on a segment. First `inspect` it, then `load` it, and then `weigh` each
+// of its blocks.
+internal type Platform {
+  flaws: [ReasonBits; segment_capacity] = [0; segment_capacity],
+  factors: Column = [0; segment_capacity],
+  columns: List<Column> = [],
+}
+
+internal fn Platform.new() -> Platform { Platform {} }
+
+// Finds the flaws in each truck's reading, and returns whether there are any.
+internal simd fn Platform.inspect(edit self, scale: Scale, segment: Segment) -> Bool {
+  @columns.grow_to(column_count(segment.axles), [0; segment_capacity])
+  @flaws.fill(0)
+  if segment.axles > scale.max_axles {
+    @flaws[..segment.size].fill(bit_of(:implausible_axle_count))
+    return true
+  }
+
+  for column in 0..column_count(segment.axles) {
+    range = scale.range_of(column)
+    edit values = @columns[column]
+    segment.unpack(column, edit values)
+    for slot in 0..segment.size {
+      @flaws[slot] |= bit_if((values[slot] < range.low) | (values[slot] > range.high), range.flaw)
+    }
+  }
+
+  @flaws.any(flaws => flaws != 0)
+}
+
+// Visits each truck in which `inspect` found a flaw.
+internal inline fn Platform.each_flawed(self, visit: fn(Slot, ReasonBits)) {
+  for at in 0..segment_capacity by row_size {
+    var flawed = u64(masks.bitmask_x32(k => @flaws[at + k] != 0))
+    while flawed != 0 {
+      slot = at + masks.first_set_bit(flawed)
+      flawed = masks.clear_first_set_bit(flawed)
+      visit(slot, @flaws[slot])
+    }
+  }
+}
+
+inline fn scaled(value: u32, factor: u32) -> u32 { (value *% factor +% unity / 2) / unity }
+
+// Unpacks the readings and finds their factors. A truck with a flaw gets a factor of 0, and so does
+// an empty slot. They then weigh nothing, which is over no limit.
+internal simd fn Platform.load(edit self, scale: Scale, segment: Segment) {
+  for column in 0..column_count(segment.axles) { segment.unpack(column, edit @columns[column]) }
+
+  // A speed or a temperature that doesn't fit in a byte is a flaw, so any factor will do for it.
+  edit conditions = @columns[..temperature_column + 1]
+  for block in 0..segment.size.ceil_div(lanes) {
+    at = block * lanes
+    for k in 0..lanes {
+      conditions[speed_column][at + k] = scale.by_speed[u8.wrap(conditions[speed_column][at + k])]
+      conditions[temperature_column][at + k] =
+        scale.by_temperature[u8.wrap(conditions[temperature_column][at + k])]
+    }
+  }
+
+  for block in 0..segment.size.ceil_div(lanes) {
+    at = block * lanes
+
+    var factors = [u32(0); lanes]
+    for k in 0..lanes {
+      factors[k] = scaled(conditions[speed_column][at + k], conditions[temperature_column][at + k])
+    }
+
+    for k in 0..lanes {
+      @factors[at + k] = if @flaws[at + k] == 0 { u16.wrap(factors[k]) } else { 0 }
+    }
+  }
+
+  @factors[segment.size..].fill(0)
+}
+
+// For each truck, the heaviest weight that each limit applies to, or 0 if it has no such group.
 internal data Weighed {
-  flaws: [ReasonBits; lanes],
   single: Weights,
   tandem: Weights,
   tridem: Weights,
@@ -84,45 +189,36 @@ internal inline fn Weighed.is_over(self, k: Size, limits: Limits) -> Bool {
 // it.
 const no_run = i32(-1_000_000_000)
 
-inline fn scaled(value: u32, factor: u32) -> u32 { (value *% factor +% unity / 2) / unity }
-
-// Weighs one block, and passes each axle's corrected weights to `keep`, from front to back.
-internal inline fn Scale.weigh(
+// Weighs one block, and passes each axle's number and corrected weights to `keep`.
+internal inline fn Platform.weigh(
   self,
-  conditions: Conditions,
-  rows: [Row],
-  keep: fn(Weights),
+  scale: Scale,
+  axles: AxleCount,
+  block: Block,
+  keep: fn(Size, Weights),
 ) -> Weighed {
-  var by_speed = [u16(0); lanes], by_temperature = [u16(0); lanes], factor = [u32(0); lanes]
-  for k in 0..lanes { by_speed[k] = @by_speed[conditions.speeds[k]] }
-  for k in 0..lanes {
-    by_temperature[k] = @by_temperature[conditions.temperatures[k]]
-  }
+  at = block * lanes
+  columns = @columns[..column_count(axles)]
 
-  for k in 0..lanes { factor[k] = scaled(by_speed[k], by_temperature[k]) }
+  var factor = [u32(0); lanes]
+  for k in 0..lanes { factor[k] = @factors[at + k] }
 
   // These are the runs of 1, 2, 3 and 4 or more close axles that end at the latest axle.
   var run1 = [i32(0); lanes], run2 = [no_run; lanes], run3 = [no_run; lanes], run4 = [no_run; lanes]
-  for k in 0..lanes { run1[k] = i32.wrap(scaled(rows[0][k], factor[k])) }
-  keep(run1)
+  for k in 0..lanes {
+    run1[k] = i32.wrap(scaled(columns[load_column(0)][at + k], factor[k]))
+  }
+
+  keep(0, run1)
 
   var single = run1, total = run1
   var tandem = [i32(0); lanes], tridem = [i32(0); lanes], quad = [i32(0); lanes]
-  var lightest = rows[0], heaviest = rows[0]
-  var shortest = [u16.max_value(); lanes], longest = [u16(0); lanes]
-  for at in 2..rows.size by 2 {
-    spacings = rows[at - 1]
-    loads = rows[at]
+  for axle in 1..axles {
+    spacings = columns[spacing_column(axle)]
+    loads = columns[load_column(axle)]
     for k in 0..lanes {
-      lightest[k] = min(lightest[k], loads[k])
-      heaviest[k] = max(heaviest[k], loads[k])
-      shortest[k] = min(shortest[k], spacings[k])
-      longest[k] = max(longest[k], spacings[k])
-    }
-
-    for k in 0..lanes {
-      weight = i32.wrap(scaled(loads[k], factor[k]))
-      is_close = spacings[k] <= @group_spacing
+      weight = i32.wrap(scaled(loads[at + k], factor[k]))
+      is_close = spacings[at + k] <= scale.group_spacing
       run4[k] = if is_close { max(run3[k], run4[k]) +% weight } else { no_run }
       run3[k] = if is_close { run2[k] +% weight } else { no_run }
       run2[k] = if is_close { run1[k] +% weight } else { no_run }
@@ -134,25 +230,8 @@ internal inline fn Scale.weigh(
       total[k] = total[k] +% weight
     }
 
-    keep(run1)
+    keep(axle, run1)
   }
 
-  var flaws = [u16(0); lanes]
-  for k in 0..lanes {
-    flaws[k] = bit_if((lightest[k] < @min_load) | (heaviest[k] > @max_load), :implausible_load)
-      | bit_if((shortest[k] < @min_spacing) | (longest[k] > @max_spacing), :implausible_spacing)
-      | bit_if(by_speed[k] == 0, :implausible_speed)
-      | bit_if(by_temperature[k] == 0, :implausible_temperature)
-  }
-
-  for k in 0..lanes {
-    is_sound = flaws[k] == 0
-    single[k] = if is_sound { single[k] } else { 0 }
-    tandem[k] = if is_sound { tandem[k] } else { 0 }
-    tridem[k] = if is_sound { tridem[k] } else { 0 }
-    quad[k] = if is_sound { quad[k] } else { 0 }
-    total[k] = if is_sound { total[k] } else { 0 }
-  }
-
-  Weighed { flaws, single, tandem, tridem, quad, total }
+  Weighed { single, tandem, tridem, quad, total }
 }

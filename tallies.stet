@@ -3,9 +3,11 @@
 
 import masks
 import parallel
-import ./kernel { ReasonBits, Scale, bit_of }
+import ./kernel { Platform, ReasonBits, Scale, bit_of, lanes }
+import ./page { impossible_bin, incomplete_bin }
+import ./segment { Segment, segment_capacity }
 import ./station { Limit, Limits, Station }
-import ./traffic { Segment, Traffic, lanes, segment_capacity }
+import ./traffic { Traffic }
 import ./verdict { Reason }
 
 const reason_count = Reason.all.size
@@ -49,42 +51,37 @@ pub data Replay {
   proposed: List<Tally>,  // One for each proposal, in order.
 }
 
-// The work is split into this many parts, each with tallies and columns of its own.
-const parts = 64
-
 internal fn replay(station: Station, traffic: Traffic, proposals: [Limits]) -> Replay {
   scale = Scale(station)
   trials = [station.limits] + proposals
-  part_size = max(1, traffic.segments.size.ceil_div(parts))
-  by_part = parallel.map(
-    traffic.segments.chunks(part_size).list(),
-    part => replay_part(scale, trials, part),
-  )
+  by_page =
+    parallel.filled_by(traffic.page_count(), page => replay_page(scale, trials, traffic, page))
 
   var tallies = List.filled(trials.size, Tally {})
-  for trial, edit tally in tallies {
-    tally.add_unweighed(:incomplete, traffic.incomplete)
-    tally.add_unweighed(:implausible_axle_count, traffic.impossible_axle_count)
-    for part in by_part { tally.add(part[trial]) }
+  for page in by_page {
+    for trial, edit tally in tallies { tally.add(page[trial]) }
   }
 
   Replay { trucks: traffic.size(), current: tallies[0], proposed: copy tallies[1..] }
 }
 
 // The first of `trials` is the station's own limits.
-fn replay_part(scale: Scale, trials: [Limits], segments: [Segment]) -> List<Tally> {
+fn replay_page(scale: Scale, trials: [Limits], traffic: Traffic, page: Size) -> List<Tally> {
   lowest = lowest_of(trials)
 
   var tallies = List.filled(trials.size, Tally {}), flawed = Tally {}, heavy = HeavyTrucks {}
-  for segment in segments {
-    if scale.accepts(segment.axles) {
-      heavy.collect(scale, segment, lowest, trials[0], edit flawed)
-    } else {
-      flawed.add_unweighed(:implausible_axle_count, segment.size)
+  var platform = Platform()
+  flawed.add_unweighed(:incomplete, traffic.page(page).unweighable[incomplete_bin])
+  flawed.add_unweighed(:implausible_axle_count, traffic.page(page).unweighable[impossible_bin])
+  traffic.each_segment(page, (_, segment) => {
+    if platform.inspect(scale, segment) {
+      platform.each_flawed((_, flaws) => flawed.add_flawed(flaws))
     }
 
+    platform.load(scale, segment)
+    heavy.collect(platform, scale, segment, lowest, trials[0])
     if heavy.size > heavy_capacity - segment_capacity { heavy.flush(trials, edit tallies) }
-  }
+  })
 
   heavy.flush(trials, edit tallies)
   for edit tally in tallies { tally.add(flawed) }
@@ -124,20 +121,19 @@ type HeavyTrucks {
   was_over: Column = [0; heavy_capacity],  // 1 if the truck is over the station's own limits.
 }
 
-// Weighs a segment, keeps the trucks that are over `lowest`, and counts those with flaws.
+// Weighs a segment, and keeps the trucks that are over `lowest`.
 simd fn HeavyTrucks.collect(
   edit self,
+  platform: Platform,
   scale: Scale,
   segment: Segment,
   lowest: Limits,
   current: Limits,
-  edit flawed: Tally,
 ) {
-  for block, conditions in segment.conditions {
-    weighed = scale.weigh(conditions, segment.block(block), _ => {})
-    in_use = (u64(1) << min(lanes, segment.size - block * lanes)) - 1
+  for block in 0..segment.size.ceil_div(lanes) {
+    weighed = platform.weigh(scale, segment.axles, block, (_, _) => {})
 
-    var heavy = u64(masks.bitmask_x16(k => weighed.is_over(k, lowest))) & in_use
+    var heavy = u64(masks.bitmask_x16(k => weighed.is_over(k, lowest)))
     while heavy != 0 {
       k = masks.first_set_bit(heavy)
       heavy = masks.clear_first_set_bit(heavy)
@@ -148,12 +144,6 @@ simd fn HeavyTrucks.collect(
       @total[@size] = weighed.total[k]
       @was_over[@size] = i32(Int(weighed.is_over(k, current)))
       @size += 1
-    }
-
-    var doubtful = u64(masks.bitmask_x16(k => weighed.flaws[k] != 0)) & in_use
-    while doubtful != 0 {
-      flawed.add_flawed(weighed.flaws[masks.first_set_bit(doubtful)])
-      doubtful = masks.clear_first_set_bit(doubtful)
     }
   }
 }

@@ -1,9 +1,8 @@
 import ./calibration { Calibration }
 import ./reading { Reading }
 
-fn segments_of(count: Size, load: Int) -> List<Segment> {
-  reading = Reading { loads: [load, load], spacings: [200], speed: 60, temperature: 70 }
-  Traffic.of(List.filled(count, reading)).segments
+fn trucks_of(count: Size, load: Int) -> List<Reading> {
+  List.filled(count, Reading { loads: [load, load], spacings: [200], speed: 60, temperature: 70 })
 }
 
 test "heavy trucks are counted once, wherever the columns fill up" {
@@ -15,12 +14,14 @@ test "heavy trucks are counted once, wherever the columns fill up" {
   ]
 
   first = each(255, 256, 257)
-  segments = segments_of(first, 21_000)
-    + segments_of(1_024, 16_000)
-    + segments_of(3, 21_000)
-    + segments_of(5, 9_000)
-  tallies =
-    replay_part(Scale(Station { limits: current, calibration: Calibration {} }), trials, segments)
+  readings =
+    trucks_of(first, 21_000) + trucks_of(1_024, 16_000) + trucks_of(3, 21_000) + trucks_of(5, 9_000)
+  tallies = replay_page(
+    Scale(Station { limits: current, calibration: Calibration {} }),
+    trials,
+    Traffic.of(readings),
+    0,
+  )
 
   expect tallies.map(tally => tally.stops) == [first + 3, first + 1_027, 0]
   expect tallies.map(tally => tally.newly_stopped) == [0, 1_024, 0]

@@ -1,55 +1,45 @@
-// Holds many readings in the layout that vector code wants: trucks with the same number of axles
-// lie side by side, one in each lane, so a short truck never waits for a long one.
+// Gathers readings into segments. Each truck goes into a bin with others like it, and a bin that's
+// full becomes a segment.
 
-import ./reading { AxleCount, Reading, measured, most_axles }
-
-// The number of trucks in a block, which are weighed at once.
-internal const lanes = 16
-
-// A segment is one core's piece of work. It's small enough to be replayed from the L1 cache.
-internal const segment_capacity = 1024
-
-// One load, or one spacing, of each truck in a block.
-internal type Row = [u16; lanes]
-
-// Speeds and temperatures are stored as their distance above these.
-internal const lowest_speed = 0
-internal const lowest_temperature = -60
-
-internal data Conditions { speeds: [u8; lanes], temperatures: [u8; lanes] }
-
-// Trucks that have the same number of axles. The last block's unused lanes hold zeros.
-internal data Segment {
-  axles: AxleCount,
-  size: Size = 0,
-  conditions: List<Conditions> = [],  // One for each block.
-  rows: List<Row> = [],  // For each block, its loads and spacings in turn, from front to back.
+import ./page { Page, impossible_bin, incomplete_bin, mark_spacing, page_size }
+import ./reading { AxleCount, Reading, fewest_axles, measured }
+import ./segment {
+  Segment, Slot, column_count, load_column, lowest_temperature, row_size, segment_capacity,
+  spacing_column, speed_column, temperature_column,
 }
 
-fn Segment.rows_per_block(self) -> Size { 2 * @axles - 1 }
+// Nearly every truck has at most this many axles.
+const most_usual_axles = 9
 
-// Returns a block's rows. Blocks are read in order, so it also starts to load a later one.
-internal inline fn Segment.block(self, index: Size) -> [Row] {
-  later = (index + 8) * @rows_per_block()
-
-  // Two rows fill a cache line.
-  for row in 0..@rows_per_block() by 2 { @rows.prefetch(later + row) }
-
-  @rows[index * @rows_per_block()..(index + 1) * @rows_per_block()]
+// Longer trucks get small bins, so that a few with hundreds of axles don't take megabytes.
+inline fn capacity_for(axles: AxleCount) -> Size {
+  if axles <= most_usual_axles { segment_capacity } else { 2 * row_size }
 }
 
-// Where a truck is kept. One that no station could weigh needs nothing kept but the reason.
-internal type Place = stored(u32, u16) | incomplete | impossible_axle_count
+// The extra row keeps a bin's columns from competing for the same sets in the cache.
+inline fn stride_for(axles: AxleCount) -> Size { capacity_for(axles) + row_size }
+
+// Trucks are copied as if they had 5 or 9 axles, so shorter ones need spare columns.
+const most_short_axles = 5
+
+inline fn cells_for(axles: AxleCount) -> Size {
+  copied = if axles <= most_short_axles { most_short_axles } else { max(axles, most_usual_axles) }
+  column_count(copied) * stride_for(axles)
+}
+
+// Trucks that aren't yet in a segment. A bin has no cells until it's first used.
+type Bin { size: Slot = 0, cells: List<u16> = [] }
+
+inline fn bin_for(axles: AxleCount) -> Size { axles }
+
+fn axles_in(bin: Size) -> AxleCount { bin }
 
 // A batch of readings, in the order that they were added. They're kept uncorrected, so the same
 // traffic can be tried with any station's settings.
 pub type Traffic {
-  internal readonly segments: List<Segment> = [],
-  internal readonly places: List<Place> = [],
-  internal readonly incomplete: Size = 0,
-  internal readonly impossible_axle_count: Size = 0,
-  // The segment with room, by axle count.
-  filling: [u32?; most_axles + 1] = [none; most_axles + 1],
+  full_pages: List<Page> = [],
+  last_page: Page = Page(),  // The rest of its trucks are in the bins.
+  bins: List<Bin> = [],
 }
 
 pub fn Traffic.new() -> Traffic { Traffic {} }
@@ -61,56 +51,168 @@ pub fn Traffic.of(readings: [Reading]) -> Traffic {
 }
 
 // The number of trucks.
-pub fn Traffic.size(self) -> Size { @places.size }
+pub fn Traffic.size(self) -> Size { @full_pages.size * page_size + @last_page.size() }
 
 // Adds a truck. No reading is refused, since a bad one is a truck to call in.
 pub fn Traffic.add(edit self, reading: Reading) {
+  is_added = if reading.loads.size <= most_short_axles {
+    @add_usual(reading, fewest_axles, most_short_axles)
+  } else {
+    @add_usual(reading, most_short_axles + 1, most_usual_axles)
+  }
+
+  if not is_added { @add_any(reading) }
+  if @last_page.size() % mark_spacing == 0 { @mark() }
+}
+
+// Does what `add_any` does for a complete reading of `fewest` to `most` axles whose values all fit,
+// and returns false for any other. Trucks come in mixed order, so a loop over just their own axles
+// would often be mispredicted. This always copies `most`, and repeats the last to fill them up.
+inline fn Traffic.add_usual(
+  edit self,
+  reading: Reading,
+  fewest: AxleCount,
+  most: AxleCount,
+) -> Bool {
+  last = reading.spacings.size
+  if reading.loads.size != last + 1 or not (fewest <= last + 1 <= most) { return false }
+
+  // A negative value becomes a huge one, so one test finds all that don't fit.
+  var loads = [u64(0); most_usual_axles], all_bits = u64(0)
+  for axle in 0..most {
+    loads[axle] = u64.wrap(reading.loads[min(axle, last)] else return false)
+    all_bits |= loads[axle]
+  }
+
+  index = bin_for(last + 1)
+  edit bin = @bins.get(index) else return false
+  edit cells = bin.cells[..]
+  if cells.size < cells_for(most) { return false }
+
+  // If this gives up part way, the slot is still free, and the next truck overwrites it.
+  slot = bin.size
+  stride = stride_for(most)
+  for axle in 0..most {
+    cells[load_column(axle) * stride + slot] = u16.wrap(loads[axle])
+  }
+
+  for axle in 1..most {
+    spacing = u64.wrap(reading.spacings[min(axle, last) - 1] else return false)
+    cells[spacing_column(axle) * stride + slot] = u16.wrap(spacing)
+    all_bits |= spacing
+  }
+
+  speed = u64.wrap(reading.speed else return false)
+  cells[speed_column * stride + slot] = u16.wrap(speed)
+  degrees = u64.wrap((reading.temperature else return false) -% lowest_temperature)
+  cells[temperature_column * stride + slot] = u16.wrap(degrees)
+  if (all_bits | speed | degrees) > u16.max_value() { return false }
+
+  @last_page.add_truck(index)
+  if slot == segment_capacity - 1 {
+    @empty_bin(index, segment_capacity)
+  } else {
+    bin.size = slot + 1
+  }
+
+  true
+}
+
+fn Traffic.add_any(edit self, reading: Reading) {
   if not reading.is_complete() {
-    @incomplete += 1
-    @places.push(:incomplete)
+    @last_page.add_unweighable(incomplete_bin)
     return
   }
 
   axles = AxleCount.of(reading.loads.size) else {
-    @impossible_axle_count += 1
-    @places.push(:impossible_axle_count)
+    @last_page.add_unweighable(impossible_bin)
     return
   }
 
-  index = @filling[axles] else @start_segment(axles)
-  edit segment = @segments[index]
-  @places.push(:stored(index, u16(segment.size)))
-  segment.add(reading)
-  @filling[axles] = if segment.size < segment_capacity { index } else { none }
-}
+  index = bin_for(axles)
+  @last_page.add_truck(index)
+  @bins.grow_to(index + 1, Bin {})
+  edit bin = @bins[index]
+  bin.cells.grow_to(cells_for(axles), 0)
 
-fn Traffic.start_segment(edit self, axles: AxleCount) -> u32 {
-  @segments.push(Segment { axles })
-  u32(@segments.size - 1)
-}
-
-fn Segment.add(edit self, reading: Reading) {
-  lane = @size % lanes
-  if lane == 0 {
-    @conditions.push(Conditions { speeds: [0; lanes], temperatures: [0; lanes] })
-    @rows.grow_by(@rows_per_block(), [0; lanes])
+  stride = stride_for(axles)
+  edit cells = bin.cells[bin.size..]
+  cells[speed_column * stride] = cell_for(measured(reading.speed))
+  cells[temperature_column * stride] = cell_for(measured(reading.temperature), lowest_temperature)
+  for axle, load in reading.loads { cells[load_column(axle) * stride] = cell_for(measured(load)) }
+  for i, spacing in reading.spacings {
+    cells[spacing_column(i + 1) * stride] = cell_for(measured(spacing))
   }
 
-  edit conditions = @conditions[@conditions.size - 1]
-  conditions.speeds[lane] = byte_for(measured(reading.speed), lowest_speed)
-  conditions.temperatures[lane] = byte_for(measured(reading.temperature), lowest_temperature)
-
-  first_row = @rows.size - @rows_per_block()
-  edit block = @rows[first_row..]
-  for axle, load in reading.loads { block[2 * axle][lane] = word_for(measured(load)) }
-  for axle, spacing in reading.spacings { block[2 * axle + 1][lane] = word_for(measured(spacing)) }
-  @size += 1
+  size = bin.size + 1
+  if size == capacity_for(axles) { @empty_bin(index, size) } else { bin.size = size }
 }
 
 // A value that doesn't fit is stored as the largest that does. No Plausible can include that one,
 // so the truck is called in for the same reason as it would be with its true value.
-fn word_for(value: Int) -> u16 { u16.of(value) else u16.max_value() }
+fn cell_for(value: Int, lowest: Int = 0) -> u16 {
+  if lowest <= value <= lowest + u16.max_value() { u16(value - lowest) } else { u16.max_value() }
+}
 
-fn byte_for(value: Int, lowest: Int) -> u8 {
-  if lowest <= value <= lowest + 255 { u8(value - lowest) } else { u8.max_value() }
+fn Traffic.segment_of(self, bin: Size, size: Size) -> Segment {
+  axles = axles_in(bin)
+  Segment(axles, size, @bins[bin].cells, stride_for(axles))
+}
+
+fn Traffic.empty_bin(edit self, bin: Size, size: Size) {
+  @last_page.add_segment(bin, @segment_of(bin, size))
+  @bins[bin].size = 0
+}
+
+// Notes how far each bin has got, or starts a new page if this one is full.
+fn Traffic.mark(edit self) {
+  if @last_page.size() < page_size {
+    @last_page.mark(@bins.size, bin => @bins[bin].size)
+    return
+  }
+
+  for bin in 0..@bins.size {
+    if @bins[bin].size > 0 { @empty_bin(bin, @bins[bin].size) }
+  }
+
+  @full_pages.push(replace(edit @last_page, Page(room: page_size)))
+}
+
+internal fn Traffic.page_count(self) -> Size { @size().ceil_div(page_size) }
+
+internal fn Traffic.page(self, number: Size) -> read Page {
+  if number < @full_pages.size { @full_pages[number] } else { @last_page }
+}
+
+// Visits a page's segments, with the number of the bin that each came from. It goes bin by bin, and
+// in the order that the trucks came. For the last page, that includes the trucks still in the bins.
+internal fn Traffic.each_segment(self, page: Size, visit: fn(Size, Segment)) {
+  for number, bin in @bins {
+    for segment in @page(page).segments_from(number) { visit(number, segment) }
+    if page == @full_pages.size and bin.size > 0 { visit(number, @segment_of(number, bin.size)) }
+  }
+}
+
+// What's needed to correct one truck's loads, as it's stored.
+internal data Stored { speed: u16, temperature: u16, loads: List<u16> }
+
+inline fn Stored.new(axles: AxleCount, value_in: fn(Size) -> u16) -> Stored {
+  Stored {
+    speed: value_in(speed_column),
+    temperature: value_in(temperature_column),
+    loads: List.filled_by(axles, axle => value_in(load_column(axle))),
+  }
+}
+
+// Looks up a truck that has a complete reading and a possible number of axles.
+internal fn Traffic.stored(self, truck: Size) -> Stored {
+  page = @page(truck / page_size)
+  (bin, earlier) = page.locate(truck % page_size)
+  axles = axles_in(bin)
+  slot = earlier % capacity_for(axles)
+  if page.segments_from(bin).get(earlier / capacity_for(axles)) is some(segment) {
+    return Stored(axles, column => segment.value(column, slot))
+  }
+
+  Stored(axles, column => @bins[bin].cells[column * stride_for(axles) + slot])
 }

@@ -1,5 +1,7 @@
+import random
 import ./calibration { Load }
 import ./reading { Spacing, Speed, Temperature }
+import ./tests/generate { draw_readings, widest }
 
 fn with_axles(count: Size) -> Reading {
   require count > 0
@@ -10,6 +12,25 @@ fn with_axles(count: Size) -> Reading {
     speed: 60,
     temperature: 70,
   }
+}
+
+// The number of axles and of trucks in each of a page's segments.
+fn shapes(traffic: Traffic, page: Size) -> List<(Int, Int)> {
+  var found = List<(Int, Int)>()
+  traffic.each_segment(page, (_, segment) => found.push((segment.axles, segment.size)))
+  found
+}
+
+// Every value that's stored in the first page.
+fn contents(traffic: Traffic) -> List<u16> {
+  var values = List<u16>()
+  traffic.each_segment(0, (_, segment) => {
+    for column in 0..column_count(segment.axles) {
+      for slot in 0..segment.size { values.push(segment.value(column, slot)) }
+    }
+  })
+
+  values
 }
 
 test "trucks are kept by their number of axles" {
@@ -24,29 +45,35 @@ test "trucks are kept by their number of axles" {
   ])
 
   expect traffic.size() == 6
-  expect traffic.incomplete == 1 and traffic.impossible_axle_count == 2
-  expect traffic.places == [
-    :stored(0, 0),
-    :stored(1, 0),
-    :incomplete,
-    :stored(0, 1),
-    :impossible_axle_count,
-    :impossible_axle_count,
-  ]
-  expect traffic.segments[0].rows.map(row => row[1]) == [9_000, 100, 9_001, 101, 9_002]
+  expect traffic.last_page.unweighable == [1, 2]
+  expect shapes(traffic, 0) == [(3, 2), (255, 1)]
+  expect traffic.stored(3) == Stored { speed: 60, temperature: 130, loads: [9_000, 9_001, 9_002] }
 }
 
 test "a full segment is followed by a new one" {
-  traffic = Traffic.of(List.filled(segment_capacity + 1, with_axles(2)))
-  expect traffic.segments.map(segment => segment.size) == [segment_capacity, 1]
-  expect traffic.places[segment_capacity] == :stored(1, 0)
+  axles = each(2, 9, 10)
+  traffic = Traffic.of(List.filled(capacity_for(axles) + 1, with_axles(axles)))
+  expect shapes(traffic, 0) == [(axles, capacity_for(axles)), (axles, 1)]
+}
+
+test "the quick way to add a truck stores what the general way does" (seed: u64) {
+  var rng = random.new(seed), quick = Traffic(), general = Traffic()
+  for reading in draw_readings(edit rng, widest, 100) {
+    quick.add(reading)
+    general.add_any(reading)
+  }
+
+  expect contents(quick) == contents(general)
+  for truck in 0..100 {
+    expect quick.last_page.locate(truck) == general.last_page.locate(truck)
+  }
 }
 
 test "no station can believe the value that stands for one that doesn't fit" {
   wild = each(Int.min_value(), -65_536, -61, 65_536, 75_536, Int.max_value())
-  expect Load.of(word_for(wild)) is none and Spacing.of(word_for(wild)) is none
-  expect Speed.of(lowest_speed + Int(byte_for(wild, lowest_speed))) is none
-  expect Temperature.of(lowest_temperature + Int(byte_for(wild, lowest_temperature))) is none
+  expect Load.of(cell_for(wild)) is none and Spacing.of(cell_for(wild)) is none
+  expect Speed.of(Int(cell_for(wild))) is none
+  expect Temperature.of(lowest_temperature + Int(cell_for(wild, lowest_temperature))) is none
 }
 
 test "every value that a station can believe is kept exactly" (
@@ -55,7 +82,7 @@ test "every value that a station can believe is kept exactly" (
   speed: Speed,
   temperature: Temperature,
 ) {
-  expect word_for(load) == load and word_for(spacing) == spacing
-  expect lowest_speed + Int(byte_for(speed, lowest_speed)) == speed
-  expect lowest_temperature + Int(byte_for(temperature, lowest_temperature)) == temperature
+  expect cell_for(load) == load and cell_for(spacing) == spacing
+  expect Int(cell_for(speed)) == speed
+  expect lowest_temperature + Int(cell_for(temperature, lowest_temperature)) == temperature
 }

@@ -80,3 +80,18 @@ test "every speed and temperature gets its own factor" {
 
   expect_plain_verdicts(Station { limits, calibration, plausible: widest }, readings)
 }
+
+test "each truck is found again, on both sides of the end of a page" {
+  set_time_limit(120s)
+  var rng = random.new(3)
+  station = Station { limits, calibration: Calibration {} }
+  readings = draw_readings(edit rng, station.plausible, 997)
+  verdicts = readings.map(reading => screen(station, reading))
+
+  var traffic = Traffic()
+  for truck in 0..each(65_536, 70_001) { traffic.add(readings[truck % readings.size]) }
+  screening = screen_batch(station, traffic)
+  for truck in 0..traffic.size() by 3 {
+    expect screening.verdict(truck) == verdicts[truck % readings.size]
+  }
+}

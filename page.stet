@@ -1,0 +1,79 @@
+// A run of trucks, in segments from numbered bins. A bin keeps its trucks in the order that they
+// came, so it takes only the number of each truck's bin to find them all again.
+
+import masks
+import ./segment { Segment }
+
+// A page is one core's piece of work.
+internal const page_size = 65_536
+
+// Each bin's count is noted after this many trucks, so finding one takes a short search.
+internal const mark_spacing = 4_096
+
+// No station could weigh the trucks in these two bins, so they're only counted.
+internal const incomplete_bin = 0
+internal const impossible_bin = 1
+
+internal type Page {
+  bins: List<u8> = [],                 // For each truck.
+  segments: List<List<Segment>> = [],  // For each bin.
+  marks: List<List<u16>> = [],
+  internal readonly unweighable: [Size; 2] = [0; 2],
+}
+
+internal fn Page.new(room: Size = 0) -> Page {
+  var page = Page {}
+  page.bins.reserve_exact(room)
+  page
+}
+
+// The number of trucks.
+internal inline fn Page.size(self) -> Size { @bins.size }
+
+internal inline fn Page.add_truck(edit self, bin: Size) { @bins.push(u8(bin)) }
+
+internal fn Page.add_unweighable(edit self, bin: Size) {
+  @add_truck(bin)
+  @unweighable[bin] += 1
+}
+
+internal fn Page.add_segment(edit self, bin: Size, take segment: Segment) {
+  @segments.grow_to(bin + 1, [])
+  @segments[bin].push(segment)
+}
+
+internal fn Page.segments_from(self, bin: Size) -> [Segment] {
+  if bin < @segments.size { @segments[bin] } else { [] }
+}
+
+// `waiting` says how many of a bin's trucks aren't yet in a segment.
+internal fn Page.mark(edit self, bin_count: Size, waiting: fn(Size) -> Size) {
+  require @size() == (@marks.size + 1) * mark_spacing
+
+  @marks.push(List.filled_by(bin_count, bin => {
+    u16(@segments_from(bin).sum(segment => segment.size) + waiting(bin))
+  }))
+}
+
+// Fills `bins` with those of the trucks from `start` on.
+internal inline fn Page.read_bins(self, start: Size, edit bins: [u16]) {
+  for i, bin in @bins[start..start + bins.size] { bins[i] = bin }
+}
+
+// Returns a truck's bin, and how many of the page's trucks went there before it.
+internal fn Page.locate(self, truck: Size) -> (Size, Size) {
+  bin = @bins[truck]
+  marks = truck / mark_spacing
+  at_mark = if marks > 0 and @marks[marks - 1].get(bin) is some(count) { count } else { 0 }
+  (bin, at_mark + count_of(bin, @bins[marks * mark_spacing..truck]))
+}
+
+simd fn count_of(wanted: u8, bytes: [u8]) -> Size {
+  var count = 0, at: Size = 0
+  while at + 64 <= bytes.size {
+    count += masks.bitmask_x64(k => bytes[at + k] == wanted).count_ones()
+    at += 64
+  }
+
+  count + bytes[at..].count(byte => byte == wanted)
+}
