@@ -4,7 +4,9 @@
 import masks
 import parallel
 import ./calibration { corrected }
-import ./kernel { Platform, ReasonBits, Scale, Weights, bit_if, bit_of, lanes }
+import ./kernel {
+  Platform, ReasonBits, Scale, Weights, bit_if, bit_of, by_measure, lanes, measure_count, overloads,
+}
 import ./page { Page, impossible_bin, incomplete_bin, page_size }
 import ./segment { Segment }
 import ./station { Limits, Station }
@@ -101,6 +103,7 @@ simd fn Found.screen(
     platform.each_flawed((slot, flaws) => @call_in(first + slot, flaws))
   }
 
+  most = by_measure(limits)
   platform.load(scale, segment)
 
   var weights = List<Weights>.filled(segment.axles, [0; lanes])
@@ -108,12 +111,10 @@ simd fn Found.screen(
     weighed = platform.weigh(scale, segment.axles, block, (axle, row) => { weights[axle] = row })
 
     var reasons = [u16(0); lanes]
-    for k in 0..lanes {
-      reasons[k] = bit_if(weighed.single[k] > i32(limits.single), :over_single)
-        | bit_if(weighed.tandem[k] > i32(limits.tandem), :over_tandem)
-        | bit_if(weighed.tridem[k] > i32(limits.tridem), :over_tridem)
-        | bit_if(weighed.quad[k] > i32(limits.quad), :over_quad)
-        | bit_if(weighed.total[k] > i32(limits.total), :over_total)
+    for measure in 0..measure_count {
+      for k in 0..lanes {
+        reasons[k] |= bit_if(weighed[measure][k] > i32(most[measure]), overloads[measure])
+      }
     }
 
     var over = u64(masks.bitmask_x16(k => reasons[k] != 0))

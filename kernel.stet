@@ -9,7 +9,7 @@ import ./segment {
   Column, Segment, Slot, column_count, load_column, lowest_temperature, row_size, segment_capacity,
   spacing_column, speed_column, temperature_column,
 }
-import ./station { Limits, Station }
+import ./station { Limit, Limits, Station }
 import ./verdict { Reason }
 
 // The number of trucks in a block, which are weighed at once.
@@ -168,22 +168,24 @@ internal simd fn Platform.load(edit self, scale: Scale, segment: Segment) {
   @factors[segment.size..].fill(0)
 }
 
-// For each truck, the heaviest weight that each limit applies to, or 0 if it has no such group.
-internal data Weighed {
-  single: Weights,
-  tandem: Weights,
-  tridem: Weights,
-  quad: Weights,
-  total: Weights,
+// A measure is what one limit applies to: a truck's heaviest axle, tandem, tridem or larger group,
+// or its total. These are the reasons for being over each.
+internal const overloads: [Reason; 5] = [
+  :over_single,
+  :over_tandem,
+  :over_tridem,
+  :over_quad,
+  :over_total,
+]
+
+internal const measure_count = overloads.size
+
+internal fn by_measure(limits: Limits) -> [Limit; measure_count] {
+  [limits.single, limits.tandem, limits.tridem, limits.quad, limits.total]
 }
 
-internal inline fn Weighed.is_over(self, k: Size, limits: Limits) -> Bool {
-  (@single[k] > i32(limits.single))
-    | (@tandem[k] > i32(limits.tandem))
-    | (@tridem[k] > i32(limits.tridem))
-    | (@quad[k] > i32(limits.quad))
-    | (@total[k] > i32(limits.total))
-}
+// Each measure of each truck in a block, or 0 where the truck has no such group.
+internal type Weighed = [Weights; measure_count]
 
 // The weight of a run of axles that doesn't exist. It stays negative whatever axles are added to
 // it.
@@ -233,5 +235,5 @@ internal inline fn Platform.weigh(
     keep(axle, run1)
   }
 
-  Weighed { single, tandem, tridem, quad, total }
+  [single, tandem, tridem, quad, total]
 }

@@ -1,12 +1,13 @@
 // Counts the stops that other limits would have caused. Each truck is weighed once, however many
 // limits are tried. A trial is one set of limits: the station's own, or a proposal.
 
-import masks
+import arrays
 import parallel
-import ./kernel { Platform, ReasonBits, Scale, bit_of, lanes }
+import ./kernel { Platform, ReasonBits, Scale, bit_of, by_measure, lanes, measure_count, overloads }
 import ./page { impossible_bin, incomplete_bin }
 import ./segment { Segment, segment_capacity }
-import ./station { Limit, Limits, Station }
+import ./station { Limits, Station }
+import ./thresholds { Digits, Thresholds, TruckSet, set_words, size_of }
 import ./traffic { Traffic }
 import ./verdict { Reason }
 
@@ -51,159 +52,132 @@ pub data Replay {
   proposed: List<Tally>,  // One for each proposal, in order.
 }
 
+// The work is split into at most this many parts, each with a Counter of its own.
+const most_parts = 64
+
 internal fn replay(station: Station, traffic: Traffic, proposals: [Limits]) -> Replay {
-  scale = Scale(station)
-  trials = [station.limits] + proposals
-  by_page =
-    parallel.filled_by(traffic.page_count(), page => replay_page(scale, trials, traffic, page))
-
-  var tallies = List.filled(trials.size, Tally {})
-  for page in by_page {
-    for trial, edit tally in tallies { tally.add(page[trial]) }
-  }
-
+  tallies = tally_trials(Scale(station), traffic, [station.limits] + proposals, most_parts)
   Replay { trucks: traffic.size(), current: tallies[0], proposed: copy tallies[1..] }
 }
 
 // The first of `trials` is the station's own limits.
-fn replay_page(scale: Scale, trials: [Limits], traffic: Traffic, page: Size) -> List<Tally> {
-  lowest = lowest_of(trials)
-
-  var tallies = List.filled(trials.size, Tally {}), flawed = Tally {}, heavy = HeavyTrucks {}
-  var platform = Platform()
-  flawed.add_unweighed(:incomplete, traffic.page(page).unweighable[incomplete_bin])
-  flawed.add_unweighed(:implausible_axle_count, traffic.page(page).unweighable[impossible_bin])
-  traffic.each_segment(page, (_, segment) => {
-    if platform.inspect(scale, segment) {
-      platform.each_flawed((_, flaws) => flawed.add_flawed(flaws))
+fn tally_trials(scale: Scale, traffic: Traffic, trials: [Limits], parts: Size) -> List<Tally> {
+  blank = Counter(trials)
+  pages = traffic.page_count()
+  part_size = max(1, pages.ceil_div(parts))
+  by_part = parallel.filled_by(pages.ceil_div(part_size), part => {
+    var counter = copy blank, room = Room {}
+    for page in part * part_size..min((part + 1) * part_size, pages) {
+      counter.add_page(edit room, scale, traffic, page)
     }
 
-    platform.load(scale, segment)
-    heavy.collect(platform, scale, segment, lowest, trials[0])
-    if heavy.size > heavy_capacity - segment_capacity { heavy.flush(trials, edit tallies) }
+    counter.tallies()
   })
 
-  heavy.flush(trials, edit tallies)
-  for edit tally in tallies { tally.add(flawed) }
+  var tallies = List.filled(trials.size, Tally {})
+  for part in by_part {
+    for trial, edit tally in tallies { tally.add(part[trial]) }
+  }
+
   tallies
 }
 
-// A truck that's within these limits passes in every trial.
-fn lowest_of(trials: [Limits]) -> Limits {
-  var lowest = trials[0]
-  for limits in trials {
-    lowest = Limits {
-      single: min(lowest.single, limits.single),
-      tandem: min(lowest.tandem, limits.tandem),
-      tridem: min(lowest.tridem, limits.tridem),
-      quad: min(lowest.quad, limits.quad),
-      total: min(lowest.total, limits.total),
+data Trial {
+  ranks: [Size; measure_count],  // Of its limits, among each measure's thresholds.
+  overweight: Int = 0,
+  still_overweight: Int = 0,  // Those that are over the station's own limits too.
+}
+
+type Counter {
+  thresholds: [Thresholds; measure_count],
+  trials: List<Trial>,
+  flawed: Tally = Tally {},
+}
+
+// One core's room to work.
+type Room {
+  platform: Platform = Platform(),
+  weights: [[i32; segment_capacity]; measure_count] = [[0; segment_capacity]; measure_count],
+  digits: Digits = Digits(),
+}
+
+fn Counter.new(trials: [Limits]) -> Counter {
+  limits = trials.map(by_measure)
+  thresholds: [Thresholds; measure_count] =
+    arrays.filled_by(measure => Thresholds(limits.map(trial => trial[measure])))
+  Counter {
+    trials: limits.map(trial => Trial {
+      ranks: arrays.filled_by(measure => thresholds[measure].rank_of(trial[measure])),
+    }),
+    thresholds,
+  }
+}
+
+fn Counter.add_page(edit self, edit room: Room, scale: Scale, traffic: Traffic, page: Size) {
+  unweighable = traffic.page(page).unweighable
+  @flawed.add_unweighed(:incomplete, unweighable[incomplete_bin])
+  @flawed.add_unweighed(:implausible_axle_count, unweighable[impossible_bin])
+  traffic.each_segment(page, (_, segment) => @add_segment(edit room, scale, segment))
+}
+
+simd fn Counter.add_segment(edit self, edit room: Room, scale: Scale, segment: Segment) {
+  if room.platform.inspect(scale, segment) {
+    room.platform.each_flawed((_, flaws) => @flawed.add_flawed(flaws))
+  }
+
+  room.platform.load(scale, segment)
+  size = segment.size.round_up(64)
+
+  var heaviest = [[i32(0); lanes]; measure_count]
+  for block in 0..size / lanes {
+    weighed = room.platform.weigh(scale, segment.axles, block, (_, _) => {})
+    for measure in 0..measure_count {
+      for k in 0..lanes {
+        room.weights[measure][block * lanes + k] = weighed[measure][k]
+        heaviest[measure][k] = max(heaviest[measure][k], weighed[measure][k])
+      }
     }
   }
 
-  lowest
+  for measure in 0..measure_count {
+    var most = i32(0)
+    for k in 0..lanes { most = max(most, heaviest[measure][k]) }
+    @thresholds[measure].test(room.weights[measure][..size], most, edit room.digits)
+  }
+
+  count_overweight(@thresholds, edit @trials)
 }
 
-// There's room to gather a useful number of trucks, and still take a whole segment more.
-const heavy_capacity = segment_capacity + 256
-
-type Column = [i32; heavy_capacity]
-
-// The trucks that some trial may stop for their weight. Most are too light to be here, so a further
-// proposal costs little. The columns are small enough to stay in the L1 cache.
-type HeavyTrucks {
-  size: Size = 0,
-  single: Column = [0; heavy_capacity],
-  tandem: Column = [0; heavy_capacity],
-  tridem: Column = [0; heavy_capacity],
-  quad: Column = [0; heavy_capacity],
-  total: Column = [0; heavy_capacity],
-  was_over: Column = [0; heavy_capacity],  // 1 if the truck is over the station's own limits.
+simd fn count_overweight(thresholds: [Thresholds; measure_count], edit trials: [Trial]) {
+  before = over_any(thresholds, trials[0])
+  for edit trial in trials {
+    var trucks = over_any(thresholds, trial)
+    trial.overweight += size_of(trucks)
+    for k in 0..set_words { trucks[k] &= before[k] }
+    trial.still_overweight += size_of(trucks)
+  }
 }
 
-// Weighs a segment, and keeps the trucks that are over `lowest`.
-simd fn HeavyTrucks.collect(
-  edit self,
-  platform: Platform,
-  scale: Scale,
-  segment: Segment,
-  lowest: Limits,
-  current: Limits,
-) {
-  for block in 0..segment.size.ceil_div(lanes) {
-    weighed = platform.weigh(scale, segment.axles, block, (_, _) => {})
+inline fn over_any(thresholds: [Thresholds; measure_count], trial: Trial) -> TruckSet {
+  var trucks: TruckSet = [0; set_words]
+  for measure in 0..measure_count {
+    over = thresholds[measure].trucks_over(trial.ranks[measure])
+    for k in 0..set_words { trucks[k] |= over[k] }
+  }
 
-    var heavy = u64(masks.bitmask_x16(k => weighed.is_over(k, lowest)))
-    while heavy != 0 {
-      k = masks.first_set_bit(heavy)
-      heavy = masks.clear_first_set_bit(heavy)
-      @single[@size] = weighed.single[k]
-      @tandem[@size] = weighed.tandem[k]
-      @tridem[@size] = weighed.tridem[k]
-      @quad[@size] = weighed.quad[k]
-      @total[@size] = weighed.total[k]
-      @was_over[@size] = i32(Int(weighed.is_over(k, current)))
-      @size += 1
+  trucks
+}
+
+fn Counter.tallies(self) -> List<Tally> {
+  @trials.map(trial => {
+    var tally = @flawed
+    tally.stops += trial.overweight
+    tally.newly_stopped = trial.overweight - trial.still_overweight
+    tally.newly_passed = @trials[0].overweight - trial.still_overweight
+    for measure, reason in overloads {
+      tally.by_reason[Int(reason)] = @thresholds[measure].count_over(trial.ranks[measure])
     }
-  }
-}
 
-inline fn over(weight: i32, limit: Limit) -> i32 {
-  if weight > i32(limit) { 1 } else { 0 }
-}
-
-const zeros = [i32(0); lanes]
-
-// Adds the trucks to each trial's tally, and then forgets them.
-fn HeavyTrucks.flush(edit self, trials: [Limits], edit tallies: [Tally]) {
-  // Trucks that weigh nothing fill the last vector, and no trial counts them.
-  while @size % lanes != 0 {
-    (@single[@size], @tandem[@size], @tridem[@size]) = (0, 0, 0)
-    (@quad[@size], @total[@size], @was_over[@size]) = (0, 0, 0)
-    @size += 1
-  }
-
-  for trial, limits in trials { @count(limits, edit tallies[trial]) }
-  @size = 0
-}
-
-// Adds the stops that `limits` causes. No count can wrap, since none exceeds the capacity.
-simd fn HeavyTrucks.count(self, limits: Limits, edit tally: Tally) {
-  require @size % lanes == 0, @size <= heavy_capacity
-
-  var singles = zeros, tandems = zeros, tridems = zeros, quads = zeros, totals = zeros
-  var stops = zeros, newly_stopped = zeros, newly_passed = zeros
-  for at in 0..@size by lanes {
-    for k in 0..lanes {
-      single = over(@single[at + k], limits.single)
-      tandem = over(@tandem[at + k], limits.tandem)
-      tridem = over(@tridem[at + k], limits.tridem)
-      quad = over(@quad[at + k], limits.quad)
-      total = over(@total[at + k], limits.total)
-      is_over = single | tandem | tridem | quad | total
-      singles[k] = singles[k] +% single
-      tandems[k] = tandems[k] +% tandem
-      tridems[k] = tridems[k] +% tridem
-      quads[k] = quads[k] +% quad
-      totals[k] = totals[k] +% total
-      stops[k] = stops[k] +% is_over
-      newly_stopped[k] = newly_stopped[k] +% (is_over & ~@was_over[at + k])
-      newly_passed[k] = newly_passed[k] +% (@was_over[at + k] & ~is_over)
-    }
-  }
-
-  tally.stops += sum_of(stops)
-  tally.newly_stopped += sum_of(newly_stopped)
-  tally.newly_passed += sum_of(newly_passed)
-  tally.by_reason[Int(Reason.over_single)] += sum_of(singles)
-  tally.by_reason[Int(Reason.over_tandem)] += sum_of(tandems)
-  tally.by_reason[Int(Reason.over_tridem)] += sum_of(tridems)
-  tally.by_reason[Int(Reason.over_quad)] += sum_of(quads)
-  tally.by_reason[Int(Reason.over_total)] += sum_of(totals)
-}
-
-inline fn sum_of(counts: [i32; lanes]) -> Int {
-  var sum = i32(0)
-  for k in 0..lanes { sum = sum +% counts[k] }
-  sum
+    tally
+  })
 }

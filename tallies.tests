@@ -5,7 +5,7 @@ fn trucks_of(count: Size, load: Int) -> List<Reading> {
   List.filled(count, Reading { loads: [load, load], spacings: [200], speed: 60, temperature: 70 })
 }
 
-test "heavy trucks are counted once, wherever the columns fill up" {
+test "heavy trucks are counted once, wherever the segments fill up" {
   current = Limits { single: 20_000, tandem: 34_000, tridem: 42_000, quad: 50_000, total: 80_000 }
   trials = [
     current,
@@ -16,14 +16,23 @@ test "heavy trucks are counted once, wherever the columns fill up" {
   first = each(255, 256, 257)
   readings =
     trucks_of(first, 21_000) + trucks_of(1_024, 16_000) + trucks_of(3, 21_000) + trucks_of(5, 9_000)
-  tallies = replay_page(
-    Scale(Station { limits: current, calibration: Calibration {} }),
-    trials,
-    Traffic.of(readings),
-    0,
-  )
+  scale = Scale(Station { limits: current, calibration: Calibration {} })
+  tallies = tally_trials(scale, Traffic.of(readings), trials, most_parts)
 
   expect tallies.map(tally => tally.stops) == [first + 3, first + 1_027, 0]
   expect tallies.map(tally => tally.newly_stopped) == [0, 1_024, 0]
   expect tallies.map(tally => tally.newly_passed) == [0, 0, first + 3]
+}
+
+test "every page is counted once, however they're split into parts" {
+  current = Limits { single: 20_000, tandem: 34_000, tridem: 42_000, quad: 50_000, total: 80_000 }
+  scale = Scale(Station { limits: current, calibration: Calibration {} })
+  readings = trucks_of(1, 21_000) + trucks_of(1, 16_000) + trucks_of(1, 9_000) + trucks_of(1, 0)
+
+  var traffic = Traffic()
+  for truck in 0..140_000 { traffic.add(readings[truck % 4]) }
+  for parts in 1..=4 {
+    tallies = tally_trials(scale, traffic, [current, Limits { ..current, total: 30_000 }], parts)
+    expect tallies.map(tally => tally.stops) == [70_000, 105_000]
+  }
 }
