@@ -103,6 +103,7 @@ simd fn Found.screen(
     platform.each_flawed((slot, flaws) => @call_in(first + slot, flaws))
   }
 
+  if not scale.may_be_over(segment, limits) { return }
   most = by_measure(limits)
   platform.load(scale, segment)
 

@@ -6,8 +6,8 @@ import masks
 import ./calibration { CombinedFactor, unity }
 import ./reading { AxleCount }
 import ./segment {
-  Column, Segment, Slot, column_count, load_column, lowest_temperature, row_size, segment_capacity,
-  spacing_column, speed_column, temperature_column,
+  Column, Segment, Slot, Span, column_count, load_column, lowest_temperature, row_size,
+  segment_capacity, spacing_column, speed_column, temperature_column,
 }
 import ./station { Limit, Limits, Station }
 import ./verdict { Reason }
@@ -36,6 +36,8 @@ data Range { low: u16, high: u16, flaw: Reason }
 fn Range.new(low: Int, high: Int, flaw: Reason) -> Range {
   Range { low: u16(low), high: u16(high), flaw }
 }
+
+inline fn Range.covers(self, span: Span) -> Bool { @low <= span.low and span.high <= @high }
 
 // The settings that weighing depends on, in the widths that the lanes have. The limits aren't among
 // them, so a replay can weigh a truck once and then try it against many.
@@ -91,8 +93,51 @@ internal fn Scale.factor(self, speed: u16, temperature: u16) -> CombinedFactor {
   scaled(@by_speed[speed], @by_temperature[temperature])
 }
 
-// One core's room to work on a segment. First `inspect` it, then `load` it, and then `weigh` each
-// of its blocks.
+// Whether a truck in the segment could be over a limit. It weighs an imaginary truck that's as bad
+// as any that's believed: each axle has the greatest load and factor, and the shortest spacing.
+internal simd fn Scale.may_be_over(self, segment: Segment, limits: Limits) -> Bool {
+  if segment.axles > @max_axles { return false }
+  factor = scaled(
+    greatest_in(@by_speed, segment.spans[speed_column]),
+    greatest_in(@by_temperature, segment.spans[temperature_column]),
+  )
+
+  // These are the size and weight of the group so far, and the weights of the last two axles.
+  var group_size = 0, group = 0, last = 0, second_last = 0, total = 0
+  for axle in 0..segment.axles {
+    weight = Int(scaled(min(segment.spans[load_column(axle)].high, @loads.high), factor))
+    if axle > 0 and segment.spans[spacing_column(axle)].low > @group_spacing {
+      (group_size, group) = (0, 0)
+    }
+
+    group_size += 1
+    group += weight
+    total += weight
+    if weight > limits.single
+        or (group_size >= 2 and last + weight > limits.tandem)
+        or (group_size >= 3 and second_last + last + weight > limits.tridem)
+        or (group_size >= 4 and group > limits.quad) {
+      return true
+    }
+
+    (second_last, last) = (last, weight)
+  }
+
+  total > limits.total
+}
+
+inline fn greatest_in(factors: [u16; 256], span: Span) -> u16 {
+  var greatest = u16(0)
+  for at in 0..256 {
+    is_inside = (span.low <= u16(at)) & (u16(at) <= span.high)
+    greatest = max(greatest, if is_inside { factors[at] } else { 0 })
+  }
+
+  greatest
+}
+
+// One core's room to work on a segment. First `inspect` it. To weigh it, then `load` it and `weigh`
+// each of its blocks.
 internal type Platform {
   flaws: [ReasonBits; segment_capacity] = [0; segment_capacity],
   factors: Column = [0; segment_capacity],
@@ -110,8 +155,11 @@ internal simd fn Platform.inspect(edit self, scale: Scale, segment: Segment) -> 
     return true
   }
 
-  for column in 0..column_count(segment.axles) {
+  var has_flaws = false
+  for column, span in segment.spans {
     range = scale.range_of(column)
+    if range.covers(span) { continue }
+    has_flaws = true
     edit values = @columns[column]
     segment.unpack(column, edit values)
     for slot in 0..segment.size {
@@ -119,7 +167,7 @@ internal simd fn Platform.inspect(edit self, scale: Scale, segment: Segment) -> 
     }
   }
 
-  @flaws.any(flaws => flaws != 0)
+  has_flaws
 }
 
 // Visits each truck in which `inspect` found a flaw.

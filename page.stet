@@ -10,12 +10,15 @@ internal const page_size = 65_536
 // Each bin's count is noted after this many trucks, so finding one takes a short search.
 internal const mark_spacing = 4_096
 
+internal type BinNumber = Int where 0 <= it < 512
+
 // No station could weigh the trucks in these two bins, so they're only counted.
 internal const incomplete_bin = 0
 internal const impossible_bin = 1
 
 internal type Page {
-  bins: List<u8> = [],                 // For each truck.
+  bins: List<u8> = [],  // The low byte of each truck's bin.
+  in_high_bins: List<u16> = [],  // The trucks whose bins are above 255. There are hardly ever any.
   segments: List<List<Segment>> = [],  // For each bin.
   marks: List<List<u16>> = [],
   internal readonly unweighable: [Size; 2] = [0; 2],
@@ -30,19 +33,22 @@ internal fn Page.new(room: Size = 0) -> Page {
 // The number of trucks.
 internal inline fn Page.size(self) -> Size { @bins.size }
 
-internal inline fn Page.add_truck(edit self, bin: Size) { @bins.push(u8(bin)) }
+internal inline fn Page.add_truck(edit self, bin: BinNumber) {
+  if bin > 255 { @in_high_bins.push(u16(@size())) }
+  @bins.push(u8(bin % 256))
+}
 
-internal fn Page.add_unweighable(edit self, bin: Size) {
+internal fn Page.add_unweighable(edit self, bin: BinNumber) {
   @add_truck(bin)
   @unweighable[bin] += 1
 }
 
-internal fn Page.add_segment(edit self, bin: Size, take segment: Segment) {
+internal fn Page.add_segment(edit self, bin: BinNumber, take segment: Segment) {
   @segments.grow_to(bin + 1, [])
   @segments[bin].push(segment)
 }
 
-internal fn Page.segments_from(self, bin: Size) -> [Segment] {
+internal fn Page.segments_from(self, bin: BinNumber) -> [Segment] {
   if bin < @segments.size { @segments[bin] } else { [] }
 }
 
@@ -58,14 +64,28 @@ internal fn Page.mark(edit self, bin_count: Size, waiting: fn(Size) -> Size) {
 // Fills `bins` with those of the trucks from `start` on.
 internal inline fn Page.read_bins(self, start: Size, edit bins: [u16]) {
   for i, bin in @bins[start..start + bins.size] { bins[i] = bin }
+  for truck in @high_between(start, start + bins.size) { bins[truck - start] += 256 }
+}
+
+inline fn Page.high_between(self, start: Size, end: Size) -> [u16] {
+  later = @in_high_bins[@in_high_bins.partition_point(truck => truck < start)..]
+  later[..later.partition_point(truck => truck < end)]
 }
 
 // Returns a truck's bin, and how many of the page's trucks went there before it.
-internal fn Page.locate(self, truck: Size) -> (Size, Size) {
-  bin = @bins[truck]
+internal fn Page.locate(self, truck: Size) -> (BinNumber, Size) {
   marks = truck / mark_spacing
+  start = marks * mark_spacing
+  low_byte = @bins[truck]
+  high_since_mark = @high_between(start, truck).count(other => @bins[other] == low_byte)
+  (bin, since_mark) = if @high_between(truck, truck + 1).is_empty() {
+    (Int(low_byte), count_of(low_byte, @bins[start..truck]) - high_since_mark)
+  } else {
+    (Int(low_byte) + 256, high_since_mark)
+  }
+
   at_mark = if marks > 0 and @marks[marks - 1].get(bin) is some(count) { count } else { 0 }
-  (bin, at_mark + count_of(bin, @bins[marks * mark_spacing..truck]))
+  (bin, at_mark + since_mark)
 }
 
 simd fn count_of(wanted: u8, bytes: [u8]) -> Size {

@@ -30,18 +30,33 @@ internal inline fn column_count(axles: Size) -> Size { 2 * axles + 1 }
 // Temperatures are stored as their distance above this.
 internal const lowest_temperature = -60
 
+// The values from `low` to `high`, with both ends. It's empty if `low` is above `high`.
+internal data Span { low: u16, high: u16 }
+
 internal type Segment {
   internal readonly axles: AxleCount,
   internal readonly size: TruckCount,
+  internal readonly spans: List<Span>,  // The least and greatest value in each column.
   cells: List<u16>,
 }
 
 // Takes `size` trucks from `cells`, whose columns start `stride` apart.
-internal fn Segment.new(axles: AxleCount, size: TruckCount, cells: [u16], stride: Size) -> Segment {
+internal simd fn Segment.new(
+  axles: AxleCount,
+  size: TruckCount,
+  cells: [u16],
+  stride: Size,
+) -> Segment {
   var kept = List<u16>()
   kept.reserve_exact(column_count(axles) * size)
   for column in 0..column_count(axles) { kept.extend(cells[column * stride..][..size]) }
-  Segment { axles, size, cells: kept }
+  spans = List.filled_by(column_count(axles), column => {
+    var low = u16.max_value(), high = u16(0)
+    for value in kept.chunk(column, size) { (low, high) = (min(low, value), max(high, value)) }
+    Span { low, high }
+  })
+
+  Segment { axles, size, spans, cells: kept }
 }
 
 // Reads one column. Past the last truck, `values` may be left with anything.

@@ -90,6 +90,7 @@ data Trial {
 
 type Counter {
   thresholds: [Thresholds; measure_count],
+  lowest: Limits,  // A truck that's within these passes in every trial.
   trials: List<Trial>,
   flawed: Tally = Tally {},
 }
@@ -105,7 +106,9 @@ fn Counter.new(trials: [Limits]) -> Counter {
   limits = trials.map(by_measure)
   thresholds: [Thresholds; measure_count] =
     arrays.filled_by(measure => Thresholds(limits.map(trial => trial[measure])))
+  [single, tandem, tridem, quad, total] = arrays.map(thresholds, measure => measure.lowest())
   Counter {
+    lowest: Limits { single, tandem, tridem, quad, total },
     trials: limits.map(trial => Trial {
       ranks: arrays.filled_by(measure => thresholds[measure].rank_of(trial[measure])),
     }),
@@ -125,6 +128,7 @@ simd fn Counter.add_segment(edit self, edit room: Room, scale: Scale, segment: S
     room.platform.each_flawed((_, flaws) => @flawed.add_flawed(flaws))
   }
 
+  if not scale.may_be_over(segment, @lowest) { return }
   room.platform.load(scale, segment)
   size = segment.size.round_up(64)
 

@@ -1,7 +1,7 @@
 // Gathers readings into segments. Each truck goes into a bin with others like it, and a bin that's
 // full becomes a segment.
 
-import ./page { Page, impossible_bin, incomplete_bin, mark_spacing, page_size }
+import ./page { BinNumber, Page, impossible_bin, incomplete_bin, mark_spacing, page_size }
 import ./reading { AxleCount, Reading, fewest_axles, measured }
 import ./segment {
   Segment, Slot, column_count, load_column, lowest_temperature, row_size, segment_capacity,
@@ -30,9 +30,23 @@ inline fn cells_for(axles: AxleCount) -> Size {
 // Trucks that aren't yet in a segment. A bin has no cells until it's first used.
 type Bin { size: Slot = 0, cells: List<u16> = [] }
 
-inline fn bin_for(axles: AxleCount) -> Size { axles }
+// Usual trucks are also binned by their heaviest axle, in bands of this many pounds. Light trucks
+// then fill segments of their own, which seldom need to be weighed. The last band has no top.
+const band_width = 2_048
+const bands = 16
 
-fn axles_in(bin: Size) -> AxleCount { bin }
+const first_usual_bin = impossible_bin + 1
+const first_long_bin = first_usual_bin + (most_usual_axles + 1 - fewest_axles) * bands
+
+inline fn bin_for(axles: AxleCount, heaviest: Size) -> BinNumber {
+  if axles > most_usual_axles { return first_long_bin + axles - (most_usual_axles + 1) }
+  first_usual_bin + (axles - fewest_axles) * bands + min(heaviest / band_width, bands - 1)
+}
+
+fn axles_in(bin: BinNumber) -> AxleCount {
+  if bin >= first_long_bin { return most_usual_axles + 1 + bin - first_long_bin }
+  fewest_axles + (bin - first_usual_bin) / bands
+}
 
 // A batch of readings, in the order that they were added. They're kept uncorrected, so the same
 // traffic can be tried with any station's settings.
@@ -78,13 +92,14 @@ inline fn Traffic.add_usual(
   if reading.loads.size != last + 1 or not (fewest <= last + 1 <= most) { return false }
 
   // A negative value becomes a huge one, so one test finds all that don't fit.
-  var loads = [u64(0); most_usual_axles], all_bits = u64(0)
+  var loads = [u64(0); most_usual_axles], heaviest = u64(0), all_bits = u64(0)
   for axle in 0..most {
     loads[axle] = u64.wrap(reading.loads[min(axle, last)] else return false)
-    all_bits |= loads[axle]
+    heaviest = max(heaviest, loads[axle])
   }
 
-  index = bin_for(last + 1)
+  if heaviest >= bands * band_width { return false }
+  index = bin_for(last + 1, Int(heaviest))
   edit bin = @bins.get(index) else return false
   edit cells = bin.cells[..]
   if cells.size < cells_for(most) { return false }
@@ -129,7 +144,10 @@ fn Traffic.add_any(edit self, reading: Reading) {
     return
   }
 
-  index = bin_for(axles)
+  var heaviest = u16(0)
+  for load in reading.loads { heaviest = max(heaviest, cell_for(measured(load))) }
+
+  index = bin_for(axles, heaviest)
   @last_page.add_truck(index)
   @bins.grow_to(index + 1, Bin {})
   edit bin = @bins[index]
@@ -154,12 +172,12 @@ fn cell_for(value: Int, lowest: Int = 0) -> u16 {
   if lowest <= value <= lowest + u16.max_value() { u16(value - lowest) } else { u16.max_value() }
 }
 
-fn Traffic.segment_of(self, bin: Size, size: Size) -> Segment {
+fn Traffic.segment_of(self, bin: BinNumber, size: Size) -> Segment {
   axles = axles_in(bin)
   Segment(axles, size, @bins[bin].cells, stride_for(axles))
 }
 
-fn Traffic.empty_bin(edit self, bin: Size, size: Size) {
+fn Traffic.empty_bin(edit self, bin: BinNumber, size: Size) {
   @last_page.add_segment(bin, @segment_of(bin, size))
   @bins[bin].size = 0
 }

@@ -95,3 +95,64 @@ test "each truck is found again, on both sides of the end of a page" {
     expect screening.verdict(truck) == verdicts[truck % readings.size]
   }
 }
+
+test "trucks with any number of axles are told apart" {
+  // A truck of 137 or 138 axles has a bin with the same low byte as a flawed or a short one.
+  var readings = List<Reading>()
+  for round in 0..3 {
+    for axles in [1, 2, 9, 10, 135, 136, 137, 138, 255] {
+      readings.push(Reading {
+        loads: List<Int?>.filled_by(axles, axle => 100 * round + axle),
+        spacings: List<Int?>.filled(axles - 1, 200),
+        speed: 60,
+        temperature: 70,
+      })
+    }
+  }
+
+  station = Station {
+    limits: Limits { ..limits, total: 30_000 },
+    calibration: Calibration {},
+    plausible: widest,
+  }
+
+  expect_plain_verdicts(station, readings)
+}
+
+test "a segment isn't skipped if a truck is one pound over just one limit" {
+  lax = Limits { single: 10_000, tandem: 20_000, tridem: 30_000, quad: 50_000, total: 60_000 }
+  tight = each(
+    lax,
+    Limits { ..lax, single: 9_999 },
+    Limits { ..lax, tandem: 19_999 },
+    Limits { ..lax, tridem: 29_999 },
+    Limits { ..lax, quad: 49_999 },
+    Limits { ..lax, quad: 39_999 },
+    Limits { ..lax, total: 59_999 },
+  )
+
+  // The heavy truck has the middle speed, and the greatest factor is there.
+  peak = Curve([
+    Point { at: 50, factor: 9_000 },
+    Point { at: 60, factor: 10_000 },
+    Point { at: 70, factor: 9_000 },
+  ])
+  close = each(0..5)
+  heavy = Reading {
+    loads: List<Int?>.filled(6, 10_000),
+    spacings: List<Int?>.filled_by(5, gap => if gap < close { 96 } else { 97 }),
+    speed: 60,
+    temperature: 60,
+  }
+
+  light = Reading {
+    ..heavy,
+    loads: List<Int?>.filled(6, 9_000),
+    spacings: List<Int?>.filled(5, 200),
+  }
+
+  expect_plain_verdicts(
+    Station { limits: tight, calibration: Calibration { by_speed: peak, by_temperature: peak } },
+    [Reading { ..light, speed: 50 }, heavy, Reading { ..light, speed: 70 }],
+  )
+}

@@ -50,7 +50,7 @@ test "a replay of several segments counts each truck once" {
 }
 
 test "segments that share a part don't see each other's trucks" {
-  // Each axle count gets a segment, so there are more segments than parts, of uneven sizes.
+  // Each axle count gets a segment, and they have uneven sizes.
   var readings = List<Reading>()
   for axles in 2..=70 {
     for i in 0..(1 + axles % 3) {
