@@ -1,6 +1,7 @@
 // Holds trucks in the layout that vector code wants: those with the same number of axles lie side
 // by side, with a column for each value, so a short truck never waits for a long one.
 
+import masks
 import ./reading { AxleCount }
 
 // This many trucks can be weighed in the L1 cache, and a bit for each fills one 64-byte vector.
@@ -30,38 +31,125 @@ internal inline fn column_count(axles: Size) -> Size { 2 * axles + 1 }
 // Temperatures are stored as their distance above this.
 internal const lowest_temperature = -60
 
-// The values from `low` to `high`, with both ends. It's empty if `low` is above `high`.
+// The values from `low` to `high`, with both ends.
 internal data Span { low: u16, high: u16 }
 
+// The number of bits that a value's distance above `low` can take.
+type Width = Int where 0 <= it <= 16
+
+inline fn Span.width(self) -> Width { (@high - @low).bit_width() }
+
+type Row = [u16; row_size]
+
+const most_rows = segment_capacity / row_size
+
+// A column keeps only each value's distance above its least, in as few bits as they all fit. Each
+// lane is packed by itself, so trucks 0, 32, 64 and so on are in the first lane of one row after
+// another, and a whole row is unpacked with the same shifts.
 internal type Segment {
   internal readonly axles: AxleCount,
   internal readonly size: TruckCount,
   internal readonly spans: List<Span>,  // The least and greatest value in each column.
-  cells: List<u16>,
+  starts: List<u16>,                    // Each column's first row.
+  rows: List<Row>,
 }
 
-// Takes `size` trucks from `cells`, whose columns start `stride` apart.
+// Takes `size` trucks from `cells`, whose columns start `stride` apart and are whole rows long.
 internal simd fn Segment.new(
   axles: AxleCount,
   size: TruckCount,
   cells: [u16],
   stride: Size,
 ) -> Segment {
-  var kept = List<u16>()
-  kept.reserve_exact(column_count(axles) * size)
-  for column in 0..column_count(axles) { kept.extend(cells[column * stride..][..size]) }
-  spans = List.filled_by(column_count(axles), column => {
-    var low = u16.max_value(), high = u16(0)
-    for value in kept.chunk(column, size) { (low, high) = (min(low, value), max(high, value)) }
-    Span { low, high }
-  })
+  require size > 0
 
-  Segment { axles, size, spans, cells: kept }
+  var spans = List<Span>(), starts = List<u16>(), rows = List<Row>(), row_count = 0
+  spans.reserve_exact(column_count(axles))
+  starts.reserve_exact(column_count(axles))
+  for column in 0..column_count(axles) {
+    span = span_of(cells.chunk(column, stride), size)
+    spans.push(span)
+    starts.push(u16(row_count))
+    row_count += packed_rows(size, span.width())
+  }
+
+  var packed = [[u16(0); row_size]; most_rows + 1]
+  rows.reserve_exact(row_count)
+  for column, span in spans {
+    pack(cells.chunk(column, stride), size, span, edit packed)
+    rows.extend(packed[..packed_rows(size, span.width())])
+  }
+
+  Segment { axles, size, spans, starts, rows }
+}
+
+inline fn packed_rows(size: TruckCount, width: Width) -> Size {
+  (size.ceil_div(row_size) * width).ceil_div(16)
+}
+
+inline fn span_of(values: [u16], size: TruckCount) -> Span {
+  var lows = [values[0]; row_size], highs = copy lows
+  for at in 0..size by row_size {
+    row = values[at..at + row_size]
+    left = u16(size - at)
+    for k in 0..row_size {
+      lows[k] = if u16(k) < left { min(lows[k], row[k]) } else { lows[k] }
+      highs[k] = if u16(k) < left { max(highs[k], row[k]) } else { highs[k] }
+    }
+  }
+
+  var low = u16.max_value(), high = u16(0)
+  for k in 0..row_size { low = min(low, lows[k]) }
+  for k in 0..row_size { high = max(high, highs[k]) }
+  Span { low, high }
+}
+
+// What's past the last truck may be outside the span, but it comes last in its lane, and so spoils
+// no other value. A shift by `16 - shift` takes two steps, since it may be by the whole 16 bits.
+inline fn pack(values: [u16], size: TruckCount, span: Span, edit packed: [Row; most_rows + 1]) {
+  width = span.width()
+  packed[0] = [0; row_size]
+  for number in 0..size.ceil_div(row_size) {
+    row = values[number * row_size..(number + 1) * row_size]
+    (at, shift) = (number * width / 16, number * width % 16)
+
+    var distances = [u16(0); row_size]
+    for k in 0..row_size { distances[k] = row[k] -% span.low }
+    for k in 0..row_size { packed[at][k] |= distances[k] <<% shift }
+    for k in 0..row_size { packed[at + 1][k] = (distances[k] >> 1) >> (15 - shift) }
+  }
 }
 
 // Reads one column. Past the last truck, `values` may be left with anything.
-internal fn Segment.unpack(self, column: Size, edit values: Column) {
-  values[..@size].copy_from(@cells.chunk(column, @size))
+internal simd fn Segment.unpack(self, column: Size, edit values: Column) {
+  span = @spans[column]
+  width = span.width()
+  if width == 0 {
+    values.fill(span.low)
+    return
+  }
+
+  rows = @rows[@starts[column]..]
+  for number in 0..@size.ceil_div(row_size) {
+    bit = number * width
+    (first, last) = (rows[bit / 16], rows[(bit + width - 1) / 16])
+    for k in 0..row_size {
+      values[number * row_size + k] = span.low +% bits_in(first[k], last[k], bit % 16, width)
+    }
+  }
 }
 
-internal fn Segment.value(self, column: Size, slot: Slot) -> u16 { @cells[column * @size + slot] }
+internal fn Segment.value(self, column: Size, slot: Slot) -> u16 {
+  span = @spans[column]
+  width = span.width()
+  if width == 0 { return span.low }
+
+  rows = @rows[@starts[column]..]
+  (bit, lane) = (slot / row_size * width, slot % row_size)
+  span.low + bits_in(rows[bit / 16][lane], rows[(bit + width - 1) / 16][lane], bit % 16, width)
+}
+
+// The `width` bits that start at bit `shift` of `first`, and run on into `last` if they have to.
+inline fn bits_in(first: u16, last: u16, shift: masks.Lane16, width: Width) -> u16 {
+  ((first >> shift) | ((last <<% 1) <<% (15 - shift))) & u16((1 << width) - 1)
+}
