@@ -2,7 +2,7 @@
 // full becomes a segment.
 
 import ./page { BinNumber, Page, impossible_bin, incomplete_bin, mark_spacing, page_size }
-import ./reading { AxleCount, Reading, fewest_axles, measured }
+import ./reading { AxleCount, Plausible, Reading, fewest_axles, measured }
 import ./segment {
   Segment, Slot, column_count, load_column, lowest_temperature, row_size, segment_capacity,
   spacing_column, speed_column, temperature_column,
@@ -30,17 +30,25 @@ inline fn cells_for(axles: AxleCount) -> Size {
 // Trucks that aren't yet in a segment. A bin has no cells until it's first used.
 type Bin { size: Slot = 0, cells: List<u16> = [] }
 
-// Usual trucks are also binned by their heaviest axle, in bands of this many pounds. Light trucks
-// then fill segments of their own, which seldom need to be weighed. The last band has no top.
+// Usual trucks are also binned by weight, so that light ones fill segments of their own, which
+// seldom need to be weighed. The heavier of the second axle and the last is a quick guide to it,
+// and is counted in bands of this many pounds. A truck's band never changes its answers.
 const band_width = 2_048
 const bands = 16
+
+// A truck with a value above these goes in the last band, so that wild values seldom widen the
+// other segments' spans.
+const top_load = bands * band_width - 1
+const ordinary = Plausible {}
 
 const first_usual_bin = impossible_bin + 1
 const first_long_bin = first_usual_bin + (most_usual_axles + 1 - fewest_axles) * bands
 
-inline fn bin_for(axles: AxleCount, heaviest: Size) -> BinNumber {
+inline fn bin_for(axles: AxleCount, load: Size) -> BinNumber {
+  require load <= top_load
+
   if axles > most_usual_axles { return first_long_bin + axles - (most_usual_axles + 1) }
-  first_usual_bin + (axles - fewest_axles) * bands + min(heaviest / band_width, bands - 1)
+  first_usual_bin + (axles - fewest_axles) * bands + load / band_width
 }
 
 fn axles_in(bin: BinNumber) -> AxleCount {
@@ -79,7 +87,7 @@ pub fn Traffic.add(edit self, reading: Reading) {
   if @last_page.size() % mark_spacing == 0 { @mark() }
 }
 
-// Does what `add_any` does for a complete reading of `fewest` to `most` axles whose values all fit,
+// Does what `add_any` does for a complete reading of `fewest` to `most` axles with ordinary values,
 // and returns false for any other. Trucks come in mixed order, so a loop over just their own axles
 // would often be mispredicted. This always copies `most`, and repeats the last to fill them up.
 inline fn Traffic.add_usual(
@@ -91,15 +99,9 @@ inline fn Traffic.add_usual(
   last = reading.spacings.size
   if reading.loads.size != last + 1 or not (fewest <= last + 1 <= most) { return false }
 
-  // A negative value becomes a huge one, so one test finds all that don't fit.
-  var loads = [u64(0); most_usual_axles], heaviest = u64(0), all_bits = u64(0)
-  for axle in 0..most {
-    loads[axle] = u64.wrap(reading.loads[min(axle, last)] else return false)
-    heaviest = max(heaviest, loads[axle])
-  }
-
-  if heaviest >= bands * band_width { return false }
-  index = bin_for(last + 1, Int(heaviest))
+  second = up_to(top_load, reading.loads[1]) else return false
+  rear = up_to(top_load, reading.loads[last]) else return false
+  index = bin_for(last + 1, max(second, rear))
   edit bin = @bins.get(index) else return false
   edit cells = bin.cells[..]
   if cells.size < cells_for(most) { return false }
@@ -108,20 +110,26 @@ inline fn Traffic.add_usual(
   slot = bin.size
   stride = stride_for(most)
   for axle in 0..most {
-    cells[load_column(axle) * stride + slot] = u16.wrap(loads[axle])
+    source = if axle < fewest { axle } else if axle == most - 1 { last } else { min(axle, last) }
+    load = if axle == 1 {
+      second
+    } else if axle == most - 1 {
+      rear
+    } else {
+      up_to(top_load, reading.loads[source]) else return false
+    }
+
+    cells[load_column(axle) * stride + slot] = load
+    if axle > 0 {
+      spacing = up_to(ordinary.max_spacing, reading.spacings[source - 1]) else return false
+      cells[spacing_column(axle) * stride + slot] = spacing
+    }
   }
 
-  for axle in 1..most {
-    spacing = u64.wrap(reading.spacings[min(axle, last) - 1] else return false)
-    cells[spacing_column(axle) * stride + slot] = u16.wrap(spacing)
-    all_bits |= spacing
-  }
-
-  speed = u64.wrap(reading.speed else return false)
-  cells[speed_column * stride + slot] = u16.wrap(speed)
-  degrees = u64.wrap((reading.temperature else return false) -% lowest_temperature)
-  cells[temperature_column * stride + slot] = u16.wrap(degrees)
-  if (all_bits | speed | degrees) > u16.max_value() { return false }
+  cells[speed_column * stride + slot] = up_to(ordinary.max_speed, reading.speed) else return false
+  degrees = reading.temperature else return false
+  if not (lowest_temperature <= degrees <= ordinary.max_temperature) { return false }
+  cells[temperature_column * stride + slot] = u16(degrees - lowest_temperature)
 
   @last_page.add_truck(index)
   if slot == segment_capacity - 1 {
@@ -131,6 +139,20 @@ inline fn Traffic.add_usual(
   }
 
   true
+}
+
+inline fn up_to(top: Int, value: Int?) -> u16? {
+  require top <= u16.max_value()
+
+  number = try value
+  if 0 <= number <= top { u16(number) } else { none }
+}
+
+fn is_ordinary(reading: Reading) -> Bool {
+  reading.loads.all(load => up_to(top_load, load) is not none)
+    and reading.spacings.all(spacing => up_to(ordinary.max_spacing, spacing) is not none)
+    and up_to(ordinary.max_speed, reading.speed) is not none
+    and lowest_temperature <= measured(reading.temperature) <= ordinary.max_temperature
 }
 
 fn Traffic.add_any(edit self, reading: Reading) {
@@ -144,10 +166,8 @@ fn Traffic.add_any(edit self, reading: Reading) {
     return
   }
 
-  var heaviest = u16(0)
-  for load in reading.loads { heaviest = max(heaviest, cell_for(measured(load))) }
-
-  index = bin_for(axles, heaviest)
+  guide = max(measured(reading.loads[1]), measured(reading.loads[axles - 1]))
+  index = bin_for(axles, if is_ordinary(reading) { guide } else { top_load })
   @last_page.add_truck(index)
   @bins.grow_to(index + 1, Bin {})
   edit bin = @bins[index]
