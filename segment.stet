@@ -41,8 +41,6 @@ inline fn Span.width(self) -> Width { (@high - @low).bit_width() }
 
 type Row = [u16; row_size]
 
-const most_rows = segment_capacity / row_size
-
 // A column keeps only each value's distance above its least, in as few bits as they all fit. Each
 // lane is packed by itself, so trucks 0, 32, 64 and so on are in the first lane of one row after
 // another, and a whole row is unpacked with the same shifts.
@@ -73,12 +71,9 @@ internal simd fn Segment.new(
     row_count += packed_rows(size, span.width())
   }
 
-  var packed = [[u16(0); row_size]; most_rows + 1]
   rows.reserve_exact(row_count)
-  for column, span in spans {
-    pack(cells.chunk(column, stride), size, span, edit packed)
-    rows.extend(packed[..packed_rows(size, span.width())])
-  }
+  for row in 0..row_count { rows.prefetch(row) }  // New memory is seldom in the cache.
+  for column, span in spans { pack(cells.chunk(column, stride), size, span, edit rows) }
 
   Segment { axles, size, spans, starts, rows }
 }
@@ -105,19 +100,26 @@ inline fn span_of(values: [u16], size: TruckCount) -> Span {
 }
 
 // What's past the last truck may be outside the span, but it comes last in its lane, and so spoils
-// no other value. A shift by `16 - shift` takes two steps, since it may be by the whole 16 bits.
-inline fn pack(values: [u16], size: TruckCount, span: Span, edit packed: [Row; most_rows + 1]) {
+// no other value. A shift by `16 - used` takes two steps, since it may be by the whole 16 bits.
+inline fn pack(values: [u16], size: TruckCount, span: Span, edit packed: List<Row>) {
   width = span.width()
-  packed[0] = [0; row_size]
+
+  var open = [u16(0); row_size], used: masks.Lane16 = 0
   for number in 0..size.ceil_div(row_size) {
     row = values[number * row_size..(number + 1) * row_size]
-    (at, shift) = (number * width / 16, number * width % 16)
 
     var distances = [u16(0); row_size]
     for k in 0..row_size { distances[k] = row[k] -% span.low }
-    for k in 0..row_size { packed[at][k] |= distances[k] <<% shift }
-    for k in 0..row_size { packed[at + 1][k] = (distances[k] >> 1) >> (15 - shift) }
+    for k in 0..row_size { open[k] |= distances[k] <<% used }
+    if used + width >= 16 {
+      packed.push(open)
+      for k in 0..row_size { open[k] = (distances[k] >> 1) >> (15 - used) }
+    }
+
+    used = (used + width) % 16
   }
+
+  if used > 0 { packed.push(open) }
 }
 
 // Reads one column. Past the last truck, `values` may be left with anything.

@@ -2,7 +2,7 @@
 // full becomes a segment.
 
 import ./page { BinNumber, Page, impossible_bin, incomplete_bin, mark_spacing, page_size }
-import ./reading { AxleCount, Plausible, Reading, fewest_axles, measured }
+import ./reading { AxleCount, Plausible, Reading, fewest_axles, measured, most_axles }
 import ./segment {
   Segment, Slot, column_count, load_column, lowest_temperature, row_size, segment_capacity,
   spacing_column, speed_column, temperature_column,
@@ -27,8 +27,9 @@ inline fn cells_for(axles: AxleCount) -> Size {
   column_count(copied) * stride_for(axles)
 }
 
-// Trucks that aren't yet in a segment. A bin has no cells until it's first used.
-type Bin { size: Slot = 0, cells: List<u16> = [] }
+// A bin gets its cells when it's first used. They start at a multiple of `segment_capacity`, so one
+// number, its cursor, says both where they are and how many trucks they hold.
+const unused = u32.max_value()
 
 // Usual trucks are also binned by weight, so that light ones fill segments of their own, which
 // seldom need to be weighed. The heavier of the second axle and the last is a quick guide to it,
@@ -41,6 +42,7 @@ const bands = 16
 const top_load = bands * band_width - 1
 const ordinary = Plausible {}
 
+const most_bins = first_long_bin + most_axles - most_usual_axles
 const first_usual_bin = impossible_bin + 1
 const first_long_bin = first_usual_bin + (most_usual_axles + 1 - fewest_axles) * bands
 
@@ -61,7 +63,9 @@ fn axles_in(bin: BinNumber) -> AxleCount {
 pub type Traffic {
   full_pages: List<Page> = [],
   last_page: Page = Page(),  // The rest of its trucks are in the bins.
-  bins: List<Bin> = [],
+  cells: List<u16> = [],     // The bins' columns.
+  cursors: [u32; most_bins] = [unused; most_bins],
+  bin_count: Size = 0,  // The bins from this one on are all unused.
 }
 
 pub fn Traffic.new() -> Traffic { Traffic {} }
@@ -102,13 +106,13 @@ inline fn Traffic.add_usual(
   second = up_to(top_load, reading.loads[1]) else return false
   rear = up_to(top_load, reading.loads[last]) else return false
   index = bin_for(last + 1, max(second, rear))
-  edit bin = @bins.get(index) else return false
-  edit cells = bin.cells[..]
-  if cells.size < cells_for(most) { return false }
+  cursor = Int(@cursors[index])
+  stride = stride_for(most)
+  last_cell = cursor + (column_count(most) - 1) * stride
+  if last_cell >= @cells.size { return false }  // The bin is unused.
 
   // If this gives up part way, the slot is still free, and the next truck overwrites it.
-  slot = bin.size
-  stride = stride_for(most)
+  edit cells = @cells[cursor..last_cell + 1]
   for axle in 0..most {
     source = if axle < fewest { axle } else if axle == most - 1 { last } else { min(axle, last) }
     load = if axle == 1 {
@@ -119,25 +123,21 @@ inline fn Traffic.add_usual(
       up_to(top_load, reading.loads[source]) else return false
     }
 
-    cells[load_column(axle) * stride + slot] = load
+    cells[load_column(axle) * stride] = load
     if axle > 0 {
       spacing = up_to(ordinary.max_spacing, reading.spacings[source - 1]) else return false
-      cells[spacing_column(axle) * stride + slot] = spacing
+      cells[spacing_column(axle) * stride] = spacing
     }
   }
 
-  cells[speed_column * stride + slot] = up_to(ordinary.max_speed, reading.speed) else return false
+  cells[speed_column * stride] = up_to(ordinary.max_speed, reading.speed) else return false
   degrees = reading.temperature else return false
   if not (lowest_temperature <= degrees <= ordinary.max_temperature) { return false }
-  cells[temperature_column * stride + slot] = u16(degrees - lowest_temperature)
+  cells[temperature_column * stride] = u16(degrees - lowest_temperature)
 
   @last_page.add_truck(index)
-  if slot == segment_capacity - 1 {
-    @empty_bin(index, segment_capacity)
-  } else {
-    bin.size = slot + 1
-  }
-
+  @cursors[index] = u32(cursor + 1)
+  if (cursor + 1) % segment_capacity == 0 { @empty_bin(index, segment_capacity) }
   true
 }
 
@@ -169,12 +169,10 @@ fn Traffic.add_any(edit self, reading: Reading) {
   guide = max(measured(reading.loads[1]), measured(reading.loads[axles - 1]))
   index = bin_for(axles, if is_ordinary(reading) { guide } else { top_load })
   @last_page.add_truck(index)
-  @bins.grow_to(index + 1, Bin {})
-  edit bin = @bins[index]
-  bin.cells.grow_to(cells_for(axles), 0)
+  if @cursors[index] == unused { @start_bin(index) }
 
   stride = stride_for(axles)
-  edit cells = bin.cells[bin.size..]
+  edit cells = @cells[@cursors[index]..]
   cells[speed_column * stride] = cell_for(measured(reading.speed))
   cells[temperature_column * stride] = cell_for(measured(reading.temperature), lowest_temperature)
   for axle, load in reading.loads { cells[load_column(axle) * stride] = cell_for(measured(load)) }
@@ -182,8 +180,20 @@ fn Traffic.add_any(edit self, reading: Reading) {
     cells[spacing_column(i + 1) * stride] = cell_for(measured(spacing))
   }
 
-  size = bin.size + 1
-  if size == capacity_for(axles) { @empty_bin(index, size) } else { bin.size = size }
+  size = @waiting_in(index) + 1
+  @cursors[index] += 1
+  if size == capacity_for(axles) { @empty_bin(index, size) }
+}
+
+fn Traffic.start_bin(edit self, bin: BinNumber) {
+  @cursors[bin] = u32(@cells.size)
+  @cells.grow_by(cells_for(axles_in(bin)).round_up(segment_capacity), 0)
+  @bin_count = max(@bin_count, bin + 1)
+}
+
+// The number of trucks in a bin that isn't full.
+fn Traffic.waiting_in(self, bin: BinNumber) -> Slot {
+  if @cursors[bin] == unused { 0 } else { @cursors[bin] % segment_capacity }
 }
 
 // A value that doesn't fit is stored as the largest that does. No Plausible can include that one,
@@ -194,23 +204,24 @@ fn cell_for(value: Int, lowest: Int = 0) -> u16 {
 
 fn Traffic.segment_of(self, bin: BinNumber, size: Size) -> Segment {
   axles = axles_in(bin)
-  Segment(axles, size, @bins[bin].cells, stride_for(axles))
+  Segment(axles, size, @cells[@cursors[bin] - size..], stride_for(axles))
 }
 
 fn Traffic.empty_bin(edit self, bin: BinNumber, size: Size) {
   @last_page.add_segment(bin, @segment_of(bin, size))
-  @bins[bin].size = 0
+  @cursors[bin] -= u32(size)
 }
 
 // Notes how far each bin has got, or starts a new page if this one is full.
 fn Traffic.mark(edit self) {
   if @last_page.size() < page_size {
-    @last_page.mark(@bins.size, bin => @bins[bin].size)
+    waiting = List.filled_by(@bin_count, bin => @waiting_in(bin))
+    @last_page.mark(@bin_count, bin => waiting[bin])
     return
   }
 
-  for bin in 0..@bins.size {
-    if @bins[bin].size > 0 { @empty_bin(bin, @bins[bin].size) }
+  for bin in 0..@bin_count {
+    if @waiting_in(bin) > 0 { @empty_bin(bin, @waiting_in(bin)) }
   }
 
   @full_pages.push(replace(edit @last_page, Page(room: page_size)))
@@ -225,9 +236,11 @@ internal fn Traffic.page(self, number: Size) -> read Page {
 // Visits a page's segments, with the number of the bin that each came from. It goes bin by bin, and
 // in the order that the trucks came. For the last page, that includes the trucks still in the bins.
 internal fn Traffic.each_segment(self, page: Size, visit: fn(Size, Segment)) {
-  for number, bin in @bins {
+  for number in 0..@bin_count {
     for segment in @page(page).segments_from(number) { visit(number, segment) }
-    if page == @full_pages.size and bin.size > 0 { visit(number, @segment_of(number, bin.size)) }
+    if page == @full_pages.size and @waiting_in(number) > 0 {
+      visit(number, @segment_of(number, @waiting_in(number)))
+    }
   }
 }
 
@@ -252,5 +265,6 @@ internal fn Traffic.stored(self, truck: Size) -> Stored {
     return Stored(axles, column => segment.value(column, slot))
   }
 
-  Stored(axles, column => @bins[bin].cells[column * stride_for(axles) + slot])
+  cells = @cells[@cursors[bin] - @waiting_in(bin)..]
+  Stored(axles, column => cells[column * stride_for(axles) + slot])
 }
