@@ -5,10 +5,10 @@ import masks
 import parallel
 import ./calibration { corrected }
 import ./kernel {
-  Platform, ReasonBits, Scale, Weights, bit_if, bit_of, by_measure, lanes, measure_count, overloads,
+  Job, Platform, ReasonBits, Scale, Weights, bit_if, bit_of, by_measure, lanes, measure_count,
+  overloads,
 }
 import ./page { Page, impossible_bin, incomplete_bin, page_size }
-import ./segment { Segment }
 import ./station { Limits, Station }
 import ./traffic { Traffic }
 import ./verdict { Reason, Signal, Verdict, Weight }
@@ -83,29 +83,23 @@ fn screen_page(scale: Scale, limits: Limits, traffic: Traffic, number: Size) -> 
   found.stop_numbers.reserve_exact(page.size())
   found.call_in_bin(incomplete_bin, page.unweighable[incomplete_bin], :incomplete)
   found.call_in_bin(impossible_bin, page.unweighable[impossible_bin], :implausible_axle_count)
-  traffic.each_segment(
-    number,
-    (bin, segment) => found.screen(edit platform, scale, limits, bin, segment),
-  )
+  traffic.with_segments(number, segments => {
+    scale.each_job(segments, limits, job => found.screen(edit platform, scale, limits, job))
+  })
+
   found
 }
 
-simd fn Found.screen(
-  edit self,
-  edit platform: Platform,
-  scale: Scale,
-  limits: Limits,
-  bin: Size,
-  segment: Segment,
-) {
-  first = @add_trucks(bin, segment.size)
+simd fn Found.screen(edit self, edit platform: Platform, scale: Scale, limits: Limits, job: Job) {
+  segment = job.segment
+  first = @add_trucks(job.bin, segment.size)
   if platform.inspect(scale, segment) {
     platform.each_flawed((slot, flaws) => @call_in(first + slot, flaws))
   }
 
-  if not scale.may_be_over(segment, limits) { return }
+  if not job.needs_weighing { return }
   most = by_measure(limits)
-  platform.load(scale, segment)
+  platform.load(scale, job)
 
   var weights = List<Weights>.filled(segment.axles, [0; lanes])
   for block in 0..segment.size.ceil_div(lanes) {
@@ -199,7 +193,14 @@ inline fn Screening.stop(self, truck: Size) -> Stop {
 }
 
 fn reasons_in(bits: ReasonBits) -> List<Reason> {
-  Reason.all.filter(reason => (bits & bit_of(reason)) != 0)
+  var reasons = List<Reason>(), left = u64(bits)
+  reasons.reserve_exact(measure_count)
+  while left != 0 {
+    reasons.push(Reason.all[masks.first_set_bit(left)])
+    left = masks.clear_first_set_bit(left)
+  }
+
+  reasons
 }
 
 fn Screening.weigh_again(self, truck: Size) -> List<Weight> {

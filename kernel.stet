@@ -6,10 +6,11 @@ import masks
 import ./calibration { CombinedFactor, unity }
 import ./reading { AxleCount }
 import ./segment {
-  Column, Segment, Slot, Span, column_count, load_column, lowest_temperature, row_size,
+  Column, Segment, Slot, Span, column_count, is_spacing, load_column, lowest_temperature, row_size,
   segment_capacity, spacing_column, speed_column, temperature_column,
 }
 import ./station { Limit, Limits, Station }
+import ./traffic { Binned }
 import ./verdict { Reason }
 
 // The number of trucks in a block, which are weighed at once.
@@ -85,7 +86,7 @@ internal fn Scale.new(station: Station) -> Scale {
 fn Scale.range_of(self, column: Size) -> Range {
   if column == speed_column { return @speeds }
   if column == temperature_column { return @temperatures }
-  if column % 2 == load_column(0) % 2 { @loads } else { @spacings }
+  if is_spacing(column) { @spacings } else { @loads }
 }
 
 // The factor for a stored speed and temperature that are plausible.
@@ -95,7 +96,7 @@ internal fn Scale.factor(self, speed: u16, temperature: u16) -> CombinedFactor {
 
 // Whether a truck in the segment could be over a limit. It weighs an imaginary truck that's as bad
 // as any that's believed: each axle has the greatest load and factor, and the shortest spacing.
-internal simd fn Scale.may_be_over(self, segment: Segment, limits: Limits) -> Bool {
+simd fn Scale.may_be_over(self, segment: Segment, limits: Limits) -> Bool {
   if segment.axles > @max_axles { return false }
   factor = scaled(
     greatest_in(@by_speed, segment.spans[speed_column]),
@@ -134,6 +135,29 @@ inline fn greatest_in(factors: [u16; 256], span: Span) -> u16 {
   }
 
   greatest
+}
+
+internal data Job {
+  bin: Size,
+  segment: read Segment,
+  needs_weighing: Bool,
+  upcoming: read Segment,  // The next that needs weighing, which is worth loading ahead of time.
+}
+
+// Visits the segments in order. Those that are surely within `limits` don't need weighing.
+internal fn Scale.each_job(self, segments: [Binned], limits: Limits, visit: fn(Job)) {
+  var heavy = List<Size>()
+  for i, binned in segments {
+    if @may_be_over(binned.segment, limits) { heavy.push(i) }
+  }
+
+  var done = 0
+  for i, binned in segments {
+    needs_weighing = heavy.get(done) == i
+    done += Int(needs_weighing)
+    upcoming = segments[heavy.get(done) else i].segment
+    visit(Job { bin: binned.bin, segment: binned.segment, needs_weighing, upcoming })
+  }
 }
 
 // One core's room to work on a segment. First `inspect` it. To weigh it, then `load` it and `weigh`
@@ -186,12 +210,21 @@ inline fn scaled(value: u32, factor: u32) -> u32 { (value *% factor +% unity / 2
 
 // Unpacks the readings and finds their factors. A truck with a flaw gets a factor of 0, and so does
 // an empty slot. They then weigh nothing, which is over no limit.
-internal simd fn Platform.load(edit self, scale: Scale, segment: Segment) {
-  for column in 0..column_count(segment.axles) { segment.unpack(column, edit @columns[column]) }
+internal simd fn Platform.load(edit self, scale: Scale, job: Job) {
+  segment = job.segment
+  for column, span in segment.spans {
+    // Usually two axles are close in every truck or in none, and then any one spacing will do.
+    if is_spacing(column) and (span.high <= scale.group_spacing or span.low > scale.group_spacing) {
+      @columns[column].fill(span.low)
+    } else {
+      segment.unpack(column, edit @columns[column])
+    }
+  }
 
   // A speed or a temperature that doesn't fit in a byte is a flaw, so any factor will do for it.
   edit conditions = @columns[..temperature_column + 1]
   for block in 0..segment.size.ceil_div(lanes) {
+    job.upcoming.prefetch_part(block, segment_capacity / lanes)
     at = block * lanes
     for k in 0..lanes {
       conditions[speed_column][at + k] = scale.by_speed[u8.wrap(conditions[speed_column][at + k])]

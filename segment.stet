@@ -26,6 +26,10 @@ internal inline fn load_column(axle: Size) -> Size { 2 * axle + 2 }
 // The spacing between this axle and the one in front of it.
 internal inline fn spacing_column(axle: Size) -> Size { 2 * axle + 1 }
 
+internal inline fn is_spacing(column: Size) -> Bool {
+  column > temperature_column and column % 2 == 1
+}
+
 internal inline fn column_count(axles: Size) -> Size { 2 * axles + 1 }
 
 // Temperatures are stored as their distance above this.
@@ -132,11 +136,12 @@ internal simd fn Segment.unpack(self, column: Size, edit values: Column) {
   }
 
   rows = @rows[@starts[column]..]
+  mask = mask_of(width)
   for number in 0..@size.ceil_div(row_size) {
     bit = number * width
-    (first, last) = (rows[bit / 16], rows[(bit + width - 1) / 16])
+    (first, last) = (rows[bit >> 4], rows[(bit + width - 1) >> 4])
     for k in 0..row_size {
-      values[number * row_size + k] = span.low +% bits_in(first[k], last[k], bit % 16, width)
+      values[number * row_size + k] = span.low +% bits_in(first[k], last[k], bit & 15, mask)
     }
   }
 }
@@ -148,10 +153,27 @@ internal fn Segment.value(self, column: Size, slot: Slot) -> u16 {
 
   rows = @rows[@starts[column]..]
   (bit, lane) = (slot / row_size * width, slot % row_size)
-  span.low + bits_in(rows[bit / 16][lane], rows[(bit + width - 1) / 16][lane], bit % 16, width)
+  span.low
+    + bits_in(rows[bit / 16][lane], rows[(bit + width - 1) / 16][lane], bit % 16, mask_of(width))
 }
 
-// The `width` bits that start at bit `shift` of `first`, and run on into `last` if they have to.
-inline fn bits_in(first: u16, last: u16, shift: masks.Lane16, width: Width) -> u16 {
-  ((first >> shift) | ((last <<% 1) <<% (15 - shift))) & u16((1 << width) - 1)
+// The bits under `mask` that start at bit `shift` of `first`, and run on into `last` if they have
+// to.
+inline fn bits_in(first: u16, last: u16, shift: masks.Lane16, mask: u16) -> u16 {
+  ((first >> shift) | ((last <<% 1) <<% (15 - shift))) & mask
+}
+
+inline fn mask_of(width: Width) -> u16 { u16((1 << width) - 1) }
+
+// Starts to load what's needed to tell whether the segment has to be weighed.
+internal inline fn Segment.prefetch_spans(self) {
+  @spans.prefetch(0)
+  @spans.prefetch(@spans.size - 1)
+  @starts.prefetch(0)
+}
+
+// Starts to load one of `parts` equal parts of the segment's values.
+internal inline fn Segment.prefetch_part(self, part: Size, parts: Size) {
+  part_size = @rows.size.ceil_div(parts)
+  for row in part * part_size..(part + 1) * part_size { @rows.prefetch(row) }
 }

@@ -3,7 +3,9 @@
 
 import arrays
 import parallel
-import ./kernel { Platform, ReasonBits, Scale, bit_of, by_measure, lanes, measure_count, overloads }
+import ./kernel {
+  Job, Platform, ReasonBits, Scale, bit_of, by_measure, lanes, measure_count, overloads,
+}
 import ./page { impossible_bin, incomplete_bin }
 import ./segment { Segment, segment_capacity }
 import ./station { Limits, Station }
@@ -120,16 +122,20 @@ fn Counter.add_page(edit self, edit room: Room, scale: Scale, traffic: Traffic, 
   unweighable = traffic.page(page).unweighable
   @flawed.add_unweighed(:incomplete, unweighable[incomplete_bin])
   @flawed.add_unweighed(:implausible_axle_count, unweighable[impossible_bin])
-  traffic.each_segment(page, (_, segment) => @add_segment(edit room, scale, segment))
+  lowest = @lowest
+  traffic.with_segments(page, segments => {
+    scale.each_job(segments, lowest, job => @add_segment(edit room, scale, job))
+  })
 }
 
-simd fn Counter.add_segment(edit self, edit room: Room, scale: Scale, segment: Segment) {
+simd fn Counter.add_segment(edit self, edit room: Room, scale: Scale, job: Job) {
+  segment = job.segment
   if room.platform.inspect(scale, segment) {
     room.platform.each_flawed((_, flaws) => @flawed.add_flawed(flaws))
   }
 
-  if not scale.may_be_over(segment, @lowest) { return }
-  room.platform.load(scale, segment)
+  if not job.needs_weighing { return }
+  room.platform.load(scale, job)
   size = segment.size.round_up(64)
 
   var heaviest = [[i32(0); lanes]; measure_count]
@@ -152,13 +158,16 @@ simd fn Counter.add_segment(edit self, edit room: Room, scale: Scale, segment: S
   count_overweight(@thresholds, edit @trials)
 }
 
-simd fn count_overweight(thresholds: [Thresholds; measure_count], edit trials: [Trial]) {
+inline fn count_overweight(thresholds: [Thresholds; measure_count], edit trials: [Trial]) {
   before = over_any(thresholds, trials[0])
+  were_any = size_of(before) > 0
   for edit trial in trials {
     var trucks = over_any(thresholds, trial)
     trial.overweight += size_of(trucks)
-    for k in 0..set_words { trucks[k] &= before[k] }
-    trial.still_overweight += size_of(trucks)
+    if were_any {
+      for k in 0..set_words { trucks[k] &= before[k] }
+      trial.still_overweight += size_of(trucks)
+    }
   }
 }
 

@@ -28,11 +28,10 @@ type DigitCount = Int where 1 <= it <= most_digits
 
 // The limits that are tried on one kind of weight, such as a tandem's.
 internal type Thresholds {
-  limits: List<Limit>,  // From the lowest up, with no repeats. A limit's place here is its rank.
-  counts: List<Int>,    // How many trucks have been over each limit, in all the tests so far.
-  // Who was over each of the `exceeded` lowest limits in the latest test, and then an empty set.
-  over: List<TruckSet>,
-  exceeded: Size = 0,
+  limits: List<Limit>,   // From the lowest up, with no repeats. A limit's place here is its rank.
+  counts: List<Int>,     // How many trucks have been over each limit, in all the tests so far.
+  over: List<TruckSet>,  // Who was over each limit in the latest test.
+  exceeded: Size = 0,    // Nobody was over the limits from this rank on.
 }
 
 internal fn Thresholds.new(take limits: List<Limit>) -> Thresholds {
@@ -40,11 +39,7 @@ internal fn Thresholds.new(take limits: List<Limit>) -> Thresholds {
 
   limits.sort()
   limits.dedup()
-  Thresholds {
-    counts: List.filled(limits.size, 0),
-    over: List.filled(limits.size + 1, nobody),
-    limits,
-  }
+  Thresholds { counts: List.filled(limits.size, 0), over: List.filled(limits.size, nobody), limits }
 }
 
 internal fn Thresholds.lowest(self) -> Limit { @limits[0] }
@@ -56,9 +51,7 @@ internal fn Thresholds.rank_of(self, limit: Limit) -> Size {
 internal fn Thresholds.count_over(self, rank: Size) -> Int { @counts[rank] }
 
 // The trucks that were over a limit in the latest test.
-internal inline fn Thresholds.trucks_over(self, rank: Size) -> read TruckSet {
-  @over[min(rank, @exceeded)]
-}
+internal inline fn Thresholds.trucks_over(self, rank: Size) -> read TruckSet { @over[rank] }
 
 // Room for a test's work. `at_least[place][digit]` is the trucks that have at least that digit in
 // that place of their excess, which is what they weigh above the lowest limit.
@@ -73,8 +66,9 @@ internal fn Digits.new() -> Digits { Digits {} }
 // `heaviest` is the largest of them.
 internal simd fn Thresholds.test(edit self, weights: [i32], heaviest: i32, edit digits: Digits) {
   lowest = @lowest()
+  exceeded_before = @exceeded
   @exceeded = @rank_of(heaviest)
-  @over[@exceeded] = nobody
+  for rank in @exceeded..exceeded_before { @over[rank] = nobody }
   if @exceeded == 0 { return }
 
   places: DigitCount = (heaviest - lowest).bit_width().ceil_div(4)

@@ -233,16 +233,33 @@ internal fn Traffic.page(self, number: Size) -> read Page {
   if number < @full_pages.size { @full_pages[number] } else { @last_page }
 }
 
-// Visits a page's segments, with the number of the bin that each came from. It goes bin by bin, and
+// Passes `visit` all of a page's segments, each with the number of its bin. They go bin by bin, and
 // in the order that the trucks came. For the last page, that includes the trucks still in the bins.
-internal fn Traffic.each_segment(self, page: Size, visit: fn(Size, Segment)) {
-  for number in 0..@bin_count {
-    for segment in @page(page).segments_from(number) { visit(number, segment) }
-    if page == @full_pages.size and @waiting_in(number) > 0 {
-      visit(number, @segment_of(number, @waiting_in(number)))
+internal fn Traffic.with_segments(self, page: Size, visit: fn([Binned])) {
+  var waiting = List<(BinNumber, Segment)>()
+  if page == @full_pages.size {
+    for bin in 0..@bin_count {
+      if @waiting_in(bin) > 0 { waiting.push((bin, @segment_of(bin, @waiting_in(bin)))) }
     }
   }
+
+  var segments = List<Binned>(), next = 0
+  for bin in 0..@bin_count {
+    for segment in @page(page).segments_from(bin) {
+      segment.prefetch_spans()
+      segments.push(Binned { bin, segment })
+    }
+
+    if next < waiting.size and waiting[next].0 == bin {
+      segments.push(Binned { bin, segment: waiting[next].1 })
+      next += 1
+    }
+  }
+
+  visit(segments)
 }
+
+internal data Binned { bin: BinNumber, segment: read Segment }
 
 // What's needed to correct one truck's loads, as it's stored.
 internal data Stored { speed: u16, temperature: u16, loads: List<u16> }

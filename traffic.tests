@@ -14,17 +14,23 @@ fn with_axles(count: Size) -> Reading {
   }
 }
 
+fn each_segment(traffic: Traffic, page: Size, visit: fn(Segment)) {
+  traffic.with_segments(page, segments => {
+    for binned in segments { visit(binned.segment) }
+  })
+}
+
 // The number of axles and of trucks in each of a page's segments.
 fn shapes(traffic: Traffic, page: Size) -> List<(Int, Int)> {
   var found = List<(Int, Int)>()
-  traffic.each_segment(page, (_, segment) => found.push((segment.axles, segment.size)))
+  each_segment(traffic, page, segment => found.push((segment.axles, segment.size)))
   found
 }
 
 // Every value that's stored in the first page.
 fn contents(traffic: Traffic) -> List<u16> {
   var values = List<u16>()
-  traffic.each_segment(0, (_, segment) => {
+  each_segment(traffic, 0, segment => {
     for column in 0..column_count(segment.axles) {
       for slot in 0..segment.size { values.push(segment.value(column, slot)) }
     }
