@@ -18,11 +18,14 @@ const words_per_page = page_size / 64
 // Why a truck is called in, and where its weights are. One with a flaw has no weights.
 data Stop { reasons: ReasonBits, weight_count: u8, first_weight: u32 }
 
+// Stands for a weight that doesn't fit in 16 bits, which is worked out again if it's asked for.
+const too_heavy = u16.max_value()
+
 // The trucks in a page that are called in, in the order that they came.
 type Stops {
   before_word: List<u16>,  // How many of them come before each 64 trucks.
   stops: List<Stop>,
-  weights: List<u32>,
+  weights: List<u16>,
 }
 
 // The verdicts on a batch. Trucks are numbered from 0, in the order that they were added. It
@@ -54,7 +57,7 @@ type Found {
   stop_numbers: List<u32> = [],
   bin_starts: List<u32> = [],  // Where each bin's trucks start in that list.
   stops: List<Stop> = [],
-  weights: List<u32> = [],
+  weights: List<u16> = [],
 }
 
 // Lists more of a bin's trucks, which pass unless they're called in, and returns the first's place.
@@ -117,7 +120,7 @@ simd fn Found.screen(edit self, edit platform: Platform, scale: Scale, limits: L
       k = masks.first_set_bit(over)
       over = masks.clear_first_set_bit(over)
       @call_in(first + block * lanes + k, reasons[k], u8(segment.axles))
-      for row in weights { @weights.push(u32(row[k])) }
+      for row in weights { @weights.push(u16.of(row[k]) else too_heavy) }
     }
   }
 }
@@ -181,8 +184,20 @@ pub fn Screening.verdict(self, truck: Size) -> Verdict {
   if @signal(truck) == :pass { return Verdict { reasons: [], weights: @weigh_again(truck) } }
 
   stop = @stop(truck)
-  weights = @pages[truck / page_size].weights[stop.first_weight..][..stop.weight_count]
-  Verdict { reasons: reasons_in(stop.reasons), weights: weights.map(weight => Weight(weight)) }
+  kept = @pages[truck / page_size].weights[stop.first_weight..][..stop.weight_count]
+
+  var weights = List<Weight>()
+  weights.reserve_exact(kept.size)
+  for weight in kept {
+    if weight == too_heavy {
+      weights = @weigh_again(truck)
+      break
+    }
+
+    weights.push(weight)
+  }
+
+  Verdict { reasons: reasons_in(stop.reasons), weights }
 }
 
 inline fn Screening.stop(self, truck: Size) -> Stop {

@@ -156,3 +156,17 @@ test "a segment isn't skipped if a truck is one pound over just one limit" {
     [Reading { ..light, speed: 50 }, heavy, Reading { ..light, speed: 70 }],
   )
 }
+
+test "a weight is exact on both sides of 16 bits" {
+  calibration = Calibration { by_speed: Curve.flat(10_100) }
+  readings = List.filled_by(8, i => Reading {
+    loads: [9_000, 64_882 + i],
+    spacings: [200],
+    speed: 60,
+    temperature: 70,
+  })
+
+  station = Station { limits, calibration, plausible: widest }
+  expect readings.any(reading => screen(station, reading).weights[1] == 65_535)
+  expect_plain_verdicts(station, readings)
+}
