@@ -52,13 +52,13 @@ internal fn Page.segments_from(self, bin: BinNumber) -> [Segment] {
   if bin < @segments.size { @segments[bin] } else { [] }
 }
 
-// `waiting` says how many of a bin's trucks aren't yet in a segment.
-internal fn Page.mark(edit self, bin_count: Size, waiting: fn(Size) -> Size) {
+// `waiting` says how many of each bin's trucks aren't yet in a segment.
+internal fn Page.mark(edit self, take waiting: List<u16>) {
   require @size() == (@marks.size + 1) * mark_spacing
 
-  @marks.push(List.filled_by(bin_count, bin => {
-    u16(@segments_from(bin).sum(segment => segment.size) + waiting(bin))
-  }))
+  var counts = waiting
+  for bin, segments in @segments { counts[bin] += u16(segments.sum(segment => segment.size)) }
+  @marks.push(counts)
 }
 
 // Fills `bins` with those of the trucks from `start` on.
@@ -79,7 +79,7 @@ internal fn Page.locate(self, truck: Size) -> (BinNumber, Size) {
   low_byte = @bins[truck]
   high_since_mark = @high_between(start, truck).count(other => @bins[other] == low_byte)
   (bin, since_mark) = if @high_between(truck, truck + 1).is_empty() {
-    (Int(low_byte), count_of(low_byte, @bins[start..truck]) - high_since_mark)
+    (Int(low_byte), count_before(truck - start, low_byte, @bins[start..]) - high_since_mark)
   } else {
     (Int(low_byte) + 256, high_since_mark)
   }
@@ -88,12 +88,19 @@ internal fn Page.locate(self, truck: Size) -> (BinNumber, Size) {
   (bin, at_mark + since_mark)
 }
 
-simd fn count_of(wanted: u8, bytes: [u8]) -> Size {
+// Counts the bytes before `end` that are `wanted`. The bytes after it let the last few be a vector.
+simd fn count_before(end: Size, wanted: u8, bytes: [u8]) -> Size {
+  require end <= bytes.size
+
   var count = 0, at: Size = 0
-  while at + 64 <= bytes.size {
+  while at + 64 <= end {
     count += masks.bitmask_x64(k => bytes[at + k] == wanted).count_ones()
     at += 64
   }
 
-  count + bytes[at..].count(byte => byte == wanted)
+  if at + 64 > bytes.size { return count + bytes[at..end].count(byte => byte == wanted) }
+
+  var row = [u8(0); 64]
+  for k in 0..64 { row[k] = bytes[at + k] }
+  count + (masks.bitmask_x64(k => row[k] == wanted) & ((u64(1) << (end - at)) - 1)).count_ones()
 }

@@ -7,7 +7,7 @@ test "a truck is found among others whose bins have the same low byte" (picks: L
     places.push((bin, counts[bin]))
     counts[bin] += 1
     page.add_truck(bin)
-    if page.size() % mark_spacing == 0 { page.mark(counts.size, marked => counts[marked]) }
+    if page.size() % mark_spacing == 0 { page.mark(counts.map(count => u16(count))) }
   }
 
   for truck, place in places { expect page.locate(truck) == place }

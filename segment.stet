@@ -146,7 +146,7 @@ internal simd fn Segment.unpack(self, column: Size, edit values: Column) {
   }
 }
 
-internal fn Segment.value(self, column: Size, slot: Slot) -> u16 {
+internal inline fn Segment.value(self, column: Size, slot: Slot) -> u16 {
   span = @spans[column]
   width = span.width()
   if width == 0 { return span.low }

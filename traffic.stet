@@ -81,6 +81,10 @@ pub fn Traffic.size(self) -> Size { @full_pages.size * page_size + @last_page.si
 
 // Adds a truck. No reading is refused, since a bad one is a truck to call in.
 pub fn Traffic.add(edit self, reading: Reading) {
+  // Lists that were made in turn tend to lie side by side, so this often loads a later reading's.
+  reading.loads.prefetch(128)
+  reading.spacings.prefetch(128)
+
   is_added = if reading.loads.size <= most_short_axles {
     @add_usual(reading, fewest_axles, most_short_axles)
   } else {
@@ -167,7 +171,10 @@ fn Traffic.add_any(edit self, reading: Reading) {
   }
 
   guide = max(measured(reading.loads[1]), measured(reading.loads[axles - 1]))
-  index = bin_for(axles, if is_ordinary(reading) { guide } else { top_load })
+  index = bin_for(
+    axles,
+    if axles <= most_usual_axles and is_ordinary(reading) { guide } else { top_load },
+  )
   @last_page.add_truck(index)
   if @cursors[index] == unused { @start_bin(index) }
 
@@ -215,8 +222,7 @@ fn Traffic.empty_bin(edit self, bin: BinNumber, size: Size) {
 // Notes how far each bin has got, or starts a new page if this one is full.
 fn Traffic.mark(edit self) {
   if @last_page.size() < page_size {
-    waiting = List.filled_by(@bin_count, bin => @waiting_in(bin))
-    @last_page.mark(@bin_count, bin => waiting[bin])
+    @last_page.mark(List.filled_by(@bin_count, bin => u16(@waiting_in(bin))))
     return
   }
 

@@ -97,7 +97,7 @@ test "each truck is found again, on both sides of the end of a page" {
 }
 
 test "trucks with any number of axles are told apart" {
-  // A truck of 137 or 138 axles has a bin with the same low byte as a flawed or a short one.
+  // The bins for 137 and 138 axles have the same low bytes as those for 1 and 2.
   var readings = List<Reading>()
   for round in 0..3 {
     for axles in [1, 2, 9, 10, 135, 136, 137, 138, 255] {

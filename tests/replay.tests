@@ -1,5 +1,6 @@
 import random
 import weighscreen { Calibration, Limits, Reading, Reason, Station, Tally, Traffic, replay, screen }
+import ../demo/highway
 import ./generate { draw_limits, draw_readings, draw_station, widest }
 
 const limits = Limits {
@@ -97,4 +98,20 @@ test "tighter limits let no stopped truck pass" (seed: u64, cuts: [u16; 5]) {
   outcome = replay(station, Traffic.of(draw_readings(edit rng, station.plausible, 100)), [tighter])
   expect outcome.proposed[0].newly_passed == 0
   expect outcome.proposed[0].stops == outcome.current.stops + outcome.proposed[0].newly_stopped
+}
+
+test "likely traffic is counted exactly under many nearby proposals" (seed: u64) {
+  var rng = random.new(seed), readings = List<Reading>(), proposals = List<Limits>()
+  for _ in 0..100 { readings.push(highway.next_truck(edit rng, fullest: 115)) }
+  for _ in 0..20 {
+    proposals.push(Limits {
+      single: rng.between(17_000, 23_000),
+      tandem: rng.between(29_000, 39_000),
+      tridem: rng.between(36_000, 48_000),
+      quad: rng.between(42_000, 58_000),
+      total: rng.between(68_000, 92_000),
+    })
+  }
+
+  expect_plain_counts(highway.station(), readings, proposals)
 }
