@@ -1,7 +1,6 @@
 // Counts the stops that other limits would have caused. Each truck is weighed once, however many
 // limits are tried. A trial is one set of limits: the station's own, or a proposal.
 
-import arrays
 import parallel
 import ./kernel {
   Job, Platform, ReasonBits, Scale, bit_of, by_measure, lanes, measure_count, overloads,
@@ -105,16 +104,29 @@ type Room {
 }
 
 fn Counter.new(trials: [Limits]) -> Counter {
-  limits = trials.map(by_measure)
-  thresholds: [Thresholds; measure_count] =
-    arrays.filled_by(measure => Thresholds(limits.map(trial => trial[measure])))
-  [single, tandem, tridem, quad, total] = arrays.map(thresholds, measure => measure.lowest())
+  single = Thresholds(trials.map(limits => limits.single))
+  tandem = Thresholds(trials.map(limits => limits.tandem))
+  tridem = Thresholds(trials.map(limits => limits.tridem))
+  quad = Thresholds(trials.map(limits => limits.quad))
+  total = Thresholds(trials.map(limits => limits.total))
   Counter {
-    lowest: Limits { single, tandem, tridem, quad, total },
-    trials: limits.map(trial => Trial {
-      ranks: arrays.filled_by(measure => thresholds[measure].rank_of(trial[measure])),
+    lowest: Limits {
+      single: single.lowest(),
+      tandem: tandem.lowest(),
+      tridem: tridem.lowest(),
+      quad: quad.lowest(),
+      total: total.lowest(),
+    },
+    trials: trials.map(limits => Trial {
+      ranks: [
+        single.rank_of(limits.single),
+        tandem.rank_of(limits.tandem),
+        tridem.rank_of(limits.tridem),
+        quad.rank_of(limits.quad),
+        total.rank_of(limits.total),
+      ],
     }),
-    thresholds,
+    thresholds: [single, tandem, tridem, quad, total],
   }
 }
 
