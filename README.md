@@ -54,7 +54,7 @@ pull_in [incomplete]
 | `screen_batch(station, traffic)` | A `Screening`, with `signal(i)`, `reasons(i)` and `verdict(i)` for the trucks in the order that they were added. |
 | `replay(station, traffic, proposals)` | A `Tally` for the station's own limits and for each proposal, with `stops`, `newly_stopped`, `newly_passed` and `count(reason)`. |
 
-A `Traffic` keeps readings uncorrected, in about 30 bytes a truck. To try another calibration, group spacing or plausible range, replay the same traffic with another `Station`.
+A `Traffic` keeps readings uncorrected, in about 14 bytes a truck for the made-up traffic below. Readings that vary more take more, up to about 25 bytes for five axles. To try another calibration, group spacing or plausible range, replay the same traffic with another `Station`.
 
 demo/main.stet screens and replays a made-up year. Run it with `stet build demo/main.stet -o tmp/demo && tmp/demo`.
 
@@ -75,16 +75,20 @@ demo/main.stet screens and replays a made-up year. Run it with `stet build demo/
 A station can widen its plausible ranges as far as 255 axles, 65,000 lb, 65,000 in, 254 mph and -60 to 194 °F. A reading may hold any numbers at all.
 
 ## Speed
-These times are for a year at a busy station, which is 7.3 million trucks, on a four-core Xeon with AVX-512. To take your own, run `stet build bench/main.stet -o tmp/bench && tmp/bench`.
+bench/stations.stet takes ten busy stations' years, of 7.3 million made-up trucks each. For each it adds the readings, screens them, reads every signal and the verdict on each truck that's called in, and replays the year under five calibrations with 100 proposals each. These times are for all ten, on a four-core AMD EPYC with AVX-512, and leave out making up the readings. To take your own, run `stet build bench/stations.stet -o tmp/bench && tmp/bench`.
 
 | | One core | Four cores |
 |-|-:|-:|
-| `screen`, one truck at a time | 490 ms | |
-| Adding them to a `Traffic`, which is done once | 180 ms | |
-| `screen_batch` | 36 ms | 9 ms |
-| `replay`, with 1 proposal | 26 ms | 6 ms |
-| `replay`, with 100 proposals | 50 ms | 12 ms |
-| The same, if one of them stops every truck | 195 ms | 50 ms |
+| `Traffic.add` | 900 ms | 900 ms |
+| `screen_batch` | 190 ms | 60 ms |
+| Reading signals and verdicts | 130 ms | 130 ms |
+| `replay`, 50 times | 760 ms | 200 ms |
+| In all | 2.0 s | 1.3 s |
+| Peak memory | 118 MB | 124 MB |
+
+By comparison, `screen` takes 370 ms to go through one year once. bench/main.stet times the calls one by one, and bench/unusual.stet times tiny and unusual traffic.
+
+A `Traffic` sorts trucks by their axles and rough weight into segments of 512, and packs each value into the bits that it needs. A segment isn't weighed if even its worst values are within the limits. A `Screening` keeps weights only for the trucks that are called in. So the `verdict` on a truck that passed is worked out when you ask for it, in about 70 ns, and screening is several times slower if most trucks are called in.
 
 ## What's proved
 These hold for `screen`, for every reading and station (proved.stet):
@@ -95,7 +99,7 @@ These hold for `screen`, for every reading and station (proved.stet):
 - No reading makes it panic.
 
 ## What's only tested
-- That `screen_batch` gives exactly the weights and reasons that `screen` does, and that `replay` counts exactly its stops. So for those two, the rules above rest on tests. They're compared on generated edge cases, on the largest truck allowed, and on a whole year.
+- That `screen_batch` gives exactly the weights and reasons that `screen` does, and that `replay` counts exactly its stops. That includes packing the readings, and choosing the segments that needn't be weighed. So for those two, the rules above rest on tests. They're compared on generated edge cases, on the largest truck allowed, and on a whole year.
 - Which reasons a stopped truck is given, and the factor that a curve gives at each speed or temperature.
 
 A setting that's outside its type's range, or a truck number that's past the end of a batch, is checked at run time and panics.
