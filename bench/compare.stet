@@ -2,29 +2,9 @@
 // version's.
 
 import random
-import weighscreen {
-  Limits, Reason, Station, Tally, Traffic, Verdict, replay, screen, screen_batch,
-}
+import weighscreen { Limits, Station, Traffic, replay, screen, screen_batch }
 import ../demo/highway
-
-data Counts {
-  stops: Int = 0,
-  newly_stopped: Int = 0,
-  newly_passed: Int = 0,
-  reasons: Map<Reason, Int> = Map(),
-}
-
-fn Counts.add(edit self, before: Verdict, after: Verdict) {
-  @stops += Int(after.signal() == :pull_in)
-  @newly_stopped += Int(before.signal() == :pass and after.signal() == :pull_in)
-  @newly_passed += Int(before.signal() == :pull_in and after.signal() == :pass)
-  for reason in after.reasons { @reasons.increment(reason) }
-}
-
-fn Counts.matches(self, tally: Tally) -> Bool {
-  (@stops, @newly_stopped, @newly_passed) == (tally.stops, tally.newly_stopped, tally.newly_passed)
-    and Reason.all.all(reason => tally.count(reason) == (@reasons.get(reason) else 0))
-}
+import ../tests/counts { Counts }
 
 fn main() {
   station = highway.station()

@@ -108,3 +108,44 @@ pub fn draw_readings(edit rng: Rng, plausible: Plausible, count: Size) -> List<R
   for _ in 0..count { readings.push(draw_reading(edit rng, plausible)) }
   readings
 }
+
+// The values from `low` that fit in `bits` more bits.
+data Spread { low: Int, bits: Int }
+
+fn draw_spread(edit rng: Rng, top: Int, most_bits: Int) -> Spread {
+  bits = rng.between(0, min(most_bits, top.bit_width()))
+  room = max(0, top + 1 - (1 << bits))
+  Spread { low: one_of(edit rng, [rng.between(0, room), min(95, room), room]), bits }
+}
+
+fn Spread.draw(self, edit rng: Rng) -> Int { @low + rng.below(1 << @bits) }
+
+// Trucks that are alike, so that they fill segments whose worst values are near their real ones.
+// Their columns take every width, and reach the ends of the widest plausible ranges.
+pub fn draw_convoy(edit rng: Rng, axles: Size, count: Size) -> List<Reading> {
+  most_bits = one_of(edit rng, [0, 1, 2, 8, 16])
+  speed = draw_spread(edit rng, widest.max_speed, most_bits)
+  warmth = draw_spread(edit rng, widest.max_temperature - widest.min_temperature, most_bits)
+  top_load = one_of(edit rng, [20_000, 32_767, widest.max_load])
+  top_spacing = one_of(edit rng, [97, 720, widest.max_spacing])
+
+  var load_spreads = List<Spread>(), spacing_spreads = List<Spread>()
+  for _ in 0..axles {
+    load_spreads.push(draw_spread(edit rng, top_load, most_bits))
+  }
+
+  for _ in 1..axles {
+    spacing_spreads.push(draw_spread(edit rng, top_spacing, most_bits))
+  }
+
+  var readings = List<Reading>()
+  for _ in 0..count {
+    var loads = List<Int?>(), spacings = List<Int?>()
+    for spread in load_spreads { loads.push(spread.draw(edit rng)) }
+    for spread in spacing_spreads { spacings.push(spread.draw(edit rng)) }
+    temperature = widest.min_temperature + warmth.draw(edit rng)
+    readings.push(Reading { loads, spacings, speed: speed.draw(edit rng), temperature })
+  }
+
+  readings
+}

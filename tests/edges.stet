@@ -1,0 +1,124 @@
+// Runs generated edge cases through the built package, and compares every verdict and count with
+// the plain version's. test/edges.sh builds it for each width of vector.
+
+import random { Rng }
+import weighscreen { Limits, Reading, Reason, Station, Traffic, replay, screen, screen_batch }
+import ./counts { Counts }
+import ./generate { draw_convoy, draw_limits, draw_readings, draw_station, widest }
+
+// These are on both sides of the end of a block, a row, a word and a segment.
+const sizes = [1, 15, 16, 17, 31, 32, 33, 63, 64, 65, 511, 512, 513, 1_100]
+
+// These are on both sides of each change in how trucks are binned.
+const axle_counts = [2, 3, 4, 5, 6, 9, 10, 13]
+const long_axle_counts = [135, 136, 255]
+
+const no_limit = 1_000_000_000
+
+fn main() {
+  var seen = Counts {}
+  for seed in 0..1_400 { try_mixed(seed, sizes[seed % sizes.size], edit seen) }
+  for seed, size in [4_096, 4_097, 65_535, 65_536, 140_000] { try_mixed(seed, size, edit seen) }
+  for seed in 0..1_120 {
+    axles = axle_counts[seed / sizes.size % axle_counts.size]
+    try_convoy(seed, axles, sizes[seed % sizes.size], edit seen)
+  }
+
+  for seed in 0..24 { try_convoy(seed, long_axle_counts[seed % 3], 65, edit seen) }
+
+  for reason in Reason.all {
+    if not seen.reasons.has(reason) { panic("no truck was called in for {reason}") }
+  }
+
+  Console.print("the edge cases agree, with {seen.stops} stops")
+}
+
+fn try_mixed(seed: Int, size: Size, edit seen: Counts) {
+  var rng = random.new(u64(seed))
+  station = draw_station(edit rng)
+  readings = draw_readings(edit rng, station.plausible, size)
+  proposals = [draw_limits(edit rng), draw_limits(edit rng)]
+  compare("mixed traffic {seed} of {size}", station, readings, proposals, edit seen)
+}
+
+// Tries the limits that the convoy only just meets, and then each of them a pound lower.
+fn try_convoy(seed: Int, axles: Size, size: Size, edit seen: Counts) {
+  var rng = random.new(u64(seed))
+  station = Station { ..draw_station(edit rng), plausible: widest }
+  readings = draw_convoy(edit rng, axles, size)
+  met = Limits {
+    single: lowest_met(station, readings, :over_single),
+    tandem: lowest_met(station, readings, :over_tandem),
+    tridem: lowest_met(station, readings, :over_tridem),
+    quad: lowest_met(station, readings, :over_quad),
+    total: lowest_met(station, readings, :over_total),
+  }
+
+  trials = [
+    met,
+    Limits { ..met, single: max(0, met.single - 1) },
+    Limits { ..met, tandem: max(0, met.tandem - 1) },
+    Limits { ..met, tridem: max(0, met.tridem - 1) },
+    Limits { ..met, quad: max(0, met.quad - 1) },
+    Limits { ..met, total: max(0, met.total - 1) },
+  ]
+
+  for limits in trials {
+    compare(
+      "convoy {seed} of {axles} axles",
+      Station { ..station, limits },
+      readings,
+      [met],
+      edit seen,
+    )
+  }
+}
+
+// The lowest limit at which no truck has this reason.
+fn lowest_met(station: Station, readings: [Reading], reason: Reason) -> Int {
+  var low = 0, high = no_limit
+  while low < high {
+    limit = (low + high) / 2
+    limits = Limits { single: limit, tandem: limit, tridem: limit, quad: limit, total: limit }
+    trial = Station { ..station, limits }
+    if readings.any(reading => screen(trial, reading).reasons.has(reason)) {
+      low = limit + 1
+    } else {
+      high = limit
+    }
+  }
+
+  low
+}
+
+fn compare(
+  name: Str,
+  station: Station,
+  readings: [Reading],
+  proposals: [Limits],
+  edit seen: Counts,
+) {
+  traffic = Traffic.of(readings)
+  verdicts = readings.map(reading => screen(station, reading))
+  screening = screen_batch(station, traffic)
+  for truck, plain in verdicts {
+    seen.add(plain, plain)
+    if screening.verdict(truck) != plain
+        or screening.reasons(truck) != plain.reasons
+        or screening.signal(truck) != plain.signal() {
+      panic("in {name}, truck {truck} got another verdict in the batch")
+    }
+  }
+
+  outcome = replay(station, traffic, proposals)
+  tallies = [outcome.current] + outcome.proposed
+  for trial, limits in [station.limits] + proposals {
+    changed = Station { ..station, limits }
+
+    var counts = Counts {}
+    for truck, reading in readings { counts.add(verdicts[truck], screen(changed, reading)) }
+    if not counts.matches(tallies[trial]) {
+      panic("in {name}, the replay miscounted trial {trial}")
+    }
+  }
+}
