@@ -49,9 +49,35 @@ pub fn Curve.new(points: [Point]) -> Curve fails CurveError {
 pub fn Curve.flat(factor: Factor) -> Curve { Curve { points: [Point { at: 0, factor }] } }
 
 pub fn Curve.factor_at(self, at: Int) -> Factor {
+  spec first = @points[0]
+  spec last = @points[@points.size - 1]
+
+  claim if at <= first.at { result == first.factor }
+  claim if at >= last.at { result == last.factor }
+  claim every point in @points { at != point.at or result == point.factor }
+  claim every i in 1..@points.size {
+    if @points[i - 1].at <= at < @points[i].at {
+      is_on_line(@points[i - 1], @points[i], at, result)
+    }
+  }
+
+  proof points_rise(self)
   next = @points.find_where(point => at < point.at) else return @points[@points.size - 1].factor
   if next == 0 { return @points[0].factor }
   interpolate(@points[next - 1], @points[next], at)
+}
+
+proof fn points_rise(curve: Curve) {
+  claim every j in 0..curve.points.size {
+    every i in 0..j { curve.points[i].at < curve.points[j].at }
+  }
+}
+
+// Whether `factor` is the nearest to the straight line between two points, with a half going up.
+spec fn is_on_line(low: Point, high: Point, at: Int, factor: Int) -> Bool {
+  width = Int(high.at) - low.at
+  error = (factor - low.factor) * width - (high.factor - low.factor) * (at - low.at)
+  -width < 2 * error <= width
 }
 
 // Rounds to the nearest ten-thousandth, and a half goes up.
@@ -59,6 +85,7 @@ fn interpolate(low: Point, high: Point, at: Int) -> Factor {
   require low.at <= at < high.at
   claim min(low.factor, high.factor) <= result <= max(low.factor, high.factor)
   claim if at == low.at { result == low.factor }
+  claim is_on_line(low, high, at, result)
 
   width = Int(high.at) - low.at
   weighted = low.factor * (high.at - at) + high.factor * (at - low.at)
