@@ -3,10 +3,12 @@ must only panic explicitly
 
 import ./calibration { corrected }
 import ./reading { Reading, measured, most_axles }
+import ./rules { closeness, has_run_over, is_over, is_verdict_on, weights_of }
 import ./station { Limits, Station }
-import ./verdict { Reason, Verdict, Weight }
+import ./verdict { Reason, Verdict, Weight, are_in_order }
 
 internal fn screen(station: Station, reading: Reading) -> Verdict {
+  claim is_verdict_on(station, reading, result)
   claim never panics
 
   flaws = reading.flaws(station.plausible)
@@ -15,6 +17,8 @@ internal fn screen(station: Station, reading: Reading) -> Verdict {
   factor = station.calibration.factor(measured(reading.speed), measured(reading.temperature))
   weights: List<Weight> = reading.loads.map(load => corrected(measured(load), factor))
   is_close = reading.spacings.map(spacing => measured(spacing) <= station.group_spacing)
+  prove weights == weights_of(station, reading)
+  prove is_close == closeness(station, reading)
   Verdict { reasons: overloads(station.limits, weights, is_close), weights }
 }
 
@@ -22,6 +26,11 @@ internal fn screen(station: Station, reading: Reading) -> Verdict {
 fn overloads(limits: Limits, weights: [Weight], is_close: [Bool]) -> List<Reason> {
   require is_close.size + 1 == weights.size <= most_axles
   claim result.is_empty() == is_legal(limits, weights, is_close)
+  claim every reason: Reason {
+    result.has(reason) == is_over(limits, weights, is_close, reason)
+  }
+
+  claim are_in_order(result)
 
   prove every i in 0..weights.size { weights[i..i + 1].sum() == weights[i] }
 
@@ -43,13 +52,7 @@ fn has_heavy_run(
   limit: Int,
 ) -> Bool {
   require is_close.size + 1 == weights.size <= most_axles
-  claim result == any first in 0..weights.size {
-    any last in first + 1..weights.size {
-      (every i in first..last { is_close[i] })
-        and fewest <= last + 1 - first <= most
-        and weights[first..last + 1].sum() > limit
-    }
-  }
+  claim result == has_run_over(weights, is_close, fewest, most, limit)
 
   for first in 0..weights.size {
     for last in first + 1..weights.size {

@@ -2,7 +2,7 @@
 must only panic explicitly
 
 import ./calibration { Load }
-import ./verdict { Reason }
+import ./verdict { Reason, are_in_order }
 
 // Give `none` for each value that a sensor missed. Any number is accepted here, however wrong.
 pub data Reading {
@@ -48,6 +48,8 @@ pub fn Reading.is_complete(self) -> Bool {
 // the axles were miscounted, the rest may not be of one truck, so they aren't judged.
 internal fn Reading.flaws(self, plausible: Plausible) -> List<Reason> {
   claim result.is_empty() == is_sound(self, plausible)
+  claim every reason: Reason { result.has(reason) == has_flaw(self, plausible, reason) }
+  claim are_in_order(result)
 
   if not @is_complete() { return [:incomplete] }
   if not (fewest_axles <= @loads.size <= plausible.max_axles) { return [:implausible_axle_count] }
@@ -84,6 +86,35 @@ internal spec fn is_sound(reading: Reading, plausible: Plausible) -> Bool {
     and every gap in reading.spacings { lies_in(gap, plausible.min_spacing, plausible.max_spacing) }
     and lies_in(reading.speed, plausible.min_speed, plausible.max_speed)
     and lies_in(reading.temperature, plausible.min_temperature, plausible.max_temperature)
+}
+
+// Whether this is a reason not to trust the reading.
+internal spec fn has_flaw(reading: Reading, plausible: Plausible, reason: Reason) -> Bool {
+  if not has_every_value(reading) { return reason == :incomplete }
+  if not (2 <= reading.loads.size <= plausible.max_axles) {
+    return reason == :implausible_axle_count
+  }
+
+  match reason {
+    :implausible_load => any load in reading.loads {
+      not lies_in(load, plausible.min_load, plausible.max_load)
+    }
+    :implausible_spacing => any gap in reading.spacings {
+      not lies_in(gap, plausible.min_spacing, plausible.max_spacing)
+    }
+    :implausible_speed => not lies_in(reading.speed, plausible.min_speed, plausible.max_speed)
+    :implausible_temperature =>
+      not lies_in(reading.temperature, plausible.min_temperature, plausible.max_temperature)
+    else => false
+  }
+}
+
+internal spec fn has_every_value(reading: Reading) -> Bool {
+  reading.spacings.size == reading.loads.size - 1
+    and every load in reading.loads { load is not none }
+    and every gap in reading.spacings { gap is not none }
+    and reading.speed is not none
+    and reading.temperature is not none
 }
 
 spec fn lies_in(value: Int?, low: Int, high: Int) -> Bool {

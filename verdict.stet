@@ -17,6 +17,31 @@ pub type Reason =
   | over_quad
   | over_total
 
+// Whether the reasons are listed in that order, with none twice.
+internal spec fn are_in_order(reasons: [Reason]) -> Bool {
+  every j in 0..reasons.size {
+    every i in 0..j { Int(reasons[i]) < Int(reasons[j]) }
+  }
+}
+
+internal proof fn reasons_have_one_order(a: [Reason], b: [Reason]) {
+  require are_in_order(a), are_in_order(b)
+  require every reason: Reason { a.has(reason) == b.has(reason) }
+  decreases a.size
+  claim a == b
+
+  if a.size == 0 or b.size == 0 {
+    prove a.size == 0 or b.has(a[0])
+    prove b.size == 0 or a.has(b[0])
+  } else {
+    prove b.has(a[0]) and a.has(b[0])
+    prove a[0] == b[0]
+    prove every reason: Reason { a[1..].has(reason) == (a.has(reason) and reason != a[0]) }
+    prove every reason: Reason { b[1..].has(reason) == (b.has(reason) and reason != b[0]) }
+    reasons_have_one_order(a[1..], b[1..])
+  }
+}
+
 pub type Signal = pass | pull_in
 
 // An axle's corrected weight, in pounds.
