@@ -1,8 +1,10 @@
 // Holds trucks in the layout that vector code wants: those with the same number of axles lie side
 // by side, with a column for each value, so a short truck never waits for a long one.
 
+part proofs/segment
+
 import masks
-import ./reading { AxleCount }
+import ./reading { AxleCount, Reading, has_every_value }
 
 // This many trucks can be weighed in the L1 cache, and a bit for each fills one 64-byte vector.
 internal const segment_capacity = 512
@@ -35,13 +37,45 @@ internal inline fn column_count(axles: Size) -> Size { 2 * axles + 1 }
 // Temperatures are stored as their distance above this.
 internal const lowest_temperature = -60
 
+// What a column holds for a truck. A value that doesn't fit is stored as the largest that does.
+internal spec fn cell_of(truck: Reading, column: Int) -> u16 {
+  opaque
+
+  value = match column {
+    0 => truck.speed else 0
+    1 => (truck.temperature else 0) - lowest_temperature
+    else => value_at(if column % 2 == 0 { truck.loads } else { truck.spacings }, column / 2 - 1)
+  }
+
+  if 0 <= value <= 65_535 { u16(value) } else { 65_535 }
+}
+
+spec fn value_at(values: [Int?], at: Int) -> Int {
+  if 0 <= at < values.size { values[at] else 0 } else { 0 }
+}
+
+internal spec fn column_of(trucks: [Reading], column: Int) -> [u16] {
+  trucks.map(truck => cell_of(truck, column))
+}
+
+// Whether the reading is complete, and has this many axles.
+internal spec fn has_axles(truck: Reading, axles: Int) -> Bool {
+  opaque
+
+  has_every_value(truck) and truck.loads.size == axles
+}
+
 // The values from `low` to `high`, with both ends.
-internal data Span { low: u16, high: u16 }
+internal data Span { low: u16, high: u16 } where low <= high
 
 // The number of bits that a value's distance above `low` can take.
 type Width = Int where 0 <= it <= 16
 
-inline fn Span.width(self) -> Width { (@high - @low).bit_width() }
+inline fn Span.width(self) -> Width {
+  claim @high - @low <= mask_of(result)
+
+  (@high - @low).bit_width()
+}
 
 type Row = [u16; row_size]
 
@@ -54,6 +88,29 @@ internal type Segment {
   internal readonly spans: List<Span>,  // The least and greatest value in each column.
   starts: List<u16>,                    // Each column's first row.
   rows: List<Row>,
+  internal readonly trucks: ProofOnly<List<Reading>>,
+}
+  claim @trucks.size == @size and @size > 0
+  claim every truck in @trucks { has_axles(truck, @axles) }
+  claim @spans.size == 2 * @axles + 1 and @starts.size == @spans.size
+  claim @rows.size <= 16 * @spans.size
+  claim every column in 0..@spans.size {
+    is_column(@rows, @starts[column], @spans[column], column_of(@trucks, column))
+  }
+
+internal proof fn span_has_cell(segment: Segment, column: Int, slot: Int) {
+  require 0 <= column < segment.spans.size, 0 <= slot < segment.size
+  claim segment.spans[column].low
+    <= cell_of(segment.trucks[slot], column)
+    <= segment.spans[column].high
+
+  unfold is_column(
+    segment.rows,
+    segment.starts[column],
+    segment.spans[column],
+    column_of(segment.trucks, column),
+  )
+  prove column_of(segment.trucks, column)[slot] == cell_of(segment.trucks[slot], column)
 }
 
 // Takes `size` trucks from `cells`, whose columns start `stride` apart and are whole rows long.
@@ -62,13 +119,28 @@ internal simd fn Segment.new(
   size: TruckCount,
   cells: [u16],
   stride: Size,
+  trucks: ProofOnly<List<Reading>>,
 ) -> Segment {
   require size > 0
+  proved require size.ceil_div(row_size) * row_size <= stride,
+    column_count(axles) * stride <= cells.size
+  proved require trucks.size == size, every truck in trucks { has_axles(truck, axles) }
+  proved require every column in 0..column_count(axles) {
+    cells.chunk(column, stride)[..size] == column_of(trucks, column)
+  }
+
+  claim result.axles == axles and result.size == size and identical(result.trucks, trucks)
+  claim never panics
 
   var spans = List<Span>(), starts = List<u16>(), rows = List<Row>(), row_count = 0
   spans.reserve_exact(column_count(axles))
   starts.reserve_exact(column_count(axles))
   for column in 0..column_count(axles) {
+    invariant spans.size == column and starts.size == column
+    invariant row_count == rows_for(size, spans) and row_count <= 16 * column
+    invariant every done in 0..column { starts[done] == rows_for(size, spans[..done]) }
+    invariant every done in 0..column { spans[done].has_all(column_of(trucks, done)) }
+
     span = span_of(cells.chunk(column, stride), size)
     spans.push(span)
     starts.push(u16(row_count))
@@ -77,9 +149,22 @@ internal simd fn Segment.new(
 
   rows.reserve_exact(row_count)
   for row in 0..row_count { rows.prefetch(row) }  // New memory is seldom in the cache.
-  for column, span in spans { pack(cells.chunk(column, stride), size, span, edit rows) }
+  for column, span in spans {
+    invariant rows.size == rows_for(size, spans[..column])
+    invariant every done in 0..column {
+      is_column(rows, starts[done], spans[done], column_of(trucks, done))
+    }
 
-  Segment { axles, size, spans, starts, rows }
+    spec before = rows
+    pack(cells.chunk(column, stride), size, span, edit rows)
+    prove every done in 0..column {
+      is_column(rows, starts[done], spans[done], column_of(trucks, done))
+    } by {
+      more_rows_keep_column(before, rows, starts[done], spans[done], column_of(trucks, done))
+    }
+  }
+
+  Segment { axles, size, spans, starts, rows, trucks }
 }
 
 inline fn packed_rows(size: TruckCount, width: Width) -> Size {
@@ -87,8 +172,16 @@ inline fn packed_rows(size: TruckCount, width: Width) -> Size {
 }
 
 inline fn span_of(values: [u16], size: TruckCount) -> Span {
+  proved require size > 0, size.ceil_div(row_size) * row_size <= values.size
+  claim result.has_all(values[..size])
+
   var lows = [values[0]; row_size], highs = copy lows
-  for at in 0..size by row_size {
+  for number in 0..size.ceil_div(row_size) {
+    invariant every slot in 0..min(size, number * row_size) {
+      lows[slot % row_size] <= values[slot] <= highs[slot % row_size]
+    }
+
+    at = number * row_size
     row = values[at..at + row_size]
     left = u16(size - at)
     for k in 0..row_size {
@@ -106,10 +199,25 @@ inline fn span_of(values: [u16], size: TruckCount) -> Span {
 // What's past the last truck may be outside the span, but it comes last in its lane, and so spoils
 // no other value. A shift by `16 - used` takes two steps, since it may be by the whole 16 bits.
 inline fn pack(values: [u16], size: TruckCount, span: Span, edit packed: List<Row>) {
+  proved require size.ceil_div(row_size) * row_size <= values.size, span.has_all(values[..size])
+  claim (old packed).is_prefix_of(packed)
+  claim packed.size == old packed.size + rows_for(size, [span])
+  claim is_column(packed, old packed.size, span, values[..size])
+
+  spec start = packed.size
   width = span.width()
 
   var open = [u16(0); row_size], used: masks.Lane16 = 0
   for number in 0..size.ceil_div(row_size) {
+    invariant (old packed).is_prefix_of(packed)
+    invariant 16 * packed.size + used == 16 * start + number * width
+    invariant number * row_size > size or every k in 0..row_size { open[k] <= mask_of(used) }
+    invariant every slot in 0..min(size, number * row_size) {
+      values[slot]
+        == span.low + field_at(packed + [open], 16 * start + slot / 32 * width, slot % 32, width)
+    }
+
+    spec before = packed + [open]
     row = values[number * row_size..(number + 1) * row_size]
 
     var distances = [u16(0); row_size]
@@ -120,14 +228,31 @@ inline fn pack(values: [u16], size: TruckCount, span: Span, edit packed: List<Ro
       for k in 0..row_size { open[k] = (distances[k] >> 1) >> (15 - used) }
     }
 
+    proof row_is_packed(
+      before,
+      packed + [open],
+      distances,
+      used,
+      span,
+      values[..size],
+      start,
+      number,
+    )
     used = (used + width) % 16
   }
 
+  spec with_open = packed + [open]
   if used > 0 { packed.push(open) }
+  proof column_is_packed(with_open, packed, span, values[..size], start)
 }
 
 // Reads one column. Past the last truck, `values` may be left with anything.
 internal simd fn Segment.unpack(self, column: Size, edit values: Column) {
+  proved require column < @spans.size
+  claim every slot in 0..@size { values[slot] == cell_of(@trucks[slot], column) }
+  claim never panics
+
+  proof column_is_at_hand(self, column)
   span = @spans[column]
   width = span.width()
   if width == 0 {
@@ -138,6 +263,11 @@ internal simd fn Segment.unpack(self, column: Size, edit values: Column) {
   rows = @rows[@starts[column]..]
   mask = mask_of(width)
   for number in 0..@size.ceil_div(row_size) {
+    invariant every slot in 0..min(@size, number * row_size) {
+      values[slot] == cell_of(@trucks[slot], column)
+    }
+
+    proof row_reads_back(self, column, number)
     bit = number * width
     (first, last) = (rows[bit >> 4], rows[(bit + width - 1) >> 4])
     for k in 0..row_size {
@@ -147,11 +277,17 @@ internal simd fn Segment.unpack(self, column: Size, edit values: Column) {
 }
 
 internal inline fn Segment.value(self, column: Size, slot: Slot) -> u16 {
+  proved require column < @spans.size, slot < @size
+  claim result == cell_of(@trucks[slot], column)
+  claim never panics
+
+  proof column_is_at_hand(self, column)
   span = @spans[column]
   width = span.width()
   if width == 0 { return span.low }
 
   rows = @rows[@starts[column]..]
+  proof row_reads_back(self, column, slot / row_size)
   (bit, lane) = (slot / row_size * width, slot % row_size)
   span.low
     + bits_in(rows[bit / 16][lane], rows[(bit + width - 1) / 16][lane], bit % 16, mask_of(width))

@@ -211,7 +211,7 @@ fn cell_for(value: Int, lowest: Int = 0) -> u16 {
 
 fn Traffic.segment_of(self, bin: BinNumber, size: Size) -> Segment {
   axles = axles_in(bin)
-  Segment(axles, size, @cells[@cursors[bin] - size..], stride_for(axles))
+  Segment(axles, size, @cells[@cursors[bin] - size..], stride_for(axles), proof_only([]))
 }
 
 fn Traffic.empty_bin(edit self, bin: BinNumber, size: Size) {
