@@ -6,7 +6,7 @@ test "a truck is found among others whose bins have the same low byte" (picks: L
   for bin in bins {
     places.push((bin, counts[bin]))
     counts[bin] += 1
-    page.add_truck(bin)
+    page.add_truck(bin, proof_only(Reading { loads: [], spacings: [], speed: 0, temperature: 0 }))
     if page.size() % mark_spacing == 0 { page.mark(counts.map(count => u16(count))) }
   }
 

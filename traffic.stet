@@ -50,24 +50,24 @@ inline fn Traffic.add_usual(
   most: AxleCount,
 ) -> Bool {
   bin = @bins.add_usual(reading, fewest, most) else return false
-  @last_page.add_truck(bin)
+  @last_page.add_truck(bin, proof_only(reading))
   if @bins.is_full(bin, segment_capacity) { @empty_bin(bin, segment_capacity) }
   true
 }
 
 fn Traffic.add_any(edit self, reading: Reading) {
   if not reading.is_complete() {
-    @last_page.add_unweighable(incomplete_bin)
+    @last_page.add_unweighable(incomplete_bin, proof_only(reading))
     return
   }
 
   axles = AxleCount.of(reading.loads.size) else {
-    @last_page.add_unweighable(impossible_bin)
+    @last_page.add_unweighable(impossible_bin, proof_only(reading))
     return
   }
 
   bin = @bins.add_any(reading, axles)
-  @last_page.add_truck(bin)
+  @last_page.add_truck(bin, proof_only(reading))
   if @bins.is_full(bin, capacity_for(axles)) { @empty_bin(bin, capacity_for(axles)) }
 }
 
