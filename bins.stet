@@ -91,6 +91,10 @@ internal spec fn Bins.have_room(self) -> Bool {
   every bin in first_usual_bin..most_bins { @trucks[bin].size < capacity_for(axles_in(bin)) }
 }
 
+internal spec fn is_usual_range(fewest: Int, most: Int) -> Bool {
+  most == most_short_axles or (fewest > most_short_axles and most == most_usual_axles)
+}
+
 // Does what `add_any` does for a complete reading of `fewest` to `most` axles with ordinary values,
 // and returns none for any other. Trucks come in mixed order, so a loop over just their own axles
 // would often be mispredicted. This always copies `most`, and repeats the last to fill them up.
@@ -102,6 +106,7 @@ internal inline fn Bins.add_usual(
 ) -> Bin? {
   proved require @have_room(), is_usual_range(fewest, most)
   claim result is not none or @trucks == old @trucks
+  claim @end == old @end
   claim if result is some(bin) {
     axles_in(bin) <= most
       and @trucks == (old @trucks).with_item_at(bin, (old @trucks)[bin] + [reading])
@@ -209,7 +214,7 @@ fn is_ordinary(reading: Reading) -> Bool {
 // Adds a complete reading, and returns its bin.
 internal inline fn Bins.add_any(edit self, reading: Reading, axles: AxleCount) -> Bin {
   proved require @have_room(), has_every_value(reading), reading.loads.size == axles
-  claim axles_in(result) == axles
+  claim axles_in(result) == axles and @end >= old @end
   claim @trucks == (old @trucks).with_item_at(result, (old @trucks)[result] + [reading])
   claim never panics
 

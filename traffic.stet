@@ -1,37 +1,99 @@
 // Gathers readings into segments. Each truck goes into a bin with others like it, and a bin that's
 // full becomes a segment.
 
+part proofs/traffic
+
 import ./bins {
-  Bin, Bins, axles_in, capacity_for, first_usual_bin, most_short_axles, most_usual_axles,
+  Bin, Bins, axles_in, bin_has_like_trucks, capacity_for, first_usual_bin, is_usual_range,
+  most_bins, most_short_axles, most_usual_axles,
 }
-import ./page { BinNumber, Page, impossible_bin, incomplete_bin, mark_spacing, page_size }
-import ./reading { AxleCount, Reading, fewest_axles }
-import ./segment { Segment, load_column, segment_capacity, speed_column, temperature_column }
+import ./page { Page, impossible_bin, incomplete_bin, mark_spacing, page_size, trucks_in }
+import ./proofs/arrivals {
+  Arrival, arrival_joins_its_bin, bin_limit, by_bin, count_in, in_bin, listing_keeps_the_size,
+  lower_bins_come_first, truck_is_in_its_bin, trucks_of,
+}
+import ./reading { AxleCount, Reading, fewest_axles, has_every_value, most_axles }
+import ./segment {
+  Segment, cell_of, has_axles, load_column, segment_capacity, speed_column, temperature_column,
+}
+
+// This is as many as a list can hold.
+const most_trucks = 1 << 48
 
 // A batch of readings, in the order that they were added. They're kept uncorrected, so the same
 // traffic can be tried with any station's settings.
 pub type Traffic {
   full_pages: List<Page> = [],
-  last_page: Page = Page(),  // The rest of its trucks are in the bins.
-  bins: Bins = Bins(),
+  last: OpenPage = OpenPage(),
+  pub readonly readings: ProofOnly<List<Reading>> = proof_only([]),  // Only claims can read these.
+}
+  claim @readings.size == @full_pages.size * page_size + @last.page.arrivals.size <= most_trucks
+  claim @last.page.has_room()
+  claim trucks_of(@last.page.arrivals) == @readings[@full_pages.size * page_size..]
+  claim every page in @full_pages { is_closed(page) and page.segments.size <= @last.bins.end }
+  claim every number, page in @full_pages {
+    trucks_of(page.arrivals) == @readings[number * page_size..(number + 1) * page_size]
+  }
+
+pub fn Traffic.new() -> Traffic {
+  claim result.readings.size == 0
+
+  Traffic {}
 }
 
-pub fn Traffic.new() -> Traffic { Traffic {} }
-
 pub fn Traffic.of(readings: [Reading]) -> Traffic {
-  var traffic = Traffic {}
-  for reading in readings { traffic.add(reading) }
+  claim result.readings == readings
+  claim never panics
+
+  var traffic = Traffic()
+  for at, reading in readings {
+    invariant traffic.readings == readings[..at]
+
+    traffic.add(reading)
+  }
+
   traffic
 }
 
 // The number of trucks.
-pub fn Traffic.size(self) -> Size { @full_pages.size * page_size + @last_page.size() }
+pub fn Traffic.size(self) -> Size {
+  claim result == @readings.size
+
+  @full_pages.size * page_size + @last.page.size()
+}
 
 // Adds a truck. No reading is refused, since a bad one is a truck to call in.
 pub fn Traffic.add(edit self, reading: Reading) {
+  require @size() < most_trucks
+  claim @readings == old @readings + [reading]
+  claim never panics
+
   // Lists that were made in turn tend to lie side by side, so this often loads a later reading's.
   reading.loads.prefetch(128)
   reading.spacings.prefetch(128)
+
+  @last.add(reading)
+  @readings = proof_only(@readings + [reading])
+  if @last.page.size() % mark_spacing != 0 { return }
+  if @last.page.size() < page_size { @last.mark() } else { @full_pages.push(@last.close()) }
+}
+
+// The page that's being filled. The rest of its trucks are in the bins.
+type OpenPage { page: Page, bins: Bins }
+  claim is_open(@page, @bins.trucks) and @page.segments.size <= @bins.end and @bins.have_room()
+
+fn OpenPage.new() -> OpenPage {
+  claim result.page.arrivals.size == 0
+
+  (page, bins) = (Page(), Bins())
+  proof new_page_is_open(page, bins.trucks)
+  OpenPage { page, bins }
+}
+
+inline fn OpenPage.add(edit self, reading: Reading) {
+  proved require @page.has_room()
+  claim @has_one_more(old self, reading)
+  claim never panics
 
   is_added = if reading.loads.size <= most_short_axles {
     @add_usual(reading, fewest_axles, most_short_axles)
@@ -40,95 +102,315 @@ pub fn Traffic.add(edit self, reading: Reading) {
   }
 
   if not is_added { @add_any(reading) }
-  if @last_page.size() % mark_spacing == 0 { @mark() }
 }
 
-inline fn Traffic.add_usual(
+spec fn OpenPage.has_one_more(self, before: OpenPage, reading: Reading) -> Bool {
+  trucks_of(@page.arrivals) == trucks_of(before.page.arrivals) + [reading]
+    and @page.marks.size == before.page.marks.size
+    and @bins.end >= before.bins.end
+}
+
+inline fn OpenPage.add_usual(
   edit self,
   reading: Reading,
   fewest: AxleCount,
   most: AxleCount,
 ) -> Bool {
+  proved require @page.has_room(), is_usual_range(fewest, most)
+  claim if result {
+    @has_one_more(old self, reading)
+  } else {
+    identical(@page, old @page) and @bins.end == old @bins.end
+  }
+
+  claim never panics
+
   bin = @bins.add_usual(reading, fewest, most) else return false
-  @last_page.add_truck(bin, proof_only(reading))
-  if @bins.is_full(bin, segment_capacity) { @empty_bin(bin, segment_capacity) }
+  note_truck(
+    edit @page,
+    edit @bins,
+    bin,
+    segment_capacity,
+    proof_only(old @bins.trucks),
+    proof_only(reading),
+  )
   true
 }
 
-fn Traffic.add_any(edit self, reading: Reading) {
+fn OpenPage.add_any(edit self, reading: Reading) {
+  proved require @page.has_room()
+  claim @has_one_more(old self, reading)
+  claim never panics
+
   if not reading.is_complete() {
-    @last_page.add_unweighable(incomplete_bin, proof_only(reading))
+    @add_unweighable(incomplete_bin, proof_only(reading))
     return
   }
 
   axles = AxleCount.of(reading.loads.size) else {
-    @last_page.add_unweighable(impossible_bin, proof_only(reading))
+    @add_unweighable(impossible_bin, proof_only(reading))
     return
   }
 
   bin = @bins.add_any(reading, axles)
-  @last_page.add_truck(bin, proof_only(reading))
-  if @bins.is_full(bin, capacity_for(axles)) { @empty_bin(bin, capacity_for(axles)) }
+  note_truck(
+    edit @page,
+    edit @bins,
+    bin,
+    capacity_for(axles),
+    proof_only(old @bins.trucks),
+    proof_only(reading),
+  )
 }
 
-fn Traffic.empty_bin(edit self, bin: Bin, size: Size) {
-  @last_page.add_segment(bin, @bins.empty(bin, size))
+inline fn OpenPage.add_unweighable(edit self, bin: Size, truck: ProofOnly<Reading>) {
+  proved require @page.has_room(), bin <= impossible_bin, suits(bin, truck)
+  claim @has_one_more(old self, truck)
+
+  proof arrival_joins_its_bin(@page.arrivals, Arrival { bin, truck })
+  @page.add_unweighable(bin, truck)
 }
 
-// Notes how far each bin has got, or starts a new page if this one is full.
-fn Traffic.mark(edit self) {
-  if @last_page.size() < page_size {
-    @last_page.mark(List.filled_by(@bins.end, bin => if bin < first_usual_bin {
-      u16(0)
-    } else {
-      u16(@bins.size_of(bin))
-    }))
-
-    return
+// Whether a truck may be in this bin. A segment says more about those that can be weighed.
+internal spec fn suits(bin: Int, truck: Reading) -> Bool {
+  if bin == incomplete_bin { return not has_every_value(truck) }
+  if bin == impossible_bin {
+    return has_every_value(truck) and not (fewest_axles <= truck.loads.size <= most_axles)
   }
+
+  bin < most_bins
+}
+
+// Notes on the page that a truck has just gone into a bin, and empties the bin if that filled it.
+inline fn note_truck(
+  edit page: Page,
+  edit bins: Bins,
+  bin: Bin,
+  capacity: Size,
+  before: ProofOnly<List<List<Reading>>>,
+  truck: ProofOnly<Reading>,
+) {
+  proved require is_open(page, before), page.has_room(), page.segments.size <= bins.end
+  proved require bins.trucks == before.with_item_at(bin, before[bin] + [truck])
+  proved require every other in first_usual_bin..most_bins {
+    before[other].size < capacity_for(axles_in(other))
+  }
+
+  proved require capacity == capacity_for(axles_in(bin))
+  claim is_open(page, bins.trucks) and page.segments.size <= bins.end and bins.have_room()
+  claim trucks_of(page.arrivals) == trucks_of(old page.arrivals) + [truck]
+  claim page.marks.size == old page.marks.size and bins.end == old bins.end
+  claim never panics
+
+  proof {
+    arrival_joins_its_bin(page.arrivals, Arrival { bin, truck })
+    truck_can_wait(page.segments_from(bin), before[bin], in_bin(page.arrivals, bin), bin, truck)
+  }
+
+  page.add_truck(bin, truck)
+  prove is_open(page, bins.trucks)
+  if bins.is_full(bin, capacity) { empty_bin(edit page, edit bins, bin, capacity) }
+}
+
+fn empty_bin(edit page: Page, edit bins: Bins, bin: Bin, size: Size) {
+  proved require is_open_in(page, bin, bins.trucks[bin]), page.segments.size <= bins.end
+  proved require 0 < size <= capacity_for(axles_in(bin)), size == bins.trucks[bin].size
+  claim if size == capacity_for(axles_in(bin)) {
+    is_open_in(page, bin, [])
+  } else {
+    is_closed_in(page, bin)
+  }
+
+  claim bins.trucks == (old bins.trucks).with_item_at(bin, [])
+    and page.segments.size <= bins.end == old bins.end
+  claim page.arrivals == old page.arrivals and page.marks.size == old page.marks.size
+  claim every other in 0..bin_limit {
+    other == bin or identical(page.segments_from(other), (old page).segments_from(other))
+  }
+
+  claim never panics
+
+  segment = bins.empty(bin, size)
+  proof segment_can_be_filed(page.segments_from(bin), segment, in_bin(page.arrivals, bin), bin)
+  page.add_segment(bin, segment)
+}
+
+// Notes how far each bin has got.
+fn OpenPage.mark(edit self) {
+  proved require @page.size() == (@page.marks.size + 1) * mark_spacing < page_size
+  claim @page.arrivals == old @page.arrivals and @page.has_room() and @bins.end == old @bins.end
+  claim never panics
+
+  prove every bin in first_usual_bin..most_bins {
+    trucks_in(@page.segments_from(bin)).size + @bins.trucks[bin].size
+      == count_in(@page.arrivals, bin)
+  } by {
+    unfold is_filed(
+      @page.segments_from(bin),
+      @bins.trucks[bin],
+      in_bin(@page.arrivals, bin),
+      bin,
+      true,
+    )
+  }
+
+  prove every bin in most_bins..bin_limit { count_in(@page.arrivals, bin) == 0 }
+
+  @page.mark(
+    List.filled_by(
+      @bins.end,
+      bin => u16(if bin < first_usual_bin { 0 } else { @bins.size_of(bin) }),
+    )
+  )
+}
+
+// Empties the bins into the page, and returns it to start a new one.
+fn OpenPage.close(edit self) -> Page {
+  claim is_closed(result) and result.arrivals == old @page.arrivals
+  claim @page.arrivals.size == 0 and result.segments.size <= @bins.end == old @bins.end
+  claim never panics
 
   for bin in first_usual_bin..@bins.end {
-    if @bins.size_of(bin) > 0 { @empty_bin(bin, @bins.size_of(bin)) }
+    invariant is_sorted_out(@page) and @page.arrivals == old @page.arrivals
+    invariant @page.segments.size <= @bins.end == old @bins.end and @bins.have_room()
+    invariant every done in first_usual_bin..bin {
+      is_closed_in(@page, done) and @bins.trucks[done].size == 0
+    }
+
+    invariant every later in bin..most_bins { is_open_in(@page, later, @bins.trucks[later]) }
+
+    size = @bins.size_of(bin)
+    proof if size == 0 { empty_bin_is_closed(@page, bin) }
+    if size > 0 { empty_bin(edit @page, edit @bins, bin, size) }
   }
 
-  @full_pages.push(replace(edit @last_page, Page(room: page_size)))
+  prove every bin in @bins.end..most_bins { is_closed_in(@page, bin) } by {
+    empty_bin_is_closed(@page, bin)
+  }
+
+  proof unfold is_closed(@page)
+
+  next = Page(room: page_size)
+  proof new_page_is_open(next, @bins.trucks)
+  replace(edit @page, next)
 }
 
-internal fn Traffic.page_count(self) -> Size { @size().ceil_div(page_size) }
+internal fn Traffic.page_count(self) -> Size {
+  claim result == (@readings.size + page_size - 1) / page_size
+
+  @size().ceil_div(page_size)
+}
 
 internal fn Traffic.page(self, number: Size) -> read Page {
-  if number < @full_pages.size { @full_pages[number] } else { @last_page }
+  if number < @full_pages.size { @full_pages[number] } else { @last.page }
 }
+
+internal proof fn page_has_its_readings(traffic: Traffic, number: Size) {
+  require number < traffic.page_count()
+
+  spec arrivals = traffic.page(number).arrivals
+
+  claim trucks_of(arrivals)
+    == traffic.readings[number * page_size..min((number + 1) * page_size, traffic.readings.size)]
+  claim every truck in in_bin(arrivals, incomplete_bin) { suits(incomplete_bin, truck) }
+  claim every truck in in_bin(arrivals, impossible_bin) { suits(impossible_bin, truck) }
+
+  page_is_filed(traffic, number)
+  bin_suits_its_trucks(arrivals, incomplete_bin)
+  bin_suits_its_trucks(arrivals, impossible_bin)
+}
+
+internal data Binned { bin: Bin, segment: read Segment }
 
 // Passes `visit` all of a page's segments, each with the number of its bin. They go bin by bin, and
 // in the order that the trucks came. For the last page, that includes the trucks still in the bins.
-internal fn Traffic.with_segments(self, page: Size, visit: fn([Binned])) {
-  var waiting = List<(BinNumber, Segment)>()
-  if page == @full_pages.size {
-    for bin in first_usual_bin..@bins.end {
-      if @bins.size_of(bin) > 0 {
-        waiting.push((bin, @bins.segment_of(bin, @bins.size_of(bin))))
-      }
-    }
+internal inline fn Traffic.with_segments(self, page: Size, visit: fn([Binned])) {
+  waiting = @pack_waiting(page)
+  visit(@list_segments(page, waiting))
+}
+
+fn Traffic.pack_waiting(self, page: Size) -> List<(Bin, Segment)> {
+  claim @has_waiting(page, result, @last.bins.end)
+  claim never panics
+
+  var waiting = List<(Bin, Segment)>()
+  if page != @full_pages.size { return waiting }
+  for bin in first_usual_bin..@last.bins.end {
+    invariant @has_waiting(page, waiting, bin) and waiting.size <= bin
+
+    size = @last.bins.size_of(bin)
+    if size > 0 { waiting.push((bin, @last.bins.segment_of(bin, size))) }
   }
 
-  var segments = List<Binned>(), next = 0
-  for bin in first_usual_bin..@bins.end {
-    for segment in @page(page).segments_from(bin) {
+  waiting
+}
+
+fn Traffic.list_segments(self, page: Size, waiting: [(Bin, Segment)]) -> List<Binned> {
+  require page <= @full_pages.size
+  proved require @has_waiting(page, waiting, @last.bins.end)
+
+  spec arrivals = @page(page).arrivals
+
+  claim is_listing(arrivals, result)
+  claim never panics
+
+  var segments = List<Binned>(), next: Size = 0
+  proof unfold are_in_place(arrivals, segments)
+  for bin in first_usual_bin..@last.bins.end {
+    invariant are_in_place(arrivals, segments)
+      and listed(arrivals, segments) == by_bin(arrivals, bin)
+    invariant next <= waiting.size and every at, pair in waiting { (pair.0 < bin) == (at < next) }
+
+    proof bin_is_filed(self, page, bin)
+    filed = @page(page).segments_from(bin)
+    for at, segment in filed {
+      invariant are_in_place(arrivals, segments)
+      invariant listed(arrivals, segments) == by_bin(arrivals, bin) + trucks_in(filed[..at])
+
+      prove trucks_in(filed[..at + 1]) == trucks_in(filed[..at]) + segment.trucks
+      prove trucks_in(filed[..at + 1]).size <= trucks_in(filed).size
+      proof segment_can_be_listed(arrivals, segments, Binned { bin, segment })
       segment.prefetch_spans()
       segments.push(Binned { bin, segment })
     }
 
     if next < waiting.size and waiting[next].0 == bin {
+      proof segment_can_be_listed(arrivals, segments, Binned { bin, segment: waiting[next].1 })
       segments.push(Binned { bin, segment: waiting[next].1 })
       next += 1
     }
   }
 
-  visit(segments)
+  proof unused_bins_are_empty(self, page, bin_limit)
+  segments
 }
 
-internal data Binned { bin: BinNumber, segment: read Segment }
+// Whether the segments hold all of a page's trucks that can be weighed, bin by bin.
+internal spec fn is_listing(arrivals: [Arrival], segments: [Binned]) -> Bool {
+  listed(arrivals, segments) == by_bin(arrivals, bin_limit) and are_in_place(arrivals, segments)
+}
+
+// The page's trucks that can't be weighed, and then those in the segments.
+internal spec fn listed(arrivals: [Arrival], segments: [Binned]) -> [Reading] {
+  claim result.size >= segments.size
+
+  if segments.size == 0 { return by_bin(arrivals, first_usual_bin) }
+  listed(arrivals, segments[..segments.size - 1]) + segments[segments.size - 1].segment.trucks
+}
+
+internal spec fn are_in_place(arrivals: [Arrival], segments: [Binned]) -> Bool {
+  opaque
+
+  every at, binned in segments {
+    is_in_place(arrivals, listed(arrivals, segments[..at]).size, binned)
+  }
+}
+
+// Whether a segment that's listed from `place` on is among the trucks of its own bin.
+internal spec fn is_in_place(arrivals: [Arrival], place: Int, binned: Binned) -> Bool {
+  by_bin(arrivals, binned.bin).size <= place
+    and place + binned.segment.size <= by_bin(arrivals, binned.bin + 1).size
+}
 
 // What's needed to correct one truck's loads, as it's stored.
 internal data Stored { speed: u16, temperature: u16, loads: List<u16> }
@@ -143,13 +425,46 @@ inline fn Stored.new(axles: AxleCount, value_in: fn(Size) -> u16) -> Stored {
 
 // Looks up a truck that has a complete reading and a possible number of axles.
 internal fn Traffic.stored(self, truck: Size) -> Stored {
-  page = @page(truck / page_size)
+  proved require truck < @size(),
+    has_every_value(@readings[truck]),
+    fewest_axles <= @readings[truck].loads.size <= most_axles
+
+  spec reading = @readings[truck]
+
+  claim result.speed == cell_of(reading, speed_column)
+    and result.temperature == cell_of(reading, temperature_column)
+  claim result.loads.size == reading.loads.size
+  claim every axle, load in result.loads { load == cell_of(reading, 2 * axle + 2) }
+  claim never panics
+
+  number = truck / page_size
+  page = @page(number)
+  proof {
+    page_has_its_readings(self, number)
+    page_is_filed(self, number)
+  }
+
+  prove page.arrivals[truck % page_size].truck == reading
   (bin, earlier) = page.locate(truck % page_size)
+  proof {
+    truck_is_in_its_bin(page.arrivals, truck % page_size)
+    filed_truck_is_found(
+      page.segments_from(bin),
+      @waiting_in(number, bin),
+      in_bin(page.arrivals, bin),
+      bin,
+      number == @full_pages.size,
+      earlier,
+    )
+    bin_has_like_trucks(@last.bins, bin)
+    unfold has_axles(reading, axles_in(bin))
+  }
+
   axles = axles_in(bin)
   slot = earlier % capacity_for(axles)
   if page.segments_from(bin).get(earlier / capacity_for(axles)) is some(segment) {
     return Stored(axles, column => segment.value(column, slot))
   }
 
-  Stored(axles, column => @bins.value(bin, column, slot))
+  Stored(axles, column => @last.bins.value(bin, column, slot))
 }

@@ -50,7 +50,7 @@ test "trucks are kept by their number of axles" {
   ])
 
   expect traffic.size() == 6
-  expect traffic.last_page.unweighable == [1, 2]
+  expect traffic.last.page.unweighable == [1, 2]
   expect shapes(traffic, 0) == [(3, 2), (255, 1)]
   expect traffic.stored(3) == Stored { speed: 60, temperature: 130, loads: [9_000, 9_001, 9_002] }
 }
@@ -65,11 +65,11 @@ test "the quick way to add a truck stores what the general way does" (seed: u64)
   var rng = random.new(seed), quick = Traffic(), general = Traffic()
   for reading in draw_readings(edit rng, widest, 100) {
     quick.add(reading)
-    general.add_any(reading)
+    general.last.add_any(reading)
   }
 
   expect contents(quick) == contents(general)
   for truck in 0..100 {
-    expect quick.last_page.locate(truck) == general.last_page.locate(truck)
+    expect quick.last.page.locate(truck) == general.last.page.locate(truck)
   }
 }

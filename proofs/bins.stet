@@ -12,10 +12,6 @@ spec fn no_trucks(bins: Int) -> List<List<Reading>> {
   if bins <= 0 { [] } else { no_trucks(bins - 1) + [[]] }
 }
 
-spec fn is_usual_range(fewest: Int, most: Int) -> Bool {
-  most == most_short_axles or (fewest > most_short_axles and most == most_usual_axles)
-}
-
 // Where a column starts in its bin. Each side multiplies by a constant, which is easier to prove.
 spec fn offset(axles: Int, column: Int) -> Int {
   if axles <= most_usual_axles { column * usual_stride } else { column * long_stride }

@@ -1,0 +1,234 @@
+// Why every truck that was added is in just one place: a segment of its bin, or the bin itself.
+
+part of traffic
+
+// Whether a bin's `trucks` are those in its segments, and then those that are `waiting`. Only a
+// closed page can have a segment that isn't full, as its bin's last.
+spec fn is_filed(
+  segments: [Segment],
+  waiting: [Reading],
+  trucks: [Reading],
+  bin: Bin,
+  is_open: Bool,
+) -> Bool {
+  opaque
+
+  capacity = capacity_for(axles_in(bin))
+  trucks_in(segments) + waiting == trucks
+    and (is_open or waiting.size == 0)
+    and every at, segment in segments {
+      segment.axles == axles_in(bin)
+        and (segment.size == capacity
+          or (segment.size < capacity and at == segments.size - 1 and not is_open))
+    }
+}
+
+// Whether only the trucks that can't be weighed are in the first two bins.
+spec fn is_sorted_out(page: Page) -> Bool {
+  page.segments_from(incomplete_bin).size == 0
+    and page.segments_from(impossible_bin).size == 0
+    and every arrival in page.arrivals { suits(arrival.bin, arrival.truck) }
+}
+
+spec fn is_open_in(page: Page, bin: Bin, waiting: [Reading]) -> Bool {
+  is_filed(page.segments_from(bin), waiting, in_bin(page.arrivals, bin), bin, true)
+}
+
+spec fn is_closed_in(page: Page, bin: Bin) -> Bool {
+  is_filed(page.segments_from(bin), [], in_bin(page.arrivals, bin), bin, false)
+}
+
+spec fn is_open(page: Page, waiting: [List<Reading>]) -> Bool {
+  is_sorted_out(page)
+    and waiting.size == most_bins
+    and every bin in first_usual_bin..most_bins { is_open_in(page, bin, waiting[bin]) }
+}
+
+spec fn is_closed(page: Page) -> Bool {
+  opaque
+
+  is_sorted_out(page) and every bin in first_usual_bin..most_bins { is_closed_in(page, bin) }
+}
+
+// A page's trucks that are still in a bin.
+spec fn Traffic.waiting_in(self, page: Int, bin: Bin) -> [Reading] {
+  if page == @full_pages.size { @last.bins.trucks[bin] } else { [] }
+}
+
+// Whether `waiting` has a segment for each bin in which some of the page's trucks are, in order.
+spec fn Traffic.has_waiting(self, page: Int, waiting: [(Bin, Segment)], end: Int) -> Bool {
+  end <= most_bins
+    and every j in 0..waiting.size {
+      every i in 0..j { waiting[i].0 < waiting[j].0 }
+    }
+    and every pair in waiting { pair.0 < end and pair.1.trucks == @waiting_in(page, pair.0) }
+    and every bin in first_usual_bin..end {
+      @waiting_in(page, bin).size == 0 or any pair in waiting { pair.0 == bin }
+    }
+}
+
+proof fn new_page_is_open(page: Page, waiting: [List<Reading>]) {
+  require page.arrivals.size == 0, page.segments.size == 0
+  require waiting.size == most_bins,
+    every bin in first_usual_bin..most_bins { waiting[bin].size == 0 }
+  claim is_open(page, waiting)
+
+  prove every bin in first_usual_bin..most_bins { is_open_in(page, bin, waiting[bin]) } by {
+    unfold is_filed(page.segments_from(bin), waiting[bin], in_bin(page.arrivals, bin), bin, true)
+  }
+}
+
+proof fn truck_can_wait(
+  segments: [Segment],
+  waiting: [Reading],
+  trucks: [Reading],
+  bin: Bin,
+  truck: Reading,
+) {
+  require is_filed(segments, waiting, trucks, bin, true)
+  claim is_filed(segments, waiting + [truck], trucks + [truck], bin, true)
+
+  unfold is_filed(segments, waiting, trucks, bin, true)
+  unfold is_filed(segments, waiting + [truck], trucks + [truck], bin, true)
+}
+
+proof fn segment_can_be_filed(segments: [Segment], segment: Segment, trucks: [Reading], bin: Bin) {
+  require is_filed(segments, segment.trucks, trucks, bin, true)
+  require segment.axles == axles_in(bin), segment.size <= capacity_for(axles_in(bin))
+
+  spec is_full = segment.size == capacity_for(axles_in(bin))
+
+  claim is_filed(segments + [segment], [], trucks, bin, is_full) and segments.size < trucks.size
+
+  unfold is_filed(segments, segment.trucks, trucks, bin, true)
+  unfold is_filed(segments + [segment], [], trucks, bin, is_full)
+}
+
+proof fn empty_bin_is_closed(page: Page, bin: Bin) {
+  require is_open_in(page, bin, [])
+  claim is_closed_in(page, bin)
+
+  unfold is_filed(page.segments_from(bin), [], in_bin(page.arrivals, bin), bin, true)
+  unfold is_filed(page.segments_from(bin), [], in_bin(page.arrivals, bin), bin, false)
+}
+
+proof fn full_segments_are_counted(segments: [Segment], capacity: Int, place: Int) {
+  require capacity == 64 or capacity == 512, 0 <= place
+  require every segment in segments { segment.size == capacity }
+  decreases segments.size
+  claim trucks_in(segments).size == segments.size * capacity
+  claim if place < trucks_in(segments).size {
+    trucks_in(segments)[place] == segments[place / capacity].trucks[place % capacity]
+  }
+
+  cases capacity == 64
+  if segments.size > 0 {
+    full_segments_are_counted(segments[..segments.size - 1], capacity, place)
+  }
+}
+
+proof fn filed_truck_is_found(
+  segments: [Segment],
+  waiting: [Reading],
+  trucks: [Reading],
+  bin: Bin,
+  is_open: Bool,
+  place: Int,
+) {
+  spec capacity = capacity_for(axles_in(bin))
+  spec number = place / capacity
+  spec slot = place % capacity
+
+  require is_filed(segments, waiting, trucks, bin, is_open),
+    0 <= place < trucks.size,
+    waiting.size < capacity
+
+  claim if number < segments.size {
+    segments[number].axles == axles_in(bin)
+      and slot < segments[number].size
+      and segments[number].trucks[slot] == trucks[place]
+  } else {
+    slot < waiting.size and waiting[slot] == trucks[place]
+  }
+
+  unfold is_filed(segments, waiting, trucks, bin, is_open)
+  cases capacity == 64
+  if segments.size > 0 {
+    full_segments_are_counted(segments[..segments.size - 1], capacity, place)
+  }
+}
+
+proof fn page_is_filed(traffic: Traffic, number: Size) {
+  require number <= traffic.full_pages.size
+
+  spec page = traffic.page(number)
+
+  claim is_sorted_out(page) and page.segments.size <= traffic.last.bins.end
+  claim every bin in first_usual_bin..most_bins {
+    is_filed(
+      page.segments_from(bin),
+      traffic.waiting_in(number, bin),
+      in_bin(page.arrivals, bin),
+      bin,
+      number == traffic.full_pages.size,
+    )
+  }
+
+  unfold is_closed(page)
+}
+
+proof fn bin_is_filed(traffic: Traffic, number: Size, bin: Bin) {
+  require number <= traffic.full_pages.size
+
+  spec page = traffic.page(number)
+
+  claim trucks_in(page.segments_from(bin)) + traffic.waiting_in(number, bin)
+    == in_bin(page.arrivals, bin)
+  claim by_bin(page.arrivals, bin + 1).size <= page_size
+
+  page_is_filed(traffic, number)
+  unfold is_filed(
+    page.segments_from(bin),
+    traffic.waiting_in(number, bin),
+    in_bin(page.arrivals, bin),
+    bin,
+    number == traffic.full_pages.size,
+  )
+  lower_bins_come_first(page.arrivals, bin + 1, bin_limit)
+  listing_keeps_the_size(page.arrivals)
+}
+
+proof fn bin_suits_its_trucks(arrivals: [Arrival], bin: Int) {
+  require every arrival in arrivals { suits(arrival.bin, arrival.truck) }
+  decreases arrivals.size
+  claim every truck in in_bin(arrivals, bin) { suits(bin, truck) }
+
+  if arrivals.size > 0 { bin_suits_its_trucks(arrivals[..arrivals.size - 1], bin) }
+}
+
+proof fn unused_bins_are_empty(traffic: Traffic, number: Size, end: Int) {
+  require number <= traffic.full_pages.size, traffic.last.bins.end <= end
+  decreases end
+
+  spec arrivals = traffic.page(number).arrivals
+
+  claim by_bin(arrivals, end) == by_bin(arrivals, traffic.last.bins.end)
+
+  if end > traffic.last.bins.end {
+    unused_bins_are_empty(traffic, number, end - 1)
+    page_is_filed(traffic, number)
+    if end <= most_bins { bin_is_filed(traffic, number, end - 1) }
+    prove in_bin(arrivals, end - 1).size == 0
+  }
+}
+
+proof fn segment_can_be_listed(arrivals: [Arrival], segments: [Binned], next: Binned) {
+  require are_in_place(arrivals, segments),
+    is_in_place(arrivals, listed(arrivals, segments).size, next)
+  claim are_in_place(arrivals, segments + [next])
+  claim listed(arrivals, segments + [next]) == listed(arrivals, segments) + next.segment.trucks
+
+  unfold are_in_place(arrivals, segments)
+  unfold are_in_place(arrivals, segments + [next])
+  prove every at in 0..segments.size + 1 { identical((segments + [next])[..at], segments[..at]) }
+}
