@@ -261,6 +261,8 @@ internal const overloads: [Reason; 5] = [
 
 internal const measure_count = overloads.size
 
+internal type Measure = Int where 0 <= it < measure_count
+
 internal fn by_measure(limits: Limits) -> [Limit; measure_count] {
   [limits.single, limits.tandem, limits.tridem, limits.quad, limits.total]
 }

@@ -1,0 +1,220 @@
+// The rules speak of every run of axles, but the kernel goes along a truck once and keeps its
+// heaviest run of each size. This shows that the two agree.
+
+import ../kernel { Measure, by_measure, measure_count, overloads }
+import ../reading { Reading, is_sound }
+import ../rules { closeness, has_reason, has_run_over, is_over, weights_of }
+import ../station { Limits, Station }
+
+// No stored load times any factor comes to more.
+pub const top_weight = 262_140
+
+pub spec data Axles { weights: List<Int>, is_close: List<Bool> }
+
+pub spec fn axles_of(station: Station, truck: Reading) -> Axles {
+  Axles { weights: weights_of(station, truck), is_close: closeness(station, truck) }
+}
+
+pub spec fn Axles.is_valid(self) -> Bool {
+  @is_close.size + 1 == @weights.size <= 255
+    and every weight in @weights { 0 <= weight <= top_weight }
+}
+
+pub spec fn Axles.weight(self, axle: Int) -> Int {
+  if 0 <= axle < @weights.size { @weights[axle] } else { 0 }
+}
+
+// Whether an axle is in one group with the axle in front of it.
+pub spec fn Axles.is_joined(self, axle: Int) -> Bool {
+  0 < axle <= @is_close.size and @is_close[axle - 1]
+}
+
+// The number of axles in this one's group, up to and including it.
+pub spec fn Axles.group_size(self, axle: Int) -> Int {
+  claim 1 <= result <= max(1, axle + 1)
+
+  if @is_joined(axle) { @group_size(axle - 1) + 1 } else { 1 }
+}
+
+pub spec fn Axles.group_weight(self, axle: Int) -> Int {
+  if @is_joined(axle) { @group_weight(axle - 1) + @weight(axle) } else { @weight(axle) }
+}
+
+// The weight of the single, tandem, tridem or larger group that ends at this axle, or 0 if none
+// does.
+pub spec fn Axles.run(self, measure: Int, axle: Int) -> Int {
+  if @group_size(axle) <= measure { return 0 }
+  match measure {
+    0 => @weight(axle)
+    1 => @weight(axle - 1) + @weight(axle)
+    2 => @weight(axle - 2) + @weight(axle - 1) + @weight(axle)
+    else => @group_weight(axle)
+  }
+}
+
+// A measure of the axles before `end`.
+pub spec fn Axles.measure(self, measure: Int, end: Int) -> Int {
+  decreases end
+
+  if end <= 0 { return 0 }
+  earlier = @measure(measure, end - 1)
+  if measure == 4 { earlier + @weight(end - 1) } else { max(earlier, @run(measure, end - 1)) }
+}
+
+// A truck that isn't believed weighs nothing.
+pub spec fn measure_of(station: Station, truck: Reading, measure: Int) -> Int {
+  opaque
+
+  if is_sound(truck, station.plausible) {
+    axles_of(station, truck).measure(measure, truck.loads.size)
+  } else {
+    0
+  }
+}
+
+pub spec fn is_within(station: Station, truck: Reading, limits: Limits) -> Bool {
+  every measure in 0..measure_count {
+    measure_of(station, truck, measure) <= by_measure(limits)[measure]
+  }
+}
+
+pub proof fn sound_axles_are_valid(station: Station, truck: Reading) {
+  require is_sound(truck, station.plausible)
+  claim axles_of(station, truck).is_valid() and weights_of(station, truck).size == truck.loads.size
+}
+
+pub proof fn sums_are_bounded(axles: Axles, end: Int) {
+  require axles.is_valid(), 0 <= end
+  decreases end
+  claim 0 <= axles.group_weight(end - 1) <= end * top_weight
+  claim every measure in 0..measure_count { 0 <= axles.measure(measure, end) <= end * top_weight }
+
+  if end > 0 { sums_are_bounded(axles, end - 1) }
+}
+
+pub spec fn Axles.is_no_worse(self, worst: Axles) -> Bool {
+  @is_valid()
+    and worst.is_valid()
+    and @weights.size == worst.weights.size
+    and every axle, weight in @weights { weight <= worst.weights[axle] }
+    and every gap, is_close in @is_close { not is_close or worst.is_close[gap] }
+}
+
+pub proof fn worse_axles_measure_more(axles: Axles, worst: Axles, end: Int) {
+  require axles.is_no_worse(worst), 0 <= end
+  decreases end
+  claim axles.group_size(end - 1) <= worst.group_size(end - 1)
+  claim 0 <= axles.group_weight(end - 1) <= worst.group_weight(end - 1)
+  claim every measure in 0..measure_count {
+    axles.measure(measure, end) <= worst.measure(measure, end)
+  }
+
+  if end > 0 { worse_axles_measure_more(axles, worst, end - 1) }
+}
+
+proof fn group_is_the_longest_run(axles: Axles, first: Int, last: Int) {
+  require axles.is_valid(), 0 <= first <= last < axles.weights.size
+  decreases last
+
+  spec size = last + 1 - first
+  spec weight = axles.weights[first..last + 1].sum()
+
+  claim (every i in first..last { axles.is_close[i] }) == (size <= axles.group_size(last))
+  claim size > axles.group_size(last) or weight <= axles.group_weight(last)
+  claim size != axles.group_size(last) or weight == axles.group_weight(last)
+  claim size != 1 or weight == axles.weight(last)
+  claim size != 2 or weight == axles.weight(last - 1) + axles.weight(last)
+  claim size != 3 or weight == axles.weight(last - 2) + axles.weight(last - 1) + axles.weight(last)
+
+  sums_are_bounded(axles, last)
+  if first < last { group_is_the_longest_run(axles, first, last - 1) }
+}
+
+proof fn measure_is_the_heaviest_run(axles: Axles, measure: Int, end: Int, limit: Int) {
+  require 0 <= measure < 4, 0 <= end, 0 <= limit
+  decreases end
+  claim (axles.measure(measure, end) > limit)
+    == any axle in 0..end { axles.run(measure, axle) > limit }
+
+  if end > 0 { measure_is_the_heaviest_run(axles, measure, end - 1, limit) }
+}
+
+proof fn measure_finds_a_heavy_run(axles: Axles, measure: Int, most: Int, limit: Int) {
+  spec count = axles.weights.size
+  spec is_heavy = has_run_over(axles.weights, axles.is_close, measure + 1, most, limit)
+
+  require axles.is_valid(),
+    1 <= measure <= 3,
+    0 <= limit,
+    most == if measure == 3 { count } else { measure + 1 }
+
+  claim (axles.measure(measure, count) > limit) == is_heavy
+
+  measure_is_the_heaviest_run(axles, measure, count, limit)
+  prove every last in 0..count {
+    if axles.run(measure, last) > limit { is_heavy }
+  } by {
+    first = if measure == 3 { last + 1 - axles.group_size(last) } else { last - measure }
+    group_is_the_longest_run(axles, first, last)
+    heavy_run_is_one(axles, first, last, measure + 1, most, limit)
+  }
+
+  prove every first in 0..count {
+    every last in first + 1..count {
+      if (every i in first..last { axles.is_close[i] })
+          and measure + 1 <= last + 1 - first <= most {
+        axles.weights[first..last + 1].sum() <= axles.run(measure, last)
+      }
+    }
+  } by {
+    group_is_the_longest_run(axles, first, last)
+  }
+}
+
+proof fn heavy_run_is_one(axles: Axles, first: Int, last: Int, fewest: Int, most: Int, limit: Int) {
+  require axles.is_valid(),
+    0 <= first < last < axles.weights.size,
+    fewest <= last + 1 - first <= most
+  require every i in first..last { axles.is_close[i] }, axles.weights[first..last + 1].sum() > limit
+  claim has_run_over(axles.weights, axles.is_close, fewest, most, limit)
+}
+
+proof fn measure_decides_overload(axles: Axles, limits: Limits, measure: Measure) {
+  require axles.is_valid()
+  claim is_over(limits, axles.weights, axles.is_close, overloads[measure])
+    == (axles.measure(measure, axles.weights.size) > by_measure(limits)[measure])
+
+  count = axles.weights.size
+  if measure == 0 {
+    measure_is_the_heaviest_run(axles, 0, count, limits.single)
+    prove every axle, weight in axles.weights { axles.run(0, axle) == weight }
+  } else if measure == 1 {
+    measure_finds_a_heavy_run(axles, 1, 2, limits.tandem)
+  } else if measure == 2 {
+    measure_finds_a_heavy_run(axles, 2, 3, limits.tridem)
+  } else if measure == 3 {
+    measure_finds_a_heavy_run(axles, 3, count, limits.quad)
+  } else {
+    prove every end in 0..count + 1 { axles.measure(4, end) == axles.weights[..end].sum() }
+  }
+}
+
+// With any limits, a truck has a measure's reason just when that measure is over its limit.
+pub proof fn measure_decides_reason(
+  station: Station,
+  limits: Limits,
+  truck: Reading,
+  measure: Measure,
+) {
+  spec changed = Station { ..station, limits }
+
+  claim has_reason(changed, truck, overloads[measure])
+    == (measure_of(station, truck, measure) > by_measure(limits)[measure])
+
+  unfold measure_of(station, truck, measure)
+  if is_sound(truck, station.plausible) {
+    sound_axles_are_valid(station, truck)
+    prove axles_of(changed, truck) == axles_of(station, truck)
+    measure_decides_overload(axles_of(station, truck), limits, measure)
+  }
+}
