@@ -87,7 +87,7 @@ fn screen_page(scale: Scale, limits: Limits, traffic: Traffic, number: Size) -> 
   found.call_in_bin(incomplete_bin, page.unweighable[incomplete_bin], :incomplete)
   found.call_in_bin(impossible_bin, page.unweighable[impossible_bin], :implausible_axle_count)
   traffic.with_segments(number, segments => {
-    scale.each_job(segments, limits, job => found.screen(edit platform, scale, limits, job))
+    for job in scale.jobs(segments, limits) { found.screen(edit platform, scale, limits, job) }
   })
 
   found

@@ -1,13 +1,20 @@
 // Corrects and weighs a block of trucks at once, one in each lane. Each `for k in 0..lanes` is a
-// few vector instructions. The sums use `+%` to spare them a guard, and can't wrap: a load is under
-// 2^16 and a factor is at most 40_000, and a truck's 255 axles weigh under 2^26 together.
+// few vector instructions. The sums use `+%` to spare them a guard. Their claims are in exact
+// arithmetic, so they're proved not to wrap.
+
+part proofs/kernel
 
 import masks
 import ./calibration { CombinedFactor, unity }
-import ./reading { AxleCount }
+import ./proofs/measures {
+  Axles, axles_of, is_within, measure_of, sound_axles_are_valid, sums_are_bounded, top_weight,
+  worse_axles_measure_more,
+}
+import ./reading { AxleCount, Reading, is_sound }
 import ./segment {
-  Column, Segment, Slot, Span, column_count, is_spacing, load_column, lowest_temperature, row_size,
-  segment_capacity, spacing_column, speed_column, temperature_column,
+  Column, Segment, Slot, Span, cell_of, has_axles, span_has_cell, column_count, is_spacing,
+  load_column, lowest_temperature, row_size, segment_capacity, spacing_column, speed_column,
+  temperature_column,
 }
 import ./station { Limit, Limits, Station }
 import ./traffic { Binned }
@@ -38,6 +45,10 @@ fn Range.new(low: Int, high: Int, flaw: Reason) -> Range {
   Range { low: u16(low), high: u16(high), flaw }
 }
 
+spec fn Range.runs(self, low: Int, high: Int, flaw: Reason) -> Bool {
+  @low == low and @high == high and @flaw == flaw
+}
+
 inline fn Range.covers(self, span: Span) -> Bool { @low <= span.low and span.high <= @high }
 
 // The settings that weighing depends on, in the widths that the lanes have. The limits aren't among
@@ -52,9 +63,35 @@ internal type Scale {
   speeds: Range,
   temperatures: Range,
   group_spacing: u16,
+  internal readonly station: ProofOnly<Station>,
 }
+  claim every at in 0..256 {
+    @by_speed[at] <= 2 * unity and @by_temperature[at] <= 2 * unity
+  }
+  claim every speed in @station.plausible.min_speed..@station.plausible.max_speed + 1 {
+    @by_speed[speed] == @station.calibration.by_speed.factor_at(speed)
+  }
+  claim every degrees in @station.plausible.min_temperature
+      ..@station.plausible.max_temperature + 1 {
+        @by_temperature[degrees - lowest_temperature]
+          == @station.calibration.by_temperature.factor_at(degrees)
+      }
+  claim @max_axles == @station.plausible.max_axles and @group_spacing == @station.group_spacing
+  claim @loads.runs(@station.plausible.min_load, @station.plausible.max_load, :implausible_load)
+  claim @spacings.runs(
+    @station.plausible.min_spacing, @station.plausible.max_spacing, :implausible_spacing,
+  )
+  claim @speeds.runs(@station.plausible.min_speed, @station.plausible.max_speed, :implausible_speed)
+  claim @temperatures.runs(
+    @station.plausible.min_temperature - lowest_temperature,
+    @station.plausible.max_temperature - lowest_temperature,
+    :implausible_temperature,
+  )
 
 internal fn Scale.new(station: Station) -> Scale {
+  claim result.station == station
+  claim never panics
+
   plausible = station.plausible
 
   var by_speed = [u16(0); 256], by_temperature = [u16(0); 256]
@@ -80,6 +117,7 @@ internal fn Scale.new(station: Station) -> Scale {
       :implausible_temperature,
     ),
     group_spacing: u16(station.group_spacing),
+    station: proof_only(station),
   }
 }
 
@@ -97,16 +135,33 @@ internal fn Scale.factor(self, speed: u16, temperature: u16) -> CombinedFactor {
 // Whether a truck in the segment could be over a limit. It weighs an imaginary truck that's as bad
 // as any that's believed: each axle has the greatest load and factor, and the shortest spacing.
 simd fn Scale.may_be_over(self, segment: Segment, limits: Limits) -> Bool {
-  if segment.axles > @max_axles { return false }
-  factor = scaled(
-    greatest_in(@by_speed, segment.spans[speed_column]),
-    greatest_in(@by_temperature, segment.spans[temperature_column]),
-  )
+  claim result or every truck in segment.trucks { is_within(@station, truck, limits) }
+  claim never panics
+
+  if segment.axles > @max_axles {
+    proof too_many_axles_weigh_nothing(self, segment, limits)
+    return false
+  }
+
+  by_speed = greatest_in(@by_speed, segment.spans[speed_column])
+  by_temperature = greatest_in(@by_temperature, segment.spans[temperature_column])
+  factor = scaled(by_speed, by_temperature)
+  spec worst = @worst_in(segment, factor)
+  prove worst.is_valid()
 
   // These are the size and weight of the group so far, and the weights of the last two axles.
   var group_size = 0, group = 0, last = 0, second_last = 0, total = 0
   for axle in 0..segment.axles {
+    invariant group_size == if axle == 0 { 0 } else { worst.group_size(axle - 1) }
+    invariant group == worst.group_weight(axle - 1) and total == worst.measure(4, axle)
+    invariant last == worst.weight(axle - 1) and second_last == worst.weight(axle - 2)
+    invariant worst.measure(0, axle) <= limits.single and worst.measure(1, axle) <= limits.tandem
+    invariant worst.measure(2, axle) <= limits.tridem and worst.measure(3, axle) <= limits.quad
+
     weight = Int(scaled(min(segment.spans[load_column(axle)].high, @loads.high), factor))
+    prove weight == worst.weight(axle)
+    prove worst.is_joined(axle) == (axle > 0 and segment.spans[2 * axle + 1].low <= @group_spacing)
+    proof sums_are_bounded(worst, axle)
     if axle > 0 and segment.spans[spacing_column(axle)].low > @group_spacing {
       (group_size, group) = (0, 0)
     }
@@ -124,10 +179,19 @@ simd fn Scale.may_be_over(self, segment: Segment, limits: Limits) -> Bool {
     (second_last, last) = (last, weight)
   }
 
+  prove every slot, truck in segment.trucks {
+    total > limits.total or is_within(@station, truck, limits)
+  } by {
+    no_truck_is_worse(self, segment, by_speed, by_temperature, slot)
+  }
+
   total > limits.total
 }
 
 inline fn greatest_in(factors: [u16; 256], span: Span) -> u16 {
+  proved require every factor in factors { factor <= 2 * unity }
+  claim is_top_of(factors, span, result) and result <= 2 * unity
+
   var greatest = u16(0)
   for at in 0..256 {
     is_inside = (span.low <= u16(at)) & (u16(at) <= span.high)
@@ -144,20 +208,37 @@ internal data Job {
   upcoming: read Segment,  // The next that needs weighing, which is worth loading ahead of time.
 }
 
-// Visits the segments in order. Those that are surely within `limits` don't need weighing.
-internal fn Scale.each_job(self, segments: [Binned], limits: Limits, visit: fn(Job)) {
-  var heavy = List<Size>()
-  for i, binned in segments {
-    if @may_be_over(binned.segment, limits) { heavy.push(i) }
+// Whether the job is for this segment, and only skips weighing it if no truck is over a limit.
+internal spec fn Job.is_for(self, binned: Binned, station: Station, limits: Limits) -> Bool {
+  @bin == binned.bin and @segment.trucks == binned.segment.trucks and @is_safe(station, limits)
+}
+
+internal spec fn Job.is_safe(self, station: Station, limits: Limits) -> Bool {
+  @needs_weighing or every truck in @segment.trucks { is_within(station, truck, limits) }
+}
+
+// A job for each segment, in order. Those that are surely within `limits` don't need weighing.
+internal fn Scale.jobs(self, segments: [Binned], limits: Limits) -> List<Job> {
+  claim result.size == segments.size
+  claim every at, job in result { job.is_for(segments[at], @station, limits) }
+  claim never panics
+
+  var jobs = List<Job>(), last_heavy: Size = 0
+  jobs.reserve_exact(segments.size)
+  for at, binned in segments {
+    invariant jobs.size == at and last_heavy <= at
+    invariant every done, job in jobs { job.is_for(segments[done], @station, limits) }
+
+    segment = binned.segment
+    needs_weighing = @may_be_over(segment, limits)
+    jobs.push(Job { bin: binned.bin, segment, needs_weighing, upcoming: segment })
+    if needs_weighing {
+      jobs[last_heavy].upcoming = segment
+      last_heavy = at
+    }
   }
 
-  var done = 0
-  for i, binned in segments {
-    needs_weighing = heavy.get(done) == i
-    done += Int(needs_weighing)
-    upcoming = segments[heavy.get(done) else i].segment
-    visit(Job { bin: binned.bin, segment: binned.segment, needs_weighing, upcoming })
-  }
+  jobs
 }
 
 // One core's room to work on a segment. First `inspect` it. To weigh it, then `load` it and `weigh`
@@ -206,7 +287,12 @@ internal inline fn Platform.each_flawed(self, visit: fn(Slot, ReasonBits)) {
   }
 }
 
-inline fn scaled(value: u32, factor: u32) -> u32 { (value *% factor +% unity / 2) / unity }
+inline fn scaled(value: u32, factor: u32) -> u32 {
+  claim if value <= u16.max_value() and factor <= 4 * unity { result == times(value, factor) }
+
+  proof unfold times(value, factor)
+  (value *% factor +% unity / 2) / unity
+}
 
 // Unpacks the readings and finds their factors. A truck with a flaw gets a factor of 0, and so does
 // an empty slot. They then weigh nothing, which is over no limit.

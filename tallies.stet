@@ -136,7 +136,7 @@ fn Counter.add_page(edit self, edit room: Room, scale: Scale, traffic: Traffic, 
   @flawed.add_unweighed(:implausible_axle_count, unweighable[impossible_bin])
   lowest = @lowest
   traffic.with_segments(page, segments => {
-    scale.each_job(segments, lowest, job => @add_segment(edit room, scale, job))
+    for job in scale.jobs(segments, lowest) { @add_segment(edit room, scale, job) }
   })
 }
 
