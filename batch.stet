@@ -9,6 +9,7 @@ import ./kernel {
   overloads,
 }
 import ./page { Page, impossible_bin, incomplete_bin, page_size }
+import ./segment { row_size, segment_capacity }
 import ./station { Limits, Station }
 import ./traffic { Traffic }
 import ./verdict { Reason, Signal, Verdict, Weight }
@@ -97,7 +98,14 @@ simd fn Found.screen(edit self, edit platform: Platform, scale: Scale, limits: L
   segment = job.segment
   first = @add_trucks(job.bin, segment.size)
   if platform.inspect(scale, segment) {
-    platform.each_flawed((slot, flaws) => @call_in(first + slot, flaws))
+    for row in 0..segment_capacity / row_size {
+      var flawed = platform.flawed_in(row)
+      while flawed != 0 {
+        slot = row * row_size + masks.first_set_bit(flawed)
+        flawed = masks.clear_first_set_bit(flawed)
+        @call_in(first + slot, platform.flaws[slot])
+      }
+    }
   }
 
   if not job.needs_weighing { return }
@@ -106,7 +114,7 @@ simd fn Found.screen(edit self, edit platform: Platform, scale: Scale, limits: L
 
   var weights = List<Weights>.filled(segment.axles, [0; lanes])
   for block in 0..segment.size.ceil_div(lanes) {
-    weighed = platform.weigh(scale, segment.axles, block, (axle, row) => { weights[axle] = row })
+    weighed = platform.weigh(scale, segment, block, edit weights)
 
     var reasons = [u16(0); lanes]
     for measure in 0..measure_count {

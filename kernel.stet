@@ -7,14 +7,15 @@ part proofs/kernel
 import masks
 import ./calibration { CombinedFactor, unity }
 import ./proofs/measures {
-  Axles, axles_of, is_within, measure_of, sound_axles_are_valid, sums_are_bounded, top_weight,
-  worse_axles_measure_more,
+  Axles, axles_of, group_is_the_longest_run, is_within, measure_of, sound_axles_are_valid,
+  sums_are_bounded, top_weight, worse_axles_measure_more,
 }
-import ./reading { AxleCount, Reading, is_sound }
+import ./reading { AxleCount, Reading, has_flaw, is_sound, only_sound_readings_have_no_flaw }
+import ./rules { weights_of }
 import ./segment {
-  Column, Segment, Slot, Span, cell_of, has_axles, span_has_cell, column_count, is_spacing,
-  load_column, lowest_temperature, row_size, segment_capacity, spacing_column, speed_column,
-  temperature_column,
+  Column, Segment, Slot, Span, TruckCount, cell_of, has_axles, span_has_cell, column_count,
+  is_spacing, load_column, lowest_temperature, row_size, segment_capacity, spacing_column,
+  speed_column, temperature_column,
 }
 import ./station { Limit, Limits, Station }
 import ./traffic { Binned }
@@ -47,6 +48,10 @@ fn Range.new(low: Int, high: Int, flaw: Reason) -> Range {
 
 spec fn Range.runs(self, low: Int, high: Int, flaw: Reason) -> Bool {
   @low == low and @high == high and @flaw == flaw
+}
+
+inline fn Range.flaw_in(self, value: u16) -> ReasonBits {
+  bit_if((value < @low) | (value > @high), @flaw)
 }
 
 inline fn Range.covers(self, span: Span) -> Bool { @low <= span.low and span.high <= @high }
@@ -244,7 +249,7 @@ internal fn Scale.jobs(self, segments: [Binned], limits: Limits) -> List<Job> {
 // One core's room to work on a segment. First `inspect` it. To weigh it, then `load` it and `weigh`
 // each of its blocks.
 internal type Platform {
-  flaws: [ReasonBits; segment_capacity] = [0; segment_capacity],
+  internal readonly flaws: [ReasonBits; segment_capacity] = [0; segment_capacity],
   factors: Column = [0; segment_capacity],
   columns: List<Column> = [],
 }
@@ -253,6 +258,14 @@ internal fn Platform.new() -> Platform { Platform {} }
 
 // Finds the flaws in each truck's reading, and returns whether there are any.
 internal simd fn Platform.inspect(edit self, scale: Scale, segment: Segment) -> Bool {
+  claim @has_inspected(scale, segment)
+  claim result or every flaws in @flaws { flaws == 0 }
+  claim never panics
+
+  prove every truck in segment.trucks { truck.loads.size == segment.axles } by {
+    unfold has_axles(truck, segment.axles)
+  }
+
   @columns.grow_to(column_count(segment.axles), [0; segment_capacity])
   @flaws.fill(0)
   if segment.axles > scale.max_axles {
@@ -262,33 +275,56 @@ internal simd fn Platform.inspect(edit self, scale: Scale, segment: Segment) -> 
 
   var has_flaws = false
   for column, span in segment.spans {
+    invariant @columns.size >= segment.spans.size
+    invariant every slot, truck in segment.trucks {
+      @flaws[slot] == scale.flaws_before(truck, column)
+    }
+
+    invariant every slot in 0..segment_capacity {
+      (has_flaws and slot < segment.size) or @flaws[slot] == 0
+    }
+
+    prove every slot, truck in segment.trucks {
+      span.low <= cell_of(truck, column) <= span.high
+    } by {
+      span_has_cell(segment, column, slot)
+    }
+
     range = scale.range_of(column)
     if range.covers(span) { continue }
     has_flaws = true
     edit values = @columns[column]
     segment.unpack(column, edit values)
-    for slot in 0..segment.size {
-      @flaws[slot] |= bit_if((values[slot] < range.low) | (values[slot] > range.high), range.flaw)
-    }
+    for slot in 0..segment.size { @flaws[slot] |= range.flaw_in(values[slot]) }
   }
 
   has_flaws
 }
 
-// Visits each truck in which `inspect` found a flaw.
-internal inline fn Platform.each_flawed(self, visit: fn(Slot, ReasonBits)) {
-  for at in 0..segment_capacity by row_size {
-    var flawed = u64(masks.bitmask_x32(k => @flaws[at + k] != 0))
-    while flawed != 0 {
-      slot = at + masks.first_set_bit(flawed)
-      flawed = masks.clear_first_set_bit(flawed)
-      visit(slot, @flaws[slot])
-    }
+internal spec fn Platform.has_inspected(self, scale: Scale, segment: Segment) -> Bool {
+  @columns.size >= segment.spans.size and every slot in 0..segment_capacity {
+    @flaws[slot] == if slot < segment.size { scale.flaws_of(segment.trucks[slot]) } else { 0 }
   }
 }
 
+internal spec fn Scale.flaws_of(self, truck: Reading) -> ReasonBits {
+  if truck.loads.size > @max_axles { return bit_of(:implausible_axle_count) }
+  @flaws_before(truck, 2 * truck.loads.size + 1)
+}
+
+// A bit for each truck of one row in which `inspect` found a flaw.
+internal inline fn Platform.flawed_in(self, row: Size) -> u64 {
+  require row < segment_capacity / row_size
+  claim every k in 0..64 {
+    has_bit(result, k) == (k < row_size and @flaws[row * row_size + k] != 0)
+  }
+
+  masks.bitmask_x32(k => @flaws[row * row_size + k] != 0)
+}
+
 inline fn scaled(value: u32, factor: u32) -> u32 {
-  claim if value <= u16.max_value() and factor <= 4 * unity { result == times(value, factor) }
+  proved require value <= u16.max_value(), factor <= 4 * unity
+  claim result == times(value, factor)
 
   proof unfold times(value, factor)
   (value *% factor +% unity / 2) / unity
@@ -297,42 +333,115 @@ inline fn scaled(value: u32, factor: u32) -> u32 {
 // Unpacks the readings and finds their factors. A truck with a flaw gets a factor of 0, and so does
 // an empty slot. They then weigh nothing, which is over no limit.
 internal simd fn Platform.load(edit self, scale: Scale, job: Job) {
+  proved require @has_inspected(scale, job.segment)
+  claim @has_loaded(scale, job.segment)
+  claim never panics
+
   segment = job.segment
-  for column, span in segment.spans {
-    // Usually two axles are close in every truck or in none, and then any one spacing will do.
-    if is_spacing(column) and (span.high <= scale.group_spacing or span.low > scale.group_spacing) {
-      @columns[column].fill(span.low)
-    } else {
-      segment.unpack(column, edit @columns[column])
-    }
+  for column in 0..segment.spans.size {
+    invariant @columns.size == old @columns.size
+    invariant every done in 0..column { scale.will_do(@columns[done], segment.trucks, done) }
+
+    scale.read_column(segment, column, edit @columns[column])
   }
 
-  // A speed or a temperature that doesn't fit in a byte is a flaw, so any factor will do for it.
-  edit conditions = @columns[..temperature_column + 1]
-  for block in 0..segment.size.ceil_div(lanes) {
+  spec unpacked = @columns
+  proof {
+    unfold scale.will_do(@columns[speed_column], segment.trucks, speed_column)
+    unfold scale.will_do(@columns[temperature_column], segment.trucks, temperature_column)
+  }
+
+  scale.look_up(job, edit @columns[speed_column], edit @columns[temperature_column])
+  combine(@columns[speed_column], @columns[temperature_column], @flaws, segment.size, edit @factors)
+  prove every slot in 0..segment_capacity { @has_truck(scale, segment, slot) } by {
+    slot_is_loaded(self, scale, segment, slot)
+  }
+}
+
+inline fn Scale.read_column(self, segment: Segment, column: Size, edit values: Column) {
+  proved require column < segment.spans.size
+  claim @will_do(values, segment.trucks, column)
+
+  span = segment.spans[column]
+  prove every slot, truck in segment.trucks { span.low <= cell_of(truck, column) <= span.high } by {
+    span_has_cell(segment, column, slot)
+  }
+
+  // Usually two axles are close in every truck or in none, and then any one spacing will do.
+  if is_spacing(column) and (span.high <= @group_spacing or span.low > @group_spacing) {
+    values.fill(span.low)
+  } else {
+    segment.unpack(column, edit values)
+  }
+
+  proof unfold @will_do(values, segment.trucks, column)
+}
+
+// Replaces each speed and temperature with its factor. One that doesn't fit in a byte is a flaw, so
+// any factor will do for it.
+inline fn Scale.look_up(self, job: Job, edit speeds: Column, edit temperatures: Column) {
+  spec end = job.segment.size.ceil_div(lanes) * lanes
+
+  claim is_looked_up(@by_speed, old speeds, speeds, end)
+  claim is_looked_up(@by_temperature, old temperatures, temperatures, end)
+
+  for block in 0..job.segment.size.ceil_div(lanes) {
+    invariant is_looked_up(@by_speed, old speeds, speeds, block * lanes)
+    invariant is_looked_up(@by_temperature, old temperatures, temperatures, block * lanes)
+
     job.upcoming.prefetch_part(block, segment_capacity / lanes)
     at = block * lanes
     for k in 0..lanes {
-      conditions[speed_column][at + k] = scale.by_speed[u8.wrap(conditions[speed_column][at + k])]
-      conditions[temperature_column][at + k] =
-        scale.by_temperature[u8.wrap(conditions[temperature_column][at + k])]
+      invariant is_looked_up(@by_speed, old speeds, speeds, at + k)
+      invariant is_looked_up(@by_temperature, old temperatures, temperatures, at + k)
+
+      speeds[at + k] = @by_speed[u8.wrap(speeds[at + k])]
+      temperatures[at + k] = @by_temperature[u8.wrap(temperatures[at + k])]
     }
   }
+}
 
-  for block in 0..segment.size.ceil_div(lanes) {
+inline fn combine(
+  by_speed: Column,
+  by_temperature: Column,
+  flaws: Column,
+  size: TruckCount,
+  edit factors: Column,
+) {
+  proved require every slot in 0..size.ceil_div(lanes) * lanes {
+    by_speed[slot] <= 2 * unity and by_temperature[slot] <= 2 * unity
+  }
+
+  claim every slot in 0..segment_capacity {
+    factors[slot]
+      == if slot < size and flaws[slot] == 0 {
+        times(by_speed[slot], by_temperature[slot])
+      } else {
+        0
+      }
+  }
+
+  for block in 0..size.ceil_div(lanes) {
+    invariant every slot in 0..block * lanes {
+      factors[slot]
+        == if flaws[slot] == 0 { times(by_speed[slot], by_temperature[slot]) } else { 0 }
+    }
+
     at = block * lanes
 
-    var factors = [u32(0); lanes]
+    var row = [u32(0); lanes]
+    for k in 0..lanes { row[k] = scaled(by_speed[at + k], by_temperature[at + k]) }
     for k in 0..lanes {
-      factors[k] = scaled(conditions[speed_column][at + k], conditions[temperature_column][at + k])
-    }
-
-    for k in 0..lanes {
-      @factors[at + k] = if @flaws[at + k] == 0 { u16.wrap(factors[k]) } else { 0 }
+      factors[at + k] = if flaws[at + k] == 0 { u16.wrap(row[k]) } else { 0 }
     }
   }
 
-  @factors[segment.size..].fill(0)
+  factors[size..].fill(0)
+}
+
+internal spec fn Platform.has_loaded(self, scale: Scale, segment: Segment) -> Bool {
+  @columns.size >= segment.spans.size
+    and every slot in 0..segment_capacity { @has_truck(scale, segment, slot) }
 }
 
 // A measure is what one limit applies to: a truck's heaviest axle, tandem, tridem or larger group,
@@ -360,14 +469,80 @@ internal type Weighed = [Weights; measure_count]
 // it.
 const no_run = i32(-1_000_000_000)
 
-// Weighs one block, and passes each axle's number and corrected weights to `keep`.
+// A measure of the truck in a slot, or 0 if the slot is empty.
+internal spec fn measure_at(station: Station, trucks: [Reading], slot: Int, measure: Int) -> Int {
+  if 0 <= slot < trucks.size { measure_of(station, trucks[slot], measure) } else { 0 }
+}
+
+// Weighs one block. Each axle's corrected weights go in `kept`, unless that's empty.
 internal inline fn Platform.weigh(
+  self,
+  scale: Scale,
+  segment: Segment,
+  block: Block,
+  edit kept: [Weights],
+) -> Weighed {
+  proved require @has_loaded(scale, segment), kept.size == 0 or kept.size == segment.axles
+
+  spec at = block * lanes
+
+  claim every measure in 0..measure_count {
+    every k in 0..lanes {
+      result[measure][k] == measure_at(scale.station, segment.trucks, at + k, measure)
+    }
+  }
+
+  claim every k in 0..min(lanes, segment.size - at) {
+    if kept.size > 0 and is_sound(segment.trucks[at + k], scale.station.plausible) {
+      is_in_lane(kept, k, weights_of(scale.station, segment.trucks[at + k]))
+    }
+  }
+
+  claim never panics
+
+  prove every slot in at..at + lanes { @weighs_right(scale, segment, slot) } by {
+    unfold @has_truck(scale, segment, slot)
+  }
+
+  @weigh_lanes(
+    scale,
+    segment.axles,
+    block,
+    edit kept,
+    proof_only(range_list(at, at + lanes).map(slot => @axles_at(scale, segment.axles, slot))),
+  )
+}
+
+internal spec fn is_in_lane(rows: [Weights], lane: masks.Lane16, weights: [Int]) -> Bool {
+  rows.size == weights.size and every axle, row in rows { row[lane] == weights[axle] }
+}
+
+inline fn Platform.weigh_lanes(
   self,
   scale: Scale,
   axles: AxleCount,
   block: Block,
-  keep: fn(Size, Weights),
+  edit kept: [Weights],
+  trucks: ProofOnly<List<Axles>>,
 ) -> Weighed {
+  proved require @columns.size >= column_count(axles),
+    kept.size == 0 or kept.size == axles,
+    trucks.size == lanes
+  proved require every k in 0..lanes {
+    @factors[block * lanes + k] <= 4 * unity
+      and trucks[k] == @axles_at(scale, axles, block * lanes + k)
+  }
+
+  claim every measure in 0..measure_count {
+    every k in 0..lanes { result[measure][k] == trucks[k].measure(measure, axles) }
+  }
+
+  claim every k in 0..lanes {
+    every axle, row in kept { row[k] == trucks[k].weight(axle) }
+  }
+
+  claim never panics
+
   at = block * lanes
   columns = @columns[..column_count(axles)]
 
@@ -380,16 +555,93 @@ internal inline fn Platform.weigh(
     run1[k] = i32.wrap(scaled(columns[load_column(0)][at + k], factor[k]))
   }
 
-  keep(0, run1)
+  prove every k in 0..lanes { run1[k] == trucks[k].weight(0) } by {
+    axle_is_in_its_columns(self, scale, axles, at + k, 0)
+  }
+
+  if kept.size > 0 { kept[0] = run1 }
 
   var single = run1, total = run1
   var tandem = [i32(0); lanes], tridem = [i32(0); lanes], quad = [i32(0); lanes]
+  prove every k in 0..lanes {
+    is_weighed_to(
+      trucks[k],
+      0,
+      run1[k],
+      run2[k],
+      run3[k],
+      run4[k],
+      single[k],
+      tandem[k],
+      tridem[k],
+      quad[k],
+      total[k],
+    )
+  } by {
+    first_axle_is_weighed(trucks[k])
+  }
+
   for axle in 1..axles {
+    invariant every k in 0..lanes {
+      is_weighed_to(
+        trucks[k],
+        axle - 1,
+        run1[k],
+        run2[k],
+        run3[k],
+        run4[k],
+        single[k],
+        tandem[k],
+        tridem[k],
+        quad[k],
+        total[k],
+      )
+    }
+
+    invariant every k in 0..lanes {
+      every done in 0..min(axle, kept.size) { kept[done][k] == trucks[k].weight(done) }
+    }
+
     spacings = columns[spacing_column(axle)]
     loads = columns[load_column(axle)]
     for k in 0..lanes {
+      invariant every j in 0..lanes {
+        is_weighed_to(
+          trucks[j],
+          if j < k { axle } else { axle - 1 },
+          run1[j],
+          run2[j],
+          run3[j],
+          run4[j],
+          single[j],
+          tandem[j],
+          tridem[j],
+          quad[j],
+          total[j],
+        )
+      }
+
       weight = i32.wrap(scaled(loads[at + k], factor[k]))
       is_close = spacings[at + k] <= scale.group_spacing
+      proof {
+        axle_is_in_its_columns(self, scale, axles, at + k, axle)
+        next_axle_is_weighed(
+          trucks[k],
+          axle,
+          weight,
+          is_close,
+          run1[k],
+          run2[k],
+          run3[k],
+          run4[k],
+          single[k],
+          tandem[k],
+          tridem[k],
+          quad[k],
+          total[k],
+        )
+      }
+
       run4[k] = if is_close { max(run3[k], run4[k]) +% weight } else { no_run }
       run3[k] = if is_close { run2[k] +% weight } else { no_run }
       run2[k] = if is_close { run1[k] +% weight } else { no_run }
@@ -401,7 +653,7 @@ internal inline fn Platform.weigh(
       total[k] = total[k] +% weight
     }
 
-    keep(axle, run1)
+    if kept.size > 0 { kept[axle] = run1 }
   }
 
   [single, tandem, tridem, quad, total]

@@ -120,3 +120,10 @@ internal spec fn has_every_value(reading: Reading) -> Bool {
 spec fn lies_in(value: Int?, low: Int, high: Int) -> Bool {
   value is some(number) and low <= number <= high
 }
+
+internal proof fn only_sound_readings_have_no_flaw(reading: Reading, plausible: Plausible) {
+  claim is_sound(reading, plausible)
+    == every reason: Reason { not has_flaw(reading, plausible, reason) }
+
+  if reading.flaws(plausible).first() is some(flaw) { prove has_flaw(reading, plausible, flaw) }
+}

@@ -1,12 +1,13 @@
 // Counts the stops that other limits would have caused. Each truck is weighed once, however many
 // limits are tried. A trial is one set of limits: the station's own, or a proposal.
 
+import masks
 import parallel
 import ./kernel {
-  Job, Platform, ReasonBits, Scale, bit_of, by_measure, lanes, measure_count, overloads,
+  Job, Platform, ReasonBits, Scale, Weights, bit_of, by_measure, lanes, measure_count, overloads,
 }
 import ./page { impossible_bin, incomplete_bin }
-import ./segment { Segment, segment_capacity }
+import ./segment { row_size, segment_capacity }
 import ./station { Limits, Station }
 import ./thresholds { Digits, Thresholds, TruckSet, set_words, size_of }
 import ./traffic { Traffic }
@@ -143,16 +144,23 @@ fn Counter.add_page(edit self, edit room: Room, scale: Scale, traffic: Traffic, 
 simd fn Counter.add_segment(edit self, edit room: Room, scale: Scale, job: Job) {
   segment = job.segment
   if room.platform.inspect(scale, segment) {
-    room.platform.each_flawed((_, flaws) => @flawed.add_flawed(flaws))
+    for row in 0..segment_capacity / row_size {
+      var flawed = room.platform.flawed_in(row)
+      while flawed != 0 {
+        slot = row * row_size + masks.first_set_bit(flawed)
+        flawed = masks.clear_first_set_bit(flawed)
+        @flawed.add_flawed(room.platform.flaws[slot])
+      }
+    }
   }
 
   if not job.needs_weighing { return }
   room.platform.load(scale, job)
   size = segment.size.round_up(64)
 
-  var heaviest = [[i32(0); lanes]; measure_count]
+  var heaviest = [[i32(0); lanes]; measure_count], no_axles = List<Weights>()
   for block in 0..size / lanes {
-    weighed = room.platform.weigh(scale, segment.axles, block, (_, _) => {})
+    weighed = room.platform.weigh(scale, segment, block, edit no_axles)
     for measure in 0..measure_count {
       for k in 0..lanes {
         room.weights[measure][block * lanes + k] = weighed[measure][k]

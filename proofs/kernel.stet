@@ -22,12 +22,6 @@ proof fn more_scales_to_more(value: Int, factor: Int, top_value: Int, top_factor
   prove value * factor <= top_value * top_factor
 }
 
-spec fn Scale.believes(self, truck: Reading) -> Bool {
-  opaque
-
-  is_sound(truck, @station.plausible)
-}
-
 spec fn Scale.factor_of(self, truck: Reading) -> Int {
   times(
     @by_speed[cell_of(truck, speed_column) % 256],
@@ -150,4 +144,399 @@ proof fn too_many_axles_weigh_nothing(scale: Scale, segment: Segment, limits: Li
       unfold measure_of(scale.station, truck, measure)
     }
   }
+}
+
+// The flaws in a truck's columns before `end`.
+spec fn Scale.flaws_before(self, truck: Reading, end: Int) -> ReasonBits {
+  if not (0 < end < segment_capacity) { return 0 }
+  @flaws_before(truck, end - 1) | @range_of(end - 1).flaw_in(cell_of(truck, end - 1))
+}
+
+spec fn Scale.is_flaw_at(self, truck: Reading, column: Size, reason: Reason) -> Bool {
+  range = @range_of(column)
+  range.flaw == reason and not (range.low <= cell_of(truck, column) <= range.high)
+}
+
+internal proof fn reason_can_be_added(bits: ReasonBits, applies: Bool, added: Reason) {
+  spec more = bits | bit_if(applies, added)
+
+  claim every reason: Reason {
+    has_bit(more, Int(reason)) == (has_bit(bits, Int(reason)) or (applies and reason == added))
+  }
+
+  claim bits >= 1 << Reason.all.size or more < 1 << Reason.all.size
+}
+
+internal proof fn bits_name_a_reason(bits: ReasonBits) {
+  require bits < 1 << Reason.all.size
+  claim (bits == 0) == every reason: Reason { not has_bit(bits, Int(reason)) }
+
+  if bits != 0 {
+    first = masks.first_set_bit(bits)
+    prove first < Reason.all.size
+    prove has_bit(bits, Int(Reason.all[first]))
+  }
+}
+
+proof fn flaws_are_gathered(scale: Scale, truck: Reading, end: Int, reason: Reason) {
+  require 0 <= end < segment_capacity
+  decreases end
+  claim has_bit(scale.flaws_before(truck, end), Int(reason))
+    == any column in 0..end { scale.is_flaw_at(truck, column, reason) }
+  claim scale.flaws_before(truck, end) < 1 << Reason.all.size
+
+  if end > 0 {
+    flaws_are_gathered(scale, truck, end - 1, reason)
+    range = scale.range_of(end - 1)
+    reason_can_be_added(
+      scale.flaws_before(truck, end - 1),
+      not (range.low <= cell_of(truck, end - 1) <= range.high),
+      range.flaw,
+    )
+  }
+}
+
+// A stored value is outside its range just when the true one is.
+proof fn cells_show_flaws(scale: Scale, truck: Reading, axles: AxleCount, reason: Reason) {
+  require has_axles(truck, axles), axles <= scale.max_axles
+
+  spec plausible = scale.station.plausible
+
+  claim has_flaw(truck, plausible, reason)
+    == any column in 0..2 * axles + 1 { scale.is_flaw_at(truck, column, reason) }
+
+  unfold has_axles(truck, axles)
+  prove scale.is_flaw_at(truck, 0, reason)
+      == (reason == :implausible_speed and has_flaw(truck, plausible, reason)) by {
+    unfold cell_of(truck, 0)
+  }
+
+  prove scale.is_flaw_at(truck, 1, reason)
+      == (reason == :implausible_temperature and has_flaw(truck, plausible, reason)) by {
+    unfold cell_of(truck, 1)
+  }
+
+  prove every axle, load in truck.loads {
+    scale.is_flaw_at(truck, 2 * axle + 2, reason)
+      == (reason == :implausible_load
+        and not (plausible.min_load <= (load else 0) <= plausible.max_load))
+  } by {
+    unfold cell_of(truck, 2 * axle + 2)
+  }
+
+  prove every gap, spacing in truck.spacings {
+    scale.is_flaw_at(truck, 2 * gap + 3, reason)
+      == (reason == :implausible_spacing
+        and not (plausible.min_spacing <= (spacing else 0) <= plausible.max_spacing))
+  } by {
+    unfold cell_of(truck, 2 * gap + 3)
+  }
+
+  prove every column in 2..2 * axles + 1 {
+    if scale.is_flaw_at(truck, column, reason) { has_flaw(truck, plausible, reason) }
+  } by {
+    unfold cell_of(truck, column)
+    cases column % 2 == 0
+  }
+}
+
+internal proof fn flaws_follow_the_rules(scale: Scale, segment: Segment, slot: Int) {
+  require 0 <= slot < segment.size
+
+  spec truck = segment.trucks[slot]
+  spec flaws = scale.flaws_of(truck)
+  spec plausible = scale.station.plausible
+
+  claim every reason: Reason {
+    has_bit(flaws, Int(reason)) == has_flaw(truck, plausible, reason)
+  }
+
+  claim flaws < 1 << Reason.all.size and (flaws == 0) == is_sound(truck, plausible)
+
+  unfold has_axles(truck, segment.axles)
+  if segment.axles > scale.max_axles {
+    reason_can_be_added(0, true, :implausible_axle_count)
+  } else {
+    prove every reason: Reason {
+      has_bit(flaws, Int(reason)) == has_flaw(truck, plausible, reason)
+    } by {
+      flaws_are_gathered(scale, truck, 2 * segment.axles + 1, reason)
+      cells_show_flaws(scale, truck, segment.axles, reason)
+    }
+
+    flaws_are_gathered(scale, truck, 2 * segment.axles + 1, :incomplete)
+    bits_name_a_reason(flaws)
+    only_sound_readings_have_no_flaw(truck, plausible)
+  }
+}
+
+// Whether `values` can stand for a column. Of a spacing, it only matters whether it's close.
+spec fn Scale.will_do(self, values: Column, trucks: [Reading], column: Size) -> Bool {
+  opaque
+
+  trucks.size <= segment_capacity and every slot, truck in trucks {
+    if is_spacing(column) {
+      (values[slot] <= @group_spacing) == (cell_of(truck, column) <= @group_spacing)
+    } else {
+      values[slot] == cell_of(truck, column)
+    }
+  }
+}
+
+spec fn is_looked_up(factors: [u16; 256], before: Column, after: Column, end: Int) -> Bool {
+  every slot in 0..segment_capacity {
+    after[slot] == if slot < end { factors[before[slot] % 256] } else { before[slot] }
+  }
+}
+
+spec fn Platform.cell(self, column: Int, slot: Slot) -> Int {
+  if 0 <= column < @columns.size { @columns[column][slot] } else { 0 }
+}
+
+// What's in one slot of the platform, whether or not that's a truck.
+spec fn Platform.axles_at(self, scale: Scale, axles: AxleCount, slot: Int) -> Axles {
+  opaque
+
+  at = slot.floor_mod(segment_capacity)
+  Axles {
+    weights: range_list(0, axles).map(axle => times(@cell(2 * axle + 2, at), @factors[at])),
+    is_close: range_list(1, axles).map(axle => @cell(2 * axle + 1, at) <= scale.group_spacing),
+  }
+}
+
+proof fn axle_is_in_its_columns(
+  platform: Platform,
+  scale: Scale,
+  count: AxleCount,
+  slot: Slot,
+  axle: Int,
+) {
+  require 0 <= axle < count, platform.columns.size > 2 * count, platform.factors[slot] <= 4 * unity
+
+  spec axles = platform.axles_at(scale, count, slot)
+
+  claim axles.is_valid()
+  claim axles.weight(axle) == times(platform.columns[2 * axle + 2][slot], platform.factors[slot])
+  claim axles.is_joined(axle)
+    == (axle > 0 and platform.columns[2 * axle + 1][slot] <= scale.group_spacing)
+
+  unfold platform.axles_at(scale, count, slot)
+}
+
+spec fn Platform.has_truck(self, scale: Scale, segment: Segment, slot: Slot) -> Bool {
+  opaque
+
+  @weighs_right(scale, segment, slot)
+}
+
+spec fn Platform.weighs_right(self, scale: Scale, segment: Segment, slot: Slot) -> Bool {
+  axles = @axles_at(scale, segment.axles, slot)
+  @factors[slot] <= 4 * unity
+    and axles.weights.size == segment.axles
+    and every measure in 0..measure_count {
+      axles.measure(measure, segment.axles)
+        == measure_at(scale.station, segment.trucks, slot, measure)
+    }
+    and if slot < segment.size and is_sound(segment.trucks[slot], scale.station.plausible) {
+      axles.weights == weights_of(scale.station, segment.trucks[slot])
+    }
+}
+
+proof fn empty_axles_measure_nothing(axles: Axles, end: Int) {
+  require every weight in axles.weights { weight == 0 }, 0 <= end
+  decreases end
+  claim axles.group_weight(end - 1) == 0
+    and every measure in 0..measure_count { axles.measure(measure, end) == 0 }
+
+  if end > 0 { empty_axles_measure_nothing(axles, end - 1) }
+}
+
+proof fn slot_is_loaded(platform: Platform, scale: Scale, segment: Segment, slot: Slot) {
+  require platform.has_inspected(scale, segment)
+  require every column in 2..segment.spans.size {
+    scale.will_do(platform.columns[column], segment.trucks, column)
+  }
+
+  require platform.factors[slot]
+    == if slot < segment.size and platform.flaws[slot] == 0 {
+      scale.factor_of(segment.trucks[slot])
+    } else {
+      0
+    }
+
+  claim platform.has_truck(scale, segment, slot)
+
+  axles = platform.axles_at(scale, segment.axles, slot)
+  unfold platform.axles_at(scale, segment.axles, slot)
+  unfold platform.has_truck(scale, segment, slot)
+  if slot < segment.size { flaws_follow_the_rules(scale, segment, slot) }
+  if slot < segment.size and platform.flaws[slot] == 0 {
+    truck = segment.trucks[slot]
+    unfold has_axles(truck, segment.axles)
+    cells_give_axles(scale, truck)
+    prove every axle, weight in axles.weights {
+      weight == axles_of(scale.station, truck).weights[axle]
+    } by {
+      unfold scale.will_do(platform.columns[2 * axle + 2], segment.trucks, 2 * axle + 2)
+    }
+
+    prove every gap, is_close in axles.is_close {
+      is_close == axles_of(scale.station, truck).is_close[gap]
+    } by {
+      unfold scale.will_do(platform.columns[2 * gap + 3], segment.trucks, 2 * gap + 3)
+    }
+
+    prove axles == axles_of(scale.station, truck)
+  } else {
+    empty_axles_measure_nothing(axles, segment.axles)
+  }
+
+  prove every measure in 0..measure_count {
+    axles.measure(measure, segment.axles)
+      == measure_at(scale.station, segment.trucks, slot, measure)
+  } by {
+    if slot < segment.size {
+      unfold measure_of(scale.station, segment.trucks[slot], measure)
+    }
+  }
+}
+
+// Whether a lane holds the run of this measure that ends at `axle`, or is still near `no_run`.
+spec fn is_run(axles: Axles, measure: Int, axle: Int, weight: Int) -> Bool {
+  if axles.group_size(axle) > measure {
+    weight == axles.run(measure, axle)
+  } else {
+    no_run <= weight <= no_run + axle * top_weight
+  }
+}
+
+// What one lane holds after an axle.
+spec fn is_weighed_to(
+  axles: Axles,
+  axle: Int,
+  run1: Int,
+  run2: Int,
+  run3: Int,
+  run4: Int,
+  single: Int,
+  tandem: Int,
+  tridem: Int,
+  quad: Int,
+  total: Int,
+) -> Bool {
+  opaque
+
+  claim if result {
+    run1 == axles.weight(axle)
+      and are_measures(axles, axle + 1, single, tandem, tridem, quad, total)
+  }
+
+  run1 == axles.weight(axle)
+    and is_run(axles, 1, axle, run2)
+    and is_run(axles, 2, axle, run3)
+    and is_run(axles, 3, axle, run4)
+    and are_measures(axles, axle + 1, single, tandem, tridem, quad, total)
+}
+
+spec fn are_measures(
+  axles: Axles,
+  end: Int,
+  single: Int,
+  tandem: Int,
+  tridem: Int,
+  quad: Int,
+  total: Int,
+) -> Bool {
+  single == axles.measure(0, end)
+    and tandem == axles.measure(1, end)
+    and tridem == axles.measure(2, end)
+    and quad == axles.measure(3, end)
+    and total == axles.measure(4, end)
+}
+
+proof fn first_axle_is_weighed(axles: Axles) {
+  spec weight = axles.weight(0)
+
+  require weight >= 0
+
+  claim is_weighed_to(axles, 0, weight, no_run, no_run, no_run, weight, 0, 0, 0, weight)
+
+  unfold is_weighed_to(axles, 0, weight, no_run, no_run, no_run, weight, 0, 0, 0, weight)
+}
+
+// One lane's step, none of whose sums wraps.
+proof fn next_axle_is_weighed(
+  axles: Axles,
+  axle: Int,
+  weight: i32,
+  is_close: Bool,
+  run1: i32,
+  run2: i32,
+  run3: i32,
+  run4: i32,
+  single: i32,
+  tandem: i32,
+  tridem: i32,
+  quad: i32,
+  total: i32,
+) {
+  require axles.is_valid(),
+    0 < axle < 255,
+    weight == axles.weight(axle),
+    is_close == axles.is_joined(axle)
+  require is_weighed_to(
+    axles,
+    axle - 1,
+    run1,
+    run2,
+    run3,
+    run4,
+    single,
+    tandem,
+    tridem,
+    quad,
+    total,
+  )
+
+  spec next2 = if is_close { run1 +% weight } else { no_run }
+  spec next3 = if is_close { run2 +% weight } else { no_run }
+  spec next4 = if is_close { max(run3, run4) +% weight } else { no_run }
+
+  claim is_weighed_to(
+    axles,
+    axle,
+    weight,
+    next2,
+    next3,
+    next4,
+    max(single, weight),
+    max(tandem, next2),
+    max(tridem, next3),
+    max(quad, next4),
+    total +% weight,
+  )
+
+  unfold is_weighed_to(axles, axle - 1, run1, run2, run3, run4, single, tandem, tridem, quad, total)
+  unfold is_weighed_to(
+    axles,
+    axle,
+    weight,
+    next2,
+    next3,
+    next4,
+    max(single, weight),
+    max(tandem, next2),
+    max(tridem, next3),
+    max(quad, next4),
+    total +% weight,
+  )
+  sums_are_bounded(axles, axle)
+  prove every at in axle - 3..axle + 1 { 0 <= axles.weight(at) <= top_weight }
+  prove is_run(axles, 1, axle, next2)
+  prove is_run(axles, 2, axle, next3)
+  prove axles.group_size(axle - 1) < 3 or max(run3, run4) == axles.group_weight(axle - 1) by {
+    if axles.group_size(axle - 1) >= 3 { group_is_the_longest_run(axles, axle - 3, axle - 1) }
+  }
+
+  prove is_run(axles, 3, axle, next4)
 }

@@ -112,7 +112,7 @@ pub proof fn worse_axles_measure_more(axles: Axles, worst: Axles, end: Int) {
   if end > 0 { worse_axles_measure_more(axles, worst, end - 1) }
 }
 
-proof fn group_is_the_longest_run(axles: Axles, first: Int, last: Int) {
+pub proof fn group_is_the_longest_run(axles: Axles, first: Int, last: Int) {
   require axles.is_valid(), 0 <= first <= last < axles.weights.size
   decreases last
 
