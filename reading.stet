@@ -109,6 +109,11 @@ internal spec fn has_flaw(reading: Reading, plausible: Plausible, reason: Reason
   }
 }
 
+internal spec fn has_only_flaw(reading: Reading, plausible: Plausible, flaw: Reason) -> Bool {
+  not is_sound(reading, plausible)
+    and every reason: Reason { has_flaw(reading, plausible, reason) == (reason == flaw) }
+}
+
 internal spec fn has_every_value(reading: Reading) -> Bool {
   reading.spacings.size == reading.loads.size - 1
     and every load in reading.loads { load is not none }

@@ -13,6 +13,10 @@ internal spec fn is_verdict_on(station: Station, reading: Reading, verdict: Verd
     }
 }
 
+internal spec fn is_stopped(station: Station, reading: Reading) -> Bool {
+  any reason: Reason { has_reason(station, reading, reason) }
+}
+
 internal spec fn has_reason(station: Station, reading: Reading, reason: Reason) -> Bool {
   if not is_sound(reading, station.plausible) {
     return has_flaw(reading, station.plausible, reason)

@@ -98,6 +98,10 @@ internal type Segment {
     is_column(@rows, @starts[column], @spans[column], column_of(@trucks, column))
   }
 
+internal spec fn Segment.trucks_before(self, slot: Int) -> [Reading] {
+  @trucks[..max(0, min(slot, @size))]
+}
+
 internal proof fn span_has_cell(segment: Segment, column: Int, slot: Int) {
   require 0 <= column < segment.spans.size, 0 <= slot < segment.size
   claim segment.spans[column].low

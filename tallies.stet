@@ -1,16 +1,31 @@
 // Counts the stops that other limits would have caused. Each truck is weighed once, however many
 // limits are tried. A trial is one set of limits: the station's own, or a proposal.
 
+part proofs/tallies
+
 import masks
-import parallel
 import ./kernel {
-  Job, Platform, ReasonBits, Scale, Weights, bit_of, by_measure, lanes, measure_count, overloads,
+  Block, Weighed, reason_can_be_added, Job, Measure, Platform, ReasonBits, Scale, Weights, bit_of,
+  by_measure, flaws_follow_the_rules, lanes, measure_at, measure_count, overloads,
 }
-import ./page { impossible_bin, incomplete_bin }
-import ./segment { row_size, segment_capacity }
+import ./page { Page, impossible_bin, incomplete_bin, page_size }
+import ./proofs/arrivals { bin_limit, by_bin, in_bin, listing_is_a_permutation, trucks_of }
+import ./proofs/bits { are_left }
+import ./proofs/measures {
+  is_within, measure_decides_reason, measure_of, measures_decide_the_stop, top_measure,
+}
+import ./reading { Reading, has_flaw, has_only_flaw, is_sound }
+import ./rules { has_reason, is_stopped }
+import ./segment { Segment, TruckCount, row_size, segment_capacity }
 import ./station { Limits, Station }
-import ./thresholds { Digits, Thresholds, TruckSet, set_words, size_of }
-import ./traffic { Traffic }
+import ./thresholds {
+  Digits, Thresholds, TruckSet, are_over, count_above, empty_set_has_no_truck, has_truck, in_both,
+  in_either, set_counts_items, set_words, size_of,
+}
+import ./traffic {
+  Binned, Traffic, is_listing, listed, listing_grows, most_trucks, page_has_its_readings,
+  sets_apart_the_unweighable,
+}
 import ./verdict { Reason }
 
 const reason_count = Reason.all.size
@@ -28,23 +43,46 @@ pub Tally is Equal
 // The number of trucks that have this reason. A truck counts once for each reason that it has.
 pub fn Tally.count(self, reason: Reason) -> Int { @by_reason[Int(reason)] }
 
+// Whether this is what the rules give for these trucks, if the station had these limits.
+internal spec fn Tally.is_for(self, station: Station, limits: Limits, trucks: [Reading]) -> Bool {
+  opaque
+
+  changed = Station { ..station, limits }
+  @stops == trucks.count(truck => is_stopped(changed, truck))
+    and @newly_stopped
+      == trucks.count(truck => is_stopped(changed, truck) and not is_stopped(station, truck))
+    and @newly_passed
+      == trucks.count(truck => is_stopped(station, truck) and not is_stopped(changed, truck))
+    and every reason: Reason {
+      @count(reason) == trucks.count(truck => has_reason(changed, truck, reason))
+    }
+}
+
 fn Tally.add(edit self, other: Tally) {
+  proved require @is_in_range(), other.is_in_range()
+  claim @is_sum_of(old self, other)
+  claim never panics
+
   @stops += other.stops
   @newly_stopped += other.newly_stopped
   @newly_passed += other.newly_passed
   for i, count in other.by_reason { @by_reason[i] += count }
 }
 
-// Counts trucks that are stopped under any limits.
-fn Tally.add_unweighed(edit self, reason: Reason, trucks: Int) {
-  @stops += trucks
-  @by_reason[Int(reason)] += trucks
-}
+// Counts trucks that have the same flaws, and so are stopped under any limits.
+inline fn Tally.add_flawed(edit self, flaws: ReasonBits, trucks: Size) {
+  proved require @is_in_range()
+  claim @has_more_flawed(old self, flaws, trucks)
+  claim never panics
 
-fn Tally.add_flawed(edit self, flaws: ReasonBits) {
-  @stops += 1
-  for reason in Reason.all {
-    @by_reason[Int(reason)] += Int((flaws & bit_of(reason)) != 0)
+  @stops += trucks
+  for bit in 0..reason_count {
+    invariant every at in 0..reason_count {
+      @by_reason[at]
+        == (old @by_reason)[at] + if at < bit and has_bit(flaws, at) { trucks } else { 0 }
+    }
+
+    @by_reason[bit] += if ((flaws >> bit) & 1) == 1 { trucks } else { 0 }
   }
 }
 
@@ -57,30 +95,156 @@ pub data Replay {
 // The work is split into at most this many parts, each with a Counter of its own.
 const most_parts = 64
 
+// With the station's own limits, these are as many as a list can hold.
+internal const most_proposals = (1 << 48) - 1
+
 internal fn replay(station: Station, traffic: Traffic, proposals: [Limits]) -> Replay {
+  require proposals.size <= most_proposals
+  claim result.trucks == traffic.readings.size and result.proposed.size == proposals.size
+  claim result.current.is_for(station, station.limits, traffic.readings)
+  claim every at, tally in result.proposed {
+    tally.is_for(station, proposals[at], traffic.readings)
+  }
+
+  claim never panics
+
   tallies = tally_trials(Scale(station), traffic, [station.limits] + proposals, most_parts)
   Replay { trucks: traffic.size(), current: tallies[0], proposed: copy tallies[1..] }
 }
 
 // The first of `trials` is the station's own limits.
 fn tally_trials(scale: Scale, traffic: Traffic, trials: [Limits], parts: Size) -> List<Tally> {
-  blank = Counter(trials)
-  pages = traffic.page_count()
-  part_size = max(1, pages.ceil_div(parts))
-  by_part = parallel.filled_by(pages.ceil_div(part_size), part => {
-    var counter = copy blank, room = Room {}
-    for page in part * part_size..min((part + 1) * part_size, pages) {
-      counter.add_page(edit room, scale, traffic, page)
-    }
+  proved require parts > 0, trials.first() == scale.station.limits
+  claim are_tallies(result, scale.station, trials, traffic.readings)
+  claim never panics
 
-    counter.tallies()
-  })
+  plan = Plan { scale, blank: Counter(trials, scale.station) }
+  bounds = split_evenly(traffic.page_count(), parts)
+  by_part = tally_parts(plan, traffic, bounds)
 
   var tallies = List.filled(trials.size, Tally {})
-  for part in by_part {
-    for trial, edit tally in tallies { tally.add(part[trial]) }
+  proof blank_tallies_count_nobody(tallies, scale.station, trials)
+  for number, part in by_part {
+    invariant are_tallies(tallies, scale.station, trials, in_pages(traffic, 0, bounds[number]))
+
+    spec before = tallies
+    spec earlier = in_pages(traffic, 0, bounds[number])
+    spec trucks = in_pages(traffic, bounds[number], bounds[number + 1])
+    proof {
+      prove in_pages(traffic, 0, bounds[number + 1]) == earlier + trucks
+      tallies_are_in_range(tallies, scale.station, trials, earlier)
+      tallies_are_in_range(part, scale.station, trials, trucks)
+    }
+
+    add_each(edit tallies, part)
+    proof tallies_add_up(before, part, tallies, scale.station, trials, earlier, trucks)
   }
 
+  tallies
+}
+
+// The first page of each part, and then the end of the last.
+fn split_evenly(pages: Size, parts: Size) -> List<Size> {
+  proved require parts > 0, pages <= most_trucks / page_size
+  claim result.first() == 0 and result.last() == pages
+  claim every at in 1..result.size { result[at - 1] <= result[at] <= pages }
+  claim never panics
+  claim terminates
+
+  part_size = max(1, pages.ceil_div(parts))
+
+  var bounds: List<Size> = [0], end: Size = 0
+  while end < pages {
+    invariant bounds.first() == 0 and bounds.last() == end and bounds.size - 1 <= end <= pages
+    invariant every at in 1..bounds.size { bounds[at - 1] <= bounds[at] <= pages }
+
+    end = min(end + part_size, pages)
+    bounds.push(end)
+  }
+
+  bounds
+}
+
+// What each part starts from.
+type Plan { scale: read Scale, blank: Counter }
+  claim @blank.is_ready_for(@scale) and @blank.seen.size == 0
+
+fn tally_parts(plan: Plan, traffic: Traffic, bounds: [Size]) -> List<List<Tally>> {
+  proved require bounds.size > 0
+  proved require every at in 1..bounds.size { bounds[at - 1] <= bounds[at] <= traffic.page_count() }
+  claim result.size == bounds.size - 1
+  claim every at, tallies in result {
+    are_tallies(
+      tallies,
+      plan.scale.station,
+      plan.blank.limits,
+      in_pages(traffic, bounds[at], bounds[at + 1]),
+    )
+  }
+
+  claim never panics
+
+  var by_part = List<List<Tally>>.filled(bounds.size - 1, [])
+  by_part.parallel_each((part, edit tallies) => {
+    invariant every at in 0..part {
+      are_tallies(
+        by_part[at],
+        plan.scale.station,
+        plan.blank.limits,
+        in_pages(traffic, bounds[at], bounds[at + 1]),
+      )
+    }
+
+    tallies = tally_pages(plan, traffic, bounds[part], bounds[part + 1])
+  })
+
+  by_part
+}
+
+fn add_each(edit tallies: [Tally], others: [Tally]) {
+  proved require tallies.size == others.size
+  proved require every tally in tallies { tally.is_in_range() },
+    every tally in others { tally.is_in_range() }
+  claim every trial, tally in tallies { tally.is_sum_of((old tallies)[trial], others[trial]) }
+
+  for trial, edit tally in tallies { tally.add(others[trial]) }
+}
+
+fn tally_pages(plan: Plan, traffic: Traffic, first: Size, end: Size) -> List<Tally> {
+  require first <= end <= traffic.page_count()
+  claim are_tallies(result, plan.scale.station, plan.blank.limits, in_pages(traffic, first, end))
+  claim never panics
+  claim terminates
+
+  scale = plan.scale
+  blank = plan.blank
+
+  var counter = copy blank, room = Room {}
+  for page in first..end {
+    invariant counter.is_ready_for(scale) and counter.limits == blank.limits
+    invariant is_permutation(counter.seen, in_pages(traffic, first, page))
+
+    proof {
+      page_has_its_readings(traffic, page)
+      listing_is_a_permutation(traffic.page(page).arrivals)
+    }
+
+    prove in_pages(traffic, first, page + 1)
+      == in_pages(traffic, first, page) + trucks_of(traffic.page(page).arrivals)
+    traffic.with_segments(
+      page,
+      segments => counter.add_page(edit room, scale, traffic.page(page), segments),
+    )
+  }
+
+  tallies = counter.tallies()
+  proof order_does_not_count(
+    tallies,
+    scale.station,
+    blank.limits,
+    counter.seen,
+    in_pages(traffic, first, end),
+  )
   tallies
 }
 
@@ -95,7 +259,21 @@ type Counter {
   lowest: Limits,  // A truck that's within these passes in every trial.
   trials: List<Trial>,
   flawed: Tally = Tally {},
+  station: ProofOnly<Station>,
+  limits: ProofOnly<List<Limits>>,  // Each trial's.
+  seen: ProofOnly<List<Reading>> = proof_only([]),
 }
+  claim @trials.size == @limits.size
+    and @limits.first() == @station.limits
+    and @seen.size <= most_trucks
+  claim every measure in 0..measure_count {
+    by_measure(@lowest)[measure] == @thresholds[measure].limits[0]
+  }
+  claim every measure in 0..measure_count {
+    has_counted(@thresholds[measure], @station, @seen, measure)
+  }
+  claim every at, trial in @trials { are_ranks(@thresholds, trial.ranks, @limits[at]) }
+  claim every at, trial in @trials { trial.has_counted(@station, @limits[at], @seen) }
 
 // One core's room to work.
 type Room {
@@ -104,12 +282,25 @@ type Room {
   digits: Digits = Digits(),
 }
 
-fn Counter.new(trials: [Limits]) -> Counter {
+fn Counter.new(trials: [Limits], station: ProofOnly<Station>) -> Counter {
+  proved require trials.first() == station.limits
+  claim result.station == station and result.limits == trials and result.seen.size == 0
+  claim result.flawed.counts_flaws(station, [])
+  claim never panics
+
   single = Thresholds(trials.map(limits => limits.single))
   tandem = Thresholds(trials.map(limits => limits.tandem))
   tridem = Thresholds(trials.map(limits => limits.tridem))
   quad = Thresholds(trials.map(limits => limits.quad))
   total = Thresholds(trials.map(limits => limits.total))
+  prove every limits in trials {
+    single.limits.has(limits.single)
+      and tandem.limits.has(limits.tandem)
+      and tridem.limits.has(limits.tridem)
+      and quad.limits.has(limits.quad)
+      and total.limits.has(limits.total)
+  }
+
   Counter {
     lowest: Limits {
       single: single.lowest(),
@@ -128,89 +319,373 @@ fn Counter.new(trials: [Limits]) -> Counter {
       ],
     }),
     thresholds: [single, tandem, tridem, quad, total],
+    station,
+    limits: proof_only(trials),
   }
 }
 
-fn Counter.add_page(edit self, edit room: Room, scale: Scale, traffic: Traffic, page: Size) {
-  unweighable = traffic.page(page).unweighable
-  @flawed.add_unweighed(:incomplete, unweighable[incomplete_bin])
-  @flawed.add_unweighed(:implausible_axle_count, unweighable[impossible_bin])
-  lowest = @lowest
-  traffic.with_segments(page, segments => {
-    for job in scale.jobs(segments, lowest) { @add_segment(edit room, scale, job) }
-  })
+fn Counter.add_page(edit self, edit room: Room, scale: Scale, page: Page, segments: [Binned]) {
+  proved require @is_ready_for(scale), @seen.size + page.size() <= most_trucks
+  proved require is_listing(page.arrivals, segments), sets_apart_the_unweighable(page.arrivals)
+  claim @is_ready_for(scale) and @limits == old @limits
+  claim @seen == old @seen + by_bin(page.arrivals, bin_limit)
+  claim never panics
+
+  proof listing_grows(page.arrivals, segments, 0)
+  @add_unweighable(
+    :incomplete,
+    page.unweighable[incomplete_bin],
+    proof_only(in_bin(page.arrivals, incomplete_bin)),
+  )
+  @add_unweighable(
+    :implausible_axle_count,
+    page.unweighable[impossible_bin],
+    proof_only(in_bin(page.arrivals, impossible_bin)),
+  )
+  for at, job in scale.jobs(segments, @lowest) {
+    invariant @is_ready_for(scale) and @limits == old @limits and @lowest == old @lowest
+    invariant @seen == old @seen + listed(page.arrivals, segments[..at])
+
+    proof listing_grows(page.arrivals, segments, at + 1)
+    @add_segment(edit room, scale, job)
+  }
+}
+
+fn Counter.add_unweighable(edit self, flaw: Reason, count: Size, trucks: ProofOnly<List<Reading>>) {
+  proved require @flawed.counts_flaws(@station, @seen),
+    count == trucks.size,
+    @seen.size + count <= most_trucks
+  proved require every truck in trucks { has_only_flaw(truck, @station.plausible, flaw) }
+  claim @flawed.counts_flaws(@station, @seen) and @seen == old @seen + trucks
+  claim never panics
+
+  proof {
+    flaws_are_in_range(@flawed, @station, @seen)
+    unweighable_trucks_are_within(@station, trucks, flaw, @lowest)
+    light_trucks_change_no_count(self, trucks)
+  }
+
+  @flawed.add_flawed(bit_of(flaw), count)
+  proof {
+    reason_can_be_added(0, true, flaw)
+    flawed_trucks_are_counted(old @flawed, @flawed, @station, @seen, trucks, bit_of(flaw))
+  }
+
+  @seen = proof_only(@seen + trucks)
 }
 
 simd fn Counter.add_segment(edit self, edit room: Room, scale: Scale, job: Job) {
+  spec trucks = job.segment.trucks
+
+  proved require @is_ready_for(scale),
+    job.is_safe(scale.station, @lowest),
+    @seen.size + trucks.size <= most_trucks
+  claim @is_ready_for(scale) and @seen == old @seen + trucks
+  claim never panics
+
   segment = job.segment
   if room.platform.inspect(scale, segment) {
-    for row in 0..segment_capacity / row_size {
-      var flawed = room.platform.flawed_in(row)
-      while flawed != 0 {
-        slot = row * row_size + masks.first_set_bit(flawed)
-        flawed = masks.clear_first_set_bit(flawed)
-        @flawed.add_flawed(room.platform.flaws[slot])
-      }
-    }
+    @flawed.add_inspected(room.platform, scale, segment, @seen)
+  } else {
+    proof sound_trucks_change_no_flaw(
+      @flawed,
+      room.platform,
+      scale,
+      segment,
+      @seen,
+      0,
+      segment_capacity,
+    )
   }
 
-  if not job.needs_weighing { return }
-  room.platform.load(scale, job)
+  if job.needs_weighing {
+    room.platform.load(scale, job)
+    room.test(scale, segment, edit @thresholds, @seen)
+    count_overweight(@thresholds, edit @trials, @station, @limits, @seen, segment.trucks)
+  } else {
+    proof light_trucks_change_no_count(self, trucks)
+  }
+
+  @seen = proof_only(@seen + trucks)
+}
+
+// Counts the trucks in which the platform found flaws.
+inline fn Tally.add_inspected(
+  edit self,
+  platform: Platform,
+  scale: Scale,
+  segment: Segment,
+  seen: ProofOnly<List<Reading>>,
+) {
+  proved require platform.has_inspected(scale, segment),
+    @counts_flaws(scale.station, seen),
+    seen.size <= most_trucks
+  claim @counts_flaws(scale.station, seen + segment.trucks)
+  claim never panics
+
+  for row in 0..segment_capacity / row_size {
+    invariant @counts_flaws(scale.station, seen + segment.trucks_before(row * row_size))
+
+    var flawed = platform.flawed_in(row)
+    spec var from = 0
+    while flawed != 0 {
+      invariant 0 <= from <= row_size and are_left(flawed, platform.flawed_in(row), from)
+      invariant @counts_flaws(scale.station, seen + segment.trucks_before(row * row_size + from))
+      decreases flawed
+
+      k = masks.first_set_bit(flawed)
+      flawed = masks.clear_first_set_bit(flawed)
+      slot = row * row_size + k
+      spec before = self
+      proof {
+        sound_trucks_change_no_flaw(
+          self,
+          platform,
+          scale,
+          segment,
+          seen,
+          row * row_size + from,
+          slot,
+        )
+        flaws_are_in_range(self, scale.station, seen + segment.trucks_before(slot))
+      }
+
+      @add_flawed(platform.flaws[slot], 1)
+      proof flawed_slot_is_counted(before, self, scale, segment, seen, slot)
+      spec from = k + 1
+    }
+
+    proof sound_trucks_change_no_flaw(
+      self,
+      platform,
+      scale,
+      segment,
+      seen,
+      row * row_size + from,
+      (row + 1) * row_size,
+    )
+  }
+}
+
+// Weighs the segment that's loaded, and tests each measure against its thresholds.
+inline fn Room.test(
+  edit self,
+  scale: Scale,
+  segment: Segment,
+  edit thresholds: [Thresholds; measure_count],
+  seen: ProofOnly<List<Reading>>,
+) {
+  proved require @platform.has_loaded(scale, segment), seen.size <= most_trucks
+  proved require every measure in 0..measure_count {
+    has_counted(thresholds[measure], scale.station, seen, measure)
+  }
+
+  claim every measure in 0..measure_count {
+    thresholds[measure].limits == (old thresholds)[measure].limits
+      and has_tested(thresholds[measure], scale.station, seen, segment.trucks, measure)
+  }
+
+  claim never panics
+
   size = segment.size.round_up(64)
+  heaviest = weigh_all(@platform, scale, segment, size, edit @weights)
+  for measure in 0..measure_count {
+    invariant every at in 0..measure_count { thresholds[at].limits == (old thresholds)[at].limits }
+    invariant every done in 0..measure {
+      has_tested(thresholds[done], scale.station, seen, segment.trucks, done)
+    }
+
+    invariant every later in measure..measure_count {
+      has_counted(thresholds[later], scale.station, seen, later)
+    }
+
+    var most = i32(0)
+    for k in 0..lanes {
+      invariant 0 <= most <= top_measure and every done in 0..k { heaviest[measure][done] <= most }
+
+      most = max(most, heaviest[measure][k])
+    }
+
+    spec before = thresholds[measure]
+    proof counts_are_in_range(before, scale.station, seen, measure)
+    thresholds[measure].test(@weights[measure][..size], most, edit @digits)
+    proof measure_is_tested(
+      before,
+      thresholds[measure],
+      scale.station,
+      seen,
+      segment.trucks,
+      measure,
+      @weights[measure][..size],
+    )
+  }
+}
+
+// Puts the measures of the first `size` slots in `weights`, and returns each lane's heaviest.
+inline fn weigh_all(
+  platform: Platform,
+  scale: Scale,
+  segment: Segment,
+  size: TruckCount,
+  edit weights: [[i32; segment_capacity]; measure_count],
+) -> Weighed {
+  proved require platform.has_loaded(scale, segment), size % lanes == 0
+  claim every measure in 0..measure_count {
+    is_measured(weights[measure], result[measure], scale.station, segment.trucks, measure, size)
+  }
+
+  claim never panics
 
   var heaviest = [[i32(0); lanes]; measure_count], no_axles = List<Weights>()
   for block in 0..size / lanes {
-    weighed = room.platform.weigh(scale, segment, block, edit no_axles)
+    invariant no_axles.size == 0
+    invariant every at in 0..measure_count {
+      is_measured(weights[at], heaviest[at], scale.station, segment.trucks, at, block * lanes)
+    }
+
+    weighed = platform.weigh(scale, segment, block, edit no_axles)
     for measure in 0..measure_count {
-      for k in 0..lanes {
-        room.weights[measure][block * lanes + k] = weighed[measure][k]
-        heaviest[measure][k] = max(heaviest[measure][k], weighed[measure][k])
+      invariant every at in 0..measure_count {
+        is_measured(
+          weights[at],
+          heaviest[at],
+          scale.station,
+          segment.trucks,
+          at,
+          (block + Int(at < measure)) * lanes,
+        )
       }
+
+      keep_block(weighed[measure], block, edit weights[measure], edit heaviest[measure])
     }
   }
 
-  for measure in 0..measure_count {
-    var most = i32(0)
-    for k in 0..lanes { most = max(most, heaviest[measure][k]) }
-    @thresholds[measure].test(room.weights[measure][..size], most, edit room.digits)
-  }
-
-  count_overweight(@thresholds, edit @trials)
+  heaviest
 }
 
-inline fn count_overweight(thresholds: [Thresholds; measure_count], edit trials: [Trial]) {
-  before = over_any(thresholds, trials[0])
+inline fn keep_block(
+  weighed: Weights,
+  block: Block,
+  edit weights: [i32; segment_capacity],
+  edit heaviest: Weights,
+) {
+  claim every slot in 0..segment_capacity {
+    weights[slot] == if slot / lanes == block { weighed[slot % lanes] } else { (old weights)[slot] }
+  }
+
+  claim every k in 0..lanes { heaviest[k] == max((old heaviest)[k], weighed[k]) }
+
+  for k in 0..lanes {
+    weights[block * lanes + k] = weighed[k]
+    heaviest[k] = max(heaviest[k], weighed[k])
+  }
+}
+
+inline fn count_overweight(
+  thresholds: [Thresholds; measure_count],
+  edit trials: [Trial],
+  station: ProofOnly<Station>,
+  limits: ProofOnly<List<Limits>>,
+  seen: ProofOnly<List<Reading>>,
+  tested: ProofOnly<List<Reading>>,
+) {
+  proved require trials.size == limits.size,
+    limits.first() == station.limits,
+    seen.size <= most_trucks,
+    tested.size <= segment_capacity
+  proved require every measure in 0..measure_count {
+    has_tested(thresholds[measure], station, seen, tested, measure)
+  }
+
+  proved require every at, trial in trials {
+    are_ranks(thresholds, trial.ranks, limits[at]) and trial.has_counted(station, limits[at], seen)
+  }
+
+  claim every at, trial in trials {
+    trial.ranks == (old trials)[at].ranks and trial.has_counted(station, limits[at], seen + tested)
+  }
+
+  claim never panics
+
+  before = over_any(thresholds, trials[0].ranks)
+  proof heavy_trucks_are_found(
+    thresholds,
+    trials[0].ranks,
+    before,
+    station,
+    station.limits,
+    seen,
+    tested,
+  )
   were_any = size_of(before) > 0
-  for edit trial in trials {
-    var trucks = over_any(thresholds, trial)
-    trial.overweight += size_of(trucks)
-    if were_any {
-      for k in 0..set_words { trucks[k] &= before[k] }
-      trial.still_overweight += size_of(trucks)
+  for at, edit trial in trials {
+    invariant every done in 0..at {
+      trials[done].ranks == (old trials)[done].ranks
+        and trials[done].has_counted(station, limits[done], seen + tested)
     }
+
+    invariant every later in at..trials.size { trials[later] == (old trials)[later] }
+
+    trucks = over_any(thresholds, trial.ranks)
+    proof {
+      heavy_trucks_are_found(thresholds, trial.ranks, trucks, station, limits[at], seen, tested)
+      heavy_trucks_are_counted(trucks, before, station, limits[at], tested)
+      heavy_counts_add_up(station, limits[at], limits[at], seen, tested)
+      heavy_counts_add_up(station, limits[at], station.limits, seen, tested)
+    }
+
+    trial.overweight += size_of(trucks)
+    if were_any { trial.still_overweight += size_of(in_both(trucks, before)) }
   }
 }
 
-inline fn over_any(thresholds: [Thresholds; measure_count], trial: Trial) -> TruckSet {
+inline fn over_any(
+  thresholds: [Thresholds; measure_count],
+  ranks: [Size; measure_count],
+) -> TruckSet {
+  proved require every measure in 0..measure_count {
+    ranks[measure] < thresholds[measure].limits.size
+  }
+
+  claim are_over_any(result, thresholds, ranks, measure_count)
+
   var trucks: TruckSet = [0; set_words]
+  proof empty_set_has_no_truck(trucks)
   for measure in 0..measure_count {
-    over = thresholds[measure].trucks_over(trial.ranks[measure])
-    for k in 0..set_words { trucks[k] |= over[k] }
+    invariant are_over_any(trucks, thresholds, ranks, measure)
+
+    trucks = in_either(trucks, thresholds[measure].trucks_over(ranks[measure]))
   }
 
   trucks
 }
 
 fn Counter.tallies(self) -> List<Tally> {
-  @trials.map(trial => {
-    var tally = @flawed
-    tally.stops += trial.overweight
-    tally.newly_stopped = trial.overweight - trial.still_overweight
-    tally.newly_passed = @trials[0].overweight - trial.still_overweight
-    for measure, reason in overloads {
-      tally.by_reason[Int(reason)] = @thresholds[measure].count_over(trial.ranks[measure])
-    }
+  proved require @flawed.counts_flaws(@station, @seen)
+  claim are_tallies(result, @station, @limits, @seen)
+  claim never panics
 
-    tally
-  })
+  List.filled_by(@trials.size, number => @tally(number))
+}
+
+inline fn Counter.tally(self, number: Size) -> Tally {
+  proved require @flawed.counts_flaws(@station, @seen), number < @trials.size
+  claim result.is_for(@station, @limits[number], @seen)
+  claim never panics
+
+  trial = @trials[number]
+
+  var tally = @flawed
+  tally.stops += trial.overweight
+  tally.newly_stopped = trial.overweight - trial.still_overweight
+  tally.newly_passed = @trials[0].overweight - trial.still_overweight
+  for measure, reason in overloads {
+    invariant @has_filled_in(tally.by_reason, trial.ranks, measure)
+
+    prove Int(reason) == first_overload + measure by { cases measure }
+    tally.by_reason[Int(reason)] = @thresholds[measure].count_over(trial.ranks[measure])
+  }
+
+  proof counts_make_the_tally(self, number, tally)
+  tally
 }

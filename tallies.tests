@@ -1,7 +1,7 @@
 import ./calibration { Calibration }
 import ./reading { Reading }
 
-fn trucks_of(count: Size, load: Int) -> List<Reading> {
+fn like_trucks(count: Size, load: Int) -> List<Reading> {
   List.filled(count, Reading { loads: [load, load], spacings: [200], speed: 60, temperature: 70 })
 }
 
@@ -14,8 +14,10 @@ test "heavy trucks are counted once, wherever the segments fill up" {
   ]
 
   first = each(255, 256, 257)
-  readings =
-    trucks_of(first, 21_000) + trucks_of(1_024, 16_000) + trucks_of(3, 21_000) + trucks_of(5, 9_000)
+  readings = like_trucks(first, 21_000)
+    + like_trucks(1_024, 16_000)
+    + like_trucks(3, 21_000)
+    + like_trucks(5, 9_000)
   scale = Scale(Station { limits: current, calibration: Calibration {} })
   tallies = tally_trials(scale, Traffic.of(readings), trials, most_parts)
 
@@ -27,7 +29,8 @@ test "heavy trucks are counted once, wherever the segments fill up" {
 test "every page is counted once, however they're split into parts" {
   current = Limits { single: 20_000, tandem: 34_000, tridem: 42_000, quad: 50_000, total: 80_000 }
   scale = Scale(Station { limits: current, calibration: Calibration {} })
-  readings = trucks_of(1, 21_000) + trucks_of(1, 16_000) + trucks_of(1, 9_000) + trucks_of(1, 0)
+  readings =
+    like_trucks(1, 21_000) + like_trucks(1, 16_000) + like_trucks(1, 9_000) + like_trucks(1, 0)
 
   var traffic = Traffic()
   for truck in 0..140_000 { traffic.add(readings[truck % 4]) }

@@ -31,6 +31,34 @@ internal inline fn size_of(trucks: TruckSet) -> Int {
   size
 }
 
+internal inline fn in_either(a: TruckSet, b: TruckSet) -> TruckSet {
+  claim every slot in 0..segment_capacity {
+    has_truck(result, slot) == (has_truck(a, slot) or has_truck(b, slot))
+  } by {
+    unfold has_truck(result, slot)
+    unfold has_truck(a, slot)
+    unfold has_truck(b, slot)
+  }
+
+  var trucks = a
+  for k in 0..set_words { trucks[k] |= b[k] }
+  trucks
+}
+
+internal inline fn in_both(a: TruckSet, b: TruckSet) -> TruckSet {
+  claim every slot in 0..segment_capacity {
+    has_truck(result, slot) == (has_truck(a, slot) and has_truck(b, slot))
+  } by {
+    unfold has_truck(result, slot)
+    unfold has_truck(a, slot)
+    unfold has_truck(b, slot)
+  }
+
+  var trucks = a
+  for k in 0..set_words { trucks[k] &= b[k] }
+  trucks
+}
+
 // Weights are compared as hexadecimal numbers, a digit at a time.
 const most_digits = 8
 

@@ -18,7 +18,7 @@ import ./segment {
 }
 
 // This is as many as a list can hold.
-const most_trucks = 1 << 48
+internal const most_trucks = 1 << 48
 
 // A batch of readings, in the order that they were added. They're kept uncorrected, so the same
 // traffic can be tried with any station's settings.
@@ -312,12 +312,16 @@ internal proof fn page_has_its_readings(traffic: Traffic, number: Size) {
 
   claim trucks_of(arrivals)
     == traffic.readings[number * page_size..min((number + 1) * page_size, traffic.readings.size)]
-  claim every truck in in_bin(arrivals, incomplete_bin) { suits(incomplete_bin, truck) }
-  claim every truck in in_bin(arrivals, impossible_bin) { suits(impossible_bin, truck) }
+  claim sets_apart_the_unweighable(arrivals)
 
   page_is_filed(traffic, number)
   bin_suits_its_trucks(arrivals, incomplete_bin)
   bin_suits_its_trucks(arrivals, impossible_bin)
+}
+
+internal spec fn sets_apart_the_unweighable(arrivals: [Arrival]) -> Bool {
+  every truck in in_bin(arrivals, incomplete_bin) { suits(incomplete_bin, truck) }
+    and every truck in in_bin(arrivals, impossible_bin) { suits(impossible_bin, truck) }
 }
 
 internal data Binned { bin: Bin, segment: read Segment }

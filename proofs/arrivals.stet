@@ -99,6 +99,18 @@ pub proof fn every_truck_is_listed_once(arrivals: [Arrival], is_counted: fn(Read
   }
 }
 
+pub proof fn listing_is_a_permutation(arrivals: [Arrival]) {
+  spec listed = by_bin(arrivals, bin_limit)
+  spec trucks = trucks_of(arrivals)
+
+  claim is_permutation(listed, trucks)
+
+  listing_keeps_the_size(arrivals)
+  prove every truck in listed { listed.count_of(truck) == trucks.count_of(truck) } by {
+    every_truck_is_listed_once(arrivals, other => other == truck)
+  }
+}
+
 pub proof fn listing_keeps_the_size(arrivals: [Arrival]) {
   claim by_bin(arrivals, bin_limit).size == arrivals.size
 

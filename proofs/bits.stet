@@ -29,3 +29,8 @@ pub proof fn low_bits_are_kept(word: u64, end: Int) {
     has_bit(word & ((u64(1) << end) - 1), k) == (k < end and has_bit(word, k))
   }
 }
+
+// Whether `left` has just the bits of `mask` that a loop has yet to visit, which start at `from`.
+pub spec fn are_left(left: u64, mask: u64, from: Int) -> Bool {
+  every k in 0..64 { has_bit(left, k) == (k >= from and has_bit(mask, k)) }
+}

@@ -2,12 +2,13 @@
 // heaviest run of each size. This shows that the two agree.
 
 import ../kernel { Measure, by_measure, measure_count, overloads }
-import ../reading { Reading, is_sound }
-import ../rules { closeness, has_reason, has_run_over, is_over, weights_of }
+import ../reading { Reading, is_sound, only_sound_readings_have_no_flaw }
+import ../rules { closeness, has_reason, has_run_over, is_over, is_stopped, weights_of }
 import ../station { Limits, Station }
 
 // No stored load times any factor comes to more.
 pub const top_weight = 262_140
+pub const top_measure = 255 * top_weight
 
 pub spec data Axles { weights: List<Int>, is_close: List<Bool> }
 
@@ -64,6 +65,13 @@ pub spec fn Axles.measure(self, measure: Int, end: Int) -> Int {
 // A truck that isn't believed weighs nothing.
 pub spec fn measure_of(station: Station, truck: Reading, measure: Int) -> Int {
   opaque
+
+  claim if 0 <= measure < measure_count { 0 <= result <= top_measure } by {
+    if is_sound(truck, station.plausible) {
+      sound_axles_are_valid(station, truck)
+      sums_are_bounded(axles_of(station, truck), truck.loads.size)
+    }
+  }
 
   if is_sound(truck, station.plausible) {
     axles_of(station, truck).measure(measure, truck.loads.size)
@@ -217,4 +225,19 @@ pub proof fn measure_decides_reason(
     prove axles_of(changed, truck) == axles_of(station, truck)
     measure_decides_overload(axles_of(station, truck), limits, measure)
   }
+}
+
+pub proof fn measures_decide_the_stop(station: Station, limits: Limits, truck: Reading) {
+  spec changed = Station { ..station, limits }
+  spec is_believed = is_sound(truck, station.plausible)
+
+  claim is_stopped(changed, truck) == not (is_believed and is_within(station, truck, limits))
+  claim is_believed or is_within(station, truck, limits)
+
+  only_sound_readings_have_no_flaw(truck, station.plausible)
+  measure_decides_reason(station, limits, truck, 0)
+  measure_decides_reason(station, limits, truck, 1)
+  measure_decides_reason(station, limits, truck, 2)
+  measure_decides_reason(station, limits, truck, 3)
+  measure_decides_reason(station, limits, truck, 4)
 }

@@ -232,3 +232,21 @@ proof fn segment_can_be_listed(arrivals: [Arrival], segments: [Binned], next: Bi
   unfold are_in_place(arrivals, segments + [next])
   prove every at in 0..segments.size + 1 { identical((segments + [next])[..at], segments[..at]) }
 }
+
+internal proof fn listing_grows(arrivals: [Arrival], segments: [Binned], end: Int) {
+  require is_listing(arrivals, segments), 0 <= end <= segments.size
+  decreases segments.size - end
+
+  spec so_far = listed(arrivals, segments[..end])
+
+  claim so_far.is_prefix_of(by_bin(arrivals, bin_limit)) and so_far.size <= arrivals.size
+  claim so_far
+    == if end == 0 {
+      in_bin(arrivals, incomplete_bin) + in_bin(arrivals, impossible_bin)
+    } else {
+      listed(arrivals, segments[..end - 1]) + segments[end - 1].segment.trucks
+    }
+
+  listing_keeps_the_size(arrivals)
+  if end < segments.size { listing_grows(arrivals, segments, end + 1) }
+}
