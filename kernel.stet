@@ -134,6 +134,15 @@ fn Scale.range_of(self, column: Size) -> Range {
 
 // The factor for a stored speed and temperature that are plausible.
 internal fn Scale.factor(self, speed: u16, temperature: u16) -> CombinedFactor {
+  spec plausible = @station.plausible
+  spec degrees = lowest_temperature + temperature
+
+  proved require plausible.min_speed <= speed <= plausible.max_speed
+  proved require plausible.min_temperature <= degrees <= plausible.max_temperature
+  claim result == @station.calibration.factor(speed, degrees)
+  claim never panics
+
+  proof unfold times(@by_speed[speed], @by_temperature[temperature])
   scaled(@by_speed[speed], @by_temperature[temperature])
 }
 

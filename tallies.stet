@@ -82,7 +82,7 @@ inline fn Tally.add_flawed(edit self, flaws: ReasonBits, trucks: Size) {
         == (old @by_reason)[at] + if at < bit and has_bit(flaws, at) { trucks } else { 0 }
     }
 
-    @by_reason[bit] += if ((flaws >> bit) & 1) == 1 { trucks } else { 0 }
+    @by_reason[bit] += Int((flaws >> bit) & 1) * trucks
   }
 }
 

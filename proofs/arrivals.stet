@@ -106,7 +106,7 @@ pub proof fn listing_is_a_permutation(arrivals: [Arrival]) {
   claim is_permutation(listed, trucks)
 
   listing_keeps_the_size(arrivals)
-  prove every truck in listed { listed.count_of(truck) == trucks.count_of(truck) } by {
+  prove every truck in listed + trucks { listed.count_of(truck) == trucks.count_of(truck) } by {
     every_truck_is_listed_once(arrivals, other => other == truck)
   }
 }
