@@ -82,7 +82,8 @@ inline fn Tally.add_flawed(edit self, flaws: ReasonBits, trucks: Size) {
         == (old @by_reason)[at] + if at < bit and has_bit(flaws, at) { trucks } else { 0 }
     }
 
-    @by_reason[bit] += Int((flaws >> bit) & 1) * trucks
+    // A guard would keep this loop from being vectorized, and the claim shows that it never wraps.
+    @by_reason[bit] = @by_reason[bit] +% if (flaws & (u16(1) << bit)) != 0 { trucks } else { 0 }
   }
 }
 
