@@ -3,7 +3,13 @@
 
 import ./plain { is_legal }
 import ./reading { is_sound }
-import ./weighscreen { Limits, Plausible, Reading, Station, Traffic, Verdict, screen, screen_batch }
+import ./rules { has_reason, is_stopped }
+import ./tallies { most_proposals }
+import ./verdict { reasons_have_one_order }
+import ./weighscreen {
+  Limits, Plausible, Reading, Reason, Replay, Signal, Station, Tally, Traffic, Verdict, replay,
+  screen, screen_batch,
+}
 
 pub proof fn doubtful_readings_are_called_in(station: Station, reading: Reading) {
   require not is_sound(reading, station.plausible)
@@ -55,11 +61,15 @@ spec fn is_no_wider(tight: Plausible, loose: Plausible) -> Bool {
 }
 
 // Tightening means any mix of lower limits, narrower plausible ranges and a wider group spacing.
+spec fn is_no_looser(tight: Station, loose: Station) -> Bool {
+  tight.calibration == loose.calibration
+    and are_no_higher(tight.limits, loose.limits)
+    and is_no_wider(tight.plausible, loose.plausible)
+    and tight.group_spacing >= loose.group_spacing
+}
+
 pub proof fn tightening_lets_nobody_pass(tight: Station, loose: Station, reading: Reading) {
-  require tight.calibration == loose.calibration
-  require are_no_higher(tight.limits, loose.limits)
-  require is_no_wider(tight.plausible, loose.plausible)
-  require tight.group_spacing >= loose.group_spacing
+  require is_no_looser(tight, loose)
 
   claim if screen(loose, reading).signal() == :pull_in {
     screen(tight, reading).signal() == :pull_in
@@ -74,14 +84,191 @@ pub proof fn tightening_lets_nobody_pass(tight: Station, loose: Station, reading
   }
 }
 
+// The rules on a batch and a replay are on functions that make the public calls. `traffic.readings`
+// is what was added, in order, as the claims of `Traffic.new`, `of` and `add` say.
+
+pub data Answers { size: Size, signal: Signal, reasons: List<Reason>, verdict: Verdict }
+
+pub fn batch_answers(station: Station, traffic: Traffic, truck: Size) -> Answers {
+  require truck < traffic.size()
+
+  spec plain = screen(station, traffic.readings[truck])
+
+  // A batch answers just as `screen` does.
+  claim result.size == traffic.readings.size
+  claim result.verdict == plain
+    and result.reasons == plain.reasons
+    and result.signal == plain.signal()
+
+  // A doubtful reading is called in.
+  claim is_sound(traffic.readings[truck], station.plausible) or result.signal == :pull_in
+  claim never panics
+  claim terminates
+
+  screening = screen_batch(station, traffic)
+  reasons = screening.reasons(truck)
+  verdict = screening.verdict(truck)
+  proof {
+    screen_follows_the_rules(station, traffic.readings[truck])
+    reasons_have_one_order(reasons, plain.reasons)
+    reasons_have_one_order(verdict.reasons, plain.reasons)
+  }
+
+  Answers { size: screening.size(), signal: screening.signal(truck), reasons, verdict }
+}
+
+pub fn tightening_lets_nobody_pass_in_a_batch(
+  tight: Station,
+  loose: Station,
+  traffic: Traffic,
+  truck: Size,
+) -> Bool {
+  require truck < traffic.size()
+  claim if is_no_looser(tight, loose) { result }
+
+  proof if is_no_looser(tight, loose) {
+    tightening_lets_nobody_pass(tight, loose, traffic.readings[truck])
+  }
+
+  batch_answers(loose, traffic, truck).signal == :pass
+    or batch_answers(tight, traffic, truck).signal == :pull_in
+}
+
 fn plain_verdicts(station: Station, readings: [Reading]) -> List<Verdict> {
   readings.map(reading => screen(station, reading))
 }
 
+// This goes from readings to verdicts, so it takes no proof-only field's word for what was added.
 pub fn batch_verdicts(station: Station, readings: [Reading]) -> List<Verdict> {
-  tested claim same as plain_verdicts
+  claim same as plain_verdicts
+  claim never panics
 
   traffic = Traffic.of(readings)
   screening = screen_batch(station, traffic)
-  List.filled_by(screening.size(), truck => screening.verdict(truck))
+
+  var verdicts = List<Verdict>()
+  for truck in 0..screening.size() {
+    invariant verdicts.size == truck
+    invariant every done, verdict in verdicts { verdict == screen(station, readings[done]) }
+
+    next = screening.verdict(truck)
+    proof reasons_have_one_order(next.reasons, screen(station, readings[truck]).reasons)
+    verdicts.push(next)
+  }
+
+  verdicts
+}
+
+spec fn stops(station: Station, reading: Reading) -> Bool {
+  screen(station, reading).signal() == :pull_in
+}
+
+// Whether this is what screening each truck would count, if the station had these limits.
+spec fn is_plain_tally(tally: Tally, station: Station, limits: Limits, trucks: [Reading]) -> Bool {
+  opaque
+
+  changed = Station { ..station, limits }
+  tally.stops == trucks.count(truck => stops(changed, truck))
+    and tally.newly_stopped
+      == trucks.count(truck => stops(changed, truck) and not stops(station, truck))
+    and tally.newly_passed
+      == trucks.count(truck => stops(station, truck) and not stops(changed, truck))
+    and every reason: Reason {
+      tally.count(reason) == trucks.count(truck => screen(changed, truck).reasons.has(reason))
+    }
+}
+
+pub fn replay_answers(station: Station, traffic: Traffic, proposals: [Limits]) -> Replay {
+  require proposals.size <= most_proposals
+
+  spec trucks = traffic.readings
+  spec doubtful = trucks.count(truck => not is_sound(truck, station.plausible))
+
+  // A replay counts just what `screen` would do with each truck.
+  claim result.trucks == trucks.size and result.proposed.size == proposals.size
+  claim is_plain_tally(result.current, station, station.limits, trucks)
+  claim every at, tally in result.proposed { is_plain_tally(tally, station, proposals[at], trucks) }
+
+  // However lax the limits are, there are at least as many stops as doubtful readings.
+  claim result.current.stops >= doubtful
+    and every tally in result.proposed { tally.stops >= doubtful }
+
+  // A proposal that raises no limit lets no stopped truck pass.
+  claim every at, tally in result.proposed {
+    if are_no_higher(proposals[at], station.limits) {
+      tally.newly_passed == 0 and tally.stops >= result.current.stops
+    }
+  }
+
+  claim never panics
+  claim terminates
+
+  outcome = replay(station, traffic, proposals)
+  proof tally_is_plain(outcome.current, station, station.limits, trucks)
+  prove every at, tally in outcome.proposed {
+    is_plain_tally(tally, station, proposals[at], trucks)
+      and tally.stops >= doubtful
+      and if are_no_higher(proposals[at], station.limits) {
+        tally.newly_passed == 0 and tally.stops >= outcome.current.stops
+      }
+  } by {
+    tally_is_plain(tally, station, proposals[at], trucks)
+    tighter_tally_passes_nobody(tally, outcome.current, station, proposals[at], trucks)
+  }
+
+  outcome
+}
+
+proof fn screen_follows_the_rules(station: Station, reading: Reading) {
+  claim stops(station, reading) == is_stopped(station, reading)
+
+  if screen(station, reading).reasons.first() is some(reason) {
+    prove has_reason(station, reading, reason)
+  }
+}
+
+proof fn tally_is_plain(tally: Tally, station: Station, limits: Limits, trucks: [Reading]) {
+  require tally.is_for(station, limits, trucks)
+  claim is_plain_tally(tally, station, limits, trucks)
+  claim tally.stops >= trucks.count(truck => not is_sound(truck, station.plausible))
+
+  changed = Station { ..station, limits }
+  unfold tally.is_for(station, limits, trucks)
+  unfold is_plain_tally(tally, station, limits, trucks)
+  prove every truck in trucks {
+    if not is_sound(truck, station.plausible) { stops(changed, truck) }
+  } by {
+    doubtful_readings_are_called_in(changed, truck)
+  }
+
+  prove every truck in trucks {
+    stops(station, truck) == is_stopped(station, truck)
+      and stops(changed, truck) == is_stopped(changed, truck)
+  } by {
+    screen_follows_the_rules(station, truck)
+    screen_follows_the_rules(changed, truck)
+  }
+}
+
+proof fn tighter_tally_passes_nobody(
+  tally: Tally,
+  current: Tally,
+  station: Station,
+  limits: Limits,
+  trucks: [Reading],
+) {
+  require is_plain_tally(tally, station, limits, trucks),
+    is_plain_tally(current, station, station.limits, trucks)
+  claim if are_no_higher(limits, station.limits) {
+    tally.newly_passed == 0 and tally.stops >= current.stops
+  } by {
+    tight = Station { ..station, limits }
+    unfold is_plain_tally(tally, station, limits, trucks)
+    unfold is_plain_tally(current, station, station.limits, trucks)
+    prove every truck in trucks {
+      if stops(station, truck) { stops(tight, truck) }
+    } by {
+      tightening_lets_nobody_pass(tight, station, truck)
+    }
+  }
 }
