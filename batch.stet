@@ -75,12 +75,6 @@ internal fn screen(station: Station, traffic: Traffic) -> Screening {
     page = screen_page(settings, traffic, number)
   })
 
-  prove every number, page in pages {
-    page.trucks.size == min(page_size, traffic.size() - number * page_size)
-  } by {
-    page_has_its_readings(traffic, number)
-  }
-
   called_in = join_bits(pages)
   Screening { traffic, scale: settings.scale, trucks: traffic.size(), called_in, pages }
 }
@@ -99,7 +93,6 @@ fn join_bits(pages: [InOrder]) -> List<u64> {
   joined.reserve_exact(pages.sum(page => page.called_in.size))
   for number, page in pages {
     invariant number == pages.size or joined.size == number * words_per_page
-    invariant are_joined(pages[..number], joined)
 
     joined.extend(page.called_in)
   }
@@ -144,7 +137,6 @@ fn Found.add_page(edit self, settings: Settings, page: Page, segments: [Binned])
   claim never panics
 
   @stop_numbers.reserve_exact(page.size())
-  proof listing_grows(arrivals, segments, 0)
   @call_in_bin(page, incomplete_bin, :incomplete)
   @call_in_bin(page, impossible_bin, :implausible_axle_count)
 
@@ -185,8 +177,6 @@ fn Found.add_trucks(
   @bin_starts.grow_to(bin + 1, u32(first))
   proof skipped_bins_are_empty(old @bin_starts, @bin_starts, arrivals, first, count, bin)
   @stop_numbers.grow_by(count, 0)
-  prove @stop_numbers == old @stop_numbers + @stop_numbers[first..]
-    and @stop_numbers[first..].count(number => number != 0) == 0
   @trucks = proof_only(@trucks + trucks)
   first
 }
@@ -210,7 +200,6 @@ inline fn Found.call_in(
 
   claim never panics
 
-  proof count_with(@stop_numbers, place, 1, number => number != 0)
   @stops.add(reasons, rows, lane, proof_only(@trucks[place]))
   @stop_numbers[place] = u32(@stops.size())
 }
@@ -340,8 +329,6 @@ inline fn overloads_in(weighed: Weighed, most: [Limit; measure_count]) -> [Reaso
 
   var reasons = [u16(0); lanes]
   for measure in 0..measure_count {
-    invariant every k in 0..lanes { reasons[k] == overloads_before(weighed, most, k, measure) }
-
     for k in 0..lanes {
       reasons[k] |= bit_if(weighed[measure][k] > i32(most[measure]), overloads[measure])
     }
@@ -423,11 +410,6 @@ simd fn Found.put_in_order(self, page: Page) -> InOrder {
   for word in 0..words {
     invariant called_in.size == word and before_word.size == word and stops.station == station
     invariant stops.trucks == stopped_among(station, trucks[..min(word * 64, trucks.size)])
-    invariant every done, bits in called_in {
-      is_word(bits, before_word[done], station, trucks, done)
-    }
-
-    invariant @are_next(next, page.arrivals, min(word * 64, trucks.size))
 
     start = word * 64
     count = min(64, page.size() - start)
@@ -435,14 +417,11 @@ simd fn Found.put_in_order(self, page: Page) -> InOrder {
     numbers = @take_numbers(page, start, count, edit next)
     bits = masks.bitmask_x64(k => numbers[k] != 0)
     prove every k in 0..64 { has_bit(bits, k) == (numbers[k] != 0) }
-    prove is_word(bits, stops.size(), station, trucks, word) by {
-      unfold is_word(bits, stops.size(), station, trucks, word)
-    }
+    prove is_word(bits, stops.size(), station, trucks, word)
 
     called_in.push(bits)
     before_word.push(u16(stops.size()))
     @copy_stops(numbers, bits, edit stops, proof_only(these))
-    proof stops_are_joined(station, trucks, start, start + count)
   }
 
   InOrder { called_in, before_word, stops, trucks: proof_only(trucks) }
@@ -469,6 +448,7 @@ inline fn Found.take_numbers(
   var bins = [u16(0); 64], numbers = [u32(0); 64]
   page.read_bins(start, edit bins[..count])
   for k in 0..count {
+    // Each bin's front has moved past just the trucks that came from it.
     invariant @are_next(next, page.arrivals, start + k)
     invariant @are_numbers_of(numbers, trucks[start..start + k])
 
@@ -560,7 +540,6 @@ pub fn Screening.reasons(self, truck: Size) -> List<Reason> {
   claim never panics
 
   if @signal(truck) == :pass { return [] }
-  proof truck_is_in_its_page(self, truck)
   page = @pages[truck / page_size]
   page.stops.reasons(page.stop_number(truck % page_size))
 }
@@ -572,10 +551,7 @@ pub fn Screening.verdict(self, truck: Size) -> Verdict {
   claim never panics
 
   spec reading = @readings()[truck]
-  proof {
-    truck_is_in_its_page(self, truck)
-    measures_decide_the_stop(@station(), @station().limits, reading)
-  }
+  proof { truck_is_in_its_page(self, truck) }
 
   if @signal(truck) == :pass { return Verdict { reasons: [], weights: @weigh_again(truck) } }
 
@@ -606,14 +582,8 @@ fn Screening.weigh_again(self, truck: Size) -> List<Weight> {
 
   spec reading = @readings()[truck]
   stored = @traffic.stored(truck)
-  proof {
-    unfold cell_of(reading, 0)
-    unfold cell_of(reading, 1)
-  }
 
-  prove every axle, load in stored.loads { load == (reading.loads[axle] else 0) } by {
-    unfold cell_of(reading, 2 * axle + 2)
-  }
+  prove every axle, load in stored.loads { load == (reading.loads[axle] else 0) }
 
   factor = @scale.factor(stored.speed, stored.temperature)
   stored.loads.map(load => Weight(corrected(load, factor)))

@@ -130,7 +130,6 @@ internal inline fn Bins.add_usual(
   proof free_slot_is_written(old self, @cells, bin, last_cell + 1)
   if not is_written { return none }
 
-  proof truck_is_added(@cells, @cursors, @trucks, bin, reading, last_cell + 1)
   @cursors[bin] = u32(cursor + 1)
   @trucks = proof_only(@trucks.with_item_at(bin, @trucks[bin] + [reading]))
   bin
@@ -159,7 +158,6 @@ inline fn write_usual(
   last = reading.spacings.size
   stride = stride_for(most)
   for axle in 0..most {
-    invariant differ_in_one_slot(old cells, cells, most)
     invariant every done in 0..min(axle, last + 1) {
       reading.loads[done] == Int(cells[(2 * done + 2) * usual_stride])
     }
@@ -188,11 +186,6 @@ inline fn write_usual(
   degrees = reading.temperature else return false
   if not (lowest_temperature <= degrees <= ordinary.max_temperature) { return false }
   cells[temperature_column * stride] = u16(degrees - lowest_temperature)
-  prove every column in 0..2 * last + 3 {
-    cells[column * usual_stride] == cell_of(reading, column)
-  } by {
-    unfold cell_of(reading, column)
-  }
 
   true
 }
@@ -226,7 +219,6 @@ internal inline fn Bins.add_any(edit self, reading: Reading, axles: AxleCount) -
   if @cursors[bin] == unused { @start(bin) }
 
   spec started = self
-  proof bin_is_laid_out(self, bin)
   cursor = Int(@cursors[bin])
   last_cell = cursor + (column_count(axles) - 1) * stride_for(axles)
   write_any(edit @cells[cursor..last_cell + 1], reading, axles)
@@ -245,33 +237,23 @@ inline fn write_any(edit cells: [u16], reading: Reading, axles: AxleCount) {
   claim never panics
 
   stride = stride_for(axles)
-  proof {
-    unfold cell_of(reading, 0)
-    unfold cell_of(reading, 1)
-  }
 
   cells[speed_column * stride] = cell_for(measured(reading.speed))
   cells[temperature_column * stride] = cell_for(measured(reading.temperature), lowest_temperature)
   for axle, load in reading.loads {
-    invariant differ_in_one_slot(old cells, cells, axles)
     invariant every column in 0..2 * axle + 2 {
       (column > 1 and column % 2 == 1) or cells[offset(axles, column)] == cell_of(reading, column)
     }
 
-    proof unfold cell_of(reading, 2 * axle + 2)
-    prove load_column(axle) * stride == offset(axles, 2 * axle + 2)
     cells[load_column(axle) * stride] = cell_for(measured(load))
   }
 
   for i, spacing in reading.spacings {
-    invariant differ_in_one_slot(old cells, cells, axles)
     invariant every column in 0..2 * axles + 1 {
       (column > 2 * i + 1 and column % 2 == 1)
         or cells[offset(axles, column)] == cell_of(reading, column)
     }
 
-    proof unfold cell_of(reading, 2 * i + 3)
-    prove spacing_column(i + 1) * stride == offset(axles, 2 * i + 3)
     cells[spacing_column(i + 1) * stride] = cell_for(measured(spacing))
   }
 }
@@ -290,14 +272,12 @@ fn Bins.start(edit self, bin: Bin) {
   @cursors[bin] = u32(@cells.size)
   @cells.grow_by(cells_for(axles_in(bin)).round_up(segment_capacity), 0)
   @end = max(@end, bin + 1)
-  proof bin_is_started(old self, @cells, bin)
 }
 
 // The number of trucks in a bin that isn't full.
 internal fn Bins.size_of(self, bin: Bin) -> Slot {
   claim result == @trucks[bin].size % segment_capacity
 
-  proof bin_is_laid_out(self, bin)
   if @cursors[bin] == unused { 0 } else { @cursors[bin] % segment_capacity }
 }
 
@@ -306,7 +286,6 @@ internal inline fn Bins.is_full(self, bin: Bin, capacity: Size) -> Bool {
   proved require @trucks[bin].size > 0, capacity == capacity_for(axles_in(bin))
   claim result == (@trucks[bin].size == capacity)
 
-  proof bin_is_laid_out(self, bin)
   @cursors[bin] % segment_capacity == capacity % segment_capacity
 }
 
@@ -316,15 +295,11 @@ internal inline fn Bins.value(self, bin: Bin, column: Size, slot: Slot) -> u16 {
   claim result == cell_of(@trucks[bin][slot], column)
   claim never panics
 
-  proof bin_is_laid_out(self, bin)
-  prove column * stride_for(axles_in(bin)) == offset(axles_in(bin), column)
   @cells[@cursors[bin] - @size_of(bin) + column * stride_for(axles_in(bin)) + slot]
 }
 
 internal proof fn bin_has_like_trucks(bins: Bins, bin: Bin) {
   claim every truck in bins.trucks[bin] { has_axles(truck, axles_in(bin)) }
-
-  bin_is_laid_out(bins, bin)
 }
 
 // Packs a bin's trucks, of which there are `size`.
@@ -338,8 +313,6 @@ internal fn Bins.segment_of(self, bin: Bin, size: Size) -> Segment {
   cells = @cells[@cursors[bin] - size..]
   prove every column in 0..column_count(axles) {
     cells.chunk(column, stride_for(axles))[..size] == column_of(@trucks[bin], column)
-  } by {
-    cases axles <= most_usual_axles
   }
 
   Segment(axles, size, cells, stride_for(axles), proof_only(@trucks[bin]))
@@ -353,10 +326,6 @@ internal fn Bins.empty(edit self, bin: Bin, size: Size) -> Segment {
   claim never panics
 
   segment = @segment_of(bin, size)
-  proof {
-    bin_is_laid_out(self, bin)
-    bin_is_emptied(self, bin)
-  }
 
   @cursors[bin] -= u32(size)
   @trucks = proof_only(@trucks.with_item_at(bin, []))

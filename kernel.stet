@@ -142,7 +142,6 @@ internal fn Scale.factor(self, speed: u16, temperature: u16) -> CombinedFactor {
   claim result == @station.calibration.factor(speed, degrees)
   claim never panics
 
-  proof unfold times(@by_speed[speed], @by_temperature[temperature])
   scaled(@by_speed[speed], @by_temperature[temperature])
 }
 
@@ -152,16 +151,12 @@ simd fn Scale.may_be_over(self, segment: Segment, limits: Limits) -> Bool {
   claim result or every truck in segment.trucks { is_within(@station, truck, limits) }
   claim never panics
 
-  if segment.axles > @max_axles {
-    proof too_many_axles_weigh_nothing(self, segment, limits)
-    return false
-  }
+  if segment.axles > @max_axles { return false }
 
   by_speed = greatest_in(@by_speed, segment.spans[speed_column])
   by_temperature = greatest_in(@by_temperature, segment.spans[temperature_column])
   factor = scaled(by_speed, by_temperature)
   spec worst = @worst_in(segment, factor)
-  prove worst.is_valid()
 
   // These are the size and weight of the group so far, and the weights of the last two axles.
   var group_size = 0, group = 0, last = 0, second_last = 0, total = 0
@@ -240,9 +235,6 @@ internal fn Scale.jobs(self, segments: [Binned], limits: Limits) -> List<Job> {
   var jobs = List<Job>(), last_heavy: Size = 0
   jobs.reserve_exact(segments.size)
   for at, binned in segments {
-    invariant jobs.size == at and last_heavy <= at
-    invariant every done, job in jobs { job.is_for(segments[done], @station, limits) }
-
     segment = binned.segment
     needs_weighing = @may_be_over(segment, limits)
     jobs.push(Job { bin: binned.bin, segment, needs_weighing, upcoming: segment })
@@ -271,10 +263,6 @@ internal simd fn Platform.inspect(edit self, scale: Scale, segment: Segment) -> 
   claim result or every flaws in @flaws { flaws == 0 }
   claim never panics
 
-  prove every truck in segment.trucks { truck.loads.size == segment.axles } by {
-    unfold has_axles(truck, segment.axles)
-  }
-
   @columns.grow_to(column_count(segment.axles), [0; segment_capacity])
   @flaws.fill(0)
   if segment.axles > scale.max_axles {
@@ -284,7 +272,6 @@ internal simd fn Platform.inspect(edit self, scale: Scale, segment: Segment) -> 
 
   var has_flaws = false
   for column, span in segment.spans {
-    invariant @columns.size >= segment.spans.size
     invariant every slot, truck in segment.trucks {
       @flaws[slot] == scale.flaws_before(truck, column)
     }
@@ -335,7 +322,6 @@ inline fn scaled(value: u32, factor: u32) -> u32 {
   proved require value <= u16.max_value(), factor <= 4 * unity
   claim result == times(value, factor)
 
-  proof unfold times(value, factor)
   (value *% factor +% unity / 2) / unity
 }
 
@@ -372,9 +358,6 @@ inline fn Scale.read_column(self, segment: Segment, column: Size, edit values: C
   claim @will_do(values, segment.trucks, column)
 
   span = segment.spans[column]
-  prove every slot, truck in segment.trucks { span.low <= cell_of(truck, column) <= span.high } by {
-    span_has_cell(segment, column, slot)
-  }
 
   // Usually two axles are close in every truck or in none, and then any one spacing will do.
   if is_spacing(column) and (span.high <= @group_spacing or span.low > @group_spacing) {
@@ -382,8 +365,6 @@ inline fn Scale.read_column(self, segment: Segment, column: Size, edit values: C
   } else {
     segment.unpack(column, edit values)
   }
-
-  proof unfold @will_do(values, segment.trucks, column)
 }
 
 // Replaces each speed and temperature with its factor. One that doesn't fit in a byte is a flaw, so
@@ -401,9 +382,6 @@ inline fn Scale.look_up(self, job: Job, edit speeds: Column, edit temperatures: 
     job.upcoming.prefetch_part(block, segment_capacity / lanes)
     at = block * lanes
     for k in 0..lanes {
-      invariant is_looked_up(@by_speed, old speeds, speeds, at + k)
-      invariant is_looked_up(@by_temperature, old temperatures, temperatures, at + k)
-
       speeds[at + k] = @by_speed[u8.wrap(speeds[at + k])]
       temperatures[at + k] = @by_temperature[u8.wrap(temperatures[at + k])]
     }
@@ -431,11 +409,6 @@ inline fn combine(
   }
 
   for block in 0..size.ceil_div(lanes) {
-    invariant every slot in 0..block * lanes {
-      factors[slot]
-        == if flaws[slot] == 0 { times(by_speed[slot], by_temperature[slot]) } else { 0 }
-    }
-
     at = block * lanes
 
     var row = [u32(0); lanes]
@@ -572,41 +545,8 @@ inline fn Platform.weigh_lanes(
 
   var single = run1, total = run1
   var tandem = [i32(0); lanes], tridem = [i32(0); lanes], quad = [i32(0); lanes]
-  prove every k in 0..lanes {
-    is_weighed_to(
-      trucks[k],
-      0,
-      run1[k],
-      run2[k],
-      run3[k],
-      run4[k],
-      single[k],
-      tandem[k],
-      tridem[k],
-      quad[k],
-      total[k],
-    )
-  } by {
-    first_axle_is_weighed(trucks[k])
-  }
 
   for axle in 1..axles {
-    invariant every k in 0..lanes {
-      is_weighed_to(
-        trucks[k],
-        axle - 1,
-        run1[k],
-        run2[k],
-        run3[k],
-        run4[k],
-        single[k],
-        tandem[k],
-        tridem[k],
-        quad[k],
-        total[k],
-      )
-    }
-
     invariant every k in 0..lanes {
       every done in 0..min(axle, kept.size) { kept[done][k] == trucks[k].weight(done) }
     }

@@ -65,7 +65,6 @@ internal inline fn Page.add_truck(edit self, bin: BinNumber, truck: ProofOnly<Re
   claim @arrivals == old @arrivals + [Arrival { bin, truck }]
   claim never panics
 
-  proof page_can_grow(self, Arrival { bin, truck })
   @arrivals = proof_only(@arrivals + [Arrival { bin, truck }])
   if bin > 255 { @in_high_bins.push(u16(@bins.size)) }
   @bins.push(u8(bin % 256))
@@ -76,7 +75,6 @@ internal fn Page.add_unweighable(edit self, bin: BinNumber, truck: ProofOnly<Rea
   claim @arrivals == old @arrivals + [Arrival { bin, truck }]
   claim never panics
 
-  proof page_can_grow(self, Arrival { bin, truck })
   @arrivals = proof_only(@arrivals + [Arrival { bin, truck }])
   @bins.push(u8(bin))
   @unweighable[bin] += 1
@@ -121,19 +119,15 @@ internal fn Page.mark(edit self, take waiting: List<u16>) {
 
   var counts = waiting
   for bin, segments in @segments {
-    invariant counts.size == old waiting.size
     invariant every at in 0..counts.size {
       counts[at]
         == (old waiting)[at] + if at < bin { trucks_in(@segments_from(at)).size } else { 0 }
     }
 
-    prove identical(segments, @segments_from(bin))
-    prove counts[bin] + trucks_in(segments).size < page_size
     counts[bin] += u16(segments.sum(segment => segment.size))
   }
 
   proof unfold are_counts(counts, @arrivals)
-  prove @arrivals[..(@marks.size + 1) * mark_spacing] == @arrivals
   @marks.push(counts)
 }
 
@@ -188,9 +182,7 @@ internal fn Page.locate(self, truck: Size) -> (BinNumber, Size) {
   }
 
   at_mark = if marks > 0 and @marks[marks - 1].get(bin) is some(count) { count } else { 0 }
-  prove bin == @arrivals[truck].bin and since_mark == count_in(@arrivals[start..truck], bin)
   proof if marks > 0 { unfold are_counts(@marks[marks - 1], @arrivals[..start]) }
-  prove at_mark == count_in(@arrivals[..start], bin)
   (bin, at_mark + since_mark)
 }
 
@@ -218,7 +210,6 @@ simd fn count_before(end: Size, wanted: u8, bytes: [u8]) -> Size {
   matches = masks.bitmask_x64(k => row[k] == wanted)
   before_end = matches & ((u64(1) << (end - at)) - 1)
   proof {
-    low_bits_are_kept(matches, end - at)
     mask_counts_items(before_end, bytes[at..end], byte => byte == wanted)
   }
 

@@ -17,8 +17,6 @@ internal fn screen(station: Station, reading: Reading) -> Verdict {
   factor = station.calibration.factor(measured(reading.speed), measured(reading.temperature))
   weights: List<Weight> = reading.loads.map(load => corrected(measured(load), factor))
   is_close = reading.spacings.map(spacing => measured(spacing) <= station.group_spacing)
-  prove weights == weights_of(station, reading)
-  prove is_close == closeness(station, reading)
   Verdict { reasons: overloads(station.limits, weights, is_close), weights }
 }
 

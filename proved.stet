@@ -149,7 +149,6 @@ pub fn batch_verdicts(station: Station, readings: [Reading]) -> List<Verdict> {
   var verdicts = List<Verdict>()
   for truck in 0..screening.size() {
     invariant verdicts.size == truck
-    invariant every done, verdict in verdicts { verdict == screen(station, readings[done]) }
 
     next = screening.verdict(truck)
     proof reasons_have_one_order(next.reasons, screen(station, readings[truck]).reasons)
@@ -264,7 +263,6 @@ proof fn tighter_tally_passes_nobody(
   } by {
     tight = Station { ..station, limits }
     unfold is_plain_tally(tally, station, limits, trucks)
-    unfold is_plain_tally(current, station, station.limits, trucks)
     prove every truck in trucks {
       if stops(station, truck) { stops(tight, truck) }
     } by {

@@ -129,6 +129,4 @@ spec fn lies_in(value: Int?, low: Int, high: Int) -> Bool {
 internal proof fn only_sound_readings_have_no_flaw(reading: Reading, plausible: Plausible) {
   claim is_sound(reading, plausible)
     == every reason: Reason { not has_flaw(reading, plausible, reason) }
-
-  if reading.flaws(plausible).first() is some(flaw) { prove has_flaw(reading, plausible, flaw) }
 }

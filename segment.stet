@@ -107,14 +107,6 @@ internal proof fn span_has_cell(segment: Segment, column: Int, slot: Int) {
   claim segment.spans[column].low
     <= cell_of(segment.trucks[slot], column)
     <= segment.spans[column].high
-
-  unfold is_column(
-    segment.rows,
-    segment.starts[column],
-    segment.spans[column],
-    column_of(segment.trucks, column),
-  )
-  prove column_of(segment.trucks, column)[slot] == cell_of(segment.trucks[slot], column)
 }
 
 // Takes `size` trucks from `cells`, whose columns start `stride` apart and are whole rows long.
@@ -213,13 +205,14 @@ inline fn pack(values: [u16], size: TruckCount, span: Span, edit packed: List<Ro
 
   var open = [u16(0); row_size], used: masks.Lane16 = 0
   for number in 0..size.ceil_div(row_size) {
-    invariant (old packed).is_prefix_of(packed)
+    // Each lane has `number` distances so far, and they read back from the rows and the open one.
     invariant 16 * packed.size + used == 16 * start + number * width
-    invariant number * row_size > size or every k in 0..row_size { open[k] <= mask_of(used) }
     invariant every slot in 0..min(size, number * row_size) {
       values[slot]
         == span.low + field_at(packed + [open], 16 * start + slot / 32 * width, slot % 32, width)
     }
+
+    invariant number * row_size > size or every k in 0..row_size { open[k] <= mask_of(used) }
 
     spec before = packed + [open]
     row = values[number * row_size..(number + 1) * row_size]
@@ -256,7 +249,6 @@ internal simd fn Segment.unpack(self, column: Size, edit values: Column) {
   claim every slot in 0..@size { values[slot] == cell_of(@trucks[slot], column) }
   claim never panics
 
-  proof column_is_at_hand(self, column)
   span = @spans[column]
   width = span.width()
   if width == 0 {
@@ -267,10 +259,6 @@ internal simd fn Segment.unpack(self, column: Size, edit values: Column) {
   rows = @rows[@starts[column]..]
   mask = mask_of(width)
   for number in 0..@size.ceil_div(row_size) {
-    invariant every slot in 0..min(@size, number * row_size) {
-      values[slot] == cell_of(@trucks[slot], column)
-    }
-
     proof row_reads_back(self, column, number)
     bit = number * width
     (first, last) = (rows[bit >> 4], rows[(bit + width - 1) >> 4])
@@ -285,7 +273,6 @@ internal inline fn Segment.value(self, column: Size, slot: Slot) -> u16 {
   claim result == cell_of(@trucks[slot], column)
   claim never panics
 
-  proof column_is_at_hand(self, column)
   span = @spans[column]
   width = span.width()
   if width == 0 { return span.low }

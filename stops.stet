@@ -76,7 +76,6 @@ internal inline fn Stops.add(
   claim never panics
 
   spec weights = weights_of(@station, truck)
-  prove weights.size <= most_axles and every weight in weights { weight >= 0 }
   first_weight = u32(@weights.size)
   for axle, row in rows {
     invariant @weights.size == first_weight + axle and (old @weights).is_prefix_of(@weights)
@@ -125,14 +124,12 @@ internal fn Stops.reasons(self, number: Size) -> List<Reason> {
 
   bits = @stops[number].reasons
   proof unfold are_reasons(bits, @station, @trucks[number])
-  prove every bit in Reason.all.size..64 { not has_bit(bits, bit) }
 
   var reasons = List<Reason>(), left = u64(bits)
   reasons.reserve_exact(measure_count)
   spec var from = 0
   while left != 0 {
     invariant reasons.size <= from <= Reason.all.size and are_left(left, bits, from)
-    invariant are_in_order(reasons) and every reason in reasons { Int(reason) < from }
     invariant every reason: Reason {
       reasons.has(reason) == (Int(reason) < from and has_bit(bits, Int(reason)))
     }
@@ -140,10 +137,6 @@ internal fn Stops.reasons(self, number: Size) -> List<Reason> {
     decreases left
 
     bit = masks.first_set_bit(left)
-    prove bit < Reason.all.size
-    prove every reason: Reason { (reason == Reason.all[bit]) == (Int(reason) == bit) } by {
-      cases reason
-    }
 
     reasons.push(Reason.all[bit])
     left = masks.clear_first_set_bit(left)

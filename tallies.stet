@@ -77,11 +77,6 @@ inline fn Tally.add_flawed(edit self, flaws: ReasonBits, trucks: Size) {
 
   @stops += trucks
   for bit in 0..reason_count {
-    invariant every at in 0..reason_count {
-      @by_reason[at]
-        == (old @by_reason)[at] + if at < bit and has_bit(flaws, at) { trucks } else { 0 }
-    }
-
     // A guard would keep this loop from being vectorized, and the claim shows that it never wraps.
     @by_reason[bit] = @by_reason[bit] +% if (flaws & (u16(1) << bit)) != 0 { trucks } else { 0 }
   }
@@ -132,7 +127,6 @@ fn tally_trials(scale: Scale, traffic: Traffic, trials: [Limits], parts: Size) -
     spec earlier = in_pages(traffic, 0, bounds[number])
     spec trucks = in_pages(traffic, bounds[number], bounds[number + 1])
     proof {
-      prove in_pages(traffic, 0, bounds[number + 1]) == earlier + trucks
       tallies_are_in_range(tallies, scale.station, trials, earlier)
       tallies_are_in_range(part, scale.station, trials, trucks)
     }
@@ -156,9 +150,6 @@ fn split_evenly(pages: Size, parts: Size) -> List<Size> {
 
   var bounds: List<Size> = [0], end: Size = 0
   while end < pages {
-    invariant bounds.first() == 0 and bounds.last() == end and bounds.size - 1 <= end <= pages
-    invariant every at in 1..bounds.size { bounds[at - 1] <= bounds[at] <= pages }
-
     end = min(end + part_size, pages)
     bounds.push(end)
   }
@@ -187,15 +178,6 @@ fn tally_parts(plan: Plan, traffic: Traffic, bounds: [Size]) -> List<List<Tally>
 
   var by_part = List<List<Tally>>.filled(bounds.size - 1, [])
   by_part.parallel_each((part, edit tallies) => {
-    invariant every at in 0..part {
-      are_tallies(
-        by_part[at],
-        plan.scale.station,
-        plan.blank.limits,
-        in_pages(traffic, bounds[at], bounds[at + 1]),
-      )
-    }
-
     tallies = tally_pages(plan, traffic, bounds[part], bounds[part + 1])
   })
 
@@ -222,7 +204,6 @@ fn tally_pages(plan: Plan, traffic: Traffic, first: Size, end: Size) -> List<Tal
 
   var counter = copy blank, room = Room {}
   for page in first..end {
-    invariant counter.is_ready_for(scale) and counter.limits == blank.limits
     invariant is_permutation(counter.seen, in_pages(traffic, first, page))
 
     proof {
@@ -294,13 +275,6 @@ fn Counter.new(trials: [Limits], station: ProofOnly<Station>) -> Counter {
   tridem = Thresholds(trials.map(limits => limits.tridem))
   quad = Thresholds(trials.map(limits => limits.quad))
   total = Thresholds(trials.map(limits => limits.total))
-  prove every limits in trials {
-    single.limits.has(limits.single)
-      and tandem.limits.has(limits.tandem)
-      and tridem.limits.has(limits.tridem)
-      and quad.limits.has(limits.quad)
-      and total.limits.has(limits.total)
-  }
 
   Counter {
     lowest: Limits {
@@ -344,7 +318,6 @@ fn Counter.add_page(edit self, edit room: Room, scale: Scale, page: Page, segmen
     proof_only(in_bin(page.arrivals, impossible_bin)),
   )
   for at, job in scale.jobs(segments, @lowest) {
-    invariant @is_ready_for(scale) and @limits == old @limits and @lowest == old @lowest
     invariant @seen == old @seen + listed(page.arrivals, segments[..at])
 
     proof listing_grows(page.arrivals, segments, at + 1)
@@ -360,15 +333,10 @@ fn Counter.add_unweighable(edit self, flaw: Reason, count: Size, trucks: ProofOn
   claim @flawed.counts_flaws(@station, @seen) and @seen == old @seen + trucks
   claim never panics
 
-  proof {
-    flaws_are_in_range(@flawed, @station, @seen)
-    unweighable_trucks_are_within(@station, trucks, flaw, @lowest)
-    light_trucks_change_no_count(self, trucks)
-  }
+  proof { light_trucks_change_no_count(self, trucks) }
 
   @flawed.add_flawed(bit_of(flaw), count)
   proof {
-    reason_can_be_added(0, true, flaw)
     flawed_trucks_are_counted(old @flawed, @flawed, @station, @seen, trucks, bit_of(flaw))
   }
 
@@ -491,15 +459,6 @@ inline fn Room.test(
   size = segment.size.round_up(64)
   heaviest = weigh_all(@platform, scale, segment, size, edit @weights)
   for measure in 0..measure_count {
-    invariant every at in 0..measure_count { thresholds[at].limits == (old thresholds)[at].limits }
-    invariant every done in 0..measure {
-      has_tested(thresholds[done], scale.station, seen, segment.trucks, done)
-    }
-
-    invariant every later in measure..measure_count {
-      has_counted(thresholds[later], scale.station, seen, later)
-    }
-
     var most = i32(0)
     for k in 0..lanes {
       invariant 0 <= most <= top_measure and every done in 0..k { heaviest[measure][done] <= most }
@@ -539,11 +498,6 @@ inline fn weigh_all(
 
   var heaviest = [[i32(0); lanes]; measure_count], no_axles = List<Weights>()
   for block in 0..size / lanes {
-    invariant no_axles.size == 0
-    invariant every at in 0..measure_count {
-      is_measured(weights[at], heaviest[at], scale.station, segment.trucks, at, block * lanes)
-    }
-
     weighed = platform.weigh(scale, segment, block, edit no_axles)
     for measure in 0..measure_count {
       invariant every at in 0..measure_count {
@@ -620,19 +574,11 @@ inline fn count_overweight(
   )
   were_any = size_of(before) > 0
   for at, edit trial in trials {
-    invariant every done in 0..at {
-      trials[done].ranks == (old trials)[done].ranks
-        and trials[done].has_counted(station, limits[done], seen + tested)
-    }
-
-    invariant every later in at..trials.size { trials[later] == (old trials)[later] }
-
     trucks = over_any(thresholds, trial.ranks)
     proof {
       heavy_trucks_are_found(thresholds, trial.ranks, trucks, station, limits[at], seen, tested)
       heavy_trucks_are_counted(trucks, before, station, limits[at], tested)
       heavy_counts_add_up(station, limits[at], limits[at], seen, tested)
-      heavy_counts_add_up(station, limits[at], station.limits, seen, tested)
     }
 
     trial.overweight += size_of(trucks)
@@ -651,10 +597,7 @@ inline fn over_any(
   claim are_over_any(result, thresholds, ranks, measure_count)
 
   var trucks: TruckSet = [0; set_words]
-  proof empty_set_has_no_truck(trucks)
   for measure in 0..measure_count {
-    invariant are_over_any(trucks, thresholds, ranks, measure)
-
     trucks = in_either(trucks, thresholds[measure].trucks_over(ranks[measure]))
   }
 
@@ -681,9 +624,6 @@ inline fn Counter.tally(self, number: Size) -> Tally {
   tally.newly_stopped = trial.overweight - trial.still_overweight
   tally.newly_passed = @trials[0].overweight - trial.still_overweight
   for measure, reason in overloads {
-    invariant @has_filled_in(tally.by_reason, trial.ranks, measure)
-
-    prove Int(reason) == first_overload + measure by { cases measure }
     tally.by_reason[Int(reason)] = @thresholds[measure].count_over(trial.ranks[measure])
   }
 

@@ -34,10 +34,6 @@ internal inline fn size_of(trucks: TruckSet) -> Int {
 internal inline fn in_either(a: TruckSet, b: TruckSet) -> TruckSet {
   claim every slot in 0..segment_capacity {
     has_truck(result, slot) == (has_truck(a, slot) or has_truck(b, slot))
-  } by {
-    unfold has_truck(result, slot)
-    unfold has_truck(a, slot)
-    unfold has_truck(b, slot)
   }
 
   var trucks = a
@@ -48,10 +44,6 @@ internal inline fn in_either(a: TruckSet, b: TruckSet) -> TruckSet {
 internal inline fn in_both(a: TruckSet, b: TruckSet) -> TruckSet {
   claim every slot in 0..segment_capacity {
     has_truck(result, slot) == (has_truck(a, slot) and has_truck(b, slot))
-  } by {
-    unfold has_truck(result, slot)
-    unfold has_truck(a, slot)
-    unfold has_truck(b, slot)
   }
 
   var trucks = a
@@ -138,8 +130,6 @@ internal simd fn Thresholds.test(edit self, weights: [i32], heaviest: i32, edit 
   @exceeded = exceeded
   prove every rank in exceeded..@limits.size {
     are_over(@over[rank], weights, @limits[rank]) and count_above(weights, @limits[rank]) == 0
-  } by {
-    nobody_is_over(@over[rank], weights, @limits[rank])
   }
 
   if exceeded == 0 { return }
@@ -147,21 +137,12 @@ internal simd fn Thresholds.test(edit self, weights: [i32], heaviest: i32, edit 
   places = digit_count(heaviest - lowest)
   spec excesses = excesses_of(weights, i32(lowest))
   digits.split(weights, i32(lowest), places)
-  for place in 0..places {
-    invariant digits.are_split(excesses, 4 * places) and digits.are_tabulated(excesses, place)
+  for place in 0..places { digits.tabulate(place, proof_only(excesses)) }
 
-    digits.tabulate(place, proof_only(excesses))
-  }
-
-  spec counts_before = @counts
   edit over = @over[..exceeded]
   edit counts = @counts[..exceeded]
   for rank, limit in @limits[..exceeded] {
     invariant every done in 0..rank { are_over(over[done], weights, @limits[done]) }
-    invariant every at in 0..exceeded {
-      counts[at]
-        == counts_before[at] + if at < rank { count_above(weights, @limits[at]) } else { 0 }
-    }
 
     trucks = digits.above(limit - lowest, places, proof_only(excesses))
     proof excess_decides(trucks, weights, i32(lowest), limit)
@@ -203,8 +184,6 @@ inline fn Digits.split(edit self, weights: [i32], lowest: i32, places: DigitCoun
   claim never panics
 
   for byte in 0..places.ceil_div(2) {
-    invariant @are_split(excesses, 8 * byte)
-
     for word in 0..weights.size / 64 {
       invariant @are_split_to(excesses, byte, word, 0)
 
@@ -215,13 +194,7 @@ inline fn Digits.split(edit self, weights: [i32], lowest: i32, places: DigitCoun
         invariant @are_split_to(excesses, byte, word, bit)
 
         trucks = masks.bitmask_x64(k => (bytes[k] & (u8(1) << bit)) != 0)
-        prove every k in 0..64 {
-          has_bit(trucks, k) == has_bit(excesses[word * 64 + k], 8 * byte + bit)
-        } by {
-          byte_has_the_bit(weights[word * 64 + k], lowest, byte, bit)
-        }
 
-        proof unfold has_bits_of(trucks, excesses, word, 8 * byte + bit)
         @bits[8 * byte + bit][word] = trucks
       }
     }
@@ -229,12 +202,7 @@ inline fn Digits.split(edit self, weights: [i32], lowest: i32, places: DigitCoun
     for word in weights.size / 64..set_words {
       invariant @are_split_to(excesses, byte, word, 0)
 
-      for bit in 0..8 {
-        invariant @are_split_to(excesses, byte, word, bit)
-
-        proof unfold has_bits_of(0, excesses, word, 8 * byte + bit)
-        @bits[8 * byte + bit][word] = 0
-      }
+      for bit in 0..8 { @bits[8 * byte + bit][word] = 0 }
     }
   }
 }
@@ -254,20 +222,14 @@ inline fn Digits.tabulate(edit self, place: Place, excesses: ProofOnly<List<u32>
 
   var sets = [everybody; 16]
   for digit in 0..16 {
-    invariant @are_tabulated(excesses, place)
-      and every at in 0..most_digits { @at_least[at][16] == nobody }
     invariant every done in 0..digit { is_at_least(@at_least[place][done], excesses, place, done) }
     invariant every later in digit..16 { sets[later] == everybody }
 
     for bit in 0..4 {
       invariant every later in digit + 1..16 { sets[later] == everybody }
-      invariant every k in 0..set_words {
-        sets[digit][k] == at_least_by(@bits, place, digit, k, bit)
-      }
 
       with_bit = @bits[4 * place + bit]
       for k in 0..set_words {
-        invariant every later in digit + 1..16 { sets[later] == everybody }
         invariant every j in 0..set_words {
           sets[digit][j] == at_least_by(@bits, place, digit, j, if j < k { bit + 1 } else { bit })
         }
@@ -298,25 +260,17 @@ inline fn Digits.above(
     every other in excesses { other < 1 << (4 * places) }
   claim every slot in 0..segment_capacity { has_truck(result, slot) == (excesses[slot] > excess) }
 
-  proof {
-    empty_set_has_no_truck(nobody)
-    all_digits_make_the_number(u32(excess), places)
-  }
-
-  prove every other in excesses {
-    last_digits(other, 0) == 0 and last_digits(other, places) == other
-  } by {
-    all_digits_make_the_number(other, places)
-  }
+  proof { all_digits_make_the_number(u32(excess), places) }
 
   var trucks = nobody, rest = excess
   for place, at_least in @at_least[..places] {
     invariant rest == excess >> (4 * place)
+
+    // So far, the trucks have been compared by just the digits below this place.
     invariant are_above(trucks, excesses, u32(excess), place)
 
     spec before = trucks
     digit = rest & 15
-    prove digit == digit_of(u32(excess), place)
     rest >>= 4
     for k in 0..set_words {
       trucks[k] = at_least[digit + 1][k] | (at_least[digit][k] & trucks[k])

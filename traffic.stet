@@ -46,11 +46,7 @@ pub fn Traffic.of(readings: [Reading]) -> Traffic {
   claim never panics
 
   var traffic = Traffic()
-  for at, reading in readings {
-    invariant traffic.readings == readings[..at]
-
-    traffic.add(reading)
-  }
+  for reading in readings { traffic.add(reading) }
 
   traffic
 }
@@ -86,7 +82,6 @@ fn OpenPage.new() -> OpenPage {
   claim result.page.arrivals.size == 0
 
   (page, bins) = (Page(), Bins())
-  proof new_page_is_open(page, bins.trucks)
   OpenPage { page, bins }
 }
 
@@ -167,7 +162,6 @@ inline fn OpenPage.add_unweighable(edit self, bin: Size, truck: ProofOnly<Readin
   proved require @page.has_room(), bin <= impossible_bin, suits(bin, truck)
   claim @has_one_more(old self, truck)
 
-  proof arrival_joins_its_bin(@page.arrivals, Arrival { bin, truck })
   @page.add_unweighable(bin, truck)
 }
 
@@ -203,12 +197,10 @@ inline fn note_truck(
   claim never panics
 
   proof {
-    arrival_joins_its_bin(page.arrivals, Arrival { bin, truck })
     truck_can_wait(page.segments_from(bin), before[bin], in_bin(page.arrivals, bin), bin, truck)
   }
 
   page.add_truck(bin, truck)
-  prove is_open(page, bins.trucks)
   if bins.is_full(bin, capacity) { empty_bin(edit page, edit bins, bin, capacity) }
 }
 
@@ -280,18 +272,10 @@ fn OpenPage.close(edit self) -> Page {
     invariant every later in bin..most_bins { is_open_in(@page, later, @bins.trucks[later]) }
 
     size = @bins.size_of(bin)
-    proof if size == 0 { empty_bin_is_closed(@page, bin) }
     if size > 0 { empty_bin(edit @page, edit @bins, bin, size) }
   }
 
-  prove every bin in @bins.end..most_bins { is_closed_in(@page, bin) } by {
-    empty_bin_is_closed(@page, bin)
-  }
-
-  proof unfold is_closed(@page)
-
   next = Page(room: page_size)
-  proof new_page_is_open(next, @bins.trucks)
   replace(edit @page, next)
 }
 
@@ -314,9 +298,7 @@ internal proof fn page_has_its_readings(traffic: Traffic, number: Size) {
     == traffic.readings[number * page_size..min((number + 1) * page_size, traffic.readings.size)]
   claim sets_apart_the_unweighable(arrivals)
 
-  page_is_filed(traffic, number)
   bin_suits_its_trucks(arrivals, incomplete_bin)
-  bin_suits_its_trucks(arrivals, impossible_bin)
 }
 
 internal spec fn sets_apart_the_unweighable(arrivals: [Arrival]) -> Bool {
@@ -340,8 +322,6 @@ fn Traffic.pack_waiting(self, page: Size) -> List<(Bin, Segment)> {
   var waiting = List<(Bin, Segment)>()
   if page != @full_pages.size { return waiting }
   for bin in first_usual_bin..@last.bins.end {
-    invariant @has_waiting(page, waiting, bin) and waiting.size <= bin
-
     size = @last.bins.size_of(bin)
     if size > 0 { waiting.push((bin, @last.bins.segment_of(bin, size))) }
   }
@@ -443,10 +423,7 @@ internal fn Traffic.stored(self, truck: Size) -> Stored {
 
   number = truck / page_size
   page = @page(number)
-  proof {
-    page_has_its_readings(self, number)
-    page_is_filed(self, number)
-  }
+  proof { page_is_filed(self, number) }
 
   prove page.arrivals[truck % page_size].truck == reading
   (bin, earlier) = page.locate(truck % page_size)

@@ -30,14 +30,8 @@ internal proof fn reasons_have_one_order(a: [Reason], b: [Reason]) {
   decreases a.size
   claim a == b
 
-  if a.size == 0 or b.size == 0 {
-    prove a.size == 0 or b.has(a[0])
-    prove b.size == 0 or a.has(b[0])
-  } else {
+  if a.size == 0 or b.size == 0 {} else {
     prove b.has(a[0]) and a.has(b[0])
-    prove a[0] == b[0]
-    prove every reason: Reason { a[1..].has(reason) == (a.has(reason) and reason != a[0]) }
-    prove every reason: Reason { b[1..].has(reason) == (b.has(reason) and reason != b[0]) }
     reasons_have_one_order(a[1..], b[1..])
   }
 }

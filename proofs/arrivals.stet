@@ -47,10 +47,7 @@ pub proof fn truck_is_in_its_bin(arrivals: [Arrival], truck: Int) {
   claim earlier < count_in(arrivals, bin)
     and in_bin(arrivals, bin)[earlier] == arrivals[truck].truck
 
-  if truck < arrivals.size - 1 {
-    truck_is_in_its_bin(arrivals[..arrivals.size - 1], truck)
-    prove arrivals[..arrivals.size - 1][..truck] == arrivals[..truck]
-  }
+  if truck < arrivals.size - 1 { truck_is_in_its_bin(arrivals[..arrivals.size - 1], truck) }
 }
 
 pub proof fn lower_bins_come_first(arrivals: [Arrival], low: Int, high: Int) {
@@ -95,7 +92,6 @@ pub proof fn every_truck_is_listed_once(arrivals: [Arrival], is_counted: fn(Read
   lower_bins_are_counted(arrivals, bin_limit, is_counted)
   if arrivals.last() is some(last) {
     every_truck_is_listed_once(arrivals[..arrivals.size - 1], is_counted)
-    prove trucks_of(arrivals) == trucks_of(arrivals[..arrivals.size - 1]) + [last.truck]
   }
 }
 
@@ -105,7 +101,6 @@ pub proof fn listing_is_a_permutation(arrivals: [Arrival]) {
 
   claim is_permutation(listed, trucks)
 
-  listing_keeps_the_size(arrivals)
   prove every truck in listed + trucks { listed.count_of(truck) == trucks.count_of(truck) } by {
     every_truck_is_listed_once(arrivals, other => other == truck)
   }

@@ -78,7 +78,6 @@ proof fn skipped_bins_are_empty(
 
   lower_bins_come_first(arrivals, bin + 1, after.size)
   prove every added in before.size..after.size { by_bin(arrivals, added).size == first } by {
-    lower_bins_come_first(arrivals, before.size, added)
     lower_bins_come_first(arrivals, added, bin)
   }
 }
@@ -92,10 +91,6 @@ spec fn is_flaw_stop(station: Station, truck: Reading, flaws: ReasonBits) -> Boo
 proof fn one_flaw_is_a_stop(station: Station, truck: Reading, flaw: Reason) {
   require has_only_flaw(truck, station.plausible, flaw)
   claim is_flaw_stop(station, truck, bit_of(flaw))
-
-  reason_can_be_added(0, true, flaw)
-  prove has_reason(station, truck, flaw)
-  unfold are_reasons(bit_of(flaw), station, truck)
 }
 
 proof fn flaws_are_stops(platform: Platform, scale: Scale, segment: Segment) {
@@ -105,8 +100,6 @@ proof fn flaws_are_stops(platform: Platform, scale: Scale, segment: Segment) {
       and (platform.flaws[slot] == 0 or is_flaw_stop(scale.station, truck, platform.flaws[slot]))
   } by {
     flaws_follow_the_rules(scale, segment, slot)
-    measures_decide_the_stop(scale.station, scale.station.limits, truck)
-    unfold are_reasons(platform.flaws[slot], scale.station, truck)
   }
 }
 
@@ -188,12 +181,7 @@ proof fn overloads_follow_the_rules(
     if is_sound(truck, station.plausible) {
       prove every reason: Reason {
         has_bit(reasons, Int(reason)) == has_reason(station, truck, reason)
-      } by {
-        measure = Int(reason) - Int(overloads[0])
-        if measure >= 0 { prove overloads[measure] == reason }
       }
-
-      unfold are_reasons(reasons, station, truck)
     }
   }
 }
@@ -231,23 +219,10 @@ proof fn truck_is_at_the_front(found: Found, next: [u32], arrivals: [Arrival], t
   if bin >= next.size { lower_bins_come_first(arrivals, next.size, bin) }
 }
 
-proof fn stops_are_joined(station: Station, trucks: [Reading], from: Int, to: Int) {
-  require 0 <= from <= to <= trucks.size
-  claim stopped_among(station, trucks[..to])
-    == stopped_among(station, trucks[..from]) + stopped_among(station, trucks[from..to])
-
-  prove trucks[..to] == trucks[..from] + trucks[from..to]
-
-  filter_join(trucks[..from], trucks[from..to], truck => is_stopped(station, truck))
-}
-
 proof fn passing_trucks_add_no_stop(station: Station, trucks: [Reading], from: Int, to: Int) {
   require 0 <= from <= to <= trucks.size,
     every at in from..to { not is_stopped(station, trucks[at]) }
   claim stopped_among(station, trucks[..to]) == stopped_among(station, trucks[..from])
-
-  stops_are_joined(station, trucks, from, to)
-  filter_none(trucks[from..to], truck => is_stopped(station, truck))
 }
 
 proof fn stop_is_at_its_rank(station: Station, trucks: [Reading], truck: Int) {
@@ -257,9 +232,6 @@ proof fn stop_is_at_its_rank(station: Station, trucks: [Reading], truck: Int) {
 
   claim stopped_among(station, trucks[..truck + 1]) == earlier + [trucks[truck]]
   claim stopped_among(station, trucks).get(earlier.size) == trucks[truck]
-
-  stops_are_joined(station, trucks, truck, truck + 1)
-  stops_are_joined(station, trucks, truck + 1, trucks.size)
 }
 
 proof fn earlier_bits_count_stops(page: InOrder, truck: Size) {
@@ -278,7 +250,6 @@ proof fn earlier_bits_count_stops(page: InOrder, truck: Size) {
     page.trucks[word * 64..truck],
     other => is_stopped(station, other),
   )
-  stops_are_joined(station, page.trucks, word * 64, truck)
   stop_is_at_its_rank(station, page.trucks, truck)
 }
 
@@ -294,7 +265,6 @@ proof fn truck_is_in_its_page(screening: Screening, truck: Size) {
   claim has_bit(screening.called_in[truck / 64], truck % 64)
     == is_stopped(screening.station(), reading)
 
-  page_has_its_readings(screening.traffic, number)
   prove truck / 64 == number * words_per_page + place / 64
   prove page.trucks.get(place) == reading and place % 64 == truck % 64
   unfold is_word(

@@ -98,41 +98,6 @@ proof fn bin_is_laid_out(bins: Bins, bin: Bin) {
   claim if bins.cursors[bin] != unused {
     fits(bins.cells.size, start, axles_in(bin), trucks.size)
       and has_values(bins.cells, start, axles_in(bin), trucks)
-  } by {
-    unfold is_laid_out(bins.cells, bins.cursors, bins.trucks)
-    unfold holds(bins.cells, start, axles_in(bin), trucks)
-  }
-}
-
-proof fn same_cells_hold_the_same(
-  before: [u16],
-  after: [u16],
-  start: Int,
-  axles: AxleCount,
-  trucks: [Reading],
-) {
-  require holds(before, start, axles, trucks), before.size <= after.size
-  require every at in 0..before.size {
-    after[at] == before[at]
-      or at < start
-      or at >= start + room_for(axles)
-      or if axles <= most_usual_axles {
-        (at - start - trucks.size) % usual_stride == 0
-      } else {
-        (at - start - trucks.size) % long_stride == 0
-      }
-  }
-
-  claim holds(after, start, axles, trucks)
-
-  unfold holds(before, start, axles, trucks)
-  unfold holds(after, start, axles, trucks)
-  prove every column in 0..2 * axles + 1 {
-    every slot in 0..trucks.size {
-      after[start + offset(axles, column) + slot] == before[start + offset(axles, column) + slot]
-    }
-  } by {
-    cases axles <= most_usual_axles
   }
 }
 
@@ -145,54 +110,6 @@ proof fn free_slot_is_written(bins: Bins, cells: [u16], bin: Bin, end: Int) {
   require differ_in_one_slot(bins.cells[cursor..end], cells[cursor..end], axles_in(bin))
 
   claim is_laid_out(cells, bins.cursors, bins.trucks)
-
-  unfold is_laid_out(bins.cells, bins.cursors, bins.trucks)
-  unfold is_laid_out(cells, bins.cursors, bins.trucks)
-  prove every at in cursor..end {
-    cells[at] == bins.cells[at]
-      or if axles_in(bin) <= most_usual_axles {
-        (at - cursor) % usual_stride == 0
-      } else {
-        (at - cursor) % long_stride == 0
-      }
-  } by {
-    prove cells[cursor..end][at - cursor] == cells[at]
-  }
-
-  prove every other in first_usual_bin..most_bins {
-    if bins.cursors[other] != unused {
-      holds(
-        cells,
-        bins.cursors[other] - bins.trucks[other].size,
-        axles_in(other),
-        bins.trucks[other],
-      )
-    }
-  } by {
-    start = bins.cursors[other] - bins.trucks[other].size
-    prove other == bin or are_apart(bin, cursor - bins.trucks[bin].size, other, start)
-    unfold are_apart(bin, cursor - bins.trucks[bin].size, other, start)
-    same_cells_hold_the_same(bins.cells, cells, start, axles_in(other), bins.trucks[other])
-  }
-}
-
-proof fn bin_holds_one_more(
-  cells: [u16],
-  start: Int,
-  axles: AxleCount,
-  trucks: [Reading],
-  truck: Reading,
-  end: Int,
-) {
-  require holds(cells, start, axles, trucks),
-    trucks.size < capacity_for(axles),
-    has_axles(truck, axles)
-  require 0 <= start + trucks.size <= end <= cells.size,
-    starts_with_truck(cells[start + trucks.size..end], axles, truck)
-  claim holds(cells, start, axles, trucks + [truck])
-
-  unfold holds(cells, start, axles, trucks)
-  unfold holds(cells, start, axles, trucks + [truck])
 }
 
 proof fn truck_is_added(
@@ -212,55 +129,4 @@ proof fn truck_is_added(
   spec next_trucks = trucks.with_item_at(bin, trucks[bin] + [truck])
 
   claim is_laid_out(cells, next_cursors, next_trucks)
-
-  unfold is_laid_out(cells, cursors, trucks)
-  unfold is_laid_out(cells, next_cursors, next_trucks)
-  bin_holds_one_more(cells, cursors[bin] - trucks[bin].size, axles_in(bin), trucks[bin], truck, end)
-}
-
-proof fn bin_is_started(bins: Bins, cells: [u16], bin: Bin) {
-  require bins.cursors[bin] == unused, bins.cells.is_prefix_of(cells)
-  require bins.cells.size + room_for(axles_in(bin)) <= cells.size <= most_cells * most_bins
-
-  spec cursors = bins.cursors.with_item_at(bin, u32(bins.cells.size))
-
-  claim is_laid_out(cells, cursors, bins.trucks)
-
-  unfold is_laid_out(bins.cells, bins.cursors, bins.trucks)
-  unfold is_laid_out(cells, cursors, bins.trucks)
-  unfold holds(cells, bins.cells.size, axles_in(bin), bins.trucks[bin])
-  prove every other in first_usual_bin..most_bins {
-    if bins.cursors[other] != unused {
-      holds(
-        cells,
-        bins.cursors[other] - bins.trucks[other].size,
-        axles_in(other),
-        bins.trucks[other],
-      )
-        and are_apart(bin, bins.cells.size, other, bins.cursors[other] - bins.trucks[other].size)
-        and are_apart(other, bins.cursors[other] - bins.trucks[other].size, bin, bins.cells.size)
-    }
-  } by {
-    start = bins.cursors[other] - bins.trucks[other].size
-    bin_is_laid_out(bins, other)
-    unfold are_apart(bin, bins.cells.size, other, start)
-    unfold are_apart(other, start, bin, bins.cells.size)
-    same_cells_hold_the_same(bins.cells, cells, start, axles_in(other), bins.trucks[other])
-  }
-}
-
-proof fn bin_is_emptied(bins: Bins, bin: Bin) {
-  spec start = bins.cursors[bin] - bins.trucks[bin].size
-
-  require bins.cursors[bin] != unused, start >= 0
-
-  spec cursors = bins.cursors.with_item_at(bin, u32(start))
-  spec trucks = bins.trucks.with_item_at(bin, [])
-
-  claim is_laid_out(bins.cells, cursors, trucks)
-
-  bin_is_laid_out(bins, bin)
-  unfold is_laid_out(bins.cells, bins.cursors, bins.trucks)
-  unfold is_laid_out(bins.cells, cursors, trucks)
-  unfold holds(bins.cells, start, axles_in(bin), [])
 }

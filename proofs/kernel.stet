@@ -16,10 +16,6 @@ spec fn times(value: Int, factor: Int) -> Int {
 proof fn more_scales_to_more(value: Int, factor: Int, top_value: Int, top_factor: Int) {
   require 0 <= value <= top_value, 0 <= factor <= top_factor
   claim times(value, factor) <= times(top_value, top_factor)
-
-  unfold times(value, factor)
-  unfold times(top_value, top_factor)
-  prove value * factor <= top_value * top_factor
 }
 
 spec fn Scale.factor_of(self, truck: Reading) -> Int {
@@ -35,34 +31,20 @@ proof fn cells_give_axles(scale: Scale, truck: Reading) {
 
   spec axles = axles_of(scale.station, truck)
 
-  claim cell_of(truck, speed_column) == (truck.speed else 0) by {
-    unfold cell_of(truck, speed_column)
-  }
+  claim cell_of(truck, speed_column) == (truck.speed else 0)
 
-  claim cell_of(truck, temperature_column) == (truck.temperature else 0) - lowest_temperature by {
-    unfold cell_of(truck, temperature_column)
-  }
+  claim cell_of(truck, temperature_column) == (truck.temperature else 0) - lowest_temperature
 
   claim scale.factor_of(truck)
     == scale.station.calibration.factor(truck.speed else 0, truck.temperature else 0)
   claim axles.is_valid() and axles.weights.size == truck.loads.size
   claim every axle, weight in axles.weights {
     weight == times(cell_of(truck, 2 * axle + 2), scale.factor_of(truck))
-  } by {
-    prove cell_of(truck, 2 * axle + 2) == (truck.loads[axle] else 0) by {
-      unfold cell_of(truck, 2 * axle + 2)
-    }
-
-    unfold times(cell_of(truck, 2 * axle + 2), scale.factor_of(truck))
   }
 
   claim every gap, is_close in axles.is_close {
     is_close == (cell_of(truck, 2 * gap + 3) <= scale.group_spacing)
-  } by {
-    unfold cell_of(truck, 2 * gap + 3)
   }
-
-  sound_axles_are_valid(scale.station, truck)
 }
 
 // The imaginary truck that `may_be_over` weighs.
@@ -100,26 +82,14 @@ proof fn no_truck_is_worse(
 
   claim every measure in 0..measure_count {
     measure_of(scale.station, truck, measure) <= max(0, worst.measure(measure, segment.axles))
-  } by {
-    unfold measure_of(scale.station, truck, measure)
   }
 
   if is_sound(truck, scale.station.plausible) {
     axles = axles_of(scale.station, truck)
-    unfold has_axles(truck, segment.axles)
     cells_give_axles(scale, truck)
     span_has_cell(segment, speed_column, slot)
-    span_has_cell(segment, temperature_column, slot)
-    more_scales_to_more(
-      scale.by_speed[cell_of(truck, speed_column)],
-      scale.by_temperature[cell_of(truck, temperature_column)],
-      by_speed,
-      by_temperature,
-    )
     prove every axle, weight in axles.weights { weight <= worst.weights[axle] } by {
       column = 2 * axle + 2
-      span_has_cell(segment, column, slot)
-      unfold cell_of(truck, column)
       more_scales_to_more(
         cell_of(truck, column),
         scale.factor_of(truck),
@@ -128,21 +98,7 @@ proof fn no_truck_is_worse(
       )
     }
 
-    prove every gap, is_close in axles.is_close { not is_close or worst.is_close[gap] } by {
-      span_has_cell(segment, 2 * gap + 3, slot)
-    }
-
     worse_axles_measure_more(axles, worst, segment.axles)
-  }
-}
-
-proof fn too_many_axles_weigh_nothing(scale: Scale, segment: Segment, limits: Limits) {
-  require segment.axles > scale.max_axles
-  claim every truck in segment.trucks { is_within(scale.station, truck, limits) } by {
-    unfold has_axles(truck, segment.axles)
-    prove every measure in 0..measure_count { measure_of(scale.station, truck, measure) == 0 } by {
-      unfold measure_of(scale.station, truck, measure)
-    }
   }
 }
 
@@ -170,12 +126,6 @@ internal proof fn reason_can_be_added(bits: ReasonBits, applies: Bool, added: Re
 internal proof fn bits_name_a_reason(bits: ReasonBits) {
   require bits < 1 << Reason.all.size
   claim (bits == 0) == every reason: Reason { not has_bit(bits, Int(reason)) }
-
-  if bits != 0 {
-    first = masks.first_set_bit(bits)
-    prove first < Reason.all.size
-    prove has_bit(bits, Int(Reason.all[first]))
-  }
 }
 
 proof fn flaws_are_gathered(scale: Scale, truck: Reading, end: Int, reason: Reason) {
@@ -205,38 +155,19 @@ proof fn cells_show_flaws(scale: Scale, truck: Reading, axles: AxleCount, reason
   claim has_flaw(truck, plausible, reason)
     == any column in 0..2 * axles + 1 { scale.is_flaw_at(truck, column, reason) }
 
-  unfold has_axles(truck, axles)
-  prove scale.is_flaw_at(truck, 0, reason)
-      == (reason == :implausible_speed and has_flaw(truck, plausible, reason)) by {
-    unfold cell_of(truck, 0)
-  }
-
   prove scale.is_flaw_at(truck, 1, reason)
-      == (reason == :implausible_temperature and has_flaw(truck, plausible, reason)) by {
-    unfold cell_of(truck, 1)
-  }
+    == (reason == :implausible_temperature and has_flaw(truck, plausible, reason))
 
   prove every axle, load in truck.loads {
     scale.is_flaw_at(truck, 2 * axle + 2, reason)
       == (reason == :implausible_load
         and not (plausible.min_load <= (load else 0) <= plausible.max_load))
-  } by {
-    unfold cell_of(truck, 2 * axle + 2)
   }
 
   prove every gap, spacing in truck.spacings {
     scale.is_flaw_at(truck, 2 * gap + 3, reason)
       == (reason == :implausible_spacing
         and not (plausible.min_spacing <= (spacing else 0) <= plausible.max_spacing))
-  } by {
-    unfold cell_of(truck, 2 * gap + 3)
-  }
-
-  prove every column in 2..2 * axles + 1 {
-    if scale.is_flaw_at(truck, column, reason) { has_flaw(truck, plausible, reason) }
-  } by {
-    unfold cell_of(truck, column)
-    cases column % 2 == 0
   }
 }
 
@@ -254,9 +185,7 @@ internal proof fn flaws_follow_the_rules(scale: Scale, segment: Segment, slot: I
   claim flaws < 1 << Reason.all.size and (flaws == 0) == is_sound(truck, plausible)
 
   unfold has_axles(truck, segment.axles)
-  if segment.axles > scale.max_axles {
-    reason_can_be_added(0, true, :implausible_axle_count)
-  } else {
+  if segment.axles > scale.max_axles {} else {
     prove every reason: Reason {
       has_bit(flaws, Int(reason)) == has_flaw(truck, plausible, reason)
     } by {
@@ -265,8 +194,6 @@ internal proof fn flaws_follow_the_rules(scale: Scale, segment: Segment, slot: I
     }
 
     flaws_are_gathered(scale, truck, 2 * segment.axles + 1, :incomplete)
-    bits_name_a_reason(flaws)
-    only_sound_readings_have_no_flaw(truck, plausible)
   }
 }
 
@@ -319,8 +246,6 @@ proof fn axle_is_in_its_columns(
   claim axles.weight(axle) == times(platform.columns[2 * axle + 2][slot], platform.factors[slot])
   claim axles.is_joined(axle)
     == (axle > 0 and platform.columns[2 * axle + 1][slot] <= scale.group_spacing)
-
-  unfold platform.axles_at(scale, count, slot)
 }
 
 spec fn Platform.has_truck(self, scale: Scale, segment: Segment, slot: Slot) -> Bool {
@@ -372,7 +297,6 @@ proof fn slot_is_loaded(platform: Platform, scale: Scale, segment: Segment, slot
   if slot < segment.size { flaws_follow_the_rules(scale, segment, slot) }
   if slot < segment.size and platform.flaws[slot] == 0 {
     truck = segment.trucks[slot]
-    unfold has_axles(truck, segment.axles)
     cells_give_axles(scale, truck)
     prove every axle, weight in axles.weights {
       weight == axles_of(scale.station, truck).weights[axle]
@@ -382,22 +306,11 @@ proof fn slot_is_loaded(platform: Platform, scale: Scale, segment: Segment, slot
 
     prove every gap, is_close in axles.is_close {
       is_close == axles_of(scale.station, truck).is_close[gap]
-    } by {
-      unfold scale.will_do(platform.columns[2 * gap + 3], segment.trucks, 2 * gap + 3)
     }
 
     prove axles == axles_of(scale.station, truck)
   } else {
     empty_axles_measure_nothing(axles, segment.axles)
-  }
-
-  prove every measure in 0..measure_count {
-    axles.measure(measure, segment.axles)
-      == measure_at(scale.station, segment.trucks, slot, measure)
-  } by {
-    if slot < segment.size {
-      unfold measure_of(scale.station, segment.trucks[slot], measure)
-    }
   }
 }
 
@@ -454,16 +367,6 @@ spec fn are_measures(
     and total == axles.measure(4, end)
 }
 
-proof fn first_axle_is_weighed(axles: Axles) {
-  spec weight = axles.weight(0)
-
-  require weight >= 0
-
-  claim is_weighed_to(axles, 0, weight, no_run, no_run, no_run, weight, 0, 0, 0, weight)
-
-  unfold is_weighed_to(axles, 0, weight, no_run, no_run, no_run, weight, 0, 0, 0, weight)
-}
-
 // One lane's step, none of whose sums wraps.
 proof fn next_axle_is_weighed(
   axles: Axles,
@@ -516,27 +419,8 @@ proof fn next_axle_is_weighed(
     total +% weight,
   )
 
-  unfold is_weighed_to(axles, axle - 1, run1, run2, run3, run4, single, tandem, tridem, quad, total)
-  unfold is_weighed_to(
-    axles,
-    axle,
-    weight,
-    next2,
-    next3,
-    next4,
-    max(single, weight),
-    max(tandem, next2),
-    max(tridem, next3),
-    max(quad, next4),
-    total +% weight,
-  )
   sums_are_bounded(axles, axle)
-  prove every at in axle - 3..axle + 1 { 0 <= axles.weight(at) <= top_weight }
-  prove is_run(axles, 1, axle, next2)
-  prove is_run(axles, 2, axle, next3)
   prove axles.group_size(axle - 1) < 3 or max(run3, run4) == axles.group_weight(axle - 1) by {
     if axles.group_size(axle - 1) >= 3 { group_is_the_longest_run(axles, axle - 3, axle - 1) }
   }
-
-  prove is_run(axles, 3, axle, next4)
 }

@@ -164,7 +164,6 @@ proof fn measure_finds_a_heavy_run(axles: Axles, measure: Int, most: Int, limit:
   } by {
     first = if measure == 3 { last + 1 - axles.group_size(last) } else { last - measure }
     group_is_the_longest_run(axles, first, last)
-    heavy_run_is_one(axles, first, last, measure + 1, most, limit)
   }
 
   prove every first in 0..count {
@@ -179,24 +178,13 @@ proof fn measure_finds_a_heavy_run(axles: Axles, measure: Int, most: Int, limit:
   }
 }
 
-proof fn heavy_run_is_one(axles: Axles, first: Int, last: Int, fewest: Int, most: Int, limit: Int) {
-  require axles.is_valid(),
-    0 <= first < last < axles.weights.size,
-    fewest <= last + 1 - first <= most
-  require every i in first..last { axles.is_close[i] }, axles.weights[first..last + 1].sum() > limit
-  claim has_run_over(axles.weights, axles.is_close, fewest, most, limit)
-}
-
 proof fn measure_decides_overload(axles: Axles, limits: Limits, measure: Measure) {
   require axles.is_valid()
   claim is_over(limits, axles.weights, axles.is_close, overloads[measure])
     == (axles.measure(measure, axles.weights.size) > by_measure(limits)[measure])
 
   count = axles.weights.size
-  if measure == 0 {
-    measure_is_the_heaviest_run(axles, 0, count, limits.single)
-    prove every axle, weight in axles.weights { axles.run(0, axle) == weight }
-  } else if measure == 1 {
+  if measure == 0 {} else if measure == 1 {
     measure_finds_a_heavy_run(axles, 1, 2, limits.tandem)
   } else if measure == 2 {
     measure_finds_a_heavy_run(axles, 2, 3, limits.tridem)
@@ -219,10 +207,7 @@ pub proof fn measure_decides_reason(
   claim has_reason(changed, truck, overloads[measure])
     == (measure_of(station, truck, measure) > by_measure(limits)[measure])
 
-  unfold measure_of(station, truck, measure)
   if is_sound(truck, station.plausible) {
-    sound_axles_are_valid(station, truck)
-    prove axles_of(changed, truck) == axles_of(station, truck)
     measure_decides_overload(axles_of(station, truck), limits, measure)
   }
 }
@@ -234,7 +219,6 @@ pub proof fn measures_decide_the_stop(station: Station, limits: Limits, truck: R
   claim is_stopped(changed, truck) == not (is_believed and is_within(station, truck, limits))
   claim is_believed or is_within(station, truck, limits)
 
-  only_sound_readings_have_no_flaw(truck, station.plausible)
   measure_decides_reason(station, limits, truck, 0)
   measure_decides_reason(station, limits, truck, 1)
   measure_decides_reason(station, limits, truck, 2)

@@ -37,14 +37,6 @@ proof fn high_trucks_split(arrivals: [Arrival], start: Int, middle: Int, end: In
   if middle < end { high_trucks_split(arrivals, start, middle, end - 1) }
 }
 
-proof fn high_trucks_stay(arrivals: [Arrival], arrival: Arrival, end: Int) {
-  require 0 <= end <= arrivals.size
-  decreases end
-  claim high_trucks(arrivals + [arrival], 0, end) == high_trucks(arrivals, 0, end)
-
-  if end > 0 { high_trucks_stay(arrivals, arrival, end - 1) }
-}
-
 proof fn low_byte_counts_two_bins(page: Page, start: Int, end: Int, low_byte: u8) {
   require 0 <= start <= end <= page.arrivals.size
   decreases end
@@ -57,17 +49,4 @@ proof fn low_byte_counts_two_bins(page: Page, start: Int, end: Int, low_byte: u8
     == count_in(arrivals, low_byte + 256)
 
   if start < end { low_byte_counts_two_bins(page, start, end - 1, low_byte) }
-}
-
-proof fn page_can_grow(page: Page, arrival: Arrival) {
-  spec grown = page.arrivals + [arrival]
-
-  claim high_trucks(grown, 0, grown.size)
-    == high_trucks(page.arrivals, 0, page.size())
-      + if arrival.bin > 255 { [page.size()] } else { [] }
-  claim every mark in 0..page.marks.size {
-    grown[..(mark + 1) * mark_spacing] == page.arrivals[..(mark + 1) * mark_spacing]
-  }
-
-  high_trucks_stay(page.arrivals, arrival, page.size())
 }

@@ -28,24 +28,9 @@ spec fn is_column(rows: [Row], start: Int, span: Span, values: [u16]) -> Bool {
   span.has_all(values) and is_packed(rows, start, span.low, span.width(), values)
 }
 
-proof fn earlier_field_ends_first(earlier: Int, later: Int, width: Width) {
-  require 0 <= earlier < later
-  claim 0 <= earlier * width and earlier * width + width <= later * width
-}
-
 proof fn more_rows_keep_column(rows: [Row], more: [Row], start: Int, span: Span, values: [u16]) {
   require is_column(rows, start, span, values), rows.is_prefix_of(more)
   claim is_column(more, start, span, values)
-
-  unfold is_column(rows, start, span, values)
-  unfold is_column(more, start, span, values)
-  width = span.width()
-  prove every slot in 0..values.size {
-    field_at(more, 16 * start + slot / 32 * width, slot % 32, width)
-      == field_at(rows, 16 * start + slot / 32 * width, slot % 32, width)
-  } by {
-    earlier_field_ends_first(slot / 32, (values.size + 31) / 32, width)
-  }
 }
 
 // A lane's open word once a distance is added above its `used` bits.
@@ -119,7 +104,6 @@ proof fn earlier_field_is_kept(
   if width > 0 {
     last = before.size - 1
     joining_keeps_bits(before[bit / 16][lane], before[last][lane], distance, used, bit % 16, width)
-    cases bit / 16 == last, (bit + width - 1) / 16 == last
   }
 }
 
@@ -137,7 +121,6 @@ proof fn new_field_reads_back(
   claim after[after.size - 1][lane] <= mask_of((used + width) % 16)
 
   joined_bits_read_back(before[before.size - 1][lane], distance, used, width)
-  cases width == 0, used + width < 16, used + width == 16
 }
 
 spec fn Span.has_all(self, values: [u16]) -> Bool {
@@ -186,7 +169,6 @@ proof fn row_is_packed(
     values[slot] == span.low + field_at(after, 16 * start + slot / 32 * width, slot % 32, width)
   } by {
     if slot / 32 < number {
-      earlier_field_ends_first(slot / 32, number, width)
       earlier_field_is_kept(
         before,
         after,
@@ -197,7 +179,6 @@ proof fn row_is_packed(
         16 * start + slot / 32 * width,
       )
     } else {
-      prove slot / 32 == number
       new_field_reads_back(before, after, slot % 32, distances[slot % 32], used, width)
     }
   }
@@ -219,29 +200,6 @@ proof fn column_is_packed(with_open: [Row], rows: [Row], span: Span, values: [u1
   require is_packed(with_open, start, span.low, width, values)
 
   claim is_column(rows, start, span, values)
-
-  unfold is_column(rows, start, span, values)
-  prove every slot in 0..values.size {
-    field_at(with_open, 16 * start + slot / 32 * width, slot % 32, width)
-      == field_at(rows, 16 * start + slot / 32 * width, slot % 32, width)
-  } by {
-    earlier_field_ends_first(slot / 32, (values.size + 31) / 32, width)
-  }
-}
-
-proof fn column_is_at_hand(segment: Segment, column: Size) {
-  require column < segment.spans.size
-
-  spec span = segment.spans[column]
-
-  claim segment.starts[column] <= segment.rows.size
-  claim every slot in 0..segment.size {
-    span.width() > 0 or cell_of(segment.trucks[slot], column) == span.low
-  } by {
-    span_has_cell(segment, column, slot)
-  }
-
-  unfold is_column(segment.rows, segment.starts[column], span, column_of(segment.trucks, column))
 }
 
 proof fn row_reads_back(segment: Segment, column: Size, number: Size) {
@@ -262,11 +220,7 @@ proof fn row_reads_back(segment: Segment, column: Size, number: Size) {
         + bits_in(rows[bit / 16][k], rows[(bit + width - 1) / 16][k], bit % 16, mask_of(width))
   } by {
     prove (number * 32 + k) / 32 == number and (number * 32 + k) % 32 == k
-    prove column_of(segment.trucks, column)[number * 32 + k]
-      == span.low + field_at(segment.rows, 16 * start + bit, k, width)
-    unfold field_at(segment.rows, 16 * start + bit, k, width)
   }
 
   unfold is_column(segment.rows, start, span, column_of(segment.trucks, column))
-  earlier_field_ends_first(number, (segment.size + 31) / 32, width)
 }

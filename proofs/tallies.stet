@@ -37,17 +37,7 @@ spec fn Tally.is_sum_of(self, a: Tally, b: Tally) -> Bool {
 
 proof fn blank_tallies_count_nobody(tallies: [Tally], station: Station, trials: [Limits]) {
   require tallies.size == trials.size, every tally in tallies { tally == Tally {} }
-  claim every at, tally in tallies { tally.is_for(station, trials[at], []) } by {
-    unfold tally.is_for(station, trials[at], [])
-  }
-}
-
-proof fn each_count_has_a_reason(tally: Tally) {
-  require every reason: Reason { is_count(tally.count(reason)) }
-  claim every at in 0..reason_count { is_count(tally.by_reason[at]) } by {
-    prove Int(Reason.all[at]) == at by { cases at }
-    prove is_count(tally.count(Reason.all[at]))
-  }
+  claim every at, tally in tallies { tally.is_for(station, trials[at], []) }
 }
 
 proof fn tallies_are_in_range(
@@ -59,7 +49,6 @@ proof fn tallies_are_in_range(
   require are_tallies(tallies, station, trials, trucks), trucks.size <= most_trucks
   claim every at, tally in tallies { tally.is_in_range() } by {
     unfold tally.is_for(station, trials[at], trucks)
-    each_count_has_a_reason(tally)
   }
 }
 
@@ -77,8 +66,6 @@ proof fn tallies_add_up(
     sums.size == trials.size
   require every at, sum in sums { sum.is_sum_of(a[at], b[at]) }
   claim every at, sum in sums { sum.is_for(station, trials[at], first + rest) } by {
-    unfold a[at].is_for(station, trials[at], first)
-    unfold b[at].is_for(station, trials[at], rest)
     unfold sum.is_for(station, trials[at], first + rest)
   }
 }
@@ -93,7 +80,6 @@ proof fn order_does_not_count(
   require are_tallies(tallies, station, trials, seen), is_permutation(seen, trucks)
   claim every at, tally in tallies { tally.is_for(station, trials[at], trucks) } by {
     unfold tally.is_for(station, trials[at], seen)
-    unfold tally.is_for(station, trials[at], trucks)
   }
 }
 
@@ -124,9 +110,6 @@ spec fn Tally.has_more_flawed(self, before: Tally, flaws: ReasonBits, count: Int
 proof fn flaws_are_in_range(tally: Tally, station: Station, trucks: [Reading]) {
   require tally.counts_flaws(station, trucks), is_count(trucks.size)
   claim tally.is_in_range()
-
-  unfold tally.counts_flaws(station, trucks)
-  each_count_has_a_reason(tally)
 }
 
 proof fn flawed_trucks_are_counted(
@@ -145,13 +128,6 @@ proof fn flawed_trucks_are_counted(
   }
 
   claim after.counts_flaws(station, seen + trucks)
-
-  unfold before.counts_flaws(station, seen)
-  unfold after.counts_flaws(station, seen + trucks)
-  prove every reason: Reason {
-    trucks.count(truck => has_flaw(truck, station.plausible, reason))
-      == if has_bit(flaws, Int(reason)) { trucks.size } else { 0 }
-  }
 }
 
 proof fn flawed_slot_is_counted(
@@ -175,7 +151,6 @@ proof fn flawed_slot_is_counted(
 
   flaws_follow_the_rules(scale, segment, slot)
   flawed_trucks_are_counted(before, after, scale.station, earlier, [truck], scale.flaws_of(truck))
-  prove earlier + [truck] == seen + segment.trucks_before(slot + 1)
 }
 
 proof fn sound_trucks_change_no_flaw(
@@ -199,8 +174,6 @@ proof fn sound_trucks_change_no_flaw(
       earlier = seen + segment.trucks_before(to - 1)
       flaws_follow_the_rules(scale, segment, to - 1)
       prove seen + segment.trucks_before(to) == earlier + [segment.trucks[to - 1]]
-      unfold tally.counts_flaws(scale.station, earlier)
-      unfold tally.counts_flaws(scale.station, earlier + [segment.trucks[to - 1]])
     }
   }
 }
@@ -274,8 +247,6 @@ proof fn counts_are_in_range(
 ) {
   require has_counted(thresholds, station, seen, measure)
   claim every count in thresholds.counts { 0 <= count <= seen.size }
-
-  unfold has_counted(thresholds, station, seen, measure)
 }
 
 proof fn weights_stand_for_trucks(
@@ -316,23 +287,10 @@ proof fn measure_is_tested(
 
   claim has_tested(after, station, seen, tested, measure)
 
-  unfold has_counted(before, station, seen, measure)
-  unfold has_counted(after, station, seen + tested, measure)
-  unfold has_found(after, station, tested, measure)
   prove every limit in after.limits {
     count_above(weights, limit) == number_over(station, tested, measure, limit)
   } by {
-    unfold count_above(weights, limit)
     weights_stand_for_trucks(weights, station, tested, measure, limit)
-  }
-
-  prove every rank, limit in after.limits {
-    every slot in 0..segment_capacity {
-      has_truck(after.trucks_over(rank), slot)
-        == (measure_at(station, tested, slot, measure) > limit)
-    }
-  } by {
-    unfold are_over(after.trucks_over(rank), weights, limit)
   }
 }
 
@@ -396,10 +354,6 @@ proof fn heavy_counts_add_up(
 ) {
   claim number_heavy(station, a, b, seen + more)
     == number_heavy(station, a, b, seen) + number_heavy(station, a, b, more)
-
-  unfold number_heavy(station, a, b, seen + more)
-  unfold number_heavy(station, a, b, seen)
-  unfold number_heavy(station, a, b, more)
 }
 
 proof fn heavy_trucks_are_found(
@@ -423,11 +377,7 @@ proof fn heavy_trucks_are_found(
     prove every measure in 0..measure_count {
       has_truck(thresholds[measure].trucks_over(ranks[measure]), slot)
         == (measure_at(station, tested, slot, measure) > by_measure(limits)[measure])
-    } by {
-      unfold has_found(thresholds[measure], station, tested, measure)
     }
-
-    if slot < tested.size { unfold is_heavy(station, tested[slot], limits) }
   }
 }
 
@@ -446,8 +396,6 @@ proof fn heavy_trucks_are_counted(
     == number_heavy(station, limits, station.limits, tested)
     <= size_of(before)
 
-  unfold number_heavy(station, limits, limits, tested)
-  unfold number_heavy(station, limits, station.limits, tested)
   set_counts_items(trucks, tested, truck => is_heavy(station, truck, limits))
   set_counts_items(before, tested, truck => is_heavy(station, truck, station.limits))
   set_counts_items(
@@ -466,8 +414,6 @@ proof fn light_trucks_change_no_count(counter: Counter, trucks: [Reading]) {
   claim every measure in 0..measure_count {
     has_counted(counter.thresholds[measure], station, counter.seen + trucks, measure)
   } by {
-    unfold has_counted(counter.thresholds[measure], station, counter.seen, measure)
-    unfold has_counted(counter.thresholds[measure], station, counter.seen + trucks, measure)
     prove every limit in counter.thresholds[measure].limits {
       number_over(station, trucks, measure, limit) == 0
     }
@@ -477,30 +423,11 @@ proof fn light_trucks_change_no_count(counter: Counter, trucks: [Reading]) {
     trial.has_counted(station, counter.limits[at], counter.seen + trucks)
   } by {
     limits = counter.limits[at]
-    prove every measure in 0..measure_count {
-      by_measure(counter.lowest)[measure] <= by_measure(limits)[measure]
-    }
 
-    prove every truck in trucks { not is_heavy(station, truck, limits) } by {
-      unfold is_heavy(station, truck, limits)
-    }
+    prove every truck in trucks { not is_heavy(station, truck, limits) }
 
     heavy_counts_add_up(station, limits, limits, counter.seen, trucks)
     heavy_counts_add_up(station, limits, station.limits, counter.seen, trucks)
-    unfold number_heavy(station, limits, limits, trucks)
-    unfold number_heavy(station, limits, station.limits, trucks)
-  }
-}
-
-proof fn unweighable_trucks_are_within(
-  station: Station,
-  trucks: [Reading],
-  flaw: Reason,
-  limits: Limits,
-) {
-  require every truck in trucks { has_only_flaw(truck, station.plausible, flaw) }
-  claim every truck in trucks { is_within(station, truck, limits) } by {
-    measures_decide_the_stop(station, limits, truck)
   }
 }
 
@@ -535,8 +462,6 @@ proof fn stops_are_flawed_or_heavy(station: Station, limits: Limits, trucks: [Re
     stops_are_flawed_or_heavy(station, limits, trucks[..trucks.size - 1])
     measures_decide_the_stop(station, limits, last)
     measures_decide_the_stop(station, station.limits, last)
-    unfold is_heavy(station, last, limits)
-    unfold is_heavy(station, last, station.limits)
   }
 }
 
@@ -555,7 +480,6 @@ proof fn counts_make_the_tally(counter: Counter, number: Size, tally: Tally) {
 
   changed = Station { ..station, limits }
   unfold tally.is_for(station, limits, seen)
-  unfold counter.flawed.counts_flaws(station, seen)
   stops_are_flawed_or_heavy(station, limits, seen)
   prove every reason: Reason {
     tally.count(reason) == seen.count(truck => has_reason(changed, truck, reason))
@@ -569,7 +493,6 @@ proof fn counts_make_the_tally(counter: Counter, number: Size, tally: Tally) {
     } else {
       measure = Int(reason) - first_overload
       limit = by_measure(limits)[measure]
-      prove overloads[measure] == reason
       prove every truck in seen {
         has_reason(changed, truck, reason) == (measure_of(station, truck, measure) > limit)
       } by {
@@ -578,11 +501,6 @@ proof fn counts_make_the_tally(counter: Counter, number: Size, tally: Tally) {
 
       unfold has_counted(counter.thresholds[measure], station, seen, measure)
       prove tally.count(reason) == number_over(station, seen, measure, limit)
-      count_same(
-        seen,
-        truck => has_reason(changed, truck, reason),
-        truck => measure_of(station, truck, measure) > limit,
-      )
     }
   }
 }

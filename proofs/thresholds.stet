@@ -18,28 +18,11 @@ proof fn higher_digit_decides(a: u32, b: u32, place: Place) {
     == (digit_of(a, place) > digit_of(b, place)
       or (digit_of(a, place) >= digit_of(b, place)
         and last_digits(a, place) > last_digits(b, place)))
-
-  digit_is_added(a, place)
-  digit_is_added(b, place)
-  cases place
-}
-
-proof fn digit_is_added(number: u32, place: Place) {
-  claim last_digits(number, place + 1)
-    == last_digits(number, place) + (digit_of(number, place) << (4 * place))
-  claim 0 <= last_digits(number, place) < 1 << (4 * place)
-
-  unfold last_digits(number, place + 1)
-  unfold last_digits(number, place)
-  cases place
 }
 
 proof fn all_digits_make_the_number(number: u32, places: DigitCount) {
   require number < 1 << (4 * places)
   claim last_digits(number, 0) == 0 and last_digits(number, places) == number
-
-  unfold last_digits(number, 0)
-  unfold last_digits(number, places)
 }
 
 proof fn digit_has_four_bits(number: u32, place: Place) {
@@ -48,14 +31,6 @@ proof fn digit_has_four_bits(number: u32, place: Place) {
       + 2 * Int(has_bit(number, 4 * place + 1))
       + 4 * Int(has_bit(number, 4 * place + 2))
       + 8 * Int(has_bit(number, 4 * place + 3))
-
-  cases place
-}
-
-proof fn byte_has_the_bit(weight: i32, lowest: i32, byte: Int, bit: Int) {
-  require lowest >= 0, 0 <= byte < 4, 0 <= bit < 8
-  claim ((excess_byte(weight, lowest, byte) & (u8(1) << bit)) != 0)
-    == has_bit(u64(max(weight - lowest, 0)), 8 * byte + bit)
 }
 
 // What each slot's truck weighs above `lowest`, or 0.
@@ -135,19 +110,15 @@ proof fn digit_is_tabulated(
 
   claim is_at_least(trucks, excesses, place, digit)
 
-  unfold is_at_least(trucks, excesses, place, digit)
   prove every slot in 0..segment_capacity {
     has_truck(trucks, slot) == (digit_of(excesses[slot], place) >= digit)
   } by {
     prove every bit in 4 * place..4 * place + 4 {
       has_bit(digits.bits[bit][slot / 64], slot % 64) == has_bit(excesses[slot], bit)
-    } by {
-      unfold has_bits_of(digits.bits[bit][slot / 64], excesses, slot / 64, bit)
     }
 
     digit_has_four_bits(excesses[slot], place)
     four_bits_are_compared(digits.bits, place, digit, slot / 64, slot % 64)
-    unfold has_truck(trucks, slot)
   }
 }
 
@@ -167,14 +138,11 @@ proof fn four_bits_are_compared(
       >= digit)
 
   unfold at_least_by(bits, place, digit, word, 4) 5
-  cases digit
 }
 
 internal proof fn empty_set_has_no_truck(trucks: TruckSet) {
   require every word in trucks { word == 0 }
-  claim every slot in 0..segment_capacity { not has_truck(trucks, slot) } by {
-    unfold has_truck(trucks, slot)
-  }
+  claim every slot in 0..segment_capacity { not has_truck(trucks, slot) }
 }
 
 spec fn Digits.are_tabulated(self, excesses: [u32], places: Int) -> Bool {
@@ -210,15 +178,6 @@ proof fn place_is_compared(
   unfold is_at_least(higher, excesses, place, digit + 1)
   unfold is_at_least(no_lower, excesses, place, digit)
   empty_set_has_no_truck(digits.at_least[place][16])
-  prove every slot in 0..segment_capacity {
-    has_truck(after, slot)
-      == (has_truck(higher, slot) or (has_truck(no_lower, slot) and has_truck(before, slot)))
-  } by {
-    unfold has_truck(after, slot)
-    unfold has_truck(higher, slot)
-    unfold has_truck(no_lower, slot)
-    unfold has_truck(before, slot)
-  }
 
   prove every slot in 0..segment_capacity {
     has_truck(after, slot)
@@ -246,9 +205,7 @@ proof fn words_count_items<T: Exact>(
   if words > 0 {
     word = words - 1
     words_count_items(trucks, items, is_in, word)
-    prove every k in 0..64 { has_bit(trucks[word], k) == has_truck(trucks, 64 * word + k) } by {
-      unfold has_truck(trucks, 64 * word + k)
-    }
+    prove every k in 0..64 { has_bit(trucks[word], k) == has_truck(trucks, 64 * word + k) }
 
     mask_counts_items(
       trucks[word],
@@ -269,15 +226,6 @@ internal proof fn set_counts_items<T: Exact>(trucks: TruckSet, items: [T], is_in
   words_count_items(trucks, items, is_in, set_words)
 }
 
-proof fn nobody_is_over(trucks: TruckSet, weights: [i32], limit: Int) {
-  require trucks == nobody, every weight in weights { weight <= limit }
-  claim are_over(trucks, weights, limit) and count_above(weights, limit) == 0
-
-  empty_set_has_no_truck(trucks)
-  unfold are_over(trucks, weights, limit)
-  unfold count_above(weights, limit)
-}
-
 proof fn excess_decides(trucks: TruckSet, weights: [i32], lowest: i32, limit: Int) {
   require lowest <= limit, weights.size <= segment_capacity
   require every slot in 0..segment_capacity {
@@ -287,7 +235,5 @@ proof fn excess_decides(trucks: TruckSet, weights: [i32], lowest: i32, limit: In
   claim are_over(trucks, weights, limit)
     and size_of(trucks) == count_above(weights, limit) <= segment_capacity
 
-  unfold are_over(trucks, weights, limit)
-  unfold count_above(weights, limit)
   set_counts_items(trucks, weights, weight => weight > limit)
 }

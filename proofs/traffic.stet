@@ -67,17 +67,6 @@ spec fn Traffic.has_waiting(self, page: Int, waiting: [(Bin, Segment)], end: Int
     }
 }
 
-proof fn new_page_is_open(page: Page, waiting: [List<Reading>]) {
-  require page.arrivals.size == 0, page.segments.size == 0
-  require waiting.size == most_bins,
-    every bin in first_usual_bin..most_bins { waiting[bin].size == 0 }
-  claim is_open(page, waiting)
-
-  prove every bin in first_usual_bin..most_bins { is_open_in(page, bin, waiting[bin]) } by {
-    unfold is_filed(page.segments_from(bin), waiting[bin], in_bin(page.arrivals, bin), bin, true)
-  }
-}
-
 proof fn truck_can_wait(
   segments: [Segment],
   waiting: [Reading],
@@ -87,9 +76,6 @@ proof fn truck_can_wait(
 ) {
   require is_filed(segments, waiting, trucks, bin, true)
   claim is_filed(segments, waiting + [truck], trucks + [truck], bin, true)
-
-  unfold is_filed(segments, waiting, trucks, bin, true)
-  unfold is_filed(segments, waiting + [truck], trucks + [truck], bin, true)
 }
 
 proof fn segment_can_be_filed(segments: [Segment], segment: Segment, trucks: [Reading], bin: Bin) {
@@ -99,17 +85,6 @@ proof fn segment_can_be_filed(segments: [Segment], segment: Segment, trucks: [Re
   spec is_full = segment.size == capacity_for(axles_in(bin))
 
   claim is_filed(segments + [segment], [], trucks, bin, is_full) and segments.size < trucks.size
-
-  unfold is_filed(segments, segment.trucks, trucks, bin, true)
-  unfold is_filed(segments + [segment], [], trucks, bin, is_full)
-}
-
-proof fn empty_bin_is_closed(page: Page, bin: Bin) {
-  require is_open_in(page, bin, [])
-  claim is_closed_in(page, bin)
-
-  unfold is_filed(page.segments_from(bin), [], in_bin(page.arrivals, bin), bin, true)
-  unfold is_filed(page.segments_from(bin), [], in_bin(page.arrivals, bin), bin, false)
 }
 
 proof fn full_segments_are_counted(segments: [Segment], capacity: Int, place: Int) {
@@ -121,7 +96,6 @@ proof fn full_segments_are_counted(segments: [Segment], capacity: Int, place: In
     trucks_in(segments)[place] == segments[place / capacity].trucks[place % capacity]
   }
 
-  cases capacity == 64
   if segments.size > 0 {
     full_segments_are_counted(segments[..segments.size - 1], capacity, place)
   }
@@ -151,8 +125,6 @@ proof fn filed_truck_is_found(
     slot < waiting.size and waiting[slot] == trucks[place]
   }
 
-  unfold is_filed(segments, waiting, trucks, bin, is_open)
-  cases capacity == 64
   if segments.size > 0 {
     full_segments_are_counted(segments[..segments.size - 1], capacity, place)
   }
@@ -173,8 +145,6 @@ proof fn page_is_filed(traffic: Traffic, number: Size) {
       number == traffic.full_pages.size,
     )
   }
-
-  unfold is_closed(page)
 }
 
 proof fn bin_is_filed(traffic: Traffic, number: Size, bin: Bin) {
@@ -187,13 +157,6 @@ proof fn bin_is_filed(traffic: Traffic, number: Size, bin: Bin) {
   claim by_bin(page.arrivals, bin + 1).size <= page_size
 
   page_is_filed(traffic, number)
-  unfold is_filed(
-    page.segments_from(bin),
-    traffic.waiting_in(number, bin),
-    in_bin(page.arrivals, bin),
-    bin,
-    number == traffic.full_pages.size,
-  )
   lower_bins_come_first(page.arrivals, bin + 1, bin_limit)
   listing_keeps_the_size(page.arrivals)
 }
@@ -217,7 +180,6 @@ proof fn unused_bins_are_empty(traffic: Traffic, number: Size, end: Int) {
   if end > traffic.last.bins.end {
     unused_bins_are_empty(traffic, number, end - 1)
     page_is_filed(traffic, number)
-    if end <= most_bins { bin_is_filed(traffic, number, end - 1) }
     prove in_bin(arrivals, end - 1).size == 0
   }
 }
@@ -227,10 +189,6 @@ proof fn segment_can_be_listed(arrivals: [Arrival], segments: [Binned], next: Bi
     is_in_place(arrivals, listed(arrivals, segments).size, next)
   claim are_in_place(arrivals, segments + [next])
   claim listed(arrivals, segments + [next]) == listed(arrivals, segments) + next.segment.trucks
-
-  unfold are_in_place(arrivals, segments)
-  unfold are_in_place(arrivals, segments + [next])
-  prove every at in 0..segments.size + 1 { identical((segments + [next])[..at], segments[..at]) }
 }
 
 internal proof fn listing_grows(arrivals: [Arrival], segments: [Binned], end: Int) {
