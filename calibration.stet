@@ -61,6 +61,10 @@ pub fn Curve.factor_at(self, at: Int) -> Factor {
     }
   }
 
+  // No load is corrected by more, either way, than some point calls for.
+  claim any point in @points { point.factor <= result }
+  claim any point in @points { point.factor >= result }
+
   proof points_rise(self)
   next = @points.find_where(point => at < point.at) else return @points[@points.size - 1].factor
   if next == 0 { return @points[0].factor }

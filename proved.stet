@@ -117,21 +117,23 @@ pub fn batch_answers(station: Station, traffic: Traffic, truck: Size) -> Answers
   Answers { size: screening.size(), signal: screening.signal(truck), reasons, verdict }
 }
 
-pub fn tightening_lets_nobody_pass_in_a_batch(
-  tight: Station,
+// One truck's signals from two stations' batches.
+pub fn batch_signals(
   loose: Station,
+  tight: Station,
   traffic: Traffic,
   truck: Size,
-) -> Bool {
+) -> (Signal, Signal) {
   require truck < traffic.size()
-  claim if is_no_looser(tight, loose) { result }
+
+  // Tightening lets no stopped truck pass.
+  claim if is_no_looser(tight, loose) and result.0 == :pull_in { result.1 == :pull_in }
 
   proof if is_no_looser(tight, loose) {
     tightening_lets_nobody_pass(tight, loose, traffic.readings[truck])
   }
 
-  batch_answers(loose, traffic, truck).signal == :pass
-    or batch_answers(tight, traffic, truck).signal == :pull_in
+  (batch_answers(loose, traffic, truck).signal, batch_answers(tight, traffic, truck).signal)
 }
 
 fn plain_verdicts(station: Station, readings: [Reading]) -> List<Verdict> {

@@ -13,6 +13,7 @@ test "a segment gives back its values, at every width" {
     }
   }
 
+  // Only proofs read the list of trucks, so these cells needn't come from any.
   segment = Segment(2, size, cells, segment_capacity, proof_only([]))
   for column in 0..column_count(2) {
     expected = cells.chunk(column, segment_capacity)[..size]

@@ -1,0 +1,27 @@
+import ./calibration { Calibration }
+import ./traffic { Traffic }
+
+// The claims would allow every segment to be weighed, which would only be slow.
+test "a segment whose worst values just meet the limits isn't weighed" {
+  met = Limits { single: 10_000, tandem: 20_000, tridem: 30_000, quad: 40_000, total: 50_000 }
+  limits = each(
+    met,
+    Limits { ..met, single: 9_999 },
+    Limits { ..met, tandem: 19_999 },
+    Limits { ..met, tridem: 29_999 },
+    Limits { ..met, quad: 39_999 },
+    Limits { ..met, total: 49_999 },
+  )
+
+  reading = Reading {
+    loads: List<Int?>.filled(5, 10_000),
+    spacings: [97, 96, 96, 96],
+    speed: 60,
+    temperature: 70,
+  }
+
+  scale = Scale(Station { limits, calibration: Calibration {} })
+  Traffic.of([reading]).with_segments(0, segments => {
+    expect scale.jobs(segments, limits).map(job => job.needs_weighing) == [limits != met]
+  })
+}
