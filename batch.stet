@@ -15,10 +15,10 @@ import ./proofs/arrivals {
   Arrival, bin_limit, by_bin, count_in, in_bin, lower_bins_come_first, truck_is_listed, trucks_of,
 }
 import ./proofs/bits { are_left, low_bits_are_kept, mask_counts_items }
-import ./proofs/measures { is_within, measure_decides_reason, measures_decide_the_stop }
+import ./proofs/measures { measure_decides_reason, measures_decide_the_stop }
 import ./reading { Reading, has_only_flaw, is_sound }
 import ./rules { has_reason, is_stopped, is_verdict_on, weights_of }
-import ./segment { Segment, cell_of, row_size, segment_capacity }
+import ./segment { Segment, row_size, segment_capacity }
 import ./station { Limit, Limits, Station }
 import ./stops { Stops, are_reasons, too_heavy }
 import ./traffic {

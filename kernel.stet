@@ -7,14 +7,14 @@ part proofs/kernel
 import masks
 import ./calibration { CombinedFactor, unity }
 import ./proofs/measures {
-  Axles, axles_of, group_is_the_longest_run, is_within, measure_of, sound_axles_are_valid,
-  sums_are_bounded, top_weight, worse_axles_measure_more,
+  Axles, axles_of, group_is_the_longest_run, is_within, measure_of, sums_are_bounded, top_weight,
+  worse_axles_measure_more,
 }
-import ./reading { AxleCount, Reading, has_flaw, is_sound, only_sound_readings_have_no_flaw }
+import ./reading { AxleCount, Reading, has_flaw, is_sound }
 import ./rules { weights_of }
 import ./segment {
-  Column, Segment, Slot, Span, TruckCount, cell_of, has_axles, span_has_cell, column_count,
-  is_spacing, load_column, lowest_temperature, row_size, segment_capacity, spacing_column,
+  Column, Segment, Slot, Span, TruckCount, cell_of, column_count, has_axles, is_spacing,
+  load_column, lowest_temperature, row_size, segment_capacity, spacing_column, span_has_cell,
   speed_column, temperature_column,
 }
 import ./station { Limit, Limits, Station }

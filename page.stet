@@ -5,7 +5,7 @@ part proofs/page
 
 import masks
 import ./proofs/arrivals { Arrival, bin_limit, count_in }
-import ./proofs/bits { low_bits_are_kept, mask_counts_items }
+import ./proofs/bits { mask_counts_items }
 import ./reading { Reading }
 import ./segment { Segment }
 

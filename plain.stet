@@ -3,7 +3,7 @@ must only panic explicitly
 
 import ./calibration { corrected }
 import ./reading { Reading, measured, most_axles }
-import ./rules { closeness, has_run_over, is_over, is_verdict_on, weights_of }
+import ./rules { has_run_over, is_over, is_verdict_on }
 import ./station { Limits, Station }
 import ./verdict { Reason, Verdict, Weight, are_in_order }
 

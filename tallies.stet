@@ -5,8 +5,8 @@ part proofs/tallies
 
 import masks
 import ./kernel {
-  Block, Weighed, reason_can_be_added, Job, Measure, Platform, ReasonBits, Scale, Weights, bit_of,
-  by_measure, flaws_follow_the_rules, lanes, measure_at, measure_count, overloads,
+  Block, Job, Platform, ReasonBits, Scale, Weighed, Weights, bit_of, by_measure,
+  flaws_follow_the_rules, lanes, measure_at, measure_count, overloads,
 }
 import ./page { Page, impossible_bin, incomplete_bin, page_size }
 import ./proofs/arrivals { bin_limit, by_bin, in_bin, listing_is_a_permutation, trucks_of }
@@ -19,8 +19,8 @@ import ./rules { has_reason, is_stopped }
 import ./segment { Segment, TruckCount, row_size, segment_capacity }
 import ./station { Limits, Station }
 import ./thresholds {
-  Digits, Thresholds, TruckSet, are_over, count_above, empty_set_has_no_truck, has_truck, in_both,
-  in_either, set_counts_items, set_words, size_of,
+  Digits, Thresholds, TruckSet, are_over, count_above, has_truck, in_both, in_either,
+  set_counts_items, set_words, size_of,
 }
 import ./traffic {
   Binned, Traffic, is_listing, listed, listing_grows, most_trucks, page_has_its_readings,

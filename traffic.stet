@@ -9,8 +9,8 @@ import ./bins {
 }
 import ./page { Page, impossible_bin, incomplete_bin, mark_spacing, page_size, trucks_in }
 import ./proofs/arrivals {
-  Arrival, arrival_joins_its_bin, bin_limit, by_bin, count_in, in_bin, listing_keeps_the_size,
-  lower_bins_come_first, truck_is_in_its_bin, trucks_of,
+  Arrival, bin_limit, by_bin, count_in, in_bin, listing_keeps_the_size, lower_bins_come_first,
+  truck_is_in_its_bin, trucks_of,
 }
 import ./reading { AxleCount, Reading, fewest_axles, has_every_value, most_axles }
 import ./segment {

@@ -2,7 +2,7 @@
 // heaviest run of each size. This shows that the two agree.
 
 import ../kernel { Measure, by_measure, measure_count, overloads }
-import ../reading { Reading, is_sound, only_sound_readings_have_no_flaw }
+import ../reading { Reading, is_sound }
 import ../rules { closeness, has_reason, has_run_over, is_over, is_stopped, weights_of }
 import ../station { Limits, Station }
 
