@@ -91,15 +91,32 @@ By comparison, `screen` takes 370 ms to go through one year once. bench/main.ste
 A `Traffic` sorts trucks by their axles and rough weight into segments of 512, and packs each value into the bits that it needs. A segment isn't weighed if even its worst values are within the limits. A `Screening` keeps weights only for the trucks that are called in. So the `verdict` on a truck that passed is worked out when you ask for it, in about 70 ns, and screening is several times slower if most trucks are called in.
 
 ## What's proved
-These hold for `screen`, for every reading and station (proved.stet):
+These hold for every reading and station, and for any traffic. proved.stet has the rules on the public calls, and rules.stet says which verdict a truck has to get.
+
+**For `screen`:**
 - A truck with an incomplete or implausible reading is always called in.
 - Tightening never lets a stopped truck pass. That covers any mix of lower limits, narrower plausible ranges and a wider group spacing, with the same calibration.
 - A truck with a sound reading passes exactly when its corrected axles, groups and total are all within their limits.
-- With a sound reading, each corrected weight is within half a pound of the load times the calibration's factor.
-- No reading makes it panic.
+- A truck gets exactly the reasons that "How a truck is judged" gives it, each once and in that order.
+- With a sound reading, each corrected weight is the load times the calibration's factor, to the nearest pound. Any other reading gets no weights.
+- A curve gives each point's own factor at that point, the nearest ten-thousandth to the straight line between two points, and the end's factor beyond an end. The calibration's factor is the two curves' product, to the nearest ten-thousandth (calibration.stet).
+
+**For `Traffic`, `screen_batch` and `replay`:**
+- A batch's `signal`, `reasons` and `verdict` for each truck are exactly what `screen` gives the reading that was added. So the rules above hold for a batch too.
+- Each of a replay's counts is exactly what `screen` would give, truck by truck, with those limits. So its stops include every doubtful reading, and a proposal that raises no limit has no `newly_passed`.
+- Those two cover the shortcuts: binning and packing the readings and finding them again, leaving a segment unweighed, and comparing weights on bit sets. The vector code's weights and their sums never wrap.
+
+**No reading makes `screen`, adding, batching, reading a batch's results or replaying panic.**
+
+The proofs are about the source code. They take the compiler and Stet's standard library on trust, including that a loop on several cores gives what it would on one, and they assume that memory doesn't run out. They say nothing of speed, or of whether a calibration suits its sensors.
 
 ## What's only tested
-- That `screen_batch` gives exactly the weights and reasons that `screen` does, and that `replay` counts exactly its stops. That includes packing the readings, and choosing the segments that needn't be weighed. So for those two, the rules above rest on tests. They're compared on generated edge cases, on the largest truck allowed, and on a whole year.
-- Which reasons a stopped truck is given, and the factor that a curve gives at each speed or temperature.
+- That the optimized machine code does what the source says. With and without AVX-512, the batch and the replay are compared with `screen` on a whole year (test/year.sh), and on about 2,500 generated batches (test/edges.sh). Those have missing and wild values, up to 255 axles, sizes around the ends of vectors, segments and pages, and limits that a truck only just meets or is a pound over. On a machine without AVX-512, both builds run the narrower code.
+- That the shortcuts are taken at all, since the answers would be the same without them.
+- `Verdict.total()`, and which error a refused curve gives.
 
-A setting that's outside its type's range, or a truck number that's past the end of a batch, is checked at run time and panics.
+## What's checked at run time
+These panic: a setting that's outside its type's range, a truck number that's past the end of a batch, more than 2^48 trucks in one `Traffic`, and 2^48 proposals in one replay.
+
+## Changing the code
+Change rules.stet and plain.stet first, and `stet prove` then shows where the batch and the replay no longer agree. Each function's claims are at its top, and most lemmas are in proofs/. A `ProofOnly` field or parameter names the trucks that some data stands for, and isn't in the built program. `stet doc FILE --code` prints a file without its proofs.
