@@ -54,7 +54,7 @@ pull_in [incomplete]
 | `screen_batch(station, traffic)` | A `Screening`, with `signal(i)`, `reasons(i)` and `verdict(i)` for the trucks in the order that they were added. |
 | `replay(station, traffic, proposals)` | A `Tally` for the station's own limits and for each proposal, with `stops`, `newly_stopped`, `newly_passed` and `count(reason)`. |
 
-A `Traffic` keeps readings uncorrected, in about 14 bytes a truck for the made-up traffic below. Readings that vary more take more, up to about 25 bytes for five axles. To try another calibration, group spacing or plausible range, replay the same traffic with another `Station`.
+A `Traffic` keeps readings uncorrected. To try another calibration, group spacing or plausible range, replay the same traffic with another `Station`.
 
 demo/main.stet screens and replays a made-up year. Run it with `stet build demo/main.stet -o tmp/demo && tmp/demo`.
 
@@ -90,6 +90,13 @@ By comparison, `screen` takes 370 ms to go through one year once. bench/main.ste
 
 A `Traffic` sorts trucks by their axles and rough weight into segments of 512, and packs each value into the bits that it needs. A segment isn't weighed if even its worst values are within the limits. A `Screening` keeps weights only for the trucks that are called in. So the `verdict` on a truck that passed is worked out when you ask for it, in about 70 ns, and screening is several times slower if most trucks are called in.
 
+## Memory
+| | What it takes |
+|-|-|
+| A `Traffic` | About 14 bytes a truck for the made-up traffic. Readings that vary more take more, up to about 25 bytes for five axles. |
+| A `Screening` | Up to about 20 bytes a truck, if they have five axles and are all called in. |
+| `replay` | 112 bytes for each proposal's `Tally`. While it runs, it needs up to about 40 MB more, and 2 MB for each further core, however many trucks and proposals there are. |
+
 ## What's proved
 These hold for every reading and station, and for any traffic. proved.stet has the rules on the public calls, and rules.stet says which verdict a truck has to get.
 
@@ -112,11 +119,12 @@ The proofs are about the source code. They take the compiler and Stet's standard
 
 ## What's only tested
 - That the optimized machine code does what the source says. With and without AVX-512, the batch and the replay are compared with `screen` on a whole year (test/year.sh), and on about 2,500 generated batches (test/edges.sh). Those have missing and wild values, up to 255 axles, sizes around the ends of vectors, segments and pages, and limits that a truck only just meets or is a pound over. On a machine without AVX-512, both builds run the narrower code.
+- The memory that adding, batching and replaying take on one core, for up to a year of trucks and 100,000 proposals (test/memory.sh).
 - That the shortcuts are taken at all, since the answers would be the same without them.
 - `Verdict.total()`, and which error a refused curve gives.
 
 ## What's checked at run time
-These panic: a setting that's outside its type's range, a truck number that's past the end of a batch, more than 2^48 trucks in one `Traffic`, and 2^48 proposals in one replay.
+These panic: a setting that's outside its type's range, a truck number that's past the end of a batch, and more than 2^48 trucks in one `Traffic`.
 
 ## Changing the code
 Change rules.stet and plain.stet first, and `stet prove` then shows where the batch and the replay no longer agree. Each function's claims are at its top, and most lemmas are in proofs/. A `ProofOnly` field or parameter names the trucks that some data stands for, and isn't in the built program. `stet doc FILE --code` prints a file without its proofs.

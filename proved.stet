@@ -4,7 +4,6 @@
 import ./plain { is_legal }
 import ./reading { is_sound }
 import ./rules { has_reason, is_stopped }
-import ./tallies { most_proposals }
 import ./verdict { reasons_have_one_order }
 import ./weighscreen {
   Limits, Plausible, Reading, Reason, Replay, Signal, Station, Tally, Traffic, Verdict, replay,
@@ -180,8 +179,6 @@ spec fn is_plain_tally(tally: Tally, station: Station, limits: Limits, trucks: [
 }
 
 pub fn replay_answers(station: Station, traffic: Traffic, proposals: [Limits]) -> Replay {
-  require proposals.size <= most_proposals
-
   spec trucks = traffic.readings
   spec doubtful = trucks.count(truck => not is_sound(truck, station.plausible))
 

@@ -1,5 +1,5 @@
-// Counts the stops that other limits would have caused. Each truck is weighed once, however many
-// limits are tried. A trial is one set of limits: the station's own, or a proposal.
+// Counts the stops that other limits would have caused. A trial is one set of limits: the station's
+// own, or a proposal. Each truck is weighed once for a whole round of trials.
 
 part proofs/tallies
 
@@ -91,11 +91,11 @@ pub data Replay {
 // The work is split into at most this many parts, each with a Counter of its own.
 const most_parts = 64
 
-// With the station's own limits, these are as many as a list can hold.
-internal const most_proposals = (1 << 48) - 1
+// Every part keeps a tally for each trial, so proposals are tried in rounds of at most this many.
+// That bounds the memory, and is enough that weighing the trucks again takes little of the time.
+const round_size = 4_096
 
 internal fn replay(station: Station, traffic: Traffic, proposals: [Limits]) -> Replay {
-  require proposals.size <= most_proposals
   claim result.trucks == traffic.readings.size and result.proposed.size == proposals.size
   claim result.current.is_for(station, station.limits, traffic.readings)
   claim every at, tally in result.proposed {
@@ -103,9 +103,23 @@ internal fn replay(station: Station, traffic: Traffic, proposals: [Limits]) -> R
   }
 
   claim never panics
+  claim terminates
 
-  tallies = tally_trials(Scale(station), traffic, [station.limits] + proposals, most_parts)
-  Replay { trucks: traffic.size(), current: tallies[0], proposed: copy tallies[1..] }
+  scale = Scale(station)
+
+  var proposed = List<Tally>()
+  proposed.reserve_exact(proposals.size)
+  loop {
+    invariant are_tallies(proposed, station, proposals.first_items(proposed.size), traffic.readings)
+    decreases proposals.size - proposed.size
+
+    round = proposals[proposed.size..].first_items(round_size)
+    tallies = tally_trials(scale, traffic, [station.limits] + round, most_parts)
+    proposed.extend(tallies[1..])
+    if proposed.size == proposals.size {
+      return Replay { trucks: traffic.size(), current: tallies[0], proposed }
+    }
+  }
 }
 
 // The first of `trials` is the station's own limits.

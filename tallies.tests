@@ -39,3 +39,20 @@ test "every page is counted once, however they're split into parts" {
     expect tallies.map(tally => tally.stops) == [70_000, 105_000]
   }
 }
+
+test "every proposal gets its own tally, wherever a round ends" {
+  current = Limits { single: 20_000, tandem: 34_000, tridem: 42_000, quad: 50_000, total: 8_000 }
+  station = Station { limits: current, calibration: Calibration {} }
+  count = each(0, round_size - 1, round_size, round_size + 1, 2 * round_size + 1)
+  proposals = List.filled_by(count, i => Limits { ..current, total: 1_000 + i })
+
+  // There's a truck for each even total from 1,000 to 10,000 lb, so 1,000 are stopped now.
+  readings = List.filled_by(4_501, i => 500 + i).flat_map(load => like_trucks(1, load))
+  outcome = replay(station, Traffic.of(readings), proposals)
+  expect outcome.current.stops == 1_000 and outcome.proposed.size == count
+  for i, tally in outcome.proposed {
+    stops = 4_500 - i / 2
+    expect (tally.stops, tally.newly_stopped, tally.newly_passed)
+      == (stops, max(0, stops - 1_000), max(0, 1_000 - stops))
+  }
+}

@@ -51,7 +51,7 @@ pub fn screen_batch(station: Station, trucks: Traffic) -> Screening {
 }
 
 // Counts the stops that the traffic causes with the station's own limits, and with each of
-// `proposals` in their place. Pass all the proposals in one call, so each truck is weighed once.
+// `proposals` in their place. Pass them all in one call, since thousands can share one weighing.
 pub fn replay(station: Station, trucks: Traffic, proposals: [Limits]) -> Replay {
   tallies.replay(station, trucks, proposals)
 }
