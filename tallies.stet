@@ -103,23 +103,24 @@ internal fn replay(station: Station, traffic: Traffic, proposals: [Limits]) -> R
   }
 
   claim never panics
-  claim terminates
 
   scale = Scale(station)
 
-  var proposed = List<Tally>()
+  var current = Tally {}, proposed = List<Tally>()
   proposed.reserve_exact(proposals.size)
-  loop {
-    invariant are_tallies(proposed, station, proposals.first_items(proposed.size), traffic.readings)
-    decreases proposals.size - proposed.size
 
-    round = proposals[proposed.size..].first_items(round_size)
+  // With no proposals there's still a round, for the station's own limits.
+  for first in 0..max(1, proposals.size) by round_size {
+    invariant are_tallies(proposed, station, proposals.first_items(first), traffic.readings)
+    invariant first == 0 or current.is_for(station, station.limits, traffic.readings)
+
+    round = proposals[first..].first_items(round_size)
     tallies = tally_trials(scale, traffic, [station.limits] + round, most_parts)
+    current = tallies[0]
     proposed.extend(tallies[1..])
-    if proposed.size == proposals.size {
-      return Replay { trucks: traffic.size(), current: tallies[0], proposed }
-    }
   }
+
+  Replay { trucks: traffic.size(), current, proposed }
 }
 
 // The first of `trials` is the station's own limits.
