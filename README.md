@@ -107,6 +107,7 @@ These hold for every reading and station, and for any traffic. proved.stet has t
 - A truck gets exactly the reasons that "How a truck is judged" gives it, each once and in that order.
 - With a sound reading, each corrected weight is the load times the calibration's factor, to the nearest pound. Any other reading gets no weights.
 - A curve gives each point's own factor at that point, the nearest ten-thousandth to the straight line between two points, and the end's factor beyond an end. The calibration's factor is the two curves' product, to the nearest ten-thousandth (calibration.stet).
+- `Curve.flat` gives its factor everywhere, and `Calibration {}` leaves every load as it was measured.
 
 **For `Traffic`, `screen_batch` and `replay`:**
 - A batch's `signal`, `reasons` and `verdict` for each truck are exactly what `screen` gives the reading that was added. So the rules above hold for a batch too.

@@ -46,7 +46,11 @@ pub fn Curve.new(points: [Point]) -> Curve fails CurveError {
 }
 
 // A curve with the same factor everywhere.
-pub fn Curve.flat(factor: Factor) -> Curve { Curve { points: [Point { at: 0, factor }] } }
+pub fn Curve.flat(factor: Factor) -> Curve {
+  claim every at: Int { result.factor_at(at) == factor }
+
+  Curve { points: [Point { at: 0, factor }] }
+}
 
 pub fn Curve.factor_at(self, at: Int) -> Factor {
   spec first = @points[0]

@@ -6,8 +6,8 @@ import ./reading { is_sound }
 import ./rules { has_reason, is_stopped }
 import ./verdict { reasons_have_one_order }
 import ./weighscreen {
-  Limits, Plausible, Reading, Reason, Replay, Signal, Station, Tally, Traffic, Verdict, replay,
-  screen, screen_batch,
+  Calibration, Limits, Plausible, Reading, Reason, Replay, Signal, Station, Tally, Traffic, Verdict,
+  replay, screen, screen_batch,
 }
 
 pub proof fn doubtful_readings_are_called_in(station: Station, reading: Reading) {
@@ -27,6 +27,12 @@ pub proof fn every_axle_is_corrected(station: Station, reading: Reading) {
   claim every i in 0..weights.size {
     -5_000 < weights[i] * 10_000 - (reading.loads[i] else 0) * factor <= 5_000
   }
+}
+
+pub proof fn no_calibration_changes_no_load(station: Station, reading: Reading) {
+  require station.calibration == Calibration {}, is_sound(reading, station.plausible)
+
+  claim screen(station, reading).weights == reading.loads.map(load => load else 0)
 }
 
 // No overweight truck passes, and no legal one is stopped.
