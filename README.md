@@ -106,6 +106,7 @@ These hold for every reading and station, and for any traffic. proved.stet has t
 - A truck with a sound reading passes exactly when its corrected axles, groups and total are all within their limits.
 - A truck gets exactly the reasons that "How a truck is judged" gives it, each once and in that order.
 - With a sound reading, each corrected weight is the load times the calibration's factor, to the nearest pound. Any other reading gets no weights.
+- A verdict has a `total()` exactly when the reading is sound. It's the sum of the weights, and is above the limit exactly when the truck has `over_total`.
 - A curve gives each point's own factor at that point, the nearest ten-thousandth to the straight line between two points, and the end's factor beyond an end. The calibration's factor is the two curves' product, to the nearest ten-thousandth (calibration.stet).
 - `Curve.flat` gives its factor everywhere, and `Calibration {}` leaves every load as it was measured.
 
@@ -122,7 +123,7 @@ The proofs are about the source code. They take the compiler and Stet's standard
 - That the optimized machine code does what the source says. With and without AVX-512, the batch and the replay are compared with `screen` on a whole year (test/year.sh), and on about 2,500 generated batches (test/edges.sh). Those have missing and wild values, up to 255 axles, sizes around the ends of vectors, segments and pages, and limits that a truck only just meets or is a pound over. On a machine without AVX-512, both builds run the narrower code.
 - The memory that adding, batching and replaying take on one core, for up to a year of trucks and 100,000 proposals (test/memory.sh).
 - That the shortcuts are taken at all, since the answers would be the same without them.
-- `Verdict.total()`, and which error a refused curve gives.
+- Which error a refused curve gives.
 
 ## What's checked at run time
 These panic: a setting that's outside its type's range, a truck number that's past the end of a batch, and more than 2^48 trucks in one `Traffic`.

@@ -45,6 +45,17 @@ pub proof fn only_legal_trucks_pass(station: Station, reading: Reading) {
   claim (verdict.signal() == :pass) == is_legal(station.limits, verdict.weights, is_close)
 }
 
+// The total that's shown is of every axle, and is the one that the limit was applied to.
+pub proof fn the_total_is_what_was_judged(station: Station, reading: Reading) {
+  spec verdict = screen(station, reading)
+
+  claim (verdict.total() is not none) == is_sound(reading, station.plausible)
+  claim if verdict.total() is some(total) {
+    total == verdict.weights.sum()
+      and verdict.reasons.has(:over_total) == (total > station.limits.total)
+  }
+}
+
 spec fn are_no_higher(tight: Limits, loose: Limits) -> Bool {
   tight.single <= loose.single
     and tight.tandem <= loose.tandem
