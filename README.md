@@ -108,6 +108,7 @@ These hold for every reading and station, and for any traffic. proved.stet has t
 - With a sound reading, each corrected weight is the load times the calibration's factor, to the nearest pound. Any other reading gets no weights.
 - A verdict has a `total()` exactly when the reading is sound. It's the sum of the weights, and is above the limit exactly when the truck has `over_total`.
 - A curve gives each point's own factor at that point, the nearest ten-thousandth to the straight line between two points, and the end's factor beyond an end. The calibration's factor is the two curves' product, to the nearest ten-thousandth (calibration.stet).
+- A curve is refused exactly when it has no points, or one that isn't above the point before it. The error says which, and `out_of_order` has the index of such a point.
 - `Curve.flat` gives its factor everywhere, and `Calibration {}` leaves every load as it was measured.
 
 **For `Traffic`, `screen_batch` and `replay`:**
@@ -123,7 +124,7 @@ The proofs are about the source code. They take the compiler and Stet's standard
 - That the optimized machine code does what the source says. With and without AVX-512, the batch and the replay are compared with `screen` on a whole year (test/year.sh), and on about 2,500 generated batches (test/edges.sh). Those have missing and wild values, up to 255 axles, sizes around the ends of vectors, segments and pages, and limits that a truck only just meets or is a pound over. On a machine without AVX-512, both builds run the narrower code.
 - The memory that adding, batching and replaying take on one core, for up to a year of trucks and 100,000 proposals (test/memory.sh).
 - That the shortcuts are taken at all, since the answers would be the same without them.
-- Which error a refused curve gives.
+- That the default plausible ranges and group spacing are the numbers above. The proofs hold whatever they are.
 
 ## What's checked at run time
 These panic: a setting that's outside its type's range, a truck number that's past the end of a batch, and more than 2^48 trucks in one `Traffic`.

@@ -36,6 +36,8 @@ pub fn Curve.new(points: [Point]) -> Curve fails CurveError {
   claim succeeds
     == (points.size > 0 and every i in 1..points.size { points[i - 1].at < points[i].at })
   claim if succeeds { result.points == points }
+  claim (fails :no_points) == points.is_empty()
+  claim if fails :out_of_order(i) { 0 < i < points.size and points[i].at <= points[i - 1].at }
 
   if points.is_empty() { fail :no_points }
   for i in 1..points.size {
