@@ -4,8 +4,8 @@ SPEC.md is a short brief, so these were decided here. The owner may want another
 
 - **Which units?** Whole pounds, inches, miles per hour and degrees Fahrenheit.
 - **What does a calibration look like?** Two curves of factors, one by speed and one by pavement temperature, which are multiplied together.
-- **What is a group, and which limit does it get?** Axles are in one group while each is within the station's `group_spacing` of the next. The limits for smaller groups still apply inside a larger one, and a group of five or more is held as a whole to the limit for four. Both choices err toward calling a truck in.
-- **Is the federal bridge formula wanted?** The brief names only single, group and total weights, so it isn't applied. Nor is there a separate limit for the steering axle.
+- **What is a group, and which limit does it get?** Axles are in one group while each is within the station's `group_spacing` of the next. The limits for smaller groups still apply inside a larger one, and a group of five or more is held as a whole to the limit for four. Both choices err toward calling a truck in. With the README's limits, five close axles of 10,001 lb each are stopped.
+- **Is the federal bridge formula wanted?** The brief names only single, group and total weights, so it isn't applied. Nor is there a separate limit for the steering axle. Both choices err toward letting a truck pass. With the README's limits, four axles of 20,000 lb that are 97 in apart are in no group, and pass.
 
 ## Rules that must always hold
 1. A truck with an incomplete or implausible reading is always called in.

@@ -127,7 +127,9 @@ The proofs are about the source code. They take the compiler and Stet's standard
 - That the default plausible ranges and group spacing are the numbers above. The proofs hold whatever they are.
 
 ## What's checked at run time
-These panic: a setting that's outside its type's range, a truck number that's past the end of a batch, and more than 2^48 trucks in one `Traffic`.
+These panic: a setting that's outside its type's range, a truck number that's past the end of a batch, and more than 2^48 trucks in one `Traffic`. So test a setting that comes from outside with its type's `of`, as in `Limit.of(pounds)`, which is none if it's out of range.
+
+Stet doesn't carry this package's proofs that nothing else panics over to a caller's `must not panic`, and so rejects the calls there. `must only panic explicitly` accepts them.
 
 ## Changing the code
 Change rules.stet and plain.stet first, and `stet prove` then shows where the batch and the replay no longer agree. Each function's claims are at its top, and most lemmas are in proofs/. A `ProofOnly` field or parameter names the trucks that some data stands for, and isn't in the built program. `stet doc FILE --code` prints a file without its proofs.
