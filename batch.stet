@@ -416,8 +416,6 @@ simd fn Found.put_in_order(self, page: Page) -> InOrder {
     spec these = trucks[start..start + count]
     numbers = @take_numbers(page, start, count, edit next)
     bits = masks.bitmask_x64(k => numbers[k] != 0)
-    prove every k in 0..64 { has_bit(bits, k) == (numbers[k] != 0) }
-    prove is_word(bits, stops.size(), station, trucks, word)
 
     called_in.push(bits)
     before_word.push(u16(stops.size()))

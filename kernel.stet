@@ -280,6 +280,7 @@ internal simd fn Platform.inspect(edit self, scale: Scale, segment: Segment) -> 
       (has_flaws and slot < segment.size) or @flaws[slot] == 0
     }
 
+    // This is why a column whose span is plausible needn't be read.
     prove every slot, truck in segment.trucks {
       span.low <= cell_of(truck, column) <= span.high
     } by {
@@ -482,9 +483,7 @@ internal inline fn Platform.weigh(
 
   claim never panics
 
-  prove every slot in at..at + lanes { @weighs_right(scale, segment, slot) } by {
-    unfold @has_truck(scale, segment, slot)
-  }
+  prove every slot in at..at + lanes { @weighs_right(scale, segment, slot) }
 
   @weigh_lanes(
     scale,

@@ -123,7 +123,6 @@ internal fn Stops.reasons(self, number: Size) -> List<Reason> {
   claim terminates
 
   bits = @stops[number].reasons
-  proof unfold are_reasons(bits, @station, @trucks[number])
 
   var reasons = List<Reason>(), left = u64(bits)
   reasons.reserve_exact(measure_count)

@@ -112,7 +112,6 @@ internal fn replay(station: Station, traffic: Traffic, proposals: [Limits]) -> R
   // With no proposals there's still a round, for the station's own limits.
   for first in 0..max(1, proposals.size) by round_size {
     invariant are_tallies(proposed, station, proposals.first_items(first), traffic.readings)
-    invariant first == 0 or current.is_for(station, station.limits, traffic.readings)
 
     round = proposals[first..].first_items(round_size)
     tallies = tally_trials(scale, traffic, [station.limits] + round, most_parts)
@@ -134,7 +133,6 @@ fn tally_trials(scale: Scale, traffic: Traffic, trials: [Limits], parts: Size) -
   by_part = tally_parts(plan, traffic, bounds)
 
   var tallies = List.filled(trials.size, Tally {})
-  proof blank_tallies_count_nobody(tallies, scale.station, trials)
   for number, part in by_part {
     invariant are_tallies(tallies, scale.station, trials, in_pages(traffic, 0, bounds[number]))
 

@@ -226,8 +226,6 @@ inline fn Digits.tabulate(edit self, place: Place, excesses: ProofOnly<List<u32>
     invariant every later in digit..16 { sets[later] == everybody }
 
     for bit in 0..4 {
-      invariant every later in digit + 1..16 { sets[later] == everybody }
-
       with_bit = @bits[4 * place + bit]
       for k in 0..set_words {
         invariant every j in 0..set_words {

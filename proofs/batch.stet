@@ -171,7 +171,6 @@ proof fn overloads_follow_the_rules(
   bits_name_a_reason(reasons)
   if slot < trucks.size {
     truck = trucks[slot]
-    measures_decide_the_stop(station, station.limits, truck)
     prove every measure in 0..measure_count {
       has_reason(station, truck, overloads[measure]) == (weighed[measure][lane] > most[measure])
     } by {
@@ -265,8 +264,6 @@ proof fn truck_is_in_its_page(screening: Screening, truck: Size) {
   claim has_bit(screening.called_in[truck / 64], truck % 64)
     == is_stopped(screening.station(), reading)
 
-  prove truck / 64 == number * words_per_page + place / 64
-  prove page.trucks.get(place) == reading and place % 64 == truck % 64
   unfold is_word(
     page.called_in[place / 64],
     page.before_word[place / 64],

@@ -184,7 +184,6 @@ internal proof fn flaws_follow_the_rules(scale: Scale, segment: Segment, slot: I
 
   claim flaws < 1 << Reason.all.size and (flaws == 0) == is_sound(truck, plausible)
 
-  unfold has_axles(truck, segment.axles)
   if segment.axles > scale.max_axles {} else {
     prove every reason: Reason {
       has_bit(flaws, Int(reason)) == has_flaw(truck, plausible, reason)
@@ -292,8 +291,6 @@ proof fn slot_is_loaded(platform: Platform, scale: Scale, segment: Segment, slot
   claim platform.has_truck(scale, segment, slot)
 
   axles = platform.axles_at(scale, segment.axles, slot)
-  unfold platform.axles_at(scale, segment.axles, slot)
-  unfold platform.has_truck(scale, segment, slot)
   if slot < segment.size { flaws_follow_the_rules(scale, segment, slot) }
   if slot < segment.size and platform.flaws[slot] == 0 {
     truck = segment.trucks[slot]

@@ -218,9 +218,5 @@ proof fn row_reads_back(segment: Segment, column: Size, number: Size) {
     cell_of(segment.trucks[number * 32 + k], column)
       == span.low
         + bits_in(rows[bit / 16][k], rows[(bit + width - 1) / 16][k], bit % 16, mask_of(width))
-  } by {
-    prove (number * 32 + k) / 32 == number and (number * 32 + k) % 32 == k
   }
-
-  unfold is_column(segment.rows, start, span, column_of(segment.trucks, column))
 }

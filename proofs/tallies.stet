@@ -35,11 +35,6 @@ spec fn Tally.is_sum_of(self, a: Tally, b: Tally) -> Bool {
     and every at in 0..reason_count { @by_reason[at] == a.by_reason[at] + b.by_reason[at] }
 }
 
-proof fn blank_tallies_count_nobody(tallies: [Tally], station: Station, trials: [Limits]) {
-  require tallies.size == trials.size, every tally in tallies { tally == Tally {} }
-  claim every at, tally in tallies { tally.is_for(station, trials[at], []) }
-}
-
 proof fn tallies_are_in_range(
   tallies: [Tally],
   station: Station,
@@ -65,9 +60,7 @@ proof fn tallies_add_up(
     are_tallies(b, station, trials, rest),
     sums.size == trials.size
   require every at, sum in sums { sum.is_sum_of(a[at], b[at]) }
-  claim every at, sum in sums { sum.is_for(station, trials[at], first + rest) } by {
-    unfold sum.is_for(station, trials[at], first + rest)
-  }
+  claim every at, sum in sums { sum.is_for(station, trials[at], first + rest) }
 }
 
 proof fn order_does_not_count(
@@ -500,7 +493,6 @@ proof fn counts_make_the_tally(counter: Counter, number: Size, tally: Tally) {
       }
 
       unfold has_counted(counter.thresholds[measure], station, seen, measure)
-      prove tally.count(reason) == number_over(station, seen, measure, limit)
     }
   }
 }

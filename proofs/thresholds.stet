@@ -113,10 +113,6 @@ proof fn digit_is_tabulated(
   prove every slot in 0..segment_capacity {
     has_truck(trucks, slot) == (digit_of(excesses[slot], place) >= digit)
   } by {
-    prove every bit in 4 * place..4 * place + 4 {
-      has_bit(digits.bits[bit][slot / 64], slot % 64) == has_bit(excesses[slot], bit)
-    }
-
     digit_has_four_bits(excesses[slot], place)
     four_bits_are_compared(digits.bits, place, digit, slot / 64, slot % 64)
   }
