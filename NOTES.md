@@ -1,19 +1,16 @@
 # Notes
 ## Open questions
-SPEC.md is a short brief, so these were decided here. The owner may want another answer.
-
-- **Which units?** Whole pounds, inches, miles per hour and degrees Fahrenheit.
-- **What does a calibration look like?** Two curves of factors, one by speed and one by pavement temperature, which are multiplied together.
-- **What is a group, and which limit does it get?** Axles are in one group while each is within the station's `group_spacing` of the next. The limits for smaller groups still apply inside a larger one, and a group of five or more is held as a whole to the limit for four. Both choices err toward calling a truck in. With the README's limits, five close axles of 10,001 lb each are stopped.
-- **Is the federal bridge formula wanted?** The brief names only single, group and total weights, so it isn't applied. Nor is there a separate limit for the steering axle. Both choices err toward letting a truck pass. With the README's limits, four axles of 20,000 lb that are 97 in apart are in no group, and pass.
+None.
 
 ## Rules that must always hold
 1. A truck with an incomplete or implausible reading is always called in.
-2. Tightening a limit never lets a previously stopped truck pass.
+2. Tightening a limit never lets a previously stopped truck pass. Switching the bridge formula on, or lowering its percentage, is a tightening.
 3. No truck passes with an axle, a group or a total whose corrected weight is over its limit.
-4. A truck with a sound reading that is within every limit is never stopped.
-5. A batch gives every truck exactly the corrected weights and reasons that the plain version gives it.
+4. A truck with a sound reading that is within every limit, and within the bridge formula if that's on, is never stopped.
+5. A batch gives every truck exactly the corrected weights, reasons and worst run that the plain version gives it.
 6. A replay counts exactly the stops that screening each truck with those limits would cause.
+7. With the bridge formula on, no truck passes with a run that's over, and no truck gets `over_bridge` without one.
+8. A verdict names a run exactly when it has `over_bridge`, and that run is the worst.
 
 ## Other rules
 - A curve is refused if it has no points, or if their speeds or temperatures don't strictly rise.
@@ -22,3 +19,5 @@ SPEC.md is a short brief, so these were decided here. The owner may want another
 - A plausible range whose minimum is above its maximum believes nothing, so every truck is called in.
 - A replay's stops include the incomplete and implausible readings, which no limit changes.
 - A truck with several reasons is one stop, and counts once under each reason.
+- A run of 96 in or less is never over the bridge formula and is never named, however low the percentage is.
+- The bridge percentage applies to the 68,000 lb for two tandems as it does to any other allowance.
