@@ -6,6 +6,9 @@ import ./reading { Plausible, Spacing }
 // The bound is far above any weight that a truck can be given, so it serves as "no limit".
 pub type Limit = Int where 0 <= it <= 1_000_000_000
 
+// How much of what the bridge formula allows may pass. At 100, it's the formula itself.
+pub type Percentage = Int where 50 <= it <= 200
+
 // The most that may pass, in corrected pounds. A weight that equals its limit passes.
 pub data Limits {
   single: Limit,  // Any one axle, in a group or not.

@@ -41,6 +41,14 @@ pub type Signal = pass | pull_in
 // An axle's corrected weight, in pounds.
 pub type Weight = Int where 0 <= it <= 260_000
 
+// Two or more consecutive axles, as the bridge formula judges them.
+pub data Run {
+  first: Int,  // Axles count from 0 at the front, and both ends are in the run.
+  last: Int,
+  weight: Int,
+  allowance: Int,  // What the formula allows, before the station's percentage.
+}
+
 pub data Verdict {
   reasons: List<Reason>,
   weights: List<Weight>,  // One for each axle, or none at all if the reading can't be trusted.

@@ -1,0 +1,57 @@
+// The federal bridge formula, which limits the weight of each run of axles by how long it is.
+must only panic explicitly
+
+import ./reading { AxleCount, Spacing, most_axles }
+import ./station { Percentage }
+import ./verdict { Run, Weight }
+
+// The formula doesn't apply to a run that's at most this long, whatever the group spacing is.
+internal const tandem_span = 96
+
+// Two tandems that span at least this many feet are allowed at least this many pounds.
+internal const two_tandems_feet = 36
+internal const two_tandems_allowance = 68_000
+
+// An allowance is a whole number of these, in pounds.
+internal const allowance_step = 500
+
+// The inches from a run's first axle to its last.
+internal type RunSpan = Int where 0 <= it <= most_axles * 65_535
+
+// Returns the run that's furthest over its share of the formula, or none if no run is over.
+internal fn worst_run(percentage: Percentage, weights: [Weight], spacings: [Spacing]) -> Run? {
+  require spacings.size + 1 == weights.size <= most_axles
+
+  var worst: Run? = none, worst_excess = 0
+  for first in 0..weights.size {
+    var weight: Int = weights[first], span = 0
+    for last in first + 1..weights.size {
+      weight += weights[last]
+      span += spacings[last - 1]
+      if span <= tandem_span { continue }
+
+      ends_are_tandems = spacings[first] <= tandem_span and spacings[last - 1] <= tandem_span
+      allowance = allowance_for(last + 1 - first, span, ends_are_tandems)
+      excess = 100 * weight - percentage * allowance
+
+      // A tie stays with the run that was found first.
+      if excess > worst_excess {
+        (worst, worst_excess) = (Run { first, last, weight, allowance }, excess)
+      }
+    }
+  }
+
+  worst
+}
+
+// What a run may weigh. `ends_are_tandems` says that its first and last spacings are both short.
+internal fn allowance_for(axles: AxleCount, span: RunSpan, ends_are_tandems: Bool) -> Int {
+  feet = (span + 6) / 12
+
+  // Adding just under half of the divisor rounds to the nearest step, and takes a half down.
+  steps = (feet * axles + (axles - 2) / 2) / (axles - 1) + 12 * axles + 36
+  by_formula = allowance_step * steps
+
+  is_two_tandems = axles == 4 and ends_are_tandems and feet >= two_tandems_feet
+  if is_two_tandems { max(by_formula, two_tandems_allowance) } else { by_formula }
+}
