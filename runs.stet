@@ -1,0 +1,83 @@
+// Applies the bridge formula to a block of trucks at once, one in each lane. It boils each truck
+// down to the percentage that it needs, which is the lowest at which none of its runs is over. A
+// station's percentage is then a limit on that number, so one weighing serves for any percentage.
+// Vectors divide slowly by anything but a constant, so both such divisions are done another way.
+
+import ./bridge { allowance_step, tandem_span, two_tandems_allowance, two_tandems_feet }
+import ./kernel { Block, Weights, lanes }
+import ./reading { most_axles }
+import ./segment { Column, column_count, spacing_column }
+
+// A truck that needs more is counted as needing this, which is still above any station's.
+internal const top_percentage = 255
+
+// `weights` has a row for each axle. The spacings are in this block of `columns`.
+internal simd fn percentages_needed(
+  weights: [Weights],
+  columns: [Column],
+  block: Block,
+) -> Weights {
+  require weights.size <= most_axles, column_count(weights.size) <= columns.size
+
+  at = block * lanes
+
+  var needed = [i32(0); lanes]
+  for first in 0..weights.size - 1 {
+    front = columns[spacing_column(first + 1)]
+
+    var weight = weights[first], span = [u32(0); lanes]
+    for last in first + 1..weights.size {
+      rear = columns[spacing_column(last)]
+      gaps = Divisor(u32(last - first))
+      for k in 0..lanes {
+        weight[k] = weight[k] +% weights[last][k]
+        span[k] = span[k] +% u32(rear[at + k])
+        steps = allowed_steps(gaps, span[k], max(front[at + k], rear[at + k]))
+        percentage = percentage_of(weight[k], i32.wrap(steps))
+        needed[k] = max(needed[k], if span[k] > tandem_span { percentage } else { 0 })
+      }
+    }
+  }
+
+  needed
+}
+
+// Divides by multiplying by a reciprocal, which has this many bits after its point.
+const reciprocal_bits = 29
+
+type Divisor { value: u32, reciprocal: u32 }
+
+inline fn Divisor.new(value: u32) -> Divisor {
+  Divisor { value, reciprocal: (1 << reciprocal_bits) / value + 1 }
+}
+
+inline fn Divisor.divide(self, number: u32) -> u32 {
+  u32.wrap((u64(number) * u64(@reciprocal)) >> reciprocal_bits)
+}
+
+// A run's allowance, in steps of 500 lb. `wider_end` is the larger of its first and last spacings.
+inline fn allowed_steps(gaps: Divisor, span: u32, wider_end: u16) -> u32 {
+  axles = gaps.value +% 1
+  feet = (span +% 6) / 12
+
+  // L × N / (N − 1) is L + L / (N − 1).
+  steps = feet +% gaps.divide(feet +% (axles -% 2) / 2) +% (12 *% axles +% 36)
+  is_two_tandems = (axles == 4) & (wider_end <= tandem_span) & (feet >= two_tandems_feet)
+  max(steps, if is_two_tandems { two_tandems_allowance / allowance_step } else { 0 })
+}
+
+// A weight as a percentage of an allowance, rounded up. It starts from the top, and takes off each
+// power of two that there's room for.
+inline fn percentage_of(weight: i32, steps: i32) -> i32 {
+  one_percent = steps *% (allowance_step / 100)
+
+  var percentage = i32(top_percentage), room = top_percentage *% one_percent -% weight
+  for bit in reverse 0..8 {
+    pounds = one_percent <<% bit
+    has_room = room >= pounds
+    percentage = if has_room { percentage -% (i32(1) << bit) } else { percentage }
+    room = if has_room { room -% pounds } else { room }
+  }
+
+  percentage
+}
