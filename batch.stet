@@ -4,6 +4,7 @@
 part proofs/batch
 
 import masks
+import ./bridge
 import ./calibration { corrected }
 import ./kernel {
   Block, Job, Platform, ReasonBits, Scale, Weighed, Weights, bit_if, bit_of, bits_name_a_reason,
@@ -16,10 +17,10 @@ import ./proofs/arrivals {
 }
 import ./proofs/bits { are_left, low_bits_are_kept, mask_counts_items }
 import ./proofs/measures { measure_decides_reason, measures_decide_the_stop }
-import ./reading { Reading, has_only_flaw, is_sound }
+import ./reading { Reading, Spacing, has_only_flaw, is_sound }
 import ./rules { has_reason, is_stopped, is_verdict_on, weights_of }
 import ./segment { Segment, row_size, segment_capacity }
-import ./station { Limit, Limits, Station }
+import ./station { Limit, Limits, Percentage, Station }
 import ./stops { Stops, are_reasons, too_heavy }
 import ./traffic {
   Binned, Traffic, are_in_place, is_listing, listed, listing_grows, most_trucks,
@@ -43,14 +44,17 @@ type InOrder {
   }
 
 // The verdicts on a batch. Trucks are numbered from 0, in the order that they were added. It
-// borrows the Traffic, to work out the weights of a truck that passed if they're asked for.
+// borrows the Traffic, to work out a worst run, or the weights of a truck that passed, if they're
+// asked for.
 pub type Screening {
   traffic: read Traffic,
   scale: Scale,
+  bridge: Percentage?,
   trucks: Size,
   pages: List<InOrder>,
   called_in: List<u64>,  // The pages' bits in one list, where `signal` finds them sooner.
 }
+  claim @bridge == @scale.station.limits.bridge
   claim are_joined(@pages, @called_in)
   claim @trucks == @traffic.readings.size and @pages.size == @traffic.page_count()
   claim every number, page in @pages { page.is_for(@scale.station, @traffic, number) }
@@ -76,7 +80,14 @@ internal fn screen(station: Station, traffic: Traffic) -> Screening {
   })
 
   called_in = join_bits(pages)
-  Screening { traffic, scale: settings.scale, trucks: traffic.size(), called_in, pages }
+  Screening {
+    traffic,
+    scale: settings.scale,
+    bridge: station.limits.bridge,
+    trucks: traffic.size(),
+    called_in,
+    pages,
+  }
 }
 
 fn join_bits(pages: [InOrder]) -> List<u64> {
@@ -265,7 +276,7 @@ simd fn Found.screen(
     invariant @stops.station == old @stops.station and weights.size == segment.axles
     invariant @has_screened(first + block * lanes, @trucks.size)
 
-    weighed = platform.weigh(scale, segment, block, edit weights)
+    weighed = platform.weigh(scale, job, block, edit weights)
     reasons = overloads_in(weighed, most)
     prove every k in 0..lanes {
       is_judged(scale.station, segment.trucks, block * lanes + k, reasons[k])
@@ -570,7 +581,13 @@ pub fn Screening.verdict(self, truck: Size) -> Verdict {
     weights.push(weight)
   }
 
-  Verdict { reasons: page.stops.reasons(stop), weights }
+  reasons = page.stops.reasons(stop)
+  if @bridge is some(percentage) and reasons.has(:over_bridge) {
+    spacings = @traffic.spacings(truck).map(spacing => Spacing(spacing))
+    return Verdict { reasons, worst_run: bridge.worst_run(percentage, weights, spacings), weights }
+  }
+
+  Verdict { reasons, weights }
 }
 
 fn Screening.weigh_again(self, truck: Size) -> List<Weight> {

@@ -12,6 +12,7 @@ import ./proofs/measures {
 }
 import ./reading { AxleCount, Reading, has_flaw, is_sound }
 import ./rules { weights_of }
+import ./runs { percentages_needed, top_percentage }
 import ./segment {
   Column, Segment, Slot, Span, TruckCount, cell_of, column_count, has_axles, is_spacing,
   load_column, lowest_temperature, row_size, segment_capacity, spacing_column, span_has_cell,
@@ -214,6 +215,7 @@ internal data Job {
   bin: Size,
   segment: read Segment,
   needs_weighing: Bool,
+  needs_formula: Bool,     // Whether its weighing has to include the bridge formula.
   upcoming: read Segment,  // The next that needs weighing, which is worth loading ahead of time.
 }
 
@@ -236,8 +238,9 @@ internal fn Scale.jobs(self, segments: [Binned], limits: Limits) -> List<Job> {
   jobs.reserve_exact(segments.size)
   for at, binned in segments {
     segment = binned.segment
-    needs_weighing = @may_be_over(segment, limits)
-    jobs.push(Job { bin: binned.bin, segment, needs_weighing, upcoming: segment })
+    needs_formula = limits.bridge is not none
+    needs_weighing = needs_formula or @may_be_over(segment, limits)
+    jobs.push(Job { bin: binned.bin, segment, needs_weighing, needs_formula, upcoming: segment })
     if needs_weighing {
       jobs[last_heavy].upcoming = segment
       last_heavy = at
@@ -338,7 +341,7 @@ internal simd fn Platform.load(edit self, scale: Scale, job: Job) {
     invariant @columns.size == old @columns.size
     invariant every done in 0..column { scale.will_do(@columns[done], segment.trucks, done) }
 
-    scale.read_column(segment, column, edit @columns[column])
+    scale.read_column(job, column, edit @columns[column])
   }
 
   spec unpacked = @columns
@@ -354,17 +357,19 @@ internal simd fn Platform.load(edit self, scale: Scale, job: Job) {
   }
 }
 
-inline fn Scale.read_column(self, segment: Segment, column: Size, edit values: Column) {
-  proved require column < segment.spans.size
-  claim @will_do(values, segment.trucks, column)
+inline fn Scale.read_column(self, job: Job, column: Size, edit values: Column) {
+  proved require column < job.segment.spans.size
+  claim @will_do(values, job.segment.trucks, column)
 
-  span = segment.spans[column]
+  span = job.segment.spans[column]
 
-  // Usually two axles are close in every truck or in none, and then any one spacing will do.
-  if is_spacing(column) and (span.high <= @group_spacing or span.low > @group_spacing) {
+  // Usually two axles are close in every truck or in none. Then any one spacing will do, except for
+  // the bridge formula.
+  are_alike = span.high <= @group_spacing or span.low > @group_spacing
+  if is_spacing(column) and are_alike and not job.needs_formula {
     values.fill(span.low)
   } else {
-    segment.unpack(column, edit values)
+    job.segment.unpack(column, edit values)
   }
 }
 
@@ -428,21 +433,27 @@ internal spec fn Platform.has_loaded(self, scale: Scale, segment: Segment) -> Bo
 }
 
 // A measure is what one limit applies to: a truck's heaviest axle, tandem, tridem or larger group,
-// or its total. These are the reasons for being over each.
-internal const overloads: [Reason; 5] = [
+// its total, or the bridge percentage that it needs. These are the reasons for being over each.
+internal const overloads: [Reason; 6] = [
   :over_single,
   :over_tandem,
   :over_tridem,
   :over_quad,
   :over_total,
+  :over_bridge,
 ]
 
 internal const measure_count = overloads.size
 
+// The measures before this one are weights.
+internal const bridge_measure = measure_count - 1
+
 internal type Measure = Int where 0 <= it < measure_count
 
+// With the bridge formula off, its limit is one that no truck is over.
 internal fn by_measure(limits: Limits) -> [Limit; measure_count] {
-  [limits.single, limits.tandem, limits.tridem, limits.quad, limits.total]
+  bridge: Limit = if limits.bridge is some(percentage) { percentage } else { top_percentage }
+  [limits.single, limits.tandem, limits.tridem, limits.quad, limits.total, bridge]
 }
 
 // Each measure of each truck in a block, or 0 where the truck has no such group.
@@ -457,14 +468,18 @@ internal spec fn measure_at(station: Station, trucks: [Reading], slot: Int, meas
   if 0 <= slot < trucks.size { measure_of(station, trucks[slot], measure) } else { 0 }
 }
 
-// Weighs one block. Each axle's corrected weights go in `kept`, unless that's empty.
+// Weighs one block. Each axle's corrected weights go in `kept`, unless that's empty, which it
+// can't be if the job needs the bridge formula. If it doesn't, the trucks' percentages are left
+// at 0.
 internal inline fn Platform.weigh(
   self,
   scale: Scale,
-  segment: Segment,
+  job: Job,
   block: Block,
   edit kept: [Weights],
 ) -> Weighed {
+  spec segment = job.segment
+
   proved require @has_loaded(scale, segment), kept.size == 0 or kept.size == segment.axles
 
   spec at = block * lanes
@@ -485,13 +500,16 @@ internal inline fn Platform.weigh(
 
   prove every slot in at..at + lanes { @weighs_right(scale, segment, slot) }
 
-  @weigh_lanes(
+  [single, tandem, tridem, quad, total] = @weigh_lanes(
     scale,
-    segment.axles,
+    job.segment.axles,
     block,
     edit kept,
     proof_only(range_list(at, at + lanes).map(slot => @axles_at(scale, segment.axles, slot))),
   )
+
+  bridge = if job.needs_formula { percentages_needed(kept, @columns, block) } else { [0; lanes] }
+  [single, tandem, tridem, quad, total, bridge]
 }
 
 internal spec fn is_in_lane(rows: [Weights], lane: masks.Lane16, weights: [Int]) -> Bool {
@@ -505,7 +523,7 @@ inline fn Platform.weigh_lanes(
   block: Block,
   edit kept: [Weights],
   trucks: ProofOnly<List<Axles>>,
-) -> Weighed {
+) -> [Weights; bridge_measure] {
   proved require @columns.size >= column_count(axles),
     kept.size == 0 or kept.size == axles,
     trucks.size == lanes
@@ -514,7 +532,7 @@ inline fn Platform.weigh_lanes(
       and trucks[k] == @axles_at(scale, axles, block * lanes + k)
   }
 
-  claim every measure in 0..measure_count {
+  claim every measure in 0..bridge_measure {
     every k in 0..lanes { result[measure][k] == trucks[k].measure(measure, axles) }
   }
 

@@ -1,8 +1,9 @@
 // Screens one truck in the plainest way. This defines what a batch and a replay have to answer.
 must only panic explicitly
 
+import ./bridge
 import ./calibration { corrected }
-import ./reading { Reading, measured, most_axles }
+import ./reading { Reading, Spacing, measured, most_axles }
 import ./rules { has_run_over, is_over, is_verdict_on }
 import ./station { Limits, Station }
 import ./verdict { Reason, Verdict, Weight, are_in_order }
@@ -17,7 +18,14 @@ internal fn screen(station: Station, reading: Reading) -> Verdict {
   factor = station.calibration.factor(measured(reading.speed), measured(reading.temperature))
   weights: List<Weight> = reading.loads.map(load => corrected(measured(load), factor))
   is_close = reading.spacings.map(spacing => measured(spacing) <= station.group_spacing)
-  Verdict { reasons: overloads(station.limits, weights, is_close), weights }
+
+  var reasons = overloads(station.limits, weights, is_close)
+  percentage = station.limits.bridge else return Verdict { reasons, weights }
+
+  spacings: List<Spacing> = reading.spacings.map(spacing => measured(spacing))
+  worst_run = bridge.worst_run(percentage, weights, spacings)
+  if worst_run is not none { reasons.push(:over_bridge) }
+  Verdict { reasons, weights, worst_run }
 }
 
 // `is_close[i]` says whether axles i and i + 1 are in one group.

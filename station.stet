@@ -16,6 +16,7 @@ pub data Limits {
   tridem: Limit,  // Any three.
   quad: Limit,    // A whole group of four or more.
   total: Limit,
+  bridge: Percentage? = none,  // Any run of axles. The formula is off unless this is given.
 }
 
 pub data Station {

@@ -5,7 +5,7 @@ part proofs/tallies
 
 import masks
 import ./kernel {
-  Block, Job, Platform, ReasonBits, Scale, Weighed, Weights, bit_of, by_measure,
+  Block, Job, Platform, ReasonBits, Scale, Weighed, Weights, bit_of, bridge_measure, by_measure,
   flaws_follow_the_rules, lanes, measure_at, measure_count, overloads,
 }
 import ./page { Page, impossible_bin, incomplete_bin, page_size }
@@ -17,7 +17,7 @@ import ./proofs/measures {
 import ./reading { Reading, has_flaw, has_only_flaw, is_sound }
 import ./rules { has_reason, is_stopped }
 import ./segment { Segment, TruckCount, row_size, segment_capacity }
-import ./station { Limits, Station }
+import ./station { Limits, Percentage, Station }
 import ./thresholds {
   Digits, Thresholds, TruckSet, are_over, count_above, has_truck, in_both, in_either,
   set_counts_items, set_words, size_of,
@@ -288,6 +288,7 @@ fn Counter.new(trials: [Limits], station: ProofOnly<Station>) -> Counter {
   tridem = Thresholds(trials.map(limits => limits.tridem))
   quad = Thresholds(trials.map(limits => limits.quad))
   total = Thresholds(trials.map(limits => limits.total))
+  bridge = Thresholds(trials.map(limits => by_measure(limits)[bridge_measure]))
 
   Counter {
     lowest: Limits {
@@ -296,6 +297,7 @@ fn Counter.new(trials: [Limits], station: ProofOnly<Station>) -> Counter {
       tridem: tridem.lowest(),
       quad: quad.lowest(),
       total: total.lowest(),
+      bridge: Percentage.of(bridge.lowest()),  // This is none if it's off in every trial.
     },
     trials: trials.map(limits => Trial {
       ranks: [
@@ -304,9 +306,10 @@ fn Counter.new(trials: [Limits], station: ProofOnly<Station>) -> Counter {
         tridem.rank_of(limits.tridem),
         quad.rank_of(limits.quad),
         total.rank_of(limits.total),
+        bridge.rank_of(by_measure(limits)[bridge_measure]),
       ],
     }),
-    thresholds: [single, tandem, tridem, quad, total],
+    thresholds: [single, tandem, tridem, quad, total, bridge],
     station,
     limits: proof_only(trials),
   }
@@ -382,7 +385,7 @@ simd fn Counter.add_segment(edit self, edit room: Room, scale: Scale, job: Job) 
 
   if job.needs_weighing {
     room.platform.load(scale, job)
-    room.test(scale, segment, edit @thresholds, @seen)
+    room.test(scale, job, edit @thresholds, @seen)
     count_overweight(@thresholds, edit @trials, @station, @limits, @seen, segment.trucks)
   } else {
     proof light_trucks_change_no_count(self, trucks)
@@ -453,10 +456,12 @@ inline fn Tally.add_inspected(
 inline fn Room.test(
   edit self,
   scale: Scale,
-  segment: Segment,
+  job: Job,
   edit thresholds: [Thresholds; measure_count],
   seen: ProofOnly<List<Reading>>,
 ) {
+  spec segment = job.segment
+
   proved require @platform.has_loaded(scale, segment), seen.size <= most_trucks
   proved require every measure in 0..measure_count {
     has_counted(thresholds[measure], scale.station, seen, measure)
@@ -469,8 +474,8 @@ inline fn Room.test(
 
   claim never panics
 
-  size = segment.size.round_up(64)
-  heaviest = weigh_all(@platform, scale, segment, size, edit @weights)
+  size = job.segment.size.round_up(64)
+  heaviest = weigh_all(@platform, scale, job, size, edit @weights)
   for measure in 0..measure_count {
     var most = i32(0)
     for k in 0..lanes {
@@ -498,10 +503,12 @@ inline fn Room.test(
 inline fn weigh_all(
   platform: Platform,
   scale: Scale,
-  segment: Segment,
+  job: Job,
   size: TruckCount,
   edit weights: [[i32; segment_capacity]; measure_count],
 ) -> Weighed {
+  spec segment = job.segment
+
   proved require platform.has_loaded(scale, segment), size % lanes == 0
   claim every measure in 0..measure_count {
     is_measured(weights[measure], result[measure], scale.station, segment.trucks, measure, size)
@@ -509,9 +516,11 @@ inline fn weigh_all(
 
   claim never panics
 
-  var heaviest = [[i32(0); lanes]; measure_count], no_axles = List<Weights>()
+  var heaviest = [[i32(0); lanes]; measure_count]
+  var by_axle =
+    List<Weights>.filled(if job.needs_formula { job.segment.axles } else { 0 }, [0; lanes])
   for block in 0..size / lanes {
-    weighed = platform.weigh(scale, segment, block, edit no_axles)
+    weighed = platform.weigh(scale, job, block, edit by_axle)
     for measure in 0..measure_count {
       invariant every at in 0..measure_count {
         is_measured(

@@ -14,7 +14,8 @@ import ./proofs/arrivals {
 }
 import ./reading { AxleCount, Reading, fewest_axles, has_every_value, most_axles }
 import ./segment {
-  Segment, cell_of, has_axles, load_column, segment_capacity, speed_column, temperature_column,
+  Segment, cell_of, has_axles, load_column, segment_capacity, spacing_column, speed_column,
+  temperature_column,
 }
 
 // This is as many as a list can hold.
@@ -421,6 +422,20 @@ internal fn Traffic.stored(self, truck: Size) -> Stored {
   claim every axle, load in result.loads { load == cell_of(reading, 2 * axle + 2) }
   claim never panics
 
+  @look_up(truck, (axles, value_in) => Stored(axles, value_in))
+}
+
+// The spacings of such a truck, as they're stored.
+internal fn Traffic.spacings(self, truck: Size) -> List<u16> {
+  @look_up(
+    truck,
+    (axles, value_in) => List.filled_by(axles - 1, gap => value_in(spacing_column(gap + 1))),
+  )
+}
+
+inline fn Traffic.look_up<T>(self, truck: Size, visit: fn(AxleCount, fn(Size) -> u16) -> T) -> T {
+  spec reading = @readings[truck]
+
   number = truck / page_size
   page = @page(number)
   proof { page_is_filed(self, number) }
@@ -444,8 +459,8 @@ internal fn Traffic.stored(self, truck: Size) -> Stored {
   axles = axles_in(bin)
   slot = earlier % capacity_for(axles)
   if page.segments_from(bin).get(earlier / capacity_for(axles)) is some(segment) {
-    return Stored(axles, column => segment.value(column, slot))
+    return visit(axles, column => segment.value(column, slot))
   }
 
-  Stored(axles, column => @last.bins.value(bin, column, slot))
+  visit(axles, column => @last.bins.value(bin, column, slot))
 }

@@ -16,6 +16,7 @@ pub type Reason =
   | over_tridem
   | over_quad
   | over_total
+  | over_bridge
 
 // Whether the reasons are listed in that order, with none twice.
 internal spec fn are_in_order(reasons: [Reason]) -> Bool {
@@ -51,7 +52,8 @@ pub data Run {
 
 pub data Verdict {
   reasons: List<Reason>,
-  weights: List<Weight>,  // One for each axle, or none at all if the reading can't be trusted.
+  weights: List<Weight>,   // One for each axle, or none at all if the reading can't be trusted.
+  worst_run: Run? = none,  // The axles to weigh, if the truck has `over_bridge`.
 } where weights.size <= most_axles
 
 pub fn Verdict.signal(self) -> Signal {

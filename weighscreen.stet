@@ -28,12 +28,14 @@ pub type Reading = reading.Reading
 pub type Plausible = reading.Plausible
 
 pub type Limit = station.Limit
+pub type Percentage = station.Percentage
 pub type Limits = station.Limits
 pub type Station = station.Station
 
 pub type Reason = verdict.Reason
 pub type Signal = verdict.Signal
 pub type Weight = verdict.Weight
+pub type Run = verdict.Run
 pub type Verdict = verdict.Verdict
 
 pub type Traffic = traffic.Traffic

@@ -32,8 +32,9 @@ test "a batch gives each truck the plain verdict" (seed: u64, count: u8) {
 
 test "a batch of several segments has every reason, and trucks that pass" {
   var rng = random.new(1)
-  station = Station { limits, calibration: Calibration {} }
+  station = Station { limits: Limits { ..limits, bridge: 90 }, calibration: Calibration {} }
   readings = draw_readings(edit rng, station.plausible, 5_000)
+  expect_plain_verdicts(Station { ..station, limits }, readings)
   expect_plain_verdicts(station, readings)
 
   verdicts = readings.map(reading => screen(station, reading))

@@ -25,12 +25,14 @@ fn draw_limit(edit rng: Rng, usual: Int) -> Int {
 }
 
 pub fn draw_limits(edit rng: Rng) -> Limits {
+  any_percentage = rng.between(50, 200)
   Limits {
     single: draw_limit(edit rng, 14_000),
     tandem: draw_limit(edit rng, 24_000),
     tridem: draw_limit(edit rng, 34_000),
     quad: draw_limit(edit rng, 46_000),
     total: draw_limit(edit rng, 60_000),
+    bridge: if rng.chance(0.4) { none } else { one_of(edit rng, [50, 100, 200, any_percentage]) },
   }
 }
 

@@ -83,7 +83,7 @@ test "a full segment can be stopped for every reason at once" {
   ])
 }
 
-test "tighter limits let no stopped truck pass" (seed: u64, cuts: [u16; 5]) {
+test "tighter limits let no stopped truck pass" (seed: u64, cuts: [u16; 5], points: u8) {
   var rng = random.new(seed)
   station = draw_station(edit rng)
   current = station.limits
@@ -93,6 +93,7 @@ test "tighter limits let no stopped truck pass" (seed: u64, cuts: [u16; 5]) {
     tridem: max(0, current.tridem - cuts[2]),
     quad: max(0, current.quad - cuts[3]),
     total: max(0, current.total - cuts[4]),
+    bridge: if points == 0 { current.bridge } else { max(50, (current.bridge else 201) - points) },
   }
 
   outcome = replay(station, Traffic.of(draw_readings(edit rng, station.plausible, 100)), [tighter])
@@ -110,6 +111,7 @@ test "likely traffic is counted exactly under many nearby proposals" (seed: u64)
       tridem: rng.between(36_000, 48_000),
       quad: rng.between(42_000, 58_000),
       total: rng.between(68_000, 92_000),
+      bridge: if seed % 2 == 0 or rng.chance(0.3) { none } else { rng.between(85, 115) },
     })
   }
 

@@ -1,0 +1,140 @@
+// The owner's cases for the bridge formula, through the public calls.
+
+import weighscreen {
+  Calibration, Curve, Limits, Percentage, Reading, Reason, Run, Station, Traffic, replay, screen,
+  screen_batch,
+}
+
+const limits = Limits {
+  single: 20_000,
+  tandem: 34_000,
+  tridem: 42_000,
+  quad: 50_000,
+  total: 80_000,
+}
+
+fn station(bridge: Percentage?) -> Station {
+  Station { limits: Limits { ..limits, bridge }, calibration: Calibration {} }
+}
+
+fn truck(loads: [Int], spacings: [Int]) -> Reading {
+  Reading {
+    loads: loads.map(load => some(load)),
+    spacings: spacings.map(spacing => some(spacing)),
+    speed: 60,
+    temperature: 70,
+  }
+}
+
+const dump_truck = truck([19_500, 14_000, 14_000, 14_000], [130, 52, 52])
+const two_tandems = truck([12_000, 17_000, 17_000, 17_000, 17_000], [186, 52, 324, 50])
+const close_pair = truck([19_500; 2], [96])
+const spread_axles = truck([20_000; 4], [97; 3])
+const doubtful = Reading { ..dump_truck, speed: none }
+
+fn run(first: Int, last: Int, weight: Int, allowance: Int) -> Run {
+  Run { first, last, weight, allowance }
+}
+
+// Screens the truck alone and in a batch.
+fn expect_verdict(at: Station, reading: Reading, reasons: [Reason], worst_run: Run? = none) {
+  verdict = screen(at, reading)
+  expect verdict.reasons == reasons and verdict.worst_run == worst_run
+
+  traffic = Traffic.of([reading])
+  expect screen_batch(at, traffic).verdict(0) == verdict
+}
+
+test "the formula is off unless it's given" {
+  expect_verdict(Station { limits, calibration: Calibration {} }, dump_truck, [])
+}
+
+test "a percentage is from 50 to 200" {
+  expect Percentage.of(each(50, 200)) is not none
+  expect Percentage.of(each(49, 201)) is none
+}
+
+test "a short, heavy truck is called in, though it's within every other limit" {
+  whole = run(0, 3, 61_500, 55_500)
+  expect_verdict(station(each(100, 110)), dump_truck, [:over_bridge], whole)
+  expect_verdict(station(111), dump_truck, [])
+
+  low_total = Station { ..station(100), limits: Limits { ..limits, total: 60_000, bridge: 100 } }
+  expect_verdict(low_total, dump_truck, [:over_total, :over_bridge], whole)
+}
+
+test "two tandems get their exception only from 36 ft" {
+  expect_verdict(station(100), two_tandems, [])
+
+  shorter = Reading { ..two_tandems, spacings: [187, 52, 323, 50] }
+  expect_verdict(station(100), shorter, [:over_bridge], run(1, 4, 68_000, 65_500))
+}
+
+test "half of 500 lb goes down, and the formula applies to corrected weights" {
+  just_within = truck([15_500, 15_000, 15_000], [106, 50])
+  expect_verdict(station(100), just_within, [])
+
+  just_over = truck([15_501, 15_000, 15_000], [106, 50])
+  expect_verdict(station(100), just_over, [:over_bridge], run(0, 2, 45_501, 45_500))
+
+  adding = Station { ..station(100), calibration: Calibration { by_speed: Curve.flat(10_100) } }
+  expect_verdict(adding, just_within, [:over_bridge], run(0, 2, 45_955, 45_500))
+}
+
+test "a run of 96 in or less is left to the other limits, whatever the group spacing is" {
+  pair = run(0, 1, 39_000, 38_000)
+  expect_verdict(station(100), close_pair, [:over_tandem])
+  expect_verdict(station(100), truck([19_500; 2], [97]), [:over_bridge], pair)
+  expect_verdict(station(100), truck([19_500; 2], [102]), [])
+
+  wide = Station { ..station(100), group_spacing: 120 }
+  expect_verdict(wide, truck([19_500; 2], [97]), [:over_tandem, :over_bridge], pair)
+
+  narrow = Station { ..station(100), group_spacing: 40 }
+  expect_verdict(narrow, each(close_pair, two_tandems), [])
+}
+
+test "of two runs that are as bad, the one at the front is named" {
+  tied = truck([19_500; 4], [97, 600, 97])
+  expect_verdict(station(100), tied, [:over_bridge], run(0, 1, 39_000, 38_000))
+}
+
+test "axles that are in no group are still a run" {
+  expect_verdict(station(each(100, 137)), spread_axles, [:over_bridge], run(0, 3, 80_000, 58_000))
+  expect_verdict(station(138), spread_axles, [])
+}
+
+test "a doubtful reading keeps its reasons, and names no run" {
+  expect_verdict(station(100), doubtful, [:incomplete])
+  expect_verdict(station(100), Reading { ..dump_truck, speed: 3 }, [:implausible_speed])
+}
+
+test "a batch and a replay apply the formula, and each proposal has its own percentage" {
+  readings = [dump_truck, two_tandems, close_pair, spread_axles, doubtful]
+  traffic = Traffic.of(readings)
+  screening = screen_batch(station(100), traffic)
+  for number, reading in readings {
+    expect screening.verdict(number) == screen(station(100), reading)
+  }
+
+  outcome = replay(station(100), traffic, [
+    limits,
+    Limits { ..limits, bridge: 99 },
+    Limits { ..limits, bridge: 111 },
+    Limits { ..limits, total: 79_999 },
+  ])
+
+  counts = ([outcome.current] + outcome.proposed).map(tally => {
+    (tally.stops, tally.newly_stopped, tally.newly_passed, tally.count(:over_bridge))
+  })
+
+  expect counts == [(4, 0, 0, 2), (2, 0, 2, 0), (5, 1, 0, 3), (3, 0, 1, 1), (4, 1, 1, 0)]
+}
+
+test "a replay shows what switching the formula on would cost" {
+  traffic = Traffic.of([dump_truck, two_tandems, close_pair, spread_axles, doubtful])
+  outcome = replay(station(none), traffic, [Limits { ..limits, bridge: 100 }])
+  tally = outcome.proposed[0]
+  expect (outcome.current.stops, outcome.current.count(:over_bridge)) == (2, 0)
+  expect (tally.stops, tally.newly_stopped, tally.newly_passed) == (4, 2, 0)
+}
