@@ -5,6 +5,7 @@
 part proofs/kernel
 
 import masks
+import ./bridge { allowance_for, tandem_span }
 import ./calibration { CombinedFactor, unity }
 import ./proofs/measures {
   Axles, axles_of, group_is_the_longest_run, is_within, measure_of, sums_are_bounded, top_weight,
@@ -18,7 +19,7 @@ import ./segment {
   load_column, lowest_temperature, row_size, segment_capacity, spacing_column, span_has_cell,
   speed_column, temperature_column,
 }
-import ./station { Limit, Limits, Station }
+import ./station { Limit, Limits, Percentage, Station }
 import ./traffic { Binned }
 import ./verdict { Reason }
 
@@ -168,7 +169,7 @@ simd fn Scale.may_be_over(self, segment: Segment, limits: Limits) -> Bool {
     invariant worst.measure(0, axle) <= limits.single and worst.measure(1, axle) <= limits.tandem
     invariant worst.measure(2, axle) <= limits.tridem and worst.measure(3, axle) <= limits.quad
 
-    weight = Int(scaled(min(segment.spans[load_column(axle)].high, @loads.high), factor))
+    weight = @greatest_weight(segment, axle, factor)
     prove weight == worst.weight(axle)
     prove worst.is_joined(axle) == (axle > 0 and segment.spans[2 * axle + 1].low <= @group_spacing)
     proof sums_are_bounded(worst, axle)
@@ -196,6 +197,35 @@ simd fn Scale.may_be_over(self, segment: Segment, limits: Limits) -> Bool {
   }
 
   total > limits.total
+}
+
+// Whether a truck in the segment could be over the bridge formula, going by the same imaginary one.
+// A real truck's longer spacings could take a run past 96 in, or part its tandems. So every run is
+// judged here, and none gets the exception for two tandems.
+simd fn Scale.may_break_formula(self, segment: Segment, percentage: Percentage) -> Bool {
+  if segment.axles > @max_axles { return false }
+
+  by_speed = greatest_in(@by_speed, segment.spans[speed_column])
+  by_temperature = greatest_in(@by_temperature, segment.spans[temperature_column])
+  factor = scaled(by_speed, by_temperature)
+
+  for first in 0..segment.axles {
+    var weight = @greatest_weight(segment, first, factor), span = 0
+    for last in first + 1..segment.axles {
+      weight += @greatest_weight(segment, last, factor)
+      span += segment.spans[spacing_column(last)].low
+      allowance = allowance_for(last + 1 - first, max(span, tandem_span + 1), false)
+      if 100 * weight > percentage * allowance { return true }
+    }
+  }
+
+  false
+}
+
+inline fn Scale.greatest_weight(self, segment: Segment, axle: Size, factor: u32) -> Int {
+  proved require axle < segment.axles, factor <= 4 * unity
+
+  Int(scaled(min(segment.spans[load_column(axle)].high, @loads.high), factor))
 }
 
 inline fn greatest_in(factors: [u16; 256], span: Span) -> u16 {
@@ -238,7 +268,7 @@ internal fn Scale.jobs(self, segments: [Binned], limits: Limits) -> List<Job> {
   jobs.reserve_exact(segments.size)
   for at, binned in segments {
     segment = binned.segment
-    needs_formula = limits.bridge is not none
+    needs_formula = limits.bridge is some(percentage) and @may_break_formula(segment, percentage)
     needs_weighing = needs_formula or @may_be_over(segment, limits)
     jobs.push(Job { bin: binned.bin, segment, needs_weighing, needs_formula, upcoming: segment })
     if needs_weighing {

@@ -25,3 +25,20 @@ test "a segment whose worst values just meet the limits isn't weighed" {
     expect scale.jobs(segments, limits).map(job => job.needs_weighing) == [limits != met]
   })
 }
+
+test "the bridge formula is only worked out if it's on, and a segment's worst values are over it" {
+  bridge: Percentage? = each(none, 99, 100)
+  limits = Limits { single: 20_000, tandem: 34_000, tridem: 0, quad: 0, total: 80_000, bridge }
+  reading = Reading {
+    loads: [15_500, 15_000, 15_000],
+    spacings: [106, 50],
+    speed: 60,
+    temperature: 70,
+  }
+
+  scale = Scale(Station { limits, calibration: Calibration {} })
+  Traffic.of([reading]).with_segments(0, segments => {
+    job = scale.jobs(segments, limits)[0]
+    expect job.needs_formula == (bridge == 99) and job.needs_weighing == (bridge == 99)
+  })
+}

@@ -138,3 +138,17 @@ test "a replay shows what switching the formula on would cost" {
   expect (outcome.current.stops, outcome.current.count(:over_bridge)) == (2, 0)
   expect (tally.stops, tally.newly_stopped, tally.newly_passed) == (4, 2, 0)
 }
+
+test "a segment isn't skipped just because its shortest truck is let off" {
+  // The second truck is too long to be left to the other limits, or to be two tandems.
+  readings = each(
+    [close_pair, truck([19_500; 2], [97])],
+    [truck([17_000; 4], [96, 240, 96]), truck([17_000; 4], [97, 240, 96])],
+  )
+
+  lax = Station { ..station(100), limits: Limits { ..limits, tandem: 40_000, bridge: 100 } }
+  traffic = Traffic.of(readings)
+  screening = screen_batch(lax, traffic)
+  expect screening.reasons(0) == [] and screening.reasons(1) == [:over_bridge]
+  expect replay(lax, traffic, []).current.count(:over_bridge) == 1
+}
