@@ -1,7 +1,7 @@
 // Times a year of traffic.
 
 import random
-import weighscreen { Limits, Reading, Traffic }
+import weighscreen { Limits, Reading, Station, Traffic }
 import ../demo/highway
 
 // Prints the best time of a few runs. `work` returns a count, so that none of it can be left out.
@@ -21,11 +21,22 @@ fn time(name: Str, runs: Int, work: fn() -> Int) {
 }
 
 fn main() {
-  station = highway.station()
-
   var rng = random.new(2027), readings = List<Reading>()
   for _ in 0..highway.trucks_per_year { readings.push(highway.next_truck(edit rng)) }
   year = Traffic.of(readings)
+
+  station = highway.station()
+  Console.print("With the bridge formula off")
+  time_calls(station, readings, year)
+
+  // At 50, most trucks are called in and hardly a segment is skipped.
+  for bridge in [100, 50] {
+    Console.print("\nWith bridge {bridge}")
+    time_calls(Station { ..station, limits: Limits { ..station.limits, bridge } }, readings, year)
+  }
+}
+
+fn time_calls(station: Station, readings: [Reading], year: Traffic) {
   proposals = List.filled_by(100, i => Limits { ..station.limits, total: 72_000 + 100 * i })
 
   time(
@@ -40,6 +51,17 @@ fn main() {
     var stops = 0
     for truck in 0..screening.size() { stops += Int(screening.signal(truck) == :pull_in) }
     stops
+  })
+
+  time("screen_batch, read stops", 3, () => {
+    screening = weighscreen.screen_batch(station, year)
+    var runs = 0
+    for truck in 0..screening.size() {
+      if screening.signal(truck) == :pass { continue }
+      runs += Int(screening.verdict(truck).worst_run is not none)
+    }
+
+    runs
   })
 
   time(
