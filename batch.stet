@@ -276,7 +276,7 @@ simd fn Found.screen(
     invariant @stops.station == old @stops.station and weights.size == segment.axles
     invariant @has_screened(first + block * lanes, @trucks.size)
 
-    weighed = platform.weigh(scale, job, block, edit weights)
+    weighed = platform.weigh(scale, segment, job.measures(), block, edit weights)
     reasons = overloads_in(weighed, most)
     prove every k in 0..lanes {
       is_judged(scale.station, segment.trucks, block * lanes + k, reasons[k])

@@ -249,6 +249,11 @@ internal data Job {
   upcoming: read Segment,  // The next that needs weighing, which is worth loading ahead of time.
 }
 
+// How many of the measures have to be found.
+internal inline fn Job.measures(self) -> MeasureCount {
+  if @needs_formula { measure_count } else { bridge_measure }
+}
+
 // Whether the job is for this segment, and only skips weighing it if no truck is over a limit.
 internal spec fn Job.is_for(self, binned: Binned, station: Station, limits: Limits) -> Bool {
   @bin == binned.bin and @segment.trucks == binned.segment.trucks and @is_safe(station, limits)
@@ -480,6 +485,9 @@ internal const bridge_measure = measure_count - 1
 
 internal type Measure = Int where 0 <= it < measure_count
 
+// All of the measures, or all but the bridge formula's.
+internal type MeasureCount = Int where bridge_measure <= it <= measure_count
+
 // With the bridge formula off, its limit is one that no truck is over.
 internal fn by_measure(limits: Limits) -> [Limit; measure_count] {
   bridge: Limit = if limits.bridge is some(percentage) { percentage } else { top_percentage }
@@ -498,18 +506,16 @@ internal spec fn measure_at(station: Station, trucks: [Reading], slot: Int, meas
   if 0 <= slot < trucks.size { measure_of(station, trucks[slot], measure) } else { 0 }
 }
 
-// Weighs one block. Each axle's corrected weights go in `kept`, unless that's empty, which it
-// can't be if the job needs the bridge formula. If it doesn't, the trucks' percentages are left
-// at 0.
+// Finds one block's first few measures, and leaves any other at 0. Each axle's corrected weights go
+// in `kept`, unless that's empty, which it can't be for the bridge formula.
 internal inline fn Platform.weigh(
   self,
   scale: Scale,
-  job: Job,
+  segment: Segment,
+  measures: MeasureCount,
   block: Block,
   edit kept: [Weights],
 ) -> Weighed {
-  spec segment = job.segment
-
   proved require @has_loaded(scale, segment), kept.size == 0 or kept.size == segment.axles
 
   spec at = block * lanes
@@ -532,13 +538,18 @@ internal inline fn Platform.weigh(
 
   [single, tandem, tridem, quad, total] = @weigh_lanes(
     scale,
-    job.segment.axles,
+    segment.axles,
     block,
     edit kept,
     proof_only(range_list(at, at + lanes).map(slot => @axles_at(scale, segment.axles, slot))),
   )
 
-  bridge = if job.needs_formula { percentages_needed(kept, @columns, block) } else { [0; lanes] }
+  bridge = if measures > bridge_measure {
+    percentages_needed(kept, @columns, block)
+  } else {
+    [0; lanes]
+  }
+
   [single, tandem, tridem, quad, total, bridge]
 }
 

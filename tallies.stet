@@ -5,8 +5,8 @@ part proofs/tallies
 
 import masks
 import ./kernel {
-  Block, Job, Platform, ReasonBits, Scale, Weighed, Weights, bit_of, bridge_measure, by_measure,
-  flaws_follow_the_rules, lanes, measure_at, measure_count, overloads,
+  Block, Job, MeasureCount, Platform, ReasonBits, Scale, Weighed, Weights, bit_of, bridge_measure,
+  by_measure, flaws_follow_the_rules, lanes, measure_at, measure_count, overloads,
 }
 import ./page { Page, impossible_bin, incomplete_bin, page_size }
 import ./proofs/arrivals { bin_limit, by_bin, in_bin, listing_is_a_permutation, trucks_of }
@@ -337,7 +337,11 @@ fn Counter.add_page(edit self, edit room: Room, scale: Scale, page: Page, segmen
     invariant @seen == old @seen + listed(page.arrivals, segments[..at])
 
     proof listing_grows(page.arrivals, segments, at + 1)
-    @add_segment(edit room, scale, job)
+    if job.needs_formula {
+      @add_segment<measure_count>(edit room, scale, job)
+    } else {
+      @add_segment<bridge_measure>(edit room, scale, job)
+    }
   }
 }
 
@@ -359,11 +363,14 @@ fn Counter.add_unweighable(edit self, flaw: Reason, count: Size, trucks: ProofOn
   @seen = proof_only(@seen + trucks)
 }
 
-simd fn Counter.add_segment(edit self, edit room: Room, scale: Scale, job: Job) {
+// Each number of measures gets its own machine code, so the formula costs nothing where it's
+// skipped.
+simd fn Counter.add_segment<needed>(edit self, edit room: Room, scale: Scale, job: Job) {
   spec trucks = job.segment.trucks
 
   proved require @is_ready_for(scale),
     job.is_safe(scale.station, @lowest),
+    needed == job.measures(),
     @seen.size + trucks.size <= most_trucks
   claim @is_ready_for(scale) and @seen == old @seen + trucks
   claim never panics
@@ -385,8 +392,8 @@ simd fn Counter.add_segment(edit self, edit room: Room, scale: Scale, job: Job) 
 
   if job.needs_weighing {
     room.platform.load(scale, job)
-    room.test(scale, job, edit @thresholds, @seen)
-    count_overweight(@thresholds, edit @trials, @station, @limits, @seen, segment.trucks)
+    room.test(scale, segment, needed, edit @thresholds, @seen)
+    count_overweight(needed, @thresholds, edit @trials, @station, @limits, @seen, segment.trucks)
   } else {
     proof light_trucks_change_no_count(self, trucks)
   }
@@ -452,16 +459,15 @@ inline fn Tally.add_inspected(
   }
 }
 
-// Weighs the segment that's loaded, and tests each measure against its thresholds.
+// Weighs the segment that's loaded, and tests its first few measures against their thresholds.
 inline fn Room.test(
   edit self,
   scale: Scale,
-  job: Job,
+  segment: Segment,
+  measures: MeasureCount,
   edit thresholds: [Thresholds; measure_count],
   seen: ProofOnly<List<Reading>>,
 ) {
-  spec segment = job.segment
-
   proved require @platform.has_loaded(scale, segment), seen.size <= most_trucks
   proved require every measure in 0..measure_count {
     has_counted(thresholds[measure], scale.station, seen, measure)
@@ -474,9 +480,9 @@ inline fn Room.test(
 
   claim never panics
 
-  size = job.segment.size.round_up(64)
-  heaviest = weigh_all(@platform, scale, job, size, edit @weights)
-  for measure in 0..measure_count {
+  size = segment.size.round_up(64)
+  heaviest = weigh_all(@platform, scale, segment, measures, size, edit @weights)
+  for measure in 0..measures {
     var most = i32(0)
     for k in 0..lanes {
       invariant 0 <= most <= top_measure and every done in 0..k { heaviest[measure][done] <= most }
@@ -503,12 +509,11 @@ inline fn Room.test(
 inline fn weigh_all(
   platform: Platform,
   scale: Scale,
-  job: Job,
+  segment: Segment,
+  measures: MeasureCount,
   size: TruckCount,
   edit weights: [[i32; segment_capacity]; measure_count],
 ) -> Weighed {
-  spec segment = job.segment
-
   proved require platform.has_loaded(scale, segment), size % lanes == 0
   claim every measure in 0..measure_count {
     is_measured(weights[measure], result[measure], scale.station, segment.trucks, measure, size)
@@ -518,10 +523,10 @@ inline fn weigh_all(
 
   var heaviest = [[i32(0); lanes]; measure_count]
   var by_axle =
-    List<Weights>.filled(if job.needs_formula { job.segment.axles } else { 0 }, [0; lanes])
+    List<Weights>.filled(if measures > bridge_measure { segment.axles } else { 0 }, [0; lanes])
   for block in 0..size / lanes {
-    weighed = platform.weigh(scale, job, block, edit by_axle)
-    for measure in 0..measure_count {
+    weighed = platform.weigh(scale, segment, measures, block, edit by_axle)
+    for measure in 0..measures {
       invariant every at in 0..measure_count {
         is_measured(
           weights[at],
@@ -559,6 +564,7 @@ inline fn keep_block(
 }
 
 inline fn count_overweight(
+  measures: MeasureCount,
   thresholds: [Thresholds; measure_count],
   edit trials: [Trial],
   station: ProofOnly<Station>,
@@ -584,7 +590,7 @@ inline fn count_overweight(
 
   claim never panics
 
-  before = over_any(thresholds, trials[0].ranks)
+  before = over_any(measures, thresholds, trials[0].ranks)
   proof heavy_trucks_are_found(
     thresholds,
     trials[0].ranks,
@@ -596,7 +602,7 @@ inline fn count_overweight(
   )
   were_any = size_of(before) > 0
   for at, edit trial in trials {
-    trucks = over_any(thresholds, trial.ranks)
+    trucks = over_any(measures, thresholds, trial.ranks)
     proof {
       heavy_trucks_are_found(thresholds, trial.ranks, trucks, station, limits[at], seen, tested)
       heavy_trucks_are_counted(trucks, before, station, limits[at], tested)
@@ -609,6 +615,7 @@ inline fn count_overweight(
 }
 
 inline fn over_any(
+  measures: MeasureCount,
   thresholds: [Thresholds; measure_count],
   ranks: [Size; measure_count],
 ) -> TruckSet {
@@ -616,10 +623,10 @@ inline fn over_any(
     ranks[measure] < thresholds[measure].limits.size
   }
 
-  claim are_over_any(result, thresholds, ranks, measure_count)
+  claim are_over_any(result, thresholds, ranks, measures)
 
   var trucks: TruckSet = [0; set_words]
-  for measure in 0..measure_count {
+  for measure in 0..measures {
     trucks = in_either(trucks, thresholds[measure].trucks_over(ranks[measure]))
   }
 
