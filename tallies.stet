@@ -124,7 +124,7 @@ internal fn replay(station: Station, traffic: Traffic, proposals: [Limits]) -> R
 
 // The first of `trials` is the station's own limits.
 fn tally_trials(scale: Scale, traffic: Traffic, trials: [Limits], parts: Size) -> List<Tally> {
-  proved require parts > 0, trials.first() == scale.station.limits
+  proved require parts > 0, trials.first() == scale.station.limits, trials.size <= round_size + 1
   claim are_tallies(result, scale.station, trials, traffic.readings)
   claim never panics
 
@@ -243,8 +243,12 @@ fn tally_pages(plan: Plan, traffic: Traffic, first: Size, end: Size) -> List<Tal
   tallies
 }
 
+// The ranks of a trial's limits, among each measure's thresholds. Every trial is read for each
+// segment, so it pays to keep them small.
+type Ranks = [u16; measure_count]
+
 data Trial {
-  ranks: [Size; measure_count],  // Of its limits, among each measure's thresholds.
+  ranks: Ranks,
   overweight: Int = 0,
   still_overweight: Int = 0,  // Those that are over the station's own limits too.
 }
@@ -278,7 +282,7 @@ type Room {
 }
 
 fn Counter.new(trials: [Limits], station: ProofOnly<Station>) -> Counter {
-  proved require trials.first() == station.limits
+  proved require trials.first() == station.limits, trials.size <= round_size + 1
   claim result.station == station and result.limits == trials and result.seen.size == 0
   claim result.flawed.counts_flaws(station, [])
   claim never panics
@@ -301,12 +305,12 @@ fn Counter.new(trials: [Limits], station: ProofOnly<Station>) -> Counter {
     },
     trials: trials.map(limits => Trial {
       ranks: [
-        single.rank_of(limits.single),
-        tandem.rank_of(limits.tandem),
-        tridem.rank_of(limits.tridem),
-        quad.rank_of(limits.quad),
-        total.rank_of(limits.total),
-        bridge.rank_of(by_measure(limits)[bridge_measure]),
+        u16(single.rank_of(limits.single)),
+        u16(tandem.rank_of(limits.tandem)),
+        u16(tridem.rank_of(limits.tridem)),
+        u16(quad.rank_of(limits.quad)),
+        u16(total.rank_of(limits.total)),
+        u16(bridge.rank_of(by_measure(limits)[bridge_measure])),
       ],
     }),
     thresholds: [single, tandem, tridem, quad, total, bridge],
@@ -617,7 +621,7 @@ inline fn count_overweight(
 inline fn over_any(
   measures: MeasureCount,
   thresholds: [Thresholds; measure_count],
-  ranks: [Size; measure_count],
+  ranks: Ranks,
 ) -> TruckSet {
   proved require every measure in 0..measure_count {
     ranks[measure] < thresholds[measure].limits.size

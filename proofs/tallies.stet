@@ -287,11 +287,7 @@ proof fn measure_is_tested(
   }
 }
 
-spec fn are_ranks(
-  thresholds: [Thresholds; measure_count],
-  ranks: [Size; measure_count],
-  limits: Limits,
-) -> Bool {
+spec fn are_ranks(thresholds: [Thresholds; measure_count], ranks: Ranks, limits: Limits) -> Bool {
   every measure in 0..measure_count {
     thresholds[measure].limits.get(ranks[measure]) == by_measure(limits)[measure]
   }
@@ -301,7 +297,7 @@ spec fn are_ranks(
 spec fn are_over_any(
   trucks: TruckSet,
   thresholds: [Thresholds; measure_count],
-  ranks: [Size; measure_count],
+  ranks: Ranks,
   end: Int,
 ) -> Bool {
   every slot in 0..segment_capacity {
@@ -351,7 +347,7 @@ proof fn heavy_counts_add_up(
 
 proof fn heavy_trucks_are_found(
   thresholds: [Thresholds; measure_count],
-  ranks: [Size; measure_count],
+  ranks: Ranks,
   trucks: TruckSet,
   station: Station,
   limits: Limits,
@@ -427,7 +423,7 @@ proof fn light_trucks_change_no_count(counter: Counter, trucks: [Reading]) {
 spec fn Counter.has_filled_in(
   self,
   by_reason: [Int; reason_count],
-  ranks: [Size; measure_count],
+  ranks: Ranks,
   end: Int,
 ) -> Bool {
   every at in 0..first_overload { by_reason[at] == @flawed.by_reason[at] }
