@@ -9,6 +9,13 @@ import ../tests/counts { Counts }
 fn main() {
   station = highway.station()
   proposal = Limits { single: 18_000, tandem: 35_000, tridem: 38_000, quad: 45_000, total: 60_000 }
+  compare_year(station, proposal)
+
+  with_formula = Station { ..station, limits: Limits { ..station.limits, bridge: 95 } }
+  compare_year(with_formula, Limits { ..station.limits, tandem: 36_000, bridge: 100 })
+}
+
+fn compare_year(station: Station, proposal: Limits) {
   changed = Station { ..station, limits: proposal }
 
   var rng = random.new(1), year = Traffic()

@@ -50,7 +50,7 @@ test "the longest and heaviest truck doesn't overflow a lane" {
   doubling = Calibration { by_speed: Curve.flat(20_000), by_temperature: Curve.flat(20_000) }
   limit = each(66_299_999, 66_300_000)
   station = Station {
-    limits: Limits { ..limits, quad: limit, total: limit },
+    limits: Limits { ..limits, quad: limit, total: limit, bridge: each(none, 50, 200) },
     calibration: doubling,
     plausible: widest,
   }
@@ -85,7 +85,11 @@ test "every speed and temperature gets its own factor" {
 test "each truck is found again, on both sides of the end of a page" {
   set_time_limit(120s)
   var rng = random.new(3)
-  station = Station { limits, calibration: Calibration {} }
+  station = Station {
+    limits: Limits { ..limits, bridge: each(none, 90) },
+    calibration: Calibration {},
+  }
+
   readings = draw_readings(edit rng, station.plausible, 997)
   verdicts = readings.map(reading => screen(station, reading))
 

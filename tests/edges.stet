@@ -2,7 +2,9 @@
 // the plain version's. test/edges.sh builds it for each width of vector.
 
 import random { Rng }
-import weighscreen { Limits, Reading, Reason, Station, Traffic, replay, screen, screen_batch }
+import weighscreen {
+  Calibration, Limits, Reading, Reason, Station, Traffic, replay, screen, screen_batch,
+}
 import ./counts { Counts }
 import ./generate { draw_convoy, draw_limits, draw_readings, draw_station, widest }
 
@@ -25,6 +27,9 @@ fn main() {
   }
 
   for seed in 0..24 { try_convoy(seed, long_axle_counts[seed % 3], 65, edit seen) }
+  for axles in 2..=255 {
+    for spacing in [97, 102, 301] { try_full_length(axles, spacing, edit seen) }
+  }
 
   for reason in Reason.all {
     if not seen.reasons.has(reason) { panic("no truck was called in for {reason}") }
@@ -41,7 +46,8 @@ fn try_mixed(seed: Int, size: Size, edit seen: Counts) {
   compare("mixed traffic {seed} of {size}", station, readings, proposals, edit seen)
 }
 
-// Tries the limits that the convoy only just meets, and then each of them a pound lower.
+// Tries the limits that the convoy only just meets, and then each of them a pound lower. Then it
+// does the same for the bridge percentage.
 fn try_convoy(seed: Int, axles: Size, size: Size, edit seen: Counts) {
   var rng = random.new(u64(seed))
   station = Station { ..draw_station(edit rng), plausible: widest }
@@ -54,6 +60,7 @@ fn try_convoy(seed: Int, axles: Size, size: Size, edit seen: Counts) {
     total: lowest_met(station, readings, :over_total),
   }
 
+  needed = lowest_percentage(station, readings)
   trials = [
     met,
     Limits { ..met, single: max(0, met.single - 1) },
@@ -61,6 +68,8 @@ fn try_convoy(seed: Int, axles: Size, size: Size, edit seen: Counts) {
     Limits { ..met, tridem: max(0, met.tridem - 1) },
     Limits { ..met, quad: max(0, met.quad - 1) },
     Limits { ..met, total: max(0, met.total - 1) },
+    Limits { ..met, bridge: needed },
+    Limits { ..met, bridge: max(50, needed - 1) },
   ]
 
   for limits in trials {
@@ -89,6 +98,46 @@ fn lowest_met(station: Station, readings: [Reading], reason: Reason) -> Int {
   }
 
   low
+}
+
+// The lowest percentage at which no truck is over the bridge formula, or else the highest there is.
+fn lowest_percentage(station: Station, readings: [Reading]) -> Int {
+  50 + List.filled_by(150, i => 50 + i).partition_point(bridge => {
+    trial = Station { ..station, limits: Limits { ..station.limits, bridge } }
+    readings.any(reading => screen(trial, reading).reasons.has(:over_bridge))
+  })
+}
+
+// Tries a truck that weighs just what the formula allows it, and those with a pound less and more.
+fn try_full_length(axles: Size, spacing: Int, edit seen: Counts) {
+  lax = Limits {
+    single: no_limit,
+    tandem: no_limit,
+    tridem: no_limit,
+    quad: no_limit,
+    total: no_limit,
+  }
+
+  station = Station {
+    limits: Limits { ..lax, bridge: 100 },
+    calibration: Calibration {},
+    plausible: widest,
+  }
+
+  heaviest = evenly_loaded(axles, spacing, axles * widest.max_load)
+  whole = screen(station, heaviest).worst_run else panic("the heaviest truck is over")
+  readings = List.filled_by(3, i => evenly_loaded(axles, spacing, whole.allowance - 1 + i))
+  proposals = [lax, Limits { ..lax, bridge: 99 }, Limits { ..lax, bridge: 101 }]
+  compare("{axles} axles, {spacing} in apart", station, readings, proposals, edit seen)
+}
+
+fn evenly_loaded(axles: Size, spacing: Int, total: Int) -> Reading {
+  Reading {
+    loads: List<Int?>.filled_by(axles, axle => (total + axle) / axles),
+    spacings: List<Int?>.filled(axles - 1, spacing),
+    speed: 60,
+    temperature: 70,
+  }
 }
 
 fn compare(

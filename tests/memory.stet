@@ -3,7 +3,7 @@
 
 import random { Rng }
 import tasks
-import weighscreen { Limits, Reading, Station, Traffic, replay, screen_batch }
+import weighscreen { Limits, Percentage, Reading, Station, Traffic, replay, screen_batch }
 import ../demo/highway
 
 const megabyte = 1 << 20
@@ -32,8 +32,13 @@ fn try_traffic(kind: Kind, trucks: Size) {
     screen_batch(stops_all, traffic).verdict(trucks - 1)
   })
 
+  with_formula = Station { ..station, limits: Limits { ..stops_all.limits, bridge: 50 } }
+  run_within(20 * trucks + 4 * megabyte, "screening {name} by the bridge formula", () => {
+    screen_batch(with_formula, traffic).verdict(trucks - 1)
+  })
+
   // However much traffic there is, only the answers grow with the proposals.
-  for proposals in [grid(0), grid(5_000), sweep(20_000), grid(100_000)] {
+  for proposals in [grid(0), grid(5_000), sweep(20_000), bridge_sweep(20_000), grid(100_000)] {
     run_within(120 * proposals.size + 40 * megabyte, "{proposals.size} proposals on {name}", () => {
       replay(station, traffic, proposals)
     })
@@ -87,4 +92,11 @@ fn sweep(count: Size) -> List<Limits> {
     quad: 48_000 + i,
     total: 76_000 + i,
   })
+}
+
+// The same with every bridge percentage, and now and then with the formula off.
+fn bridge_sweep(count: Size) -> List<Limits> {
+  var proposals = sweep(count)
+  for i, edit limits in proposals { limits.bridge = Percentage.of(50 + i % 160) }
+  proposals
 }
