@@ -1,7 +1,10 @@
 // The federal bridge formula, which limits the weight of each run of axles by how long it is.
 must only panic explicitly
 
+part proofs/bridge
+
 import ./reading { AxleCount, Spacing, most_axles }
+import ./rules { allowance_of, breaks_formula, excess_of, formula, is_run_of, is_worst_run }
 import ./station { Percentage }
 import ./verdict { Run, Weight }
 
@@ -21,11 +24,20 @@ internal type RunSpan = Int where 0 <= it <= most_axles * 65_535
 // Returns the run that's furthest over its share of the formula, or none if no run is over.
 internal fn worst_run(percentage: Percentage, weights: [Weight], spacings: [Spacing]) -> Run? {
   require spacings.size + 1 == weights.size <= most_axles
+  claim (result is not none) == breaks_formula(percentage, weights, spacings)
+  claim if result is some(run) { is_worst_run(percentage, weights, spacings, run) }
+  claim never panics
 
   var worst: Run? = none, worst_excess = 0
   for first in 0..weights.size {
+    invariant is_worst_before(percentage, weights, spacings, first, 0, worst, worst_excess)
+
     var weight: Int = weights[first], span = 0
     for last in first + 1..weights.size {
+      invariant weight == weights[first..last].sum() and span == spacings[first..last - 1].sum()
+      invariant is_worst_before(percentage, weights, spacings, first, last, worst, worst_excess)
+
+      proof unfold excess_of(percentage, weights, spacings, first, last)
       weight += weights[last]
       span += spacings[last - 1]
       if span <= tandem_span { continue }
@@ -33,6 +45,8 @@ internal fn worst_run(percentage: Percentage, weights: [Weight], spacings: [Spac
       ends_are_tandems = spacings[first] <= tandem_span and spacings[last - 1] <= tandem_span
       allowance = allowance_for(last + 1 - first, span, ends_are_tandems)
       excess = 100 * weight - percentage * allowance
+      prove allowance == allowance_of(spacings, first, last)
+      prove excess == excess_of(percentage, weights, spacings, first, last)
 
       // A tie stays with the run that was found first.
       if excess > worst_excess {
@@ -46,7 +60,14 @@ internal fn worst_run(percentage: Percentage, weights: [Weight], spacings: [Spac
 
 // What a run may weigh. `ends_are_tandems` says that its first and last spacings are both short.
 internal fn allowance_for(axles: AxleCount, span: RunSpan, ends_are_tandems: Bool) -> Int {
+  spec least = formula(axles, (span + 6) / 12)
+
+  claim result
+    == if axles == 4 and ends_are_tandems and span >= 426 { max(least, 68_000) } else { least }
+  claim 0 < result <= 2_000_000_000
+
   feet = (span + 6) / 12
+  proof formula_takes_one_division(axles, feet)
 
   // Adding just under half of the divisor rounds to the nearest step, and takes a half down.
   steps = (feet * axles + (axles - 2) / 2) / (axles - 1) + 12 * axles + 36

@@ -3,7 +3,7 @@
 
 import ./reading { Reading, has_flaw, is_sound }
 import ./station { Limits, Station }
-import ./verdict { Reason, Verdict, are_in_order }
+import ./verdict { Reason, Run, Verdict, are_in_order }
 
 internal spec fn is_verdict_on(station: Station, reading: Reading, verdict: Verdict) -> Bool {
   verdict.weights == weights_of(station, reading)
@@ -11,6 +11,7 @@ internal spec fn is_verdict_on(station: Station, reading: Reading, verdict: Verd
     and every reason: Reason {
       verdict.reasons.has(reason) == has_reason(station, reading, reason)
     }
+    and is_run_to_weigh(station, reading, verdict.worst_run)
 }
 
 internal spec fn is_stopped(station: Station, reading: Reading) -> Bool {
@@ -20,6 +21,11 @@ internal spec fn is_stopped(station: Station, reading: Reading) -> Bool {
 internal spec fn has_reason(station: Station, reading: Reading, reason: Reason) -> Bool {
   if not is_sound(reading, station.plausible) {
     return has_flaw(reading, station.plausible, reason)
+  }
+
+  if reason == :over_bridge {
+    return station.limits.bridge is some(percentage)
+      and breaks_formula(percentage, weights_of(station, reading), spacings_of(reading))
   }
 
   is_over(station.limits, weights_of(station, reading), closeness(station, reading), reason)
@@ -35,6 +41,10 @@ internal spec fn weights_of(station: Station, reading: Reading) -> [Int] {
 // Whether each axle is in one group with the next.
 internal spec fn closeness(station: Station, reading: Reading) -> [Bool] {
   reading.spacings.map(spacing => (spacing else 0) <= station.group_spacing)
+}
+
+internal spec fn spacings_of(reading: Reading) -> [Int] {
+  reading.spacings.map(spacing => spacing else 0)
 }
 
 internal spec fn is_over(limits: Limits, weights: [Int], is_close: [Bool], reason: Reason) -> Bool {
@@ -63,4 +73,83 @@ internal spec fn has_run_over(
         and weights[first..last + 1].sum() > limit
     }
   }
+}
+
+// A truck has a run to weigh just when it has `over_bridge`, and that's its worst.
+internal spec fn is_run_to_weigh(station: Station, reading: Reading, named: Run?) -> Bool {
+  run = named else return not has_reason(station, reading, :over_bridge)
+  has_reason(station, reading, :over_bridge)
+    and station.limits.bridge is some(percentage)
+    and is_worst_run(percentage, weights_of(station, reading), spacings_of(reading), run)
+}
+
+internal spec fn breaks_formula(percentage: Int, weights: [Int], spacings: [Int]) -> Bool {
+  opaque
+
+  any first in 0..weights.size {
+    any last in first + 1..weights.size {
+      excess_of(percentage, weights, spacings, first, last) > 0
+    }
+  }
+}
+
+internal spec fn is_worst_run(percentage: Int, weights: [Int], spacings: [Int], run: Run) -> Bool {
+  opaque
+
+  worst = excess_of(percentage, weights, spacings, run.first, run.last)
+  is_run_of(weights, spacings, run) and worst > 0 and every first in 0..weights.size {
+    every last in first + 1..weights.size {
+      excess = excess_of(percentage, weights, spacings, first, last)
+      if first < run.first or (first == run.first and last < run.last) {
+        excess < worst
+      } else {
+        excess <= worst
+      }
+    }
+  }
+}
+
+internal spec fn is_run_of(weights: [Int], spacings: [Int], run: Run) -> Bool {
+  is_long_run(weights, spacings, run.first, run.last)
+    and run.weight == weights[run.first..run.last + 1].sum()
+    and run.allowance == allowance_of(spacings, run.first, run.last)
+}
+
+// How far a run is over, in hundredths of a pound, or 0 if it's left to the other limits.
+internal spec fn excess_of(
+  percentage: Int,
+  weights: [Int],
+  spacings: [Int],
+  first: Int,
+  last: Int,
+) -> Int {
+  opaque
+
+  if not is_long_run(weights, spacings, first, last) { return 0 }
+  100 * weights[first..last + 1].sum() - percentage * allowance_of(spacings, first, last)
+}
+
+// Whether these axles are a run that the bridge formula applies to.
+internal spec fn is_long_run(weights: [Int], spacings: [Int], first: Int, last: Int) -> Bool {
+  0 <= first < last < weights.size and last <= spacings.size and spacings[first..last].sum() > 96
+}
+
+internal spec fn allowance_of(spacings: [Int], first: Int, last: Int) -> Int {
+  require 0 <= first < last <= spacings.size
+
+  axles = last + 1 - first
+  feet = (spacings[first..last].sum() + 6) / 12
+  is_two_tandems = axles == 4 and spacings[first] <= 96 and spacings[last - 1] <= 96 and feet >= 36
+  if is_two_tandems { max(formula(axles, feet), 68_000) } else { formula(axles, feet) }
+}
+
+// 500 × (L × N / (N − 1) + 12 × N + 36), to the nearest 500. An exact half goes down.
+internal spec fn formula(axles: Int, feet: Int) -> Int {
+  opaque
+
+  require axles >= 2
+
+  whole = feet * axles / (axles - 1) + 12 * axles + 36
+  is_past_half = 2 * (feet * axles % (axles - 1)) > axles - 1
+  500 * if is_past_half { whole + 1 } else { whole }
 }

@@ -3,10 +3,16 @@
 // station's percentage is then a limit on that number, so one weighing serves for any percentage.
 // Vectors divide slowly by anything but a constant, so both such divisions are done another way.
 
-import ./bridge { allowance_step, tandem_span, two_tandems_allowance, two_tandems_feet }
+part proofs/runs
+
+import ./bridge {
+  allowance_step, formula_takes_one_division, tandem_span, two_tandems_allowance, two_tandems_feet,
+}
 import ./kernel { Block, Weights, lanes }
+import ./proofs/measures { top_weight }
 import ./reading { most_axles }
-import ./segment { Column, column_count, spacing_column }
+import ./rules { allowance_of, breaks_formula, excess_of, formula, is_long_run }
+import ./segment { Column, Slot, column_count, spacing_column }
 
 // A truck that needs more is counted as needing this, which is still above any station's.
 internal const top_percentage = 255
@@ -18,23 +24,69 @@ internal simd fn percentages_needed(
   block: Block,
 ) -> Weights {
   require weights.size <= most_axles, column_count(weights.size) <= columns.size
+  proved require weights.size > 0,
+    every row in weights {
+      every weight in row { 0 <= weight <= top_weight }
+    }
+
+  spec trucks = range_list(0, lanes).map(k => lane_of(weights, columns, block, k))
+
+  claim every k in 0..lanes { result[k] == lane_of(weights, columns, block, k).needs() }
+  claim never panics
 
   at = block * lanes
 
   var needed = [i32(0); lanes]
   for first in 0..weights.size - 1 {
+    invariant every k in 0..lanes { needed[k] == trucks[k].needs_before(first) }
+
     front = columns[spacing_column(first + 1)]
 
     var weight = weights[first], span = [u32(0); lanes]
+    prove every k in 0..lanes {
+      trucks[k].is_summed_to(first, first, weight[k], span[k], needed[k])
+    } by {
+      lane_is_in_its_rows(weights, columns, block, k, first, first + 1)
+      unfold trucks[k].is_summed_to(first, first, weight[k], span[k], needed[k])
+    }
+
     for last in first + 1..weights.size {
+      invariant every k in 0..lanes {
+        trucks[k].is_summed_to(first, last - 1, weight[k], span[k], needed[k])
+      }
+
       rear = columns[spacing_column(last)]
       gaps = Divisor(u32(last - first))
       for k in 0..lanes {
+        invariant every j in 0..lanes {
+          trucks[j].is_summed_to(
+            first,
+            if j < k { last } else { last - 1 },
+            weight[j],
+            span[j],
+            needed[j],
+          )
+        }
+
+        proof {
+          lane_is_in_its_rows(weights, columns, block, k, first, last)
+          run_grows(trucks[k], first, last, weight[k], span[k], needed[k])
+        }
+
         weight[k] = weight[k] +% weights[last][k]
         span[k] = span[k] +% u32(rear[at + k])
+        prove weight[k] == trucks[k].weights[first..last + 1].sum()
+          and span[k] == trucks[k].spacings[first..last].sum()
         steps = allowed_steps(gaps, span[k], max(front[at + k], rear[at + k]))
+        prove 500 * steps == allowance_of(trucks[k].spacings, first, last)
         percentage = percentage_of(weight[k], i32.wrap(steps))
         needed[k] = max(needed[k], if span[k] > tandem_span { percentage } else { 0 })
+        prove trucks[k].run_needs(first, last)
+            == if span[k] > tandem_span { percentage } else { 0 } by {
+          unfold trucks[k].run_needs(first, last)
+        }
+
+        prove trucks[k].is_summed_to(first, last, weight[k], span[k], needed[k])
       }
     }
   }
@@ -46,19 +98,38 @@ internal simd fn percentages_needed(
 const reciprocal_bits = 29
 
 type Divisor { value: u32, reciprocal: u32 }
+  claim 0 < @value < most_axles and @reciprocal == (1 << reciprocal_bits) / @value + 1
 
 inline fn Divisor.new(value: u32) -> Divisor {
+  proved require 0 < value < most_axles
+  claim result.value == value
+
   Divisor { value, reciprocal: (1 << reciprocal_bits) / value + 1 }
 }
 
 inline fn Divisor.divide(self, number: u32) -> u32 {
+  proved require number < 1 << 21
+  claim result == number / @value
+
+  proof reciprocal_is_exact(number, @value)
   u32.wrap((u64(number) * u64(@reciprocal)) >> reciprocal_bits)
 }
 
 // A run's allowance, in steps of 500 lb. `wider_end` is the larger of its first and last spacings.
 inline fn allowed_steps(gaps: Divisor, span: u32, wider_end: u16) -> u32 {
+  proved require span <= gaps.value * 65_535
+
+  spec least = formula(gaps.value + 1, (span + 6) / 12)
+
+  claim 500 * result
+    == if gaps.value == 3 and wider_end <= 96 and span >= 426 { max(least, 68_000) } else { least }
+  claim 0 < result <= top_steps
+
   axles = gaps.value +% 1
   feet = (span +% 6) / 12
+  prove axles == gaps.value + 1 and feet == (span + 6) / 12
+  proof formula_takes_one_division(axles, feet)
+  proof quotient_bound(feet + (axles - 2) / 2, gaps.value, 5_463)
 
   // L × N / (N − 1) is L + L / (N − 1).
   steps = feet +% gaps.divide(feet +% (axles -% 2) / 2) +% (12 *% axles +% 36)
@@ -69,15 +140,23 @@ inline fn allowed_steps(gaps: Divisor, span: u32, wider_end: u16) -> u32 {
 // A weight as a percentage of an allowance, rounded up. It starts from the top, and takes off each
 // power of two that there's room for.
 inline fn percentage_of(weight: i32, steps: i32) -> i32 {
+  proved require weight >= 0, 0 < steps <= top_steps
+  claim result == rounded_up(weight, 500 * steps)
+
   one_percent = steps *% (allowance_step / 100)
 
   var percentage = i32(top_percentage), room = top_percentage *% one_percent -% weight
   for bit in reverse 0..8 {
+    invariant room == percentage * one_percent - weight
+      and (1 << bit) - 1 <= percentage <= top_percentage
+    invariant room < one_percent * (1 << bit) and (room >= 0 or percentage == top_percentage)
+
     pounds = one_percent <<% bit
     has_room = room >= pounds
     percentage = if has_room { percentage -% (i32(1) << bit) } else { percentage }
     room = if has_room { room -% pounds } else { room }
   }
 
+  proof one_percentage_fits(weight, 500 * steps, percentage)
   percentage
 }

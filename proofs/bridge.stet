@@ -1,0 +1,79 @@
+// Why the plain search finds the rules' worst run, and what follows from the formula.
+
+part of bridge
+
+// Whether `worst` is the worst of the runs that come before this one, and is `excess` over.
+spec fn is_worst_before(
+  percentage: Int,
+  weights: [Int],
+  spacings: [Int],
+  first: Int,
+  last: Int,
+  worst: Run?,
+  excess: Int,
+) -> Bool {
+  is_greatest = every a in 0..weights.size {
+    every b in a + 1..weights.size {
+      if a < first or (a == first and b < last) {
+        excess_of(percentage, weights, spacings, a, b) <= excess
+      }
+    }
+  }
+
+  run = worst else return is_greatest and excess == 0
+  is_greatest
+    and is_run_of(weights, spacings, run)
+    and 0 < excess == excess_of(percentage, weights, spacings, run.first, run.last)
+    and every a in 0..weights.size {
+      every b in a + 1..weights.size {
+        if a < run.first or (a == run.first and b < run.last) {
+          excess_of(percentage, weights, spacings, a, b) < excess
+        }
+      }
+    }
+}
+
+internal proof fn one_run_is_worst(
+  percentage: Int,
+  weights: [Int],
+  spacings: [Int],
+  a: Run,
+  b: Run,
+) {
+  require is_worst_run(percentage, weights, spacings, a),
+    is_worst_run(percentage, weights, spacings, b)
+  claim a == b
+
+  unfold is_worst_run(percentage, weights, spacings, a)
+  unfold is_worst_run(percentage, weights, spacings, b)
+}
+
+internal proof fn formula_takes_one_division(axles: Int, feet: Int) {
+  require axles >= 2, feet >= 0
+
+  spec gaps = axles - 1
+  spec extra = (feet + (axles - 2) / 2) / gaps
+
+  claim (feet * axles + (axles - 2) / 2) / gaps == feet + extra
+  claim formula(axles, feet) == 500 * (feet + extra + 12 * axles + 36)
+  claim 0 <= extra <= feet
+
+  (whole, rest, half) = (feet / gaps, feet % gaps, (axles - 2) / 2)
+  unfold formula(axles, feet)
+  division_is_unique(feet * axles, gaps, feet + whole, rest)
+  if rest + half < gaps {
+    division_is_unique(feet + half, gaps, whole, rest + half)
+    division_is_unique(feet * axles + half, gaps, feet + whole, rest + half)
+  } else {
+    division_is_unique(feet + half, gaps, whole + 1, rest + half - gaps)
+    division_is_unique(feet * axles + half, gaps, feet + whole + 1, rest + half - gaps)
+  }
+}
+
+internal proof fn longer_runs_may_weigh_more(axles: Int, feet: Int, more_feet: Int) {
+  require axles >= 2, 0 <= feet <= more_feet
+  claim 0 < formula(axles, feet) <= formula(axles, more_feet)
+
+  formula_takes_one_division(axles, feet)
+  formula_takes_one_division(axles, more_feet)
+}
