@@ -18,7 +18,7 @@ import ./proofs/arrivals {
 import ./proofs/bits { are_left, low_bits_are_kept, mask_counts_items }
 import ./proofs/measures { measure_decides_reason, measures_decide_the_stop }
 import ./reading { Reading, Spacing, has_only_flaw, is_sound }
-import ./rules { has_reason, is_stopped, is_verdict_on, weights_of }
+import ./rules { has_reason, is_stopped, is_verdict_on, spacings_of, weights_of }
 import ./segment { Segment, row_size, segment_capacity }
 import ./station { Limit, Limits, Percentage, Station }
 import ./stops { Stops, are_reasons, too_heavy }
@@ -583,8 +583,8 @@ pub fn Screening.verdict(self, truck: Size) -> Verdict {
 
   reasons = page.stops.reasons(stop)
   if @bridge is some(percentage) and reasons.has(:over_bridge) {
-    spacings = @traffic.spacings(truck).map(spacing => Spacing(spacing))
-    return Verdict { reasons, worst_run: bridge.worst_run(percentage, weights, spacings), weights }
+    worst_run = bridge.worst_run(percentage, weights, @spacings(truck))
+    return Verdict { reasons, weights, worst_run }
   }
 
   Verdict { reasons, weights }
@@ -602,4 +602,14 @@ fn Screening.weigh_again(self, truck: Size) -> List<Weight> {
 
   factor = @scale.factor(stored.speed, stored.temperature)
   stored.loads.map(load => Weight(corrected(load, factor)))
+}
+
+fn Screening.spacings(self, truck: Size) -> List<Spacing> {
+  proved require truck < @size(), is_sound(@readings()[truck], @station().plausible)
+  claim result == spacings_of(@readings()[truck])
+  claim never panics
+
+  stored = @traffic.spacings(truck)
+  prove every gap, spacing in stored { spacing == (@readings()[truck].spacings[gap] else 0) }
+  stored.map(spacing => Spacing(spacing))
 }

@@ -4,7 +4,9 @@ must only panic explicitly
 part proofs/bridge
 
 import ./reading { AxleCount, Spacing, most_axles }
-import ./rules { allowance_of, breaks_formula, excess_of, formula, is_run_of, is_worst_run }
+import ./rules {
+  allowance_of, breaks_formula, excess_of, formula, is_long_run, is_run_of, is_worst_run,
+}
 import ./station { Percentage }
 import ./verdict { Run, Weight }
 

@@ -5,15 +5,19 @@
 part proofs/kernel
 
 import masks
-import ./bridge { allowance_for, tandem_span }
+import ./bridge { allowance_for, lighter_and_longer_runs_fit, tandem_span }
 import ./calibration { CombinedFactor, unity }
 import ./proofs/measures {
-  Axles, axles_of, group_is_the_longest_run, is_within, measure_of, sums_are_bounded, top_weight,
-  worse_axles_measure_more,
+  Axles, axles_of, group_is_the_longest_run, is_within, is_within_formula, is_within_weights,
+  measure_of, profile_of, sums_are_bounded, top_weight, worse_axles_measure_more,
 }
 import ./reading { AxleCount, Reading, has_flaw, is_sound }
-import ./rules { weights_of }
-import ./runs { percentages_needed, top_percentage }
+import ./rules {
+  allowance_of, breaks_formula, excess_of, formula, is_long_run, spacings_of, weights_of,
+}
+import ./runs {
+  empty_truck_needs_nothing, lane_of, need_decides_the_formula, percentages_needed, top_percentage,
+}
 import ./segment {
   Column, Segment, Slot, Span, TruckCount, cell_of, column_count, has_axles, is_spacing,
   load_column, lowest_temperature, row_size, segment_capacity, spacing_column, span_has_cell,
@@ -147,10 +151,11 @@ internal fn Scale.factor(self, speed: u16, temperature: u16) -> CombinedFactor {
   scaled(@by_speed[speed], @by_temperature[temperature])
 }
 
-// Whether a truck in the segment could be over a limit. It weighs an imaginary truck that's as bad
-// as any that's believed: each axle has the greatest load and factor, and the shortest spacing.
+// Whether a truck in the segment could be over a weight limit. It weighs an imaginary truck that's
+// as bad as any that's believed: each axle has the greatest load and factor, and the shortest
+// spacing.
 simd fn Scale.may_be_over(self, segment: Segment, limits: Limits) -> Bool {
-  claim result or every truck in segment.trucks { is_within(@station, truck, limits) }
+  claim result or every truck in segment.trucks { is_within_weights(@station, truck, limits) }
   claim never panics
 
   if segment.axles > @max_axles { return false }
@@ -191,7 +196,7 @@ simd fn Scale.may_be_over(self, segment: Segment, limits: Limits) -> Bool {
   }
 
   prove every slot, truck in segment.trucks {
-    total > limits.total or is_within(@station, truck, limits)
+    total > limits.total or is_within_weights(@station, truck, limits)
   } by {
     no_truck_is_worse(self, segment, by_speed, by_temperature, slot)
   }
@@ -203,6 +208,10 @@ simd fn Scale.may_be_over(self, segment: Segment, limits: Limits) -> Bool {
 // A real truck's longer spacings could take a run past 96 in, or part its tandems. So every run is
 // judged here, and none gets the exception for two tandems.
 simd fn Scale.may_break_formula(self, segment: Segment, percentage: Percentage) -> Bool {
+  claim result
+    or every truck in segment.trucks { measure_of(@station, truck, bridge_measure) <= percentage }
+  claim never panics
+
   if segment.axles > @max_axles { return false }
 
   by_speed = greatest_in(@by_speed, segment.spans[speed_column])
@@ -210,13 +219,33 @@ simd fn Scale.may_break_formula(self, segment: Segment, percentage: Percentage) 
   factor = scaled(by_speed, by_temperature)
 
   for first in 0..segment.axles {
+    invariant every done in 0..first {
+      every last in done + 1..segment.axles {
+        @worst_run_fits(segment, factor, percentage, done, last)
+      }
+    }
+
     var weight = @greatest_weight(segment, first, factor), span = 0
     for last in first + 1..segment.axles {
+      invariant weight == @top_weight_of(segment, factor, first, last - 1)
+        and span == low_span_of(segment, first, last - 1)
+      invariant 0 <= weight <= last * top_weight and 0 <= span <= last * 65_535
+      invariant every done in first + 1..last {
+        @worst_run_fits(segment, factor, percentage, first, done)
+      }
+
       weight += @greatest_weight(segment, last, factor)
       span += segment.spans[spacing_column(last)].low
       allowance = allowance_for(last + 1 - first, max(span, tandem_span + 1), false)
       if 100 * weight > percentage * allowance { return true }
+      proof unfold @worst_run_fits(segment, factor, percentage, first, last)
     }
+  }
+
+  prove every slot, truck in segment.trucks {
+    measure_of(@station, truck, bridge_measure) <= percentage
+  } by {
+    no_truck_needs_more(self, segment, by_speed, by_temperature, percentage, slot)
   }
 
   false
@@ -254,13 +283,15 @@ internal inline fn Job.measures(self) -> MeasureCount {
   if @needs_formula { measure_count } else { bridge_measure }
 }
 
-// Whether the job is for this segment, and only skips weighing it if no truck is over a limit.
+// Whether the job is for this segment, and only skips what no truck in it is over.
 internal spec fn Job.is_for(self, binned: Binned, station: Station, limits: Limits) -> Bool {
   @bin == binned.bin and @segment.trucks == binned.segment.trucks and @is_safe(station, limits)
 }
 
 internal spec fn Job.is_safe(self, station: Station, limits: Limits) -> Bool {
-  @needs_weighing or every truck in @segment.trucks { is_within(station, truck, limits) }
+  (@needs_weighing or every truck in @segment.trucks { is_within(station, truck, limits) })
+    and (@needs_formula
+      or every truck in @segment.trucks { is_within_formula(station, truck, limits) })
 }
 
 // A job for each segment, in order. Those that are surely within `limits` don't need weighing.
@@ -368,13 +399,15 @@ inline fn scaled(value: u32, factor: u32) -> u32 {
 // an empty slot. They then weigh nothing, which is over no limit.
 internal simd fn Platform.load(edit self, scale: Scale, job: Job) {
   proved require @has_inspected(scale, job.segment)
-  claim @has_loaded(scale, job.segment)
+  claim @has_loaded(scale, job.segment, job.measures())
   claim never panics
 
   segment = job.segment
   for column in 0..segment.spans.size {
     invariant @columns.size == old @columns.size
     invariant every done in 0..column { scale.will_do(@columns[done], segment.trucks, done) }
+    invariant not job.needs_formula
+      or every done in 0..column { is_exact(@columns[done], segment.trucks, done) }
 
     scale.read_column(job, column, edit @columns[column])
   }
@@ -395,6 +428,7 @@ internal simd fn Platform.load(edit self, scale: Scale, job: Job) {
 inline fn Scale.read_column(self, job: Job, column: Size, edit values: Column) {
   proved require column < job.segment.spans.size
   claim @will_do(values, job.segment.trucks, column)
+  claim not job.needs_formula or is_exact(values, job.segment.trucks, column)
 
   span = job.segment.spans[column]
 
@@ -462,9 +496,10 @@ inline fn combine(
   factors[size..].fill(0)
 }
 
-internal spec fn Platform.has_loaded(self, scale: Scale, segment: Segment) -> Bool {
+internal spec fn Platform.has_loaded(self, scale: Scale, segment: Segment, measures: Int) -> Bool {
   @columns.size >= segment.spans.size
     and every slot in 0..segment_capacity { @has_truck(scale, segment, slot) }
+    and (measures == bridge_measure or @has_spacings(segment))
 }
 
 // A measure is what one limit applies to: a truck's heaviest axle, tandem, tridem or larger group,
@@ -516,13 +551,19 @@ internal inline fn Platform.weigh(
   block: Block,
   edit kept: [Weights],
 ) -> Weighed {
-  proved require @has_loaded(scale, segment), kept.size == 0 or kept.size == segment.axles
+  proved require @has_loaded(scale, segment, measures)
+  proved require kept.size == segment.axles or (kept.size == 0 and measures == bridge_measure)
 
   spec at = block * lanes
 
   claim every measure in 0..measure_count {
     every k in 0..lanes {
-      result[measure][k] == measure_at(scale.station, segment.trucks, at + k, measure)
+      result[measure][k]
+        == if measure < measures {
+          measure_at(scale.station, segment.trucks, at + k, measure)
+        } else {
+          0
+        }
     }
   }
 
@@ -534,15 +575,29 @@ internal inline fn Platform.weigh(
 
   claim never panics
 
-  prove every slot in at..at + lanes { @weighs_right(scale, segment, slot) }
+  prove every slot in at..at + lanes { @weighs_right(scale, segment, slot) } by {
+    unfold @has_truck(scale, segment, slot)
+  }
 
-  [single, tandem, tridem, quad, total] = @weigh_lanes(
-    scale,
-    segment.axles,
-    block,
-    edit kept,
-    proof_only(range_list(at, at + lanes).map(slot => @axles_at(scale, segment.axles, slot))),
-  )
+  prove every k in 0..lanes { @factors[at + k] <= 4 * unity } by {
+    unfold @has_truck(scale, segment, at + k)
+  }
+
+  spec trucks = range_list(at, at + lanes).map(slot => @axles_at(scale, segment.axles, slot))
+  [single, tandem, tridem, quad, total] =
+    @weigh_lanes(scale, segment.axles, block, edit kept, proof_only(trucks))
+
+  prove every k in 0..lanes {
+    if measures > bridge_measure {
+      lane_of(kept, @columns, block, k).needs()
+          == measure_at(scale.station, segment.trucks, at + k, bridge_measure)
+        and every row in kept { 0 <= row[k] <= top_weight }
+    }
+  } by {
+    unfold @has_truck(scale, segment, at + k)
+    prove trucks[k] == @axles_at(scale, segment.axles, at + k)
+    lane_has_its_truck(self, scale, segment, kept, block, k)
+  }
 
   bridge = if measures > bridge_measure {
     percentages_needed(kept, @columns, block)

@@ -1,9 +1,11 @@
 // The rules in NOTES.md. This file is only here for its claims, and the package's users can't
 // import it.
 
+import ./bridge { one_run_is_worst }
 import ./plain { is_legal }
 import ./reading { is_sound }
-import ./rules { has_reason, is_stopped }
+import ./rules { breaks_formula, has_reason, is_stopped, is_verdict_on, spacings_of, weights_of }
+import ./runs { lower_percentages_are_stricter }
 import ./verdict { reasons_have_one_order }
 import ./weighscreen {
   Calibration, Limits, Plausible, Reading, Reason, Replay, Signal, Station, Tally, Traffic, Verdict,
@@ -41,8 +43,11 @@ pub proof fn only_legal_trucks_pass(station: Station, reading: Reading) {
 
   spec verdict = screen(station, reading)
   spec is_close = reading.spacings.map(spacing => (spacing else 0) <= station.group_spacing)
+  spec is_over_formula = station.limits.bridge is some(percentage)
+    and breaks_formula(percentage, verdict.weights, spacings_of(reading))
 
-  claim (verdict.signal() == :pass) == is_legal(station.limits, verdict.weights, is_close)
+  claim (verdict.signal() == :pass)
+    == (is_legal(station.limits, verdict.weights, is_close) and not is_over_formula)
 }
 
 // The total that's shown is of every axle, and is the one that the limit was applied to.
@@ -62,6 +67,7 @@ spec fn are_no_higher(tight: Limits, loose: Limits) -> Bool {
     and tight.tridem <= loose.tridem
     and tight.quad <= loose.quad
     and tight.total <= loose.total
+    and if loose.bridge is some(high) { tight.bridge is some(low) and low <= high }
 }
 
 spec fn is_no_wider(tight: Plausible, loose: Plausible) -> Bool {
@@ -76,7 +82,8 @@ spec fn is_no_wider(tight: Plausible, loose: Plausible) -> Bool {
     and tight.max_temperature <= loose.max_temperature
 }
 
-// Tightening means any mix of lower limits, narrower plausible ranges and a wider group spacing.
+// Tightening means any mix of lower limits, the bridge formula switched on or at a lower
+// percentage, narrower plausible ranges and a wider group spacing.
 spec fn is_no_looser(tight: Station, loose: Station) -> Bool {
   tight.calibration == loose.calibration
     and are_no_higher(tight.limits, loose.limits)
@@ -97,6 +104,14 @@ pub proof fn tightening_lets_nobody_pass(tight: Station, loose: Station, reading
     prove screen(tight, reading).weights == screen(loose, reading).weights
     only_legal_trucks_pass(tight, reading)
     only_legal_trucks_pass(loose, reading)
+    if tight.limits.bridge is some(low) and loose.limits.bridge is some(high) {
+      lower_percentages_are_stricter(
+        low,
+        high,
+        screen(tight, reading).weights,
+        spacings_of(reading),
+      )
+    }
   }
 }
 
@@ -127,7 +142,7 @@ pub fn batch_answers(station: Station, traffic: Traffic, truck: Size) -> Answers
   proof {
     screen_follows_the_rules(station, traffic.readings[truck])
     reasons_have_one_order(reasons, plain.reasons)
-    reasons_have_one_order(verdict.reasons, plain.reasons)
+    one_verdict_is_right(station, traffic.readings[truck], verdict, plain)
   }
 
   Answers { size: screening.size(), signal: screening.signal(truck), reasons, verdict }
@@ -169,7 +184,7 @@ pub fn batch_verdicts(station: Station, readings: [Reading]) -> List<Verdict> {
     invariant verdicts.size == truck
 
     next = screening.verdict(truck)
-    proof reasons_have_one_order(next.reasons, screen(station, readings[truck]).reasons)
+    proof one_verdict_is_right(station, readings[truck], next, screen(station, readings[truck]))
     verdicts.push(next)
   }
 
@@ -232,6 +247,18 @@ pub fn replay_answers(station: Station, traffic: Traffic, proposals: [Limits]) -
   }
 
   outcome
+}
+
+proof fn one_verdict_is_right(station: Station, reading: Reading, a: Verdict, b: Verdict) {
+  require is_verdict_on(station, reading, a), is_verdict_on(station, reading, b)
+  claim a == b
+
+  reasons_have_one_order(a.reasons, b.reasons)
+  if station.limits.bridge is some(percentage)
+      and a.worst_run is some(one)
+      and b.worst_run is some(other) {
+    one_run_is_worst(percentage, weights_of(station, reading), spacings_of(reading), one, other)
+  }
 }
 
 proof fn screen_follows_the_rules(station: Station, reading: Reading) {

@@ -12,7 +12,8 @@ import ./page { Page, impossible_bin, incomplete_bin, page_size }
 import ./proofs/arrivals { bin_limit, by_bin, in_bin, listing_is_a_permutation, trucks_of }
 import ./proofs/bits { are_left }
 import ./proofs/measures {
-  is_within, measure_decides_reason, measure_of, measures_decide_the_stop, top_measure,
+  is_within, is_within_formula, measure_decides_reason, measure_of, measures_decide_the_stop,
+  top_measure,
 }
 import ./reading { Reading, has_flaw, has_only_flaw, is_sound }
 import ./rules { has_reason, is_stopped }
@@ -395,6 +396,7 @@ simd fn Counter.add_segment<needed>(edit self, edit room: Room, scale: Scale, jo
   }
 
   if job.needs_weighing {
+    proof if not job.needs_formula { formula_can_be_skipped(self, trucks) }
     room.platform.load(scale, job)
     room.test(scale, segment, needed, edit @thresholds, @seen)
     count_overweight(needed, @thresholds, edit @trials, @station, @limits, @seen, segment.trucks)
@@ -472,14 +474,18 @@ inline fn Room.test(
   edit thresholds: [Thresholds; measure_count],
   seen: ProofOnly<List<Reading>>,
 ) {
-  proved require @platform.has_loaded(scale, segment), seen.size <= most_trucks
+  proved require @platform.has_loaded(scale, segment, measures), seen.size <= most_trucks
   proved require every measure in 0..measure_count {
     has_counted(thresholds[measure], scale.station, seen, measure)
   }
 
-  claim every measure in 0..measure_count {
+  claim every measure in 0..measures {
     thresholds[measure].limits == (old thresholds)[measure].limits
       and has_tested(thresholds[measure], scale.station, seen, segment.trucks, measure)
+  }
+
+  claim every measure in measures..measure_count {
+    identical(thresholds[measure], (old thresholds)[measure])
   }
 
   claim never panics
@@ -518,8 +524,8 @@ inline fn weigh_all(
   size: TruckCount,
   edit weights: [[i32; segment_capacity]; measure_count],
 ) -> Weighed {
-  proved require platform.has_loaded(scale, segment), size % lanes == 0
-  claim every measure in 0..measure_count {
+  proved require platform.has_loaded(scale, segment, measures), size % lanes == 0
+  claim every measure in 0..measures {
     is_measured(weights[measure], result[measure], scale.station, segment.trucks, measure, size)
   }
 
@@ -531,7 +537,7 @@ inline fn weigh_all(
   for block in 0..size / lanes {
     weighed = platform.weigh(scale, segment, measures, block, edit by_axle)
     for measure in 0..measures {
-      invariant every at in 0..measure_count {
+      invariant every at in 0..measures {
         is_measured(
           weights[at],
           heaviest[at],
@@ -580,9 +586,11 @@ inline fn count_overweight(
     limits.first() == station.limits,
     seen.size <= most_trucks,
     tested.size <= segment_capacity
-  proved require every measure in 0..measure_count {
+  proved require every measure in 0..measures {
     has_tested(thresholds[measure], station, seen, tested, measure)
   }
+
+  proved require every trial in limits { are_enough(measures, station, trial, tested) }
 
   proved require every at, trial in trials {
     are_ranks(thresholds, trial.ranks, limits[at]) and trial.has_counted(station, limits[at], seen)
@@ -596,6 +604,7 @@ inline fn count_overweight(
 
   before = over_any(measures, thresholds, trials[0].ranks)
   proof heavy_trucks_are_found(
+    measures,
     thresholds,
     trials[0].ranks,
     before,
@@ -608,7 +617,16 @@ inline fn count_overweight(
   for at, edit trial in trials {
     trucks = over_any(measures, thresholds, trial.ranks)
     proof {
-      heavy_trucks_are_found(thresholds, trial.ranks, trucks, station, limits[at], seen, tested)
+      heavy_trucks_are_found(
+        measures,
+        thresholds,
+        trial.ranks,
+        trucks,
+        station,
+        limits[at],
+        seen,
+        tested,
+      )
       heavy_trucks_are_counted(trucks, before, station, limits[at], tested)
       heavy_counts_add_up(station, limits[at], limits[at], seen, tested)
     }

@@ -77,6 +77,8 @@ internal type Thresholds {
 internal fn Thresholds.new(take limits: List<Limit>) -> Thresholds {
   require not limits.is_empty()
   claim every limit in old limits { result.limits.has(limit) }
+  claim result.limits.size <= old limits.size
+    and every limit in result.limits { (old limits).has(limit) }
   claim every count in result.counts { count == 0 }
   claim never panics
 

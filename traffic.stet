@@ -408,11 +408,15 @@ inline fn Stored.new(axles: AxleCount, value_in: fn(Size) -> u16) -> Stored {
   }
 }
 
-// Looks up a truck that has a complete reading and a possible number of axles.
+// Whether the truck has a complete reading and a possible number of axles.
+internal spec fn Traffic.has_stored(self, truck: Size) -> Bool {
+  truck < @readings.size
+    and has_every_value(@readings[truck])
+    and fewest_axles <= @readings[truck].loads.size <= most_axles
+}
+
 internal fn Traffic.stored(self, truck: Size) -> Stored {
-  proved require truck < @size(),
-    has_every_value(@readings[truck]),
-    fewest_axles <= @readings[truck].loads.size <= most_axles
+  proved require @has_stored(truck)
 
   spec reading = @readings[truck]
 
@@ -425,15 +429,22 @@ internal fn Traffic.stored(self, truck: Size) -> Stored {
   @look_up(truck, (axles, value_in) => Stored(axles, value_in))
 }
 
-// The spacings of such a truck, as they're stored.
 internal fn Traffic.spacings(self, truck: Size) -> List<u16> {
+  proved require @has_stored(truck)
+  claim result.size == @readings[truck].spacings.size
+  claim every gap, spacing in result { spacing == cell_of(@readings[truck], 2 * gap + 3) }
+  claim never panics
+
   @look_up(
     truck,
     (axles, value_in) => List.filled_by(axles - 1, gap => value_in(spacing_column(gap + 1))),
   )
 }
 
+// Passes `visit` a truck's number of axles, and a way to read each of its columns.
 inline fn Traffic.look_up<T>(self, truck: Size, visit: fn(AxleCount, fn(Size) -> u16) -> T) -> T {
+  proved require @has_stored(truck)
+
   spec reading = @readings[truck]
 
   number = truck / page_size

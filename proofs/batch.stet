@@ -158,11 +158,13 @@ proof fn overloads_follow_the_rules(
   weighed: Weighed,
   lane: masks.Lane16,
 ) {
+  spec most = by_measure(station.limits)
+
   require every measure in 0..measure_count {
-    weighed[measure][lane] == measure_at(station, trucks, slot, measure)
+    (weighed[measure][lane] > most[measure])
+      == (measure_at(station, trucks, slot, measure) > most[measure])
   }
 
-  spec most = by_measure(station.limits)
   spec reasons = overloads_before(weighed, most, lane, measure_count)
 
   claim is_judged(station, trucks, slot, reasons)

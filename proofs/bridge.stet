@@ -70,10 +70,36 @@ internal proof fn formula_takes_one_division(axles: Int, feet: Int) {
   }
 }
 
-internal proof fn longer_runs_may_weigh_more(axles: Int, feet: Int, more_feet: Int) {
+proof fn longer_runs_may_weigh_more(axles: Int, feet: Int, more_feet: Int) {
   require axles >= 2, 0 <= feet <= more_feet
   claim 0 < formula(axles, feet) <= formula(axles, more_feet)
 
   formula_takes_one_division(axles, feet)
   formula_takes_one_division(axles, more_feet)
+}
+
+// A run isn't over if the bare formula allows one that's at least as heavy, and no longer.
+internal proof fn lighter_and_longer_runs_fit(
+  percentage: Percentage,
+  weights: [Int],
+  spacings: [Int],
+  first: Int,
+  last: Int,
+  top_weight: Int,
+  low_span: Int,
+) {
+  require 0 <= first < last < weights.size, last <= spacings.size
+  require weights[first..last + 1].sum() <= top_weight, spacings[first..last].sum() >= low_span
+
+  spec feet = (max(low_span, 97) + 6) / 12
+
+  require 100 * top_weight <= percentage * formula(last + 1 - first, feet)
+
+  claim excess_of(percentage, weights, spacings, first, last) <= 0
+
+  unfold excess_of(percentage, weights, spacings, first, last)
+  if is_long_run(weights, spacings, first, last) {
+    longer_runs_may_weigh_more(last + 1 - first, feet, (spacings[first..last].sum() + 6) / 12)
+    prove formula(last + 1 - first, feet) <= allowance_of(spacings, first, last)
+  }
 }

@@ -47,6 +47,11 @@ proof fn cells_give_axles(scale: Scale, truck: Reading) {
   }
 }
 
+proof fn cells_give_spacings(scale: Scale, truck: Reading) {
+  require is_sound(truck, scale.station.plausible)
+  claim every gap, spacing in spacings_of(truck) { spacing == cell_of(truck, 2 * gap + 3) }
+}
+
 // The imaginary truck that `may_be_over` weighs.
 spec fn Scale.worst_in(self, segment: Segment, factor: Int) -> Axles {
   Axles {
@@ -80,8 +85,12 @@ proof fn no_truck_is_worse(
   spec factor = times(by_speed, by_temperature)
   spec worst = scale.worst_in(segment, factor)
 
-  claim every measure in 0..measure_count {
+  claim every measure in 0..bridge_measure {
     measure_of(scale.station, truck, measure) <= max(0, worst.measure(measure, segment.axles))
+  }
+
+  claim if is_sound(truck, scale.station.plausible) {
+    axles_of(scale.station, truck).is_no_worse(worst)
   }
 
   if is_sound(truck, scale.station.plausible) {
@@ -99,6 +108,118 @@ proof fn no_truck_is_worse(
     }
 
     worse_axles_measure_more(axles, worst, segment.axles)
+  }
+}
+
+// The weight and the span of one of the imaginary truck's runs.
+spec fn Scale.top_weight_of(self, segment: Segment, factor: Int, first: Int, last: Int) -> Int {
+  decreases last + 1 - first
+
+  if last < first { return 0 }
+  @top_weight_of(segment, factor, first, last - 1)
+    + times(min(span_at(segment, 2 * last + 2).high, @loads.high), factor)
+}
+
+spec fn low_span_of(segment: Segment, first: Int, last: Int) -> Int {
+  decreases last - first
+
+  if last <= first { return 0 }
+  low_span_of(segment, first, last - 1) + span_at(segment, 2 * last + 1).low
+}
+
+spec fn Scale.worst_run_fits(
+  self,
+  segment: Segment,
+  factor: Int,
+  percentage: Int,
+  first: Int,
+  last: Int,
+) -> Bool {
+  opaque
+
+  feet = (max(low_span_of(segment, first, last), 97) + 6) / 12
+  first < last
+    and 100 * @top_weight_of(segment, factor, first, last)
+      <= percentage * formula(last + 1 - first, feet)
+}
+
+proof fn no_run_is_worse(
+  scale: Scale,
+  segment: Segment,
+  factor: Int,
+  slot: Int,
+  first: Int,
+  last: Int,
+) {
+  require 0 <= slot < segment.size, 0 <= first <= last < segment.axles
+
+  spec truck = segment.trucks[slot]
+  spec (weights, spacings) = (weights_of(scale.station, truck), spacings_of(truck))
+
+  require is_sound(truck, scale.station.plausible),
+    weights.size == segment.axles == spacings.size + 1
+  require axles_of(scale.station, truck).is_no_worse(scale.worst_in(segment, factor))
+  decreases last
+
+  claim weights[first..last + 1].sum() <= scale.top_weight_of(segment, factor, first, last)
+  claim spacings[first..last].sum() >= low_span_of(segment, first, last)
+
+  prove weights[last] <= scale.worst_in(segment, factor).weights[last]
+  if first < last {
+    no_run_is_worse(scale, segment, factor, slot, first, last - 1)
+    cells_give_spacings(scale, truck)
+    span_has_cell(segment, 2 * last + 1, slot)
+  }
+}
+
+proof fn no_truck_needs_more(
+  scale: Scale,
+  segment: Segment,
+  by_speed: u16,
+  by_temperature: u16,
+  percentage: Percentage,
+  slot: Int,
+) {
+  require 0 <= slot < segment.size, by_speed <= 2 * unity, by_temperature <= 2 * unity
+  require is_top_of(scale.by_speed, segment.spans[speed_column], by_speed)
+  require is_top_of(scale.by_temperature, segment.spans[temperature_column], by_temperature)
+
+  spec truck = segment.trucks[slot]
+  spec factor = times(by_speed, by_temperature)
+
+  require every first in 0..segment.axles {
+    every last in first + 1..segment.axles {
+      scale.worst_run_fits(segment, factor, percentage, first, last)
+    }
+  }
+
+  claim measure_of(scale.station, truck, bridge_measure) <= percentage
+
+  unfold measure_of(scale.station, truck, bridge_measure)
+  if is_sound(truck, scale.station.plausible) {
+    (weights, spacings) = (weights_of(scale.station, truck), spacings_of(truck))
+    no_truck_is_worse(scale, segment, by_speed, by_temperature, slot)
+    prove weights.size == segment.axles == spacings.size + 1
+    prove every first in 0..weights.size {
+      every last in first + 1..weights.size {
+        excess_of(percentage, weights, spacings, first, last) <= 0
+      }
+    } by {
+      no_run_is_worse(scale, segment, factor, slot, first, last)
+      unfold scale.worst_run_fits(segment, factor, percentage, first, last)
+      lighter_and_longer_runs_fit(
+        percentage,
+        weights,
+        spacings,
+        first,
+        last,
+        scale.top_weight_of(segment, factor, first, last),
+        low_span_of(segment, first, last),
+      )
+    }
+
+    unfold breaks_formula(percentage, weights, spacings)
+    need_decides_the_formula(profile_of(scale.station, truck), percentage)
   }
 }
 
@@ -209,6 +330,18 @@ spec fn Scale.will_do(self, values: Column, trucks: [Reading], column: Size) -> 
   }
 }
 
+spec fn is_exact(values: Column, trucks: [Reading], column: Int) -> Bool {
+  opaque
+
+  trucks.size <= segment_capacity
+    and every slot, truck in trucks { values[slot] == cell_of(truck, column) }
+}
+
+spec fn Platform.has_spacings(self, segment: Segment) -> Bool {
+  @columns.size >= segment.spans.size
+    and every column in 2..segment.spans.size { is_exact(@columns[column], segment.trucks, column) }
+}
+
 spec fn is_looked_up(factors: [u16; 256], before: Column, after: Column, end: Int) -> Bool {
   every slot in 0..segment_capacity {
     after[slot] == if slot < end { factors[before[slot] % 256] } else { before[slot] }
@@ -257,13 +390,49 @@ spec fn Platform.weighs_right(self, scale: Scale, segment: Segment, slot: Slot) 
   axles = @axles_at(scale, segment.axles, slot)
   @factors[slot] <= 4 * unity
     and axles.weights.size == segment.axles
-    and every measure in 0..measure_count {
+    and every measure in 0..bridge_measure {
       axles.measure(measure, segment.axles)
         == measure_at(scale.station, segment.trucks, slot, measure)
     }
     and if slot < segment.size and is_sound(segment.trucks[slot], scale.station.plausible) {
       axles.weights == weights_of(scale.station, segment.trucks[slot])
+    } else {
+      every weight in axles.weights { weight == 0 }
     }
+}
+
+proof fn lane_has_its_truck(
+  platform: Platform,
+  scale: Scale,
+  segment: Segment,
+  rows: [Weights],
+  block: Block,
+  k: masks.Lane16,
+) {
+  spec slot = block * lanes + k
+  spec axles = platform.axles_at(scale, segment.axles, slot)
+  spec lane = lane_of(rows, platform.columns, block, k)
+
+  require platform.weighs_right(scale, segment, slot), platform.has_spacings(segment)
+  require rows.size == segment.axles, every axle, row in rows { row[k] == axles.weight(axle) }
+
+  claim lane.needs() == measure_at(scale.station, segment.trucks, slot, bridge_measure)
+  claim every row in rows { 0 <= row[k] <= top_weight }
+
+  unfold lane_of(rows, platform.columns, block, k)
+  axle_is_in_its_columns(platform, scale, segment.axles, slot, 0)
+  prove lane.weights == axles.weights
+  if slot < segment.size and is_sound(segment.trucks[slot], scale.station.plausible) {
+    truck = segment.trucks[slot]
+    cells_give_spacings(scale, truck)
+    prove every gap, spacing in lane.spacings { spacing == spacings_of(truck)[gap] } by {
+      unfold is_exact(platform.columns[2 * gap + 3], segment.trucks, 2 * gap + 3)
+    }
+
+    prove lane == profile_of(scale.station, truck)
+  } else {
+    empty_truck_needs_nothing(lane)
+  }
 }
 
 proof fn empty_axles_measure_nothing(axles: Axles, end: Int) {

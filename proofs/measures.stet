@@ -1,9 +1,12 @@
 // The rules speak of every run of axles, but the kernel goes along a truck once and keeps its
 // heaviest run of each size. This shows that the two agree.
 
-import ../kernel { Measure, by_measure, measure_count, overloads }
+import ../kernel { Measure, bridge_measure, by_measure, measure_count, overloads }
 import ../reading { Reading, is_sound }
-import ../rules { closeness, has_reason, has_run_over, is_over, is_stopped, weights_of }
+import ../rules {
+  closeness, has_reason, has_run_over, is_over, is_stopped, spacings_of, weights_of,
+}
+import ../runs { Profile, need_decides_the_formula, top_percentage }
 import ../station { Limits, Station }
 
 // No stored load times any factor comes to more.
@@ -14,6 +17,10 @@ pub spec data Axles { weights: List<Int>, is_close: List<Bool> }
 
 pub spec fn axles_of(station: Station, truck: Reading) -> Axles {
   Axles { weights: weights_of(station, truck), is_close: closeness(station, truck) }
+}
+
+pub spec fn profile_of(station: Station, truck: Reading) -> Profile {
+  Profile { weights: weights_of(station, truck), spacings: spacings_of(truck) }
 }
 
 pub spec fn Axles.is_valid(self) -> Bool {
@@ -73,17 +80,27 @@ pub spec fn measure_of(station: Station, truck: Reading, measure: Int) -> Int {
     }
   }
 
-  if is_sound(truck, station.plausible) {
-    axles_of(station, truck).measure(measure, truck.loads.size)
-  } else {
-    0
-  }
+  claim measure != bridge_measure or result <= top_percentage
+
+  if not is_sound(truck, station.plausible) { return 0 }
+  if measure == bridge_measure { return profile_of(station, truck).needs() }
+  axles_of(station, truck).measure(measure, truck.loads.size)
 }
 
 pub spec fn is_within(station: Station, truck: Reading, limits: Limits) -> Bool {
   every measure in 0..measure_count {
     measure_of(station, truck, measure) <= by_measure(limits)[measure]
   }
+}
+
+pub spec fn is_within_weights(station: Station, truck: Reading, limits: Limits) -> Bool {
+  every measure in 0..bridge_measure {
+    measure_of(station, truck, measure) <= by_measure(limits)[measure]
+  }
+}
+
+pub spec fn is_within_formula(station: Station, truck: Reading, limits: Limits) -> Bool {
+  measure_of(station, truck, bridge_measure) <= by_measure(limits)[bridge_measure]
 }
 
 pub proof fn sound_axles_are_valid(station: Station, truck: Reading) {
@@ -179,7 +196,7 @@ proof fn measure_finds_a_heavy_run(axles: Axles, measure: Int, most: Int, limit:
 }
 
 proof fn measure_decides_overload(axles: Axles, limits: Limits, measure: Measure) {
-  require axles.is_valid()
+  require axles.is_valid(), measure < bridge_measure
   claim is_over(limits, axles.weights, axles.is_close, overloads[measure])
     == (axles.measure(measure, axles.weights.size) > by_measure(limits)[measure])
 
@@ -208,7 +225,11 @@ pub proof fn measure_decides_reason(
     == (measure_of(station, truck, measure) > by_measure(limits)[measure])
 
   if is_sound(truck, station.plausible) {
-    measure_decides_overload(axles_of(station, truck), limits, measure)
+    if measure < bridge_measure {
+      measure_decides_overload(axles_of(station, truck), limits, measure)
+    } else if limits.bridge is some(percentage) {
+      need_decides_the_formula(profile_of(station, truck), percentage)
+    }
   }
 }
 
@@ -224,4 +245,5 @@ pub proof fn measures_decide_the_stop(station: Station, limits: Limits, truck: R
   measure_decides_reason(station, limits, truck, 2)
   measure_decides_reason(station, limits, truck, 3)
   measure_decides_reason(station, limits, truck, 4)
+  measure_decides_reason(station, limits, truck, 5)
 }

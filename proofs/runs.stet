@@ -123,6 +123,19 @@ internal proof fn need_decides_the_formula(truck: Profile, percentage: Int) {
   all_runs_are_covered(truck, percentage, truck.weights.size - 1)
 }
 
+internal proof fn lower_percentages_are_stricter(
+  low: Int,
+  high: Int,
+  weights: [Int],
+  spacings: [Int],
+) {
+  require 0 <= low <= high < top_percentage
+  claim if breaks_formula(high, weights, spacings) { breaks_formula(low, weights, spacings) }
+
+  need_decides_the_formula(Profile { weights, spacings }, low)
+  need_decides_the_formula(Profile { weights, spacings }, high)
+}
+
 internal proof fn empty_truck_needs_nothing(truck: Profile) {
   require every weight in truck.weights { weight == 0 }
   claim truck.needs() == 0

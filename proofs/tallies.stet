@@ -345,7 +345,18 @@ proof fn heavy_counts_add_up(
     == number_heavy(station, a, b, seen) + number_heavy(station, a, b, more)
 }
 
+// Whether no truck is over the limit of a measure that's left out.
+spec fn are_enough(
+  measures: MeasureCount,
+  station: Station,
+  limits: Limits,
+  trucks: [Reading],
+) -> Bool {
+  measures == measure_count or every truck in trucks { is_within_formula(station, truck, limits) }
+}
+
 proof fn heavy_trucks_are_found(
+  measures: MeasureCount,
   thresholds: [Thresholds; measure_count],
   ranks: Ranks,
   trucks: TruckSet,
@@ -355,15 +366,16 @@ proof fn heavy_trucks_are_found(
   tested: [Reading],
 ) {
   require are_ranks(thresholds, ranks, limits),
-    are_over_any(trucks, thresholds, ranks, measure_count)
-  require every measure in 0..measure_count {
+    are_over_any(trucks, thresholds, ranks, measures),
+    are_enough(measures, station, limits, tested)
+  require every measure in 0..measures {
     has_tested(thresholds[measure], station, seen, tested, measure)
   }
 
   claim every slot in 0..segment_capacity {
     has_truck(trucks, slot) == (slot < tested.size and is_heavy(station, tested[slot], limits))
   } by {
-    prove every measure in 0..measure_count {
+    prove every measure in 0..measures {
       has_truck(thresholds[measure].trucks_over(ranks[measure]), slot)
         == (measure_at(station, tested, slot, measure) > by_measure(limits)[measure])
     }
@@ -417,6 +429,27 @@ proof fn light_trucks_change_no_count(counter: Counter, trucks: [Reading]) {
 
     heavy_counts_add_up(station, limits, limits, counter.seen, trucks)
     heavy_counts_add_up(station, limits, station.limits, counter.seen, trucks)
+  }
+}
+
+// And this is why one that's within the lowest percentage needn't be tested against the others.
+proof fn formula_can_be_skipped(counter: Counter, trucks: [Reading]) {
+  spec station = counter.station
+  spec thresholds = counter.thresholds[bridge_measure]
+
+  require every truck in trucks { is_within_formula(station, truck, counter.lowest) }
+
+  claim has_counted(thresholds, station, counter.seen + trucks, bridge_measure)
+  claim every limits in counter.limits { are_enough(bridge_measure, station, limits, trucks) }
+
+  prove every limit in thresholds.limits {
+    number_over(station, trucks, bridge_measure, limit) == 0
+  }
+
+  prove every at, limits in counter.limits {
+    by_measure(limits)[bridge_measure] >= thresholds.limits[0]
+  } by {
+    prove are_ranks(counter.thresholds, counter.trials[at].ranks, limits)
   }
 }
 
