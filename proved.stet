@@ -4,12 +4,15 @@
 import ./bridge { one_run_is_worst }
 import ./plain { is_legal }
 import ./reading { is_sound }
-import ./rules { breaks_formula, has_reason, is_stopped, is_verdict_on, spacings_of, weights_of }
+import ./rules {
+  allowance_of, breaks_formula, excess_of, formula, has_reason, is_long_run, is_worst_run,
+  is_stopped, is_verdict_on, spacings_of, weights_of,
+}
 import ./runs { lower_percentages_are_stricter }
 import ./verdict { reasons_have_one_order }
 import ./weighscreen {
-  Calibration, Limits, Plausible, Reading, Reason, Replay, Signal, Station, Tally, Traffic, Verdict,
-  replay, screen, screen_batch,
+  AxleCount, Calibration, Limits, Plausible, Reading, Reason, Replay, Signal, Station, Tally,
+  Traffic, Verdict, replay, screen, screen_batch,
 }
 
 pub proof fn doubtful_readings_are_called_in(station: Station, reading: Reading) {
@@ -58,6 +61,57 @@ pub proof fn the_total_is_what_was_judged(station: Station, reading: Reading) {
   claim if verdict.total() is some(total) {
     total == verdict.weights.sum()
       and verdict.reasons.has(:over_total) == (total > station.limits.total)
+  }
+}
+
+// A truck gets `over_bridge`, and so is called in, just when the formula is on and a run is over.
+pub proof fn over_bridge_means_a_run_is_over(station: Station, reading: Reading) {
+  spec verdict = screen(station, reading)
+  spec (weights, spacings) = (verdict.weights, spacings_of(reading))
+
+  claim verdict.reasons.has(:over_bridge)
+    == (station.limits.bridge is some(percentage) and breaks_formula(percentage, weights, spacings))
+}
+
+pub proof fn the_worst_run_is_named(station: Station, reading: Reading) {
+  spec verdict = screen(station, reading)
+
+  claim (verdict.worst_run is not none) == verdict.reasons.has(:over_bridge)
+  claim if verdict.worst_run is some(run) {
+    station.limits.bridge is some(percentage)
+      and is_worst_run(percentage, verdict.weights, spacings_of(reading), run)
+  }
+}
+
+// An officer is never sent to axles that the truck hasn't got, or shown numbers that aren't over.
+pub proof fn a_named_run_can_be_checked(station: Station, reading: Reading) {
+  spec verdict = screen(station, reading)
+
+  claim if verdict.worst_run is some(run) and station.limits.bridge is some(percentage) {
+    0 <= run.first < run.last < reading.loads.size
+      and run.weight == verdict.weights[run.first..run.last + 1].sum()
+      and 100 * run.weight > percentage * run.allowance
+  }
+}
+
+// Rounding never gives a truck 250 lb more than the exact formula, or takes more than 250 lb away.
+pub proof fn rounding_is_fair(axles: AxleCount, feet: Size) {
+  spec gaps = axles - 1
+  spec exact_times_gaps = 500 * (feet * axles + (12 * axles + 36) * gaps)
+
+  claim formula(axles, feet) % 500 == 0
+  claim -250 * gaps <= formula(axles, feet) * gaps - exact_times_gaps < 250 * gaps
+}
+
+// The formula neither excuses a truck from another reason, nor gives it one.
+pub proof fn the_formula_changes_nothing_else(station: Station, reading: Reading) {
+  spec on = screen(station, reading)
+  spec off =
+    screen(Station { ..station, limits: Limits { ..station.limits, bridge: none } }, reading)
+
+  claim on.weights == off.weights
+  claim every reason: Reason {
+    off.reasons.has(reason) == (on.reasons.has(reason) and reason != :over_bridge)
   }
 }
 
