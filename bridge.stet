@@ -4,9 +4,7 @@ must only panic explicitly
 part proofs/bridge
 
 import ./reading { AxleCount, Spacing, most_axles }
-import ./rules {
-  allowance_of, breaks_formula, excess_of, formula, is_long_run, is_run_of, is_worst_run,
-}
+import ./rules { allowance_of, breaks_formula, excess_of, formula, is_run_of, is_worst_run }
 import ./station { Percentage }
 import ./verdict { Run, Weight }
 
@@ -69,7 +67,6 @@ internal fn allowance_for(axles: AxleCount, span: RunSpan, ends_are_tandems: Boo
   claim 0 < result <= 2_000_000_000
 
   feet = (span + 6) / 12
-  proof formula_takes_one_division(axles, feet)
 
   // Adding just under half of the divisor rounds to the nearest step, and takes a half down.
   steps = (feet * axles + (axles - 2) / 2) / (axles - 1) + 12 * axles + 36

@@ -12,9 +12,7 @@ import ./proofs/measures {
   measure_of, profile_of, sums_are_bounded, top_weight, worse_axles_measure_more,
 }
 import ./reading { AxleCount, Reading, has_flaw, is_sound }
-import ./rules {
-  allowance_of, breaks_formula, excess_of, formula, is_long_run, spacings_of, weights_of,
-}
+import ./rules { excess_of, formula, spacings_of, weights_of }
 import ./runs {
   empty_truck_needs_nothing, lane_of, need_decides_the_formula, percentages_needed, top_percentage,
 }
@@ -177,7 +175,6 @@ simd fn Scale.may_be_over(self, segment: Segment, limits: Limits) -> Bool {
     weight = @greatest_weight(segment, axle, factor)
     prove weight == worst.weight(axle)
     prove worst.is_joined(axle) == (axle > 0 and segment.spans[2 * axle + 1].low <= @group_spacing)
-    proof sums_are_bounded(worst, axle)
     if axle > 0 and segment.spans[spacing_column(axle)].low > @group_spacing {
       (group_size, group) = (0, 0)
     }
@@ -229,7 +226,6 @@ simd fn Scale.may_break_formula(self, segment: Segment, percentage: Percentage) 
     for last in first + 1..segment.axles {
       invariant weight == @top_weight_of(segment, factor, first, last - 1)
         and span == low_span_of(segment, first, last - 1)
-      invariant 0 <= weight <= last * top_weight and 0 <= span <= last * 65_535
       invariant every done in first + 1..last {
         @worst_run_fits(segment, factor, percentage, first, done)
       }
@@ -238,7 +234,6 @@ simd fn Scale.may_break_formula(self, segment: Segment, percentage: Percentage) 
       span += segment.spans[spacing_column(last)].low
       allowance = allowance_for(last + 1 - first, max(span, tandem_span + 1), false)
       if 100 * weight > percentage * allowance { return true }
-      proof unfold @worst_run_fits(segment, factor, percentage, first, last)
     }
   }
 

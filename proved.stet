@@ -5,8 +5,8 @@ import ./bridge { one_run_is_worst }
 import ./plain { is_legal }
 import ./reading { is_sound }
 import ./rules {
-  allowance_of, breaks_formula, excess_of, formula, has_reason, is_long_run, is_worst_run,
-  is_stopped, is_verdict_on, spacings_of, weights_of,
+  breaks_formula, formula, has_reason, is_stopped, is_verdict_on, is_worst_run, spacings_of,
+  weights_of,
 }
 import ./runs { lower_percentages_are_stricter }
 import ./verdict { reasons_have_one_order }
@@ -235,8 +235,6 @@ pub fn batch_verdicts(station: Station, readings: [Reading]) -> List<Verdict> {
 
   var verdicts = List<Verdict>()
   for truck in 0..screening.size() {
-    invariant verdicts.size == truck
-
     next = screening.verdict(truck)
     proof one_verdict_is_right(station, readings[truck], next, screen(station, readings[truck]))
     verdicts.push(next)

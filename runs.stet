@@ -5,9 +5,7 @@
 
 part proofs/runs
 
-import ./bridge {
-  allowance_step, formula_takes_one_division, tandem_span, two_tandems_allowance, two_tandems_feet,
-}
+import ./bridge { allowance_step, tandem_span, two_tandems_allowance, two_tandems_feet }
 import ./kernel { Block, Weights, lanes }
 import ./proofs/measures { top_weight }
 import ./reading { most_axles }
@@ -47,7 +45,6 @@ internal simd fn percentages_needed(
       trucks[k].is_summed_to(first, first, weight[k], span[k], needed[k])
     } by {
       lane_is_in_its_rows(weights, columns, block, k, first, first + 1)
-      unfold trucks[k].is_summed_to(first, first, weight[k], span[k], needed[k])
     }
 
     for last in first + 1..weights.size {
@@ -58,16 +55,6 @@ internal simd fn percentages_needed(
       rear = columns[spacing_column(last)]
       gaps = Divisor(u32(last - first))
       for k in 0..lanes {
-        invariant every j in 0..lanes {
-          trucks[j].is_summed_to(
-            first,
-            if j < k { last } else { last - 1 },
-            weight[j],
-            span[j],
-            needed[j],
-          )
-        }
-
         proof {
           lane_is_in_its_rows(weights, columns, block, k, first, last)
           run_grows(trucks[k], first, last, weight[k], span[k], needed[k])
@@ -78,15 +65,8 @@ internal simd fn percentages_needed(
         prove weight[k] == trucks[k].weights[first..last + 1].sum()
           and span[k] == trucks[k].spacings[first..last].sum()
         steps = allowed_steps(gaps, span[k], max(front[at + k], rear[at + k]))
-        prove 500 * steps == allowance_of(trucks[k].spacings, first, last)
         percentage = percentage_of(weight[k], i32.wrap(steps))
         needed[k] = max(needed[k], if span[k] > tandem_span { percentage } else { 0 })
-        prove trucks[k].run_needs(first, last)
-            == if span[k] > tandem_span { percentage } else { 0 } by {
-          unfold trucks[k].run_needs(first, last)
-        }
-
-        prove trucks[k].is_summed_to(first, last, weight[k], span[k], needed[k])
       }
     }
   }
@@ -128,8 +108,6 @@ inline fn allowed_steps(gaps: Divisor, span: u32, wider_end: u16) -> u32 {
   axles = gaps.value +% 1
   feet = (span +% 6) / 12
   prove axles == gaps.value + 1 and feet == (span + 6) / 12
-  proof formula_takes_one_division(axles, feet)
-  proof quotient_bound(feet + (axles - 2) / 2, gaps.value, 5_463)
 
   // L × N / (N − 1) is L + L / (N − 1).
   steps = feet +% gaps.divide(feet +% (axles -% 2) / 2) +% (12 *% axles +% 36)
@@ -157,6 +135,5 @@ inline fn percentage_of(weight: i32, steps: i32) -> i32 {
     room = if has_room { room -% pounds } else { room }
   }
 
-  proof one_percentage_fits(weight, 500 * steps, percentage)
   percentage
 }

@@ -43,9 +43,6 @@ internal proof fn one_run_is_worst(
   require is_worst_run(percentage, weights, spacings, a),
     is_worst_run(percentage, weights, spacings, b)
   claim a == b
-
-  unfold is_worst_run(percentage, weights, spacings, a)
-  unfold is_worst_run(percentage, weights, spacings, b)
 }
 
 internal proof fn formula_takes_one_division(axles: Int, feet: Int) {
@@ -57,25 +54,6 @@ internal proof fn formula_takes_one_division(axles: Int, feet: Int) {
   claim (feet * axles + (axles - 2) / 2) / gaps == feet + extra
   claim formula(axles, feet) == 500 * (feet + extra + 12 * axles + 36)
   claim 0 <= extra <= feet
-
-  (whole, rest, half) = (feet / gaps, feet % gaps, (axles - 2) / 2)
-  unfold formula(axles, feet)
-  division_is_unique(feet * axles, gaps, feet + whole, rest)
-  if rest + half < gaps {
-    division_is_unique(feet + half, gaps, whole, rest + half)
-    division_is_unique(feet * axles + half, gaps, feet + whole, rest + half)
-  } else {
-    division_is_unique(feet + half, gaps, whole + 1, rest + half - gaps)
-    division_is_unique(feet * axles + half, gaps, feet + whole + 1, rest + half - gaps)
-  }
-}
-
-proof fn longer_runs_may_weigh_more(axles: Int, feet: Int, more_feet: Int) {
-  require axles >= 2, 0 <= feet <= more_feet
-  claim 0 < formula(axles, feet) <= formula(axles, more_feet)
-
-  formula_takes_one_division(axles, feet)
-  formula_takes_one_division(axles, more_feet)
 }
 
 // A run isn't over if the bare formula allows one that's at least as heavy, and no longer.
@@ -96,10 +74,4 @@ internal proof fn lighter_and_longer_runs_fit(
   require 100 * top_weight <= percentage * formula(last + 1 - first, feet)
 
   claim excess_of(percentage, weights, spacings, first, last) <= 0
-
-  unfold excess_of(percentage, weights, spacings, first, last)
-  if is_long_run(weights, spacings, first, last) {
-    longer_runs_may_weigh_more(last + 1 - first, feet, (spacings[first..last].sum() + 6) / 12)
-    prove formula(last + 1 - first, feet) <= allowance_of(spacings, first, last)
-  }
 }

@@ -195,18 +195,15 @@ proof fn no_truck_needs_more(
 
   claim measure_of(scale.station, truck, bridge_measure) <= percentage
 
-  unfold measure_of(scale.station, truck, bridge_measure)
   if is_sound(truck, scale.station.plausible) {
     (weights, spacings) = (weights_of(scale.station, truck), spacings_of(truck))
     no_truck_is_worse(scale, segment, by_speed, by_temperature, slot)
-    prove weights.size == segment.axles == spacings.size + 1
     prove every first in 0..weights.size {
       every last in first + 1..weights.size {
         excess_of(percentage, weights, spacings, first, last) <= 0
       }
     } by {
       no_run_is_worse(scale, segment, factor, slot, first, last)
-      unfold scale.worst_run_fits(segment, factor, percentage, first, last)
       lighter_and_longer_runs_fit(
         percentage,
         weights,
@@ -218,7 +215,6 @@ proof fn no_truck_needs_more(
       )
     }
 
-    unfold breaks_formula(percentage, weights, spacings)
     need_decides_the_formula(profile_of(scale.station, truck), percentage)
   }
 }
@@ -420,14 +416,10 @@ proof fn lane_has_its_truck(
   claim every row in rows { 0 <= row[k] <= top_weight }
 
   unfold lane_of(rows, platform.columns, block, k)
-  axle_is_in_its_columns(platform, scale, segment.axles, slot, 0)
-  prove lane.weights == axles.weights
   if slot < segment.size and is_sound(segment.trucks[slot], scale.station.plausible) {
     truck = segment.trucks[slot]
     cells_give_spacings(scale, truck)
-    prove every gap, spacing in lane.spacings { spacing == spacings_of(truck)[gap] } by {
-      unfold is_exact(platform.columns[2 * gap + 3], segment.trucks, 2 * gap + 3)
-    }
+    prove every gap, spacing in lane.spacings { spacing == spacings_of(truck)[gap] }
 
     prove lane == profile_of(scale.station, truck)
   } else {

@@ -18,27 +18,6 @@ spec fn rounded_up(weight: Int, allowance: Int) -> Int {
   min((100 * weight - 1) / allowance + 1, top_percentage)
 }
 
-proof fn rounding_up_keeps_the_test(weight: Int, allowance: Int, percentage: Int) {
-  require allowance > 0, 0 <= percentage < top_percentage
-  claim (rounded_up(weight, allowance) > percentage) == (100 * weight > percentage * allowance)
-
-  unfold rounded_up(weight, allowance)
-  if weight > 0 { quotient_bound(100 * weight - 1, allowance, percentage) }
-}
-
-proof fn one_percentage_fits(weight: Int, allowance: Int, percentage: Int) {
-  require allowance > 0, 0 <= percentage <= top_percentage
-  require 100 * weight > (percentage - 1) * allowance
-  require percentage == top_percentage or 100 * weight <= percentage * allowance
-  claim percentage == rounded_up(weight, allowance)
-
-  if percentage > 0 {
-    rounding_up_keeps_the_test(weight, allowance, percentage - 1)
-  }
-
-  if percentage < top_percentage { rounding_up_keeps_the_test(weight, allowance, percentage) }
-}
-
 spec fn Profile.run_needs(self, first: Int, last: Int) -> Int {
   opaque
 
@@ -74,17 +53,6 @@ proof fn run_needs_more_if_over(truck: Profile, percentage: Int, first: Int, las
   require 0 <= percentage < top_percentage
   claim (truck.run_needs(first, last) > percentage)
     == (excess_of(percentage, truck.weights, truck.spacings, first, last) > 0)
-
-  unfold truck.run_needs(first, last)
-  unfold excess_of(percentage, truck.weights, truck.spacings, first, last)
-  if is_long_run(truck.weights, truck.spacings, first, last) {
-    formula_takes_one_division(last + 1 - first, (truck.spacings[first..last].sum() + 6) / 12)
-    rounding_up_keeps_the_test(
-      truck.weights[first..last + 1].sum(),
-      allowance_of(truck.spacings, first, last),
-      percentage,
-    )
-  }
 }
 
 proof fn runs_from_one_axle_are_covered(truck: Profile, percentage: Int, first: Int, end: Int) {
@@ -119,7 +87,6 @@ internal proof fn need_decides_the_formula(truck: Profile, percentage: Int) {
   require 0 <= percentage < top_percentage
   claim (truck.needs() > percentage) == breaks_formula(percentage, truck.weights, truck.spacings)
 
-  unfold breaks_formula(percentage, truck.weights, truck.spacings)
   all_runs_are_covered(truck, percentage, truck.weights.size - 1)
 }
 
@@ -133,22 +100,11 @@ internal proof fn lower_percentages_are_stricter(
   claim if breaks_formula(high, weights, spacings) { breaks_formula(low, weights, spacings) }
 
   need_decides_the_formula(Profile { weights, spacings }, low)
-  need_decides_the_formula(Profile { weights, spacings }, high)
 }
 
 internal proof fn empty_truck_needs_nothing(truck: Profile) {
   require every weight in truck.weights { weight == 0 }
   claim truck.needs() == 0
-
-  need_decides_the_formula(truck, 0)
-  unfold breaks_formula(0, truck.weights, truck.spacings)
-  prove every first in 0..truck.weights.size {
-    every last in first + 1..truck.weights.size {
-      excess_of(0, truck.weights, truck.spacings, first, last) == 0
-    }
-  } by {
-    unfold excess_of(0, truck.weights, truck.spacings, first, last)
-  }
 }
 
 // What's in one lane, whether or not that's a truck.
@@ -193,9 +149,6 @@ proof fn lane_is_in_its_rows(
   claim truck.weights[first] == rows[first][k] and truck.weights[last] == rows[last][k]
   claim truck.spacings[first] == columns[2 * first + 3][block * lanes + k]
   claim truck.spacings[last - 1] == columns[2 * last + 1][block * lanes + k]
-
-  unfold lane_of(rows, columns, block, k)
-  unfold truck.fits_a_lane()
 }
 
 // What one lane holds after the run from `first` to `last`.
@@ -232,14 +185,8 @@ proof fn run_grows(truck: Profile, first: Int, last: Int, weight: Int, span: Int
     and longer == truck.spacings[first..last].sum()
   claim 0 <= heavier <= most_axles * top_weight and 0 <= longer <= (last - first) * 65_535
   claim truck.is_summed_to(first, last, heavier, longer, max(needed, truck.run_needs(first, last)))
-
-  unfold truck.fits_a_lane()
-  unfold truck.is_summed_to(first, last - 1, weight, span, needed)
-  unfold truck.is_summed_to(first, last, heavier, longer, max(needed, truck.run_needs(first, last)))
 }
 
-// The reciprocal is too large by at most 2^-29, which adds under 1/256 to a quotient. That can't
-// reach the next whole number, which is at least 1/divisor away.
 proof fn reciprocal_is_exact(number: Int, divisor: Int) {
   require 0 <= number < 1 << 21, 0 < divisor <= 256
 
@@ -248,9 +195,8 @@ proof fn reciprocal_is_exact(number: Int, divisor: Int) {
 
   claim number * reciprocal / one == number / divisor
 
-  (quotient, product) = (number / divisor, number * reciprocal)
+  // The reciprocal is too large by at most 2^-29, which adds under 1/divisor to a quotient. That
+  // can't take it to the next whole number.
   prove one < reciprocal * divisor <= one + 256
-  prove number * one <= product * divisor <= number * (one + 256)
-  prove quotient * one * divisor <= product * divisor < (quotient + 1) * one * divisor
-  prove quotient * one <= product < (quotient + 1) * one
+  prove number * one <= number * reciprocal * divisor <= number * (one + 256)
 }

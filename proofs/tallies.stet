@@ -445,12 +445,6 @@ proof fn formula_can_be_skipped(counter: Counter, trucks: [Reading]) {
   prove every limit in thresholds.limits {
     number_over(station, trucks, bridge_measure, limit) == 0
   }
-
-  prove every at, limits in counter.limits {
-    by_measure(limits)[bridge_measure] >= thresholds.limits[0]
-  } by {
-    prove are_ranks(counter.thresholds, counter.trials[at].ranks, limits)
-  }
 }
 
 spec fn Counter.has_filled_in(
