@@ -1,5 +1,5 @@
 # weighscreen
-Sensors in the road weigh passing trucks roughly, and a weigh station has to choose which ones to stop. This package corrects each axle's load for speed and pavement temperature, finds the axle groups, tests the single, group and total weights, and returns a signal with its reasons. It also replays stored traffic, to show how many stops other limits would have caused.
+Sensors in the road weigh passing trucks roughly, and a weigh station has to choose which ones to stop. This package corrects each axle's load for speed and pavement temperature, finds the axle groups, tests the single, group and total weights and, if you ask for it, the federal bridge formula, and returns a signal with its reasons. It also replays stored traffic, to show how many stops other limits would have caused.
 
 Weights are whole pounds, spacings are inches, speeds are miles per hour and temperatures are °F.
 
@@ -50,7 +50,7 @@ pull_in [incomplete]
 
 | Call | What it returns |
 |-|-|
-| `screen(station, reading)` | A `Verdict`, with `signal()`, `reasons`, each axle's corrected `weights`, and `total()`. This is the plain version, and the one to use for a single truck. |
+| `screen(station, reading)` | A `Verdict`, with `signal()`, `reasons`, each axle's corrected `weights`, `total()` and any `worst_run`. This is the plain version, and the one to use for a single truck. |
 | `screen_batch(station, traffic)` | A `Screening`, with `signal(i)`, `reasons(i)` and `verdict(i)` for the trucks in the order that they were added. |
 | `replay(station, traffic, proposals)` | A `Tally` for the station's own limits and for each proposal, with `stops`, `newly_stopped`, `newly_passed` and `count(reason)`. |
 
@@ -71,11 +71,47 @@ demo/main.stet screens and replays a made-up year. Run it with `stet build demo/
 | `over_tridem` | Any three |
 | `over_quad` | A whole group of four or more |
 | `over_total` | All the axles together |
+| `over_bridge` | Any run of axles, by the bridge formula, if that's on |
+
+A group of five or more gets the limit for four. A station that finds that too strict can raise it and rely on the formula. There's no separate limit for the steering axle.
 
 A station can widen its plausible ranges as far as 255 axles, 65,000 lb, 65,000 in, 254 mph and -60 to 194 °F. A reading may hold any numbers at all.
 
+## The bridge formula
+A short, heavy truck can be within all the other limits, and still put too much weight on too little road. To call such trucks in, give the limits a `bridge`, which is a whole `Percentage` from 50 to 200. At 100 it's the formula itself, and 95 calls trucks in sooner. It's `none`, and so off, unless you give it. Each proposal in a replay has its own, whatever the station's is.
+
+```stet
+limits = Limits { single: 20_000, tandem: 34_000, tridem: 42_000, quad: 50_000, total: 80_000 }
+without = Station { limits, calibration: Calibration {} }
+with_formula = Station { ..without, limits: Limits { ..limits, bridge: 100 } }
+dump_truck = Reading {
+  loads: [19_500, 14_000, 14_000, 14_000],
+  spacings: [130, 52, 52],
+  speed: 60,
+  temperature: 70,
+}
+
+if weighscreen.screen(with_formula, dump_truck).worst_run is some(run) {
+  Console.print("axles {run.first} to {run.last}: {run.weight} lb against {run.allowance}")
+}
+
+// What would switching it on cost?
+outcome = weighscreen.replay(without, Traffic.of([dump_truck]), [with_formula.limits])
+Console.print("{outcome.proposed[0].newly_stopped} newly stopped")
+```
+```text
+axles 0 to 3: 61500 lb against 55500
+1 newly stopped
+```
+
+1. **Runs.** A run is any two or more consecutive axles, up to the whole truck, in a group or not. Its span is the sum of its spacings, and its weight is the sum of its corrected weights. A run that spans 96 in or less is left to the other limits.
+2. **The allowance.** Any other run of N axles is allowed 500 × (L × N / (N − 1) + 12 × N + 36) lb. L is its span to the nearest foot, and six inches go up. That's worked exactly and then rounded to the nearest 500 lb, and an exact half goes down. There's no cap.
+3. **Two tandems.** A run of exactly four axles, whose first and last spacings are each at most 96 in and whose L is at least 36, is allowed 68,000 lb if the formula gives less. Both uses of 96 in are fixed, whatever the `group_spacing` is.
+4. **The reason.** A run is over when 100 × its weight is more than the percentage × its allowance. A truck with such a run gets `over_bridge`, once. An incomplete or implausible reading isn't tested.
+5. **The worst run.** Exactly when it has `over_bridge`, a verdict's `worst_run` is the `Run` for the officer to weigh. That has its `first` and `last` axles, counted from 0, its `weight`, and its `allowance` before the percentage. It's the run where 100 × weight − percentage × allowance is largest. A tie goes to the run that starts nearest the front, and then to the shorter.
+
 ## Speed
-bench/stations.stet takes ten busy stations' years, of 7.3 million made-up trucks each. For each it adds the readings, screens them, reads every signal and the verdict on each truck that's called in, and replays the year under five calibrations with 100 proposals each. These times are for all ten, on a four-core AMD EPYC with AVX-512, and leave out making up the readings. To take your own, run `stet build bench/stations.stet -o tmp/bench && tmp/bench`.
+bench/stations.stet takes ten busy stations' years, of 7.3 million made-up trucks each. For each it adds the readings, screens them, reads every signal and the verdict on each truck that's called in, and replays the year under five calibrations with 100 proposals each. These times are for all ten, with the bridge formula off, on a four-core AMD EPYC with AVX-512, and leave out making up the readings. To take your own, run `stet build bench/stations.stet -o tmp/bench && tmp/bench`.
 
 | | One core | Four cores |
 |-|-:|-:|
@@ -90,20 +126,37 @@ By comparison, `screen` takes 370 ms to go through one year once. bench/main.ste
 
 A `Traffic` sorts trucks by their axles and rough weight into segments of 512, and packs each value into the bits that it needs. A segment isn't weighed if even its worst values are within the limits. A `Screening` keeps weights only for the trucks that are called in. So the `verdict` on a truck that passed is worked out when you ask for it, in about 70 ns, and screening is several times slower if most trucks are called in.
 
+### With the bridge formula
+These are bench/main.stet's best times for one year, on a four-core Intel Xeon with AVX-512, which is slower than the machine above. Each is for one core, and then for four. About 2% of the trucks are called in with the formula off or at 100, and 69% at 50.
+
+| | Off | Bridge 100 | Bridge 50 |
+|-|-:|-:|-:|
+| `screen`, truck by truck, on one core | 455 ms | 715 ms | 765 ms |
+| `screen_batch` | 20 ms, 6 ms | 34 ms, 11 ms | 146 ms, 49 ms |
+| The same, and reading every signal and each stop's verdict | 29 ms, 18 ms | 47 ms, 27 ms | 712 ms, 635 ms |
+| `replay` with 1 proposal | 12 ms, 4 ms | 27 ms, 9 ms | 83 ms, 29 ms |
+| `replay` with 100 proposals | 14 ms, 6 ms | 31 ms, 9 ms | 90 ms, 31 ms |
+
+A batch or a replay finds the lowest percentage that each truck would pass at, so proposals with different percentages share one weighing. It skips the formula for a segment whose worst values are within it. A worst run is worked out when you ask for that truck's `verdict`, in about 110 ns, which `signal` and `reasons` don't cost.
+
+The number of runs grows as the square of the axles. A truck with 255 takes about 125 µs in `screen` or to name its worst run, and under 30 µs of one core in a batch or a replay.
+
 ## Memory
 | | What it takes |
 |-|-|
 | A `Traffic` | About 14 bytes a truck for the made-up traffic. Readings that vary more take more, up to about 25 bytes for five axles. |
 | A `Screening` | Up to about 20 bytes a truck, if they have five axles and are all called in. |
-| `replay` | 112 bytes for each proposal's `Tally`. While it runs, it needs up to about 40 MB more, and 2 MB for each further core, however many trucks and proposals there are. |
+| `replay` | 120 bytes for each proposal's `Tally`. While it runs, it needs up to about 40 MB more, and 2 MB for each further core, however many trucks and proposals there are. |
 
 ## What's proved
 These hold for every reading and station, and for any traffic. proved.stet has the rules on the public calls, and rules.stet says which verdict a truck has to get.
 
 **For `screen`:**
 - A truck with an incomplete or implausible reading is always called in.
-- Tightening never lets a stopped truck pass. That covers any mix of lower limits, narrower plausible ranges and a wider group spacing, with the same calibration.
-- A truck with a sound reading passes exactly when its corrected axles, groups and total are all within their limits.
+- Tightening never lets a stopped truck pass. That covers any mix of lower limits, switching the bridge formula on or lowering its percentage, narrower plausible ranges and a wider group spacing, with the same calibration.
+- A truck with a sound reading passes exactly when its corrected axles, groups and total are all within their limits and, if the formula is on, no run is over.
+- A truck gets `over_bridge` exactly when the formula is on and a run is over, as "The bridge formula" defines that. A verdict names a run exactly then. It's the worst, with ties settled as above, and has its true weight and allowance.
+- The formula changes no weight and no other reason.
 - A truck gets exactly the reasons that "How a truck is judged" gives it, each once and in that order.
 - With a sound reading, each corrected weight is the load times the calibration's factor, to the nearest pound. Any other reading gets no weights.
 - A verdict has a `total()` exactly when the reading is sound. It's the sum of the weights, and is above the limit exactly when the truck has `over_total`.
@@ -112,22 +165,22 @@ These hold for every reading and station, and for any traffic. proved.stet has t
 - `Curve.flat` gives its factor everywhere, and `Calibration {}` leaves every load as it was measured.
 
 **For `Traffic`, `screen_batch` and `replay`:**
-- A batch's `signal`, `reasons` and `verdict` for each truck are exactly what `screen` gives the reading that was added. So the rules above hold for a batch too.
-- Each of a replay's counts is exactly what `screen` would give, truck by truck, with those limits. So its stops include every doubtful reading, and a proposal that raises no limit has no `newly_passed`.
-- Those two cover the shortcuts: binning and packing the readings and finding them again, leaving a segment unweighed, and comparing weights on bit sets. The vector code's weights and their sums never wrap.
+- A batch's `signal`, `reasons` and `verdict` for each truck, with its worst run, are exactly what `screen` gives the reading that was added. So the rules above hold for a batch too.
+- Each of a replay's counts is exactly what `screen` would give, truck by truck, with those limits. So its stops include every doubtful reading, and a proposal that raises no limit, and neither raises the bridge percentage nor switches it off, has no `newly_passed`.
+- Those two cover the shortcuts: binning and packing the readings and finding them again, leaving a segment unweighed or skipping its bridge formula, dividing without a division, and comparing weights on bit sets. The vector code's weights and their sums never wrap.
 
 **No reading makes `screen`, adding, batching, reading a batch's results or replaying panic.**
 
 The proofs are about the source code. They take the compiler and Stet's standard library on trust, including that a loop on several cores gives what it would on one, and they assume that memory doesn't run out. They say nothing of speed, or of whether a calibration suits its sensors.
 
 ## What's only tested
-- That the optimized machine code does what the source says. With and without AVX-512, the batch and the replay are compared with `screen` on a whole year (test/year.sh), and on about 2,500 generated batches (test/edges.sh). Those have missing and wild values, up to 255 axles, sizes around the ends of vectors, segments and pages, and limits that a truck only just meets or is a pound over. On a machine without AVX-512, both builds run the narrower code.
+- That the optimized machine code does what the source says. With and without AVX-512, the batch and the replay are compared with `screen` on a whole year with the formula off and on (test/year.sh), and on about 3,300 generated batches (test/edges.sh). Those have missing and wild values, up to 255 axles, sizes around the ends of vectors, segments and pages, and limits and percentages that a truck only just meets or is just over. On a machine without AVX-512, both builds run the narrower code.
 - The memory that adding, batching and replaying take on one core, for up to a year of trucks and 100,000 proposals (test/memory.sh).
 - That the shortcuts are taken at all, since the answers would be the same without them.
 - That the default plausible ranges and group spacing are the numbers above. The proofs hold whatever they are.
 
 ## What's checked at run time
-These panic: a setting that's outside its type's range, a truck number that's past the end of a batch, and more than 2^48 trucks in one `Traffic`. So test a setting that comes from outside with its type's `of`, as in `Limit.of(pounds)`, which is none if it's out of range.
+These panic: a setting that's outside its type's range, a truck number that's past the end of a batch, and more than 2^48 trucks in one `Traffic`. So test a setting that comes from outside with its type's `of`, as in `Limit.of(pounds)`, which is none if it's out of range. Since none also switches the formula off, don't pass `Percentage.of(n)` straight to `bridge`. Write `Percentage.of(n) else fail …` first.
 
 Stet doesn't carry this package's proofs that nothing else panics over to a caller's `must not panic`, and so rejects the calls there. `must only panic explicitly` accepts them.
 
