@@ -139,7 +139,7 @@ These are bench/main.stet's best times for one year, on a four-core Intel Xeon w
 
 A batch or a replay finds the lowest percentage that each truck would pass at, so proposals with different percentages share one weighing. It skips the formula for a segment whose worst values are within it. A worst run is worked out when you ask for that truck's `verdict`, in about 110 ns, which `signal` and `reasons` don't cost.
 
-The number of runs grows as the square of the axles. A truck with 255 takes about 125 µs in `screen` or to name its worst run, and under 30 µs of one core in a batch or a replay.
+The number of runs grows as the square of the axles. A truck with 255 takes about 125 µs in `screen` or to name its worst run, and about 30 µs of one core in a batch or a replay.
 
 ## Memory
 | | What it takes |
@@ -167,7 +167,7 @@ These hold for every reading and station, and for any traffic. proved.stet has t
 **For `Traffic`, `screen_batch` and `replay`:**
 - A batch's `signal`, `reasons` and `verdict` for each truck, with its worst run, are exactly what `screen` gives the reading that was added. So the rules above hold for a batch too.
 - Each of a replay's counts is exactly what `screen` would give, truck by truck, with those limits. So its stops include every doubtful reading, and a proposal that raises no limit, and neither raises the bridge percentage nor switches it off, has no `newly_passed`.
-- Those two cover the shortcuts: binning and packing the readings and finding them again, leaving a segment unweighed or skipping its bridge formula, dividing without a division, and comparing weights on bit sets. The vector code's weights and their sums never wrap.
+- Those two cover the shortcuts: binning and packing the readings and finding them again, leaving a segment unweighed or skipping its bridge formula, dividing by reciprocals, and comparing weights on bit sets. The vector code's weights and their sums never wrap.
 
 **No reading makes `screen`, adding, batching, reading a batch's results or replaying panic.**
 
