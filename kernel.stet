@@ -63,7 +63,8 @@ inline fn Range.covers(self, span: Span) -> Bool { @low <= span.low and span.hig
 // The settings that weighing depends on, in the widths that the lanes have. The limits aren't among
 // them, so a replay can weigh a truck once and then try it against many.
 internal type Scale {
-  // The factor for each stored speed and temperature, or 0 for one that's implausible.
+  // The factor for each stored speed and temperature, or 0 for one that's implausible. While a
+  // temperature is entered, every plausible one has the entered one's factor.
   by_speed: [u16; 256],
   by_temperature: [u16; 256],
   max_axles: Int,
@@ -110,7 +111,7 @@ internal fn Scale.new(station: Station) -> Scale {
 
   for degrees in plausible.min_temperature..=plausible.max_temperature {
     by_temperature[degrees - lowest_temperature] =
-      u16(station.calibration.by_temperature.factor_at(degrees))
+      u16(station.calibration.by_temperature.factor_at(station.pavement_temperature(degrees)))
   }
 
   Scale {

@@ -15,7 +15,8 @@ internal fn screen(station: Station, reading: Reading) -> Verdict {
   flaws = reading.flaws(station.plausible)
   if not flaws.is_empty() { return Verdict { reasons: flaws, weights: [] } }
 
-  factor = station.calibration.factor(measured(reading.speed), measured(reading.temperature))
+  temperature = station.pavement_temperature(measured(reading.temperature))
+  factor = station.calibration.factor(measured(reading.speed), temperature)
   weights: List<Weight> = reading.loads.map(load => corrected(measured(load), factor))
   is_close = reading.spacings.map(spacing => measured(spacing) <= station.group_spacing)
 

@@ -1,7 +1,7 @@
 // A weigh station's settings.
 
 import ./calibration { Calibration }
-import ./reading { Plausible, Spacing }
+import ./reading { Plausible, Spacing, Temperature }
 
 // The bound is far above any weight that a truck can be given, so it serves as "no limit".
 pub type Limit = Int where 0 <= it <= 1_000_000_000
@@ -24,4 +24,11 @@ pub data Station {
   calibration: Calibration,
   group_spacing: Spacing = 96,  // Neighboring axles that are at most this far apart are in a group.
   plausible: Plausible = Plausible {},
+  entered_temperature: Temperature? = none,  // The pavement's, as an officer measured it by hand.
+}
+
+// The temperature that a truck's loads are corrected for. Whether its reading can be believed still
+// goes by what the probe said.
+internal fn Station.pavement_temperature(self, probed: Int) -> Int {
+  @entered_temperature else probed
 }

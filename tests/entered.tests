@@ -1,0 +1,138 @@
+// The owner's cases for an entered temperature, and its edges, through the public calls.
+
+import weighscreen {
+  Calibration, Curve, Limits, Plausible, Point, Reading, Run, Station, Temperature, Traffic,
+  Verdict, replay, screen, screen_batch,
+}
+
+const limits = Limits {
+  single: 20_000,
+  tandem: 34_000,
+  tridem: 42_000,
+  quad: 50_000,
+  total: 80_000,
+}
+
+fn station(entered_temperature: Temperature?) -> Station {
+  by_temperature = Curve([
+    Point { at: 0, factor: 10_600 },
+    Point { at: 70, factor: 10_000 },
+    Point { at: 140, factor: 9_500 },
+  ])
+
+  Station { limits, calibration: Calibration { by_temperature }, entered_temperature }
+}
+
+fn truck(front_load: Int, other_load: Int, spacings: [Int]) -> Reading {
+  Reading {
+    loads: [some(front_load)] + spacings.map(_ => some(other_load)),
+    spacings: spacings.map(spacing => some(spacing)),
+    speed: 60,
+    temperature: 70,
+  }
+}
+
+const truck_a = truck(12_000, 17_400, [204, 52, 396, 49])
+const truck_b = truck(11_500, 16_600, [204, 52, 396, 49])
+const truck_c = truck(19_500, 14_000, [130, 52, 52])
+
+// Screens the truck alone, and expects a batch and a replay to agree.
+fn agreed_verdict(at: Station, reading: Reading) -> Verdict {
+  verdict = screen(at, reading)
+  traffic = Traffic.of([reading])
+  expect screen_batch(at, traffic).verdict(0) == verdict
+  expect replay(at, traffic, []).current.stops == Int(verdict.signal() == :pull_in)
+  verdict
+}
+
+test "no temperature is entered unless it's given" {
+  expect Station { limits, calibration: Calibration {} }.entered_temperature is none
+}
+
+test "a temperature is from -60 to 194" {
+  expect Temperature.of(each(-60, 194)) is not none
+  expect Temperature.of(each(-61, 195)) is none
+}
+
+test "a legal truck in a hot lane passes once that's entered, though the probe is off" {
+  probed = agreed_verdict(station(none), truck_a)
+  expect probed.reasons == [:over_tandem, :over_total] and probed.total() == 81_600
+
+  entered = agreed_verdict(station(112), Reading { ..truck_a, temperature: each(70, 20, 130) })
+  expect entered.signal() == :pass and entered.total() == 79_152
+  expect entered.weights == [11_640, 16_878, 16_878, 16_878, 16_878]
+}
+
+test "a heavy truck in a cold lane is called in once that's entered" {
+  expect agreed_verdict(station(none), truck_b).signal() == :pass
+
+  entered = agreed_verdict(station(35), truck_b)
+  expect entered.reasons == [:over_tandem, :over_total] and entered.total() == 80_237
+  expect entered.weights == [11_845, 17_098, 17_098, 17_098, 17_098]
+}
+
+test "zero can be entered, and the curve is level beyond its ends" {
+  cold = agreed_verdict(station(each(0, -20, -60)), truck_b)
+  expect cold.weights == [12_190, 17_596, 17_596, 17_596, 17_596]
+
+  hot = agreed_verdict(station(each(160, 194)), truck_a)
+  expect hot.weights == [11_400, 16_530, 16_530, 16_530, 16_530]
+}
+
+test "a truck's speed still gives the other factor" {
+  calibration = Calibration { ..station(112).calibration, by_speed: Curve.flat(10_100) }
+  expect calibration.factor(60, 112) == 9_797
+
+  verdict = agreed_verdict(Station { ..station(112), calibration }, truck_a)
+  expect verdict.reasons == [:over_tandem]
+  expect verdict.weights == [11_756, 17_047, 17_047, 17_047, 17_047]
+}
+
+test "the bridge formula goes by the weights at the entered temperature" {
+  exact = Station { ..station(112), limits: Limits { ..limits, bridge: 100 } }
+  verdict = agreed_verdict(exact, truck_c)
+  expect verdict.reasons == [:over_bridge]
+  expect verdict.worst_run == Run { first: 0, last: 3, weight: 59_655, allowance: 55_500 }
+
+  lax = Station { ..exact, limits: Limits { ..limits, bridge: 110 } }
+  expect agreed_verdict(lax, truck_c).signal() == :pass
+  expect agreed_verdict(Station { ..lax, entered_temperature: none }, truck_c).signal() == :pull_in
+}
+
+test "the same traffic is screened again with another entered temperature, and with none" {
+  readings = [truck_a, truck_b, truck_c]
+  traffic = Traffic.of(readings)
+  proposals = [Limits { ..limits, total: 79_000 }, Limits { ..limits, bridge: 100 }]
+
+  // These are the stops and the newly stopped, for the station's own limits and each proposal.
+  rows = [
+    (station(112), [(0, 0), (1, 1), (1, 1)]),
+    (station(35), [(3, 0), (3, 0), (3, 0)]),
+    (station(none), [(1, 0), (1, 0), (2, 1)]),
+  ]
+
+  for (at, counts) in rows {
+    screening = screen_batch(at, traffic)
+    for number, reading in readings { expect screening.verdict(number) == screen(at, reading) }
+
+    outcome = replay(at, traffic, proposals)
+    tallies = [outcome.current] + outcome.proposed
+    expect tallies.map(tally => (tally.stops, tally.newly_stopped)) == counts
+    expect tallies.all(tally => tally.newly_passed == 0)
+  }
+}
+
+test "an entered temperature doesn't excuse a probe's missing or implausible one" {
+  missing = agreed_verdict(station(112), Reading { ..truck_a, temperature: none })
+  expect missing == Verdict { reasons: [:incomplete], weights: [] }
+
+  wild = agreed_verdict(station(112), Reading { ..truck_a, temperature: each(-41, 171, 70 + 256) })
+  expect wild == Verdict { reasons: [:implausible_temperature], weights: [] }
+}
+
+test "an entered temperature is used even if the probe wouldn't be believed there" {
+  usual = station(each(35, 112))
+  narrow = Station { ..usual, plausible: Plausible { min_temperature: 60, max_temperature: 80 } }
+  reading = each(truck_a, truck_b)
+  expect agreed_verdict(narrow, reading) == screen(usual, reading)
+}
