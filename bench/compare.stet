@@ -13,6 +13,7 @@ fn main() {
 
   with_formula = Station { ..station, limits: Limits { ..station.limits, bridge: 95 } }
   compare_year(with_formula, Limits { ..station.limits, tandem: 36_000, bridge: 100 })
+  compare_year(Station { ..with_formula, entered_temperature: 0 }, station.limits)
 }
 
 fn compare_year(station: Station, proposal: Limits) {

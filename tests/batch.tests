@@ -2,7 +2,7 @@ import random
 import weighscreen {
   Calibration, Curve, Limits, Point, Reading, Reason, Station, Traffic, screen, screen_batch,
 }
-import ./generate { draw_readings, draw_station, widest }
+import ./generate { draw_readings, draw_station, enter_temperature, widest }
 
 const limits = Limits {
   single: 14_000,
@@ -27,7 +27,9 @@ fn expect_plain_verdicts(station: Station, readings: [Reading]) {
 test "a batch gives each truck the plain verdict" (seed: u64, count: u8) {
   var rng = random.new(seed)
   station = draw_station(edit rng)
-  expect_plain_verdicts(station, draw_readings(edit rng, station.plausible, count))
+  readings = draw_readings(edit rng, station.plausible, count)
+  expect_plain_verdicts(station, readings)
+  expect_plain_verdicts(enter_temperature(edit rng, station), readings)
 }
 
 test "a batch of several segments has every reason, and trucks that pass" {

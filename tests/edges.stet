@@ -6,7 +6,9 @@ import weighscreen {
   Calibration, Limits, Reading, Reason, Station, Traffic, replay, screen, screen_batch,
 }
 import ./counts { Counts }
-import ./generate { draw_convoy, draw_limits, draw_readings, draw_station, widest }
+import ./generate {
+  draw_convoy, draw_limits, draw_readings, draw_station, enter_temperature, widest,
+}
 
 // These are on both sides of the end of a block, a row, a word and a segment.
 const sizes = [1, 15, 16, 17, 31, 32, 33, 63, 64, 65, 511, 512, 513, 1_100]
@@ -43,15 +45,27 @@ fn try_mixed(seed: Int, size: Size, edit seen: Counts) {
   station = draw_station(edit rng)
   readings = draw_readings(edit rng, station.plausible, size)
   proposals = [draw_limits(edit rng), draw_limits(edit rng)]
-  compare("mixed traffic {seed} of {size}", station, readings, proposals, edit seen)
+  name = "mixed traffic {seed} of {size}"
+  compare(name, station, readings, proposals, edit seen)
+
+  entered = enter_temperature(edit rng, station)
+  compare("{name} at an entered temperature", entered, readings, proposals, edit seen)
 }
 
-// Tries the limits that the convoy only just meets, and then each of them a pound lower. Then it
-// does the same for the bridge percentage.
 fn try_convoy(seed: Int, axles: Size, size: Size, edit seen: Counts) {
   var rng = random.new(u64(seed))
   station = Station { ..draw_station(edit rng), plausible: widest }
   readings = draw_convoy(edit rng, axles, size)
+  name = "convoy {seed} of {axles} axles"
+  try_closest_limits(name, station, readings, edit seen)
+
+  entered = enter_temperature(edit rng, station)
+  try_closest_limits("{name} at an entered temperature", entered, readings, edit seen)
+}
+
+// Tries the limits that the trucks only just meet, and then each of them a pound lower. Then it
+// does the same for the bridge percentage.
+fn try_closest_limits(name: Str, station: Station, readings: [Reading], edit seen: Counts) {
   met = Limits {
     single: lowest_met(station, readings, :over_single),
     tandem: lowest_met(station, readings, :over_tandem),
@@ -73,13 +87,7 @@ fn try_convoy(seed: Int, axles: Size, size: Size, edit seen: Counts) {
   ]
 
   for limits in trials {
-    compare(
-      "convoy {seed} of {axles} axles",
-      Station { ..station, limits },
-      readings,
-      [met],
-      edit seen,
-    )
+    compare(name, Station { ..station, limits }, readings, [met], edit seen)
   }
 }
 

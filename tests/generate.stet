@@ -65,6 +65,12 @@ pub fn draw_station(edit rng: Rng) -> Station {
   }
 }
 
+pub fn enter_temperature(edit rng: Rng, station: Station) -> Station {
+  any_degrees = rng.between(-60, 194)
+  degrees = if rng.chance(0.3) { one_of(edit rng, [-60, 0, 194]) } else { any_degrees }
+  Station { ..station, entered_temperature: degrees }
+}
+
 // Mostly `usual`, and otherwise missing, wild, or at an end of the range from `low` to `high`.
 fn draw_value(edit rng: Rng, usual: Int, low: Int, high: Int) -> Int? {
   match rng.below(120) {

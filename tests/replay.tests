@@ -1,7 +1,7 @@
 import random
 import weighscreen { Calibration, Limits, Reading, Reason, Station, Tally, Traffic, replay, screen }
 import ../demo/highway
-import ./generate { draw_limits, draw_readings, draw_station, widest }
+import ./generate { draw_limits, draw_readings, draw_station, enter_temperature, widest }
 
 const limits = Limits {
   single: 14_000,
@@ -40,7 +40,9 @@ test "a replay counts what screening each truck would do" (seed: u64, count: u8)
   station = draw_station(edit rng)
   var proposals = List<Limits>()
   for _ in 0..rng.below(4) { proposals.push(draw_limits(edit rng)) }
-  expect_plain_counts(station, draw_readings(edit rng, station.plausible, count), proposals)
+  readings = draw_readings(edit rng, station.plausible, count)
+  expect_plain_counts(station, readings, proposals)
+  expect_plain_counts(enter_temperature(edit rng, station), readings, proposals)
 }
 
 test "a replay of several segments counts each truck once" {
