@@ -12,7 +12,7 @@ import ./proofs/measures {
   measure_of, profile_of, sums_are_bounded, top_weight, worse_axles_measure_more,
 }
 import ./reading { AxleCount, Reading, has_flaw, is_sound }
-import ./rules { excess_of, formula, spacings_of, weights_of }
+import ./rules { excess_of, formula, spacings_of, temperature_of, weights_of }
 import ./runs {
   empty_truck_needs_nothing, lane_of, need_decides_the_formula, percentages_needed, top_percentage,
 }
@@ -84,7 +84,9 @@ internal type Scale {
   claim every degrees in @station.plausible.min_temperature
       ..@station.plausible.max_temperature + 1 {
         @by_temperature[degrees - lowest_temperature]
-          == @station.calibration.by_temperature.factor_at(degrees)
+          == @station.calibration.by_temperature.factor_at(
+            @station.entered_temperature else degrees
+          )
       }
   claim @max_axles == @station.plausible.max_axles and @group_spacing == @station.group_spacing
   claim @loads.runs(@station.plausible.min_load, @station.plausible.max_load, :implausible_load)
@@ -144,7 +146,7 @@ internal fn Scale.factor(self, speed: u16, temperature: u16) -> CombinedFactor {
 
   proved require plausible.min_speed <= speed <= plausible.max_speed
   proved require plausible.min_temperature <= degrees <= plausible.max_temperature
-  claim result == @station.calibration.factor(speed, degrees)
+  claim result == @station.calibration.factor(speed, @station.entered_temperature else degrees)
   claim never panics
 
   scaled(@by_speed[speed], @by_temperature[temperature])

@@ -21,12 +21,14 @@ pub proof fn doubtful_readings_are_called_in(station: Station, reading: Reading)
   claim screen(station, reading).signal() == :pull_in
 }
 
-// Each axle is weighed, to within half a pound of its load times the calibration's factor.
+// Each axle is weighed, to within half a pound of its load times the calibration's factor. That's
+// the factor at the entered temperature, or at the probe's if none is entered.
 pub proof fn every_axle_is_corrected(station: Station, reading: Reading) {
   require is_sound(reading, station.plausible)
 
   spec weights = screen(station, reading).weights
-  spec factor = station.calibration.factor(reading.speed else 0, reading.temperature else 0)
+  spec temperature = station.entered_temperature else reading.temperature else 0
+  spec factor = station.calibration.factor(reading.speed else 0, temperature)
 
   claim weights.size == reading.loads.size
   claim every i in 0..weights.size {
@@ -38,6 +40,30 @@ pub proof fn no_calibration_changes_no_load(station: Station, reading: Reading) 
   require station.calibration == Calibration {}, is_sound(reading, station.plausible)
 
   claim screen(station, reading).weights == reading.loads.map(load => load else 0)
+}
+
+// Once the temperature is entered, a probe that's off can't stop a legal truck or excuse a heavy
+// one, so long as it stays plausible.
+pub proof fn a_drifting_probe_changes_no_verdict(station: Station, reading: Reading, probed: Int) {
+  spec drifted = Reading { ..reading, temperature: probed }
+
+  require station.entered_temperature is not none
+  require is_sound(reading, station.plausible), is_sound(drifted, station.plausible)
+
+  claim screen(station, drifted) == screen(station, reading)
+
+  one_verdict_is_right(station, reading, screen(station, drifted), screen(station, reading))
+}
+
+// Entering a temperature takes no reason away from a doubtful reading, and gives it no weights.
+pub proof fn entering_excuses_no_doubtful_reading(station: Station, reading: Reading) {
+  require not is_sound(reading, station.plausible)
+
+  spec by_probe = screen(Station { ..station, entered_temperature: none }, reading)
+
+  claim screen(station, reading) == by_probe
+
+  one_verdict_is_right(station, reading, screen(station, reading), by_probe)
 }
 
 // No overweight truck passes, and no legal one is stopped.
@@ -140,6 +166,7 @@ spec fn is_no_wider(tight: Plausible, loose: Plausible) -> Bool {
 // percentage, narrower plausible ranges and a wider group spacing.
 spec fn is_no_looser(tight: Station, loose: Station) -> Bool {
   tight.calibration == loose.calibration
+    and tight.entered_temperature == loose.entered_temperature
     and are_no_higher(tight.limits, loose.limits)
     and is_no_wider(tight.plausible, loose.plausible)
     and tight.group_spacing >= loose.group_spacing

@@ -34,8 +34,13 @@ internal spec fn has_reason(station: Station, reading: Reading, reason: Reason) 
 // A reading that isn't sound gets no weights.
 internal spec fn weights_of(station: Station, reading: Reading) -> [Int] {
   if not is_sound(reading, station.plausible) { return [] }
-  factor = station.calibration.factor(reading.speed else 0, reading.temperature else 0)
+  factor = station.calibration.factor(reading.speed else 0, temperature_of(station, reading))
   reading.loads.map(load => ((load else 0) * factor + 5_000) / 10_000)
+}
+
+// While a temperature is entered, it's used in place of the probe's.
+internal spec fn temperature_of(station: Station, reading: Reading) -> Int {
+  if station.entered_temperature is some(entered) { entered } else { reading.temperature else 0 }
 }
 
 // Whether each axle is in one group with the next.

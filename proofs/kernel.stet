@@ -36,7 +36,7 @@ proof fn cells_give_axles(scale: Scale, truck: Reading) {
   claim cell_of(truck, temperature_column) == (truck.temperature else 0) - lowest_temperature
 
   claim scale.factor_of(truck)
-    == scale.station.calibration.factor(truck.speed else 0, truck.temperature else 0)
+    == scale.station.calibration.factor(truck.speed else 0, temperature_of(scale.station, truck))
   claim axles.is_valid() and axles.weights.size == truck.loads.size
   claim every axle, weight in axles.weights {
     weight == times(cell_of(truck, 2 * axle + 2), scale.factor_of(truck))
