@@ -51,8 +51,6 @@ pub proof fn a_drifting_probe_changes_no_verdict(station: Station, reading: Read
   require is_sound(reading, station.plausible), is_sound(drifted, station.plausible)
 
   claim screen(station, drifted) == screen(station, reading)
-
-  one_verdict_is_right(station, reading, screen(station, drifted), screen(station, reading))
 }
 
 // Entering a temperature takes no reason away from a doubtful reading, and gives it no weights.
@@ -62,8 +60,6 @@ pub proof fn entering_excuses_no_doubtful_reading(station: Station, reading: Rea
   spec by_probe = screen(Station { ..station, entered_temperature: none }, reading)
 
   claim screen(station, reading) == by_probe
-
-  one_verdict_is_right(station, reading, screen(station, reading), by_probe)
 }
 
 // No overweight truck passes, and no legal one is stopped.
