@@ -54,14 +54,14 @@ pull_in [incomplete]
 | `screen_batch(station, traffic)` | A `Screening`, with `signal(i)`, `reasons(i)` and `verdict(i)` for the trucks in the order that they were added. |
 | `replay(station, traffic, proposals)` | A `Tally` for the station's own limits and for each proposal, with `stops`, `newly_stopped`, `newly_passed` and `count(reason)`. |
 
-A `Traffic` keeps readings uncorrected. To try another calibration, group spacing or plausible range, replay the same traffic with another `Station`.
+A `Traffic` keeps readings uncorrected. To try another calibration, entered temperature, group spacing or plausible range, replay the same traffic with another `Station`.
 
 demo/main.stet screens and replays a made-up year. Run it with `stet build demo/main.stet -o tmp/demo && tmp/demo`.
 
 ## How a truck is judged
 1. **Is the reading complete?** If a value is `none`, or there isn't one spacing between each two axles, the only reason is `incomplete`.
 2. **Is it plausible?** The station's `plausible` ranges say what to believe. By default that's 2 to 13 axles, loads of 500 to 50,000 lb, spacings of 24 to 720 in, 10 to 100 mph and -40 to 170 °F. A wrong number of axles gives only `implausible_axle_count`. Otherwise each part that's out of range is named: `implausible_load`, `implausible_spacing`, `implausible_speed` or `implausible_temperature`. A truck that fails either step is called in, and gets no weights.
-3. **Correct the loads.** Each curve gives a factor from 0.5 to 2, along straight lines between its points, and level beyond its ends. Each factor, and then their product, is rounded to a ten-thousandth. A load times that product is rounded to a pound. Halves go up.
+3. **Correct the loads.** Each curve gives a factor from 0.5 to 2, along straight lines between its points, and level beyond its ends. The temperature is the station's `entered_temperature` if that's set, and otherwise the probe's. Each factor, and then their product, is rounded to a ten-thousandth. A load times that product is rounded to a pound. Halves go up.
 4. **Test the weights.** Neighboring axles are in one group if they're at most `group_spacing` apart, which is 96 in by default. A weight that equals its limit passes.
 
 | Reason | What's over its limit |
@@ -76,6 +76,39 @@ demo/main.stet screens and replays a made-up year. Run it with `stet build demo/
 A group of five or more gets the limit for four. A station that finds that too strict can raise it and rely on the formula. There's no separate limit for the steering axle.
 
 A station can widen its plausible ranges as far as 255 axles, 65,000 lb, 65,000 in, 254 mph and -60 to 194 °F. A reading may hold any numbers at all.
+
+## Entering the pavement temperature
+A probe can drift, or lie in the shade while the lane is in the sun. When an officer has measured the pavement by hand, give the station an `entered_temperature`, which is a whole `Temperature` from -60 to 194. The temperature curve is then read there for every truck, in `screen`, in a batch, and in a replay for the station's own limits and every proposal alike. It's `none` unless you give it, and setting it to `none` goes back to the probe.
+
+```stet
+by_probe = Station {
+  limits: Limits { single: 20_000, tandem: 34_000, tridem: 42_000, quad: 50_000, total: 80_000 },
+  calibration: Calibration {
+    by_temperature: Curve([Point { at: 70, factor: 10_000 }, Point { at: 140, factor: 9_500 }]),
+  },
+}
+
+by_hand = Station { ..by_probe, entered_temperature: 112 }
+truck = Reading {
+  loads: [12_000, 17_400, 17_400, 17_400, 17_400],
+  spacings: [204, 52, 396, 49],
+  speed: 60,
+  temperature: 70,  // This is what the probe said.
+}
+
+for station in [by_probe, by_hand] {
+  verdict = weighscreen.screen(station, truck)
+  Console.print("{verdict.signal()} {verdict.weights}")
+}
+```
+```text
+pull_in [12000, 17400, 17400, 17400, 17400]
+pass [11640, 16878, 16878, 16878, 16878]
+```
+
+**The probe still has to give a plausible temperature.** If it gives none, or one outside the plausible range, the truck is called in as `incomplete` or `implausible_temperature`, whatever is entered. That range doesn't apply to the entered value.
+
+A `Traffic` keeps what the probe said, so you can screen it again with another entered temperature, or with none.
 
 ## The bridge formula
 A short, heavy truck can be within all the other limits, and still put too much weight on too little road. To call such trucks in, give the limits a `bridge`, which is a whole `Percentage` from 50 to 200. At 100 it's the formula itself, and 95 calls trucks in sooner. It's `none`, and so off, unless you give it. Each proposal in a replay has its own, whatever the station's is.
@@ -152,13 +185,14 @@ The number of runs grows as the square of the axles. A truck with 255 takes abou
 These hold for every reading and station, and for any traffic. proved.stet has the rules on the public calls, and rules.stet says which verdict a truck has to get.
 
 **For `screen`:**
-- A truck with an incomplete or implausible reading is always called in.
-- Tightening never lets a stopped truck pass. That covers any mix of lower limits, switching the bridge formula on or lowering its percentage, narrower plausible ranges and a wider group spacing, with the same calibration.
+- A truck with an incomplete or implausible reading is always called in. Entering a temperature doesn't change its verdict.
+- Tightening never lets a stopped truck pass. That covers any mix of lower limits, switching the bridge formula on or lowering its percentage, narrower plausible ranges and a wider group spacing, with the same calibration and the same entered temperature, or none.
 - A truck with a sound reading passes exactly when its corrected axles, groups and total are all within their limits and, if the formula is on, no run is over.
 - A truck gets `over_bridge` exactly when the formula is on and a run is over, as "The bridge formula" defines that. A verdict names a run exactly then. It's the worst, with ties settled as above, and has its true weight and allowance.
 - The formula changes no weight and no other reason.
 - A truck gets exactly the reasons that "How a truck is judged" gives it, each once and in that order.
-- With a sound reading, each corrected weight is the load times the calibration's factor, to the nearest pound. Any other reading gets no weights.
+- With a sound reading, each corrected weight is the load times the calibration's factor, to the nearest pound. That's the factor at the truck's own speed and at the entered temperature, or at the probe's if none is entered. Any other reading gets no weights.
+- While a temperature is entered, a truck with a sound reading gets the same verdict whichever plausible temperature the probe gives.
 - A verdict has a `total()` exactly when the reading is sound. It's the sum of the weights, and is above the limit exactly when the truck has `over_total`.
 - A curve gives each point's own factor at that point, the nearest ten-thousandth to the straight line between two points, and the end's factor beyond an end. The calibration's factor is the two curves' product, to the nearest ten-thousandth (calibration.stet).
 - A curve is refused exactly when it has no points, or one that isn't above the point before it. The error says which, and `out_of_order` has the index of such a point.
@@ -174,13 +208,13 @@ These hold for every reading and station, and for any traffic. proved.stet has t
 The proofs are about the source code. They take the compiler and Stet's standard library on trust, including that a loop on several cores gives what it would on one, and they assume that memory doesn't run out. They say nothing of speed, or of whether a calibration suits its sensors.
 
 ## What's only tested
-- That the optimized machine code does what the source says. With and without AVX-512, the batch and the replay are compared with `screen` on a whole year with the formula off and on (test/year.sh), and on about 3,300 generated batches (test/edges.sh). Those have missing and wild values, up to 255 axles, sizes around the ends of vectors, segments and pages, and limits and percentages that a truck only just meets or is just over. On a machine without AVX-512, both builds run the narrower code.
+- That the optimized machine code does what the source says. With and without AVX-512, the batch and the replay are compared with `screen` on a whole year with the formula off and on and with a temperature entered (test/year.sh), and on about 3,300 generated batches, most of them both with an entered temperature and without (test/edges.sh). Those have missing and wild values, up to 255 axles, sizes around the ends of vectors, segments and pages, and limits and percentages that a truck only just meets or is just over. On a machine without AVX-512, both builds run the narrower code.
 - The memory that adding, batching and replaying take on one core, for up to a year of trucks and 100,000 proposals (test/memory.sh).
 - That the shortcuts are taken at all, since the answers would be the same without them.
 - That the default plausible ranges and group spacing are the numbers above. The proofs hold whatever they are.
 
 ## What's checked at run time
-These panic: a setting that's outside its type's range, a truck number that's past the end of a batch, and more than 2^48 trucks in one `Traffic`. So test a setting that comes from outside with its type's `of`, as in `Limit.of(pounds)`, which is none if it's out of range. Since none also switches the formula off, don't pass `Percentage.of(n)` straight to `bridge`. Write `Percentage.of(n) else fail …` first.
+These panic: a setting that's outside its type's range, a truck number that's past the end of a batch, and more than 2^48 trucks in one `Traffic`. So test a setting that comes from outside with its type's `of`, as in `Limit.of(pounds)`, which is none if it's out of range. Since none also switches the formula off, don't pass `Percentage.of(n)` straight to `bridge`. Write `Percentage.of(n) else fail …` first. The same goes for `Temperature.of(n)` and `entered_temperature`, where none would go back to the probe.
 
 Stet doesn't carry this package's proofs that nothing else panics over to a caller's `must not panic`, and so rejects the calls there. `must only panic explicitly` accepts them.
 
