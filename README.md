@@ -182,26 +182,33 @@ The number of runs grows as the square of the axles. A truck with 255 takes abou
 | `replay` | 120 bytes for each proposal's `Tally`. While it runs, it needs up to about 40 MB more, and 2 MB for each further core, however many trucks and proposals there are. |
 
 ## What's proved
-These hold for every reading and station, and for any traffic. proved.stet has the rules on the public calls, and rules.stet says which verdict a truck has to get.
+These hold for every reading, station and traffic. A reading is *sound* if it's complete and plausible. The claims are in proved.stet and calibration.stet, and rules.stet says which verdict a truck has to get.
 
-**For `screen`:**
-- A truck with an incomplete or implausible reading is always called in. Entering a temperature doesn't change its verdict.
-- Tightening never lets a stopped truck pass. That covers any mix of lower limits, switching the bridge formula on or lowering its percentage, narrower plausible ranges and a wider group spacing, with the same calibration and the same entered temperature, or none.
-- A truck with a sound reading passes exactly when its corrected axles, groups and total are all within their limits and, if the formula is on, no run is over.
-- A truck gets `over_bridge` exactly when the formula is on and a run is over, as "The bridge formula" defines that. A verdict names a run exactly then. It's the worst, with ties settled as above, and has its true weight and allowance.
-- The formula changes no weight and no other reason.
+**Who is called in:**
+- A truck whose reading isn't sound is always called in, and gets no weights. Entering a temperature doesn't change its verdict.
+- A truck with a sound reading passes exactly when its corrected axles, groups and total are all within their limits and, if the bridge formula is on, no run is over.
+- Tightening never lets a stopped truck pass. Tightening is any mix of lower limits, switching the bridge formula on or lowering its percentage, narrower plausible ranges and a wider group spacing. Changing the calibration can let one pass, and so can entering, changing or clearing a temperature.
+
+**Its reasons:**
 - A truck gets exactly the reasons that "How a truck is judged" gives it, each once and in that order.
-- With a sound reading, each corrected weight is the load times the calibration's factor, to the nearest pound. That's the factor at the truck's own speed and at the entered temperature, or at the probe's if none is entered. Any other reading gets no weights.
-- While a temperature is entered, a truck with a sound reading gets the same verdict whichever plausible temperature the probe gives.
-- A verdict has a `total()` exactly when the reading is sound. It's the sum of the weights, and is above the limit exactly when the truck has `over_total`.
-- A curve gives each point's own factor at that point, the nearest ten-thousandth to the straight line between two points, and the end's factor beyond an end. The calibration's factor is the two curves' product, to the nearest ten-thousandth (calibration.stet).
-- A curve is refused exactly when it has no points, or one that isn't above the point before it. The error says which, and `out_of_order` has the index of such a point.
+- It gets `over_bridge` exactly when the formula is on and a run is over. Then, and only then, its verdict names the worst run, with the right weight and allowance. "The bridge formula" says which runs are over, and which is the worst.
+- The formula changes no weight and no other reason.
+
+**Its weights, if the reading is sound:**
+- Each corrected weight is the load times the calibration's factor, to the nearest pound. That's the factor at the truck's own speed and at the entered temperature, or at the probe's if none is entered.
+- While a temperature is entered, the verdict is the same whichever plausible temperature the probe gives.
+- `total()` is the sum of the weights, and is above the limit exactly when the truck has `over_total`. Any other reading has no total.
+
+**The calibration:**
+- At one of its points, a curve gives that point's factor. Between two points it follows the straight line, to the nearest ten-thousandth, and beyond an end it gives that end's factor.
+- The calibration's factor is the two curves' product, to the nearest ten-thousandth.
+- A curve is refused exactly when it has no points, or when a point's speed or temperature isn't above the one before it. The error says which, and `out_of_order` has the index of such a point.
 - `Curve.flat` gives its factor everywhere, and `Calibration {}` leaves every load as it was measured.
 
-**For `Traffic`, `screen_batch` and `replay`:**
-- A batch's `signal`, `reasons` and `verdict` for each truck, with its worst run, are exactly what `screen` gives the reading that was added. So the rules above hold for a batch too.
-- Each of a replay's counts is exactly what `screen` would give, truck by truck, with those limits. So its stops include every doubtful reading, and a proposal that raises no limit, and neither raises the bridge percentage nor switches it off, has no `newly_passed`.
-- Those two cover the shortcuts: binning and packing the readings and finding them again, leaving a segment unweighed or skipping its bridge formula, dividing by reciprocals, and comparing weights on bit sets. The vector code's weights and their sums never wrap.
+**Batches and replays:**
+- A batch gives each truck exactly the signal, reasons, weights and worst run that `screen` gives it. So the rules above hold for a batch too.
+- Each of a replay's counts is exactly what `screen` would give, truck by truck, with those limits. So its stops include every reading that isn't sound, and a proposal that only tightens the station's limits has no `newly_passed`.
+- Both hold with all the shortcuts that make them fast, such as packing the readings, not weighing trucks that are surely within the limits, and doing the sums in vectors.
 
 **No reading makes `screen`, adding, batching, reading a batch's results or replaying panic.**
 
@@ -216,7 +223,7 @@ The proofs are about the source code. They take the compiler and Stet's standard
 ## What's checked at run time
 These panic: a setting that's outside its type's range, a truck number that's past the end of a batch, and more than 2^48 trucks in one `Traffic`. So test a setting that comes from outside with its type's `of`, as in `Limit.of(pounds)`, which is none if it's out of range. Since none also switches the formula off, don't pass `Percentage.of(n)` straight to `bridge`. Write `Percentage.of(n) else fail …` first. The same goes for `Temperature.of(n)` and `entered_temperature`, where none would go back to the probe.
 
-Stet doesn't carry this package's proofs that nothing else panics over to a caller's `must not panic`, and so rejects the calls there. `must only panic explicitly` accepts them.
+Stet doesn't carry this package's proofs that nothing else panics over to a caller's `must not panic`, and so rejects the calls there. `must only panic explicitly` accepts them, if your code first tests the sizes: that `traffic.size()` is below 2^48 before an `add`, that a truck's number is below `screening.size()`, and that a proposal's is below `proposed.size`.
 
 ## Changing the code
 Change rules.stet and plain.stet first, and `stet prove` then shows where the batch and the replay no longer agree. Each function's claims are at its top, and most lemmas are in proofs/. A `ProofOnly` field or parameter names the trucks that some data stands for, and isn't in the built program. `stet doc FILE --code` prints a file without its proofs.
