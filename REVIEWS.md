@@ -25,3 +25,29 @@ README.md or NOTES.md names each of these gaps, so none counts as a bug. The sta
 - README.md said that `must only panic explicitly` accepts the calls. With that line, a release of its first example is rejected, at both `add`s, `signal(1)` and `proposed[0]`. It's proved once the caller tests those sizes. The next commit corrects the sentence.
 - A small `Traffic` takes more than README.md's 14 bytes a truck: about 0.4 MB for 100 trucks, and 1.1 MB for a day's 20,000. At a million trucks the figure is right.
 - A `Screening` borrows its `Station` as well as its `Traffic`. So a program that sets `station.entered_temperature`, and then reads an earlier screening, doesn't compile. README.md mentions neither borrow.
+
+## 2027-01-08, at 5bd5906
+**No bug found.** This review looked where the one above didn't.
+
+### What I tried
+Everything went through separate programs that had added the package with `stet add`.
+
+- **Other ways to build a caller.** 400 generated batches, of up to 140,000 trucks, were each compared with `screen` and replayed with five proposals. The answers were the same in a plain build, a release, `--min`, JavaScript, Wasm and a Python library. Python called it from eight threads with 256 KB stacks, and from forked processes. This machine can't build for ARM, so that's untried.
+- **Calls that are cut short.** A batch and a replay that ran past their task's deadline still gave whole answers. Those stopped by a limit on CPU or memory gave none, and the next call on the same traffic was right.
+- **More than 2^32 trucks** in one `Traffic`. The replay's counts and the last trucks' verdicts were exact.
+- **Whole pages of one truck,** with one other truck at the page's edge, in 192 mixes of legal, overweight, incomplete, implausible and 255-axle trucks.
+- **A batch after every `add`,** at each size up to 140,000. The newest truck always got `screen`'s verdict.
+- **The order of proposals.** 9,000 got the same tallies when they were shuffled, and so did 500 of them when each was replayed alone.
+- **Misuse and extremes.** A truck number that's negative or past the end panics. Building a `Curve` around its checks, editing its points, and replacing a `Traffic` under its `Screening` don't compile. The widest curve is right out to Int's extremes, and a curve's errors name the right point.
+
+### For the owner to decide
+The three questions above are still open. README.md gives the rule behind each of these too, so none counts as a bug. The station is demo/highway.stet's with bridge 100, and each truck is at 55 mph and 70 °F, where its loads need no correction. `screen`, the batch and the replay agree on each.
+
+1. **Should a `group_spacing` below 96 leave some axles under neither the group limits nor the formula?** With it at 72, take loads of 12,000, 20,000 and 20,000, and a first spacing of 300. With the last two axles 72 in apart, the truck gets `over_tandem`, and at 97 in it gets `over_bridge`, for 40,000 against 38,000. But at 73, 84 and 96 in, it passes. README.md says that such a run "is left to the other limits", though here none of them applies to the pair.
+2. **Should three or four axles within 96 in get their group's whole limit?** Loads of 12,000 and four of 12,500, with spacings of 360, 32, 32 and 33, get `over_bridge`, for 50,000 against 47,500. With the last spacing at 32, the same weight on less road passes. So do three axles of 14,000 that span only 48 in, where two axles could carry only 34,000.
+3. **Should groups of five or more have a limit of their own?** README.md suggests raising `quad` for them, but that raises it for groups of four too. Loads of 12,000 and four of 12,800, with spacings of 300, 54, 54 and 54, get `over_quad` at 50,000. At 58,000 they pass, and the formula doesn't catch them.
+4. **Should the steering axle have a limit of its own?** Loads of 20,000, 15,000 and 15,000, with spacings of 200 and 52, pass. A station can't stop that front axle without lowering `single` for every axle.
+
+### Also noticed
+- On several cores, a long replay's resident memory is somewhat above README.md's figure, which comes to about 46 MB on four. Beyond the traffic, the proposals and their tallies, a year took about 53 MB with 100,000 different proposals, and 65 MB with a million. On one core, which is all that test/memory.sh caps, it stayed near 35 MB.
+- `screen` takes about 370 µs for 255 axles that are all in one group, against README.md's 125 µs. With the axles apart, it takes 145 µs.
