@@ -30,6 +30,9 @@ const dump_truck = truck([19_500, 14_000, 14_000, 14_000], [130, 52, 52])
 const two_tandems = truck([12_000, 17_000, 17_000, 17_000, 17_000], [186, 52, 324, 50])
 const close_pair = truck([19_500; 2], [96])
 const spread_axles = truck([20_000; 4], [97; 3])
+const close_three = truck([12_000, 14_000, 14_000, 14_000], [300, 48, 48])
+const longer_three = Reading { ..close_three, spacings: [300, 48, 49] }
+const close_four = truck([12_000, 12_500, 12_500, 12_500, 12_500], [360, 32, 32, 32])
 const doubtful = Reading { ..dump_truck, speed: none }
 
 fn run(first: Int, last: Int, weight: Int, allowance: Int) -> Run {
@@ -151,4 +154,52 @@ test "a segment isn't skipped just because its shortest truck is let off" {
   screening = screen_batch(lax, traffic)
   expect screening.reasons(0) == [] and screening.reasons(1) == [:over_bridge]
   expect replay(lax, traffic, []).current.count(:over_bridge) == 1
+}
+
+test "three axles within 96 in are allowed 34,000 lb, and the percentage applies to that" {
+  expect_verdict(station(each(100, 123)), close_three, [:over_bridge], run(1, 3, 42_000, 34_000))
+  expect_verdict(station(each(124, none)), close_three, [])
+  expect_verdict(station(100), longer_three, [])
+
+  just_within = Reading { ..close_three, loads: [12_000, 11_334, 11_333, 11_333] }
+  expect_verdict(station(100), just_within, [])
+
+  just_over = Reading { ..close_three, loads: [12_000, 11_335, 11_333, 11_333] }
+  expect_verdict(station(100), just_over, [:over_bridge], run(1, 3, 34_001, 34_000))
+}
+
+test "close axles get that allowance whatever the tandem limit and the group spacing are" {
+  other = Station {
+    limits: Limits { ..limits, tandem: each(28_000, 50_000), bridge: 100 },
+    calibration: Calibration {},
+    group_spacing: each(96, 120),
+  }
+
+  expect_verdict(other, close_three, [:over_bridge], run(1, 3, 42_000, 34_000))
+  expect_verdict(other, longer_three, [])
+}
+
+test "four axles within 96 in are allowed no more than three, and two are never named" {
+  expect_verdict(station(100), close_four, [:over_bridge], run(1, 4, 50_000, 34_000))
+
+  longer = Reading { ..close_four, spacings: [360, 32, 32, 33] }
+  expect_verdict(station(100), longer, [:over_bridge], run(1, 3, 37_500, 34_000))
+  expect_verdict(station(50), truck([17_000; 2], [96]), [])
+}
+
+test "a batch and a replay judge close axles" {
+  heavy = truck([12_000, 17_400, 17_400, 17_400, 17_400], [204, 52, 396, 49])
+  readings = [close_three, longer_three, close_four, heavy]
+  traffic = Traffic.of(readings)
+  screening = screen_batch(station(100), traffic)
+  for number, reading in readings {
+    expect screening.verdict(number) == screen(station(100), reading)
+  }
+
+  outcome = replay(station(100), traffic, [Limits { ..limits, bridge: 124 }, limits])
+  counts = ([outcome.current] + outcome.proposed).map(tally => {
+    (tally.stops, tally.newly_stopped, tally.newly_passed, tally.count(:over_bridge))
+  })
+
+  expect counts == [(3, 0, 0, 3), (2, 0, 1, 1), (1, 0, 2, 0)]
 }
