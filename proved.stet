@@ -5,8 +5,8 @@ import ./bridge { one_run_is_worst }
 import ./plain { is_legal }
 import ./reading { is_sound }
 import ./rules {
-  breaks_formula, formula, has_reason, is_stopped, is_verdict_on, is_worst_run, spacings_of,
-  weights_of,
+  allowance_of, breaks_formula, excess_of, formula, has_reason, is_stopped, is_verdict_on,
+  is_worst_run, spacings_of, weights_of,
 }
 import ./runs { lower_percentages_are_stricter }
 import ./verdict { reasons_have_one_order }
@@ -93,6 +93,26 @@ pub proof fn over_bridge_means_a_run_is_over(station: Station, reading: Reading)
 
   claim verdict.reasons.has(:over_bridge)
     == (station.limits.bridge is some(percentage) and breaks_formula(percentage, weights, spacings))
+}
+
+// With the formula on, a truck can't pass because one of its runs fell between the limits.
+pub proof fn every_run_is_tested(station: Station, reading: Reading, first: Size, last: Size) {
+  require is_sound(reading, station.plausible), first < last < reading.loads.size
+
+  spec verdict = screen(station, reading)
+  spec spacings = spacings_of(reading)
+  spec weight = verdict.weights[first..last + 1].sum()
+
+  claim if verdict.signal() == :pass and station.limits.bridge is some(percentage) {
+    if spacings[first..last].sum() > 96 {
+      100 * weight <= percentage * allowance_of(spacings, first, last)
+    } else if last > first + 1 {
+      100 * weight <= percentage * 34_000
+    }
+  }
+
+  unfold breaks_formula(station.limits.bridge else 0, verdict.weights, spacings)
+  unfold excess_of(station.limits.bridge else 0, verdict.weights, spacings, first, last)
 }
 
 pub proof fn the_worst_run_is_named(station: Station, reading: Reading) {
