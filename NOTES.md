@@ -12,6 +12,7 @@
 7. With the bridge formula on, no truck passes with a run that's over, and no truck gets `over_bridge` without one.
 8. A verdict names a run exactly when it has `over_bridge`, and that run is the worst.
 9. While a temperature is entered, every corrected weight is the one that the calibration gives at that temperature.
+10. With the formula on, every run of a truck with a sound reading is tested: a pair within 96 in by the tandem limit, and any other by its allowance.
 
 ## Other rules
 - A curve is refused if it has no points, or if their speeds or temperatures don't strictly rise.
@@ -21,5 +22,4 @@
 - A plausible range whose minimum is above its maximum believes nothing, so every truck is called in.
 - A replay's stops include the incomplete and implausible readings, which no limit changes.
 - A truck with several reasons is one stop, and counts once under each reason.
-- A run of 96 in or less is never over the bridge formula and is never named, however low the percentage is.
 - The bridge percentage applies to the 68,000 lb for two tandems as it does to any other allowance.

@@ -137,9 +137,9 @@ axles 0 to 3: 61500 lb against 55500
 1 newly stopped
 ```
 
-1. **Runs.** A run is any two or more consecutive axles, up to the whole truck, in a group or not. Its span is the sum of its spacings, and its weight is the sum of its corrected weights. A run that spans 96 in or less is left to the other limits.
-2. **The allowance.** Any other run of N axles is allowed 500 × (L × N / (N − 1) + 12 × N + 36) lb. L is its span to the nearest foot, and six inches go up. That's worked exactly and then rounded to the nearest 500 lb, and an exact half goes down. There's no cap.
-3. **Two tandems.** A run of exactly four axles, whose first and last spacings are each at most 96 in and whose L is at least 36, is allowed 68,000 lb if the formula gives less. Both uses of 96 in are fixed, whatever the `group_spacing` is.
+1. **Runs.** A run is any two or more consecutive axles, up to the whole truck, in a group or not. Its span is the sum of its spacings, and its weight is the sum of its corrected weights. Two axles within 96 in are left to the tandem limit, and are never named, however low the percentage is.
+2. **The allowance.** Three or more axles that span 96 in or less are allowed 34,000 lb, whatever the tandem limit is. A longer run of N axles is allowed 500 × (L × N / (N − 1) + 12 × N + 36) lb. L is its span to the nearest foot, and six inches go up. That's worked exactly and then rounded to the nearest 500 lb, and an exact half goes down. There's no cap.
+3. **Two tandems.** A run of exactly four axles, whose first and last spacings are each at most 96 in and whose L is at least 36, is allowed 68,000 lb if the formula gives less. All these uses of 96 in are fixed, whatever the `group_spacing` is.
 4. **The reason.** A run is over when 100 × its weight is more than the percentage × its allowance. A truck with such a run gets `over_bridge`, once. An incomplete or implausible reading isn't tested.
 5. **The worst run.** Exactly when it has `over_bridge`, a verdict's `worst_run` is the `Run` for the officer to weigh. That has its `first` and `last` axles, counted from 0, its `weight`, and its `allowance` before the percentage. It's the run where 100 × weight − percentage × allowance is largest. A tie goes to the run that starts nearest the front, and then to the shorter.
 

@@ -8,8 +8,10 @@ import ./rules { allowance_of, breaks_formula, excess_of, formula, is_run_of, is
 import ./station { Percentage }
 import ./verdict { Run, Weight }
 
-// The formula doesn't apply to a run that's at most this long, whatever the group spacing is.
+// A run that's at most this long is allowed this many pounds, whatever the station's settings are.
+// If it has only two axles, it's left to the tandem limit instead.
 internal const tandem_span = 96
+internal const short_run_allowance = 34_000
 
 // Two tandems that span at least this many feet are allowed at least this many pounds.
 internal const two_tandems_feet = 36
@@ -40,7 +42,7 @@ internal fn worst_run(percentage: Percentage, weights: [Weight], spacings: [Spac
       proof unfold excess_of(percentage, weights, spacings, first, last)
       weight += weights[last]
       span += spacings[last - 1]
-      if span <= tandem_span { continue }
+      if last == first + 1 and span <= tandem_span { continue }
 
       ends_are_tandems = spacings[first] <= tandem_span and spacings[last - 1] <= tandem_span
       allowance = allowance_for(last + 1 - first, span, ends_are_tandems)
@@ -60,11 +62,13 @@ internal fn worst_run(percentage: Percentage, weights: [Weight], spacings: [Spac
 
 // What a run may weigh. `ends_are_tandems` says that its first and last spacings are both short.
 internal fn allowance_for(axles: AxleCount, span: RunSpan, ends_are_tandems: Bool) -> Int {
-  spec least = formula(axles, (span + 6) / 12)
+  spec least = if span <= 96 { 34_000 } else { formula(axles, (span + 6) / 12) }
 
   claim result
     == if axles == 4 and ends_are_tandems and span >= 426 { max(least, 68_000) } else { least }
   claim 0 < result <= 2_000_000_000
+
+  if span <= tandem_span { return short_run_allowance }
 
   feet = (span + 6) / 12
 

@@ -10,7 +10,8 @@ test "an allowance is the nearest 500 lb to the formula, and a half goes down" {
       // Both sides are multiplied by the formula's divisor, to keep them exact.
       gaps = axles - 1
       exact = 500 * (feet * axles + (12 * axles + 36) * gaps)
-      expect -250 * gaps <= allowance_for(axles, 12 * feet, false) * gaps - exact < 250 * gaps
+      span = max(12 * feet, 97)
+      expect -250 * gaps <= allowance_for(axles, span, false) * gaps - exact < 250 * gaps
     }
   }
 }
@@ -29,8 +30,11 @@ test "both ends of two tandems have to be within 96 in" {
     == Run { first: 0, last: 3, weight: 68_000, allowance: 66_000 }
 }
 
-test "a run of 96 in or less isn't judged, however many axles it has" {
-  expect worst_run(50, [30_000; 3], [48, 48]) is none
+test "a run of 96 in or less is allowed 34,000 lb, unless it's a pair" {
+  expect allowance_for(each(3..=255), each(0, 96), true) == 34_000
+  expect worst_run(50, [30_000; 2], [each(0, 96)]) is none
+  expect worst_run(50, [30_000; 3], [48, 48])
+    == Run { first: 0, last: 2, weight: 90_000, allowance: 34_000 }
   expect worst_run(50, [30_000; 3], [48, 49])
     == Run { first: 0, last: 2, weight: 90_000, allowance: 42_000 }
 }

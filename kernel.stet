@@ -5,7 +5,7 @@
 part proofs/kernel
 
 import masks
-import ./bridge { allowance_for, lighter_and_longer_runs_fit, tandem_span }
+import ./bridge { allowance_for, least_allowance, lighter_and_longer_runs_fit, tandem_span }
 import ./calibration { CombinedFactor, unity }
 import ./proofs/measures {
   Axles, axles_of, group_is_the_longest_run, is_within, is_within_formula, is_within_weights,
@@ -205,7 +205,7 @@ simd fn Scale.may_be_over(self, segment: Segment, limits: Limits) -> Bool {
 }
 
 // Whether a truck in the segment could be over the bridge formula, going by the same imaginary one.
-// A real truck's longer spacings could take a run past 96 in, or part its tandems. So every run is
+// A real truck's longer spacings could take a pair past 96 in, or part its tandems. So every run is
 // judged here, and none gets the exception for two tandems.
 simd fn Scale.may_break_formula(self, segment: Segment, percentage: Percentage) -> Bool {
   claim result
@@ -235,7 +235,8 @@ simd fn Scale.may_break_formula(self, segment: Segment, percentage: Percentage) 
 
       weight += @greatest_weight(segment, last, factor)
       span += segment.spans[spacing_column(last)].low
-      allowance = allowance_for(last + 1 - first, max(span, tandem_span + 1), false)
+      shortest_judged = if last == first + 1 { max(span, tandem_span + 1) } else { span }
+      allowance = allowance_for(last + 1 - first, shortest_judged, false)
       if 100 * weight > percentage * allowance { return true }
     }
   }

@@ -42,3 +42,19 @@ test "the bridge formula is only worked out if it's on, and a segment's worst va
     expect job.needs_formula == (bridge == 99) and job.needs_weighing == (bridge == 99)
   })
 }
+
+test "close axles only make a segment need the formula if they could be over 34,000 lb" {
+  limits = Limits { single: 0, tandem: 0, tridem: 0, quad: 0, total: 0, bridge: 100 }
+  load = each(12_000, 12_001)
+  reading = Reading {
+    loads: [load, 11_000, 11_000],
+    spacings: [48, 48],
+    speed: 60,
+    temperature: 70,
+  }
+
+  scale = Scale(Station { limits, calibration: Calibration {} })
+  Traffic.of([reading]).with_segments(0, segments => {
+    expect scale.jobs(segments, limits)[0].needs_formula == (load == 12_001)
+  })
+}

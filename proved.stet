@@ -265,6 +265,9 @@ pub fn batch_signals(
 }
 
 fn plain_verdicts(station: Station, readings: [Reading]) -> List<Verdict> {
+  claim result.size == readings.size
+  claim every truck, verdict in result { verdict == screen(station, readings[truck]) }
+
   readings.map(reading => screen(station, reading))
 }
 

@@ -115,12 +115,12 @@ internal spec fn is_worst_run(percentage: Int, weights: [Int], spacings: [Int], 
 }
 
 internal spec fn is_run_of(weights: [Int], spacings: [Int], run: Run) -> Bool {
-  is_long_run(weights, spacings, run.first, run.last)
+  is_judged_run(weights, spacings, run.first, run.last)
     and run.weight == weights[run.first..run.last + 1].sum()
     and run.allowance == allowance_of(spacings, run.first, run.last)
 }
 
-// How far a run is over, in hundredths of a pound, or 0 if it's left to the other limits.
+// How far a run is over, in hundredths of a pound, or 0 if it's left to the tandem limit.
 internal spec fn excess_of(
   percentage: Int,
   weights: [Int],
@@ -130,17 +130,21 @@ internal spec fn excess_of(
 ) -> Int {
   opaque
 
-  if not is_long_run(weights, spacings, first, last) { return 0 }
+  if not is_judged_run(weights, spacings, first, last) { return 0 }
   100 * weights[first..last + 1].sum() - percentage * allowance_of(spacings, first, last)
 }
 
-// Whether these axles are a run that the bridge formula applies to.
-internal spec fn is_long_run(weights: [Int], spacings: [Int], first: Int, last: Int) -> Bool {
-  0 <= first < last < weights.size and last <= spacings.size and spacings[first..last].sum() > 96
+// Whether these axles are a run that the bridge formula applies to: any but a pair within 96 in.
+internal spec fn is_judged_run(weights: [Int], spacings: [Int], first: Int, last: Int) -> Bool {
+  0 <= first < last < weights.size
+    and last <= spacings.size
+    and (last > first + 1 or spacings[first..last].sum() > 96)
 }
 
 internal spec fn allowance_of(spacings: [Int], first: Int, last: Int) -> Int {
   require 0 <= first < last <= spacings.size
+
+  if spacings[first..last].sum() <= 96 { return 34_000 }
 
   axles = last + 1 - first
   feet = (spacings[first..last].sum() + 6) / 12

@@ -5,11 +5,13 @@
 
 part proofs/runs
 
-import ./bridge { allowance_step, tandem_span, two_tandems_allowance, two_tandems_feet }
+import ./bridge {
+  allowance_step, short_run_allowance, tandem_span, two_tandems_allowance, two_tandems_feet,
+}
 import ./kernel { Block, Weights, lanes }
 import ./proofs/measures { top_weight }
 import ./reading { most_axles }
-import ./rules { allowance_of, breaks_formula, excess_of, formula, is_long_run }
+import ./rules { allowance_of, breaks_formula, excess_of, formula, is_judged_run }
 import ./segment { Column, Slot, column_count, spacing_column }
 
 // A truck that needs more is counted as needing this, which is still above any station's.
@@ -66,7 +68,8 @@ internal simd fn percentages_needed(
           and span[k] == trucks[k].spacings[first..last].sum()
         steps = allowed_steps(gaps, span[k], max(front[at + k], rear[at + k]))
         percentage = percentage_of(weight[k], i32.wrap(steps))
-        needed[k] = max(needed[k], if span[k] > tandem_span { percentage } else { 0 })
+        is_judged = (last > first + 1) | (span[k] > tandem_span)
+        needed[k] = max(needed[k], if is_judged { percentage } else { 0 })
       }
     }
   }
@@ -99,7 +102,7 @@ inline fn Divisor.divide(self, number: u32) -> u32 {
 inline fn allowed_steps(gaps: Divisor, span: u32, wider_end: u16) -> u32 {
   proved require span <= gaps.value * 65_535
 
-  spec least = formula(gaps.value + 1, (span + 6) / 12)
+  spec least = if span <= 96 { 34_000 } else { formula(gaps.value + 1, (span + 6) / 12) }
 
   claim 500 * result
     == if gaps.value == 3 and wider_end <= 96 and span >= 426 { max(least, 68_000) } else { least }
@@ -112,7 +115,8 @@ inline fn allowed_steps(gaps: Divisor, span: u32, wider_end: u16) -> u32 {
   // L × N / (N − 1) is L + L / (N − 1).
   steps = feet +% gaps.divide(feet +% (axles -% 2) / 2) +% (12 *% axles +% 36)
   is_two_tandems = (axles == 4) & (wider_end <= tandem_span) & (feet >= two_tandems_feet)
-  max(steps, if is_two_tandems { two_tandems_allowance / allowance_step } else { 0 })
+  if_long = max(steps, if is_two_tandems { two_tandems_allowance / allowance_step } else { 0 })
+  if span <= tandem_span { short_run_allowance / allowance_step } else { if_long }
 }
 
 // A weight as a percentage of an allowance, rounded up. It starts from the top, and takes off each

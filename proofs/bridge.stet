@@ -56,7 +56,14 @@ internal proof fn formula_takes_one_division(axles: Int, feet: Int) {
   claim 0 <= extra <= feet
 }
 
-// A run isn't over if the bare formula allows one that's at least as heavy, and no longer.
+// No run that's judged is allowed less, if it has this many axles and at least this span.
+internal spec fn least_allowance(axles: Int, span: Int) -> Int {
+  require axles >= 2
+
+  if axles > 2 and span <= 96 { 34_000 } else { formula(axles, (max(span, 97) + 6) / 12) }
+}
+
+// A run isn't over if that allowance covers one that's at least as heavy, and no longer.
 internal proof fn lighter_and_longer_runs_fit(
   percentage: Percentage,
   weights: [Int],
@@ -68,10 +75,7 @@ internal proof fn lighter_and_longer_runs_fit(
 ) {
   require 0 <= first < last < weights.size, last <= spacings.size
   require weights[first..last + 1].sum() <= top_weight, spacings[first..last].sum() >= low_span
-
-  spec feet = (max(low_span, 97) + 6) / 12
-
-  require 100 * top_weight <= percentage * formula(last + 1 - first, feet)
+  require 100 * top_weight <= percentage * least_allowance(last + 1 - first, low_span)
 
   claim excess_of(percentage, weights, spacings, first, last) <= 0
 }

@@ -137,10 +137,9 @@ spec fn Scale.worst_run_fits(
 ) -> Bool {
   opaque
 
-  feet = (max(low_span_of(segment, first, last), 97) + 6) / 12
   first < last
     and 100 * @top_weight_of(segment, factor, first, last)
-      <= percentage * formula(last + 1 - first, feet)
+      <= percentage * least_allowance(last + 1 - first, low_span_of(segment, first, last))
 }
 
 proof fn no_run_is_worse(

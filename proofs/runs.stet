@@ -23,7 +23,7 @@ spec fn Profile.run_needs(self, first: Int, last: Int) -> Int {
 
   claim 0 <= result <= top_percentage
 
-  if not is_long_run(@weights, @spacings, first, last) { return 0 }
+  if not is_judged_run(@weights, @spacings, first, last) { return 0 }
   rounded_up(@weights[first..last + 1].sum(), allowance_of(@spacings, first, last))
 }
 

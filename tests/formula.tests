@@ -84,7 +84,7 @@ test "half of 500 lb goes down, and the formula applies to corrected weights" {
   expect_verdict(adding, just_within, [:over_bridge], run(0, 2, 45_955, 45_500))
 }
 
-test "a run of 96 in or less is left to the other limits, whatever the group spacing is" {
+test "a pair within 96 in is left to the tandem limit, whatever the group spacing is" {
   pair = run(0, 1, 39_000, 38_000)
   expect_verdict(station(100), close_pair, [:over_tandem])
   expect_verdict(station(100), truck([19_500; 2], [97]), [:over_bridge], pair)
@@ -143,7 +143,7 @@ test "a replay shows what switching the formula on would cost" {
 }
 
 test "a segment isn't skipped just because its shortest truck is let off" {
-  // The second truck is too long to be left to the other limits, or to be two tandems.
+  // The second truck is too long to be left to the tandem limit, or to be two tandems.
   readings = each(
     [close_pair, truck([19_500; 2], [97])],
     [truck([17_000; 4], [96, 240, 96]), truck([17_000; 4], [97, 240, 96])],

@@ -92,7 +92,7 @@ pub fn draw_reading(edit rng: Rng, plausible: Plausible) -> Reading {
   }
 
   for _ in 0..gaps {
-    usual = one_of(edit rng, [52, 52, 53, 96, 97, 200])
+    usual = one_of(edit rng, [24, 44, 52, 52, 53, 96, 97, 200])
     spacings.push(draw_value(edit rng, usual, plausible.min_spacing, plausible.max_spacing))
   }
 
