@@ -1,7 +1,7 @@
 // The owner's cases for an entered temperature, and its edges, through the public calls.
 
 import weighscreen {
-  Calibration, Curve, Limits, Plausible, Point, Reading, Run, Station, Temperature, Traffic,
+  Calibration, Curve, Limits, Plausible, Point, Reading, Reason, Run, Station, Temperature, Traffic,
   Verdict, replay, screen, screen_batch,
 }
 
@@ -130,9 +130,55 @@ test "an entered temperature doesn't excuse a probe's missing or implausible one
   expect wild == Verdict { reasons: [:implausible_temperature], weights: [] }
 }
 
-test "an entered temperature is used even if the probe wouldn't be believed there" {
-  usual = station(each(35, 112))
-  narrow = Station { ..usual, plausible: Plausible { min_temperature: 60, max_temperature: 80 } }
-  reading = each(truck_a, truck_b)
-  expect agreed_verdict(narrow, reading) == screen(usual, reading)
+test "no truck is weighed at an entered temperature that the station doesn't believe" {
+  narrow = Plausible { min_temperature: 60, max_temperature: 80 }
+  at = each(
+    station(194),
+    station(171),
+    station(-41),
+    Station { ..station(35), plausible: narrow },
+    Station { ..station(112), plausible: narrow },
+  )
+
+  mistyped = Station { ..at, limits: Limits { ..limits, bridge: each(none, 100) } }
+  expect agreed_verdict(mistyped, each(truck_a, truck_b))
+    == Verdict { reasons: [:implausible_temperature], weights: [] }
+}
+
+test "an entered temperature is believed up to the end of the plausible range" {
+  at = each(station(170), Station { ..station(194), plausible: Plausible { max_temperature: 194 } })
+  expect agreed_verdict(Station { ..at, limits: Limits { ..limits, bridge: 100 } }, truck_a)
+    == Verdict { reasons: [], weights: [11_400, 16_530, 16_530, 16_530, 16_530] }
+}
+
+test "an implausible entered temperature takes its usual place among a reading's flaws" {
+  rows: List<(Reading, List<Reason>)> = [
+    (Reading { ..truck_a, speed: 101 }, [:implausible_speed, :implausible_temperature]),
+    (Reading { ..truck_a, speed: none }, [:incomplete]),
+    (Reading { ..truck_a, temperature: 171 }, [:implausible_temperature]),
+    (truck(12_000, 9_000, []), [:implausible_axle_count]),
+    (truck(12_000, 9_000, [200; 13]), [:implausible_axle_count]),
+  ]
+
+  for (reading, reasons) in rows {
+    expect agreed_verdict(station(194), reading) == Verdict { reasons, weights: [] }
+  }
+}
+
+test "a replay at an implausible entered temperature stops every truck under any limits" {
+  traffic = Traffic.of([
+    truck(12_000, 14_000, [300, 48, 48]),
+    truck(12_000, 14_000, [300, 48, 49]),
+    truck(12_000, 12_500, [360, 32, 32, 32]),
+    truck_a,
+  ])
+
+  mistyped = Station { ..station(194), limits: Limits { ..limits, bridge: 100 } }
+  outcome = replay(mistyped, traffic, [Limits { ..limits, bridge: 124 }, limits])
+  for tally in [outcome.current] + outcome.proposed {
+    expect (tally.stops, tally.newly_stopped, tally.newly_passed) == (4, 0, 0)
+    for reason in Reason.all {
+      expect tally.count(reason) == if reason == :implausible_temperature { 4 } else { 0 }
+    }
+  }
 }
