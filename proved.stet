@@ -6,7 +6,7 @@ import ./plain { is_legal }
 import ./reading { is_sound }
 import ./rules {
   allowance_of, breaks_formula, excess_of, formula, has_reason, is_stopped, is_verdict_on,
-  is_worst_run, spacings_of, weights_of,
+  is_worst_run, spacings_of, temperature_of, weights_of,
 }
 import ./runs { lower_percentages_are_stricter }
 import ./verdict { reasons_have_one_order }
@@ -33,6 +33,17 @@ pub proof fn every_axle_is_corrected(station: Station, reading: Reading) {
   claim weights.size == reading.loads.size
   claim every i in 0..weights.size {
     -5_000 < weights[i] * 10_000 - (reading.loads[i] else 0) * factor <= 5_000
+  }
+}
+
+// No truck is weighed or passed at a temperature that its station doesn't believe, wherever that
+// came from.
+pub proof fn only_believed_temperatures_are_used(station: Station, reading: Reading) {
+  spec verdict = screen(station, reading)
+  spec plausible = station.plausible
+
+  claim if verdict.weights.size > 0 or verdict.signal() == :pass {
+    plausible.min_temperature <= temperature_of(station, reading) <= plausible.max_temperature
   }
 }
 
