@@ -1,6 +1,6 @@
 # Notes
 ## Open questions
-- **Should an entered temperature excuse a probe that gives no temperature, or an implausible one?** The entered value is used in place of the probe's "for every truck", but rule 1 and SPEC.md say that such a reading is always called in. Rule 1 is kept, so the truck gets `incomplete` or `implausible_temperature`, and no weights. Entering a temperature therefore makes up for a probe that drifts or lies in the shade, but a dead probe still calls every truck in.
+There are none.
 
 ## Rules that must always hold
 1. A truck with an incomplete or implausible reading is always called in.
@@ -13,12 +13,12 @@
 8. A verdict names a run exactly when it has `over_bridge`, and that run is the worst.
 9. While a temperature is entered, every corrected weight is the one that the calibration gives at that temperature.
 10. With the formula on, every run of a truck with a sound reading is tested: a pair within 96 in by the tandem limit, and any other by its allowance.
+11. No truck is weighed at a temperature that its station doesn't believe. While an implausible one is entered, no reading counts as sound.
 
 ## Other rules
 - A curve is refused if it has no points, or if their speeds or temperatures don't strictly rise.
 - A speed or temperature beyond a curve's ends isn't implausible for that alone. Only the station's plausible ranges decide.
 - Plausible ranges apply to the loads as measured, before they're corrected.
-- The plausible range of temperatures judges only the probe. An entered temperature outside it is used as it is, and makes no reading implausible.
 - A plausible range whose minimum is above its maximum believes nothing, so every truck is called in.
 - A replay's stops include the incomplete and implausible readings, which no limit changes.
 - A truck with several reasons is one stop, and counts once under each reason.

@@ -60,7 +60,7 @@ demo/main.stet screens and replays a made-up year. Run it with `stet build demo/
 
 ## How a truck is judged
 1. **Is the reading complete?** If a value is `none`, or there isn't one spacing between each two axles, the only reason is `incomplete`.
-2. **Is it plausible?** The station's `plausible` ranges say what to believe. By default that's 2 to 13 axles, loads of 500 to 50,000 lb, spacings of 24 to 720 in, 10 to 100 mph and -40 to 170 °F. A wrong number of axles gives only `implausible_axle_count`. Otherwise each part that's out of range is named: `implausible_load`, `implausible_spacing`, `implausible_speed` or `implausible_temperature`. A truck that fails either step is called in, and gets no weights.
+2. **Is it plausible?** The station's `plausible` ranges say what to believe. By default that's 2 to 13 axles, loads of 500 to 50,000 lb, spacings of 24 to 720 in, 10 to 100 mph and -40 to 170 °F. A wrong number of axles gives only `implausible_axle_count`. Otherwise each part that's out of range is named: `implausible_load`, `implausible_spacing`, `implausible_speed` or `implausible_temperature`. The last covers both the probe's temperature and an entered one. A truck that fails either step is called in, and gets no weights.
 3. **Correct the loads.** Each curve gives a factor from 0.5 to 2, along straight lines between its points, and level beyond its ends. The temperature is the station's `entered_temperature` if that's set, and otherwise the probe's. Each factor, and then their product, is rounded to a ten-thousandth. A load times that product is rounded to a pound. Halves go up.
 4. **Test the weights.** Neighboring axles are in one group if they're at most `group_spacing` apart, which is 96 in by default. A weight that equals its limit passes.
 
@@ -106,7 +106,9 @@ pull_in [12000, 17400, 17400, 17400, 17400]
 pass [11640, 16878, 16878, 16878, 16878]
 ```
 
-**The probe still has to give a plausible temperature.** If it gives none, or one outside the plausible range, the truck is called in as `incomplete` or `implausible_temperature`, whatever is entered. That range doesn't apply to the entered value.
+**An entered temperature has to be plausible.** While it's outside the station's plausible range, as 194 typed for 94 would be, every truck is called in and gets no weights. Each gets `implausible_temperature`, once, unless it's `incomplete` or has `implausible_axle_count`, which stand alone.
+
+**The probe still has to give a plausible temperature.** If it gives none, or one outside the plausible range, the truck is called in as `incomplete` or `implausible_temperature`, whatever is entered.
 
 A `Traffic` keeps what the probe said, so you can screen it again with another entered temperature, or with none.
 
@@ -182,10 +184,11 @@ The number of runs grows as the square of the axles. A truck with 255 takes abou
 | `replay` | 120 bytes for each proposal's `Tally`. While it runs, it needs up to about 40 MB more, and 2 MB for each further core, however many trucks and proposals there are. |
 
 ## What's proved
-These hold for every reading, station and traffic. A reading is *sound* if it's complete and plausible. The claims are in proved.stet and calibration.stet, and rules.stet says which verdict a truck has to get.
+These hold for every reading, station and traffic. A reading is *sound* if it's complete and plausible, and any entered temperature is plausible too. The claims are in proved.stet and calibration.stet, and rules.stet says which verdict a truck has to get.
 
 **Who is called in:**
-- A truck whose reading isn't sound is always called in, and gets no weights. Entering a temperature doesn't change its verdict.
+- A truck whose reading isn't sound is always called in, and gets no weights. Entering a temperature takes none of its reasons away, and a plausible one doesn't change its verdict.
+- No truck is weighed or passed at a temperature outside its station's plausible range.
 - A truck with a sound reading passes exactly when its corrected axles, groups and total are all within their limits and, if the bridge formula is on, no run is over.
 - Tightening never lets a stopped truck pass. Tightening is any mix of lower limits, switching the bridge formula on or lowering its percentage, narrower plausible ranges and a wider group spacing. Changing the calibration can let one pass, and so can entering, changing or clearing a temperature.
 

@@ -222,7 +222,7 @@ fn Found.call_in_bin(edit self, page: Page, bin: BinNumber, flaw: Reason) {
     @trucks == by_bin(page.arrivals, bin),
     @trucks.size + trucks.size <= page_size
   proved require @has_called_in(@trucks.size), are_starts(@bin_starts, page.arrivals, @trucks.size)
-  proved require every truck in trucks { has_only_flaw(truck, @stops.station.plausible, flaw) }
+  proved require every truck in trucks { has_only_flaw(truck, @stops.station, flaw) }
   claim @trucks == by_bin(page.arrivals, bin + 1) and @stops.station == old @stops.station
   claim @has_called_in(@trucks.size) and are_starts(@bin_starts, page.arrivals, @trucks.size)
   claim never panics
@@ -259,7 +259,7 @@ simd fn Found.screen(
   prove @has_screened(first, @trucks.size)
   if not job.needs_weighing {
     prove every place in first..@trucks.size {
-      is_stopped(scale.station, @trucks[place]) != is_sound(@trucks[place], scale.station.plausible)
+      is_stopped(scale.station, @trucks[place]) != is_sound(@trucks[place], scale.station)
     } by {
       prove @trucks[place] == segment.trucks[place - first]
       measures_decide_the_stop(scale.station, settings.limits, @trucks[place])
@@ -304,7 +304,7 @@ inline fn Found.call_in_flawed(
 
   proof flaws_are_stops(platform, scale, segment)
   prove every place in first..@trucks.size {
-    is_sound(@trucks[place], scale.station.plausible) == (platform.flaws[place - first] == 0)
+    is_sound(@trucks[place], scale.station) == (platform.flaws[place - first] == 0)
   }
 
   for row in 0..segment_capacity / row_size {
@@ -365,7 +365,7 @@ inline fn Found.call_in_overweight(
     @has_screened(first + at, @trucks.size)
   proved require every k in 0..lanes { is_judged(station, trucks, at + k, reasons[k]) }
   proved require every k in 0..min(lanes, trucks.size - at) {
-    if is_sound(trucks[at + k], station.plausible) {
+    if is_sound(trucks[at + k], station) {
       is_in_lane(weights, k, weights_of(station, trucks[at + k]))
     }
   }
@@ -377,7 +377,7 @@ inline fn Found.call_in_overweight(
   start = first + block * lanes
   prove every place in start..min(start + lanes, @trucks.size) {
     is_stopped(station, @trucks[place])
-      == (reasons[place - start] != 0 or not is_sound(@trucks[place], station.plausible))
+      == (reasons[place - start] != 0 or not is_sound(@trucks[place], station))
   }
 
   var over = u64(masks.bitmask_x16(k => reasons[k] != 0))
@@ -591,7 +591,7 @@ pub fn Screening.verdict(self, truck: Size) -> Verdict {
 }
 
 fn Screening.weigh_again(self, truck: Size) -> List<Weight> {
-  proved require truck < @size(), is_sound(@readings()[truck], @station().plausible)
+  proved require truck < @size(), is_sound(@readings()[truck], @station())
   claim result == weights_of(@station(), @readings()[truck])
   claim never panics
 
@@ -605,7 +605,7 @@ fn Screening.weigh_again(self, truck: Size) -> List<Weight> {
 }
 
 fn Screening.spacings(self, truck: Size) -> List<Spacing> {
-  proved require truck < @size(), is_sound(@readings()[truck], @station().plausible)
+  proved require truck < @size(), is_sound(@readings()[truck], @station())
   claim result == spacings_of(@readings()[truck])
   claim never panics
 

@@ -11,7 +11,7 @@ import ./proofs/measures {
   Axles, axles_of, group_is_the_longest_run, is_within, is_within_formula, is_within_weights,
   measure_of, profile_of, sums_are_bounded, top_weight, worse_axles_measure_more,
 }
-import ./reading { AxleCount, Reading, has_flaw, is_sound }
+import ./reading { AxleCount, Reading, has_flaw, is_entry_plausible, is_sound }
 import ./rules { excess_of, formula, spacings_of, temperature_of, weights_of }
 import ./runs {
   empty_truck_needs_nothing, lane_of, need_decides_the_formula, percentages_needed, top_percentage,
@@ -94,11 +94,15 @@ internal type Scale {
     @station.plausible.min_spacing, @station.plausible.max_spacing, :implausible_spacing,
   )
   claim @speeds.runs(@station.plausible.min_speed, @station.plausible.max_speed, :implausible_speed)
-  claim @temperatures.runs(
-    @station.plausible.min_temperature - lowest_temperature,
-    @station.plausible.max_temperature - lowest_temperature,
-    :implausible_temperature,
-  )
+  claim if is_entry_plausible(@station) {
+    @temperatures.runs(
+      @station.plausible.min_temperature - lowest_temperature,
+      @station.plausible.max_temperature - lowest_temperature,
+      :implausible_temperature,
+    )
+  } else {
+    @temperatures.runs(1, 0, :implausible_temperature)
+  }
 
 internal fn Scale.new(station: Station) -> Scale {
   claim result.station == station
@@ -116,6 +120,16 @@ internal fn Scale.new(station: Station) -> Scale {
       u16(station.calibration.by_temperature.factor_at(station.pavement_temperature(degrees)))
   }
 
+  temperatures = if station.doubts_entered_temperature() {
+    Range(1, 0, :implausible_temperature)  // This is empty, so every truck gets the flaw.
+  } else {
+    Range(
+      plausible.min_temperature - lowest_temperature,
+      plausible.max_temperature - lowest_temperature,
+      :implausible_temperature,
+    )
+  }
+
   Scale {
     by_speed,
     by_temperature,
@@ -123,11 +137,7 @@ internal fn Scale.new(station: Station) -> Scale {
     loads: Range(plausible.min_load, plausible.max_load, :implausible_load),
     spacings: Range(plausible.min_spacing, plausible.max_spacing, :implausible_spacing),
     speeds: Range(plausible.min_speed, plausible.max_speed, :implausible_speed),
-    temperatures: Range(
-      plausible.min_temperature - lowest_temperature,
-      plausible.max_temperature - lowest_temperature,
-      :implausible_temperature,
-    ),
+    temperatures,
     group_spacing: u16(station.group_spacing),
     station: proof_only(station),
   }
@@ -567,7 +577,7 @@ internal inline fn Platform.weigh(
   }
 
   claim every k in 0..min(lanes, segment.size - at) {
-    if kept.size > 0 and is_sound(segment.trucks[at + k], scale.station.plausible) {
+    if kept.size > 0 and is_sound(segment.trucks[at + k], scale.station) {
       is_in_lane(kept, k, weights_of(scale.station, segment.trucks[at + k]))
     }
   }

@@ -12,7 +12,7 @@ internal fn screen(station: Station, reading: Reading) -> Verdict {
   claim is_verdict_on(station, reading, result)
   claim never panics
 
-  flaws = reading.flaws(station.plausible)
+  flaws = reading.flaws(station)
   if not flaws.is_empty() { return Verdict { reasons: flaws, weights: [] } }
 
   temperature = station.pavement_temperature(measured(reading.temperature))

@@ -3,7 +3,7 @@
 
 import ./bridge { one_run_is_worst }
 import ./plain { is_legal }
-import ./reading { is_sound }
+import ./reading { is_entry_plausible, is_sound }
 import ./rules {
   allowance_of, breaks_formula, excess_of, formula, has_reason, is_stopped, is_verdict_on,
   is_worst_run, spacings_of, temperature_of, weights_of,
@@ -16,7 +16,7 @@ import ./weighscreen {
 }
 
 pub proof fn doubtful_readings_are_called_in(station: Station, reading: Reading) {
-  require not is_sound(reading, station.plausible)
+  require not is_sound(reading, station)
 
   claim screen(station, reading).signal() == :pull_in
 }
@@ -24,7 +24,7 @@ pub proof fn doubtful_readings_are_called_in(station: Station, reading: Reading)
 // Each axle is weighed, to within half a pound of its load times the calibration's factor. That's
 // the factor at the entered temperature, or at the probe's if none is entered.
 pub proof fn every_axle_is_corrected(station: Station, reading: Reading) {
-  require is_sound(reading, station.plausible)
+  require is_sound(reading, station)
 
   spec weights = screen(station, reading).weights
   spec temperature = station.entered_temperature else reading.temperature else 0
@@ -48,7 +48,7 @@ pub proof fn only_believed_temperatures_are_used(station: Station, reading: Read
 }
 
 pub proof fn no_calibration_changes_no_load(station: Station, reading: Reading) {
-  require station.calibration == Calibration {}, is_sound(reading, station.plausible)
+  require station.calibration == Calibration {}, is_sound(reading, station)
 
   claim screen(station, reading).weights == reading.loads.map(load => load else 0)
 }
@@ -59,23 +59,27 @@ pub proof fn a_drifting_probe_changes_no_verdict(station: Station, reading: Read
   spec drifted = Reading { ..reading, temperature: probed }
 
   require station.entered_temperature is not none
-  require is_sound(reading, station.plausible), is_sound(drifted, station.plausible)
+  require is_sound(reading, station), is_sound(drifted, station)
 
   claim screen(station, drifted) == screen(station, reading)
 }
 
 // Entering a temperature takes no reason away from a doubtful reading, and gives it no weights.
 pub proof fn entering_excuses_no_doubtful_reading(station: Station, reading: Reading) {
-  require not is_sound(reading, station.plausible)
+  spec cleared = Station { ..station, entered_temperature: none }
 
-  spec by_probe = screen(Station { ..station, entered_temperature: none }, reading)
+  require not is_sound(reading, cleared)
 
-  claim screen(station, reading) == by_probe
+  spec (verdict, by_probe) = (screen(station, reading), screen(cleared, reading))
+
+  claim verdict.weights.is_empty()
+    and every reason in by_probe.reasons { verdict.reasons.has(reason) }
+  claim if is_entry_plausible(station) { verdict == by_probe }
 }
 
 // No overweight truck passes, and no legal one is stopped.
 pub proof fn only_legal_trucks_pass(station: Station, reading: Reading) {
-  require is_sound(reading, station.plausible)
+  require is_sound(reading, station)
 
   spec verdict = screen(station, reading)
   spec is_close = reading.spacings.map(spacing => (spacing else 0) <= station.group_spacing)
@@ -90,7 +94,7 @@ pub proof fn only_legal_trucks_pass(station: Station, reading: Reading) {
 pub proof fn the_total_is_what_was_judged(station: Station, reading: Reading) {
   spec verdict = screen(station, reading)
 
-  claim (verdict.total() is not none) == is_sound(reading, station.plausible)
+  claim (verdict.total() is not none) == is_sound(reading, station)
   claim if verdict.total() is some(total) {
     total == verdict.weights.sum()
       and verdict.reasons.has(:over_total) == (total > station.limits.total)
@@ -108,7 +112,7 @@ pub proof fn over_bridge_means_a_run_is_over(station: Station, reading: Reading)
 
 // With the formula on, a truck can't pass because one of its runs fell between the limits.
 pub proof fn every_run_is_tested(station: Station, reading: Reading, first: Size, last: Size) {
-  require is_sound(reading, station.plausible), first < last < reading.loads.size
+  require is_sound(reading, station), first < last < reading.loads.size
 
   spec verdict = screen(station, reading)
   spec spacings = spacings_of(reading)
@@ -207,8 +211,8 @@ pub proof fn tightening_lets_nobody_pass(tight: Station, loose: Station, reading
   }
 
   // If the tight station passes the truck, both believe its reading and give it the same weights.
-  if is_sound(reading, tight.plausible) {
-    prove is_sound(reading, loose.plausible)
+  if is_sound(reading, tight) {
+    prove is_sound(reading, loose)
     prove screen(tight, reading).weights == screen(loose, reading).weights
     only_legal_trucks_pass(tight, reading)
     only_legal_trucks_pass(loose, reading)
@@ -240,7 +244,7 @@ pub fn batch_answers(station: Station, traffic: Traffic, truck: Size) -> Answers
     and result.signal == plain.signal()
 
   // A doubtful reading is called in.
-  claim is_sound(traffic.readings[truck], station.plausible) or result.signal == :pull_in
+  claim is_sound(traffic.readings[truck], station) or result.signal == :pull_in
   claim never panics
   claim terminates
 
@@ -321,7 +325,7 @@ spec fn is_plain_tally(tally: Tally, station: Station, limits: Limits, trucks: [
 
 pub fn replay_answers(station: Station, traffic: Traffic, proposals: [Limits]) -> Replay {
   spec trucks = traffic.readings
-  spec doubtful = trucks.count(truck => not is_sound(truck, station.plausible))
+  spec doubtful = trucks.count(truck => not is_sound(truck, station))
 
   // A replay counts just what `screen` would do with each truck.
   claim result.trucks == trucks.size and result.proposed.size == proposals.size
@@ -381,13 +385,13 @@ proof fn screen_follows_the_rules(station: Station, reading: Reading) {
 proof fn tally_is_plain(tally: Tally, station: Station, limits: Limits, trucks: [Reading]) {
   require tally.is_for(station, limits, trucks)
   claim is_plain_tally(tally, station, limits, trucks)
-  claim tally.stops >= trucks.count(truck => not is_sound(truck, station.plausible))
+  claim tally.stops >= trucks.count(truck => not is_sound(truck, station))
 
   changed = Station { ..station, limits }
   unfold tally.is_for(station, limits, trucks)
   unfold is_plain_tally(tally, station, limits, trucks)
   prove every truck in trucks {
-    if not is_sound(truck, station.plausible) { stops(changed, truck) }
+    if not is_sound(truck, station) { stops(changed, truck) }
   } by {
     doubtful_readings_are_called_in(changed, truck)
   }

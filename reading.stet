@@ -2,6 +2,7 @@
 must only panic explicitly
 
 import ./calibration { Load }
+import ./station { Station }
 import ./verdict { Reason, are_in_order }
 
 // Give `none` for each value that a sensor missed. Any number is accepted here, however wrong.
@@ -46,11 +47,12 @@ pub fn Reading.is_complete(self) -> Bool {
 
 // Returns why the reading can't be trusted, which is nothing if it can. If values are missing or
 // the axles were miscounted, the rest may not be of one truck, so they aren't judged.
-internal fn Reading.flaws(self, plausible: Plausible) -> List<Reason> {
-  claim result.is_empty() == is_sound(self, plausible)
-  claim every reason: Reason { result.has(reason) == has_flaw(self, plausible, reason) }
+internal fn Reading.flaws(self, station: Station) -> List<Reason> {
+  claim result.is_empty() == is_sound(self, station)
+  claim every reason: Reason { result.has(reason) == has_flaw(self, station, reason) }
   claim are_in_order(result)
 
+  plausible = station.plausible
   if not @is_complete() { return [:incomplete] }
   if not (fewest_axles <= @loads.size <= plausible.max_axles) { return [:implausible_axle_count] }
 
@@ -64,7 +66,8 @@ internal fn Reading.flaws(self, plausible: Plausible) -> List<Reason> {
   }
 
   if is_outside(@speed, plausible.min_speed, plausible.max_speed) { flaws.push(:implausible_speed) }
-  if is_outside(@temperature, plausible.min_temperature, plausible.max_temperature) {
+  if is_outside(@temperature, plausible.min_temperature, plausible.max_temperature)
+      or station.doubts_entered_temperature() {
     flaws.push(:implausible_temperature)
   }
 
@@ -78,18 +81,21 @@ fn is_outside(value: Int?, low: Int, high: Int) -> Bool {
 // Returns a value of a reading that's known to be complete.
 internal fn measured(value: Int?) -> Int { value else panic("the reading is complete") }
 
-// A sound reading is one that's both complete and plausible.
-internal spec fn is_sound(reading: Reading, plausible: Plausible) -> Bool {
+// A sound reading is one that's complete and plausible, while any entered temperature is too.
+internal spec fn is_sound(reading: Reading, station: Station) -> Bool {
+  plausible = station.plausible
   2 <= reading.loads.size <= plausible.max_axles
     and reading.spacings.size == reading.loads.size - 1
     and every load in reading.loads { lies_in(load, plausible.min_load, plausible.max_load) }
     and every gap in reading.spacings { lies_in(gap, plausible.min_spacing, plausible.max_spacing) }
     and lies_in(reading.speed, plausible.min_speed, plausible.max_speed)
     and lies_in(reading.temperature, plausible.min_temperature, plausible.max_temperature)
+    and is_entry_plausible(station)
 }
 
 // Whether this is a reason not to trust the reading.
-internal spec fn has_flaw(reading: Reading, plausible: Plausible, reason: Reason) -> Bool {
+internal spec fn has_flaw(reading: Reading, station: Station, reason: Reason) -> Bool {
+  plausible = station.plausible
   if not has_every_value(reading) { return reason == :incomplete }
   if not (2 <= reading.loads.size <= plausible.max_axles) {
     return reason == :implausible_axle_count
@@ -103,15 +109,22 @@ internal spec fn has_flaw(reading: Reading, plausible: Plausible, reason: Reason
       not lies_in(gap, plausible.min_spacing, plausible.max_spacing)
     }
     :implausible_speed => not lies_in(reading.speed, plausible.min_speed, plausible.max_speed)
-    :implausible_temperature =>
-      not lies_in(reading.temperature, plausible.min_temperature, plausible.max_temperature)
+    :implausible_temperature => not lies_in(
+      reading.temperature, plausible.min_temperature, plausible.max_temperature,
+    ) or not is_entry_plausible(station)
     else => false
   }
 }
 
-internal spec fn has_only_flaw(reading: Reading, plausible: Plausible, flaw: Reason) -> Bool {
-  not is_sound(reading, plausible)
-    and every reason: Reason { has_flaw(reading, plausible, reason) == (reason == flaw) }
+// Whether the entered temperature is plausible, if there is one.
+internal spec fn is_entry_plausible(station: Station) -> Bool {
+  entered = station.entered_temperature else return true
+  station.plausible.min_temperature <= entered <= station.plausible.max_temperature
+}
+
+internal spec fn has_only_flaw(reading: Reading, station: Station, flaw: Reason) -> Bool {
+  not is_sound(reading, station)
+    and every reason: Reason { has_flaw(reading, station, reason) == (reason == flaw) }
 }
 
 internal spec fn has_every_value(reading: Reading) -> Bool {
@@ -126,7 +139,7 @@ spec fn lies_in(value: Int?, low: Int, high: Int) -> Bool {
   value is some(number) and low <= number <= high
 }
 
-internal proof fn only_sound_readings_have_no_flaw(reading: Reading, plausible: Plausible) {
-  claim is_sound(reading, plausible)
-    == every reason: Reason { not has_flaw(reading, plausible, reason) }
+internal proof fn only_sound_readings_have_no_flaw(reading: Reading, station: Station) {
+  claim is_sound(reading, station)
+    == every reason: Reason { not has_flaw(reading, station, reason) }
 }

@@ -1,8 +1,14 @@
+import ./calibration { Calibration }
+import ./station { Limits }
+
 fn sound() -> Reading {
   Reading { loads: [11_000, 15_000, 15_000], spacings: [200, 52], speed: 60, temperature: 70 }
 }
 
-fn flaws_of(reading: Reading) -> List<Reason> { reading.flaws(Plausible {}) }
+fn flaws_of(reading: Reading) -> List<Reason> {
+  limits = Limits { single: 0, tandem: 0, tridem: 0, quad: 0, total: 0 }
+  reading.flaws(Station { limits, calibration: Calibration {} })
+}
 
 fn with_axles(count: Size) -> Reading {
   require count > 0

@@ -19,9 +19,7 @@ internal spec fn is_stopped(station: Station, reading: Reading) -> Bool {
 }
 
 internal spec fn has_reason(station: Station, reading: Reading, reason: Reason) -> Bool {
-  if not is_sound(reading, station.plausible) {
-    return has_flaw(reading, station.plausible, reason)
-  }
+  if not is_sound(reading, station) { return has_flaw(reading, station, reason) }
 
   if reason == :over_bridge {
     return station.limits.bridge is some(percentage)
@@ -33,7 +31,7 @@ internal spec fn has_reason(station: Station, reading: Reading, reason: Reason) 
 
 // A reading that isn't sound gets no weights.
 internal spec fn weights_of(station: Station, reading: Reading) -> [Int] {
-  if not is_sound(reading, station.plausible) { return [] }
+  if not is_sound(reading, station) { return [] }
   factor = station.calibration.factor(reading.speed else 0, temperature_of(station, reading))
   reading.loads.map(load => ((load else 0) * factor + 5_000) / 10_000)
 }

@@ -27,8 +27,14 @@ pub data Station {
   entered_temperature: Temperature? = none,  // The pavement's, as an officer measured it by hand.
 }
 
-// The temperature that a truck's loads are corrected for. Whether its reading can be believed still
-// goes by what the probe said.
+// While this is true, no truck is weighed.
+internal fn Station.doubts_entered_temperature(self) -> Bool {
+  @entered_temperature is some(entered)
+    and (entered < @plausible.min_temperature or entered > @plausible.max_temperature)
+}
+
+// The temperature that a truck's loads are corrected for. What the probe said has to be plausible,
+// even if it isn't used.
 internal fn Station.pavement_temperature(self, probed: Int) -> Int {
   @entered_temperature else probed
 }

@@ -354,7 +354,7 @@ fn Counter.add_unweighable(edit self, flaw: Reason, count: Size, trucks: ProofOn
   proved require @flawed.counts_flaws(@station, @seen),
     count == trucks.size,
     @seen.size + count <= most_trucks
-  proved require every truck in trucks { has_only_flaw(truck, @station.plausible, flaw) }
+  proved require every truck in trucks { has_only_flaw(truck, @station, flaw) }
   claim @flawed.counts_flaws(@station, @seen) and @seen == old @seen + trucks
   claim never panics
 

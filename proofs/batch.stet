@@ -38,7 +38,7 @@ spec fn Found.has_screened(self, end: Int, inspected: Int) -> Bool {
       == if place < end {
         is_stopped(@stops.station, @trucks[place])
       } else {
-        place < inspected and not is_sound(@trucks[place], @stops.station.plausible)
+        place < inspected and not is_sound(@trucks[place], @stops.station)
       }
   }
 }
@@ -89,14 +89,14 @@ spec fn is_flaw_stop(station: Station, truck: Reading, flaws: ReasonBits) -> Boo
 }
 
 proof fn one_flaw_is_a_stop(station: Station, truck: Reading, flaw: Reason) {
-  require has_only_flaw(truck, station.plausible, flaw)
+  require has_only_flaw(truck, station, flaw)
   claim is_flaw_stop(station, truck, bit_of(flaw))
 }
 
 proof fn flaws_are_stops(platform: Platform, scale: Scale, segment: Segment) {
   require platform.has_inspected(scale, segment)
   claim every slot, truck in segment.trucks {
-    (platform.flaws[slot] == 0) == is_sound(truck, scale.station.plausible)
+    (platform.flaws[slot] == 0) == is_sound(truck, scale.station)
       and (platform.flaws[slot] == 0 or is_flaw_stop(scale.station, truck, platform.flaws[slot]))
   } by {
     flaws_follow_the_rules(scale, segment, slot)
@@ -147,7 +147,7 @@ proof fn overloads_are_gathered(
 spec fn is_judged(station: Station, trucks: [Reading], slot: Size, reasons: ReasonBits) -> Bool {
   if slot >= trucks.size { return reasons == 0 }
   truck = trucks[slot]
-  if not is_sound(truck, station.plausible) { return reasons == 0 and is_stopped(station, truck) }
+  if not is_sound(truck, station) { return reasons == 0 and is_stopped(station, truck) }
   are_reasons(reasons, station, truck) and (reasons != 0) == is_stopped(station, truck)
 }
 
@@ -179,7 +179,7 @@ proof fn overloads_follow_the_rules(
       measure_decides_reason(station, station.limits, truck, measure)
     }
 
-    if is_sound(truck, station.plausible) {
+    if is_sound(truck, station) {
       prove every reason: Reason {
         has_bit(reasons, Int(reason)) == has_reason(station, truck, reason)
       }

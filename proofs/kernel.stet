@@ -27,7 +27,7 @@ spec fn Scale.factor_of(self, truck: Reading) -> Int {
 
 // A sound reading is stored exactly, so its cells give the rules' weights and groups.
 proof fn cells_give_axles(scale: Scale, truck: Reading) {
-  require is_sound(truck, scale.station.plausible)
+  require is_sound(truck, scale.station)
 
   spec axles = axles_of(scale.station, truck)
 
@@ -48,7 +48,7 @@ proof fn cells_give_axles(scale: Scale, truck: Reading) {
 }
 
 proof fn cells_give_spacings(scale: Scale, truck: Reading) {
-  require is_sound(truck, scale.station.plausible)
+  require is_sound(truck, scale.station)
   claim every gap, spacing in spacings_of(truck) { spacing == cell_of(truck, 2 * gap + 3) }
 }
 
@@ -89,11 +89,9 @@ proof fn no_truck_is_worse(
     measure_of(scale.station, truck, measure) <= max(0, worst.measure(measure, segment.axles))
   }
 
-  claim if is_sound(truck, scale.station.plausible) {
-    axles_of(scale.station, truck).is_no_worse(worst)
-  }
+  claim if is_sound(truck, scale.station) { axles_of(scale.station, truck).is_no_worse(worst) }
 
-  if is_sound(truck, scale.station.plausible) {
+  if is_sound(truck, scale.station) {
     axles = axles_of(scale.station, truck)
     cells_give_axles(scale, truck)
     span_has_cell(segment, speed_column, slot)
@@ -155,8 +153,7 @@ proof fn no_run_is_worse(
   spec truck = segment.trucks[slot]
   spec (weights, spacings) = (weights_of(scale.station, truck), spacings_of(truck))
 
-  require is_sound(truck, scale.station.plausible),
-    weights.size == segment.axles == spacings.size + 1
+  require is_sound(truck, scale.station), weights.size == segment.axles == spacings.size + 1
   require axles_of(scale.station, truck).is_no_worse(scale.worst_in(segment, factor))
   decreases last
 
@@ -194,7 +191,7 @@ proof fn no_truck_needs_more(
 
   claim measure_of(scale.station, truck, bridge_measure) <= percentage
 
-  if is_sound(truck, scale.station.plausible) {
+  if is_sound(truck, scale.station) {
     (weights, spacings) = (weights_of(scale.station, truck), spacings_of(truck))
     no_truck_is_worse(scale, segment, by_speed, by_temperature, slot)
     prove every first in 0..weights.size {
@@ -268,11 +265,11 @@ proof fn cells_show_flaws(scale: Scale, truck: Reading, axles: AxleCount, reason
 
   spec plausible = scale.station.plausible
 
-  claim has_flaw(truck, plausible, reason)
+  claim has_flaw(truck, scale.station, reason)
     == any column in 0..2 * axles + 1 { scale.is_flaw_at(truck, column, reason) }
 
   prove scale.is_flaw_at(truck, 1, reason)
-    == (reason == :implausible_temperature and has_flaw(truck, plausible, reason))
+    == (reason == :implausible_temperature and has_flaw(truck, scale.station, reason))
 
   prove every axle, load in truck.loads {
     scale.is_flaw_at(truck, 2 * axle + 2, reason)
@@ -292,17 +289,16 @@ internal proof fn flaws_follow_the_rules(scale: Scale, segment: Segment, slot: I
 
   spec truck = segment.trucks[slot]
   spec flaws = scale.flaws_of(truck)
-  spec plausible = scale.station.plausible
 
   claim every reason: Reason {
-    has_bit(flaws, Int(reason)) == has_flaw(truck, plausible, reason)
+    has_bit(flaws, Int(reason)) == has_flaw(truck, scale.station, reason)
   }
 
-  claim flaws < 1 << Reason.all.size and (flaws == 0) == is_sound(truck, plausible)
+  claim flaws < 1 << Reason.all.size and (flaws == 0) == is_sound(truck, scale.station)
 
   if segment.axles > scale.max_axles {} else {
     prove every reason: Reason {
-      has_bit(flaws, Int(reason)) == has_flaw(truck, plausible, reason)
+      has_bit(flaws, Int(reason)) == has_flaw(truck, scale.station, reason)
     } by {
       flaws_are_gathered(scale, truck, 2 * segment.axles + 1, reason)
       cells_show_flaws(scale, truck, segment.axles, reason)
@@ -389,7 +385,7 @@ spec fn Platform.weighs_right(self, scale: Scale, segment: Segment, slot: Slot) 
       axles.measure(measure, segment.axles)
         == measure_at(scale.station, segment.trucks, slot, measure)
     }
-    and if slot < segment.size and is_sound(segment.trucks[slot], scale.station.plausible) {
+    and if slot < segment.size and is_sound(segment.trucks[slot], scale.station) {
       axles.weights == weights_of(scale.station, segment.trucks[slot])
     } else {
       every weight in axles.weights { weight == 0 }
@@ -415,7 +411,7 @@ proof fn lane_has_its_truck(
   claim every row in rows { 0 <= row[k] <= top_weight }
 
   unfold lane_of(rows, platform.columns, block, k)
-  if slot < segment.size and is_sound(segment.trucks[slot], scale.station.plausible) {
+  if slot < segment.size and is_sound(segment.trucks[slot], scale.station) {
     truck = segment.trucks[slot]
     cells_give_spacings(scale, truck)
     prove every gap, spacing in lane.spacings { spacing == spacings_of(truck)[gap] }

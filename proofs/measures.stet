@@ -74,7 +74,7 @@ pub spec fn measure_of(station: Station, truck: Reading, measure: Int) -> Int {
   opaque
 
   claim if 0 <= measure < measure_count { 0 <= result <= top_measure } by {
-    if is_sound(truck, station.plausible) {
+    if is_sound(truck, station) {
       sound_axles_are_valid(station, truck)
       sums_are_bounded(axles_of(station, truck), truck.loads.size)
     }
@@ -82,7 +82,7 @@ pub spec fn measure_of(station: Station, truck: Reading, measure: Int) -> Int {
 
   claim measure != bridge_measure or result <= top_percentage
 
-  if not is_sound(truck, station.plausible) { return 0 }
+  if not is_sound(truck, station) { return 0 }
   if measure == bridge_measure { return profile_of(station, truck).needs() }
   axles_of(station, truck).measure(measure, truck.loads.size)
 }
@@ -104,7 +104,7 @@ pub spec fn is_within_formula(station: Station, truck: Reading, limits: Limits) 
 }
 
 pub proof fn sound_axles_are_valid(station: Station, truck: Reading) {
-  require is_sound(truck, station.plausible)
+  require is_sound(truck, station)
   claim axles_of(station, truck).is_valid() and weights_of(station, truck).size == truck.loads.size
 }
 
@@ -224,7 +224,7 @@ pub proof fn measure_decides_reason(
   claim has_reason(changed, truck, overloads[measure])
     == (measure_of(station, truck, measure) > by_measure(limits)[measure])
 
-  if is_sound(truck, station.plausible) {
+  if is_sound(truck, station) {
     if measure < bridge_measure {
       measure_decides_overload(axles_of(station, truck), limits, measure)
     } else if limits.bridge is some(percentage) {
@@ -235,7 +235,7 @@ pub proof fn measure_decides_reason(
 
 pub proof fn measures_decide_the_stop(station: Station, limits: Limits, truck: Reading) {
   spec changed = Station { ..station, limits }
-  spec is_believed = is_sound(truck, station.plausible)
+  spec is_believed = is_sound(truck, station)
 
   claim is_stopped(changed, truck) == not (is_believed and is_within(station, truck, limits))
   claim is_believed or is_within(station, truck, limits)

@@ -83,11 +83,11 @@ spec fn Counter.is_ready_for(self, scale: Scale) -> Bool {
 spec fn Tally.counts_flaws(self, station: Station, trucks: [Reading]) -> Bool {
   opaque
 
-  @stops == trucks.count(truck => not is_sound(truck, station.plausible))
+  @stops == trucks.count(truck => not is_sound(truck, station))
     and @newly_stopped == 0
     and @newly_passed == 0
     and every reason: Reason {
-      @count(reason) == trucks.count(truck => has_flaw(truck, station.plausible, reason))
+      @count(reason) == trucks.count(truck => has_flaw(truck, station, reason))
     }
 }
 
@@ -115,8 +115,8 @@ proof fn flawed_trucks_are_counted(
 ) {
   require before.counts_flaws(station, seen), after.has_more_flawed(before, flaws, trucks.size)
   require every truck in trucks {
-    not is_sound(truck, station.plausible) and every reason: Reason {
-      has_flaw(truck, station.plausible, reason) == has_bit(flaws, Int(reason))
+    not is_sound(truck, station) and every reason: Reason {
+      has_flaw(truck, station, reason) == has_bit(flaws, Int(reason))
     }
   }
 
@@ -467,7 +467,7 @@ proof fn stops_are_flawed_or_heavy(station: Station, limits: Limits, trucks: [Re
   spec still = number_heavy(station, limits, station.limits, trucks)
 
   claim trucks.count(truck => is_stopped(changed, truck))
-    == trucks.count(truck => not is_sound(truck, station.plausible)) + heavy
+    == trucks.count(truck => not is_sound(truck, station)) + heavy
   claim trucks.count(truck => is_stopped(changed, truck) and not is_stopped(station, truck))
     == heavy - still
   claim trucks.count(truck => is_stopped(station, truck) and not is_stopped(changed, truck))
@@ -504,7 +504,7 @@ proof fn counts_make_the_tally(counter: Counter, number: Size, tally: Tally) {
       count_same(
         seen,
         truck => has_reason(changed, truck, reason),
-        truck => has_flaw(truck, station.plausible, reason),
+        truck => has_flaw(truck, station, reason),
       )
     } else {
       measure = Int(reason) - first_overload

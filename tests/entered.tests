@@ -72,10 +72,11 @@ test "a heavy truck in a cold lane is called in once that's entered" {
 }
 
 test "zero can be entered, and the curve is level beyond its ends" {
-  cold = agreed_verdict(station(each(0, -20, -60)), truck_b)
+  plausible = Plausible { min_temperature: -60, max_temperature: 194 }
+  cold = agreed_verdict(Station { ..station(each(0, -20, -60)), plausible }, truck_b)
   expect cold.weights == [12_190, 17_596, 17_596, 17_596, 17_596]
 
-  hot = agreed_verdict(station(each(160, 194)), truck_a)
+  hot = agreed_verdict(Station { ..station(each(160, 194)), plausible }, truck_a)
   expect hot.weights == [11_400, 16_530, 16_530, 16_530, 16_530]
 }
 

@@ -67,7 +67,9 @@ pub fn draw_station(edit rng: Rng) -> Station {
 
 pub fn enter_temperature(edit rng: Rng, station: Station) -> Station {
   any_degrees = rng.between(-60, 194)
-  degrees = if rng.chance(0.3) { one_of(edit rng, [-60, 0, 194]) } else { any_degrees }
+  (low, high) = (station.plausible.min_temperature, station.plausible.max_temperature)
+  edges = [-60, 0, 194, max(low - 1, -60), low, high, min(high + 1, 194)]
+  degrees = if rng.chance(0.3) { one_of(edit rng, edges) } else { any_degrees }
   Station { ..station, entered_temperature: degrees }
 }
 
