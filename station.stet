@@ -9,6 +9,10 @@ pub type Limit = Int where 0 <= it <= 1_000_000_000
 // How much of what the bridge formula allows may pass. At 100, it's the formula itself.
 pub type Percentage = Int where 50 <= it <= 200
 
+// A setting that can be switched off. It isn't an optional, because `of` and `to_int` give none for
+// a number that they refuse, and that mustn't be taken to mean "off".
+pub type Setting<T> = off | on(T)
+
 // The most that may pass, in corrected pounds. A weight that equals its limit passes.
 pub data Limits {
   single: Limit,  // Any one axle, in a group or not.
@@ -16,7 +20,7 @@ pub data Limits {
   tridem: Limit,  // Any three.
   quad: Limit,    // A whole group of four or more.
   total: Limit,
-  bridge: Percentage? = none,  // Any run of axles. The formula is off unless this is given.
+  bridge: Setting<Percentage> = :off,  // Any run of axles. The formula is off unless this is given.
 }
 
 pub data Station {
@@ -24,7 +28,7 @@ pub data Station {
   calibration: Calibration,
   group_spacing: Spacing = 96,  // Neighboring axles that are at most this far apart are in a group.
   plausible: Plausible = Plausible {},
-  entered_temperature: Temperature? = none,  // The pavement's, as an officer measured it by hand.
+  entered_temperature: Setting<Temperature> = :off,  // The pavement's, as an officer measured it.
 }
 
 // While this is true, no truck is weighed.
