@@ -14,6 +14,7 @@ There are none.
 9. While a temperature is entered, every corrected weight is the one that the calibration gives at that temperature.
 10. With the formula on, every run of a truck with a sound reading is tested: a pair within 96 in by the tandem limit, and any other by its allowance.
 11. No truck is weighed at a temperature that its station doesn't believe. While an implausible one is entered, no reading counts as sound.
+12. No number that's out of range switches a setting off.
 
 ## Other rules
 - A curve is refused if it has no points, or if their speeds or temperatures don't strictly rise.

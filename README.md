@@ -78,7 +78,7 @@ A group of five or more gets the limit for four. A station that finds that too s
 A station can widen its plausible ranges as far as 255 axles, 65,000 lb, 65,000 in, 254 mph and -60 to 194 °F. A reading may hold any numbers at all.
 
 ## Entering the pavement temperature
-A probe can drift, or lie in the shade while the lane is in the sun. When an officer has measured the pavement by hand, give the station an `entered_temperature`, which is a whole `Temperature` from -60 to 194. The temperature curve is then read there for every truck, in `screen`, in a batch, and in a replay for the station's own limits and every proposal alike. It's `none` unless you give it, and setting it to `none` goes back to the probe.
+A probe can drift, or lie in the shade while the lane is in the sun. When an officer has measured the pavement by hand, set the station's `entered_temperature` to `:on(degrees)`, with a whole `Temperature` from -60 to 194. The temperature curve is then read there for every truck, in `screen`, in a batch, and in a replay for the station's own limits and every proposal alike. It's `:off` unless you give it, and setting it to `:off` goes back to the probe.
 
 ```stet
 by_probe = Station {
@@ -88,7 +88,7 @@ by_probe = Station {
   },
 }
 
-by_hand = Station { ..by_probe, entered_temperature: 112 }
+by_hand = Station { ..by_probe, entered_temperature: :on(112) }
 truck = Reading {
   loads: [12_000, 17_400, 17_400, 17_400, 17_400],
   spacings: [204, 52, 396, 49],
@@ -113,12 +113,12 @@ pass [11640, 16878, 16878, 16878, 16878]
 A `Traffic` keeps what the probe said, so you can screen it again with another entered temperature, or with none.
 
 ## The bridge formula
-A short, heavy truck can be within all the other limits, and still put too much weight on too little road. To call such trucks in, give the limits a `bridge`, which is a whole `Percentage` from 50 to 200. At 100 it's the formula itself, and 95 calls trucks in sooner. It's `none`, and so off, unless you give it. Each proposal in a replay has its own, whatever the station's is.
+A short, heavy truck can be within all the other limits, and still put too much weight on too little road. To call such trucks in, set the limits' `bridge` to `:on(percentage)`, with a whole `Percentage` from 50 to 200. At 100 it's the formula itself, and 95 calls trucks in sooner. It's `:off` unless you give it. Each proposal in a replay has its own, whatever the station's is.
 
 ```stet
 limits = Limits { single: 20_000, tandem: 34_000, tridem: 42_000, quad: 50_000, total: 80_000 }
 without = Station { limits, calibration: Calibration {} }
-with_formula = Station { ..without, limits: Limits { ..limits, bridge: 100 } }
+with_formula = Station { ..without, limits: Limits { ..limits, bridge: :on(100) } }
 dump_truck = Reading {
   loads: [19_500, 14_000, 14_000, 14_000],
   spacings: [130, 52, 52],
@@ -144,6 +144,29 @@ axles 0 to 3: 61500 lb against 55500
 3. **Two tandems.** A run of exactly four axles, whose first and last spacings are each at most 96 in and whose L is at least 36, is allowed 68,000 lb if the formula gives less. All these uses of 96 in are fixed, whatever the `group_spacing` is.
 4. **The reason.** A run is over when 100 × its weight is more than the percentage × its allowance. A truck with such a run gets `over_bridge`, once. An incomplete or implausible reading isn't tested.
 5. **The worst run.** Exactly when it has `over_bridge`, a verdict's `worst_run` is the `Run` for the officer to weigh. That has its `first` and `last` axles, counted from 0, its `weight`, and its `allowance` before the percentage. It's the run where 100 × weight − percentage × allowance is largest. A tie goes to the run that starts nearest the front, and then to the shorter.
+
+## Settings from typed numbers
+`bridge` and `entered_temperature` are each a `Setting`, which is `:off` or `:on(number)`. Only `:off` switches one off. Test a number that someone typed with its type's `of`, and say what happens if it's out of range.
+
+```stet
+import road/weighscreen { Percentage, Station, Temperature }
+
+type OutOfRange { typed: Int }
+
+fn set_bridge(edit station: Station, typed: Int) {
+  station.limits.bridge = :on(Percentage.of(typed) else fail OutOfRange { typed })
+}
+
+fn enter_temperature(edit station: Station, typed: Int) {
+  station.entered_temperature = :on(Temperature.of(typed) else fail OutOfRange { typed })
+}
+
+fn describe_bridge(station: Station) -> Text {
+  if station.limits.bridge is :on(percentage) { "{percentage}%" } else { "off" }
+}
+```
+
+`bridge: Percentage.of(typed)` doesn't build, and `:on(typed)` panics if the number is out of range.
 
 ## Speed
 bench/stations.stet takes ten busy stations' years, of 7.3 million made-up trucks each. For each it adds the readings, screens them, reads every signal and the verdict on each truck that's called in, and replays the year under five calibrations with 100 proposals each. These times are for all ten, with the bridge formula off, on a four-core AMD EPYC with AVX-512, and leave out making up the readings. To take your own, run `stet build bench/stations.stet -o tmp/bench && tmp/bench`.
@@ -224,7 +247,7 @@ The proofs are about the source code. They take the compiler and Stet's standard
 - That the default plausible ranges and group spacing are the numbers above. The proofs hold whatever they are.
 
 ## What's checked at run time
-These panic: a setting that's outside its type's range, a truck number that's past the end of a batch, and more than 2^48 trucks in one `Traffic`. So test a setting that comes from outside with its type's `of`, as in `Limit.of(pounds)`, which is none if it's out of range. Since none also switches the formula off, don't pass `Percentage.of(n)` straight to `bridge`. Write `Percentage.of(n) else fail …` first. The same goes for `Temperature.of(n)` and `entered_temperature`, where none would go back to the probe.
+These panic: a setting that's outside its type's range, a truck number that's past the end of a batch, and more than 2^48 trucks in one `Traffic`. So test a setting that comes from outside with its type's `of`, as in `Limit.of(pounds)`, which is none if it's out of range.
 
 Stet doesn't carry this package's proofs that nothing else panics over to a caller's `must not panic`, and so rejects the calls there. `must only panic explicitly` accepts them, if your code first tests the sizes: that `traffic.size()` is below 2^48 before an `add`, that a truck's number is below `screening.size()`, and that a proposal's is below `proposed.size`.
 

@@ -20,7 +20,7 @@ import ./proofs/measures { measure_decides_reason, measures_decide_the_stop }
 import ./reading { Reading, Spacing, has_only_flaw, is_sound }
 import ./rules { has_reason, is_stopped, is_verdict_on, spacings_of, weights_of }
 import ./segment { Segment, row_size, segment_capacity }
-import ./station { Limit, Limits, Percentage, Station }
+import ./station { Limit, Limits, Percentage, Setting, Station }
 import ./stops { Stops, are_reasons, too_heavy }
 import ./traffic {
   Binned, Traffic, are_in_place, is_listing, listed, listing_grows, most_trucks,
@@ -49,7 +49,7 @@ type InOrder {
 pub type Screening {
   traffic: read Traffic,
   scale: Scale,
-  bridge: Percentage?,
+  bridge: Setting<Percentage>,
   trucks: Size,
   pages: List<InOrder>,
   called_in: List<u64>,  // The pages' bits in one list, where `signal` finds them sooner.
@@ -582,7 +582,7 @@ pub fn Screening.verdict(self, truck: Size) -> Verdict {
   }
 
   reasons = page.stops.reasons(stop)
-  if @bridge is some(percentage) and reasons.has(:over_bridge) {
+  if @bridge is :on(percentage) and reasons.has(:over_bridge) {
     worst_run = bridge.worst_run(percentage, weights, @spacings(truck))
     return Verdict { reasons, weights, worst_run }
   }

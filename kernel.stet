@@ -84,9 +84,7 @@ internal type Scale {
   claim every degrees in @station.plausible.min_temperature
       ..@station.plausible.max_temperature + 1 {
         @by_temperature[degrees - lowest_temperature]
-          == @station.calibration.by_temperature.factor_at(
-            @station.entered_temperature else degrees
-          )
+          == @station.calibration.by_temperature.factor_at(@station.pavement_temperature(degrees))
       }
   claim @max_axles == @station.plausible.max_axles and @group_spacing == @station.group_spacing
   claim @loads.runs(@station.plausible.min_load, @station.plausible.max_load, :implausible_load)
@@ -156,7 +154,7 @@ internal fn Scale.factor(self, speed: u16, temperature: u16) -> CombinedFactor {
 
   proved require plausible.min_speed <= speed <= plausible.max_speed
   proved require plausible.min_temperature <= degrees <= plausible.max_temperature
-  claim result == @station.calibration.factor(speed, @station.entered_temperature else degrees)
+  claim result == @station.calibration.factor(speed, @station.pavement_temperature(degrees))
   claim never panics
 
   scaled(@by_speed[speed], @by_temperature[temperature])
@@ -313,7 +311,7 @@ internal fn Scale.jobs(self, segments: [Binned], limits: Limits) -> List<Job> {
   jobs.reserve_exact(segments.size)
   for at, binned in segments {
     segment = binned.segment
-    needs_formula = limits.bridge is some(percentage) and @may_break_formula(segment, percentage)
+    needs_formula = limits.bridge is :on(percentage) and @may_break_formula(segment, percentage)
     needs_weighing = needs_formula or @may_be_over(segment, limits)
     jobs.push(Job { bin: binned.bin, segment, needs_weighing, needs_formula, upcoming: segment })
     if needs_weighing {
@@ -534,7 +532,7 @@ internal type MeasureCount = Int where bridge_measure <= it <= measure_count
 
 // With the bridge formula off, its limit is one that no truck is over.
 internal fn by_measure(limits: Limits) -> [Limit; measure_count] {
-  bridge: Limit = if limits.bridge is some(percentage) { percentage } else { top_percentage }
+  bridge: Limit = if limits.bridge is :on(percentage) { percentage } else { top_percentage }
   [limits.single, limits.tandem, limits.tridem, limits.quad, limits.total, bridge]
 }
 

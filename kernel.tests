@@ -1,4 +1,5 @@
 import ./calibration { Calibration }
+import ./station { Setting }
 import ./traffic { Traffic }
 
 // The claims would allow every segment to be weighed, which would only be slow.
@@ -27,7 +28,7 @@ test "a segment whose worst values just meet the limits isn't weighed" {
 }
 
 test "the bridge formula is only worked out if it's on, and a segment's worst values are over it" {
-  bridge: Percentage? = each(none, 99, 100)
+  bridge: Setting<Percentage> = each(:off, :on(99), :on(100))
   limits = Limits { single: 20_000, tandem: 34_000, tridem: 0, quad: 0, total: 80_000, bridge }
   reading = Reading {
     loads: [15_500, 15_000, 15_000],
@@ -39,12 +40,12 @@ test "the bridge formula is only worked out if it's on, and a segment's worst va
   scale = Scale(Station { limits, calibration: Calibration {} })
   Traffic.of([reading]).with_segments(0, segments => {
     job = scale.jobs(segments, limits)[0]
-    expect job.needs_formula == (bridge == 99) and job.needs_weighing == (bridge == 99)
+    expect job.needs_formula == (bridge == :on(99)) and job.needs_weighing == (bridge == :on(99))
   })
 }
 
 test "close axles only make a segment need the formula if they could be over 34,000 lb" {
-  limits = Limits { single: 0, tandem: 0, tridem: 0, quad: 0, total: 0, bridge: 100 }
+  limits = Limits { single: 0, tandem: 0, tridem: 0, quad: 0, total: 0, bridge: :on(100) }
   load = each(12_000, 12_001)
   reading = Reading {
     loads: [load, 11_000, 11_000],

@@ -21,7 +21,7 @@ internal fn screen(station: Station, reading: Reading) -> Verdict {
   is_close = reading.spacings.map(spacing => measured(spacing) <= station.group_spacing)
 
   var reasons = overloads(station.limits, weights, is_close)
-  percentage = station.limits.bridge else return Verdict { reasons, weights }
+  :on(percentage) = station.limits.bridge else return Verdict { reasons, weights }
 
   spacings: List<Spacing> = reading.spacings.map(spacing => measured(spacing))
   worst_run = bridge.worst_run(percentage, weights, spacings)

@@ -27,7 +27,12 @@ pub proof fn every_axle_is_corrected(station: Station, reading: Reading) {
   require is_sound(reading, station)
 
   spec weights = screen(station, reading).weights
-  spec temperature = station.entered_temperature else reading.temperature else 0
+  spec temperature = if station.entered_temperature is :on(entered) {
+    entered
+  } else {
+    reading.temperature else 0
+  }
+
   spec factor = station.calibration.factor(reading.speed else 0, temperature)
 
   claim weights.size == reading.loads.size
@@ -58,7 +63,7 @@ pub proof fn no_calibration_changes_no_load(station: Station, reading: Reading) 
 pub proof fn a_drifting_probe_changes_no_verdict(station: Station, reading: Reading, probed: Int) {
   spec drifted = Reading { ..reading, temperature: probed }
 
-  require station.entered_temperature is not none
+  require station.entered_temperature is not :off
   require is_sound(reading, station), is_sound(drifted, station)
 
   claim screen(station, drifted) == screen(station, reading)
@@ -66,7 +71,7 @@ pub proof fn a_drifting_probe_changes_no_verdict(station: Station, reading: Read
 
 // Entering a temperature takes no reason away from a doubtful reading, and gives it no weights.
 pub proof fn entering_excuses_no_doubtful_reading(station: Station, reading: Reading) {
-  spec cleared = Station { ..station, entered_temperature: none }
+  spec cleared = Station { ..station, entered_temperature: :off }
 
   require not is_sound(reading, cleared)
 
@@ -83,7 +88,7 @@ pub proof fn only_legal_trucks_pass(station: Station, reading: Reading) {
 
   spec verdict = screen(station, reading)
   spec is_close = reading.spacings.map(spacing => (spacing else 0) <= station.group_spacing)
-  spec is_over_formula = station.limits.bridge is some(percentage)
+  spec is_over_formula = station.limits.bridge is :on(percentage)
     and breaks_formula(percentage, verdict.weights, spacings_of(reading))
 
   claim (verdict.signal() == :pass)
@@ -107,7 +112,7 @@ pub proof fn over_bridge_means_a_run_is_over(station: Station, reading: Reading)
   spec (weights, spacings) = (verdict.weights, spacings_of(reading))
 
   claim verdict.reasons.has(:over_bridge)
-    == (station.limits.bridge is some(percentage) and breaks_formula(percentage, weights, spacings))
+    == (station.limits.bridge is :on(percentage) and breaks_formula(percentage, weights, spacings))
 }
 
 // With the formula on, a truck can't pass because one of its runs fell between the limits.
@@ -118,7 +123,7 @@ pub proof fn every_run_is_tested(station: Station, reading: Reading, first: Size
   spec spacings = spacings_of(reading)
   spec weight = verdict.weights[first..last + 1].sum()
 
-  claim if verdict.signal() == :pass and station.limits.bridge is some(percentage) {
+  claim if verdict.signal() == :pass and station.limits.bridge is :on(percentage) {
     if spacings[first..last].sum() > 96 {
       100 * weight <= percentage * allowance_of(spacings, first, last)
     } else if last > first + 1 {
@@ -126,8 +131,10 @@ pub proof fn every_run_is_tested(station: Station, reading: Reading, first: Size
     }
   }
 
-  unfold breaks_formula(station.limits.bridge else 0, verdict.weights, spacings)
-  unfold excess_of(station.limits.bridge else 0, verdict.weights, spacings, first, last)
+  if station.limits.bridge is :on(percentage) {
+    unfold breaks_formula(percentage, verdict.weights, spacings)
+    unfold excess_of(percentage, verdict.weights, spacings, first, last)
+  }
 }
 
 pub proof fn the_worst_run_is_named(station: Station, reading: Reading) {
@@ -135,7 +142,7 @@ pub proof fn the_worst_run_is_named(station: Station, reading: Reading) {
 
   claim (verdict.worst_run is not none) == verdict.reasons.has(:over_bridge)
   claim if verdict.worst_run is some(run) {
-    station.limits.bridge is some(percentage)
+    station.limits.bridge is :on(percentage)
       and is_worst_run(percentage, verdict.weights, spacings_of(reading), run)
   }
 }
@@ -144,7 +151,7 @@ pub proof fn the_worst_run_is_named(station: Station, reading: Reading) {
 pub proof fn a_named_run_can_be_checked(station: Station, reading: Reading) {
   spec verdict = screen(station, reading)
 
-  claim if verdict.worst_run is some(run) and station.limits.bridge is some(percentage) {
+  claim if verdict.worst_run is some(run) and station.limits.bridge is :on(percentage) {
     0 <= run.first < run.last < reading.loads.size
       and run.weight == verdict.weights[run.first..run.last + 1].sum()
       and 100 * run.weight > percentage * run.allowance
@@ -164,7 +171,7 @@ pub proof fn rounding_is_fair(axles: AxleCount, feet: Size) {
 pub proof fn the_formula_changes_nothing_else(station: Station, reading: Reading) {
   spec on = screen(station, reading)
   spec off =
-    screen(Station { ..station, limits: Limits { ..station.limits, bridge: none } }, reading)
+    screen(Station { ..station, limits: Limits { ..station.limits, bridge: :off } }, reading)
 
   claim on.weights == off.weights
   claim every reason: Reason {
@@ -178,7 +185,7 @@ spec fn are_no_higher(tight: Limits, loose: Limits) -> Bool {
     and tight.tridem <= loose.tridem
     and tight.quad <= loose.quad
     and tight.total <= loose.total
-    and if loose.bridge is some(high) { tight.bridge is some(low) and low <= high }
+    and if loose.bridge is :on(high) { tight.bridge is :on(low) and low <= high }
 }
 
 spec fn is_no_wider(tight: Plausible, loose: Plausible) -> Bool {
@@ -216,7 +223,7 @@ pub proof fn tightening_lets_nobody_pass(tight: Station, loose: Station, reading
     prove screen(tight, reading).weights == screen(loose, reading).weights
     only_legal_trucks_pass(tight, reading)
     only_legal_trucks_pass(loose, reading)
-    if tight.limits.bridge is some(low) and loose.limits.bridge is some(high) {
+    if tight.limits.bridge is :on(low) and loose.limits.bridge is :on(high) {
       lower_percentages_are_stricter(
         low,
         high,
@@ -367,7 +374,7 @@ proof fn one_verdict_is_right(station: Station, reading: Reading, a: Verdict, b:
   claim a == b
 
   reasons_have_one_order(a.reasons, b.reasons)
-  if station.limits.bridge is some(percentage)
+  if station.limits.bridge is :on(percentage)
       and a.worst_run is some(one)
       and b.worst_run is some(other) {
     one_run_is_worst(percentage, weights_of(station, reading), spacings_of(reading), one, other)

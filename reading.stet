@@ -118,7 +118,7 @@ internal spec fn has_flaw(reading: Reading, station: Station, reason: Reason) ->
 
 // Whether the entered temperature is plausible, if there is one.
 internal spec fn is_entry_plausible(station: Station) -> Bool {
-  entered = station.entered_temperature else return true
+  :on(entered) = station.entered_temperature else return true
   station.plausible.min_temperature <= entered <= station.plausible.max_temperature
 }
 

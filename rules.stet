@@ -22,7 +22,7 @@ internal spec fn has_reason(station: Station, reading: Reading, reason: Reason) 
   if not is_sound(reading, station) { return has_flaw(reading, station, reason) }
 
   if reason == :over_bridge {
-    return station.limits.bridge is some(percentage)
+    return station.limits.bridge is :on(percentage)
       and breaks_formula(percentage, weights_of(station, reading), spacings_of(reading))
   }
 
@@ -38,7 +38,7 @@ internal spec fn weights_of(station: Station, reading: Reading) -> [Int] {
 
 // While a temperature is entered, it's used in place of the probe's.
 internal spec fn temperature_of(station: Station, reading: Reading) -> Int {
-  if station.entered_temperature is some(entered) { entered } else { reading.temperature else 0 }
+  if station.entered_temperature is :on(entered) { entered } else { reading.temperature else 0 }
 }
 
 // Whether each axle is in one group with the next.
@@ -82,7 +82,7 @@ internal spec fn has_run_over(
 internal spec fn is_run_to_weigh(station: Station, reading: Reading, named: Run?) -> Bool {
   run = named else return not has_reason(station, reading, :over_bridge)
   has_reason(station, reading, :over_bridge)
-    and station.limits.bridge is some(percentage)
+    and station.limits.bridge is :on(percentage)
     and is_worst_run(percentage, weights_of(station, reading), spacings_of(reading), run)
 }
 

@@ -33,12 +33,12 @@ pub data Station {
 
 // While this is true, no truck is weighed.
 internal fn Station.doubts_entered_temperature(self) -> Bool {
-  @entered_temperature is some(entered)
+  @entered_temperature is :on(entered)
     and (entered < @plausible.min_temperature or entered > @plausible.max_temperature)
 }
 
 // The temperature that a truck's loads are corrected for. What the probe said has to be plausible,
 // even if it isn't used.
 internal fn Station.pavement_temperature(self, probed: Int) -> Int {
-  @entered_temperature else probed
+  if @entered_temperature is :on(entered) { entered } else { probed }
 }

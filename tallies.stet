@@ -17,8 +17,9 @@ import ./proofs/measures {
 }
 import ./reading { Reading, has_flaw, has_only_flaw, is_sound }
 import ./rules { has_reason, is_stopped }
+import ./runs { top_percentage }
 import ./segment { Segment, TruckCount, row_size, segment_capacity }
-import ./station { Limits, Percentage, Station }
+import ./station { Limits, Station }
 import ./thresholds {
   Digits, Thresholds, TruckSet, are_over, count_above, has_truck, in_both, in_either,
   set_counts_items, set_words, size_of,
@@ -302,7 +303,7 @@ fn Counter.new(trials: [Limits], station: ProofOnly<Station>) -> Counter {
       tridem: tridem.lowest(),
       quad: quad.lowest(),
       total: total.lowest(),
-      bridge: Percentage.of(bridge.lowest()),  // This is none if it's off in every trial.
+      bridge: if bridge.lowest() == top_percentage { :off } else { :on(bridge.lowest()) },
     },
     trials: trials.map(limits => Trial {
       ranks: [

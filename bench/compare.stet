@@ -11,9 +11,9 @@ fn main() {
   proposal = Limits { single: 18_000, tandem: 35_000, tridem: 38_000, quad: 45_000, total: 60_000 }
   compare_year(station, proposal)
 
-  with_formula = Station { ..station, limits: Limits { ..station.limits, bridge: 95 } }
-  compare_year(with_formula, Limits { ..station.limits, tandem: 36_000, bridge: 100 })
-  compare_year(Station { ..with_formula, entered_temperature: 0 }, station.limits)
+  with_formula = Station { ..station, limits: Limits { ..station.limits, bridge: :on(95) } }
+  compare_year(with_formula, Limits { ..station.limits, tandem: 36_000, bridge: :on(100) })
+  compare_year(Station { ..with_formula, entered_temperature: :on(0) }, station.limits)
 }
 
 fn compare_year(station: Station, proposal: Limits) {

@@ -32,7 +32,11 @@ fn main() {
   // At 50, most trucks are called in and hardly a segment is skipped.
   for bridge in [100, 50] {
     Console.print("\nWith bridge {bridge}")
-    time_calls(Station { ..station, limits: Limits { ..station.limits, bridge } }, readings, year)
+    time_calls(
+      Station { ..station, limits: Limits { ..station.limits, bridge: :on(bridge) } },
+      readings,
+      year,
+    )
   }
 }
 

@@ -227,7 +227,7 @@ pub proof fn measure_decides_reason(
   if is_sound(truck, station) {
     if measure < bridge_measure {
       measure_decides_overload(axles_of(station, truck), limits, measure)
-    } else if limits.bridge is some(percentage) {
+    } else if limits.bridge is :on(percentage) {
       need_decides_the_formula(profile_of(station, truck), percentage)
     }
   }

@@ -13,6 +13,8 @@ program() {
   cat > "$folder/main.stet" <<END
 import weighscreen { Calibration, Limits, Percentage, Reading, Station, Temperature }
 
+type OutOfRange { typed: Int }
+
 fn main() {
   typed = Env.args()[0].to_int() else panic("the argument is a number")
   var station = Station {
@@ -45,6 +47,15 @@ refuses() {
   done
 }
 
+# Expects the truck to get this signal with each of these numbers.
+gives() {
+  signal=$1
+  shift
+  for typed in "$@"; do
+    run && grep -qx "signal: $signal" "$folder/output" || complain "didn't give $signal"
+  done
+}
+
 run() { stet run "$folder/main.stet" -- "$typed" > "$folder/output" 2>&1; }
 
 complain() {
@@ -60,5 +71,24 @@ refuses 'type-mismatch.*Percentage.of(typed)' 49 201
 
 program 'station = Station { ..station, entered_temperature: Temperature.of(typed) }'
 refuses 'type-mismatch.*Temperature.of(typed)' 212 -61
+
+# These two are as README.md shows.
+program 'station.limits.bridge = :on(Percentage.of(typed) else fail OutOfRange { typed })'
+gives pull_in 50
+gives pass 200
+refuses 'OutOfRange' 49 201
+
+program 'station.entered_temperature = :on(Temperature.of(typed) else fail OutOfRange { typed })'
+gives pass 94
+gives pull_in -60 194
+refuses 'OutOfRange' 212 -61
+
+program 'station.limits.bridge = :on(typed)'
+gives pull_in 50
+refuses 'not a valid Percentage' 49 201
+
+program 'station.entered_temperature = :on(typed)'
+gives pass 94
+refuses 'not a valid Temperature' 212 -61
 
 exit $status

@@ -34,7 +34,7 @@ test "a batch gives each truck the plain verdict" (seed: u64, count: u8) {
 
 test "a batch of several segments has every reason, and trucks that pass" {
   var rng = random.new(1)
-  station = Station { limits: Limits { ..limits, bridge: 90 }, calibration: Calibration {} }
+  station = Station { limits: Limits { ..limits, bridge: :on(90) }, calibration: Calibration {} }
   readings = draw_readings(edit rng, station.plausible, 5_000)
   expect_plain_verdicts(Station { ..station, limits }, readings)
   expect_plain_verdicts(station, readings)
@@ -52,7 +52,7 @@ test "the longest and heaviest truck doesn't overflow a lane" {
   doubling = Calibration { by_speed: Curve.flat(20_000), by_temperature: Curve.flat(20_000) }
   limit = each(66_299_999, 66_300_000)
   station = Station {
-    limits: Limits { ..limits, quad: limit, total: limit, bridge: each(none, 50, 200) },
+    limits: Limits { ..limits, quad: limit, total: limit, bridge: each(:off, :on(50), :on(200)) },
     calibration: doubling,
     plausible: widest,
   }
@@ -88,7 +88,7 @@ test "each truck is found again, on both sides of the end of a page" {
   set_time_limit(120s)
   var rng = random.new(3)
   station = Station {
-    limits: Limits { ..limits, bridge: each(none, 90) },
+    limits: Limits { ..limits, bridge: each(:off, :on(90)) },
     calibration: Calibration {},
   }
 

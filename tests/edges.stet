@@ -82,8 +82,8 @@ fn try_closest_limits(name: Str, station: Station, readings: [Reading], edit see
     Limits { ..met, tridem: max(0, met.tridem - 1) },
     Limits { ..met, quad: max(0, met.quad - 1) },
     Limits { ..met, total: max(0, met.total - 1) },
-    Limits { ..met, bridge: needed },
-    Limits { ..met, bridge: max(50, needed - 1) },
+    Limits { ..met, bridge: :on(needed) },
+    Limits { ..met, bridge: :on(max(50, needed - 1)) },
   ]
 
   for limits in trials {
@@ -111,7 +111,7 @@ fn lowest_met(station: Station, readings: [Reading], reason: Reason) -> Int {
 // The lowest percentage at which no truck is over the bridge formula, or else the highest there is.
 fn lowest_percentage(station: Station, readings: [Reading]) -> Int {
   50 + List.filled_by(150, i => 50 + i).partition_point(bridge => {
-    trial = Station { ..station, limits: Limits { ..station.limits, bridge } }
+    trial = Station { ..station, limits: Limits { ..station.limits, bridge: :on(bridge) } }
     readings.any(reading => screen(trial, reading).reasons.has(:over_bridge))
   })
 }
@@ -127,7 +127,7 @@ fn try_full_length(axles: Size, spacing: Int, edit seen: Counts) {
   }
 
   station = Station {
-    limits: Limits { ..lax, bridge: 100 },
+    limits: Limits { ..lax, bridge: :on(100) },
     calibration: Calibration {},
     plausible: widest,
   }
@@ -135,7 +135,7 @@ fn try_full_length(axles: Size, spacing: Int, edit seen: Counts) {
   heaviest = evenly_loaded(axles, spacing, axles * widest.max_load)
   whole = screen(station, heaviest).worst_run else panic("the heaviest truck is over")
   readings = List.filled_by(3, i => evenly_loaded(axles, spacing, whole.allowance - 1 + i))
-  proposals = [lax, Limits { ..lax, bridge: 99 }, Limits { ..lax, bridge: 101 }]
+  proposals = [lax, Limits { ..lax, bridge: :on(99) }, Limits { ..lax, bridge: :on(101) }]
   compare("{axles} axles, {spacing} in apart", station, readings, proposals, edit seen)
 }
 

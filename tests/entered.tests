@@ -1,8 +1,8 @@
 // The owner's cases for an entered temperature, and its edges, through the public calls.
 
 import weighscreen {
-  Calibration, Curve, Limits, Plausible, Point, Reading, Reason, Run, Station, Temperature, Traffic,
-  Verdict, replay, screen, screen_batch,
+  Calibration, Curve, Limits, Plausible, Point, Reading, Reason, Run, Setting, Station, Temperature,
+  Traffic, Verdict, replay, screen, screen_batch,
 }
 
 const limits = Limits {
@@ -13,7 +13,7 @@ const limits = Limits {
   total: 80_000,
 }
 
-fn station(entered_temperature: Temperature?) -> Station {
+fn station(entered_temperature: Setting<Temperature>) -> Station {
   by_temperature = Curve([
     Point { at: 0, factor: 10_600 },
     Point { at: 70, factor: 10_000 },
@@ -46,7 +46,7 @@ fn agreed_verdict(at: Station, reading: Reading) -> Verdict {
 }
 
 test "no temperature is entered unless it's given" {
-  expect Station { limits, calibration: Calibration {} }.entered_temperature is none
+  expect Station { limits, calibration: Calibration {} }.entered_temperature is :off
 }
 
 test "a temperature is from -60 to 194" {
@@ -55,61 +55,61 @@ test "a temperature is from -60 to 194" {
 }
 
 test "a legal truck in a hot lane passes once that's entered, though the probe is off" {
-  probed = agreed_verdict(station(none), truck_a)
+  probed = agreed_verdict(station(:off), truck_a)
   expect probed.reasons == [:over_tandem, :over_total] and probed.total() == 81_600
 
-  entered = agreed_verdict(station(112), Reading { ..truck_a, temperature: each(70, 20, 130) })
+  entered = agreed_verdict(station(:on(112)), Reading { ..truck_a, temperature: each(70, 20, 130) })
   expect entered.signal() == :pass and entered.total() == 79_152
   expect entered.weights == [11_640, 16_878, 16_878, 16_878, 16_878]
 }
 
 test "a heavy truck in a cold lane is called in once that's entered" {
-  expect agreed_verdict(station(none), truck_b).signal() == :pass
+  expect agreed_verdict(station(:off), truck_b).signal() == :pass
 
-  entered = agreed_verdict(station(35), truck_b)
+  entered = agreed_verdict(station(:on(35)), truck_b)
   expect entered.reasons == [:over_tandem, :over_total] and entered.total() == 80_237
   expect entered.weights == [11_845, 17_098, 17_098, 17_098, 17_098]
 }
 
 test "zero can be entered, and the curve is level beyond its ends" {
   plausible = Plausible { min_temperature: -60, max_temperature: 194 }
-  cold = agreed_verdict(Station { ..station(each(0, -20, -60)), plausible }, truck_b)
+  cold = agreed_verdict(Station { ..station(:on(each(0, -20, -60))), plausible }, truck_b)
   expect cold.weights == [12_190, 17_596, 17_596, 17_596, 17_596]
 
-  hot = agreed_verdict(Station { ..station(each(160, 194)), plausible }, truck_a)
+  hot = agreed_verdict(Station { ..station(:on(each(160, 194))), plausible }, truck_a)
   expect hot.weights == [11_400, 16_530, 16_530, 16_530, 16_530]
 }
 
 test "a truck's speed still gives the other factor" {
-  calibration = Calibration { ..station(112).calibration, by_speed: Curve.flat(10_100) }
+  calibration = Calibration { ..station(:on(112)).calibration, by_speed: Curve.flat(10_100) }
   expect calibration.factor(60, 112) == 9_797
 
-  verdict = agreed_verdict(Station { ..station(112), calibration }, truck_a)
+  verdict = agreed_verdict(Station { ..station(:on(112)), calibration }, truck_a)
   expect verdict.reasons == [:over_tandem]
   expect verdict.weights == [11_756, 17_047, 17_047, 17_047, 17_047]
 }
 
 test "the bridge formula goes by the weights at the entered temperature" {
-  exact = Station { ..station(112), limits: Limits { ..limits, bridge: 100 } }
+  exact = Station { ..station(:on(112)), limits: Limits { ..limits, bridge: :on(100) } }
   verdict = agreed_verdict(exact, truck_c)
   expect verdict.reasons == [:over_bridge]
   expect verdict.worst_run == Run { first: 0, last: 3, weight: 59_655, allowance: 55_500 }
 
-  lax = Station { ..exact, limits: Limits { ..limits, bridge: 110 } }
+  lax = Station { ..exact, limits: Limits { ..limits, bridge: :on(110) } }
   expect agreed_verdict(lax, truck_c).signal() == :pass
-  expect agreed_verdict(Station { ..lax, entered_temperature: none }, truck_c).signal() == :pull_in
+  expect agreed_verdict(Station { ..lax, entered_temperature: :off }, truck_c).signal() == :pull_in
 }
 
 test "the same traffic is screened again with another entered temperature, and with none" {
   readings = [truck_a, truck_b, truck_c]
   traffic = Traffic.of(readings)
-  proposals = [Limits { ..limits, total: 79_000 }, Limits { ..limits, bridge: 100 }]
+  proposals = [Limits { ..limits, total: 79_000 }, Limits { ..limits, bridge: :on(100) }]
 
   // These are the stops and the newly stopped, for the station's own limits and each proposal.
   rows = [
-    (station(112), [(0, 0), (1, 1), (1, 1)]),
-    (station(35), [(3, 0), (3, 0), (3, 0)]),
-    (station(none), [(1, 0), (1, 0), (2, 1)]),
+    (station(:on(112)), [(0, 0), (1, 1), (1, 1)]),
+    (station(:on(35)), [(3, 0), (3, 0), (3, 0)]),
+    (station(:off), [(1, 0), (1, 0), (2, 1)]),
   ]
 
   for (at, counts) in rows {
@@ -124,31 +124,36 @@ test "the same traffic is screened again with another entered temperature, and w
 }
 
 test "an entered temperature doesn't excuse a probe's missing or implausible one" {
-  missing = agreed_verdict(station(112), Reading { ..truck_a, temperature: none })
+  missing = agreed_verdict(station(:on(112)), Reading { ..truck_a, temperature: none })
   expect missing == Verdict { reasons: [:incomplete], weights: [] }
 
-  wild = agreed_verdict(station(112), Reading { ..truck_a, temperature: each(-41, 171, 70 + 256) })
+  wild =
+    agreed_verdict(station(:on(112)), Reading { ..truck_a, temperature: each(-41, 171, 70 + 256) })
   expect wild == Verdict { reasons: [:implausible_temperature], weights: [] }
 }
 
 test "no truck is weighed at an entered temperature that the station doesn't believe" {
   narrow = Plausible { min_temperature: 60, max_temperature: 80 }
   at = each(
-    station(194),
-    station(171),
-    station(-41),
-    Station { ..station(35), plausible: narrow },
-    Station { ..station(112), plausible: narrow },
+    station(:on(194)),
+    station(:on(171)),
+    station(:on(-41)),
+    Station { ..station(:on(35)), plausible: narrow },
+    Station { ..station(:on(112)), plausible: narrow },
   )
 
-  mistyped = Station { ..at, limits: Limits { ..limits, bridge: each(none, 100) } }
+  mistyped = Station { ..at, limits: Limits { ..limits, bridge: each(:off, :on(100)) } }
   expect agreed_verdict(mistyped, each(truck_a, truck_b))
     == Verdict { reasons: [:implausible_temperature], weights: [] }
 }
 
 test "an entered temperature is believed up to the end of the plausible range" {
-  at = each(station(170), Station { ..station(194), plausible: Plausible { max_temperature: 194 } })
-  expect agreed_verdict(Station { ..at, limits: Limits { ..limits, bridge: 100 } }, truck_a)
+  at = each(station(:on(170)), Station {
+    ..station(:on(194)),
+    plausible: Plausible { max_temperature: 194 },
+  })
+
+  expect agreed_verdict(Station { ..at, limits: Limits { ..limits, bridge: :on(100) } }, truck_a)
     == Verdict { reasons: [], weights: [11_400, 16_530, 16_530, 16_530, 16_530] }
 }
 
@@ -162,7 +167,7 @@ test "an implausible entered temperature takes its usual place among a reading's
   ]
 
   for (reading, reasons) in rows {
-    expect agreed_verdict(station(194), reading) == Verdict { reasons, weights: [] }
+    expect agreed_verdict(station(:on(194)), reading) == Verdict { reasons, weights: [] }
   }
 }
 
@@ -174,8 +179,8 @@ test "a replay at an implausible entered temperature stops every truck under any
     truck_a,
   ])
 
-  mistyped = Station { ..station(194), limits: Limits { ..limits, bridge: 100 } }
-  outcome = replay(mistyped, traffic, [Limits { ..limits, bridge: 124 }, limits])
+  mistyped = Station { ..station(:on(194)), limits: Limits { ..limits, bridge: :on(100) } }
+  outcome = replay(mistyped, traffic, [Limits { ..limits, bridge: :on(124) }, limits])
   for tally in [outcome.current] + outcome.proposed {
     expect (tally.stops, tally.newly_stopped, tally.newly_passed) == (4, 0, 0)
     for reason in Reason.all {

@@ -1,8 +1,8 @@
 // The owner's cases for the bridge formula, through the public calls.
 
 import weighscreen {
-  Calibration, Curve, Limits, Percentage, Reading, Reason, Run, Station, Traffic, replay, screen,
-  screen_batch,
+  Calibration, Curve, Limits, Percentage, Reading, Reason, Run, Setting, Station, Traffic, replay,
+  screen, screen_batch,
 }
 
 const limits = Limits {
@@ -13,7 +13,7 @@ const limits = Limits {
   total: 80_000,
 }
 
-fn station(bridge: Percentage?) -> Station {
+fn station(bridge: Setting<Percentage>) -> Station {
   Station { limits: Limits { ..limits, bridge }, calibration: Calibration {} }
 }
 
@@ -49,6 +49,7 @@ fn expect_verdict(at: Station, reading: Reading, reasons: [Reason], worst_run: R
 }
 
 test "the formula is off unless it's given" {
+  expect limits.bridge is :off and station(:on(100)).limits.bridge is :on(100)
   expect_verdict(Station { limits, calibration: Calibration {} }, dump_truck, [])
 }
 
@@ -59,71 +60,84 @@ test "a percentage is from 50 to 200" {
 
 test "a short, heavy truck is called in, though it's within every other limit" {
   whole = run(0, 3, 61_500, 55_500)
-  expect_verdict(station(each(100, 110)), dump_truck, [:over_bridge], whole)
-  expect_verdict(station(111), dump_truck, [])
+  expect_verdict(station(:on(each(100, 110))), dump_truck, [:over_bridge], whole)
+  expect_verdict(station(:on(111)), dump_truck, [])
 
-  low_total = Station { ..station(100), limits: Limits { ..limits, total: 60_000, bridge: 100 } }
+  low_total = Station {
+    ..station(:on(100)),
+    limits: Limits { ..limits, total: 60_000, bridge: :on(100) },
+  }
+
   expect_verdict(low_total, dump_truck, [:over_total, :over_bridge], whole)
 }
 
 test "two tandems get their exception only from 36 ft" {
-  expect_verdict(station(100), two_tandems, [])
+  expect_verdict(station(:on(100)), two_tandems, [])
 
   shorter = Reading { ..two_tandems, spacings: [187, 52, 323, 50] }
-  expect_verdict(station(100), shorter, [:over_bridge], run(1, 4, 68_000, 65_500))
+  expect_verdict(station(:on(100)), shorter, [:over_bridge], run(1, 4, 68_000, 65_500))
 }
 
 test "half of 500 lb goes down, and the formula applies to corrected weights" {
   just_within = truck([15_500, 15_000, 15_000], [106, 50])
-  expect_verdict(station(100), just_within, [])
+  expect_verdict(station(:on(100)), just_within, [])
 
   just_over = truck([15_501, 15_000, 15_000], [106, 50])
-  expect_verdict(station(100), just_over, [:over_bridge], run(0, 2, 45_501, 45_500))
+  expect_verdict(station(:on(100)), just_over, [:over_bridge], run(0, 2, 45_501, 45_500))
 
-  adding = Station { ..station(100), calibration: Calibration { by_speed: Curve.flat(10_100) } }
+  adding = Station {
+    ..station(:on(100)),
+    calibration: Calibration { by_speed: Curve.flat(10_100) },
+  }
+
   expect_verdict(adding, just_within, [:over_bridge], run(0, 2, 45_955, 45_500))
 }
 
 test "a pair within 96 in is left to the tandem limit, whatever the group spacing is" {
   pair = run(0, 1, 39_000, 38_000)
-  expect_verdict(station(100), close_pair, [:over_tandem])
-  expect_verdict(station(100), truck([19_500; 2], [97]), [:over_bridge], pair)
-  expect_verdict(station(100), truck([19_500; 2], [102]), [])
+  expect_verdict(station(:on(100)), close_pair, [:over_tandem])
+  expect_verdict(station(:on(100)), truck([19_500; 2], [97]), [:over_bridge], pair)
+  expect_verdict(station(:on(100)), truck([19_500; 2], [102]), [])
 
-  wide = Station { ..station(100), group_spacing: 120 }
+  wide = Station { ..station(:on(100)), group_spacing: 120 }
   expect_verdict(wide, truck([19_500; 2], [97]), [:over_tandem, :over_bridge], pair)
 
-  narrow = Station { ..station(100), group_spacing: 40 }
+  narrow = Station { ..station(:on(100)), group_spacing: 40 }
   expect_verdict(narrow, each(close_pair, two_tandems), [])
 }
 
 test "of two runs that are as bad, the one at the front is named" {
   tied = truck([19_500; 4], [97, 600, 97])
-  expect_verdict(station(100), tied, [:over_bridge], run(0, 1, 39_000, 38_000))
+  expect_verdict(station(:on(100)), tied, [:over_bridge], run(0, 1, 39_000, 38_000))
 }
 
 test "axles that are in no group are still a run" {
-  expect_verdict(station(each(100, 137)), spread_axles, [:over_bridge], run(0, 3, 80_000, 58_000))
-  expect_verdict(station(138), spread_axles, [])
+  expect_verdict(
+    station(:on(each(100, 137))),
+    spread_axles,
+    [:over_bridge],
+    run(0, 3, 80_000, 58_000),
+  )
+  expect_verdict(station(:on(138)), spread_axles, [])
 }
 
 test "a doubtful reading keeps its reasons, and names no run" {
-  expect_verdict(station(100), doubtful, [:incomplete])
-  expect_verdict(station(100), Reading { ..dump_truck, speed: 3 }, [:implausible_speed])
+  expect_verdict(station(:on(100)), doubtful, [:incomplete])
+  expect_verdict(station(:on(100)), Reading { ..dump_truck, speed: 3 }, [:implausible_speed])
 }
 
 test "a batch and a replay apply the formula, and each proposal has its own percentage" {
   readings = [dump_truck, two_tandems, close_pair, spread_axles, doubtful]
   traffic = Traffic.of(readings)
-  screening = screen_batch(station(100), traffic)
+  screening = screen_batch(station(:on(100)), traffic)
   for number, reading in readings {
-    expect screening.verdict(number) == screen(station(100), reading)
+    expect screening.verdict(number) == screen(station(:on(100)), reading)
   }
 
-  outcome = replay(station(100), traffic, [
+  outcome = replay(station(:on(100)), traffic, [
     limits,
-    Limits { ..limits, bridge: 99 },
-    Limits { ..limits, bridge: 111 },
+    Limits { ..limits, bridge: :on(99) },
+    Limits { ..limits, bridge: :on(111) },
     Limits { ..limits, total: 79_999 },
   ])
 
@@ -136,7 +150,7 @@ test "a batch and a replay apply the formula, and each proposal has its own perc
 
 test "a replay shows what switching the formula on would cost" {
   traffic = Traffic.of([dump_truck, two_tandems, close_pair, spread_axles, doubtful])
-  outcome = replay(station(none), traffic, [Limits { ..limits, bridge: 100 }])
+  outcome = replay(station(:off), traffic, [Limits { ..limits, bridge: :on(100) }])
   tally = outcome.proposed[0]
   expect (outcome.current.stops, outcome.current.count(:over_bridge)) == (2, 0)
   expect (tally.stops, tally.newly_stopped, tally.newly_passed) == (4, 2, 0)
@@ -149,7 +163,11 @@ test "a segment isn't skipped just because its shortest truck is let off" {
     [truck([17_000; 4], [96, 240, 96]), truck([17_000; 4], [97, 240, 96])],
   )
 
-  lax = Station { ..station(100), limits: Limits { ..limits, tandem: 40_000, bridge: 100 } }
+  lax = Station {
+    ..station(:on(100)),
+    limits: Limits { ..limits, tandem: 40_000, bridge: :on(100) },
+  }
+
   traffic = Traffic.of(readings)
   screening = screen_batch(lax, traffic)
   expect screening.reasons(0) == [] and screening.reasons(1) == [:over_bridge]
@@ -157,20 +175,25 @@ test "a segment isn't skipped just because its shortest truck is let off" {
 }
 
 test "three axles within 96 in are allowed 34,000 lb, and the percentage applies to that" {
-  expect_verdict(station(each(100, 123)), close_three, [:over_bridge], run(1, 3, 42_000, 34_000))
-  expect_verdict(station(each(124, none)), close_three, [])
-  expect_verdict(station(100), longer_three, [])
+  expect_verdict(
+    station(:on(each(100, 123))),
+    close_three,
+    [:over_bridge],
+    run(1, 3, 42_000, 34_000),
+  )
+  expect_verdict(station(each(:on(124), :off)), close_three, [])
+  expect_verdict(station(:on(100)), longer_three, [])
 
   just_within = Reading { ..close_three, loads: [12_000, 11_334, 11_333, 11_333] }
-  expect_verdict(station(100), just_within, [])
+  expect_verdict(station(:on(100)), just_within, [])
 
   just_over = Reading { ..close_three, loads: [12_000, 11_335, 11_333, 11_333] }
-  expect_verdict(station(100), just_over, [:over_bridge], run(1, 3, 34_001, 34_000))
+  expect_verdict(station(:on(100)), just_over, [:over_bridge], run(1, 3, 34_001, 34_000))
 }
 
 test "close axles get that allowance whatever the tandem limit and the group spacing are" {
   other = Station {
-    limits: Limits { ..limits, tandem: each(28_000, 50_000), bridge: 100 },
+    limits: Limits { ..limits, tandem: each(28_000, 50_000), bridge: :on(100) },
     calibration: Calibration {},
     group_spacing: each(96, 120),
   }
@@ -180,23 +203,23 @@ test "close axles get that allowance whatever the tandem limit and the group spa
 }
 
 test "four axles within 96 in are allowed no more than three, and two are never named" {
-  expect_verdict(station(100), close_four, [:over_bridge], run(1, 4, 50_000, 34_000))
+  expect_verdict(station(:on(100)), close_four, [:over_bridge], run(1, 4, 50_000, 34_000))
 
   longer = Reading { ..close_four, spacings: [360, 32, 32, 33] }
-  expect_verdict(station(100), longer, [:over_bridge], run(1, 3, 37_500, 34_000))
-  expect_verdict(station(50), truck([17_000; 2], [96]), [])
+  expect_verdict(station(:on(100)), longer, [:over_bridge], run(1, 3, 37_500, 34_000))
+  expect_verdict(station(:on(50)), truck([17_000; 2], [96]), [])
 }
 
 test "a batch and a replay judge close axles" {
   heavy = truck([12_000, 17_400, 17_400, 17_400, 17_400], [204, 52, 396, 49])
   readings = [close_three, longer_three, close_four, heavy]
   traffic = Traffic.of(readings)
-  screening = screen_batch(station(100), traffic)
+  screening = screen_batch(station(:on(100)), traffic)
   for number, reading in readings {
-    expect screening.verdict(number) == screen(station(100), reading)
+    expect screening.verdict(number) == screen(station(:on(100)), reading)
   }
 
-  outcome = replay(station(100), traffic, [Limits { ..limits, bridge: 124 }, limits])
+  outcome = replay(station(:on(100)), traffic, [Limits { ..limits, bridge: :on(124) }, limits])
   counts = ([outcome.current] + outcome.proposed).map(tally => {
     (tally.stops, tally.newly_stopped, tally.newly_passed, tally.count(:over_bridge))
   })

@@ -32,7 +32,11 @@ pub fn draw_limits(edit rng: Rng) -> Limits {
     tridem: draw_limit(edit rng, 34_000),
     quad: draw_limit(edit rng, 46_000),
     total: draw_limit(edit rng, 60_000),
-    bridge: if rng.chance(0.4) { none } else { one_of(edit rng, [50, 100, 200, any_percentage]) },
+    bridge: if rng.chance(0.4) {
+      :off
+    } else {
+      :on(one_of(edit rng, [50, 100, 200, any_percentage]))
+    },
   }
 }
 
@@ -70,7 +74,7 @@ pub fn enter_temperature(edit rng: Rng, station: Station) -> Station {
   (low, high) = (station.plausible.min_temperature, station.plausible.max_temperature)
   edges = [-60, 0, 194, max(low - 1, -60), low, high, min(high + 1, 194)]
   degrees = if rng.chance(0.3) { one_of(edit rng, edges) } else { any_degrees }
-  Station { ..station, entered_temperature: degrees }
+  Station { ..station, entered_temperature: :on(degrees) }
 }
 
 // Mostly `usual`, and otherwise missing, wild, or at an end of the range from `low` to `high`.

@@ -3,7 +3,7 @@
 
 import random { Rng }
 import tasks
-import weighscreen { Limits, Percentage, Reading, Station, Traffic, replay, screen_batch }
+import weighscreen { Limits, Reading, Station, Traffic, replay, screen_batch }
 import ../demo/highway
 
 const megabyte = 1 << 20
@@ -32,7 +32,7 @@ fn try_traffic(kind: Kind, trucks: Size) {
     screen_batch(stops_all, traffic).verdict(trucks - 1)
   })
 
-  with_formula = Station { ..station, limits: Limits { ..stops_all.limits, bridge: 50 } }
+  with_formula = Station { ..station, limits: Limits { ..stops_all.limits, bridge: :on(50) } }
   run_within(20 * trucks + 4 * megabyte, "screening {name} by the bridge formula", () => {
     screen_batch(with_formula, traffic).verdict(trucks - 1)
   })
@@ -97,6 +97,10 @@ fn sweep(count: Size) -> List<Limits> {
 // The same with every bridge percentage, and now and then with the formula off.
 fn bridge_sweep(count: Size) -> List<Limits> {
   var proposals = sweep(count)
-  for i, edit limits in proposals { limits.bridge = Percentage.of(50 + i % 160) }
+  for i, edit limits in proposals {
+    percentage = 50 + i % 160
+    limits.bridge = if percentage <= 200 { :on(percentage) } else { :off }
+  }
+
   proposals
 }

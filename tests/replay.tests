@@ -89,13 +89,14 @@ test "tighter limits let no stopped truck pass" (seed: u64, cuts: [u16; 5], poin
   var rng = random.new(seed)
   station = draw_station(edit rng)
   current = station.limits
+  highest = if current.bridge is :on(percentage) { percentage } else { 201 }
   tighter = Limits {
     single: max(0, current.single - cuts[0]),
     tandem: max(0, current.tandem - cuts[1]),
     tridem: max(0, current.tridem - cuts[2]),
     quad: max(0, current.quad - cuts[3]),
     total: max(0, current.total - cuts[4]),
-    bridge: if points == 0 { current.bridge } else { max(50, (current.bridge else 201) - points) },
+    bridge: if points == 0 { current.bridge } else { :on(max(50, highest - points)) },
   }
 
   outcome = replay(station, Traffic.of(draw_readings(edit rng, station.plausible, 100)), [tighter])
@@ -113,7 +114,7 @@ test "likely traffic is counted exactly under many nearby proposals" (seed: u64)
       tridem: rng.between(36_000, 48_000),
       quad: rng.between(42_000, 58_000),
       total: rng.between(68_000, 92_000),
-      bridge: if seed % 2 == 0 or rng.chance(0.3) { none } else { rng.between(85, 115) },
+      bridge: if seed % 2 == 0 or rng.chance(0.3) { :off } else { :on(rng.between(85, 115)) },
     })
   }
 
