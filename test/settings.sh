@@ -91,4 +91,9 @@ program 'station.entered_temperature = :on(typed)'
 gives pass 94
 refuses 'not a valid Temperature' 212 -61
 
+program 'station.group_spacing = typed'
+gives pass 96 120
+gives pull_in 65000
+refuses 'not a valid GroupSpacing' 0 72 95 65001
+
 exit $status

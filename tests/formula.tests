@@ -226,3 +226,9 @@ test "a batch and a replay judge close axles" {
 
   expect counts == [(3, 0, 0, 3), (2, 0, 1, 1), (1, 0, 2, 0)]
 }
+
+test "a pair within 96 in is always a tandem" {
+  at = Station { ..station(:on(100)), group_spacing: each(96, 120) }
+  pair = truck([12_000, 20_000, 20_000], [300, each(72, 73, 84, 96)])
+  expect_verdict(at, pair, [:over_tandem])
+}
