@@ -128,9 +128,12 @@ pub proof fn every_run_is_tested(station: Station, reading: Reading, first: Size
       100 * weight <= percentage * allowance_of(spacings, first, last)
     } else if last > first + 1 {
       100 * weight <= percentage * 34_000
+    } else {
+      weight <= station.limits.tandem
     }
   }
 
+  only_legal_trucks_pass(station, reading)
   if station.limits.bridge is :on(percentage) {
     unfold breaks_formula(percentage, verdict.weights, spacings)
     unfold excess_of(percentage, verdict.weights, spacings, first, last)
