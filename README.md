@@ -73,7 +73,9 @@ demo/main.stet screens and replays a made-up year. Run it with `stet build demo/
 | `over_total` | All the axles together |
 | `over_bridge` | Any run of axles, by the bridge formula, if that's on |
 
-A group of five or more gets the limit for four. A station that finds that too strict can raise it and rely on the formula. There's no separate limit for the steering axle.
+`group_spacing` is a `GroupSpacing`, from 96 to 65,000. The bridge formula leaves two axles within 96 in to the tandem limit, so with a narrower spacing, neither would test them.
+
+A group of five or more gets the limit for four. A station that finds that too strict can raise it and rely on the formula, though that raises it for groups of four too. There's no separate limit for the steering axle.
 
 A station can widen its plausible ranges as far as 255 axles, 65,000 lb, 65,000 in, 254 mph and -60 to 194 °F. A reading may hold any numbers at all.
 
@@ -213,6 +215,7 @@ These hold for every reading, station and traffic. A reading is *sound* if it's 
 - A truck whose reading isn't sound is always called in, and gets no weights. Entering a temperature takes none of its reasons away, and a plausible one doesn't change its verdict.
 - No truck is weighed or passed at a temperature outside its station's plausible range.
 - A truck with a sound reading passes exactly when its corrected axles, groups and total are all within their limits and, if the bridge formula is on, no run is over.
+- With the formula on, every run of a truck that passes is within a limit: the tandem limit for two axles within 96 in, and the percentage of its allowance for any other.
 - Tightening never lets a stopped truck pass. Tightening is any mix of lower limits, switching the bridge formula on or lowering its percentage, narrower plausible ranges and a wider group spacing. Changing the calibration can let one pass, and so can entering, changing or clearing a temperature.
 
 **Its reasons:**
@@ -243,6 +246,7 @@ The proofs are about the source code. They take the compiler and Stet's standard
 ## What's only tested
 - That the optimized machine code does what the source says. With and without AVX-512, the batch and the replay are compared with `screen` on a whole year with the formula off and on and with a temperature entered (test/year.sh), and on about 3,300 generated batches, most of them both with an entered temperature and without (test/edges.sh). Those have missing and wild values, up to 255 axles, sizes around the ends of vectors, segments and pages, and limits and percentages that a truck only just meets or is just over. On a machine without AVX-512, both builds run the narrower code.
 - The memory that adding, batching and replaying take on one core, for up to a year of trucks and 100,000 proposals (test/memory.sh).
+- That a program is refused, when it's built or as it runs, if it gives a percentage, an entered temperature or a group spacing that's out of range (test/settings.sh).
 - That the shortcuts are taken at all, since the answers would be the same without them.
 - That the default plausible ranges and group spacing are the numbers above. The proofs hold whatever they are.
 

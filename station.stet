@@ -1,13 +1,18 @@
 // A weigh station's settings.
 
+import ./bridge { tandem_span }
 import ./calibration { Calibration }
-import ./reading { Plausible, Spacing, Temperature }
+import ./reading { Plausible, Temperature }
 
 // The bound is far above any weight that a truck can be given, so it serves as "no limit".
 pub type Limit = Int where 0 <= it <= 1_000_000_000
 
 // How much of what the bridge formula allows may pass. At 100, it's the formula itself.
 pub type Percentage = Int where 50 <= it <= 200
+
+// The bridge formula leaves a pair within `tandem_span` to the tandem limit. With a narrower group
+// spacing, neither would test it.
+pub type GroupSpacing = Int where tandem_span <= it <= 65_000
 
 // A setting that can be switched off. It isn't an optional, because `of` and `to_int` give none for
 // a number that they refuse, and that mustn't be taken to mean "off".
@@ -26,7 +31,7 @@ pub data Limits {
 pub data Station {
   limits: Limits,
   calibration: Calibration,
-  group_spacing: Spacing = 96,  // Neighboring axles that are at most this far apart are in a group.
+  group_spacing: GroupSpacing = 96,  // Neighboring axles at most this far apart are in a group.
   plausible: Plausible = Plausible {},
   entered_temperature: Setting<Temperature> = :off,  // The pavement's, as an officer measured it.
 }

@@ -29,6 +29,7 @@ pub type Plausible = reading.Plausible
 
 pub type Limit = station.Limit
 pub type Percentage = station.Percentage
+pub type GroupSpacing = station.GroupSpacing
 pub type Setting<T> = station.Setting<T>
 pub type Limits = station.Limits
 pub type Station = station.Station

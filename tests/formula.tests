@@ -1,8 +1,8 @@
 // The owner's cases for the bridge formula, through the public calls.
 
 import weighscreen {
-  Calibration, Curve, Limits, Percentage, Reading, Reason, Run, Setting, Station, Traffic, replay,
-  screen, screen_batch,
+  Calibration, Curve, GroupSpacing, Limits, Percentage, Reading, Reason, Run, Setting, Station,
+  Traffic, replay, screen, screen_batch,
 }
 
 const limits = Limits {
@@ -101,9 +101,8 @@ test "a pair within 96 in is left to the tandem limit, whatever the group spacin
 
   wide = Station { ..station(:on(100)), group_spacing: 120 }
   expect_verdict(wide, truck([19_500; 2], [97]), [:over_tandem, :over_bridge], pair)
-
-  narrow = Station { ..station(:on(100)), group_spacing: 40 }
-  expect_verdict(narrow, each(close_pair, two_tandems), [])
+  expect_verdict(wide, close_pair, [:over_tandem])
+  expect_verdict(wide, two_tandems, [])
 }
 
 test "of two runs that are as bad, the one at the front is named" {
@@ -225,6 +224,11 @@ test "a batch and a replay judge close axles" {
   })
 
   expect counts == [(3, 0, 0, 3), (2, 0, 1, 1), (1, 0, 2, 0)]
+}
+
+test "a group spacing is from 96 to 65,000" {
+  expect GroupSpacing.of(each(96, 120, 65_000)) is not none
+  expect GroupSpacing.of(each(0, 72, 95, 65_001)) is none
 }
 
 test "a pair within 96 in is always a tandem" {

@@ -59,7 +59,7 @@ pub fn draw_station(edit rng: Rng) -> Station {
       by_speed: draw_curve(edit rng),
       by_temperature: draw_curve(edit rng),
     },
-    group_spacing: one_of(edit rng, [96, 96, 96, 52, 0, 65_000]),
+    group_spacing: one_of(edit rng, [96, 96, 96, 97, 200, 65_000]),
     plausible: match rng.below(8) {
       0 | 1 => widest
       2 => Plausible { max_axles: 5, max_load: 15_000, max_spacing: 200, min_temperature: 32 }
