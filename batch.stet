@@ -326,10 +326,6 @@ inline fn Found.call_in_flawed(
       @call_in(first + slot, platform.flaws[slot], [], 0)
       spec from = k + 1
     }
-
-    prove every skipped in row * row_size + from..(row + 1) * row_size {
-      platform.flaws[skipped] == 0
-    }
   }
 }
 

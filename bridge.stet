@@ -32,6 +32,7 @@ internal fn worst_run(percentage: Percentage, weights: [Weight], spacings: [Spac
 
   var worst: Run? = none, worst_excess = 0
   for first in 0..weights.size {
+    // So far, this is the worst of the runs that start further forward.
     invariant is_worst_before(percentage, weights, spacings, first, 0, worst, worst_excess)
 
     var weight: Int = weights[first], span = 0
@@ -47,8 +48,6 @@ internal fn worst_run(percentage: Percentage, weights: [Weight], spacings: [Spac
       ends_are_tandems = spacings[first] <= tandem_span and spacings[last - 1] <= tandem_span
       allowance = allowance_for(last + 1 - first, span, ends_are_tandems)
       excess = 100 * weight - percentage * allowance
-      prove allowance == allowance_of(spacings, first, last)
-      prove excess == excess_of(percentage, weights, spacings, first, last)
 
       // A tie stays with the run that was found first.
       if excess > worst_excess {

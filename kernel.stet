@@ -227,6 +227,7 @@ simd fn Scale.may_break_formula(self, segment: Segment, percentage: Percentage) 
   factor = scaled(by_speed, by_temperature)
 
   for first in 0..segment.axles {
+    // The runs that start further forward all fit.
     invariant every done in 0..first {
       every last in done + 1..segment.axles {
         @worst_run_fits(segment, factor, percentage, done, last)

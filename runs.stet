@@ -64,8 +64,6 @@ internal simd fn percentages_needed(
 
         weight[k] = weight[k] +% weights[last][k]
         span[k] = span[k] +% u32(rear[at + k])
-        prove weight[k] == trucks[k].weights[first..last + 1].sum()
-          and span[k] == trucks[k].spacings[first..last].sum()
         steps = allowed_steps(gaps, span[k], max(front[at + k], rear[at + k]))
         percentage = percentage_of(weight[k], i32.wrap(steps))
         is_judged = (last > first + 1) | (span[k] > tandem_span)
@@ -110,7 +108,6 @@ inline fn allowed_steps(gaps: Divisor, span: u32, wider_end: u16) -> u32 {
 
   axles = gaps.value +% 1
   feet = (span +% 6) / 12
-  prove axles == gaps.value + 1 and feet == (span + 6) / 12
 
   // L × N / (N − 1) is L + L / (N − 1).
   steps = feet +% gaps.divide(feet +% (axles -% 2) / 2) +% (12 *% axles +% 36)

@@ -410,7 +410,6 @@ proof fn lane_has_its_truck(
   claim lane.needs() == measure_at(scale.station, segment.trucks, slot, bridge_measure)
   claim every row in rows { 0 <= row[k] <= top_weight }
 
-  unfold lane_of(rows, platform.columns, block, k)
   if slot < segment.size and is_sound(segment.trucks[slot], scale.station) {
     truck = segment.trucks[slot]
     cells_give_spacings(scale, truck)

@@ -98,8 +98,6 @@ internal proof fn lower_percentages_are_stricter(
 ) {
   require 0 <= low <= high < top_percentage
   claim if breaks_formula(high, weights, spacings) { breaks_formula(low, weights, spacings) }
-
-  need_decides_the_formula(Profile { weights, spacings }, low)
 }
 
 internal proof fn empty_truck_needs_nothing(truck: Profile) {

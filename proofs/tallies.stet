@@ -441,10 +441,6 @@ proof fn formula_can_be_skipped(counter: Counter, trucks: [Reading]) {
 
   claim has_counted(thresholds, station, counter.seen + trucks, bridge_measure)
   claim every limits in counter.limits { are_enough(bridge_measure, station, limits, trucks) }
-
-  prove every limit in thresholds.limits {
-    number_over(station, trucks, bridge_measure, limit) == 0
-  }
 }
 
 spec fn Counter.has_filled_in(
