@@ -244,7 +244,7 @@ These hold for every reading, station and traffic. A reading is *sound* if it's 
 The proofs are about the source code. They take the compiler and Stet's standard library on trust, including that a loop on several cores gives what it would on one, and they assume that memory doesn't run out. They say nothing of speed, or of whether a calibration suits its sensors.
 
 ## What's only tested
-- That the optimized machine code does what the source says. With and without AVX-512, the batch and the replay are compared with `screen` on a whole year with the formula off and on and with a temperature entered (test/year.sh), and on about 3,300 generated batches, most of them both with an entered temperature and without (test/edges.sh). Those have missing and wild values, up to 255 axles, sizes around the ends of vectors, segments and pages, and limits and percentages that a truck only just meets or is just over. On a machine without AVX-512, both builds run the narrower code.
+- That the optimized machine code does what the source says. With and without AVX-512, the batch and the replay are compared with `screen` on a whole year with the formula off and on and with a temperature entered (test/year.sh), and on about 3,800 generated batches, most of them both with an entered temperature and without (test/edges.sh). Those have missing and wild values, up to 255 axles, sizes around the ends of vectors, segments and pages, and limits and percentages that a truck only just meets or is just over. On a machine without AVX-512, both builds run the narrower code.
 - The memory that adding, batching and replaying take on one core, for up to a year of trucks and 100,000 proposals (test/memory.sh).
 - That a program is refused, when it's built or as it runs, if it gives a percentage, an entered temperature or a group spacing that's out of range (test/settings.sh).
 - That the shortcuts are taken at all, since the answers would be the same without them.

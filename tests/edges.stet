@@ -30,7 +30,12 @@ fn main() {
 
   for seed in 0..24 { try_convoy(seed, long_axle_counts[seed % 3], 65, edit seen) }
   for axles in 2..=255 {
-    for spacing in [0, 1, 97, 102, 301] { try_full_length(axles, spacing, edit seen) }
+    for spacing in [97, 102, 301] { try_full_length(axles, spacing, edit seen) }
+  }
+
+  // Two axles this close have no allowance to try.
+  for axles in 3..=255 {
+    for spacing in [0, 1] { try_full_length(axles, spacing, edit seen) }
   }
 
   for reason in Reason.all {
