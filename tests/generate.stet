@@ -3,6 +3,17 @@
 import random { Rng }
 import weighscreen { Calibration, Curve, Limits, Plausible, Point, Reading, Station }
 
+const no_limit = 1_000_000_000
+
+// No truck is over these.
+pub const unlimited = Limits {
+  single: no_limit,
+  tandem: no_limit,
+  tridem: no_limit,
+  quad: no_limit,
+  total: no_limit,
+}
+
 fn one_of(edit rng: Rng, choices: [Int]) -> Int { choices[rng.below(choices.size)] }
 
 fn draw_curve(edit rng: Rng) -> Curve {
@@ -21,7 +32,7 @@ fn draw_curve(edit rng: Rng) -> Curve {
 }
 
 fn draw_limit(edit rng: Rng, usual: Int) -> Int {
-  one_of(edit rng, [usual, usual, usual - 1, usual + 1_000, rng.below(2 * usual), 1_000_000_000, 0])
+  one_of(edit rng, [usual, usual, usual - 1, usual + 1_000, rng.below(2 * usual), no_limit, 0])
 }
 
 pub fn draw_limits(edit rng: Rng) -> Limits {
