@@ -257,7 +257,7 @@ simd fn Found.screen(
   proof flaws_are_stops(platform, scale, segment)
   if has_flaws { @call_in_flawed(platform, scale, segment, first) }
   prove @has_screened(first, @trucks.size)
-  if not job.needs_weighing {
+  if job.work is :inspect {
     prove every place in first..@trucks.size {
       is_stopped(scale.station, @trucks[place]) != is_sound(@trucks[place], scale.station)
     } by {

@@ -278,17 +278,19 @@ inline fn greatest_in(factors: [u16; 256], span: Span) -> u16 {
   greatest
 }
 
+// What a segment needs. Every one is inspected for flaws, and each case adds to the one before it.
+internal type Work = inspect | weigh | weigh_with_formula
+
 internal data Job {
   bin: Size,
   segment: read Segment,
-  needs_weighing: Bool,
-  needs_formula: Bool,     // Whether its weighing has to include the bridge formula.
+  work: Work,
   upcoming: read Segment,  // The next that needs weighing, which is worth loading ahead of time.
 }
 
-// How many of the measures have to be found.
+// How many of the measures its weighing has to find.
 internal inline fn Job.measures(self) -> MeasureCount {
-  if @needs_formula { measure_count } else { bridge_measure }
+  if @work is :weigh_with_formula { measure_count } else { weight_measure_count }
 }
 
 // Whether the job is for this segment, and only skips what no truck in it is over.
@@ -297,9 +299,11 @@ internal spec fn Job.is_for(self, binned: Binned, station: Station, limits: Limi
 }
 
 internal spec fn Job.is_safe(self, station: Station, limits: Limits) -> Bool {
-  (@needs_weighing or every truck in @segment.trucks { is_within(station, truck, limits) })
-    and (@needs_formula
-      or every truck in @segment.trucks { is_within_formula(station, truck, limits) })
+  match @work {
+    :inspect => every truck in @segment.trucks { is_within(station, truck, limits) }
+    :weigh => every truck in @segment.trucks { is_within_formula(station, truck, limits) }
+    :weigh_with_formula => true
+  }
 }
 
 // A job for each segment, in order. Those that are surely within `limits` don't need weighing.
@@ -312,10 +316,16 @@ internal fn Scale.jobs(self, segments: [Binned], limits: Limits) -> List<Job> {
   jobs.reserve_exact(segments.size)
   for at, binned in segments {
     segment = binned.segment
-    needs_formula = limits.bridge is :on(percentage) and @may_break_formula(segment, percentage)
-    needs_weighing = needs_formula or @may_be_over(segment, limits)
-    jobs.push(Job { bin: binned.bin, segment, needs_weighing, needs_formula, upcoming: segment })
-    if needs_weighing {
+    work: Work = if limits.bridge is :on(percentage) and @may_break_formula(segment, percentage) {
+      :weigh_with_formula
+    } else if @may_be_over(segment, limits) {
+      :weigh
+    } else {
+      :inspect
+    }
+
+    jobs.push(Job { bin: binned.bin, segment, work, upcoming: segment })
+    if work is not :inspect {
       jobs[last_heavy].upcoming = segment
       last_heavy = at
     }
@@ -414,7 +424,7 @@ internal simd fn Platform.load(edit self, scale: Scale, job: Job) {
   for column in 0..segment.spans.size {
     invariant @columns.size == old @columns.size
     invariant every done in 0..column { scale.will_do(@columns[done], segment.trucks, done) }
-    invariant not job.needs_formula
+    invariant job.work is not :weigh_with_formula
       or every done in 0..column { is_exact(@columns[done], segment.trucks, done) }
 
     scale.read_column(job, column, edit @columns[column])
@@ -436,14 +446,14 @@ internal simd fn Platform.load(edit self, scale: Scale, job: Job) {
 inline fn Scale.read_column(self, job: Job, column: Size, edit values: Column) {
   proved require column < job.segment.spans.size
   claim @will_do(values, job.segment.trucks, column)
-  claim not job.needs_formula or is_exact(values, job.segment.trucks, column)
+  claim job.work is not :weigh_with_formula or is_exact(values, job.segment.trucks, column)
 
   span = job.segment.spans[column]
 
   // Usually two axles are close in every truck or in none. Then any one spacing will do, except for
   // the bridge formula.
   are_alike = span.high <= @group_spacing or span.low > @group_spacing
-  if is_spacing(column) and are_alike and not job.needs_formula {
+  if is_spacing(column) and are_alike and job.work is not :weigh_with_formula {
     values.fill(span.low)
   } else {
     job.segment.unpack(column, edit values)
@@ -504,10 +514,15 @@ inline fn combine(
   factors[size..].fill(0)
 }
 
-internal spec fn Platform.has_loaded(self, scale: Scale, segment: Segment, measures: Int) -> Bool {
+internal spec fn Platform.has_loaded(
+  self,
+  scale: Scale,
+  segment: Segment,
+  measures: MeasureCount,
+) -> Bool {
   @columns.size >= segment.spans.size
     and every slot in 0..segment_capacity { @has_truck(scale, segment, slot) }
-    and (measures == bridge_measure or @has_spacings(segment))
+    and (not includes_formula(measures) or @has_spacings(segment))
 }
 
 // A measure is what one limit applies to: a truck's heaviest axle, tandem, tridem or larger group,
@@ -523,13 +538,17 @@ internal const overloads: [Reason; 6] = [
 
 internal const measure_count = overloads.size
 
-// The measures before this one are weights.
-internal const bridge_measure = measure_count - 1
-
+// A measure's place in that table.
 internal type Measure = Int where 0 <= it < measure_count
 
-// All of the measures, or all but the bridge formula's.
-internal type MeasureCount = Int where bridge_measure <= it <= measure_count
+// The weights come first, so that a weighing can stop short of the bridge formula.
+internal const weight_measure_count = 5
+internal const bridge_measure: Measure = 5
+
+// How many measures a weighing finds: just the weights, or all of them.
+internal type MeasureCount = Int where weight_measure_count <= it <= measure_count
+
+internal inline fn includes_formula(measures: MeasureCount) -> Bool { bridge_measure < measures }
 
 // With the bridge formula off, its limit is one that no truck is over.
 internal fn by_measure(limits: Limits) -> [Limit; measure_count] {
@@ -560,7 +579,7 @@ internal inline fn Platform.weigh(
   edit kept: [Weights],
 ) -> Weighed {
   proved require @has_loaded(scale, segment, measures)
-  proved require kept.size == segment.axles or (kept.size == 0 and measures == bridge_measure)
+  proved require kept.size == segment.axles or (kept.size == 0 and not includes_formula(measures))
 
   spec at = block * lanes
 
@@ -596,7 +615,7 @@ internal inline fn Platform.weigh(
     @weigh_lanes(scale, segment.axles, block, edit kept, proof_only(trucks))
 
   prove every k in 0..lanes {
-    if measures > bridge_measure {
+    if includes_formula(measures) {
       lane_of(kept, @columns, block, k).needs()
           == measure_at(scale.station, segment.trucks, at + k, bridge_measure)
         and every row in kept { 0 <= row[k] <= top_weight }
@@ -607,7 +626,7 @@ internal inline fn Platform.weigh(
     lane_has_its_truck(self, scale, segment, kept, block, k)
   }
 
-  bridge = if measures > bridge_measure {
+  bridge = if includes_formula(measures) {
     percentages_needed(kept, @columns, block)
   } else {
     [0; lanes]
@@ -627,7 +646,7 @@ inline fn Platform.weigh_lanes(
   block: Block,
   edit kept: [Weights],
   trucks: ProofOnly<List<Axles>>,
-) -> [Weights; bridge_measure] {
+) -> [Weights; weight_measure_count] {
   proved require @columns.size >= column_count(axles),
     kept.size == 0 or kept.size == axles,
     trucks.size == lanes
@@ -636,7 +655,7 @@ inline fn Platform.weigh_lanes(
       and trucks[k] == @axles_at(scale, axles, block * lanes + k)
   }
 
-  claim every measure in 0..bridge_measure {
+  claim every measure in 0..weight_measure_count {
     every k in 0..lanes { result[measure][k] == trucks[k].measure(measure, axles) }
   }
 

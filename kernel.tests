@@ -23,7 +23,8 @@ test "a segment whose worst values just meet the limits isn't weighed" {
 
   scale = Scale(Station { limits, calibration: Calibration {} })
   Traffic.of([reading]).with_segments(0, segments => {
-    expect scale.jobs(segments, limits).map(job => job.needs_weighing) == [limits != met]
+    work: Work = if limits == met { :inspect } else { :weigh }
+    expect scale.jobs(segments, limits).map(job => job.work) == [work]
   })
 }
 
@@ -39,8 +40,8 @@ test "the bridge formula is only worked out if it's on, and a segment's worst va
 
   scale = Scale(Station { limits, calibration: Calibration {} })
   Traffic.of([reading]).with_segments(0, segments => {
-    job = scale.jobs(segments, limits)[0]
-    expect job.needs_formula == (bridge == :on(99)) and job.needs_weighing == (bridge == :on(99))
+    work: Work = if bridge == :on(99) { :weigh_with_formula } else { :inspect }
+    expect scale.jobs(segments, limits)[0].work == work
   })
 }
 
@@ -56,6 +57,7 @@ test "close axles only make a segment need the formula if they could be over 34,
 
   scale = Scale(Station { limits, calibration: Calibration {} })
   Traffic.of([reading]).with_segments(0, segments => {
-    expect scale.jobs(segments, limits)[0].needs_formula == (load == 12_001)
+    work: Work = if load == 12_001 { :weigh_with_formula } else { :weigh }
+    expect scale.jobs(segments, limits)[0].work == work
   })
 }

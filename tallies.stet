@@ -6,7 +6,8 @@ part proofs/tallies
 import masks
 import ./kernel {
   Block, Job, MeasureCount, Platform, ReasonBits, Scale, Weighed, Weights, bit_of, bridge_measure,
-  by_measure, flaws_follow_the_rules, lanes, measure_at, measure_count, overloads,
+  by_measure, flaws_follow_the_rules, includes_formula, lanes, measure_at, measure_count, overloads,
+  weight_measure_count,
 }
 import ./page { Page, impossible_bin, incomplete_bin, page_size }
 import ./proofs/arrivals { bin_limit, by_bin, in_bin, listing_is_a_permutation, trucks_of }
@@ -343,10 +344,10 @@ fn Counter.add_page(edit self, edit room: Room, scale: Scale, page: Page, segmen
     invariant @seen == old @seen + listed(page.arrivals, segments[..at])
 
     proof listing_grows(page.arrivals, segments, at + 1)
-    if job.needs_formula {
+    if job.work is :weigh_with_formula {
       @add_segment<measure_count>(edit room, scale, job)
     } else {
-      @add_segment<bridge_measure>(edit room, scale, job)
+      @add_segment<weight_measure_count>(edit room, scale, job)
     }
   }
 }
@@ -396,8 +397,8 @@ simd fn Counter.add_segment<needed>(edit self, edit room: Room, scale: Scale, jo
     )
   }
 
-  if job.needs_weighing {
-    proof if not job.needs_formula { formula_can_be_skipped(self, trucks) }
+  if job.work is not :inspect {
+    proof if job.work is :weigh { formula_can_be_skipped(self, trucks) }
     room.platform.load(scale, job)
     room.test(scale, segment, needed, edit @thresholds, @seen)
     count_overweight(needed, @thresholds, edit @trials, @station, @limits, @seen, segment.trucks)
@@ -534,7 +535,7 @@ inline fn weigh_all(
 
   var heaviest = [[i32(0); lanes]; measure_count]
   var by_axle =
-    List<Weights>.filled(if measures > bridge_measure { segment.axles } else { 0 }, [0; lanes])
+    List<Weights>.filled(if includes_formula(measures) { segment.axles } else { 0 }, [0; lanes])
   for block in 0..size / lanes {
     weighed = platform.weigh(scale, segment, measures, block, edit by_axle)
     for measure in 0..measures {

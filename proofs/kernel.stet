@@ -85,7 +85,7 @@ proof fn no_truck_is_worse(
   spec factor = times(by_speed, by_temperature)
   spec worst = scale.worst_in(segment, factor)
 
-  claim every measure in 0..bridge_measure {
+  claim every measure in 0..weight_measure_count {
     measure_of(scale.station, truck, measure) <= max(0, worst.measure(measure, segment.axles))
   }
 
@@ -381,7 +381,7 @@ spec fn Platform.weighs_right(self, scale: Scale, segment: Segment, slot: Slot) 
   axles = @axles_at(scale, segment.axles, slot)
   @factors[slot] <= 4 * unity
     and axles.weights.size == segment.axles
-    and every measure in 0..bridge_measure {
+    and every measure in 0..weight_measure_count {
       axles.measure(measure, segment.axles)
         == measure_at(scale.station, segment.trucks, slot, measure)
     }

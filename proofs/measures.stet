@@ -1,7 +1,9 @@
 // The rules speak of every run of axles, but the kernel goes along a truck once and keeps its
 // heaviest run of each size. This shows that the two agree.
 
-import ../kernel { Measure, bridge_measure, by_measure, measure_count, overloads }
+import ../kernel {
+  Measure, bridge_measure, by_measure, measure_count, overloads, weight_measure_count,
+}
 import ../reading { Reading, is_sound }
 import ../rules {
   closeness, has_reason, has_run_over, is_over, is_stopped, spacings_of, weights_of,
@@ -94,7 +96,7 @@ pub spec fn is_within(station: Station, truck: Reading, limits: Limits) -> Bool 
 }
 
 pub spec fn is_within_weights(station: Station, truck: Reading, limits: Limits) -> Bool {
-  every measure in 0..bridge_measure {
+  every measure in 0..weight_measure_count {
     measure_of(station, truck, measure) <= by_measure(limits)[measure]
   }
 }
@@ -196,7 +198,7 @@ proof fn measure_finds_a_heavy_run(axles: Axles, measure: Int, most: Int, limit:
 }
 
 proof fn measure_decides_overload(axles: Axles, limits: Limits, measure: Measure) {
-  require axles.is_valid(), measure < bridge_measure
+  require axles.is_valid(), measure < weight_measure_count
   claim is_over(limits, axles.weights, axles.is_close, overloads[measure])
     == (axles.measure(measure, axles.weights.size) > by_measure(limits)[measure])
 
@@ -225,7 +227,7 @@ pub proof fn measure_decides_reason(
     == (measure_of(station, truck, measure) > by_measure(limits)[measure])
 
   if is_sound(truck, station) {
-    if measure < bridge_measure {
+    if measure < weight_measure_count {
       measure_decides_overload(axles_of(station, truck), limits, measure)
     } else if limits.bridge is :on(percentage) {
       need_decides_the_formula(profile_of(station, truck), percentage)

@@ -352,7 +352,7 @@ spec fn are_enough(
   limits: Limits,
   trucks: [Reading],
 ) -> Bool {
-  measures == measure_count or every truck in trucks { is_within_formula(station, truck, limits) }
+  includes_formula(measures) or every truck in trucks { is_within_formula(station, truck, limits) }
 }
 
 proof fn heavy_trucks_are_found(
@@ -440,7 +440,7 @@ proof fn formula_can_be_skipped(counter: Counter, trucks: [Reading]) {
   require every truck in trucks { is_within_formula(station, truck, counter.lowest) }
 
   claim has_counted(thresholds, station, counter.seen + trucks, bridge_measure)
-  claim every limits in counter.limits { are_enough(bridge_measure, station, limits, trucks) }
+  claim every limits in counter.limits { are_enough(weight_measure_count, station, limits, trucks) }
 }
 
 spec fn Counter.has_filled_in(
