@@ -13,15 +13,13 @@ import ./proofs/measures {
 }
 import ./reading { AxleCount, Reading, has_flaw, is_entry_plausible, is_sound }
 import ./rules { excess_of, formula, spacings_of, temperature_of, weights_of }
-import ./runs {
-  empty_truck_needs_nothing, lane_of, need_decides_the_formula, percentages_needed, top_percentage,
-}
+import ./runs { empty_truck_needs_nothing, lane_of, need_decides_the_formula, percentages_needed }
 import ./segment {
   Column, Segment, Slot, Span, TruckCount, cell_of, column_count, has_axles, is_spacing,
   load_column, lowest_temperature, row_size, segment_capacity, spacing_column, span_has_cell,
   speed_column, temperature_column,
 }
-import ./station { Limit, Limits, Percentage, Station }
+import ./station { Limit, Limits, Percentage, Station, no_limit }
 import ./traffic { Binned }
 import ./verdict { Reason }
 
@@ -550,9 +548,10 @@ internal type MeasureCount = Int where weight_measure_count <= it <= measure_cou
 
 internal inline fn includes_formula(measures: MeasureCount) -> Bool { bridge_measure < measures }
 
-// With the bridge formula off, its limit is one that no truck is over.
+// Each measure's limit. With the formula off, there's no limit on the percentage that a truck
+// needs.
 internal fn by_measure(limits: Limits) -> [Limit; measure_count] {
-  bridge: Limit = if limits.bridge is :on(percentage) { percentage } else { top_percentage }
+  bridge: Limit = if limits.bridge is :on(percentage) { percentage } else { no_limit }
   [limits.single, limits.tandem, limits.tridem, limits.quad, limits.total, bridge]
 }
 

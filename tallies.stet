@@ -3,6 +3,7 @@
 
 part proofs/tallies
 
+import arrays
 import masks
 import ./kernel {
   Block, Job, MeasureCount, Platform, ReasonBits, Scale, Weighed, Weights, bit_of, bridge_measure,
@@ -18,9 +19,8 @@ import ./proofs/measures {
 }
 import ./reading { Reading, has_flaw, has_only_flaw, is_sound }
 import ./rules { has_reason, is_stopped }
-import ./runs { top_percentage }
 import ./segment { Segment, TruckCount, row_size, segment_capacity }
-import ./station { Limits, Station }
+import ./station { Limits, Station, stricter }
 import ./thresholds {
   Digits, Thresholds, TruckSet, are_over, count_above, has_truck, in_both, in_either,
   set_counts_items, set_words, size_of,
@@ -290,36 +290,41 @@ fn Counter.new(trials: [Limits], station: ProofOnly<Station>) -> Counter {
   claim result.flawed.counts_flaws(station, [])
   claim never panics
 
-  single = Thresholds(trials.map(limits => limits.single))
-  tandem = Thresholds(trials.map(limits => limits.tandem))
-  tridem = Thresholds(trials.map(limits => limits.tridem))
-  quad = Thresholds(trials.map(limits => limits.quad))
-  total = Thresholds(trials.map(limits => limits.total))
-  bridge = Thresholds(trials.map(limits => by_measure(limits)[bridge_measure]))
+  thresholds: [Thresholds; measure_count] =
+    arrays.filled_by(measure => Thresholds(trials.map(limits => by_measure(limits)[measure])))
 
   Counter {
-    lowest: Limits {
-      single: single.lowest(),
-      tandem: tandem.lowest(),
-      tridem: tridem.lowest(),
-      quad: quad.lowest(),
-      total: total.lowest(),
-      bridge: if bridge.lowest() == top_percentage { :off } else { :on(bridge.lowest()) },
-    },
-    trials: trials.map(limits => Trial {
-      ranks: [
-        u16(single.rank_of(limits.single)),
-        u16(tandem.rank_of(limits.tandem)),
-        u16(tridem.rank_of(limits.tridem)),
-        u16(quad.rank_of(limits.quad)),
-        u16(total.rank_of(limits.total)),
-        u16(bridge.rank_of(by_measure(limits)[bridge_measure])),
-      ],
-    }),
-    thresholds: [single, tandem, tridem, quad, total, bridge],
+    lowest: strictest(trials),
+    trials: trials.map(limits => Trial { ranks: ranks_of(thresholds, limits) }),
+    thresholds,
     station,
     limits: proof_only(trials),
   }
+}
+
+fn strictest(trials: [Limits]) -> Limits {
+  proved require trials.size > 0
+  claim are_lowest(result, trials)
+
+  var lowest = trials[0]
+  for at, limits in trials {
+    invariant are_lowest(lowest, trials[..max(1, at)])
+
+    lowest = stricter(lowest, limits)
+  }
+
+  lowest
+}
+
+inline fn ranks_of(thresholds: [Thresholds; measure_count], limits: Limits) -> Ranks {
+  proved require every measure in 0..measure_count {
+    thresholds[measure].limits.has(by_measure(limits)[measure])
+      and thresholds[measure].limits.size <= round_size + 1
+  }
+
+  claim are_ranks(thresholds, result, limits)
+
+  arrays.filled_by(measure => u16(thresholds[measure].rank_of(by_measure(limits)[measure])))
 }
 
 fn Counter.add_page(edit self, edit room: Room, scale: Scale, page: Page, segments: [Binned]) {

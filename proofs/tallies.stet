@@ -287,6 +287,14 @@ proof fn measure_is_tested(
   }
 }
 
+// Whether each of these limits is the lowest that any trial has.
+spec fn are_lowest(lowest: Limits, trials: [Limits]) -> Bool {
+  every measure in 0..measure_count {
+    every limits in trials { by_measure(lowest)[measure] <= by_measure(limits)[measure] }
+      and any limits in trials { by_measure(lowest)[measure] == by_measure(limits)[measure] }
+  }
+}
+
 spec fn are_ranks(thresholds: [Thresholds; measure_count], ranks: Ranks, limits: Limits) -> Bool {
   every measure in 0..measure_count {
     thresholds[measure].limits.get(ranks[measure]) == by_measure(limits)[measure]
