@@ -555,8 +555,12 @@ internal fn by_measure(limits: Limits) -> [Limit; measure_count] {
   [limits.single, limits.tandem, limits.tridem, limits.quad, limits.total, bridge]
 }
 
-// Each measure of each truck in a block, or 0 where the truck has no such group.
-internal type Weighed = [Weights; measure_count]
+// One measure of each truck in a block, in pounds or as a percentage. It's 0 where the truck has no
+// such group.
+internal type Values = [i32; lanes]
+
+// Every measure of each truck in a block.
+internal type Weighed = [Values; measure_count]
 
 // The weight of a run of axles that doesn't exist. It stays negative whatever axles are added to
 // it.

@@ -8,7 +8,7 @@ part proofs/runs
 import ./bridge {
   allowance_step, short_run_allowance, tandem_span, two_tandems_allowance, two_tandems_feet,
 }
-import ./kernel { Block, Weights, lanes }
+import ./kernel { Block, Values, Weights, lanes }
 import ./proofs/measures { top_weight }
 import ./reading { most_axles }
 import ./rules { allowance_of, breaks_formula, excess_of, formula, is_judged_run }
@@ -18,11 +18,7 @@ import ./segment { Column, Slot, column_count, spacing_column }
 internal const top_percentage = 255
 
 // `weights` has a row for each axle. The spacings are in this block of `columns`.
-internal simd fn percentages_needed(
-  weights: [Weights],
-  columns: [Column],
-  block: Block,
-) -> Weights {
+internal simd fn percentages_needed(weights: [Weights], columns: [Column], block: Block) -> Values {
   require weights.size <= most_axles, column_count(weights.size) <= columns.size
   proved require weights.size > 0,
     every row in weights {

@@ -6,9 +6,9 @@ part proofs/tallies
 import arrays
 import masks
 import ./kernel {
-  Block, Job, MeasureCount, Platform, ReasonBits, Scale, Weighed, Weights, bit_of, bridge_measure,
-  by_measure, flaws_follow_the_rules, includes_formula, lanes, measure_at, measure_count, overloads,
-  weight_measure_count,
+  Block, Job, MeasureCount, Platform, ReasonBits, Scale, Values, Weighed, Weights, bit_of,
+  bridge_measure, by_measure, flaws_follow_the_rules, includes_formula, lanes, measure_at,
+  measure_count, overloads, weight_measure_count,
 }
 import ./page { Page, impossible_bin, incomplete_bin, page_size }
 import ./proofs/arrivals { bin_limit, by_bin, in_bin, listing_is_a_permutation, trucks_of }
@@ -280,7 +280,7 @@ type Counter {
 // One core's room to work.
 type Room {
   platform: Platform = Platform(),
-  weights: [[i32; segment_capacity]; measure_count] = [[0; segment_capacity]; measure_count],
+  values: [[i32; segment_capacity]; measure_count] = [[0; segment_capacity]; measure_count],
   digits: Digits = Digits(),
 }
 
@@ -498,18 +498,18 @@ inline fn Room.test(
   claim never panics
 
   size = segment.size.round_up(64)
-  heaviest = weigh_all(@platform, scale, segment, measures, size, edit @weights)
+  greatest = weigh_all(@platform, scale, segment, measures, size, edit @values)
   for measure in 0..measures {
     var most = i32(0)
     for k in 0..lanes {
-      invariant 0 <= most <= top_measure and every done in 0..k { heaviest[measure][done] <= most }
+      invariant 0 <= most <= top_measure and every done in 0..k { greatest[measure][done] <= most }
 
-      most = max(most, heaviest[measure][k])
+      most = max(most, greatest[measure][k])
     }
 
     spec before = thresholds[measure]
     proof counts_are_in_range(before, scale.station, seen, measure)
-    thresholds[measure].test(@weights[measure][..size], most, edit @digits)
+    thresholds[measure].test(@values[measure][..size], most, edit @digits)
     proof measure_is_tested(
       before,
       thresholds[measure],
@@ -517,28 +517,28 @@ inline fn Room.test(
       seen,
       segment.trucks,
       measure,
-      @weights[measure][..size],
+      @values[measure][..size],
     )
   }
 }
 
-// Puts the measures of the first `size` slots in `weights`, and returns each lane's heaviest.
+// Puts the measures of the first `size` slots in `values`, and returns each lane's greatest.
 inline fn weigh_all(
   platform: Platform,
   scale: Scale,
   segment: Segment,
   measures: MeasureCount,
   size: TruckCount,
-  edit weights: [[i32; segment_capacity]; measure_count],
+  edit values: [[i32; segment_capacity]; measure_count],
 ) -> Weighed {
   proved require platform.has_loaded(scale, segment, measures), size % lanes == 0
   claim every measure in 0..measures {
-    is_measured(weights[measure], result[measure], scale.station, segment.trucks, measure, size)
+    is_measured(values[measure], result[measure], scale.station, segment.trucks, measure, size)
   }
 
   claim never panics
 
-  var heaviest = [[i32(0); lanes]; measure_count]
+  var greatest = [[i32(0); lanes]; measure_count]
   var by_axle =
     List<Weights>.filled(if includes_formula(measures) { segment.axles } else { 0 }, [0; lanes])
   for block in 0..size / lanes {
@@ -546,8 +546,8 @@ inline fn weigh_all(
     for measure in 0..measures {
       invariant every at in 0..measures {
         is_measured(
-          weights[at],
-          heaviest[at],
+          values[at],
+          greatest[at],
           scale.station,
           segment.trucks,
           at,
@@ -555,28 +555,28 @@ inline fn weigh_all(
         )
       }
 
-      keep_block(weighed[measure], block, edit weights[measure], edit heaviest[measure])
+      keep_block(weighed[measure], block, edit values[measure], edit greatest[measure])
     }
   }
 
-  heaviest
+  greatest
 }
 
 inline fn keep_block(
-  weighed: Weights,
+  weighed: Values,
   block: Block,
-  edit weights: [i32; segment_capacity],
-  edit heaviest: Weights,
+  edit values: [i32; segment_capacity],
+  edit greatest: Values,
 ) {
   claim every slot in 0..segment_capacity {
-    weights[slot] == if slot / lanes == block { weighed[slot % lanes] } else { (old weights)[slot] }
+    values[slot] == if slot / lanes == block { weighed[slot % lanes] } else { (old values)[slot] }
   }
 
-  claim every k in 0..lanes { heaviest[k] == max((old heaviest)[k], weighed[k]) }
+  claim every k in 0..lanes { greatest[k] == max((old greatest)[k], weighed[k]) }
 
   for k in 0..lanes {
-    weights[block * lanes + k] = weighed[k]
-    heaviest[k] = max(heaviest[k], weighed[k])
+    values[block * lanes + k] = weighed[k]
+    greatest[k] = max(greatest[k], weighed[k])
   }
 }
 

@@ -1,6 +1,6 @@
-// Tests a segment's weights against many limits. The weights are turned on their side, so that one
-// vector holds the same bit of all 512. Comparing them all with a limit then takes a few logical
-// operations on whole vectors, and counting those over it is counting bits.
+// Tests one measure of a segment's trucks against many limits. The values are turned on their side,
+// so that one vector holds the same bit of all 512. Comparing them all with a limit then takes a
+// few logical operations on whole vectors, and counting those over it is counting bits.
 
 part proofs/thresholds
 
@@ -51,13 +51,13 @@ internal inline fn in_both(a: TruckSet, b: TruckSet) -> TruckSet {
   trucks
 }
 
-// Weights are compared as hexadecimal numbers, a digit at a time.
+// Values are compared as hexadecimal numbers, a digit at a time.
 const most_digits = 8
 
 type Place = Int where 0 <= it < most_digits
 type DigitCount = Int where 1 <= it <= most_digits
 
-// The limits that are tried on one kind of weight, such as a tandem's.
+// The limits that are tried on one measure, such as the heaviest tandem.
 internal type Thresholds {
   // From the lowest up, with no repeats. A limit's place here is its rank.
   internal readonly limits: List<Limit>,
@@ -103,7 +103,7 @@ internal fn Thresholds.count_over(self, rank: Size) -> Int { @counts[rank] }
 internal inline fn Thresholds.trucks_over(self, rank: Size) -> read TruckSet { @over[rank] }
 
 // Room for a test's work. `at_least[place][digit]` is the trucks that have at least that digit in
-// that place of their excess, which is what they weigh above the lowest limit.
+// that place of their excess, which is how far they are above the lowest limit.
 internal type Digits {
   bits: [TruckSet; 4 * most_digits] = [nobody; 4 * most_digits],
   at_least: [[TruckSet; 17]; most_digits] = [[nobody; 17]; most_digits],
@@ -112,60 +112,60 @@ internal type Digits {
 
 internal fn Digits.new() -> Digits { Digits {} }
 
-// Finds and counts the trucks that are over each limit. `weights` has a whole number of 64s, and
-// `heaviest` is the largest of them.
-internal simd fn Thresholds.test(edit self, weights: [i32], heaviest: i32, edit digits: Digits) {
-  proved require weights.size <= segment_capacity, weights.size % 64 == 0
-  proved require Limit.of(heaviest) is not none, every weight in weights { weight <= heaviest }
+// Finds and counts the trucks that are over each limit. `values` has a whole number of 64s, and
+// `greatest` is the largest of them.
+internal simd fn Thresholds.test(edit self, values: [i32], greatest: i32, edit digits: Digits) {
+  proved require values.size <= segment_capacity, values.size % 64 == 0
+  proved require Limit.of(greatest) is not none, every value in values { value <= greatest }
   proved require every count in @counts { Size.of(count) is not none }
   claim @limits == old @limits
-  claim every rank, limit in @limits { are_over(@trucks_over(rank), weights, limit) }
+  claim every rank, limit in @limits { are_over(@trucks_over(rank), values, limit) }
   claim every rank, limit in @limits {
-    @counts[rank] == (old @counts)[rank] + count_above(weights, limit)
+    @counts[rank] == (old @counts)[rank] + count_above(values, limit)
   }
 
   claim never panics
 
   lowest = @lowest()
-  exceeded = @rank_of(heaviest)
+  exceeded = @rank_of(greatest)
   for rank in exceeded..@exceeded { @over[rank] = nobody }
   @exceeded = exceeded
   prove every rank in exceeded..@limits.size {
-    are_over(@over[rank], weights, @limits[rank]) and count_above(weights, @limits[rank]) == 0
+    are_over(@over[rank], values, @limits[rank]) and count_above(values, @limits[rank]) == 0
   }
 
   if exceeded == 0 { return }
 
-  places = digit_count(heaviest - lowest)
-  spec excesses = excesses_of(weights, i32(lowest))
-  digits.split(weights, i32(lowest), places)
+  places = digit_count(greatest - lowest)
+  spec excesses = excesses_of(values, i32(lowest))
+  digits.split(values, i32(lowest), places)
   for place in 0..places { digits.tabulate(place, proof_only(excesses)) }
 
   edit over = @over[..exceeded]
   edit counts = @counts[..exceeded]
   for rank, limit in @limits[..exceeded] {
-    invariant every done in 0..rank { are_over(over[done], weights, @limits[done]) }
+    invariant every done in 0..rank { are_over(over[done], values, @limits[done]) }
 
     trucks = digits.above(limit - lowest, places, proof_only(excesses))
-    proof excess_decides(trucks, weights, i32(lowest), limit)
+    proof excess_decides(trucks, values, i32(lowest), limit)
     over[rank] = trucks
     counts[rank] += size_of(trucks)
   }
 }
 
-// Whether these are just the trucks that weigh more than `limit`.
-internal spec fn are_over(trucks: TruckSet, weights: [i32], limit: Int) -> Bool {
+// Whether these are just the trucks whose values are above `limit`.
+internal spec fn are_over(trucks: TruckSet, values: [i32], limit: Int) -> Bool {
   opaque
 
   every slot in 0..segment_capacity {
-    has_truck(trucks, slot) == (slot < weights.size and weights[slot] > limit)
+    has_truck(trucks, slot) == (slot < values.size and values[slot] > limit)
   }
 }
 
-internal spec fn count_above(weights: [i32], limit: Int) -> Int {
+internal spec fn count_above(values: [i32], limit: Int) -> Int {
   opaque
 
-  weights.count(weight => weight > limit)
+  values.count(value => value > limit)
 }
 
 inline fn digit_count(number: Limit) -> DigitCount {
@@ -176,21 +176,21 @@ inline fn digit_count(number: Limit) -> DigitCount {
 }
 
 // Sets `bits[b]` to the trucks whose excess has bit b.
-inline fn Digits.split(edit self, weights: [i32], lowest: i32, places: DigitCount) {
-  require weights.size <= segment_capacity
-  proved require weights.size % 64 == 0, lowest >= 0
+inline fn Digits.split(edit self, values: [i32], lowest: i32, places: DigitCount) {
+  require values.size <= segment_capacity
+  proved require values.size % 64 == 0, lowest >= 0
 
-  spec excesses = excesses_of(weights, lowest)
+  spec excesses = excesses_of(values, lowest)
 
   claim @are_split(excesses, 4 * places)
   claim never panics
 
   for byte in 0..places.ceil_div(2) {
-    for word in 0..weights.size / 64 {
+    for word in 0..values.size / 64 {
       invariant @are_split_to(excesses, byte, word, 0)
 
       var bytes = [u8(0); 64]
-      for k in 0..64 { bytes[k] = excess_byte(weights[word * 64 + k], lowest, byte) }
+      for k in 0..64 { bytes[k] = excess_byte(values[word * 64 + k], lowest, byte) }
 
       for bit in 0..8 {
         invariant @are_split_to(excesses, byte, word, bit)
@@ -201,7 +201,7 @@ inline fn Digits.split(edit self, weights: [i32], lowest: i32, places: DigitCoun
       }
     }
 
-    for word in weights.size / 64..set_words {
+    for word in values.size / 64..set_words {
       invariant @are_split_to(excesses, byte, word, 0)
 
       for bit in 0..8 { @bits[8 * byte + bit][word] = 0 }
@@ -209,10 +209,10 @@ inline fn Digits.split(edit self, weights: [i32], lowest: i32, places: DigitCoun
   }
 }
 
-inline fn excess_byte(weight: i32, lowest: i32, byte: Int) -> u8 {
+inline fn excess_byte(value: i32, lowest: i32, byte: Int) -> u8 {
   require 0 <= byte < 4
 
-  u8.wrap((max(weight, lowest) -% lowest) >> (8 * byte))
+  u8.wrap((max(value, lowest) -% lowest) >> (8 * byte))
 }
 
 // Fills in `at_least` for one place.

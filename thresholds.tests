@@ -13,22 +13,22 @@ test "the trucks over each limit are those that a comparison finds" (seed: u64) 
   for _ in 0..3 {
     ceiling = base + rng.below(2 * span)
 
-    var weights = List<i32>()
+    var values = List<i32>()
     for _ in 0..64 * rng.between(1, set_words) {
       near = limits[rng.below(limits.size)] + rng.between(-1, 1)
-      weights.push(
+      values.push(
         i32(if rng.chance(0.5) { near.clamp(0, ceiling) } else { rng.between(0, ceiling) })
       )
     }
 
-    thresholds.test(weights, weights.max() else 0, edit digits)
+    thresholds.test(values, values.max() else 0, edit digits)
     for i, limit in limits {
       var expected = nobody
-      for slot, weight in weights {
-        if weight > limit { expected[slot / 64] |= u64(1) << (slot % 64) }
+      for slot, value in values {
+        if value > limit { expected[slot / 64] |= u64(1) << (slot % 64) }
       }
 
-      counts[i] += weights.count(weight => weight > limit)
+      counts[i] += values.count(value => value > limit)
       expect thresholds.trucks_over(thresholds.rank_of(limit)) == expected
       expect thresholds.count_over(thresholds.rank_of(limit)) == counts[i]
     }

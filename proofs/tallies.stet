@@ -216,20 +216,19 @@ spec fn has_found(
   }
 }
 
-// Whether the slots before `end` have their measure, and none is above its lane's heaviest.
+// Whether the slots before `end` have their measure, and none is above its lane's greatest.
 spec fn is_measured(
-  weights: [i32; segment_capacity],
-  heaviest: Weights,
+  values: [i32; segment_capacity],
+  greatest: Values,
   station: Station,
   trucks: [Reading],
   measure: Int,
   end: Int,
 ) -> Bool {
-  every weight in heaviest { weight <= top_measure }
-    and every slot in 0..min(end, segment_capacity) {
-      weights[slot] == measure_at(station, trucks, slot, measure)
-        and weights[slot] <= heaviest[slot % lanes]
-    }
+  every value in greatest { value <= top_measure } and every slot in 0..min(end, segment_capacity) {
+    values[slot] == measure_at(station, trucks, slot, measure)
+      and values[slot] <= greatest[slot % lanes]
+  }
 }
 
 proof fn counts_are_in_range(
@@ -242,21 +241,21 @@ proof fn counts_are_in_range(
   claim every count in thresholds.counts { 0 <= count <= seen.size }
 }
 
-proof fn weights_stand_for_trucks(
-  weights: [i32],
+proof fn values_stand_for_trucks(
+  values: [i32],
   station: Station,
   trucks: [Reading],
   measure: Int,
   limit: Int,
 ) {
   require limit >= 0,
-    every slot, weight in weights { weight == measure_at(station, trucks, slot, measure) }
-  decreases weights.size
-  claim weights.count(weight => weight > limit)
-    == number_over(station, trucks[..min(weights.size, trucks.size)], measure, limit)
+    every slot, value in values { value == measure_at(station, trucks, slot, measure) }
+  decreases values.size
+  claim values.count(value => value > limit)
+    == number_over(station, trucks[..min(values.size, trucks.size)], measure, limit)
 
-  if weights.size > 0 {
-    weights_stand_for_trucks(weights[..weights.size - 1], station, trucks, measure, limit)
+  if values.size > 0 {
+    values_stand_for_trucks(values[..values.size - 1], station, trucks, measure, limit)
   }
 }
 
@@ -267,23 +266,23 @@ proof fn measure_is_tested(
   seen: [Reading],
   tested: [Reading],
   measure: Int,
-  weights: [i32],
+  values: [i32],
 ) {
   require has_counted(before, station, seen, measure),
     after.limits == before.limits,
-    tested.size <= weights.size
-  require every slot, weight in weights { weight == measure_at(station, tested, slot, measure) }
-  require every rank, limit in after.limits { are_over(after.trucks_over(rank), weights, limit) }
+    tested.size <= values.size
+  require every slot, value in values { value == measure_at(station, tested, slot, measure) }
+  require every rank, limit in after.limits { are_over(after.trucks_over(rank), values, limit) }
   require every rank, limit in after.limits {
-    after.counts[rank] == before.counts[rank] + count_above(weights, limit)
+    after.counts[rank] == before.counts[rank] + count_above(values, limit)
   }
 
   claim has_tested(after, station, seen, tested, measure)
 
   prove every limit in after.limits {
-    count_above(weights, limit) == number_over(station, tested, measure, limit)
+    count_above(values, limit) == number_over(station, tested, measure, limit)
   } by {
-    weights_stand_for_trucks(weights, station, tested, measure, limit)
+    values_stand_for_trucks(values, station, tested, measure, limit)
   }
 }
 

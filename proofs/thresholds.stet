@@ -1,4 +1,4 @@
-// Why comparing weights a digit at a time, on bit sets, is the same as comparing them as numbers.
+// Why comparing values a digit at a time, on bit sets, is the same as comparing them as numbers.
 
 part of thresholds
 
@@ -33,16 +33,16 @@ proof fn digit_has_four_bits(number: u32, place: Place) {
       + 8 * Int(has_bit(number, 4 * place + 3))
 }
 
-// What each slot's truck weighs above `lowest`, or 0.
-spec fn excesses_of(weights: [i32], lowest: i32) -> List<u32> {
+// How far each slot's truck is above `lowest`, or 0.
+spec fn excesses_of(values: [i32], lowest: i32) -> List<u32> {
   opaque
 
   claim result.size == segment_capacity
   claim every slot, excess in result {
-    excess == if slot < weights.size { max(weights[slot] - lowest, 0) } else { 0 }
+    excess == if slot < values.size { max(values[slot] - lowest, 0) } else { 0 }
   }
 
-  range_list(0, segment_capacity).map(slot => u32(max((weights.get(slot) else lowest) - lowest, 0)))
+  range_list(0, segment_capacity).map(slot => u32(max((values.get(slot) else lowest) - lowest, 0)))
 }
 
 // Whether one word of a set has the trucks whose excess has this bit.
@@ -222,14 +222,14 @@ internal proof fn set_counts_items<T: Exact>(trucks: TruckSet, items: [T], is_in
   words_count_items(trucks, items, is_in, set_words)
 }
 
-proof fn excess_decides(trucks: TruckSet, weights: [i32], lowest: i32, limit: Int) {
-  require lowest <= limit, weights.size <= segment_capacity
+proof fn excess_decides(trucks: TruckSet, values: [i32], lowest: i32, limit: Int) {
+  require lowest <= limit, values.size <= segment_capacity
   require every slot in 0..segment_capacity {
-    has_truck(trucks, slot) == (excesses_of(weights, lowest)[slot] > limit - lowest)
+    has_truck(trucks, slot) == (excesses_of(values, lowest)[slot] > limit - lowest)
   }
 
-  claim are_over(trucks, weights, limit)
-    and size_of(trucks) == count_above(weights, limit) <= segment_capacity
+  claim are_over(trucks, values, limit)
+    and size_of(trucks) == count_above(values, limit) <= segment_capacity
 
-  set_counts_items(trucks, weights, weight => weight > limit)
+  set_counts_items(trucks, values, value => value > limit)
 }
