@@ -4,20 +4,21 @@
 part proofs/batch
 
 import masks
+import ./blocks { Block, Weights, is_in_lane, lanes }
 import ./bridge
 import ./calibration { corrected }
-import ./kernel {
-  Block, Job, Platform, ReasonBits, Scale, Weighed, Weights, bit_if, bit_of, bits_name_a_reason,
-  by_measure, flaws_follow_the_rules, is_in_lane, lanes, measure_at, measure_count, overloads,
-  reason_can_be_added,
+import ./kernel { Job, Platform, Scale, flaws_follow_the_rules }
+import ./measures {
+  Weighed, by_measure, measure_at, measure_count, measure_decides_reason, measures_decide_the_stop,
+  overloads,
 }
 import ./page { BinNumber, Page, impossible_bin, incomplete_bin, page_size }
 import ./proofs/arrivals {
   Arrival, bin_limit, by_bin, count_in, in_bin, lower_bins_come_first, truck_is_listed, trucks_of,
 }
 import ./proofs/bits { are_left, low_bits_are_kept, mask_counts_items }
-import ./proofs/measures { measure_decides_reason, measures_decide_the_stop }
 import ./reading { Reading, Spacing, has_only_flaw, is_sound }
+import ./reason_bits { ReasonBits, bit_if, bit_of, bits_name_a_reason, reason_can_be_added }
 import ./rules { has_reason, is_stopped, is_verdict_on, spacings_of, weights_of }
 import ./segment { Segment, row_size, segment_capacity }
 import ./station { Limit, Limits, Percentage, Setting, Station }

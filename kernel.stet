@@ -5,41 +5,26 @@
 part proofs/kernel
 
 import masks
+import ./blocks { Block, Weights, is_in_lane, lanes, top_weight }
 import ./bridge { allowance_for, least_allowance, lighter_and_longer_runs_fit, tandem_span }
 import ./calibration { CombinedFactor, unity }
-import ./proofs/measures {
-  Axles, axles_of, group_is_the_longest_run, is_within, is_within_formula, is_within_weights,
-  measure_of, profile_of, sums_are_bounded, top_weight, worse_axles_measure_more,
+import ./measures {
+  Axles, MeasureCount, Weighed, axles_of, bridge_measure, group_is_the_longest_run,
+  includes_formula, is_within, is_within_formula, is_within_weights, measure_at, measure_count,
+  measure_of, profile_of, sums_are_bounded, weight_measure_count, worse_axles_measure_more,
 }
 import ./reading { AxleCount, Reading, has_flaw, is_entry_plausible, is_sound }
-import ./rules { excess_of, formula, spacings_of, temperature_of, weights_of }
+import ./reason_bits { ReasonBits, bit_if, bit_of, reason_can_be_added }
+import ./rules { excess_of, spacings_of, temperature_of, weights_of }
 import ./runs { empty_truck_needs_nothing, lane_of, need_decides_the_formula, percentages_needed }
 import ./segment {
   Column, Segment, Slot, Span, TruckCount, cell_of, column_count, has_axles, is_spacing,
   load_column, lowest_temperature, row_size, segment_capacity, spacing_column, span_has_cell,
   speed_column, temperature_column,
 }
-import ./station { Limit, Limits, Percentage, Station, no_limit }
+import ./station { Limits, Percentage, Station }
 import ./traffic { Binned }
 import ./verdict { Reason }
-
-// The number of trucks in a block, which are weighed at once.
-internal const lanes = 16
-
-// A block's number in its segment.
-internal type Block = Int where 0 <= it < segment_capacity / lanes
-
-// One corrected weight for each truck in a block.
-internal type Weights = [i32; lanes]
-
-// A set of reasons, with a bit for each.
-internal type ReasonBits = u16
-
-internal inline fn bit_of(reason: Reason) -> ReasonBits { u16(1) << Int(reason) }
-
-internal inline fn bit_if(applies: Bool, reason: Reason) -> ReasonBits {
-  if applies { bit_of(reason) } else { 0 }
-}
 
 // The stored values that a station believes in one column, and the reason that it gives any other.
 data Range { low: u16, high: u16, flaw: Reason }
@@ -523,53 +508,9 @@ internal spec fn Platform.has_loaded(
     and (not includes_formula(measures) or @has_spacings(segment))
 }
 
-// A measure is what one limit applies to: a truck's heaviest axle, tandem, tridem or larger group,
-// its total, or the bridge percentage that it needs. These are the reasons for being over each.
-internal const overloads: [Reason; 6] = [
-  :over_single,
-  :over_tandem,
-  :over_tridem,
-  :over_quad,
-  :over_total,
-  :over_bridge,
-]
-
-internal const measure_count = overloads.size
-
-// A measure's place in that table.
-internal type Measure = Int where 0 <= it < measure_count
-
-// The weights come first, so that a weighing can stop short of the bridge formula.
-internal const weight_measure_count = 5
-internal const bridge_measure: Measure = 5
-
-// How many measures a weighing finds: just the weights, or all of them.
-internal type MeasureCount = Int where weight_measure_count <= it <= measure_count
-
-internal inline fn includes_formula(measures: MeasureCount) -> Bool { bridge_measure < measures }
-
-// Each measure's limit. With the formula off, there's no limit on the percentage that a truck
-// needs.
-internal fn by_measure(limits: Limits) -> [Limit; measure_count] {
-  bridge: Limit = if limits.bridge is :on(percentage) { percentage } else { no_limit }
-  [limits.single, limits.tandem, limits.tridem, limits.quad, limits.total, bridge]
-}
-
-// One measure of each truck in a block, in pounds or as a percentage. It's 0 where the truck has no
-// such group.
-internal type Values = [i32; lanes]
-
-// Every measure of each truck in a block.
-internal type Weighed = [Values; measure_count]
-
 // The weight of a run of axles that doesn't exist. It stays negative whatever axles are added to
 // it.
 const no_run = i32(-1_000_000_000)
-
-// A measure of the truck in a slot, or 0 if the slot is empty.
-internal spec fn measure_at(station: Station, trucks: [Reading], slot: Int, measure: Int) -> Int {
-  if 0 <= slot < trucks.size { measure_of(station, trucks[slot], measure) } else { 0 }
-}
 
 // Finds one block's first few measures, and leaves any other at 0. Each axle's corrected weights go
 // in `kept`, unless that's empty, which it can't be for the bridge formula.
@@ -636,10 +577,6 @@ internal inline fn Platform.weigh(
   }
 
   [single, tandem, tridem, quad, total, bridge]
-}
-
-internal spec fn is_in_lane(rows: [Weights], lane: masks.Lane16, weights: [Int]) -> Bool {
-  rows.size == weights.size and every axle, row in rows { row[lane] == weights[axle] }
 }
 
 inline fn Platform.weigh_lanes(

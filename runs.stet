@@ -5,11 +5,10 @@
 
 part proofs/runs
 
+import ./blocks { Block, Values, Weights, lanes, top_weight }
 import ./bridge {
   allowance_step, short_run_allowance, tandem_span, two_tandems_allowance, two_tandems_feet,
 }
-import ./kernel { Block, Values, Weights, lanes }
-import ./proofs/measures { top_weight }
 import ./reading { most_axles }
 import ./rules { allowance_of, breaks_formula, excess_of, formula, is_judged_run }
 import ./segment { Column, Slot, column_count, spacing_column }

@@ -1,10 +1,12 @@
 // The reasons and weights of the trucks that a batch calls in.
 
 import masks
-import ./kernel { ReasonBits, Weights, is_in_lane, measure_count }
+import ./blocks { Weights, is_in_lane }
+import ./measures { measure_count }
 import ./page { page_size }
 import ./proofs/bits { are_left }
 import ./reading { Reading, most_axles }
+import ./reason_bits { ReasonBits }
 import ./rules { has_reason, is_stopped, weights_of }
 import ./station { Station }
 import ./verdict { Reason, are_in_order }

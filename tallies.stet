@@ -5,19 +5,18 @@ part proofs/tallies
 
 import arrays
 import masks
-import ./kernel {
-  Block, Job, MeasureCount, Platform, ReasonBits, Scale, Values, Weighed, Weights, bit_of,
-  bridge_measure, by_measure, flaws_follow_the_rules, includes_formula, lanes, measure_at,
-  measure_count, overloads, weight_measure_count,
+import ./blocks { Block, Values, Weights, lanes }
+import ./kernel { Job, Platform, Scale, flaws_follow_the_rules }
+import ./measures {
+  MeasureCount, Weighed, bridge_measure, by_measure, includes_formula, is_within, is_within_formula,
+  measure_at, measure_count, measure_decides_reason, measure_of, measures_decide_the_stop,
+  overloads, top_measure, weight_measure_count,
 }
 import ./page { Page, impossible_bin, incomplete_bin, page_size }
 import ./proofs/arrivals { bin_limit, by_bin, in_bin, listing_is_a_permutation, trucks_of }
 import ./proofs/bits { are_left }
-import ./proofs/measures {
-  is_within, is_within_formula, measure_decides_reason, measure_of, measures_decide_the_stop,
-  top_measure,
-}
 import ./reading { Reading, has_flaw, has_only_flaw, is_sound }
+import ./reason_bits { ReasonBits, bit_of }
 import ./rules { has_reason, is_stopped }
 import ./segment { Segment, TruckCount, row_size, segment_capacity }
 import ./station { Limits, Station, stricter }

@@ -226,21 +226,6 @@ spec fn Scale.is_flaw_at(self, truck: Reading, column: Size, reason: Reason) -> 
   range.flaw == reason and not (range.low <= cell_of(truck, column) <= range.high)
 }
 
-internal proof fn reason_can_be_added(bits: ReasonBits, applies: Bool, added: Reason) {
-  spec more = bits | bit_if(applies, added)
-
-  claim every reason: Reason {
-    has_bit(more, Int(reason)) == (has_bit(bits, Int(reason)) or (applies and reason == added))
-  }
-
-  claim bits >= 1 << Reason.all.size or more < 1 << Reason.all.size
-}
-
-internal proof fn bits_name_a_reason(bits: ReasonBits) {
-  require bits < 1 << Reason.all.size
-  claim (bits == 0) == every reason: Reason { not has_bit(bits, Int(reason)) }
-}
-
 proof fn flaws_are_gathered(scale: Scale, truck: Reading, end: Int, reason: Reason) {
   require 0 <= end < segment_capacity
   decreases end

@@ -1,58 +1,48 @@
 // The rules speak of every run of axles, but the kernel goes along a truck once and keeps its
 // heaviest run of each size. This shows that the two agree.
 
-import ../kernel {
-  Measure, bridge_measure, by_measure, measure_count, overloads, weight_measure_count,
-}
-import ../reading { Reading, is_sound }
-import ../rules {
-  closeness, has_reason, has_run_over, is_over, is_stopped, spacings_of, weights_of,
-}
-import ../runs { Profile, need_decides_the_formula, top_percentage }
-import ../station { Limits, Station }
+part of measures
 
-// No stored load times any factor comes to more.
-pub const top_weight = 262_140
-pub const top_measure = 255 * top_weight
+internal const top_measure = 255 * top_weight
 
-pub spec data Axles { weights: List<Int>, is_close: List<Bool> }
+internal spec data Axles { weights: List<Int>, is_close: List<Bool> }
 
-pub spec fn axles_of(station: Station, truck: Reading) -> Axles {
+internal spec fn axles_of(station: Station, truck: Reading) -> Axles {
   Axles { weights: weights_of(station, truck), is_close: closeness(station, truck) }
 }
 
-pub spec fn profile_of(station: Station, truck: Reading) -> Profile {
+internal spec fn profile_of(station: Station, truck: Reading) -> Profile {
   Profile { weights: weights_of(station, truck), spacings: spacings_of(truck) }
 }
 
-pub spec fn Axles.is_valid(self) -> Bool {
+internal spec fn Axles.is_valid(self) -> Bool {
   @is_close.size + 1 == @weights.size <= 255
     and every weight in @weights { 0 <= weight <= top_weight }
 }
 
-pub spec fn Axles.weight(self, axle: Int) -> Int {
+internal spec fn Axles.weight(self, axle: Int) -> Int {
   if 0 <= axle < @weights.size { @weights[axle] } else { 0 }
 }
 
 // Whether an axle is in one group with the axle in front of it.
-pub spec fn Axles.is_joined(self, axle: Int) -> Bool {
+internal spec fn Axles.is_joined(self, axle: Int) -> Bool {
   0 < axle <= @is_close.size and @is_close[axle - 1]
 }
 
 // The number of axles in this one's group, up to and including it.
-pub spec fn Axles.group_size(self, axle: Int) -> Int {
+internal spec fn Axles.group_size(self, axle: Int) -> Int {
   claim 1 <= result <= max(1, axle + 1)
 
   if @is_joined(axle) { @group_size(axle - 1) + 1 } else { 1 }
 }
 
-pub spec fn Axles.group_weight(self, axle: Int) -> Int {
+internal spec fn Axles.group_weight(self, axle: Int) -> Int {
   if @is_joined(axle) { @group_weight(axle - 1) + @weight(axle) } else { @weight(axle) }
 }
 
 // The weight of the single, tandem, tridem or larger group that ends at this axle, or 0 if none
 // does.
-pub spec fn Axles.run(self, measure: Int, axle: Int) -> Int {
+internal spec fn Axles.run(self, measure: Int, axle: Int) -> Int {
   if @group_size(axle) <= measure { return 0 }
   match measure {
     0 => @weight(axle)
@@ -63,7 +53,7 @@ pub spec fn Axles.run(self, measure: Int, axle: Int) -> Int {
 }
 
 // A measure of the axles before `end`.
-pub spec fn Axles.measure(self, measure: Int, end: Int) -> Int {
+internal spec fn Axles.measure(self, measure: Int, end: Int) -> Int {
   decreases end
 
   if end <= 0 { return 0 }
@@ -72,7 +62,7 @@ pub spec fn Axles.measure(self, measure: Int, end: Int) -> Int {
 }
 
 // A truck that isn't believed weighs nothing.
-pub spec fn measure_of(station: Station, truck: Reading, measure: Int) -> Int {
+internal spec fn measure_of(station: Station, truck: Reading, measure: Int) -> Int {
   opaque
 
   claim if 0 <= measure < measure_count { 0 <= result <= top_measure } by {
@@ -89,28 +79,33 @@ pub spec fn measure_of(station: Station, truck: Reading, measure: Int) -> Int {
   axles_of(station, truck).measure(measure, truck.loads.size)
 }
 
-pub spec fn is_within(station: Station, truck: Reading, limits: Limits) -> Bool {
+// A measure of the truck in a slot, or 0 if the slot is empty.
+internal spec fn measure_at(station: Station, trucks: [Reading], slot: Int, measure: Int) -> Int {
+  if 0 <= slot < trucks.size { measure_of(station, trucks[slot], measure) } else { 0 }
+}
+
+internal spec fn is_within(station: Station, truck: Reading, limits: Limits) -> Bool {
   every measure in 0..measure_count {
     measure_of(station, truck, measure) <= by_measure(limits)[measure]
   }
 }
 
-pub spec fn is_within_weights(station: Station, truck: Reading, limits: Limits) -> Bool {
+internal spec fn is_within_weights(station: Station, truck: Reading, limits: Limits) -> Bool {
   every measure in 0..weight_measure_count {
     measure_of(station, truck, measure) <= by_measure(limits)[measure]
   }
 }
 
-pub spec fn is_within_formula(station: Station, truck: Reading, limits: Limits) -> Bool {
+internal spec fn is_within_formula(station: Station, truck: Reading, limits: Limits) -> Bool {
   measure_of(station, truck, bridge_measure) <= by_measure(limits)[bridge_measure]
 }
 
-pub proof fn sound_axles_are_valid(station: Station, truck: Reading) {
+internal proof fn sound_axles_are_valid(station: Station, truck: Reading) {
   require is_sound(truck, station)
   claim axles_of(station, truck).is_valid() and weights_of(station, truck).size == truck.loads.size
 }
 
-pub proof fn sums_are_bounded(axles: Axles, end: Int) {
+internal proof fn sums_are_bounded(axles: Axles, end: Int) {
   require axles.is_valid(), 0 <= end
   decreases end
   claim 0 <= axles.group_weight(end - 1) <= end * top_weight
@@ -119,7 +114,7 @@ pub proof fn sums_are_bounded(axles: Axles, end: Int) {
   if end > 0 { sums_are_bounded(axles, end - 1) }
 }
 
-pub spec fn Axles.is_no_worse(self, worst: Axles) -> Bool {
+internal spec fn Axles.is_no_worse(self, worst: Axles) -> Bool {
   @is_valid()
     and worst.is_valid()
     and @weights.size == worst.weights.size
@@ -127,7 +122,7 @@ pub spec fn Axles.is_no_worse(self, worst: Axles) -> Bool {
     and every gap, is_close in @is_close { not is_close or worst.is_close[gap] }
 }
 
-pub proof fn worse_axles_measure_more(axles: Axles, worst: Axles, end: Int) {
+internal proof fn worse_axles_measure_more(axles: Axles, worst: Axles, end: Int) {
   require axles.is_no_worse(worst), 0 <= end
   decreases end
   claim axles.group_size(end - 1) <= worst.group_size(end - 1)
@@ -139,7 +134,7 @@ pub proof fn worse_axles_measure_more(axles: Axles, worst: Axles, end: Int) {
   if end > 0 { worse_axles_measure_more(axles, worst, end - 1) }
 }
 
-pub proof fn group_is_the_longest_run(axles: Axles, first: Int, last: Int) {
+internal proof fn group_is_the_longest_run(axles: Axles, first: Int, last: Int) {
   require axles.is_valid(), 0 <= first <= last < axles.weights.size
   decreases last
 
@@ -215,7 +210,7 @@ proof fn measure_decides_overload(axles: Axles, limits: Limits, measure: Measure
 }
 
 // With any limits, a truck has a measure's reason just when that measure is over its limit.
-pub proof fn measure_decides_reason(
+internal proof fn measure_decides_reason(
   station: Station,
   limits: Limits,
   truck: Reading,
@@ -235,7 +230,7 @@ pub proof fn measure_decides_reason(
   }
 }
 
-pub proof fn measures_decide_the_stop(station: Station, limits: Limits, truck: Reading) {
+internal proof fn measures_decide_the_stop(station: Station, limits: Limits, truck: Reading) {
   spec changed = Station { ..station, limits }
   spec is_believed = is_sound(truck, station)
 
