@@ -7,7 +7,8 @@ import masks
 import ./blocks { Block, Weights, is_in_lane, lanes }
 import ./bridge
 import ./calibration { corrected }
-import ./kernel { Job, Platform, Scale, flaws_follow_the_rules }
+import ./jobs { Job, jobs_for }
+import ./kernel { Platform }
 import ./measures {
   Weighed, by_measure, measure_at, measure_count, measure_decides_reason, measures_decide_the_stop,
   overloads,
@@ -20,6 +21,7 @@ import ./proofs/bits { are_left, low_bits_are_kept, mask_counts_items }
 import ./reading { Reading, Spacing, has_only_flaw, is_sound }
 import ./reason_bits { ReasonBits, bit_if, bit_of, bits_name_a_reason, reason_can_be_added }
 import ./rules { has_reason, is_stopped, is_verdict_on, spacings_of, weights_of }
+import ./scale { Scale, flaws_follow_the_rules }
 import ./segment { Segment, row_size, segment_capacity }
 import ./station { Limit, Limits, Percentage, Setting, Station }
 import ./stops { Stops, are_reasons, too_heavy }
@@ -153,7 +155,7 @@ fn Found.add_page(edit self, settings: Settings, page: Page, segments: [Binned])
   @call_in_bin(page, impossible_bin, :implausible_axle_count)
 
   var platform = Platform()
-  for at, job in settings.scale.jobs(segments, settings.limits) {
+  for at, job in jobs_for(settings.scale, segments, settings.limits) {
     invariant @stops.station == old @stops.station and @trucks == listed(arrivals, segments[..at])
     invariant @has_called_in(@trucks.size) and are_starts(@bin_starts, arrivals, @trucks.size)
 

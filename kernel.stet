@@ -6,315 +6,22 @@ part proofs/kernel
 
 import masks
 import ./blocks { Block, Weights, is_in_lane, lanes, top_weight }
-import ./bridge { allowance_for, least_allowance, lighter_and_longer_runs_fit, tandem_span }
-import ./calibration { CombinedFactor, unity }
+import ./calibration { unity }
+import ./jobs { Job }
 import ./measures {
   Axles, MeasureCount, Weighed, axles_of, bridge_measure, group_is_the_longest_run,
-  includes_formula, is_within, is_within_formula, is_within_weights, measure_at, measure_count,
-  measure_of, profile_of, sums_are_bounded, weight_measure_count, worse_axles_measure_more,
+  includes_formula, measure_at, measure_count, profile_of, sums_are_bounded, weight_measure_count,
 }
-import ./reading { AxleCount, Reading, has_flaw, is_entry_plausible, is_sound }
-import ./reason_bits { ReasonBits, bit_if, bit_of, reason_can_be_added }
-import ./rules { excess_of, spacings_of, temperature_of, weights_of }
-import ./runs { empty_truck_needs_nothing, lane_of, need_decides_the_formula, percentages_needed }
+import ./reading { AxleCount, Reading, is_sound }
+import ./reason_bits { ReasonBits, bit_of }
+import ./rules { spacings_of, weights_of }
+import ./runs { empty_truck_needs_nothing, lane_of, percentages_needed }
+import ./scale {
+  Scale, cells_give_axles, cells_give_spacings, flaws_follow_the_rules, scaled, times,
+}
 import ./segment {
-  Column, Segment, Slot, Span, TruckCount, cell_of, column_count, has_axles, is_spacing,
-  load_column, lowest_temperature, row_size, segment_capacity, spacing_column, span_has_cell,
-  speed_column, temperature_column,
-}
-import ./station { Limits, Percentage, Station }
-import ./traffic { Binned }
-import ./verdict { Reason }
-
-// The stored values that a station believes in one column, and the reason that it gives any other.
-data Range { low: u16, high: u16, flaw: Reason }
-
-fn Range.new(low: Int, high: Int, flaw: Reason) -> Range {
-  Range { low: u16(low), high: u16(high), flaw }
-}
-
-spec fn Range.runs(self, low: Int, high: Int, flaw: Reason) -> Bool {
-  @low == low and @high == high and @flaw == flaw
-}
-
-inline fn Range.flaw_in(self, value: u16) -> ReasonBits {
-  bit_if((value < @low) | (value > @high), @flaw)
-}
-
-inline fn Range.covers(self, span: Span) -> Bool { @low <= span.low and span.high <= @high }
-
-// The settings that weighing depends on, in the widths that the lanes have. The limits aren't among
-// them, so a replay can weigh a truck once and then try it against many.
-internal type Scale {
-  // The factor for each stored speed and temperature, or 0 for one that's implausible. While a
-  // temperature is entered, every plausible one has the entered one's factor.
-  by_speed: [u16; 256],
-  by_temperature: [u16; 256],
-  max_axles: Int,
-  loads: Range,
-  spacings: Range,
-  speeds: Range,
-  temperatures: Range,
-  group_spacing: u16,
-  internal readonly station: ProofOnly<Station>,
-}
-  claim every at in 0..256 {
-    @by_speed[at] <= 2 * unity and @by_temperature[at] <= 2 * unity
-  }
-  claim every speed in @station.plausible.min_speed..@station.plausible.max_speed + 1 {
-    @by_speed[speed] == @station.calibration.by_speed.factor_at(speed)
-  }
-  claim every degrees in @station.plausible.min_temperature
-      ..@station.plausible.max_temperature + 1 {
-        @by_temperature[degrees - lowest_temperature]
-          == @station.calibration.by_temperature.factor_at(@station.pavement_temperature(degrees))
-      }
-  claim @max_axles == @station.plausible.max_axles and @group_spacing == @station.group_spacing
-  claim @loads.runs(@station.plausible.min_load, @station.plausible.max_load, :implausible_load)
-  claim @spacings.runs(
-    @station.plausible.min_spacing, @station.plausible.max_spacing, :implausible_spacing,
-  )
-  claim @speeds.runs(@station.plausible.min_speed, @station.plausible.max_speed, :implausible_speed)
-  claim if is_entry_plausible(@station) {
-    @temperatures.runs(
-      @station.plausible.min_temperature - lowest_temperature,
-      @station.plausible.max_temperature - lowest_temperature,
-      :implausible_temperature,
-    )
-  } else {
-    @temperatures.runs(1, 0, :implausible_temperature)
-  }
-
-internal fn Scale.new(station: Station) -> Scale {
-  claim result.station == station
-  claim never panics
-
-  plausible = station.plausible
-
-  var by_speed = [u16(0); 256], by_temperature = [u16(0); 256]
-  for speed in plausible.min_speed..=plausible.max_speed {
-    by_speed[speed] = u16(station.calibration.by_speed.factor_at(speed))
-  }
-
-  for degrees in plausible.min_temperature..=plausible.max_temperature {
-    by_temperature[degrees - lowest_temperature] =
-      u16(station.calibration.by_temperature.factor_at(station.pavement_temperature(degrees)))
-  }
-
-  temperatures = if station.doubts_entered_temperature() {
-    Range(1, 0, :implausible_temperature)  // This is empty, so every truck gets the flaw.
-  } else {
-    Range(
-      plausible.min_temperature - lowest_temperature,
-      plausible.max_temperature - lowest_temperature,
-      :implausible_temperature,
-    )
-  }
-
-  Scale {
-    by_speed,
-    by_temperature,
-    max_axles: plausible.max_axles,
-    loads: Range(plausible.min_load, plausible.max_load, :implausible_load),
-    spacings: Range(plausible.min_spacing, plausible.max_spacing, :implausible_spacing),
-    speeds: Range(plausible.min_speed, plausible.max_speed, :implausible_speed),
-    temperatures,
-    group_spacing: u16(station.group_spacing),
-    station: proof_only(station),
-  }
-}
-
-fn Scale.range_of(self, column: Size) -> Range {
-  if column == speed_column { return @speeds }
-  if column == temperature_column { return @temperatures }
-  if is_spacing(column) { @spacings } else { @loads }
-}
-
-// The factor for a stored speed and temperature that are plausible.
-internal fn Scale.factor(self, speed: u16, temperature: u16) -> CombinedFactor {
-  spec plausible = @station.plausible
-  spec degrees = lowest_temperature + temperature
-
-  proved require plausible.min_speed <= speed <= plausible.max_speed
-  proved require plausible.min_temperature <= degrees <= plausible.max_temperature
-  claim result == @station.calibration.factor(speed, @station.pavement_temperature(degrees))
-  claim never panics
-
-  scaled(@by_speed[speed], @by_temperature[temperature])
-}
-
-// Whether a truck in the segment could be over a weight limit. It weighs an imaginary truck that's
-// as bad as any that's believed: each axle has the greatest load and factor, and the shortest
-// spacing.
-simd fn Scale.may_be_over(self, segment: Segment, limits: Limits) -> Bool {
-  claim result or every truck in segment.trucks { is_within_weights(@station, truck, limits) }
-  claim never panics
-
-  if segment.axles > @max_axles { return false }
-
-  by_speed = greatest_in(@by_speed, segment.spans[speed_column])
-  by_temperature = greatest_in(@by_temperature, segment.spans[temperature_column])
-  factor = scaled(by_speed, by_temperature)
-  spec worst = @worst_in(segment, factor)
-
-  // These are the size and weight of the group so far, and the weights of the last two axles.
-  var group_size = 0, group = 0, last = 0, second_last = 0, total = 0
-  for axle in 0..segment.axles {
-    invariant group_size == if axle == 0 { 0 } else { worst.group_size(axle - 1) }
-    invariant group == worst.group_weight(axle - 1) and total == worst.measure(4, axle)
-    invariant last == worst.weight(axle - 1) and second_last == worst.weight(axle - 2)
-    invariant worst.measure(0, axle) <= limits.single and worst.measure(1, axle) <= limits.tandem
-    invariant worst.measure(2, axle) <= limits.tridem and worst.measure(3, axle) <= limits.quad
-
-    weight = @greatest_weight(segment, axle, factor)
-    prove weight == worst.weight(axle)
-    prove worst.is_joined(axle) == (axle > 0 and segment.spans[2 * axle + 1].low <= @group_spacing)
-    if axle > 0 and segment.spans[spacing_column(axle)].low > @group_spacing {
-      (group_size, group) = (0, 0)
-    }
-
-    group_size += 1
-    group += weight
-    total += weight
-    if weight > limits.single
-        or (group_size >= 2 and last + weight > limits.tandem)
-        or (group_size >= 3 and second_last + last + weight > limits.tridem)
-        or (group_size >= 4 and group > limits.quad) {
-      return true
-    }
-
-    (second_last, last) = (last, weight)
-  }
-
-  prove every slot, truck in segment.trucks {
-    total > limits.total or is_within_weights(@station, truck, limits)
-  } by {
-    no_truck_is_worse(self, segment, by_speed, by_temperature, slot)
-  }
-
-  total > limits.total
-}
-
-// Whether a truck in the segment could be over the bridge formula, going by the same imaginary one.
-// A real truck's longer spacings could take a pair past 96 in, or part its tandems. So every run is
-// judged here, and none gets the exception for two tandems.
-simd fn Scale.may_break_formula(self, segment: Segment, percentage: Percentage) -> Bool {
-  claim result
-    or every truck in segment.trucks { measure_of(@station, truck, bridge_measure) <= percentage }
-  claim never panics
-
-  if segment.axles > @max_axles { return false }
-
-  by_speed = greatest_in(@by_speed, segment.spans[speed_column])
-  by_temperature = greatest_in(@by_temperature, segment.spans[temperature_column])
-  factor = scaled(by_speed, by_temperature)
-
-  for first in 0..segment.axles {
-    // The runs that start further forward all fit.
-    invariant every done in 0..first {
-      every last in done + 1..segment.axles {
-        @worst_run_fits(segment, factor, percentage, done, last)
-      }
-    }
-
-    var weight = @greatest_weight(segment, first, factor), span = 0
-    for last in first + 1..segment.axles {
-      invariant weight == @top_weight_of(segment, factor, first, last - 1)
-        and span == low_span_of(segment, first, last - 1)
-      invariant every done in first + 1..last {
-        @worst_run_fits(segment, factor, percentage, first, done)
-      }
-
-      weight += @greatest_weight(segment, last, factor)
-      span += segment.spans[spacing_column(last)].low
-      shortest_judged = if last == first + 1 { max(span, tandem_span + 1) } else { span }
-      allowance = allowance_for(last + 1 - first, shortest_judged, false)
-      if 100 * weight > percentage * allowance { return true }
-    }
-  }
-
-  prove every slot, truck in segment.trucks {
-    measure_of(@station, truck, bridge_measure) <= percentage
-  } by {
-    no_truck_needs_more(self, segment, by_speed, by_temperature, percentage, slot)
-  }
-
-  false
-}
-
-inline fn Scale.greatest_weight(self, segment: Segment, axle: Size, factor: u32) -> Int {
-  proved require axle < segment.axles, factor <= 4 * unity
-
-  Int(scaled(min(segment.spans[load_column(axle)].high, @loads.high), factor))
-}
-
-inline fn greatest_in(factors: [u16; 256], span: Span) -> u16 {
-  proved require every factor in factors { factor <= 2 * unity }
-  claim is_top_of(factors, span, result) and result <= 2 * unity
-
-  var greatest = u16(0)
-  for at in 0..256 {
-    is_inside = (span.low <= u16(at)) & (u16(at) <= span.high)
-    greatest = max(greatest, if is_inside { factors[at] } else { 0 })
-  }
-
-  greatest
-}
-
-// What a segment needs. Every one is inspected for flaws, and each case adds to the one before it.
-internal type Work = inspect | weigh | weigh_with_formula
-
-internal data Job {
-  bin: Size,
-  segment: read Segment,
-  work: Work,
-  upcoming: read Segment,  // The next that needs weighing, which is worth loading ahead of time.
-}
-
-// How many of the measures its weighing has to find.
-internal inline fn Job.measures(self) -> MeasureCount {
-  if @work is :weigh_with_formula { measure_count } else { weight_measure_count }
-}
-
-// Whether the job is for this segment, and only skips what no truck in it is over.
-internal spec fn Job.is_for(self, binned: Binned, station: Station, limits: Limits) -> Bool {
-  @bin == binned.bin and @segment.trucks == binned.segment.trucks and @is_safe(station, limits)
-}
-
-internal spec fn Job.is_safe(self, station: Station, limits: Limits) -> Bool {
-  match @work {
-    :inspect => every truck in @segment.trucks { is_within(station, truck, limits) }
-    :weigh => every truck in @segment.trucks { is_within_formula(station, truck, limits) }
-    :weigh_with_formula => true
-  }
-}
-
-// A job for each segment, in order. Those that are surely within `limits` don't need weighing.
-internal fn Scale.jobs(self, segments: [Binned], limits: Limits) -> List<Job> {
-  claim result.size == segments.size
-  claim every at, job in result { job.is_for(segments[at], @station, limits) }
-  claim never panics
-
-  var jobs = List<Job>(), last_heavy: Size = 0
-  jobs.reserve_exact(segments.size)
-  for at, binned in segments {
-    segment = binned.segment
-    work: Work = if limits.bridge is :on(percentage) and @may_break_formula(segment, percentage) {
-      :weigh_with_formula
-    } else if @may_be_over(segment, limits) {
-      :weigh
-    } else {
-      :inspect
-    }
-
-    jobs.push(Job { bin: binned.bin, segment, work, upcoming: segment })
-    if work is not :inspect {
-      jobs[last_heavy].upcoming = segment
-      last_heavy = at
-    }
-  }
-
-  jobs
+  Column, Segment, Slot, TruckCount, cell_of, column_count, is_spacing, load_column, row_size,
+  segment_capacity, spacing_column, span_has_cell, speed_column, temperature_column,
 }
 
 // One core's room to work on a segment. First `inspect` it. To weigh it, then `load` it and `weigh`
@@ -374,11 +81,6 @@ internal spec fn Platform.has_inspected(self, scale: Scale, segment: Segment) ->
   }
 }
 
-internal spec fn Scale.flaws_of(self, truck: Reading) -> ReasonBits {
-  if truck.loads.size > @max_axles { return bit_of(:implausible_axle_count) }
-  @flaws_before(truck, 2 * truck.loads.size + 1)
-}
-
 // A bit for each truck of one row in which `inspect` found a flaw.
 internal inline fn Platform.flawed_in(self, row: Size) -> u64 {
   require row < segment_capacity / row_size
@@ -387,13 +89,6 @@ internal inline fn Platform.flawed_in(self, row: Size) -> u64 {
   }
 
   masks.bitmask_x32(k => @flaws[row * row_size + k] != 0)
-}
-
-inline fn scaled(value: u32, factor: u32) -> u32 {
-  proved require value <= u16.max_value(), factor <= 4 * unity
-  claim result == times(value, factor)
-
-  (value *% factor +% unity / 2) / unity
 }
 
 // Unpacks the readings and finds their factors. A truck with a flaw gets a factor of 0, and so does
@@ -406,36 +101,36 @@ internal simd fn Platform.load(edit self, scale: Scale, job: Job) {
   segment = job.segment
   for column in 0..segment.spans.size {
     invariant @columns.size == old @columns.size
-    invariant every done in 0..column { scale.will_do(@columns[done], segment.trucks, done) }
+    invariant every done in 0..column { will_do(scale, @columns[done], segment.trucks, done) }
     invariant job.work is not :weigh_with_formula
       or every done in 0..column { is_exact(@columns[done], segment.trucks, done) }
 
-    scale.read_column(job, column, edit @columns[column])
+    read_column(scale, job, column, edit @columns[column])
   }
 
   spec unpacked = @columns
   proof {
-    unfold scale.will_do(@columns[speed_column], segment.trucks, speed_column)
-    unfold scale.will_do(@columns[temperature_column], segment.trucks, temperature_column)
+    unfold will_do(scale, @columns[speed_column], segment.trucks, speed_column)
+    unfold will_do(scale, @columns[temperature_column], segment.trucks, temperature_column)
   }
 
-  scale.look_up(job, edit @columns[speed_column], edit @columns[temperature_column])
+  look_up(scale, job, edit @columns[speed_column], edit @columns[temperature_column])
   combine(@columns[speed_column], @columns[temperature_column], @flaws, segment.size, edit @factors)
   prove every slot in 0..segment_capacity { @has_truck(scale, segment, slot) } by {
     slot_is_loaded(self, scale, segment, slot)
   }
 }
 
-inline fn Scale.read_column(self, job: Job, column: Size, edit values: Column) {
+inline fn read_column(scale: Scale, job: Job, column: Size, edit values: Column) {
   proved require column < job.segment.spans.size
-  claim @will_do(values, job.segment.trucks, column)
+  claim will_do(scale, values, job.segment.trucks, column)
   claim job.work is not :weigh_with_formula or is_exact(values, job.segment.trucks, column)
 
   span = job.segment.spans[column]
 
   // Usually two axles are close in every truck or in none. Then any one spacing will do, except for
   // the bridge formula.
-  are_alike = span.high <= @group_spacing or span.low > @group_spacing
+  are_alike = span.high <= scale.group_spacing or span.low > scale.group_spacing
   if is_spacing(column) and are_alike and job.work is not :weigh_with_formula {
     values.fill(span.low)
   } else {
@@ -445,21 +140,21 @@ inline fn Scale.read_column(self, job: Job, column: Size, edit values: Column) {
 
 // Replaces each speed and temperature with its factor. One that doesn't fit in a byte is a flaw, so
 // any factor will do for it.
-inline fn Scale.look_up(self, job: Job, edit speeds: Column, edit temperatures: Column) {
+inline fn look_up(scale: Scale, job: Job, edit speeds: Column, edit temperatures: Column) {
   spec end = job.segment.size.ceil_div(lanes) * lanes
 
-  claim is_looked_up(@by_speed, old speeds, speeds, end)
-  claim is_looked_up(@by_temperature, old temperatures, temperatures, end)
+  claim is_looked_up(scale.by_speed, old speeds, speeds, end)
+  claim is_looked_up(scale.by_temperature, old temperatures, temperatures, end)
 
   for block in 0..job.segment.size.ceil_div(lanes) {
-    invariant is_looked_up(@by_speed, old speeds, speeds, block * lanes)
-    invariant is_looked_up(@by_temperature, old temperatures, temperatures, block * lanes)
+    invariant is_looked_up(scale.by_speed, old speeds, speeds, block * lanes)
+    invariant is_looked_up(scale.by_temperature, old temperatures, temperatures, block * lanes)
 
     job.upcoming.prefetch_part(block, segment_capacity / lanes)
     at = block * lanes
     for k in 0..lanes {
-      speeds[at + k] = @by_speed[u8.wrap(speeds[at + k])]
-      temperatures[at + k] = @by_temperature[u8.wrap(temperatures[at + k])]
+      speeds[at + k] = scale.by_speed[u8.wrap(speeds[at + k])]
+      temperatures[at + k] = scale.by_temperature[u8.wrap(temperatures[at + k])]
     }
   }
 }

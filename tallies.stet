@@ -6,7 +6,8 @@ part proofs/tallies
 import arrays
 import masks
 import ./blocks { Block, Values, Weights, lanes }
-import ./kernel { Job, Platform, Scale, flaws_follow_the_rules }
+import ./jobs { Job, jobs_for }
+import ./kernel { Platform }
 import ./measures {
   MeasureCount, Weighed, bridge_measure, by_measure, includes_formula, is_within, is_within_formula,
   measure_at, measure_count, measure_decides_reason, measure_of, measures_decide_the_stop,
@@ -18,6 +19,7 @@ import ./proofs/bits { are_left }
 import ./reading { Reading, has_flaw, has_only_flaw, is_sound }
 import ./reason_bits { ReasonBits, bit_of }
 import ./rules { has_reason, is_stopped }
+import ./scale { Scale, flaws_follow_the_rules }
 import ./segment { Segment, TruckCount, row_size, segment_capacity }
 import ./station { Limits, Station, stricter }
 import ./thresholds {
@@ -344,7 +346,7 @@ fn Counter.add_page(edit self, edit room: Room, scale: Scale, page: Page, segmen
     page.unweighable[impossible_bin],
     proof_only(in_bin(page.arrivals, impossible_bin)),
   )
-  for at, job in scale.jobs(segments, @lowest) {
+  for at, job in jobs_for(scale, segments, @lowest) {
     invariant @seen == old @seen + listed(page.arrivals, segments[..at])
 
     proof listing_grows(page.arrivals, segments, at + 1)

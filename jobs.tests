@@ -1,4 +1,5 @@
 import ./calibration { Calibration }
+import ./reading { Reading }
 import ./station { Setting }
 import ./traffic { Traffic }
 
@@ -24,7 +25,7 @@ test "a segment whose worst values just meet the limits isn't weighed" {
   scale = Scale(Station { limits, calibration: Calibration {} })
   Traffic.of([reading]).with_segments(0, segments => {
     work: Work = if limits == met { :inspect } else { :weigh }
-    expect scale.jobs(segments, limits).map(job => job.work) == [work]
+    expect jobs_for(scale, segments, limits).map(job => job.work) == [work]
   })
 }
 
@@ -41,7 +42,7 @@ test "the bridge formula is only worked out if it's on, and a segment's worst va
   scale = Scale(Station { limits, calibration: Calibration {} })
   Traffic.of([reading]).with_segments(0, segments => {
     work: Work = if bridge == :on(99) { :weigh_with_formula } else { :inspect }
-    expect scale.jobs(segments, limits)[0].work == work
+    expect jobs_for(scale, segments, limits)[0].work == work
   })
 }
 
@@ -58,6 +59,6 @@ test "close axles only make a segment need the formula if they could be over 34,
   scale = Scale(Station { limits, calibration: Calibration {} })
   Traffic.of([reading]).with_segments(0, segments => {
     work: Work = if load == 12_001 { :weigh_with_formula } else { :weigh }
-    expect scale.jobs(segments, limits)[0].work == work
+    expect jobs_for(scale, segments, limits)[0].work == work
   })
 }
