@@ -7,6 +7,7 @@ import masks
 import ./blocks { Block, Weights, is_in_lane, lanes }
 import ./bridge
 import ./calibration { corrected }
+import ./flaws { has_only_flaw, is_sound }
 import ./jobs { Job, jobs_for }
 import ./kernel { Platform }
 import ./measures {
@@ -18,7 +19,7 @@ import ./proofs/arrivals {
   Arrival, bin_limit, by_bin, count_in, in_bin, lower_bins_come_first, truck_is_listed, trucks_of,
 }
 import ./proofs/bits { are_left, low_bits_are_kept, mask_counts_items }
-import ./reading { Reading, Spacing, has_only_flaw, is_sound }
+import ./reading { Reading, Spacing }
 import ./reason_bits { ReasonBits, bit_if, bit_of, bits_name_a_reason, reason_can_be_added }
 import ./rules { has_reason, is_stopped, is_verdict_on, spacings_of, weights_of }
 import ./scale { Scale, flaws_follow_the_rules }

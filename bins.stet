@@ -3,13 +3,12 @@
 part proofs/bins
 
 import ./page { impossible_bin }
-import ./reading {
-  AxleCount, Plausible, Reading, fewest_axles, has_every_value, measured, most_axles,
-}
+import ./reading { AxleCount, Reading, fewest_axles, has_every_value, measured, most_axles }
 import ./segment {
   Segment, Slot, cell_of, column_count, column_of, has_axles, load_column, lowest_temperature,
   row_size, segment_capacity, spacing_column, speed_column, temperature_column,
 }
+import ./station { Plausible }
 
 // Nearly every truck has at most this many axles.
 internal const most_usual_axles = 9

@@ -4,12 +4,13 @@ part proofs/jobs
 
 import ./bridge { allowance_for, least_allowance, lighter_and_longer_runs_fit, tandem_span }
 import ./calibration { unity }
+import ./flaws { is_sound }
 import ./measures {
   Axles, MeasureCount, axles_of, bridge_measure, is_within, is_within_formula, is_within_weights,
   measure_count, measure_of, profile_of, sound_axles_are_valid, weight_measure_count,
   worse_axles_measure_more,
 }
-import ./reading { Reading, is_sound }
+import ./reading { Reading }
 import ./rules { excess_of }
 import ./runs { Profile, need_decides_the_formula }
 import ./scale { Scale, cells_give_axles, cells_give_spacings, more_scales_to_more, scaled, times }

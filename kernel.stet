@@ -7,12 +7,13 @@ part proofs/kernel
 import masks
 import ./blocks { Block, Weights, is_in_lane, lanes, top_weight }
 import ./calibration { unity }
+import ./flaws { is_sound }
 import ./jobs { Job }
 import ./measures {
   Axles, MeasureCount, Weighed, axles_of, bridge_measure, group_is_the_longest_run,
   includes_formula, measure_at, measure_count, profile_of, sums_are_bounded, weight_measure_count,
 }
-import ./reading { AxleCount, Reading, is_sound }
+import ./reading { AxleCount, Reading }
 import ./reason_bits { ReasonBits, bit_of }
 import ./rules { spacings_of, weights_of }
 import ./runs { empty_truck_needs_nothing, lane_of, percentages_needed }

@@ -3,6 +3,7 @@ must only panic explicitly
 
 import ./bridge
 import ./calibration { corrected }
+import ./flaws { find_flaws }
 import ./reading { Reading, Spacing, measured, most_axles }
 import ./rules { has_run_over, is_over, is_verdict_on }
 import ./station { Limits, Station }
@@ -12,7 +13,7 @@ internal fn screen(station: Station, reading: Reading) -> Verdict {
   claim is_verdict_on(station, reading, result)
   claim never panics
 
-  flaws = reading.flaws(station)
+  flaws = find_flaws(reading, station)
   if not flaws.is_empty() { return Verdict { reasons: flaws, weights: [] } }
 
   temperature = station.pavement_temperature(measured(reading.temperature))

@@ -2,8 +2,8 @@
 // import it.
 
 import ./bridge { one_run_is_worst }
+import ./flaws { is_entry_plausible, is_sound }
 import ./plain { is_legal }
-import ./reading { is_entry_plausible, is_sound }
 import ./rules {
   allowance_of, breaks_formula, excess_of, formula, has_reason, is_stopped, is_verdict_on,
   is_worst_run, spacings_of, temperature_of, weights_of,

@@ -1,7 +1,8 @@
 // Says which verdict a truck has to get. The plain version, the batch and the replay are each
 // proved against this, and none of it is ever run.
 
-import ./reading { Reading, has_flaw, is_sound }
+import ./flaws { has_flaw, is_sound }
+import ./reading { Reading }
 import ./station { Limits, Station }
 import ./verdict { Reason, Run, Verdict, are_in_order }
 

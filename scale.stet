@@ -4,8 +4,9 @@ part proofs/scale
 
 import ./blocks { top_weight }
 import ./calibration { CombinedFactor, unity }
+import ./flaws { has_flaw, has_plausible_entry, is_entry_plausible, is_sound }
 import ./measures { axles_of }
-import ./reading { AxleCount, Reading, has_flaw, is_entry_plausible, is_sound }
+import ./reading { AxleCount, Reading }
 import ./reason_bits { ReasonBits, bit_if, bit_of, reason_can_be_added }
 import ./rules { spacings_of, temperature_of }
 import ./segment {
@@ -92,7 +93,7 @@ internal fn Scale.new(station: Station) -> Scale {
       u16(station.calibration.by_temperature.factor_at(station.pavement_temperature(degrees)))
   }
 
-  temperatures = if station.doubts_entered_temperature() {
+  temperatures = if not has_plausible_entry(station) {
     Range(1, 0, :implausible_temperature)  // This is empty, so every truck gets the flaw.
   } else {
     Range(

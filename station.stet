@@ -1,8 +1,8 @@
 // A weigh station's settings.
 
 import ./bridge { tandem_span }
-import ./calibration { Calibration }
-import ./reading { Plausible, Temperature }
+import ./calibration { Calibration, Load }
+import ./reading { AxleCount, Spacing, Speed, Temperature }
 
 // This is far above anything that a truck can measure.
 internal const no_limit = 1_000_000_000
@@ -47,18 +47,25 @@ internal fn stricter(a: Limits, b: Limits) -> Limits {
   }
 }
 
+// The readings that a station believes. Each range includes both of its ends.
+pub data Plausible {
+  max_axles: AxleCount = 13,
+  min_load: Load = 500,
+  max_load: Load = 50_000,
+  min_spacing: Spacing = 24,
+  max_spacing: Spacing = 720,
+  min_speed: Speed = 10,
+  max_speed: Speed = 100,
+  min_temperature: Temperature = -40,
+  max_temperature: Temperature = 170,
+}
+
 pub data Station {
   limits: Limits,
   calibration: Calibration,
   group_spacing: GroupSpacing = 96,  // Neighboring axles at most this far apart are in a group.
   plausible: Plausible = Plausible {},
   entered_temperature: Setting<Temperature> = :off,  // The pavement's, as an officer measured it.
-}
-
-// While this is true, no truck is weighed.
-internal fn Station.doubts_entered_temperature(self) -> Bool {
-  @entered_temperature is :on(entered)
-    and (entered < @plausible.min_temperature or entered > @plausible.max_temperature)
 }
 
 // The temperature that a truck's loads are corrected for. What the probe said has to be plausible,

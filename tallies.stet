@@ -6,6 +6,7 @@ part proofs/tallies
 import arrays
 import masks
 import ./blocks { Block, Values, Weights, lanes }
+import ./flaws { has_flaw, has_only_flaw, is_sound }
 import ./jobs { Job, jobs_for }
 import ./kernel { Platform }
 import ./measures {
@@ -16,7 +17,7 @@ import ./measures {
 import ./page { Page, impossible_bin, incomplete_bin, page_size }
 import ./proofs/arrivals { bin_limit, by_bin, in_bin, listing_is_a_permutation, trucks_of }
 import ./proofs/bits { are_left }
-import ./reading { Reading, has_flaw, has_only_flaw, is_sound }
+import ./reading { Reading }
 import ./reason_bits { ReasonBits, bit_of }
 import ./rules { has_reason, is_stopped }
 import ./scale { Scale, flaws_follow_the_rules }

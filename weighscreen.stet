@@ -25,13 +25,13 @@ pub type Spacing = reading.Spacing
 pub type Speed = reading.Speed
 pub type Temperature = reading.Temperature
 pub type Reading = reading.Reading
-pub type Plausible = reading.Plausible
 
 pub type Limit = station.Limit
 pub type Percentage = station.Percentage
 pub type GroupSpacing = station.GroupSpacing
 pub type Setting<T> = station.Setting<T>
 pub type Limits = station.Limits
+pub type Plausible = station.Plausible
 pub type Station = station.Station
 
 pub type Reason = verdict.Reason

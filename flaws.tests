@@ -7,7 +7,7 @@ fn sound() -> Reading {
 
 fn flaws_of(reading: Reading) -> List<Reason> {
   limits = Limits { single: 0, tandem: 0, tridem: 0, quad: 0, total: 0 }
-  reading.flaws(Station { limits, calibration: Calibration {} })
+  find_flaws(reading, Station { limits, calibration: Calibration {} })
 }
 
 fn with_axles(count: Size) -> Reading {
