@@ -23,6 +23,15 @@ fn Range.new(low: Int, high: Int, flaw: Reason) -> Range {
   Range { low: u16(low), high: u16(high), flaw }
 }
 
+// A range that believes nothing, so that every truck gets the flaw.
+fn Range.empty(flaw: Reason) -> Range {
+  claim result.believes_nothing(flaw)
+
+  Range { low: u16.max_value(), high: 0, flaw }
+}
+
+spec fn Range.believes_nothing(self, flaw: Reason) -> Bool { @low > @high and @flaw == flaw }
+
 spec fn Range.runs(self, low: Int, high: Int, flaw: Reason) -> Bool {
   @low == low and @high == high and @flaw == flaw
 }
@@ -74,7 +83,7 @@ internal type Scale {
       :implausible_temperature,
     )
   } else {
-    @temperatures.runs(1, 0, :implausible_temperature)
+    @temperatures.believes_nothing(:implausible_temperature)
   }
 
 internal fn Scale.new(station: Station) -> Scale {
@@ -93,16 +102,6 @@ internal fn Scale.new(station: Station) -> Scale {
       u16(station.calibration.by_temperature.factor_at(station.pavement_temperature(degrees)))
   }
 
-  temperatures = if not has_plausible_entry(station) {
-    Range(1, 0, :implausible_temperature)  // This is empty, so every truck gets the flaw.
-  } else {
-    Range(
-      plausible.min_temperature - lowest_temperature,
-      plausible.max_temperature - lowest_temperature,
-      :implausible_temperature,
-    )
-  }
-
   Scale {
     by_speed,
     by_temperature,
@@ -110,10 +109,20 @@ internal fn Scale.new(station: Station) -> Scale {
     loads: Range(plausible.min_load, plausible.max_load, :implausible_load),
     spacings: Range(plausible.min_spacing, plausible.max_spacing, :implausible_spacing),
     speeds: Range(plausible.min_speed, plausible.max_speed, :implausible_speed),
-    temperatures,
+    temperatures: believed_temperatures(station),
     group_spacing: u16(station.group_spacing),
     station: proof_only(station),
   }
+}
+
+// The probe's temperatures that the station believes, as they're stored.
+fn believed_temperatures(station: Station) -> Range {
+  if not has_plausible_entry(station) { return Range.empty(:implausible_temperature) }
+  Range(
+    station.plausible.min_temperature - lowest_temperature,
+    station.plausible.max_temperature - lowest_temperature,
+    :implausible_temperature,
+  )
 }
 
 internal fn Scale.range_of(self, column: Size) -> Range {
