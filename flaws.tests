@@ -1,23 +1,12 @@
 import ./calibration { Calibration }
 import ./station { Limits }
+import ./tests/helpers { truck, with_axles }
 
-fn sound() -> Reading {
-  Reading { loads: [11_000, 15_000, 15_000], spacings: [200, 52], speed: 60, temperature: 70 }
-}
+fn sound() -> Reading { truck([11_000, 15_000, 15_000], [200, 52]) }
 
 fn flaws_of(reading: Reading) -> List<Reason> {
   limits = Limits { single: 0, tandem: 0, tridem: 0, quad: 0, total: 0 }
   find_flaws(reading, Station { limits, calibration: Calibration {} })
-}
-
-fn with_axles(count: Size) -> Reading {
-  require count > 0
-
-  Reading {
-    ..sound(),
-    loads: List<Int?>.filled(count, 9_000),
-    spacings: List<Int?>.filled(count - 1, 100),
-  }
 }
 
 test "a reading with anything missing is incomplete" {

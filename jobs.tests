@@ -1,6 +1,6 @@
 import ./calibration { Calibration }
-import ./reading { Reading }
 import ./station { Setting }
+import ./tests/helpers { legal, truck }
 import ./traffic { Traffic }
 
 // The claims would allow every segment to be weighed, which would only be slow.
@@ -15,13 +15,7 @@ test "a segment whose worst values just meet the limits isn't weighed" {
     Limits { ..met, total: 49_999 },
   )
 
-  reading = Reading {
-    loads: List<Int?>.filled(5, 10_000),
-    spacings: [97, 96, 96, 96],
-    speed: 60,
-    temperature: 70,
-  }
-
+  reading = truck([10_000; 5], [97, 96, 96, 96])
   scale = Scale(Station { limits, calibration: Calibration {} })
   Traffic.of([reading]).with_segments(0, segments => {
     work: Work = if limits == met { :inspect } else { :weigh }
@@ -31,14 +25,8 @@ test "a segment whose worst values just meet the limits isn't weighed" {
 
 test "the bridge formula is only worked out if it's on, and a segment's worst values are over it" {
   bridge: Setting<Percentage> = each(:off, :on(99), :on(100))
-  limits = Limits { single: 20_000, tandem: 34_000, tridem: 0, quad: 0, total: 80_000, bridge }
-  reading = Reading {
-    loads: [15_500, 15_000, 15_000],
-    spacings: [106, 50],
-    speed: 60,
-    temperature: 70,
-  }
-
+  limits = Limits { ..legal, tridem: 0, quad: 0, bridge }
+  reading = truck([15_500, 15_000, 15_000], [106, 50])
   scale = Scale(Station { limits, calibration: Calibration {} })
   Traffic.of([reading]).with_segments(0, segments => {
     work: Work = if bridge == :on(99) { :weigh_with_formula } else { :inspect }
@@ -49,13 +37,7 @@ test "the bridge formula is only worked out if it's on, and a segment's worst va
 test "close axles only make a segment need the formula if they could be over 34,000 lb" {
   limits = Limits { single: 0, tandem: 0, tridem: 0, quad: 0, total: 0, bridge: :on(100) }
   load = each(12_000, 12_001)
-  reading = Reading {
-    loads: [load, 11_000, 11_000],
-    spacings: [48, 48],
-    speed: 60,
-    temperature: 70,
-  }
-
+  reading = truck([load, 11_000, 11_000], [48, 48])
   scale = Scale(Station { limits, calibration: Calibration {} })
   Traffic.of([reading]).with_segments(0, segments => {
     work: Work = if load == 12_001 { :weigh_with_formula } else { :weigh }

@@ -1,23 +1,7 @@
 import ./calibration { Calibration, Curve, Point }
+import ./tests/helpers { legal, truck }
 
-const limits = Limits {
-  single: 20_000,
-  tandem: 34_000,
-  tridem: 42_000,
-  quad: 50_000,
-  total: 80_000,
-}
-
-fn station() -> Station { Station { limits, calibration: Calibration {} } }
-
-fn truck(loads: [Int], spacings: [Int]) -> Reading {
-  Reading {
-    loads: loads.map(load => some(load)),
-    spacings: spacings.map(spacing => some(spacing)),
-    speed: 60,
-    temperature: 70,
-  }
-}
+fn station() -> Station { Station { limits: legal, calibration: Calibration {} } }
 
 fn reasons(loads: [Int], spacings: [Int]) -> List<Reason> {
   screen(station(), truck(loads, spacings)).reasons
@@ -66,11 +50,11 @@ test "limits apply to the corrected weights" {
   }
 
   reading = truck([10_000, 19_500], [200])
-  mild = screen(Station { limits, calibration }, reading)
+  mild = screen(Station { limits: legal, calibration }, reading)
   expect mild == Verdict { reasons: [:over_single], weights: [10_500, 20_475] }
   expect mild.signal() == :pull_in and mild.total() == 30_975
 
-  hot = screen(Station { limits, calibration }, Reading { ..reading, temperature: 120 })
+  hot = screen(Station { limits: legal, calibration }, Reading { ..reading, temperature: 120 })
   expect hot == Verdict { reasons: [], weights: [9_450, 18_428] }
   expect hot.signal() == :pass
 }

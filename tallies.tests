@@ -1,16 +1,16 @@
 import ./calibration { Calibration }
 import ./reading { Reading }
+import ./tests/helpers { legal, truck }
 
 fn like_trucks(count: Size, load: Int) -> List<Reading> {
-  List.filled(count, Reading { loads: [load, load], spacings: [200], speed: 60, temperature: 70 })
+  List.filled(count, truck([load, load], [200]))
 }
 
 test "heavy trucks are counted once, wherever the segments fill up" {
-  current = Limits { single: 20_000, tandem: 34_000, tridem: 42_000, quad: 50_000, total: 80_000 }
   trials = [
-    current,
-    Limits { ..current, single: 25_000, total: 30_000 },
-    Limits { ..current, single: 25_000 },
+    legal,
+    Limits { ..legal, single: 25_000, total: 30_000 },
+    Limits { ..legal, single: 25_000 },
   ]
 
   first = each(255, 256, 257)
@@ -18,7 +18,7 @@ test "heavy trucks are counted once, wherever the segments fill up" {
     + like_trucks(1_024, 16_000)
     + like_trucks(3, 21_000)
     + like_trucks(5, 9_000)
-  scale = Scale(Station { limits: current, calibration: Calibration {} })
+  scale = Scale(Station { limits: legal, calibration: Calibration {} })
   tallies = tally_trials(scale, Traffic.of(readings), trials, most_parts)
 
   expect tallies.map(tally => tally.stops) == [first + 3, first + 1_027, 0]
@@ -27,21 +27,20 @@ test "heavy trucks are counted once, wherever the segments fill up" {
 }
 
 test "every page is counted once, however they're split into parts" {
-  current = Limits { single: 20_000, tandem: 34_000, tridem: 42_000, quad: 50_000, total: 80_000 }
-  scale = Scale(Station { limits: current, calibration: Calibration {} })
+  scale = Scale(Station { limits: legal, calibration: Calibration {} })
   readings =
     like_trucks(1, 21_000) + like_trucks(1, 16_000) + like_trucks(1, 9_000) + like_trucks(1, 0)
 
   var traffic = Traffic()
-  for truck in 0..140_000 { traffic.add(readings[truck % 4]) }
+  for number in 0..140_000 { traffic.add(readings[number % 4]) }
   for parts in 1..=4 {
-    tallies = tally_trials(scale, traffic, [current, Limits { ..current, total: 30_000 }], parts)
+    tallies = tally_trials(scale, traffic, [legal, Limits { ..legal, total: 30_000 }], parts)
     expect tallies.map(tally => tally.stops) == [70_000, 105_000]
   }
 }
 
 test "every proposal gets its own tally, wherever a round ends" {
-  current = Limits { single: 20_000, tandem: 34_000, tridem: 42_000, quad: 50_000, total: 8_000 }
+  current = Limits { ..legal, total: 8_000 }
   station = Station { limits: current, calibration: Calibration {} }
   count = each(0, round_size - 1, round_size, round_size + 1, 2 * round_size + 1)
   proposals = List.filled_by(count, i => Limits { ..current, total: 1_000 + i })

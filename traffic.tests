@@ -1,17 +1,7 @@
 import random
 import ./segment { column_count }
 import ./tests/generate { draw_readings, widest }
-
-fn with_axles(count: Size) -> Reading {
-  require count > 0
-
-  Reading {
-    loads: List<Int?>.filled_by(count, axle => 9_000 + axle),
-    spacings: List<Int?>.filled_by(count - 1, axle => 100 + axle),
-    speed: 60,
-    temperature: 70,
-  }
-}
+import ./tests/helpers { with_axles }
 
 fn each_segment(traffic: Traffic, page: Size, visit: fn(Segment)) {
   traffic.with_segments(page, segments => {

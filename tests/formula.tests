@@ -2,31 +2,14 @@
 
 import weighscreen {
   Calibration, Curve, GroupSpacing, Limits, Percentage, Reading, Reason, Run, Setting, Station,
-  Traffic, replay, screen, screen_batch,
+  Traffic, replay, screen_batch,
 }
-
-const limits = Limits {
-  single: 20_000,
-  tandem: 34_000,
-  tridem: 42_000,
-  quad: 50_000,
-  total: 80_000,
-}
+import ./helpers { agreed_verdict, dump_truck, expect_agreement, heavy_semi, legal, truck }
 
 fn station(bridge: Setting<Percentage>) -> Station {
-  Station { limits: Limits { ..limits, bridge }, calibration: Calibration {} }
+  Station { limits: Limits { ..legal, bridge }, calibration: Calibration {} }
 }
 
-fn truck(loads: [Int], spacings: [Int]) -> Reading {
-  Reading {
-    loads: loads.map(load => some(load)),
-    spacings: spacings.map(spacing => some(spacing)),
-    speed: 60,
-    temperature: 70,
-  }
-}
-
-const dump_truck = truck([19_500, 14_000, 14_000, 14_000], [130, 52, 52])
 const two_tandems = truck([12_000, 17_000, 17_000, 17_000, 17_000], [186, 52, 324, 50])
 const close_pair = truck([19_500; 2], [96])
 const spread_axles = truck([20_000; 4], [97; 3])
@@ -39,18 +22,14 @@ fn run(first: Int, last: Int, weight: Int, allowance: Int) -> Run {
   Run { first, last, weight, allowance }
 }
 
-// Screens the truck alone and in a batch.
 fn expect_verdict(at: Station, reading: Reading, reasons: [Reason], worst_run: Run? = none) {
-  verdict = screen(at, reading)
+  verdict = agreed_verdict(at, reading)
   expect verdict.reasons == reasons and verdict.worst_run == worst_run
-
-  traffic = Traffic.of([reading])
-  expect screen_batch(at, traffic).verdict(0) == verdict
 }
 
 test "the formula is off unless it's given" {
-  expect limits.bridge is :off and station(:on(100)).limits.bridge is :on(100)
-  expect_verdict(Station { limits, calibration: Calibration {} }, dump_truck, [])
+  expect legal.bridge is :off and station(:on(100)).limits.bridge is :on(100)
+  expect_verdict(Station { limits: legal, calibration: Calibration {} }, dump_truck, [])
 }
 
 test "a percentage is from 50 to 200" {
@@ -65,7 +44,7 @@ test "a short, heavy truck is called in, though it's within every other limit" {
 
   low_total = Station {
     ..station(:on(100)),
-    limits: Limits { ..limits, total: 60_000, bridge: :on(100) },
+    limits: Limits { ..legal, total: 60_000, bridge: :on(100) },
   }
 
   expect_verdict(low_total, dump_truck, [:over_total, :over_bridge], whole)
@@ -127,17 +106,13 @@ test "a doubtful reading keeps its reasons, and names no run" {
 
 test "a batch and a replay apply the formula, and each proposal has its own percentage" {
   readings = [dump_truck, two_tandems, close_pair, spread_axles, doubtful]
-  traffic = Traffic.of(readings)
-  screening = screen_batch(station(:on(100)), traffic)
-  for number, reading in readings {
-    expect screening.verdict(number) == screen(station(:on(100)), reading)
-  }
+  expect_agreement(station(:on(100)), readings)
 
-  outcome = replay(station(:on(100)), traffic, [
-    limits,
-    Limits { ..limits, bridge: :on(99) },
-    Limits { ..limits, bridge: :on(111) },
-    Limits { ..limits, total: 79_999 },
+  outcome = replay(station(:on(100)), Traffic.of(readings), [
+    legal,
+    Limits { ..legal, bridge: :on(99) },
+    Limits { ..legal, bridge: :on(111) },
+    Limits { ..legal, total: 79_999 },
   ])
 
   counts = ([outcome.current] + outcome.proposed).map(tally => {
@@ -149,7 +124,7 @@ test "a batch and a replay apply the formula, and each proposal has its own perc
 
 test "a replay shows what switching the formula on would cost" {
   traffic = Traffic.of([dump_truck, two_tandems, close_pair, spread_axles, doubtful])
-  outcome = replay(station(:off), traffic, [Limits { ..limits, bridge: :on(100) }])
+  outcome = replay(station(:off), traffic, [Limits { ..legal, bridge: :on(100) }])
   tally = outcome.proposed[0]
   expect (outcome.current.stops, outcome.current.count(:over_bridge)) == (2, 0)
   expect (tally.stops, tally.newly_stopped, tally.newly_passed) == (4, 2, 0)
@@ -164,7 +139,7 @@ test "a segment isn't skipped just because its shortest truck is let off" {
 
   lax = Station {
     ..station(:on(100)),
-    limits: Limits { ..limits, tandem: 40_000, bridge: :on(100) },
+    limits: Limits { ..legal, tandem: 40_000, bridge: :on(100) },
   }
 
   traffic = Traffic.of(readings)
@@ -192,7 +167,7 @@ test "three axles within 96 in are allowed 34,000 lb, and the percentage applies
 
 test "close axles get that allowance whatever the tandem limit and the group spacing are" {
   other = Station {
-    limits: Limits { ..limits, tandem: each(28_000, 50_000), bridge: :on(100) },
+    limits: Limits { ..legal, tandem: each(28_000, 50_000), bridge: :on(100) },
     calibration: Calibration {},
     group_spacing: each(96, 120),
   }
@@ -210,15 +185,11 @@ test "four axles within 96 in are allowed no more than three, and two are never 
 }
 
 test "a batch and a replay judge close axles" {
-  heavy = truck([12_000, 17_400, 17_400, 17_400, 17_400], [204, 52, 396, 49])
-  readings = [close_three, longer_three, close_four, heavy]
-  traffic = Traffic.of(readings)
-  screening = screen_batch(station(:on(100)), traffic)
-  for number, reading in readings {
-    expect screening.verdict(number) == screen(station(:on(100)), reading)
-  }
+  readings = [close_three, longer_three, close_four, heavy_semi]
+  expect_agreement(station(:on(100)), readings)
 
-  outcome = replay(station(:on(100)), traffic, [Limits { ..limits, bridge: :on(124) }, limits])
+  outcome =
+    replay(station(:on(100)), Traffic.of(readings), [Limits { ..legal, bridge: :on(124) }, legal])
   counts = ([outcome.current] + outcome.proposed).map(tally => {
     (tally.stops, tally.newly_stopped, tally.newly_passed, tally.count(:over_bridge))
   })

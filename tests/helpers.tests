@@ -34,6 +34,13 @@ pub fn truck(loads: [Int], spacings: [Int]) -> Reading {
 pub const heavy_semi = truck([12_000, 17_400, 17_400, 17_400, 17_400], [204, 52, 396, 49])
 pub const dump_truck = truck([19_500, 14_000, 14_000, 14_000], [130, 52, 52])
 
+// Each of its loads and spacings is plausible, and differs from the others.
+pub fn with_axles(count: Size) -> Reading {
+  require count > 0
+
+  truck(List.filled_by(count, axle => 9_000 + axle), List.filled_by(count - 1, gap => 100 + gap))
+}
+
 pub fn expect_agreement(station: Station, readings: [Reading], proposals: [Limits] = []) {
   expect compare(station, readings, proposals) succeeds
 }
