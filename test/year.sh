@@ -5,8 +5,8 @@ set -e
 folder=$(mktemp -d)
 trap 'rm -r "$folder"' EXIT
 
-stet build bench/compare.stet -o "$folder/widest"
+stet build tests/year.stet -o "$folder/widest"
 "$folder/widest"
 
-stet build --no-avx512 bench/compare.stet -o "$folder/narrower"
+stet build --no-avx512 tests/year.stet -o "$folder/narrower"
 "$folder/narrower"

@@ -2,42 +2,27 @@ import random
 import weighscreen {
   Calibration, Curve, Limits, Point, Reading, Reason, Station, Traffic, screen, screen_batch,
 }
-import ./generate { draw_readings, draw_station, enter_temperature, widest }
-
-const limits = Limits {
-  single: 14_000,
-  tandem: 24_000,
-  tridem: 34_000,
-  quad: 46_000,
-  total: 60_000,
-}
-
-fn expect_plain_verdicts(station: Station, readings: [Reading]) {
-  traffic = Traffic.of(readings)
-  screening = screen_batch(station, traffic)
-  expect screening.size() == readings.size
-  for truck, reading in readings {
-    plain = screen(station, reading)
-    expect screening.verdict(truck) == plain
-    expect screening.reasons(truck) == plain.reasons
-    expect screening.signal(truck) == plain.signal()
-  }
-}
+import ./generate { draw_readings, draw_station, enter_temperature, usual_limits, widest }
+import ./helpers { expect_agreement }
 
 test "a batch gives each truck the plain verdict" (seed: u64, count: u8) {
   var rng = random.new(seed)
   station = draw_station(edit rng)
   readings = draw_readings(edit rng, station.plausible, count)
-  expect_plain_verdicts(station, readings)
-  expect_plain_verdicts(enter_temperature(edit rng, station), readings)
+  expect_agreement(station, readings)
+  expect_agreement(enter_temperature(edit rng, station), readings)
 }
 
 test "a batch of several segments has every reason, and trucks that pass" {
   var rng = random.new(1)
-  station = Station { limits: Limits { ..limits, bridge: :on(90) }, calibration: Calibration {} }
+  station = Station {
+    limits: Limits { ..usual_limits, bridge: :on(90) },
+    calibration: Calibration {},
+  }
+
   readings = draw_readings(edit rng, station.plausible, 5_000)
-  expect_plain_verdicts(Station { ..station, limits }, readings)
-  expect_plain_verdicts(station, readings)
+  expect_agreement(Station { ..station, limits: usual_limits }, readings)
+  expect_agreement(station, readings)
 
   verdicts = readings.map(reading => screen(station, reading))
   expect verdicts.any(verdict => verdict.signal() == :pass)
@@ -45,14 +30,19 @@ test "a batch of several segments has every reason, and trucks that pass" {
 }
 
 test "an empty batch has no verdicts" {
-  expect_plain_verdicts(Station { limits, calibration: Calibration {} }, [])
+  expect_agreement(Station { limits: usual_limits, calibration: Calibration {} }, [])
 }
 
 test "the longest and heaviest truck doesn't overflow a lane" {
   doubling = Calibration { by_speed: Curve.flat(20_000), by_temperature: Curve.flat(20_000) }
   limit = each(66_299_999, 66_300_000)
   station = Station {
-    limits: Limits { ..limits, quad: limit, total: limit, bridge: each(:off, :on(50), :on(200)) },
+    limits: Limits {
+      ..usual_limits,
+      quad: limit,
+      total: limit,
+      bridge: each(:off, :on(50), :on(200)),
+    },
     calibration: doubling,
     plausible: widest,
   }
@@ -65,7 +55,7 @@ test "the longest and heaviest truck doesn't overflow a lane" {
   }
 
   spacings = List<Int?>.filled(reading.loads.size - 1, each(0, 65_000))
-  expect_plain_verdicts(station, [Reading { ..reading, spacings }])
+  expect_agreement(station, [Reading { ..reading, spacings }])
 }
 
 test "every speed and temperature gets its own factor" {
@@ -81,14 +71,14 @@ test "every speed and temperature gets its own factor" {
     temperature: 197 - i,
   })
 
-  expect_plain_verdicts(Station { limits, calibration, plausible: widest }, readings)
+  expect_agreement(Station { limits: usual_limits, calibration, plausible: widest }, readings)
 }
 
 test "each truck is found again, on both sides of the end of a page" {
   set_time_limit(120s)
   var rng = random.new(3)
   station = Station {
-    limits: Limits { ..limits, bridge: each(:off, :on(90)) },
+    limits: Limits { ..usual_limits, bridge: each(:off, :on(90)) },
     calibration: Calibration {},
   }
 
@@ -118,12 +108,12 @@ test "trucks with any number of axles are told apart" {
   }
 
   station = Station {
-    limits: Limits { ..limits, total: 30_000 },
+    limits: Limits { ..usual_limits, total: 30_000 },
     calibration: Calibration {},
     plausible: widest,
   }
 
-  expect_plain_verdicts(station, readings)
+  expect_agreement(station, readings)
 }
 
 test "a segment isn't skipped if a truck is one pound over just one limit" {
@@ -158,7 +148,7 @@ test "a segment isn't skipped if a truck is one pound over just one limit" {
     spacings: List<Int?>.filled(5, 200),
   }
 
-  expect_plain_verdicts(
+  expect_agreement(
     Station { limits: tight, calibration: Calibration { by_speed: peak, by_temperature: peak } },
     [Reading { ..light, speed: 50 }, heavy, Reading { ..light, speed: 70 }],
   )
@@ -173,7 +163,7 @@ test "a weight is exact on both sides of 16 bits" {
     temperature: 70,
   })
 
-  station = Station { limits, calibration, plausible: widest }
+  station = Station { limits: usual_limits, calibration, plausible: widest }
   expect readings.any(reading => screen(station, reading).weights[1] == 65_535)
-  expect_plain_verdicts(station, readings)
+  expect_agreement(station, readings)
 }

@@ -2,12 +2,12 @@
 // the plain version's. test/edges.sh builds it for each width of vector.
 
 import random { Rng }
-import weighscreen {
-  Calibration, Limits, Reading, Reason, Station, Traffic, replay, screen, screen_batch,
-}
+import weighscreen { Calibration, Limits, Reading, Reason, Station, screen }
+import ./agreement { compare }
 import ./counts { Counts }
 import ./generate {
-  draw_convoy, draw_limits, draw_readings, draw_station, enter_temperature, widest,
+  draw_convoy, draw_limits, draw_readings, draw_station, enter_temperature, no_limit, unlimited,
+  widest,
 }
 
 // These are on both sides of the end of a block, a row, a word and a segment.
@@ -16,8 +16,6 @@ const sizes = [1, 15, 16, 17, 31, 32, 33, 63, 64, 65, 511, 512, 513, 1_100]
 // These are on both sides of each change in how trucks are binned.
 const axle_counts = [2, 3, 4, 5, 6, 9, 10, 13]
 const long_axle_counts = [135, 136, 255]
-
-const no_limit = 1_000_000_000
 
 fn main() {
   var seen = Counts {}
@@ -51,10 +49,10 @@ fn try_mixed(seed: Int, size: Size, edit seen: Counts) {
   readings = draw_readings(edit rng, station.plausible, size)
   proposals = [draw_limits(edit rng), draw_limits(edit rng)]
   name = "mixed traffic {seed} of {size}"
-  compare(name, station, readings, proposals, edit seen)
+  try_case(name, station, readings, proposals, edit seen)
 
   entered = enter_temperature(edit rng, station)
-  compare("{name} at an entered temperature", entered, readings, proposals, edit seen)
+  try_case("{name} at an entered temperature", entered, readings, proposals, edit seen)
 }
 
 fn try_convoy(seed: Int, axles: Size, size: Size, edit seen: Counts) {
@@ -92,7 +90,7 @@ fn try_closest_limits(name: Str, station: Station, readings: [Reading], edit see
   ]
 
   for limits in trials {
-    compare(name, Station { ..station, limits }, readings, [met], edit seen)
+    try_case(name, Station { ..station, limits }, readings, [met], edit seen)
   }
 }
 
@@ -123,16 +121,8 @@ fn lowest_percentage(station: Station, readings: [Reading]) -> Int {
 
 // Tries a truck that weighs just what the formula allows it, and those with a pound less and more.
 fn try_full_length(axles: Size, spacing: Int, edit seen: Counts) {
-  lax = Limits {
-    single: no_limit,
-    tandem: no_limit,
-    tridem: no_limit,
-    quad: no_limit,
-    total: no_limit,
-  }
-
   station = Station {
-    limits: Limits { ..lax, bridge: :on(100) },
+    limits: Limits { ..unlimited, bridge: :on(100) },
     calibration: Calibration {},
     plausible: widest,
   }
@@ -140,8 +130,12 @@ fn try_full_length(axles: Size, spacing: Int, edit seen: Counts) {
   heaviest = evenly_loaded(axles, spacing, axles * widest.max_load)
   whole = screen(station, heaviest).worst_run else panic("the heaviest truck is over")
   readings = List.filled_by(3, i => evenly_loaded(axles, spacing, whole.allowance - 1 + i))
-  proposals = [lax, Limits { ..lax, bridge: :on(99) }, Limits { ..lax, bridge: :on(101) }]
-  compare("{axles} axles, {spacing} in apart", station, readings, proposals, edit seen)
+  proposals = [
+    unlimited,
+    Limits { ..unlimited, bridge: :on(99) },
+    Limits { ..unlimited, bridge: :on(101) },
+  ]
+  try_case("{axles} axles, {spacing} in apart", station, readings, proposals, edit seen)
 }
 
 fn evenly_loaded(axles: Size, spacing: Int, total: Int) -> Reading {
@@ -153,34 +147,13 @@ fn evenly_loaded(axles: Size, spacing: Int, total: Int) -> Reading {
   }
 }
 
-fn compare(
+fn try_case(
   name: Str,
   station: Station,
   readings: [Reading],
   proposals: [Limits],
   edit seen: Counts,
 ) {
-  traffic = Traffic.of(readings)
-  verdicts = readings.map(reading => screen(station, reading))
-  screening = screen_batch(station, traffic)
-  for truck, plain in verdicts {
-    seen.add(plain, plain)
-    if screening.verdict(truck) != plain
-        or screening.reasons(truck) != plain.reasons
-        or screening.signal(truck) != plain.signal() {
-      panic("in {name}, truck {truck} got another verdict in the batch")
-    }
-  }
-
-  outcome = replay(station, traffic, proposals)
-  tallies = [outcome.current] + outcome.proposed
-  for trial, limits in [station.limits] + proposals {
-    changed = Station { ..station, limits }
-
-    var counts = Counts {}
-    for truck, reading in readings { counts.add(verdicts[truck], screen(changed, reading)) }
-    if not counts.matches(tallies[trial]) {
-      panic("in {name}, the replay miscounted trial {trial}")
-    }
-  }
+  verdicts = compare(station, readings, proposals) catch e { panic("{name} disagreed at {e}") }
+  for verdict in verdicts { seen.add(verdict, verdict) }
 }

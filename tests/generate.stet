@@ -3,7 +3,7 @@
 import random { Rng }
 import weighscreen { Calibration, Curve, Limits, Plausible, Point, Reading, Station }
 
-const no_limit = 1_000_000_000
+pub const no_limit = 1_000_000_000
 
 // No truck is over these.
 pub const unlimited = Limits {
@@ -12,6 +12,15 @@ pub const unlimited = Limits {
   tridem: no_limit,
   quad: no_limit,
   total: no_limit,
+}
+
+// The trucks that are drawn here are often just within these, or just over.
+pub const usual_limits = Limits {
+  single: 14_000,
+  tandem: 24_000,
+  tridem: 34_000,
+  quad: 46_000,
+  total: 60_000,
 }
 
 fn one_of(edit rng: Rng, choices: [Int]) -> Int { choices[rng.below(choices.size)] }
@@ -38,11 +47,11 @@ fn draw_limit(edit rng: Rng, usual: Int) -> Int {
 pub fn draw_limits(edit rng: Rng) -> Limits {
   any_percentage = rng.between(50, 200)
   Limits {
-    single: draw_limit(edit rng, 14_000),
-    tandem: draw_limit(edit rng, 24_000),
-    tridem: draw_limit(edit rng, 34_000),
-    quad: draw_limit(edit rng, 46_000),
-    total: draw_limit(edit rng, 60_000),
+    single: draw_limit(edit rng, usual_limits.single),
+    tandem: draw_limit(edit rng, usual_limits.tandem),
+    tridem: draw_limit(edit rng, usual_limits.tridem),
+    quad: draw_limit(edit rng, usual_limits.quad),
+    total: draw_limit(edit rng, usual_limits.total),
     bridge: if rng.chance(0.4) {
       :off
     } else {

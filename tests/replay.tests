@@ -1,39 +1,10 @@
 import random
-import weighscreen { Calibration, Limits, Reading, Reason, Station, Tally, Traffic, replay, screen }
+import weighscreen { Calibration, Limits, Reading, Station, Traffic, replay }
 import ../demo/highway
-import ./generate { draw_limits, draw_readings, draw_station, enter_temperature, widest }
-
-const limits = Limits {
-  single: 14_000,
-  tandem: 24_000,
-  tridem: 34_000,
-  quad: 46_000,
-  total: 60_000,
+import ./generate {
+  draw_limits, draw_readings, draw_station, enter_temperature, usual_limits, widest,
 }
-
-// Screens each truck by itself, with the old limits and the new, and counts.
-fn expect_plain_tally(tally: Tally, station: Station, proposal: Limits, readings: [Reading]) {
-  changed = Station { ..station, limits: proposal }
-  pairs = readings.map(reading => (screen(station, reading), screen(changed, reading)))
-
-  expect tally.stops == pairs.count(((_, after)) => after.signal() == :pull_in)
-  expect tally.newly_stopped
-    == pairs.count(((before, after)) => before.signal() == :pass and after.signal() == :pull_in)
-  expect tally.newly_passed
-    == pairs.count(((before, after)) => before.signal() == :pull_in and after.signal() == :pass)
-  for reason in Reason.all {
-    expect tally.count(reason) == pairs.count(((_, after)) => after.reasons.has(reason))
-  }
-}
-
-fn expect_plain_counts(station: Station, readings: [Reading], proposals: [Limits]) {
-  outcome = replay(station, Traffic.of(readings), proposals)
-  expect outcome.trucks == readings.size and outcome.proposed.size == proposals.size
-  expect_plain_tally(outcome.current, station, station.limits, readings)
-  for i, proposal in proposals {
-    expect_plain_tally(outcome.proposed[i], station, proposal, readings)
-  }
-}
+import ./helpers { expect_agreement }
 
 test "a replay counts what screening each truck would do" (seed: u64, count: u8) {
   var rng = random.new(seed)
@@ -41,15 +12,15 @@ test "a replay counts what screening each truck would do" (seed: u64, count: u8)
   var proposals = List<Limits>()
   for _ in 0..rng.below(4) { proposals.push(draw_limits(edit rng)) }
   readings = draw_readings(edit rng, station.plausible, count)
-  expect_plain_counts(station, readings, proposals)
-  expect_plain_counts(enter_temperature(edit rng, station), readings, proposals)
+  expect_agreement(station, readings, proposals)
+  expect_agreement(enter_temperature(edit rng, station), readings, proposals)
 }
 
 test "a replay of several segments counts each truck once" {
   var rng = random.new(2)
-  station = Station { limits, calibration: Calibration {} }
-  mixed = Limits { ..limits, tandem: 27_000, total: 55_000 }
-  expect_plain_counts(station, draw_readings(edit rng, station.plausible, 5_000), [mixed])
+  station = Station { limits: usual_limits, calibration: Calibration {} }
+  mixed = Limits { ..usual_limits, tandem: 27_000, total: 55_000 }
+  expect_agreement(station, draw_readings(edit rng, station.plausible, 5_000), [mixed])
 }
 
 test "segments that share a part don't see each other's trucks" {
@@ -67,8 +38,8 @@ test "segments that share a part don't see each other's trucks" {
     }
   }
 
-  station = Station { limits, calibration: Calibration {}, plausible: widest }
-  expect_plain_counts(station, readings, [Limits { ..limits, total: 30_000 }])
+  station = Station { limits: usual_limits, calibration: Calibration {}, plausible: widest }
+  expect_agreement(station, readings, [Limits { ..usual_limits, total: 30_000 }])
 }
 
 test "a full segment can be stopped for every reason at once" {
@@ -80,9 +51,11 @@ test "a full segment can be stopped for every reason at once" {
   }
 
   lax = Limits { single: 90_000, tandem: 90_000, tridem: 90_000, quad: 90_000, total: 90_000 }
-  expect_plain_counts(Station { limits, calibration: Calibration {} }, List.filled(1_024, heavy), [
-    lax,
-  ])
+  expect_agreement(
+    Station { limits: usual_limits, calibration: Calibration {} },
+    List.filled(1_024, heavy),
+    [lax],
+  )
 }
 
 test "tighter limits let no stopped truck pass" (seed: u64, cuts: [u16; 5], points: u8) {
@@ -118,5 +91,5 @@ test "likely traffic is counted exactly under many nearby proposals" (seed: u64)
     })
   }
 
-  expect_plain_counts(highway.station(), readings, proposals)
+  expect_agreement(highway.station(), readings, proposals)
 }

@@ -1,10 +1,11 @@
 // Runs a whole year through the built package, and compares every verdict and count with the plain
-// version's.
+// version's. It goes truck by truck, since a year's readings and verdicts would take gigabytes.
+// test/year.sh builds it for each width of vector.
 
 import random
 import weighscreen { Limits, Station, Traffic, replay, screen, screen_batch }
 import ../demo/highway
-import ../tests/counts { Counts }
+import ./counts { Counts }
 
 fn main() {
   station = highway.station()
