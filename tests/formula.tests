@@ -27,6 +27,8 @@ fn expect_verdict(at: Station, reading: Reading, reasons: [Reason], worst_run: R
   expect verdict.reasons == reasons and verdict.worst_run == worst_run
 }
 
+// The settings.
+
 test "the formula is off unless it's given" {
   expect legal.bridge is :off and station(:on(100)).limits.bridge is :on(100)
   expect_verdict(Station { limits: legal, calibration: Calibration {} }, dump_truck, [])
@@ -36,6 +38,13 @@ test "a percentage is from 50 to 200" {
   expect Percentage.of(each(50, 200)) is not none
   expect Percentage.of(each(49, 201)) is none
 }
+
+test "a group spacing is from 96 to 65,000" {
+  expect GroupSpacing.of(each(96, 120, 65_000)) is not none
+  expect GroupSpacing.of(each(0, 72, 95, 65_001)) is none
+}
+
+// Runs that are longer than 96 in.
 
 test "a short, heavy truck is called in, though it's within every other limit" {
   whole = run(0, 3, 61_500, 55_500)
@@ -50,11 +59,14 @@ test "a short, heavy truck is called in, though it's within every other limit" {
   expect_verdict(low_total, dump_truck, [:over_total, :over_bridge], whole)
 }
 
-test "two tandems get their exception only from 36 ft" {
-  expect_verdict(station(:on(100)), two_tandems, [])
-
-  shorter = Reading { ..two_tandems, spacings: [187, 52, 323, 50] }
-  expect_verdict(station(:on(100)), shorter, [:over_bridge], run(1, 4, 68_000, 65_500))
+test "axles that are in no group are still a run" {
+  expect_verdict(
+    station(:on(each(100, 137))),
+    spread_axles,
+    [:over_bridge],
+    run(0, 3, 80_000, 58_000),
+  )
+  expect_verdict(station(:on(138)), spread_axles, [])
 }
 
 test "half of 500 lb goes down, and the formula applies to corrected weights" {
@@ -72,6 +84,15 @@ test "half of 500 lb goes down, and the formula applies to corrected weights" {
   expect_verdict(adding, just_within, [:over_bridge], run(0, 2, 45_955, 45_500))
 }
 
+test "two tandems get their exception only from 36 ft" {
+  expect_verdict(station(:on(100)), two_tandems, [])
+
+  shorter = Reading { ..two_tandems, spacings: [187, 52, 323, 50] }
+  expect_verdict(station(:on(100)), shorter, [:over_bridge], run(1, 4, 68_000, 65_500))
+}
+
+// Pairs within 96 in.
+
 test "a pair within 96 in is left to the tandem limit, whatever the group spacing is" {
   pair = run(0, 1, 39_000, 38_000)
   expect_verdict(station(:on(100)), close_pair, [:over_tandem])
@@ -84,69 +105,13 @@ test "a pair within 96 in is left to the tandem limit, whatever the group spacin
   expect_verdict(wide, two_tandems, [])
 }
 
-test "of two runs that are as bad, the one at the front is named" {
-  tied = truck([19_500; 4], [97, 600, 97])
-  expect_verdict(station(:on(100)), tied, [:over_bridge], run(0, 1, 39_000, 38_000))
+test "a pair within 96 in is always a tandem" {
+  at = Station { ..station(:on(100)), group_spacing: each(96, 120) }
+  pair = truck([12_000, 20_000, 20_000], [300, each(72, 73, 84, 96)])
+  expect_verdict(at, pair, [:over_tandem])
 }
 
-test "axles that are in no group are still a run" {
-  expect_verdict(
-    station(:on(each(100, 137))),
-    spread_axles,
-    [:over_bridge],
-    run(0, 3, 80_000, 58_000),
-  )
-  expect_verdict(station(:on(138)), spread_axles, [])
-}
-
-test "a doubtful reading keeps its reasons, and names no run" {
-  expect_verdict(station(:on(100)), doubtful, [:incomplete])
-  expect_verdict(station(:on(100)), Reading { ..dump_truck, speed: 3 }, [:implausible_speed])
-}
-
-test "a batch and a replay apply the formula, and each proposal has its own percentage" {
-  readings = [dump_truck, two_tandems, close_pair, spread_axles, doubtful]
-  expect_agreement(station(:on(100)), readings)
-
-  outcome = replay(station(:on(100)), Traffic.of(readings), [
-    legal,
-    Limits { ..legal, bridge: :on(99) },
-    Limits { ..legal, bridge: :on(111) },
-    Limits { ..legal, total: 79_999 },
-  ])
-
-  counts = ([outcome.current] + outcome.proposed).map(tally => {
-    (tally.stops, tally.newly_stopped, tally.newly_passed, tally.count(:over_bridge))
-  })
-
-  expect counts == [(4, 0, 0, 2), (2, 0, 2, 0), (5, 1, 0, 3), (3, 0, 1, 1), (4, 1, 1, 0)]
-}
-
-test "a replay shows what switching the formula on would cost" {
-  traffic = Traffic.of([dump_truck, two_tandems, close_pair, spread_axles, doubtful])
-  outcome = replay(station(:off), traffic, [Limits { ..legal, bridge: :on(100) }])
-  tally = outcome.proposed[0]
-  expect (outcome.current.stops, outcome.current.count(:over_bridge)) == (2, 0)
-  expect (tally.stops, tally.newly_stopped, tally.newly_passed) == (4, 2, 0)
-}
-
-test "a segment isn't skipped just because its shortest truck is let off" {
-  // The second truck is too long to be left to the tandem limit, or to be two tandems.
-  readings = each(
-    [close_pair, truck([19_500; 2], [97])],
-    [truck([17_000; 4], [96, 240, 96]), truck([17_000; 4], [97, 240, 96])],
-  )
-
-  lax = Station {
-    ..station(:on(100)),
-    limits: Limits { ..legal, tandem: 40_000, bridge: :on(100) },
-  }
-
-  traffic = Traffic.of(readings)
-  screening = screen_batch(lax, traffic)
-  expect screening.reasons(0) == [] and screening.reasons(1) == [:over_bridge]
-  expect replay(lax, traffic, []).current.count(:over_bridge) == 1
-}
+// Three or more axles within 96 in.
 
 test "three axles within 96 in are allowed 34,000 lb, and the percentage applies to that" {
   expect_verdict(
@@ -184,6 +149,38 @@ test "four axles within 96 in are allowed no more than three, and two are never 
   expect_verdict(station(:on(50)), truck([17_000; 2], [96]), [])
 }
 
+// Which run is named.
+
+test "of two runs that are as bad, the one at the front is named" {
+  tied = truck([19_500; 4], [97, 600, 97])
+  expect_verdict(station(:on(100)), tied, [:over_bridge], run(0, 1, 39_000, 38_000))
+}
+
+test "a doubtful reading keeps its reasons, and names no run" {
+  expect_verdict(station(:on(100)), doubtful, [:incomplete])
+  expect_verdict(station(:on(100)), Reading { ..dump_truck, speed: 3 }, [:implausible_speed])
+}
+
+// Batches and replays of several trucks.
+
+test "a batch and a replay apply the formula, and each proposal has its own percentage" {
+  readings = [dump_truck, two_tandems, close_pair, spread_axles, doubtful]
+  expect_agreement(station(:on(100)), readings)
+
+  outcome = replay(station(:on(100)), Traffic.of(readings), [
+    legal,
+    Limits { ..legal, bridge: :on(99) },
+    Limits { ..legal, bridge: :on(111) },
+    Limits { ..legal, total: 79_999 },
+  ])
+
+  counts = ([outcome.current] + outcome.proposed).map(tally => {
+    (tally.stops, tally.newly_stopped, tally.newly_passed, tally.count(:over_bridge))
+  })
+
+  expect counts == [(4, 0, 0, 2), (2, 0, 2, 0), (5, 1, 0, 3), (3, 0, 1, 1), (4, 1, 1, 0)]
+}
+
 test "a batch and a replay judge close axles" {
   readings = [close_three, longer_three, close_four, heavy_semi]
   expect_agreement(station(:on(100)), readings)
@@ -197,13 +194,28 @@ test "a batch and a replay judge close axles" {
   expect counts == [(3, 0, 0, 3), (2, 0, 1, 1), (1, 0, 2, 0)]
 }
 
-test "a group spacing is from 96 to 65,000" {
-  expect GroupSpacing.of(each(96, 120, 65_000)) is not none
-  expect GroupSpacing.of(each(0, 72, 95, 65_001)) is none
+test "a replay shows what switching the formula on would cost" {
+  traffic = Traffic.of([dump_truck, two_tandems, close_pair, spread_axles, doubtful])
+  outcome = replay(station(:off), traffic, [Limits { ..legal, bridge: :on(100) }])
+  tally = outcome.proposed[0]
+  expect (outcome.current.stops, outcome.current.count(:over_bridge)) == (2, 0)
+  expect (tally.stops, tally.newly_stopped, tally.newly_passed) == (4, 2, 0)
 }
 
-test "a pair within 96 in is always a tandem" {
-  at = Station { ..station(:on(100)), group_spacing: each(96, 120) }
-  pair = truck([12_000, 20_000, 20_000], [300, each(72, 73, 84, 96)])
-  expect_verdict(at, pair, [:over_tandem])
+test "a segment isn't skipped just because its shortest truck is let off" {
+  // The second truck is too long to be left to the tandem limit, or to be two tandems.
+  readings = each(
+    [close_pair, truck([19_500; 2], [97])],
+    [truck([17_000; 4], [96, 240, 96]), truck([17_000; 4], [97, 240, 96])],
+  )
+
+  lax = Station {
+    ..station(:on(100)),
+    limits: Limits { ..legal, tandem: 40_000, bridge: :on(100) },
+  }
+
+  traffic = Traffic.of(readings)
+  screening = screen_batch(lax, traffic)
+  expect screening.reasons(0) == [] and screening.reasons(1) == [:over_bridge]
+  expect replay(lax, traffic, []).current.count(:over_bridge) == 1
 }
