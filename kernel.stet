@@ -10,7 +10,7 @@ import ./calibration { unity }
 import ./flaws { is_sound }
 import ./jobs { Job }
 import ./measures {
-  Axles, MeasureCount, Weighed, axles_of, bridge_measure, group_is_the_longest_run,
+  Axles, MeasureCount, Weighed, axles_of, bridge_measure, group_is_the_longest_subgroup,
   includes_formula, measure_at, measure_count, profile_of, sums_are_bounded, weight_measure_count,
 }
 import ./reading { AxleCount, Reading }
@@ -204,9 +204,8 @@ internal spec fn Platform.has_loaded(
     and (not includes_formula(measures) or @has_spacings(segment))
 }
 
-// The weight of a run of axles that doesn't exist. It stays negative whatever axles are added to
-// it.
-const no_run = i32(-1_000_000_000)
+// The weight of a subgroup that doesn't exist. It stays negative whatever axles are added to it.
+const no_subgroup = i32(-1_000_000_000)
 
 // Finds one block's first few measures, and leaves any other at 0. Each axle's corrected weights go
 // in `kept`, unless that's empty, which it can't be for the bridge formula.
@@ -307,19 +306,22 @@ inline fn Platform.weigh_lanes(
   var factor = [u32(0); lanes]
   for k in 0..lanes { factor[k] = @factors[at + k] }
 
-  // These are the runs of 1, 2, 3 and 4 or more close axles that end at the latest axle.
-  var run1 = [i32(0); lanes], run2 = [no_run; lanes], run3 = [no_run; lanes], run4 = [no_run; lanes]
+  // These weigh the subgroups of 1, 2, 3 and 4 or more axles that end at the latest axle.
+  var last1 = [i32(0); lanes]
+  var last2 = [no_subgroup; lanes]
+  var last3 = [no_subgroup; lanes]
+  var last4 = [no_subgroup; lanes]
   for k in 0..lanes {
-    run1[k] = i32.wrap(scaled(columns[load_column(0)][at + k], factor[k]))
+    last1[k] = i32.wrap(scaled(columns[load_column(0)][at + k], factor[k]))
   }
 
-  prove every k in 0..lanes { run1[k] == trucks[k].weight(0) } by {
+  prove every k in 0..lanes { last1[k] == trucks[k].weight(0) } by {
     axle_is_in_its_columns(self, scale, axles, at + k, 0)
   }
 
-  if kept.size > 0 { kept[0] = run1 }
+  if kept.size > 0 { kept[0] = last1 }
 
-  var single = run1, total = run1
+  var single = last1, total = last1
   var tandem = [i32(0); lanes], tridem = [i32(0); lanes], quad = [i32(0); lanes]
 
   for axle in 1..axles {
@@ -334,10 +336,10 @@ inline fn Platform.weigh_lanes(
         is_weighed_to(
           trucks[j],
           if j < k { axle } else { axle - 1 },
-          run1[j],
-          run2[j],
-          run3[j],
-          run4[j],
+          last1[j],
+          last2[j],
+          last3[j],
+          last4[j],
           single[j],
           tandem[j],
           tridem[j],
@@ -355,10 +357,10 @@ inline fn Platform.weigh_lanes(
           axle,
           weight,
           is_close,
-          run1[k],
-          run2[k],
-          run3[k],
-          run4[k],
+          last1[k],
+          last2[k],
+          last3[k],
+          last4[k],
           single[k],
           tandem[k],
           tridem[k],
@@ -367,18 +369,18 @@ inline fn Platform.weigh_lanes(
         )
       }
 
-      run4[k] = if is_close { max(run3[k], run4[k]) +% weight } else { no_run }
-      run3[k] = if is_close { run2[k] +% weight } else { no_run }
-      run2[k] = if is_close { run1[k] +% weight } else { no_run }
-      run1[k] = weight
+      last4[k] = if is_close { max(last3[k], last4[k]) +% weight } else { no_subgroup }
+      last3[k] = if is_close { last2[k] +% weight } else { no_subgroup }
+      last2[k] = if is_close { last1[k] +% weight } else { no_subgroup }
+      last1[k] = weight
       single[k] = max(single[k], weight)
-      tandem[k] = max(tandem[k], run2[k])
-      tridem[k] = max(tridem[k], run3[k])
-      quad[k] = max(quad[k], run4[k])
+      tandem[k] = max(tandem[k], last2[k])
+      tridem[k] = max(tridem[k], last3[k])
+      quad[k] = max(quad[k], last4[k])
       total[k] = total[k] +% weight
     }
 
-    if kept.size > 0 { kept[axle] = run1 }
+    if kept.size > 0 { kept[axle] = last1 }
   }
 
   [single, tandem, tridem, quad, total]

@@ -7,7 +7,9 @@ part proofs/measures
 import ./blocks { Values, top_weight }
 import ./flaws { is_sound }
 import ./reading { Reading }
-import ./rules { closeness, has_reason, has_run_over, is_over, is_stopped, spacings_of, weights_of }
+import ./rules {
+  closeness, has_reason, has_subgroup_over, is_over, is_stopped, spacings_of, weights_of,
+}
 import ./runs { Profile, need_decides_the_formula, top_percentage }
 import ./station { Limit, Limits, Station, no_limit }
 import ./verdict { Reason }

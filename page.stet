@@ -1,5 +1,5 @@
-// A run of trucks, in segments from numbered bins. A bin keeps its trucks in the order that they
-// came, so it takes only the number of each truck's bin to find them all again.
+// A stretch of the traffic, in segments from numbered bins. A bin keeps its trucks in the order
+// that they came, so it takes only the number of each truck's bin to find them all again.
 
 part proofs/page
 

@@ -5,7 +5,7 @@ import ./bridge
 import ./calibration { corrected }
 import ./flaws { find_flaws }
 import ./reading { Reading, Spacing, measured, most_axles }
-import ./rules { has_run_over, is_over, is_verdict_on }
+import ./rules { has_subgroup_over, is_over, is_verdict_on }
 import ./station { Limits, Station }
 import ./verdict { Reason, Verdict, Weight, are_in_order }
 
@@ -44,15 +44,18 @@ fn overloads(limits: Limits, weights: [Weight], is_close: [Bool]) -> List<Reason
 
   var reasons = List<Reason>()
   if weights.any(weight => weight > limits.single) { reasons.push(:over_single) }
-  if has_heavy_run(weights, is_close, 2, 2, limits.tandem) { reasons.push(:over_tandem) }
-  if has_heavy_run(weights, is_close, 3, 3, limits.tridem) { reasons.push(:over_tridem) }
-  if has_heavy_run(weights, is_close, 4, weights.size, limits.quad) { reasons.push(:over_quad) }
+  if has_heavy_subgroup(weights, is_close, 2, 2, limits.tandem) { reasons.push(:over_tandem) }
+  if has_heavy_subgroup(weights, is_close, 3, 3, limits.tridem) { reasons.push(:over_tridem) }
+  if has_heavy_subgroup(weights, is_close, 4, weights.size, limits.quad) {
+    reasons.push(:over_quad)
+  }
+
   if weights.sum() > limits.total { reasons.push(:over_total) }
   reasons
 }
 
-// Whether some run of `fewest` to `most` axles, each close to the next, weighs more than `limit`.
-fn has_heavy_run(
+// Whether some subgroup of `fewest` to `most` axles weighs more than `limit`.
+fn has_heavy_subgroup(
   weights: [Weight],
   is_close: [Bool],
   fewest: Size,
@@ -60,7 +63,7 @@ fn has_heavy_run(
   limit: Int,
 ) -> Bool {
   require is_close.size + 1 == weights.size <= most_axles
-  claim result == has_run_over(weights, is_close, fewest, most, limit)
+  claim result == has_subgroup_over(weights, is_close, fewest, most, limit)
 
   for first in 0..weights.size {
     for last in first + 1..weights.size {
@@ -74,7 +77,7 @@ fn has_heavy_run(
   false
 }
 
-// Whether the total, and every run of one or more axles in a group, is within its limit.
+// Whether the total, and every subgroup of one or more axles, is within its limit.
 internal spec fn is_legal(limits: Limits, weights: [Weight], is_close: [Bool]) -> Bool {
   is_close.size + 1 == weights.size
     and weights.sum() <= limits.total

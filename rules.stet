@@ -54,16 +54,17 @@ internal spec fn spacings_of(reading: Reading) -> [Int] {
 internal spec fn is_over(limits: Limits, weights: [Int], is_close: [Bool], reason: Reason) -> Bool {
   match reason {
     :over_single => any weight in weights { weight > limits.single }
-    :over_tandem => has_run_over(weights, is_close, 2, 2, limits.tandem)
-    :over_tridem => has_run_over(weights, is_close, 3, 3, limits.tridem)
-    :over_quad => has_run_over(weights, is_close, 4, weights.size, limits.quad)
+    :over_tandem => has_subgroup_over(weights, is_close, 2, 2, limits.tandem)
+    :over_tridem => has_subgroup_over(weights, is_close, 3, 3, limits.tridem)
+    :over_quad => has_subgroup_over(weights, is_close, 4, weights.size, limits.quad)
     :over_total => weights.sum() > limits.total
     else => false
   }
 }
 
-// Whether some run of `fewest` to `most` axles, each close to the next, weighs more than `limit`.
-internal spec fn has_run_over(
+// Whether some subgroup of `fewest` to `most` axles weighs more than `limit`. A subgroup is part or
+// all of a group: consecutive axles, each close to the next. A run needn't be in a group.
+internal spec fn has_subgroup_over(
   weights: [Int],
   is_close: [Bool],
   fewest: Int,

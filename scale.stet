@@ -32,7 +32,7 @@ fn Range.empty(flaw: Reason) -> Range {
 
 spec fn Range.believes_nothing(self, flaw: Reason) -> Bool { @low > @high and @flaw == flaw }
 
-spec fn Range.runs(self, low: Int, high: Int, flaw: Reason) -> Bool {
+spec fn Range.has_ends(self, low: Int, high: Int, flaw: Reason) -> Bool {
   @low == low and @high == high and @flaw == flaw
 }
 
@@ -71,13 +71,15 @@ internal type Scale {
           == @station.calibration.by_temperature.factor_at(@station.pavement_temperature(degrees))
       }
   claim @max_axles == @station.plausible.max_axles and @group_spacing == @station.group_spacing
-  claim @loads.runs(@station.plausible.min_load, @station.plausible.max_load, :implausible_load)
-  claim @spacings.runs(
+  claim @loads.has_ends(@station.plausible.min_load, @station.plausible.max_load, :implausible_load)
+  claim @spacings.has_ends(
     @station.plausible.min_spacing, @station.plausible.max_spacing, :implausible_spacing,
   )
-  claim @speeds.runs(@station.plausible.min_speed, @station.plausible.max_speed, :implausible_speed)
+  claim @speeds.has_ends(
+    @station.plausible.min_speed, @station.plausible.max_speed, :implausible_speed,
+  )
   claim if is_entry_plausible(@station) {
-    @temperatures.runs(
+    @temperatures.has_ends(
       @station.plausible.min_temperature - lowest_temperature,
       @station.plausible.max_temperature - lowest_temperature,
       :implausible_temperature,

@@ -160,12 +160,13 @@ proof fn slot_is_loaded(platform: Platform, scale: Scale, segment: Segment, slot
   }
 }
 
-// Whether a lane holds the run of this measure that ends at `axle`, or is still near `no_run`.
-spec fn is_run(axles: Axles, measure: Int, axle: Int, weight: Int) -> Bool {
+// Whether a lane holds the subgroup of this measure that ends at `axle`, or is still near
+// `no_subgroup`.
+spec fn is_subgroup(axles: Axles, measure: Int, axle: Int, weight: Int) -> Bool {
   if axles.group_size(axle) > measure {
-    weight == axles.run(measure, axle)
+    weight == axles.subgroup(measure, axle)
   } else {
-    no_run <= weight <= no_run + axle * top_weight
+    no_subgroup <= weight <= no_subgroup + axle * top_weight
   }
 }
 
@@ -173,10 +174,10 @@ spec fn is_run(axles: Axles, measure: Int, axle: Int, weight: Int) -> Bool {
 spec fn is_weighed_to(
   axles: Axles,
   axle: Int,
-  run1: Int,
-  run2: Int,
-  run3: Int,
-  run4: Int,
+  last1: Int,
+  last2: Int,
+  last3: Int,
+  last4: Int,
   single: Int,
   tandem: Int,
   tridem: Int,
@@ -186,14 +187,14 @@ spec fn is_weighed_to(
   opaque
 
   claim if result {
-    run1 == axles.weight(axle)
+    last1 == axles.weight(axle)
       and are_measures(axles, axle + 1, single, tandem, tridem, quad, total)
   }
 
-  run1 == axles.weight(axle)
-    and is_run(axles, 1, axle, run2)
-    and is_run(axles, 2, axle, run3)
-    and is_run(axles, 3, axle, run4)
+  last1 == axles.weight(axle)
+    and is_subgroup(axles, 1, axle, last2)
+    and is_subgroup(axles, 2, axle, last3)
+    and is_subgroup(axles, 3, axle, last4)
     and are_measures(axles, axle + 1, single, tandem, tridem, quad, total)
 }
 
@@ -219,10 +220,10 @@ proof fn next_axle_is_weighed(
   axle: Int,
   weight: i32,
   is_close: Bool,
-  run1: i32,
-  run2: i32,
-  run3: i32,
-  run4: i32,
+  last1: i32,
+  last2: i32,
+  last3: i32,
+  last4: i32,
   single: i32,
   tandem: i32,
   tridem: i32,
@@ -236,10 +237,10 @@ proof fn next_axle_is_weighed(
   require is_weighed_to(
     axles,
     axle - 1,
-    run1,
-    run2,
-    run3,
-    run4,
+    last1,
+    last2,
+    last3,
+    last4,
     single,
     tandem,
     tridem,
@@ -247,9 +248,9 @@ proof fn next_axle_is_weighed(
     total,
   )
 
-  spec next2 = if is_close { run1 +% weight } else { no_run }
-  spec next3 = if is_close { run2 +% weight } else { no_run }
-  spec next4 = if is_close { max(run3, run4) +% weight } else { no_run }
+  spec next2 = if is_close { last1 +% weight } else { no_subgroup }
+  spec next3 = if is_close { last2 +% weight } else { no_subgroup }
+  spec next4 = if is_close { max(last3, last4) +% weight } else { no_subgroup }
 
   claim is_weighed_to(
     axles,
@@ -266,7 +267,7 @@ proof fn next_axle_is_weighed(
   )
 
   sums_are_bounded(axles, axle)
-  prove axles.group_size(axle - 1) < 3 or max(run3, run4) == axles.group_weight(axle - 1) by {
-    if axles.group_size(axle - 1) >= 3 { group_is_the_longest_run(axles, axle - 3, axle - 1) }
+  prove axles.group_size(axle - 1) < 3 or max(last3, last4) == axles.group_weight(axle - 1) by {
+    if axles.group_size(axle - 1) >= 3 { group_is_the_longest_subgroup(axles, axle - 3, axle - 1) }
   }
 }

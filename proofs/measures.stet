@@ -1,5 +1,5 @@
-// The rules speak of every run of axles, but the kernel goes along a truck once and keeps its
-// heaviest run of each size. This shows that the two agree.
+// The rules speak of every subgroup, but the kernel goes along a truck once and keeps its
+// heaviest of each size. This shows that the two agree.
 
 part of measures
 
@@ -42,7 +42,7 @@ internal spec fn Axles.group_weight(self, axle: Int) -> Int {
 
 // The weight of the single, tandem, tridem or larger group that ends at this axle, or 0 if none
 // does.
-internal spec fn Axles.run(self, measure: Int, axle: Int) -> Int {
+internal spec fn Axles.subgroup(self, measure: Int, axle: Int) -> Int {
   if @group_size(axle) <= measure { return 0 }
   match measure {
     0 => @weight(axle)
@@ -58,7 +58,7 @@ internal spec fn Axles.measure(self, measure: Int, end: Int) -> Int {
 
   if end <= 0 { return 0 }
   earlier = @measure(measure, end - 1)
-  if measure == 4 { earlier + @weight(end - 1) } else { max(earlier, @run(measure, end - 1)) }
+  if measure == 4 { earlier + @weight(end - 1) } else { max(earlier, @subgroup(measure, end - 1)) }
 }
 
 // A truck that isn't believed weighs nothing.
@@ -134,7 +134,7 @@ internal proof fn worse_axles_measure_more(axles: Axles, worst: Axles, end: Int)
   if end > 0 { worse_axles_measure_more(axles, worst, end - 1) }
 }
 
-internal proof fn group_is_the_longest_run(axles: Axles, first: Int, last: Int) {
+internal proof fn group_is_the_longest_subgroup(axles: Axles, first: Int, last: Int) {
   require axles.is_valid(), 0 <= first <= last < axles.weights.size
   decreases last
 
@@ -149,21 +149,23 @@ internal proof fn group_is_the_longest_run(axles: Axles, first: Int, last: Int) 
   claim size != 3 or weight == axles.weight(last - 2) + axles.weight(last - 1) + axles.weight(last)
 
   sums_are_bounded(axles, last)
-  if first < last { group_is_the_longest_run(axles, first, last - 1) }
+  if first < last { group_is_the_longest_subgroup(axles, first, last - 1) }
 }
 
-proof fn measure_is_the_heaviest_run(axles: Axles, measure: Int, end: Int, limit: Int) {
+proof fn measure_is_the_heaviest_subgroup(axles: Axles, measure: Int, end: Int, limit: Int) {
   require 0 <= measure < 4, 0 <= end, 0 <= limit
   decreases end
   claim (axles.measure(measure, end) > limit)
-    == any axle in 0..end { axles.run(measure, axle) > limit }
+    == any axle in 0..end { axles.subgroup(measure, axle) > limit }
 
-  if end > 0 { measure_is_the_heaviest_run(axles, measure, end - 1, limit) }
+  if end > 0 {
+    measure_is_the_heaviest_subgroup(axles, measure, end - 1, limit)
+  }
 }
 
-proof fn measure_finds_a_heavy_run(axles: Axles, measure: Int, most: Int, limit: Int) {
+proof fn measure_finds_a_heavy_subgroup(axles: Axles, measure: Int, most: Int, limit: Int) {
   spec count = axles.weights.size
-  spec is_heavy = has_run_over(axles.weights, axles.is_close, measure + 1, most, limit)
+  spec is_heavy = has_subgroup_over(axles.weights, axles.is_close, measure + 1, most, limit)
 
   require axles.is_valid(),
     1 <= measure <= 3,
@@ -172,23 +174,23 @@ proof fn measure_finds_a_heavy_run(axles: Axles, measure: Int, most: Int, limit:
 
   claim (axles.measure(measure, count) > limit) == is_heavy
 
-  measure_is_the_heaviest_run(axles, measure, count, limit)
+  measure_is_the_heaviest_subgroup(axles, measure, count, limit)
   prove every last in 0..count {
-    if axles.run(measure, last) > limit { is_heavy }
+    if axles.subgroup(measure, last) > limit { is_heavy }
   } by {
     first = if measure == 3 { last + 1 - axles.group_size(last) } else { last - measure }
-    group_is_the_longest_run(axles, first, last)
+    group_is_the_longest_subgroup(axles, first, last)
   }
 
   prove every first in 0..count {
     every last in first + 1..count {
       if (every i in first..last { axles.is_close[i] })
           and measure + 1 <= last + 1 - first <= most {
-        axles.weights[first..last + 1].sum() <= axles.run(measure, last)
+        axles.weights[first..last + 1].sum() <= axles.subgroup(measure, last)
       }
     }
   } by {
-    group_is_the_longest_run(axles, first, last)
+    group_is_the_longest_subgroup(axles, first, last)
   }
 }
 
@@ -199,11 +201,11 @@ proof fn measure_decides_overload(axles: Axles, limits: Limits, measure: Measure
 
   count = axles.weights.size
   if measure == 0 {} else if measure == 1 {
-    measure_finds_a_heavy_run(axles, 1, 2, limits.tandem)
+    measure_finds_a_heavy_subgroup(axles, 1, 2, limits.tandem)
   } else if measure == 2 {
-    measure_finds_a_heavy_run(axles, 2, 3, limits.tridem)
+    measure_finds_a_heavy_subgroup(axles, 2, 3, limits.tridem)
   } else if measure == 3 {
-    measure_finds_a_heavy_run(axles, 3, count, limits.quad)
+    measure_finds_a_heavy_subgroup(axles, 3, count, limits.quad)
   } else {
     prove every end in 0..count + 1 { axles.measure(4, end) == axles.weights[..end].sum() }
   }
