@@ -48,8 +48,8 @@ type InOrder {
   }
 
 // The verdicts on a batch. Trucks are numbered from 0, in the order that they were added. It
-// borrows the Traffic, to work out a worst run, or the weights of a truck that passed, if they're
-// asked for.
+// borrows both the Station and the Traffic, so neither can be changed or dropped while it's in use.
+// It needs the Traffic to work out a worst run, or the weights of a truck that passed.
 pub type Screening {
   traffic: read Traffic,
   scale: Scale,
@@ -67,26 +67,27 @@ pub type Screening {
 pub spec fn Screening.readings(self) -> [Reading] { @traffic.readings }
 pub spec fn Screening.station(self) -> Station { @scale.station }
 
-type Settings { scale: Scale, limits: Limits }
+// What every page is screened by.
+type Criteria { scale: Scale, limits: Limits }
   claim @limits == @scale.station.limits
 
 internal fn screen(station: Station, traffic: Traffic) -> Screening {
   claim result.station() == station and result.readings() == traffic.readings
   claim never panics
 
-  settings = Settings { scale: Scale(station), limits: station.limits }
+  criteria = Criteria { scale: Scale(station), limits: station.limits }
 
   var pages = List.filled(traffic.page_count(), InOrder { stops: Stops(proof_only(station)) })
   pages.parallel_each((number, edit page) => {
     invariant every done in 0..number { pages[done].is_for(station, traffic, done) }
 
-    page = screen_page(settings, traffic, number)
+    page = screen_page(criteria, traffic, number)
   })
 
   called_in = join_bits(pages)
   Screening {
     traffic,
-    scale: settings.scale,
+    scale: criteria.scale,
     bridge: station.limits.bridge,
     trucks: traffic.size(),
     called_in,
@@ -115,17 +116,17 @@ fn join_bits(pages: [InOrder]) -> List<u64> {
   joined
 }
 
-fn screen_page(settings: Settings, traffic: Traffic, number: Size) -> InOrder {
+fn screen_page(criteria: Criteria, traffic: Traffic, number: Size) -> InOrder {
   require number < traffic.page_count()
-  claim result.is_for(settings.scale.station, traffic, number)
+  claim result.is_for(criteria.scale.station, traffic, number)
   claim never panics
   claim terminates
 
   page = traffic.page(number)
   proof page_has_its_readings(traffic, number)
 
-  var found = Found { stops: Stops(settings.scale.station) }
-  traffic.with_segments(number, segments => found.add_page(settings, page, segments))
+  var found = Found { stops: Stops(criteria.scale.station) }
+  traffic.with_segments(number, segments => found.add_page(criteria, page, segments))
   found.put_in_order(page)
 }
 
@@ -143,10 +144,10 @@ type Found {
     number == 0 or @stops.trucks.get(number - 1) == @trucks[place]
   }
 
-fn Found.add_page(edit self, settings: Settings, page: Page, segments: [Binned]) {
+fn Found.add_page(edit self, criteria: Criteria, page: Page, segments: [Binned]) {
   spec arrivals = page.arrivals
 
-  proved require @stops.station == settings.scale.station, @trucks.size == 0, @bin_starts.size == 0
+  proved require @stops.station == criteria.scale.station, @trucks.size == 0, @bin_starts.size == 0
   proved require is_listing(arrivals, segments), sets_apart_the_unweighable(arrivals)
   claim @stops.station == old @stops.station and @has_page(arrivals)
   claim never panics
@@ -156,7 +157,7 @@ fn Found.add_page(edit self, settings: Settings, page: Page, segments: [Binned])
   @call_in_bin(page, impossible_bin, :implausible_axle_count)
 
   var platform = Platform()
-  for at, job in jobs_for(settings.scale, segments, settings.limits) {
+  for at, job in jobs_for(criteria.scale, segments, criteria.limits) {
     invariant @stops.station == old @stops.station and @trucks == listed(arrivals, segments[..at])
     invariant @has_called_in(@trucks.size) and are_starts(@bin_starts, arrivals, @trucks.size)
 
@@ -166,7 +167,7 @@ fn Found.add_page(edit self, settings: Settings, page: Page, segments: [Binned])
     }
 
     first = @add_trucks(job.bin, job.segment.size, job.segment.trucks, page.arrivals)
-    @screen(edit platform, settings, job, first)
+    @screen(edit platform, criteria, job, first)
   }
 }
 
@@ -245,17 +246,17 @@ fn Found.call_in_bin(edit self, page: Page, bin: BinNumber, flaw: Reason) {
 simd fn Found.screen(
   edit self,
   edit platform: Platform,
-  settings: Settings,
+  criteria: Criteria,
   job: Job,
   first: Size,
 ) {
-  proved require @ends_with(settings.scale, job.segment, first), @has_called_in(first)
-  proved require job.is_safe(settings.scale.station, settings.limits)
+  proved require @ends_with(criteria.scale, job.segment, first), @has_called_in(first)
+  proved require job.is_safe(criteria.scale.station, criteria.limits)
   claim @stops.station == old @stops.station and @has_called_in(@trucks.size)
   claim never panics
   claim terminates
 
-  scale = settings.scale
+  scale = criteria.scale
   segment = job.segment
   has_flaws = platform.inspect(scale, segment)
   proof flaws_are_stops(platform, scale, segment)
@@ -266,13 +267,13 @@ simd fn Found.screen(
       is_stopped(scale.station, @trucks[place]) != is_sound(@trucks[place], scale.station)
     } by {
       prove @trucks[place] == segment.trucks[place - first]
-      measures_decide_the_stop(scale.station, settings.limits, @trucks[place])
+      measures_decide_the_stop(scale.station, criteria.limits, @trucks[place])
     }
 
     return
   }
 
-  most = by_measure(settings.limits)
+  most = by_measure(criteria.limits)
   platform.load(scale, job)
 
   var weights = List<Weights>.filled(segment.axles, [0; lanes])

@@ -4,13 +4,12 @@ must only panic explicitly
 part proofs/bridge
 
 import ./reading { AxleCount, Spacing, most_axles }
-import ./rules { allowance_of, breaks_formula, excess_of, formula, is_run_of, is_worst_run }
-import ./station { Percentage }
+import ./rules { breaks_formula, excess_of, formula, is_run_of, is_worst_run }
+import ./station { Percentage, short_span }
 import ./verdict { Run, Weight }
 
-// A run that's at most this long is allowed this many pounds, whatever the station's settings are.
-// If it has only two axles, it's left to the tandem limit instead.
-internal const tandem_span = 96
+// A run within `short_span` is allowed this many pounds, whatever the station's settings are. If it
+// has only two axles, it's left to the tandem limit instead.
 internal const short_run_allowance = 34_000
 
 // Two tandems that span at least this many feet are allowed at least this many pounds.
@@ -43,9 +42,9 @@ internal fn worst_run(percentage: Percentage, weights: [Weight], spacings: [Spac
       proof unfold excess_of(percentage, weights, spacings, first, last)
       weight += weights[last]
       span += spacings[last - 1]
-      if last == first + 1 and span <= tandem_span { continue }
+      if last == first + 1 and span <= short_span { continue }
 
-      ends_are_tandems = spacings[first] <= tandem_span and spacings[last - 1] <= tandem_span
+      ends_are_tandems = spacings[first] <= short_span and spacings[last - 1] <= short_span
       allowance = allowance_for(last + 1 - first, span, ends_are_tandems)
       excess = 100 * weight - percentage * allowance
 
@@ -67,7 +66,7 @@ internal fn allowance_for(axles: AxleCount, span: RunSpan, ends_are_tandems: Boo
     == if axles == 4 and ends_are_tandems and span >= 426 { max(least, 68_000) } else { least }
   claim 0 < result <= 2_000_000_000
 
-  if span <= tandem_span { return short_run_allowance }
+  if span <= short_span { return short_run_allowance }
 
   feet = (span + 6) / 12
 

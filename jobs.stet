@@ -2,7 +2,7 @@
 
 part proofs/jobs
 
-import ./bridge { allowance_for, least_allowance, lighter_and_longer_runs_fit, tandem_span }
+import ./bridge { allowance_for, least_allowance, lighter_and_longer_runs_fit }
 import ./calibration { unity }
 import ./flaws { is_sound }
 import ./measures {
@@ -18,7 +18,7 @@ import ./segment {
   Segment, Span, cell_of, has_axles, load_column, spacing_column, span_has_cell, speed_column,
   temperature_column,
 }
-import ./station { Limits, Percentage, Station }
+import ./station { Limits, Percentage, Station, short_span }
 import ./traffic { Binned }
 
 // What a segment needs. Every one is inspected for flaws, and each case adds to the one before it.
@@ -184,7 +184,7 @@ inline fn WorstTruck.may_break_formula(self, percentage: Percentage) -> Bool {
 
       weight += @weight(last)
       span += @spacing(last)
-      shortest_judged = if last == first + 1 { max(span, tandem_span + 1) } else { span }
+      shortest_judged = if last == first + 1 { max(span, short_span + 1) } else { span }
       allowance = allowance_for(last + 1 - first, shortest_judged, false)
       if 100 * weight > percentage * allowance { return true }
     }

@@ -6,12 +6,11 @@
 part proofs/runs
 
 import ./blocks { Block, Values, Weights, lanes, top_weight }
-import ./bridge {
-  allowance_step, short_run_allowance, tandem_span, two_tandems_allowance, two_tandems_feet,
-}
+import ./bridge { allowance_step, short_run_allowance, two_tandems_allowance, two_tandems_feet }
 import ./reading { most_axles }
 import ./rules { allowance_of, breaks_formula, excess_of, formula, is_judged_run }
 import ./segment { Column, Slot, column_count, spacing_column }
+import ./station { short_span }
 
 // A truck that needs more is counted as needing this, which is still above any station's.
 internal const top_percentage = 255
@@ -61,7 +60,7 @@ internal simd fn percentages_needed(weights: [Weights], columns: [Column], block
         span[k] = span[k] +% u32(rear[at + k])
         steps = allowed_steps(gaps, span[k], max(front[at + k], rear[at + k]))
         percentage = percentage_of(weight[k], i32.wrap(steps))
-        is_judged = (last > first + 1) | (span[k] > tandem_span)
+        is_judged = (last > first + 1) | (span[k] > short_span)
         needed[k] = max(needed[k], if is_judged { percentage } else { 0 })
       }
     }
@@ -106,9 +105,9 @@ inline fn allowed_steps(gaps: Divisor, span: u32, wider_end: u16) -> u32 {
 
   // L × N / (N − 1) is L + L / (N − 1).
   steps = feet +% gaps.divide(feet +% (axles -% 2) / 2) +% (12 *% axles +% 36)
-  is_two_tandems = (axles == 4) & (wider_end <= tandem_span) & (feet >= two_tandems_feet)
+  is_two_tandems = (axles == 4) & (wider_end <= short_span) & (feet >= two_tandems_feet)
   if_long = max(steps, if is_two_tandems { two_tandems_allowance / allowance_step } else { 0 })
-  if span <= tandem_span { short_run_allowance / allowance_step } else { if_long }
+  if span <= short_span { short_run_allowance / allowance_step } else { if_long }
 }
 
 // A weight as a percentage of an allowance, rounded up. It starts from the top, and takes off each

@@ -1,6 +1,5 @@
 // A weigh station's settings.
 
-import ./bridge { tandem_span }
 import ./calibration { Calibration, Load }
 import ./reading { AxleCount, Spacing, Speed, Temperature }
 
@@ -13,9 +12,12 @@ pub type Limit = Int where 0 <= it <= no_limit
 // How much of what the bridge formula allows may pass. At 100, it's the formula itself.
 pub type Percentage = Int where 50 <= it <= 200
 
-// The bridge formula leaves a pair within `tandem_span` to the tandem limit. With a narrower group
+// The bridge formula has its own rules for axles that span at most this many inches.
+internal const short_span = 96
+
+// The bridge formula leaves a pair within `short_span` to the tandem limit. With a narrower group
 // spacing, neither would test it.
-pub type GroupSpacing = Int where tandem_span <= it <= 65_000
+pub type GroupSpacing = Int where short_span <= it <= 65_000
 
 // A setting that can be switched off. It isn't an optional, because `of` and `to_int` give none for
 // a number that they refuse, and that mustn't be taken to mean "off".
