@@ -11,7 +11,7 @@ import ./rules {
   closeness, has_reason, has_subgroup_over, is_over, is_stopped, spacings_of, weights_of,
 }
 import ./runs { Profile, need_decides_the_formula, top_percentage }
-import ./station { Limit, Limits, Station, no_limit }
+import ./station { Limit, Limits, Station }
 import ./verdict { Reason }
 
 // The reason for being over each measure's limit.
@@ -38,10 +38,19 @@ internal type MeasureCount = Int where weight_measure_count <= it <= measure_cou
 
 internal inline fn includes_formula(measures: MeasureCount) -> Bool { bridge_measure < measures }
 
+// An array with an item for each measure. This is quicker than `arrays.filled_by`, which shows in a
+// replay of a few trucks.
+internal inline fn for_each_measure<T>(make: fn(Measure) -> T) -> [T; measure_count] {
+  [make(0), make(1), make(2), make(3), make(4), make(5)]
+}
+
+// No truck needs this much. It's kept small because a replay's limits then sort faster.
+const unlimited_percentage = top_percentage + 1
+
 // Each measure's limit. With the formula off, there's no limit on the percentage that a truck
 // needs.
 internal fn by_measure(limits: Limits) -> [Limit; measure_count] {
-  bridge: Limit = if limits.bridge is :on(percentage) { percentage } else { no_limit }
+  bridge: Limit = if limits.bridge is :on(percentage) { percentage } else { unlimited_percentage }
   [limits.single, limits.tandem, limits.tridem, limits.quad, limits.total, bridge]
 }
 

@@ -3,11 +3,8 @@
 import ./calibration { Calibration, Load }
 import ./reading { AxleCount, Spacing, Speed, Temperature }
 
-// This is far above anything that a truck can measure.
-internal const no_limit = 1_000_000_000
-
-// The highest one, 1,000,000,000, serves as "no limit".
-pub type Limit = Int where 0 <= it <= no_limit
+// The bound is far above any weight that a truck can be given, so it serves as "no limit".
+pub type Limit = Int where 0 <= it <= 1_000_000_000
 
 // How much of what the bridge formula allows may pass. At 100, it's the formula itself.
 pub type Percentage = Int where 50 <= it <= 200
@@ -31,22 +28,6 @@ pub data Limits {
   quad: Limit,    // A whole group of four or more.
   total: Limit,
   bridge: Setting<Percentage> = :off,  // Any run of axles. The formula is off unless this is given.
-}
-
-// The lower of each limit. The formula is on if it's on in either.
-internal fn stricter(a: Limits, b: Limits) -> Limits {
-  Limits {
-    single: min(a.single, b.single),
-    tandem: min(a.tandem, b.tandem),
-    tridem: min(a.tridem, b.tridem),
-    quad: min(a.quad, b.quad),
-    total: min(a.total, b.total),
-    bridge: match (a.bridge, b.bridge) {
-      (:on(one), :on(other)) => :on(min(one, other))
-      (:on(_), :off) => a.bridge
-      (:off, _) => b.bridge
-    },
-  }
 }
 
 // The readings that a station believes. Each range includes both of its ends.

@@ -3,16 +3,15 @@
 
 part proofs/tallies
 
-import arrays
 import masks
 import ./blocks { Block, Values, Weights, lanes }
 import ./flaws { has_flaw, has_only_flaw, is_sound }
 import ./jobs { Job, jobs_for }
 import ./kernel { Platform }
 import ./measures {
-  MeasureCount, Weighed, bridge_measure, by_measure, includes_formula, is_within, is_within_formula,
-  measure_at, measure_count, measure_decides_reason, measure_of, measures_decide_the_stop,
-  overloads, top_measure, weight_measure_count,
+  MeasureCount, Weighed, bridge_measure, by_measure, for_each_measure, includes_formula, is_within,
+  is_within_formula, measure_at, measure_count, measure_decides_reason, measure_of,
+  measures_decide_the_stop, overloads, top_measure, weight_measure_count,
 }
 import ./page { Page, impossible_bin, incomplete_bin, page_size }
 import ./proofs/arrivals { bin_limit, by_bin, in_bin, listing_is_a_permutation, trucks_of }
@@ -22,7 +21,7 @@ import ./reason_bits { ReasonBits, bit_of }
 import ./rules { has_reason, is_stopped }
 import ./scale { Scale, flaws_follow_the_rules }
 import ./segment { Segment, TruckCount, row_size, segment_capacity }
-import ./station { Limits, Station, stricter }
+import ./station { Limits, Percentage, Setting, Station }
 import ./thresholds {
   Digits, Thresholds, TruckSet, are_over, count_above, has_truck, in_both, in_either,
   set_counts_items, set_words, size_of,
@@ -292,11 +291,13 @@ fn Counter.new(trials: [Limits], station: ProofOnly<Station>) -> Counter {
   claim result.flawed.counts_flaws(station, [])
   claim never panics
 
-  thresholds: [Thresholds; measure_count] =
-    arrays.filled_by(measure => Thresholds(trials.map(limits => by_measure(limits)[measure])))
+  thresholds =
+    for_each_measure(measure => Thresholds(trials.map(limits => by_measure(limits)[measure])))
+  [single, tandem, tridem, quad, total, _] =
+    for_each_measure(measure => thresholds[measure].lowest())
 
   Counter {
-    lowest: strictest(trials),
+    lowest: Limits { single, tandem, tridem, quad, total, bridge: lowest_bridge(trials) },
     trials: trials.map(limits => Trial { ranks: ranks_of(thresholds, limits) }),
     thresholds,
     station,
@@ -304,15 +305,16 @@ fn Counter.new(trials: [Limits], station: ProofOnly<Station>) -> Counter {
   }
 }
 
-fn strictest(trials: [Limits]) -> Limits {
-  proved require trials.size > 0
-  claim are_lowest(result, trials)
+// The lowest percentage of any trial that has the formula on.
+fn lowest_bridge(trials: [Limits]) -> Setting<Percentage> {
+  claim is_lowest_bridge(result, trials)
 
-  var lowest = trials[0]
+  var lowest: Setting<Percentage> = :off
   for at, limits in trials {
-    invariant are_lowest(lowest, trials[..max(1, at)])
+    invariant is_lowest_bridge(lowest, trials[..at])
 
-    lowest = stricter(lowest, limits)
+    :on(percentage) = limits.bridge else continue
+    lowest = :on(if lowest is :on(earlier) { min(earlier, percentage) } else { percentage })
   }
 
   lowest
@@ -326,7 +328,7 @@ inline fn ranks_of(thresholds: [Thresholds; measure_count], limits: Limits) -> R
 
   claim are_ranks(thresholds, result, limits)
 
-  arrays.filled_by(measure => u16(thresholds[measure].rank_of(by_measure(limits)[measure])))
+  for_each_measure(measure => u16(thresholds[measure].rank_of(by_measure(limits)[measure])))
 }
 
 fn Counter.add_page(edit self, edit room: Room, scale: Scale, page: Page, segments: [Binned]) {

@@ -286,11 +286,10 @@ proof fn measure_is_tested(
   }
 }
 
-// Whether each of these limits is the lowest that any trial has.
-spec fn are_lowest(lowest: Limits, trials: [Limits]) -> Bool {
-  every measure in 0..measure_count {
-    every limits in trials { by_measure(lowest)[measure] <= by_measure(limits)[measure] }
-      and any limits in trials { by_measure(lowest)[measure] == by_measure(limits)[measure] }
+spec fn is_lowest_bridge(bridge: Setting<Percentage>, trials: [Limits]) -> Bool {
+  :on(lowest) = bridge else return every limits in trials { limits.bridge is :off }
+  any limits in trials { limits.bridge == bridge } and every limits in trials {
+    if limits.bridge is :on(percentage) { lowest <= percentage }
   }
 }
 
