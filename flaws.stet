@@ -102,8 +102,3 @@ internal spec fn has_only_flaw(reading: Reading, station: Station, flaw: Reason)
 spec fn lies_in(value: Int?, low: Int, high: Int) -> Bool {
   value is some(number) and low <= number <= high
 }
-
-internal proof fn only_sound_readings_have_no_flaw(reading: Reading, station: Station) {
-  claim is_sound(reading, station)
-    == every reason: Reason { not has_flaw(reading, station, reason) }
-}

@@ -26,17 +26,6 @@ pub spec fn by_bin(arrivals: [Arrival], end: Int) -> [Reading] {
   if end <= 0 { [] } else { by_bin(arrivals, end - 1) + in_bin(arrivals, end - 1) }
 }
 
-pub proof fn arrival_joins_its_bin(arrivals: [Arrival], arrival: Arrival) {
-  claim every bin in 0..bin_limit {
-    in_bin(arrivals + [arrival], bin)
-      == if bin == arrival.bin {
-        in_bin(arrivals, bin) + [arrival.truck]
-      } else {
-        in_bin(arrivals, bin)
-      }
-  }
-}
-
 pub proof fn truck_is_in_its_bin(arrivals: [Arrival], truck: Int) {
   require 0 <= truck < arrivals.size
   decreases arrivals.size

@@ -45,17 +45,6 @@ internal proof fn one_run_is_worst(
   claim a == b
 }
 
-internal proof fn formula_takes_one_division(axles: Int, feet: Int) {
-  require axles >= 2, feet >= 0
-
-  spec gaps = axles - 1
-  spec extra = (feet + (axles - 2) / 2) / gaps
-
-  claim (feet * axles + (axles - 2) / 2) / gaps == feet + extra
-  claim formula(axles, feet) == 500 * (feet + extra + 12 * axles + 36)
-  claim 0 <= extra <= feet
-}
-
 // No run that's judged is allowed less, if it has this many axles and at least this span.
 internal spec fn least_allowance(axles: Int, span: Int) -> Int {
   require axles >= 2
