@@ -7,15 +7,14 @@ import ./calibration { unity }
 import ./flaws { is_sound }
 import ./measures {
   Axles, MeasureCount, axles_of, bridge_measure, is_within, is_within_formula, is_within_weights,
-  measure_count, measure_of, profile_of, sound_axles_are_valid, weight_measure_count,
-  worse_axles_measure_more,
+  measure_count, measure_of, profile_of, weight_measure_count, worse_axles_measure_more,
 }
 import ./reading { Reading }
 import ./rules { excess_of }
 import ./runs { Profile, need_decides_the_formula }
-import ./scale { Scale, cells_give_axles, cells_give_spacings, more_scales_to_more, scaled, times }
+import ./scale { Scale, cells_give_axles, more_scales_to_more, scaled, times }
 import ./segment {
-  Segment, Span, cell_of, has_axles, load_column, spacing_column, span_has_cell, speed_column,
+  Segment, Span, cell_of, load_column, spacing_column, span_has_cell, speed_column,
   temperature_column,
 }
 import ./station { Limits, Percentage, Station, short_span }
@@ -133,8 +132,6 @@ inline fn WorstTruck.may_be_over(self, limits: Limits) -> Bool {
     invariant worst.measure(2, axle) <= limits.tridem and worst.measure(3, axle) <= limits.quad
 
     weight = @weight(axle)
-    prove weight == worst.weight(axle)
-    prove worst.is_joined(axle) == (axle > 0 and @spacing(axle) <= @scale.group_spacing)
     if axle > 0 and @spacing(axle) > @scale.group_spacing { (group_size, group) = (0, 0) }
 
     group_size += 1

@@ -205,8 +205,10 @@ inline fn pack(values: [u16], size: TruckCount, span: Span, edit packed: List<Ro
 
   var open = [u16(0); row_size], used: masks.Lane16 = 0
   for number in 0..size.ceil_div(row_size) {
-    // Each lane has `number` distances so far, and they read back from the rows and the open one.
+    // Each lane has `number` distances so far.
     invariant 16 * packed.size + used == 16 * start + number * width
+
+    // They read back from the rows and the open one.
     invariant every slot in 0..min(size, number * row_size) {
       values[slot]
         == span.low + field_at(packed + [open], 16 * start + slot / 32 * width, slot % 32, width)

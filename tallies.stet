@@ -310,9 +310,7 @@ fn lowest_bridge(trials: [Limits]) -> Setting<Percentage> {
   claim is_lowest_bridge(result, trials)
 
   var lowest: Setting<Percentage> = :off
-  for at, limits in trials {
-    invariant is_lowest_bridge(lowest, trials[..at])
-
+  for limits in trials {
     :on(percentage) = limits.bridge else continue
     lowest = :on(if lowest is :on(earlier) { min(earlier, percentage) } else { percentage })
   }

@@ -47,9 +47,7 @@ proof fn greatest_factors_make_the_top(
   prove every slot, truck in segment.trucks {
     if is_sound(truck, scale.station) { scale.factor_of(truck) <= top }
   } by {
-    cells_give_axles(scale, truck)
     span_has_cell(segment, speed_column, slot)
-    span_has_cell(segment, temperature_column, slot)
     more_scales_to_more(
       scale.by_speed[cell_of(truck, speed_column) % 256],
       scale.by_temperature[cell_of(truck, temperature_column) % 256],
@@ -76,10 +74,7 @@ proof fn no_truck_is_worse(worst: WorstTruck, slot: Int) {
 
   claim is_no_worse(profile, worst.profile())
 
-  unfold is_top_factor(scale, segment, worst.factor)
-  unfold has_axles(truck, segment.axles)
   cells_give_axles(scale, truck)
-  cells_give_spacings(scale, truck)
   prove every axle, weight in profile.weights { weight <= worst.profile().weights[axle] } by {
     column = 2 * axle + 2
     span_has_cell(segment, column, slot)
@@ -89,10 +84,6 @@ proof fn no_truck_is_worse(worst: WorstTruck, slot: Int) {
       min(segment.spans[column].high, scale.loads.high),
       worst.factor,
     )
-  }
-
-  prove every gap, spacing in profile.spacings { spacing >= worst.profile().spacings[gap] } by {
-    span_has_cell(segment, 2 * gap + 3, slot)
   }
 }
 
@@ -108,7 +99,6 @@ proof fn no_truck_measures_more(worst: WorstTruck, slot: Int) {
 
   if is_sound(truck, station) {
     no_truck_is_worse(worst, slot)
-    sound_axles_are_valid(station, truck)
     worse_axles_measure_more(axles_of(station, truck), axles, worst.segment.axles)
   }
 }
@@ -153,7 +143,6 @@ proof fn no_truck_needs_more(worst: WorstTruck, percentage: Percentage, slot: In
       }
     } by {
       no_run_is_worse(profile, worst.profile(), first, last)
-      unfold run_fits(worst.profile(), percentage, first, last)
       lighter_and_longer_runs_fit(
         percentage,
         profile.weights,
